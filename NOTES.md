@@ -1,0 +1,20 @@
+# Notes
+
+## Open questions
+SPEC.md is silent on these, so each has a provisional answer.
+- **In what order do stacked promotions apply?** In the order that the store lists them, each to what
+  the earlier ones left. The search tries every permitted combination, but no other order.
+- **Is a minimum spend judged before or after other discounts?** Before, at list prices, and on the
+  lines that the promotion covers. So one promotion never disqualifies another.
+- **Where is tax rounded?** Once for each tax class in a cart, after discounts, and then it's spread
+  over the class's lines. Some countries round each line instead.
+- **Does a return take back a promotion that the rest of the cart wouldn't have earned?** No, since
+  each unit's refund is fixed at checkout.
+
+## Rules that must always hold
+1. A cart's lines add up to the cart exactly: its discount, its tax and its total.
+2. Returning every unit, in any order, gives back exactly what was paid, and never more.
+3. The customer gets the cheapest offer that the store permits, tax and all.
+4. Nobody gets a promotion that they don't qualify for, or two that may not combine.
+5. No line, tax or refund goes below zero.
+6. A cart costs what the plain version says, to the cent, whatever else is in its batch.
