@@ -54,3 +54,73 @@ proof fn shares_add_up(amount: Cents, quantity: Quantity, count: Int) {
 
   if count > 0 { shares_add_up(amount, quantity, count - 1) }
 }
+
+// Keeps track of what has come back from one order, so that nothing is refunded twice.
+pub type Returns { lines: List<ReturnLine>, pub readonly refunded: Cents }
+  claim @refunded == @lines.sum(line => line.refunded())
+
+type ReturnLine { priced: PricedLine, returned: Int } where 0 <= returned <= priced.quantity
+
+spec fn ReturnLine.refunded(self) -> Int {
+  @returned * (@priced.paid / @priced.quantity) + min(@returned, @priced.paid % @priced.quantity)
+}
+
+pub type ReturnError = no_such_line | too_many_units
+
+ReturnError is Shown {
+  fn text(self) -> Text {
+    match self {
+      :no_such_line => "the order has no such line"
+      :too_many_units => "the line doesn't have that many units left to return"
+    }
+  }
+}
+
+pub fn Returns.new(lines: [PricedLine]) -> Returns {
+  claim result.refunded == 0 and result.paid() == lines.sum(line => line.paid)
+  claim every at, line in lines { result.units_left(at) == line.quantity }
+
+  Returns { lines: lines.map(priced => ReturnLine { priced, returned: 0 }), refunded: 0 }
+}
+
+// Returns how many of a line's units can still come back, or none if there's no such line.
+pub fn Returns.units_left(self, line: Int) -> Int? {
+  found = try @lines.get(line)
+  found.priced.quantity - found.returned
+}
+
+pub fn Returns.is_complete(self) -> Bool {
+  @lines.all(line => line.returned == line.priced.quantity)
+}
+
+// Takes back the next units of a line, and returns what to pay for them.
+pub fn Returns.refund(edit self, line: Int, units: Quantity = 1) -> Refund fails ReturnError {
+  claim succeeds == ((old self).units_left(line) is some(left) and units <= left)
+  claim if fails { identical(self, old self) }
+  claim if succeeds { @refunded == old @refunded + result.amount }
+  claim if succeeds and (old self).units_left(line) is some(left) {
+    @units_left(line) == left - units
+  }
+
+  claim every other: Int {
+    other == line or @units_left(other) == (old self).units_left(other)
+  }
+
+  claim @paid() == (old self).paid()
+
+  ReturnLine { priced, returned } = @lines.get(line) else fail :no_such_line
+  if units > priced.quantity - returned { fail :too_many_units }
+
+  refund = priced.refund_between(returned, returned + units)
+  @lines[line].returned = returned + units
+  @refunded += refund.amount
+  refund
+}
+
+pub spec fn Returns.paid(self) -> Int { @lines.sum(line => line.priced.paid) }
+
+// This holds of every Returns, so it holds after any refunds in any order.
+pub proof fn refunds_match_payment(returns: Returns) {
+  claim returns.refunded <= returns.paid()
+  claim if returns.is_complete() { returns.refunded == returns.paid() }
+}
