@@ -3,12 +3,28 @@
 
 pub module
 
-part refunds
+part rules, refunds
 
 // An amount of money, in the smallest unit of its currency.
 pub type Cents = Int where it >= 0
 
 pub type Quantity = Int where it >= 1
+
+// The most that a cart may cost at list prices, and the most units that it may hold. That's a
+// trillion dollars, and beyond it the vector arithmetic wouldn't be exact.
+pub const cart_limit = 100_000_000_000_000
+
+pub data Line {
+  quantity: Quantity = 1,
+  unit_price: Cents,
+  tax_class: Size,  // A position in the rules' tax classes.
+  tags: u64 = 0,    // A bit for each group that the product is in, such as books or clearance.
+}
+
+pub data Cart {
+  lines: List<Line>,
+  tags: u64 = 0,  // A bit for each fact about the cart, such as a coupon or a membership.
+}
 
 // What one line of a cart came to. Save these with an order, since they're all that a refund needs.
 pub data PricedLine {

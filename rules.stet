@@ -1,0 +1,125 @@
+// A store's tax classes and promotions, and the carts that they can price.
+
+part of pricing
+
+// Rates are in millionths, so 20% is `20 * percent` and 8.875% is 88_750.
+pub const percent = 10_000
+
+pub type DiscountRate = Int where 0 <= it <= 100 * percent
+
+// At the highest rate, the total of a cart at `cart_limit` is still exact.
+pub type TaxRate = Int where 0 <= it <= 1000 * percent
+
+// An included tax is already in the price, like VAT. Any other is added on top.
+pub data TaxClass { rate: TaxRate, is_included: Bool }
+
+// What a promotion takes off the lines that it covers. It never takes more than is left on them.
+pub type Discount =
+  | percent_off(DiscountRate)
+  | amount_off(Cents)
+  | amount_off_each(Cents)  // From each unit.
+  | buy_get(MultiBuy)
+
+// Within one line, each `buy` units that are paid for are followed by up to `free` that aren't.
+pub data MultiBuy { buy: Quantity, free: Quantity }
+
+// Two promotions may be in the same offer only if both allow it.
+pub type Combines = with_any | with_none | except(List<Text>)
+
+pub data Promotion {
+  name: Text,
+  discount: Discount,
+  combines: Combines,
+  line_tags: u64? = none,  // It covers the lines that have any of these, or every line if none.
+  cart_tags: u64 = 0,      // The cart needs all of these.
+  min_spend: Cents = 0,    // On the lines that it covers, at list prices.
+  min_units: Size = 0,     // On the lines that it covers.
+  max_discount: Cents? = none,
+}
+
+pub type Rules {
+  pub readonly tax_classes: List<TaxClass>,
+  pub readonly promotions: List<Promotion>,
+  combinable: List<Bool>,  // A square table, with a row and a column for each promotion.
+}
+
+pub type RulesError = duplicate_name(Text) | unknown_name(Text)
+
+RulesError is Shown {
+  fn text(self) -> Text {
+    match self {
+      :duplicate_name(name) => "two promotions are named {name}"
+      :unknown_name(name) => "a promotion excludes {name}, but none has that name"
+    }
+  }
+}
+
+// The promotions of an offer apply in the order that they have here.
+pub fn Rules.new(take tax_classes: List<TaxClass>, take promotions: List<Promotion>) -> Rules
+    fails RulesError {
+  var positions = Map<Text, Int>()
+  for at, promotion in promotions {
+    if positions.has(promotion.name) { fail :duplicate_name(promotion.name) }
+    positions[promotion.name] = at
+  }
+
+  count = promotions.size
+  var combinable = List.filled(count * count, true)
+  for at, promotion in promotions {
+    excluded: List<Int> = match promotion.combines {
+      :with_any => []
+      :with_none => List.filled_by(count, other => other)
+      :except(names) =>
+        names.map(name => positions.get(name) else fail RulesError.unknown_name(name))
+    }
+
+    for other in excluded {
+      combinable[at * count + other] = false
+      combinable[other * count + at] = false
+    }
+  }
+
+  Rules { tax_classes, promotions, combinable }
+}
+
+internal fn Rules.may_combine(self, first: Int, second: Int) -> Bool {
+  @combinable[first * @promotions.size + second]
+}
+
+pub type CartError = unknown_tax_class(Size) | too_large
+
+CartError is Shown {
+  fn text(self) -> Text {
+    match self {
+      :unknown_tax_class(class) => "there's no tax class {class}"
+      :too_large => "a cart can have at most {cart_limit.with_commas()} cents, and as many units"
+    }
+  }
+}
+
+// Returns a cart's cost at list prices. It fails for just the carts that these rules can't price.
+pub fn Rules.subtotal(self, cart: Cart) -> Cents fails CartError {
+  claim never panics
+  claim if succeeds {
+    result == cart.lines.sum(line => line.quantity * line.unit_price)
+  }
+
+  claim succeeds
+    == (cart.lines.all(line => line.tax_class < @tax_classes.size)
+      and cart.lines.sum(line => line.quantity * line.unit_price) <= cart_limit
+      and cart.lines.sum(line => line.quantity) <= cart_limit)
+
+  var subtotal = 0, units = 0
+  for at, line in cart.lines {
+    invariant subtotal == cart.lines[..at].sum(each => each.quantity * each.unit_price)
+    invariant units == cart.lines[..at].sum(each => each.quantity) and units <= cart_limit
+
+    if line.tax_class >= @tax_classes.size { fail :unknown_tax_class(line.tax_class) }
+    cost = line.quantity.checked_mul(line.unit_price) else fail :too_large
+    if cost > cart_limit - subtotal or line.quantity > cart_limit - units { fail :too_large }
+    subtotal += cost
+    units += line.quantity
+  }
+
+  subtotal
+}
