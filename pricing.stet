@@ -3,7 +3,7 @@
 
 pub module
 
-part rules, refunds
+part rules, receipts, refunds
 
 // An amount of money, in the smallest unit of its currency.
 pub type Cents = Int where it >= 0

@@ -1,0 +1,116 @@
+// Carts whose receipts were worked out by hand.
+
+import pricing {
+  Cart, Combines, Discount, Line, MultiBuy, Promotion, Receipt, Saving, TaxClass, Totals, percent,
+}
+import ./plain
+
+const untaxed = 0
+const sales_tax = 1
+const vat = 2
+
+const classes: List<TaxClass> = [
+  TaxClass { rate: 0, is_included: false },
+  TaxClass { rate: 10 * percent, is_included: false },
+  TaxClass { rate: 20 * percent, is_included: true },
+]
+
+fn price(promotions: [Promotion], lines: [Line], tags: u64 = 0) -> Receipt {
+  plain.price(classes, promotions, Cart { lines, tags })
+}
+
+fn line(quantity: Int, unit_price: Int, tax_class: Size = untaxed, tags: u64 = 0) -> Line {
+  Line { quantity, unit_price, tax_class, tags }
+}
+
+fn deal(name: Str, discount: Discount, take combines: Combines = :with_any) -> Promotion {
+  Promotion { name, discount, combines }
+}
+
+fn paid(receipt: Receipt) -> List<Int> { receipt.lines.map(priced => priced.paid) }
+fn chosen(receipt: Receipt) -> List<Int> { receipt.offer.map(saving => saving.promotion) }
+
+test "an empty cart costs nothing" {
+  receipt = price([deal("a", :amount_off(500))], [])
+  expect receipt.totals == Totals { subtotal: 0, discount: 0, tax: 0, total: 0 }
+  expect receipt.offer == [] and receipt.lines == []
+}
+
+test "tax is added or included, after the discount" {
+  receipt =
+    price([deal("a", :percent_off(50 * percent))], [line(2, 1000, sales_tax), line(1, 2400, vat)])
+  expect receipt.totals == Totals { subtotal: 4400, discount: 2200, tax: 300, total: 2300 }
+  expect paid(receipt) == [1100, 1200] and receipt.lines.map(priced => priced.tax) == [100, 200]
+}
+
+test "tax is rounded once for a class, with a half going up" {
+  expect paid(price([], [line(1, 5, sales_tax), line(1, 5, sales_tax), line(1, 5, sales_tax)]))
+    == [6, 6, 5]
+}
+
+test "leftover cents go to the lines that lost most in rounding, and then to the earliest" {
+  expect paid(price([deal("a", :amount_off(10))], [line(1, 400), line(1, 200), line(1, 100)]))
+    == [394, 197, 99]
+  expect paid(price([deal("a", :amount_off(100))], [line(1, 500), line(1, 500), line(1, 500)]))
+    == [466, 467, 467]
+}
+
+test "a discount stops at zero, and stays on the lines that it covers" {
+  lines = [line(2, 150, tags: 1), line(1, 900)]
+  discount = each(Discount.amount_off(5000), Discount.amount_off_each(Int.max_value()))
+  receipt = price([Promotion { ..deal("a", discount), line_tags: 3 }], lines)
+  expect paid(receipt) == [0, 900] and receipt.offer == [Saving { promotion: 0, amount: 300 }]
+}
+
+test "a promotion's own limit caps it" {
+  capped = Promotion { ..deal("a", :amount_off_each(100)), max_discount: 200 }
+  expect paid(price([capped], [line(3, 500), line(1, 500)])) == [1350, 450]
+}
+
+test "a free unit is worth what earlier promotions left of it" {
+  two_for_one = deal("b", :buy_get(MultiBuy { buy: 1, free: 1 }))
+  expect paid(price([two_for_one], [line(5, 100), line(1, 100)])) == [300, 100]
+  expect paid(price([deal("a", :percent_off(50 * percent)), two_for_one], [line(2, 100)])) == [50]
+}
+
+test "a cart has to meet each condition, at list prices" {
+  half = deal("a", :percent_off(50 * percent))
+  coupon = Promotion {
+    ..deal("b", :amount_off(1)),
+    line_tags: 1,
+    cart_tags: 6,
+    min_spend: 1000,
+    min_units: 2,
+  }
+
+  expect chosen(price([half, coupon], [line(2, 500, tags: 1)], tags: 7)) == [0, 1]
+  expect chosen(price([half, coupon], [line(2, 500, tags: 1)], tags: 5)) == [0]
+  expect chosen(price([half, coupon], [line(2, 499, tags: 1), line(1, 500)], tags: 7)) == [0]
+  expect chosen(price([half, coupon], [line(1, 1000, tags: 1), line(1, 500)], tags: 7)) == [0]
+}
+
+test "two small promotions can beat a large one that excludes them" {
+  promotions = [
+    deal("a", :amount_off(500), :with_none),
+    deal("b", :amount_off(300)),
+    deal("c", :amount_off(300)),
+  ]
+  expect chosen(price(promotions, [line(1, 2000)])) == [1, 2]
+}
+
+test "the smaller discount wins if it saves more tax" {
+  promotions = [
+    Promotion { ..deal("a", :amount_off(105), :with_none), line_tags: 1 },
+    Promotion { ..deal("b", :amount_off(100)), line_tags: 2 },
+  ]
+
+  expect chosen(price(promotions, [line(1, 1000, untaxed, 1), line(1, 1000, sales_tax, 2)])) == [1]
+}
+
+test "a tie goes to the earlier promotion, and one that takes nothing off is left out" {
+  rivals = [deal("a", :amount_off(100), :with_none), deal("b", :percent_off(10 * percent))]
+  expect chosen(price(rivals, [line(1, 1000)])) == [0]
+
+  idle = [deal("a", :percent_off(1)), deal("b", :amount_off(1000)), deal("c", :amount_off(1))]
+  expect chosen(price(idle, [line(1, 1000)])) == [1]
+}

@@ -1,0 +1,141 @@
+// The plain version, which says what every cart should cost. It prices every permitted offer in
+// full, in whole numbers, and shares no code with the package.
+
+import pricing { Cart, Line, PricedLine, Promotion, Receipt, Saving, TaxClass, Totals }
+
+const million = 1_000_000
+
+pub fn price(classes: [TaxClass], promotions: [Promotion], cart: Cart) -> Receipt {
+  // An offer counts only if each of its promotions takes something off.
+  receipts = permitted_offers(promotions, cart)
+    .map(offer => price_offer(classes, promotions, cart, offer))
+    .filter(receipt => receipt.offer.all(saving => saving.amount > 0))
+
+  best = receipts.min_by(
+    receipt => (receipt.totals.total, receipt.offer.map(saving => saving.promotion))
+  )
+  best else panic("the empty offer is always permitted")
+}
+
+// Returns every combination of promotions that the cart may have, as lists of their positions.
+pub fn permitted_offers(promotions: [Promotion], cart: Cart) -> List<List<Size>> {
+  var offers: List<List<Size>> = [[]]
+  for at, promotion in promotions {
+    if not qualifies(cart, promotion) { continue }
+    open = offers.filter(offer => offer.all(other => {
+      allows(promotion, promotions[other]) and allows(promotions[other], promotion)
+    }))
+
+    for offer in open { offers.push(offer + [at]) }
+  }
+
+  offers
+}
+
+fn allows(promotion: Promotion, other: Promotion) -> Bool {
+  match promotion.combines {
+    :with_any => true
+    :with_none => false
+    :except(names) => not names.has(other.name)
+  }
+}
+
+fn covers(promotion: Promotion, line: Line) -> Bool {
+  tags = promotion.line_tags else return true
+  (line.tags & tags) != 0
+}
+
+fn qualifies(cart: Cart, promotion: Promotion) -> Bool {
+  covered = cart.lines.filter(line => covers(promotion, line))
+  (cart.tags & promotion.cart_tags) == promotion.cart_tags
+    and not covered.is_empty()
+    and covered.sum(line => line.quantity * line.unit_price) >= promotion.min_spend
+    and covered.sum(line => line.quantity) >= promotion.min_units
+}
+
+pub fn price_offer(
+  classes: [TaxClass],
+  promotions: [Promotion],
+  cart: Cart,
+  offer: [Size],
+) -> Receipt {
+  listed: List<Int> = cart.lines.map(line => line.quantity * line.unit_price)
+  var left = copy listed, savings = List<Saving>()
+  for at in offer {
+    cuts = discounts(promotions[at], cart.lines, left)
+    for line, cut in cuts { left[line] -= cut }
+    savings.push(Saving { promotion: at, amount: cuts.sum() })
+  }
+
+  var lines = List.filled_by(left.size, at => PricedLine {
+    quantity: cart.lines[at].quantity,
+    discount: listed[at] - left[at],
+    tax: 0,
+    paid: left[at],
+  })
+
+  for class_at, class in classes {
+    taxed = List.filled_by(left.size, at => if cart.lines[at].tax_class == class_at {
+      left[at]
+    } else {
+      0
+    })
+
+    divisor = if class.is_included { million + class.rate } else { million }
+    for at, tax in spread(scale(taxed.sum(), class.rate, divisor, :half_up), taxed) {
+      if not class.is_included { lines[at].paid += tax }
+      lines[at].tax += tax
+    }
+  }
+
+  totals = Totals {
+    subtotal: listed.sum(),
+    discount: lines.sum(line => line.discount),
+    tax: lines.sum(line => line.tax),
+    total: lines.sum(line => line.paid),
+  }
+
+  Receipt { totals, offer: savings, lines }
+}
+
+// Returns what a promotion takes off each line, given what earlier ones have left on them.
+fn discounts(promotion: Promotion, lines: [Line], left: [Int]) -> List<Int> {
+  weights = List.filled_by(lines.size, at => {
+    line = lines[at]
+    if not covers(promotion, line) { return 0 }
+    match promotion.discount {
+      :percent_off(_) | :amount_off(_) => left[at]
+      :amount_off_each(cents) => Int(min(i128(left[at]), i128(cents) * line.quantity))
+      :buy_get(deal) => {
+        group = i128(deal.buy) + deal.free
+        free = line.quantity / group * deal.free + max(line.quantity % group - deal.buy, 0)
+        scale(left[at], Int(free), line.quantity, :down)
+      }
+    }
+  })
+
+  amount = match promotion.discount {
+    :percent_off(rate) => scale(weights.sum(), rate, million, :half_up)
+    :amount_off(cents) => min(cents, weights.sum())
+    :amount_off_each(_) | :buy_get(_) => weights.sum()
+  }
+
+  spread(min(amount, promotion.max_discount else amount), weights)
+}
+
+// Divides an amount in proportion to weights. Each share is rounded down, and the leftover cents go
+// to the shares that lost the most, or to the earlier of two that lost the same.
+pub fn spread(amount: Int, weights: [Int]) -> List<Int> {
+  whole = weights.sum()
+  if whole == 0 { return List.filled(weights.size, 0) }
+
+  var shares = weights.map(weight => scale(amount, weight, whole, :down))
+  by_loss =
+    List.filled_by(weights.size, at => at).sorted_by(at => -Int(i128(amount) * weights[at] % whole))
+  for at in by_loss[..amount - shares.sum()] { shares[at] += 1 }
+  shares
+}
+
+fn scale(amount: Int, numerator: Int, denominator: Int, rounding: Round) -> Int {
+  amount.mul_div(numerator, denominator, rounding) else panic("the cart is within its limit")
+}
