@@ -3,6 +3,9 @@
 
 pub module
 
+import parallel
+import ./engine/pages { Page, page_size }
+
 part rules, receipts, refunds
 
 // An amount of money, in the smallest unit of its currency.
@@ -33,3 +36,26 @@ pub data PricedLine {
   tax: Cents,       // The part of `paid` that's tax, whether it was included or added.
   paid: Cents,
 } where tax <= paid
+
+// A cart that the rules can't price, and its position in its batch.
+pub data InvalidCart { position: Size, reason: CartError }
+
+InvalidCart is Shown {
+  fn text(self) -> Text { "cart {@position}: {@reason}" }
+}
+
+// Prices one cart, as at checkout.
+pub fn Rules.price(self, cart: Cart) -> Receipt fails CartError {
+  receipts = @price_all([cart]) catch invalid { fail invalid.reason }
+  receipts.receipt(0)
+}
+
+// Prices a batch of carts, on all cores. If any is invalid, it fails with the first of those.
+pub fn Rules.price_all(self, carts: [Cart]) -> Receipts fails InvalidCart {
+  priced = parallel.filled_by(carts.size.ceil_div(page_size), page => {
+    first = page * page_size
+    pages.price_page(self, carts[first..min(first + page_size, carts.size)], first)
+  })
+
+  Receipts { pages: priced, size: carts.size }
+}

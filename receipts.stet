@@ -14,3 +14,35 @@ pub data Saving { promotion: Size, amount: Cents }
 
 // The lines are in the cart's order, and the offer is in the rules' order.
 pub data Receipt { totals: Totals, offer: List<Saving>, lines: List<PricedLine> }
+
+// The receipts for a batch, which are found by each cart's position in it.
+pub type Receipts { pages: List<Page>, pub readonly size: Size }
+
+pub fn Receipts.totals(self, cart: Size) -> Totals {
+  require cart < @size
+
+  @pages[cart / page_size].entries[cart % page_size].totals
+}
+
+pub fn Receipts.offer(self, cart: Size) -> [Saving] {
+  require cart < @size
+
+  page = @pages[cart / page_size]
+  entry = page.entries[cart % page_size]
+  page.savings[entry.savings_from..entry.savings_to]
+}
+
+pub fn Receipts.lines(self, cart: Size) -> [PricedLine] {
+  require cart < @size
+
+  page = @pages[cart / page_size]
+  entry = page.entries[cart % page_size]
+  page.lines[entry.lines_from..entry.lines_to]
+}
+
+// Returns a copy of all three.
+pub fn Receipts.receipt(self, cart: Size) -> Receipt {
+  require cart < @size
+
+  Receipt { totals: @totals(cart), offer: @offer(cart), lines: @lines(cart) }
+}

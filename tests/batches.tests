@@ -1,0 +1,47 @@
+// Compares whole batches with the plain version.
+
+import pricing { Cart, CartError, InvalidCart, Line, Rules, TaxClass, cart_limit, percent }
+import ./plain
+import ./shops { Scale, Shop }
+
+fn expect_same_as_plain(shop: Shop) {
+  receipts = Rules.new(shop.classes, shop.promotions).price_all(shop.carts)
+  expect receipts.size == shop.carts.size
+  for at, cart in shop.carts {
+    expect receipts.receipt(at) == plain.price(shop.classes, shop.promotions, cart)
+  }
+}
+
+type FewCarts = Int where 0 <= it <= 20
+
+test "short carts match the plain version" (seed: u32, scale: Scale, carts: FewCarts) {
+  expect_same_as_plain(shops.shop(seed, scale, carts, max_lines: 6))
+}
+
+test "long carts match the plain version" (seed: u32, scale: Scale) {
+  expect_same_as_plain(shops.shop(seed, scale, carts: 3, max_lines: 50))
+}
+
+test "a batch of several pages matches the plain version" {
+  expect_same_as_plain(shops.shop(1, :everyday, carts: 4100, max_lines: 2))
+}
+
+test "the largest cart at the highest tax is exact" {
+  rules = Rules.new([TaxClass { rate: 1000 * percent, is_included: false }], [])
+  receipt = rules.price(Cart {
+    lines: [
+      Line { unit_price: cart_limit - 1, tax_class: 0 },
+      Line { unit_price: 1, tax_class: 0 },
+    ],
+  })
+
+  expect receipt.lines.map(line => line.paid) == [11 * cart_limit - 11, 11]
+}
+
+test "a batch names its first invalid cart" {
+  rules = Rules.new([], [])
+  var carts = List.filled(5000, Cart { lines: [] })
+  for at in [3000, 4500] { carts[at].lines.push(Line { unit_price: 1, tax_class: 7 }) }
+  expect rules.price_all(carts) fails InvalidCart { position: 3000, reason: :unknown_tax_class(7) }
+  expect rules.price(carts[3000]) fails CartError.unknown_tax_class(7)
+}
