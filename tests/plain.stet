@@ -45,7 +45,7 @@ fn covers(promotion: Promotion, line: Line) -> Bool {
   (line.tags & tags) != 0
 }
 
-fn qualifies(cart: Cart, promotion: Promotion) -> Bool {
+pub fn qualifies(cart: Cart, promotion: Promotion) -> Bool {
   covered = cart.lines.filter(line => covers(promotion, line))
   (cart.tags & promotion.cart_tags) == promotion.cart_tags
     and not covered.is_empty()
