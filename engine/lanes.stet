@@ -31,6 +31,16 @@ pub inline fn mask(is_set: fn(Lane) -> Bool) -> Mask {
   out
 }
 
+// This is one instruction, where `min` takes three in order to handle NaN.
+pub inline fn lesser(a: Row, b: Row) -> Row {
+  row(k => if a[k] < b[k] { a[k] } else { b[k] })
+}
+
+// Makes a denominator of a sum that may be 0, where there's then nothing to divide.
+pub inline fn at_least_one(sum: Row) -> Row {
+  row(k => if sum[k] > 1.0 { sum[k] } else { 1.0 })
+}
+
 // A numerator that's at most 2^50 times its denominator, which is at least 1. The ratio is kept so
 // that many amounts can be scaled for the cost of one division.
 pub type Fraction { numerator: Row, denominator: Row, ratio: Row }

@@ -14,7 +14,7 @@ const max_lines_to_rank = 24
 pub simd fn spread(amount: Row, whole: Row, edit shares: [Row], edit losses: [Row]) {
   require losses.size == shares.size
 
-  fraction = Fraction.new(amount, row(k => if whole[k] > 0.0 { whole[k] } else { 1.0 }))
+  fraction = Fraction.new(amount, lanes.at_least_one(whole))
   var leftover = amount
   for line in 0..shares.size {
     (share, loss) = fraction.divide(shares[line])
