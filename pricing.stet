@@ -4,6 +4,7 @@
 pub module
 
 import parallel
+import ./engine/eligibility { Conditions }
 import ./engine/pages { Page, page_size }
 
 part rules, receipts, refunds

@@ -40,6 +40,7 @@ pub data Promotion {
 pub type Rules {
   pub readonly tax_classes: List<TaxClass>,
   pub readonly promotions: List<Promotion>,
+  internal conditions: Conditions,
   combinable: List<Bool>,  // A square table, with a row and a column for each promotion.
 }
 
@@ -79,7 +80,8 @@ pub fn Rules.new(take tax_classes: List<TaxClass>, take promotions: List<Promoti
     }
   }
 
-  Rules { tax_classes, promotions, combinable }
+  conditions = Conditions.new(promotions)
+  Rules { tax_classes, promotions, conditions, combinable }
 }
 
 internal fn Rules.may_combine(self, first: Int, second: Int) -> Bool {

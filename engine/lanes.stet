@@ -31,6 +31,11 @@ pub inline fn mask(is_set: fn(Lane) -> Bool) -> Mask {
   out
 }
 
+// Takes the lanes that are in the mask from one row, and the others from another.
+pub inline fn choose(chosen: Mask, inside: Row, outside: Row) -> Row {
+  row(k => if ((chosen >> k) & 1) != 0 { inside[k] } else { outside[k] })
+}
+
 // This is one instruction, where `min` takes three in order to handle NaN.
 pub inline fn lesser(a: Row, b: Row) -> Row {
   row(k => if a[k] < b[k] { a[k] } else { b[k] })

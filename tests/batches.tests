@@ -15,15 +15,15 @@ fn expect_same_as_plain(shop: Shop) {
 type FewCarts = Int where 0 <= it <= 20
 
 test "short carts match the plain version" (seed: u32, scale: Scale, carts: FewCarts) {
-  expect_same_as_plain(shops.shop(seed, scale, carts, max_lines: 6))
+  expect_same_as_plain(shops.shop(seed, scale, carts, max_lines: 6, max_promotions: 7))
 }
 
 test "long carts match the plain version" (seed: u32, scale: Scale) {
-  expect_same_as_plain(shops.shop(seed, scale, carts: 3, max_lines: 50))
+  expect_same_as_plain(shops.shop(seed, scale, carts: 3, max_lines: 50, max_promotions: 4))
 }
 
 test "a batch of several pages matches the plain version" {
-  expect_same_as_plain(shops.shop(1, :everyday, carts: 4100, max_lines: 2))
+  expect_same_as_plain(shops.shop(1, :everyday, carts: 4100, max_lines: 2, max_promotions: 3))
 }
 
 test "the largest cart at the highest tax is exact" {

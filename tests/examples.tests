@@ -1,7 +1,8 @@
-// Carts whose receipts were worked out by hand.
+// Carts whose receipts were worked out by hand, for both the package and the plain version.
 
 import pricing {
-  Cart, Combines, Discount, Line, MultiBuy, Promotion, Receipt, Saving, TaxClass, Totals, percent,
+  Cart, Combines, Discount, Line, MultiBuy, Promotion, Receipt, Rules, Saving, TaxClass, Totals,
+  percent,
 }
 import ./plain
 
@@ -16,7 +17,10 @@ const classes: List<TaxClass> = [
 ]
 
 fn price(promotions: [Promotion], lines: [Line], tags: u64 = 0) -> Receipt {
-  plain.price(classes, promotions, Cart { lines, tags })
+  cart = Cart { lines, tags }
+  receipt = Rules.new(classes, promotions).price(cart)
+  expect receipt == plain.price(classes, promotions, cart)
+  receipt
 }
 
 fn line(quantity: Int, unit_price: Int, tax_class: Size = untaxed, tags: u64 = 0) -> Line {

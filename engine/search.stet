@@ -1,0 +1,137 @@
+// Finds the cheapest offer for each cart of a block.
+//
+// Slot 0 holds each cart's first candidate, which is a promotion that it qualifies for, slot 1
+// holds its second, and so on. All lanes walk through the combinations of slots together, depth
+// first, so that an offer costs just one discount more than the offer that it extends. A mask says
+// which lanes may have the current one. The walk is in dictionary order, and a tie goes to the
+// first.
+
+import ../pricing { Rules }
+import ./block { LineRow, make_room }
+import ./discounts { DiscountRow }
+import ./lanes { Lane, Mask, Row, mask, row, width, zeros }
+import ./taxes { Taxes }
+
+// An offer on the way from the empty one to the current one.
+type Level {
+  left: List<Row> = [],      // What it leaves on each line.
+  addable: List<Mask> = [],  // For each slot, the lanes that may add it to this offer.
+  slot: Size = 0,            // The slot that's being added, or the next to try.
+}
+
+// The cheapest offer so far.
+pub data Best {
+  total: Row = zeros,
+  left: List<Row> = [],   // What it leaves on each line.
+  taken: List<Row> = [],  // What each slot takes off, or 0 if it's not in the offer.
+}
+
+pub type Search {
+  slots: List<DiscountRow> = [],
+  combinable: List<Mask> = [],  // For each pair of slots, the lanes that may have both.
+  levels: List<Level> = [Level {}],
+  taken: List<Row> = [],  // As in Best, for the current offer.
+  scratch: List<Row> = [],
+  pub readonly best: Best = Best {},
+}
+
+pub fn Search.new() -> Search { Search {} }
+
+// Starts on a block whose carts have at most this many candidates each.
+pub inline fn Search.reset(edit self, slots: Size) {
+  @slots.clear()
+  @slots.grow_to(slots, DiscountRow.new())
+  @combinable.clear()
+  @combinable.grow_to(slots * slots, 0)
+  @levels[0].addable.clear()
+  @levels[0].addable.grow_to(slots, 0)
+  @taken.clear()
+  @taken.grow_to(slots, zeros)
+}
+
+// Gives a lane its candidates, as positions in the rules.
+pub inline fn Search.add_cart(edit self, k: Lane, rules: Rules, candidates: [Size]) {
+  lane = Mask(1) << k
+  for slot, promotion in candidates {
+    @slots[slot].set(k, rules.promotions[promotion])
+    @levels[0].addable[slot] |= lane
+    for earlier in 0..slot {
+      is_combinable = rules.may_combine(promotion, candidates[earlier])
+      @combinable[earlier * @slots.size + slot] |= lane * Mask(Int(is_combinable))
+    }
+  }
+}
+
+// Leaves each cart's cheapest offer in `best`.
+pub simd fn Search.run(edit self, lines: [LineRow], taxes: Taxes) {
+  @start(lines, taxes)
+
+  var depth = 0
+  loop {
+    slot = @levels[depth].slot
+    if slot == @slots.size {
+      if depth == 0 { return }
+      depth -= 1
+      @taken[@levels[depth].slot] = zeros
+      @levels[depth].slot += 1
+    } else if @levels[depth].addable[slot] == 0 {
+      @levels[depth].slot += 1
+    } else {
+      @add_slot(depth, slot, lines, taxes)
+      depth += 1
+    }
+  }
+}
+
+// Makes the empty offer both the current one and the best.
+inline fn Search.start(edit self, lines: [LineRow], taxes: Taxes) {
+  make_room(edit @scratch, lines.size)
+  make_room(edit @levels[0].left, lines.size)
+  make_room(edit @best.left, lines.size)
+  make_room(edit @best.taken, @slots.size)
+  @best.taken[..@slots.size].fill(zeros)
+  for at, line in lines {
+    @levels[0].left[at] = line.listed
+    @best.left[at] = line.listed
+  }
+
+  @levels[0].slot = 0
+  @best.total = taxes.total(lines, @best.left[..lines.size])
+}
+
+// Adds a slot to the offer at `depth`, which makes the offer on the next level, and prices that.
+inline fn Search.add_slot(edit self, depth: Size, slot: Size, lines: [LineRow], taxes: Taxes) {
+  size = lines.size
+  if @levels.size == depth + 1 { @levels.push(Level {}) }
+  make_room(edit @levels[depth + 1].left, size)
+
+  taken = @slots[slot].apply(
+    lines,
+    @levels[depth].left[..size],
+    edit @levels[depth + 1].left[..size],
+    edit @scratch[..size],
+  )
+  @taken[slot] = taken
+
+  // A promotion that takes nothing off has no place in an offer.
+  permitted = @levels[depth].addable[slot] & mask(k => taken[k] > 0.0)
+  @levels[depth + 1].slot = slot + 1
+  @levels[depth + 1].addable.grow_to(@slots.size, 0)
+  for later in slot + 1..@slots.size {
+    @levels[depth + 1].addable[later] =
+      permitted & @levels[depth].addable[later] & @combinable[slot * @slots.size + later]
+  }
+
+  left = @levels[depth + 1].left[..size]
+  @best.consider(permitted, taxes.total(lines, left), left, @taken)
+}
+
+// Keeps an offer in the lanes that may have it, and where it's cheaper.
+inline fn Best.consider(edit self, permitted: Mask, total: Row, left: [Row], taken: [Row]) {
+  cheaper = permitted & mask(k => total[k] < @total[k])
+  if cheaper == 0 { return }
+
+  @total = lanes.choose(cheaper, total, @total)
+  for at, amounts in left { @left[at] = lanes.choose(cheaper, amounts, @left[at]) }
+  for slot, amounts in taken { @taken[slot] = lanes.choose(cheaper, amounts, @taken[slot]) }
+}
