@@ -6,7 +6,7 @@
 import ../pricing { Promotion, cart_limit, percent }
 import ./block { LineRow }
 import ./eligibility { Coverage }
-import ./lanes { Fraction, Lane, Row, row, width, zeros }
+import ./lanes { Fraction, Lane, Mask, Row, row, width, zeros }
 import ./spread { spread }
 
 // No discount can reach this.
@@ -61,6 +61,32 @@ pub simd fn DiscountRow.apply(
   spread(amount, whole, edit after, edit scratch)
   for at, left in before { after[at] = row(k => left[k] - after[at][k]) }
   amount
+}
+
+// Lowers a floor under what's left on each line, in the lanes of the mask. If some amounts were all
+// at or above the floor, they still are, whether or not `apply` is used on them.
+//
+// That holds because `apply` takes no larger a fraction of larger weights than this does, apart
+// from the half cent that it may round up, which the extra cent here covers. And a line that starts
+// higher can't end lower, since each cent on it adds at most a cent to its share.
+pub inline fn DiscountRow.lower_floor(
+  self,
+  chosen: Mask,
+  lines: [LineRow],
+  edit floor: [Row],
+  edit weights: [Row],
+) {
+  require floor.size == lines.size, weights.size == lines.size
+
+  whole = @weigh(lines, floor, edit weights)
+  rounded = @uncapped(whole)
+  most = lanes.lesser(row(k => rounded[k] + 1.0), lanes.lesser(whole, @cap))
+  fraction = Fraction.new(lanes.choose(chosen, most, zeros), lanes.at_least_one(whole))
+  for at, weight in weights {
+    (share, loss) = fraction.divide(weight)
+    lowered = row(k => floor[at][k] - share[k])
+    floor[at] = row(k => if loss[k] > 0.0 { lowered[k] - 1.0 } else { lowered[k] })
+  }
 }
 
 inline fn DiscountRow.uncapped(self, whole: Row) -> Row {

@@ -12,6 +12,9 @@ import ./discounts { DiscountRow }
 import ./lanes { Lane, Mask, Row, mask, row, width, zeros }
 import ./taxes { Taxes }
 
+// With fewer slots left to try, it's quicker to try them.
+const min_slots_to_prune = 5
+
 // An offer on the way from the empty one to the current one.
 type Level {
   left: List<Row> = [],      // What it leaves on each line.
@@ -32,6 +35,7 @@ pub type Search {
   levels: List<Level> = [Level {}],
   taken: List<Row> = [],  // As in Best, for the current offer.
   scratch: List<Row> = [],
+  floor: List<Row> = [],
   pub readonly best: Best = Best {},
 }
 
@@ -66,15 +70,17 @@ pub inline fn Search.add_cart(edit self, k: Lane, rules: Rules, candidates: [Siz
 pub simd fn Search.run(edit self, lines: [LineRow], taxes: Taxes) {
   @start(lines, taxes)
 
-  var depth = 0
+  var depth = 0, has_turned_back = false
   loop {
     slot = @levels[depth].slot
     if slot == @slots.size {
       if depth == 0 { return }
       depth -= 1
+      has_turned_back = true
       @taken[@levels[depth].slot] = zeros
       @levels[depth].slot += 1
-    } else if @levels[depth].addable[slot] == 0 {
+    } else if @levels[depth].addable[slot] == 0
+        or (has_turned_back and @prune(depth, slot, lines, taxes)) {
       @levels[depth].slot += 1
     } else {
       @add_slot(depth, slot, lines, taxes)
@@ -86,6 +92,7 @@ pub simd fn Search.run(edit self, lines: [LineRow], taxes: Taxes) {
 // Makes the empty offer both the current one and the best.
 inline fn Search.start(edit self, lines: [LineRow], taxes: Taxes) {
   make_room(edit @scratch, lines.size)
+  make_room(edit @floor, lines.size)
   make_room(edit @levels[0].left, lines.size)
   make_room(edit @best.left, lines.size)
   make_room(edit @best.taken, @slots.size)
@@ -97,6 +104,30 @@ inline fn Search.start(edit self, lines: [LineRow], taxes: Taxes) {
 
   @levels[0].slot = 0
   @best.total = taxes.total(lines, @best.left[..lines.size])
+}
+
+// Stops extending the offer at `depth` in the lanes where no choice of the slots from this one on
+// could beat the best. Returns whether that leaves no lane to add this slot.
+//
+// It isn't safe to assume that more promotions cost less. One that takes off a cent can move
+// another one's leftover cents to lines with less tax, so this works out a floor that allows for
+// that.
+inline fn Search.prune(edit self, depth: Size, slot: Size, lines: [LineRow], taxes: Taxes) -> Bool {
+  edit addable = @levels[depth].addable[slot..@slots.size]
+  if addable.count(chosen => chosen != 0) < min_slots_to_prune { return false }
+
+  edit floor = @floor[..lines.size]
+  floor.copy_from(@levels[depth].left[..lines.size])
+  for at, chosen in addable {
+    if chosen != 0 {
+      @slots[slot + at].lower_floor(chosen, lines, edit floor, edit @scratch[..lines.size])
+    }
+  }
+
+  least = taxes.total(lines, floor)
+  hopeful = mask(k => least[k] < @best.total[k])
+  for edit chosen in addable { chosen &= hopeful }
+  addable[0] == 0
 }
 
 // Adds a slot to the offer at `depth`, which makes the offer on the next level, and prices that.

@@ -1,6 +1,8 @@
 // Compares whole batches with the plain version.
 
-import pricing { Cart, CartError, InvalidCart, Line, Rules, TaxClass, cart_limit, percent }
+import pricing {
+  Cart, CartError, InvalidCart, Line, Promotion, Rules, TaxClass, cart_limit, percent,
+}
 import ./plain
 import ./shops { Scale, Shop }
 
@@ -20,6 +22,16 @@ test "short carts match the plain version" (seed: u32, scale: Scale, carts: FewC
 
 test "long carts match the plain version" (seed: u32, scale: Scale) {
   expect_same_as_plain(shops.shop(seed, scale, carts: 3, max_lines: 50, max_promotions: 4))
+}
+
+// These qualify for enough promotions that the search skips some offers.
+test "carts with many offers match the plain version" (seed: u32, scale: Scale) {
+  var shop = shops.shop(seed, scale, carts: 3, max_lines: 4, max_promotions: 8)
+  for edit promotion in shop.promotions {
+    promotion = Promotion { ..promotion, cart_tags: 0, min_spend: 0, min_units: 0 }
+  }
+
+  expect_same_as_plain(shop)
 }
 
 test "a batch of several pages matches the plain version" {

@@ -118,3 +118,30 @@ test "a tie goes to the earlier promotion, and one that takes nothing off is lef
   idle = [deal("a", :percent_off(1)), deal("b", :amount_off(1000)), deal("c", :amount_off(1))]
   expect chosen(price(idle, [line(1, 1000)])) == [1]
 }
+
+test "the best of 2^70 offers is found without trying them all" {
+  promotions = List.filled_by(
+    70,
+    at => deal("p{at}", if at % 2 == 0 { :amount_off(500) } else { :percent_off(percent) }),
+  )
+  cart = Cart { lines: [line(1, 40_000, sales_tax), line(3, 9999, vat), line(2, 7500)] }
+  everything = List<Size>.filled_by(70, at => at)
+  expect Rules.new(classes, promotions).price(cart)
+    == plain.price_offer(classes, promotions, cart, everything)
+}
+
+// The cent off moves one of the sale's leftover cents away from the taxed line, which tips its tax
+// up. The other promotions are there to make the search prune.
+test "a promotion is left out if it would make the cart cost more" {
+  cent = Promotion { ..deal("cent", :amount_off(1)), line_tags: 1 }
+  sale = Promotion { ..deal("sale", :percent_off(10 * percent)), line_tags: 3 }
+  others = List.filled_by(6, at => Promotion { ..deal("p{at}", :amount_off(100)), line_tags: 4 })
+  lines = [
+    line(1, 100, tags: 1),
+    line(1, 100, tags: 2),
+    line(1, 105, sales_tax, 2),
+    line(1, 1000, tags: 4),
+  ]
+  receipt = price([cent, sale] + others, lines)
+  expect chosen(receipt) == [1, 2, 3, 4, 5, 6, 7] and paid(receipt) == [90, 90, 103, 400]
+}
