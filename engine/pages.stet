@@ -6,8 +6,8 @@ import ./lanes { Lane, Row, width }
 import ./search { Search }
 import ./taxes { Taxes }
 
-// This is enough carts to find eight that are alike, and few enough to stay in a core's cache.
-pub const page_size = 2048
+// This is enough carts to find eight that are alike, and few enough to stay in the cache.
+pub const page_size = 8192
 
 // A cart's totals, and where its lines and its offer are in its page.
 pub data Entry {
@@ -38,6 +38,7 @@ pub fn price_page(rules: Rules, carts: [Cart], first: Size) -> Page fails Invali
   }
 
   page.lines.reserve(carts.sum(cart => cart.lines.size))
+  page.savings.reserve(candidates.all.size)
 
   // A block takes as long as its hardest cart, so carts that are alike go together.
   var order = List<Size>.filled_by(carts.size, at => at)

@@ -13,7 +13,7 @@ import ./lanes { Lane, Mask, Row, mask, row, width, zeros }
 import ./taxes { Taxes }
 
 // With fewer slots left to try, it's quicker to try them.
-const min_slots_to_prune = 5
+const min_slots_to_prune = 6
 
 // An offer on the way from the empty one to the current one.
 type Level {

@@ -3,10 +3,11 @@
 import ./lanes { Fraction, Row, mask, row, zeros }
 
 // Up to this many lines, comparing every pair is faster than searching for a cutoff.
-const max_lines_to_rank = 24
+const max_lines_to_rank = 64
+const lines_per_pass = 4
 
 // Replaces each line's weight with its share of `amount`. `whole` is the sum of the weights, and if
-// that's 0 then so is the amount. `losses` is scratch space.
+// that's 0 then so is the amount. It's at most `cart_limit`. `losses` is scratch space.
 //
 // Each share is rounded down, and the leftover cents go to the lines that lost the most by that, or
 // to the earlier of two that lost the same. So if the amount is at most `whole`, no share is more
@@ -25,19 +26,37 @@ pub simd fn spread(amount: Row, whole: Row, edit shares: [Row], edit losses: [Ro
 
   if mask(k => leftover[k] > 0.0) == 0 { return }
   if shares.size <= max_lines_to_rank {
-    place_by_rank(leftover, edit shares, losses)
+    place_by_rank(leftover, edit shares, edit losses)
   } else {
     place_by_cutoff(leftover, whole, edit shares, losses)
   }
 }
 
 // Gives a cent to each line that has fewer than `leftover` lines ahead of it.
-inline fn place_by_rank(leftover: Row, edit shares: [Row], losses: [Row]) {
-  for line, loss in losses {
-    var ahead = zeros
-    for earlier in losses[..line] { ahead = count_where(ahead, k => earlier[k] >= loss[k]) }
-    for later in losses[line + 1..] { ahead = count_where(ahead, k => later[k] > loss[k]) }
-    shares[line] = count_where(shares[line], k => ahead[k] < leftover[k])
+inline fn place_by_rank(leftover: Row, edit shares: [Row], edit losses: [Row]) {
+  // With its position in its low bits, no loss ties with another. That's still under 2^53.
+  var position = 0.0
+  for edit loss in losses {
+    loss = row(k => loss[k].mul_add(F64(max_lines_to_rank), -position))
+    position += 1.0
+  }
+
+  // Several lines are ranked in each pass, so that one count doesn't wait for another.
+  last = losses.size - 1
+  for first in 0..losses.size by lines_per_pass {
+    var ranked = [zeros; lines_per_pass], ahead = [zeros; lines_per_pass]
+    for at in 0..lines_per_pass { ranked[at] = losses[min(first + at, last)] }
+    for other in losses {
+      for at in 0..lines_per_pass {
+        ahead[at] = count_where(ahead[at], k => other[k] > ranked[at][k])
+      }
+    }
+
+    for at in 0..lines_per_pass {
+      if first + at <= last {
+        shares[first + at] = count_where(shares[first + at], k => ahead[at][k] < leftover[k])
+      }
+    }
   }
 }
 

@@ -1,4 +1,5 @@
 import random
+import ../pricing
 import ../tests/plain
 
 type LineCount = Int where 0 <= it <= 2 * max_lines_to_rank
@@ -6,7 +7,7 @@ type LineCount = Int where 0 <= it <= 2 * max_lines_to_rank
 // Small weights make ties common, and large ones make products that a float can't hold.
 test "each lane is spread as the plain version spreads it" (seed: u32, size: LineCount) {
   var rng = random.new(seed)
-  ceilings = [1, 2, 3, 5, 100, 10_000, 1 << 32, 2_000_000_000_000]
+  ceilings = [1, 2, 3, 5, 100, 10_000, 1 << 32, pricing.cart_limit / max(size, 1)]
   weights = ceilings.map(ceiling => List.filled_by(size, _ => rng.below(ceiling)))
 
   // A tax can be ten times the amount that it's on.

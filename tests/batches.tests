@@ -3,6 +3,7 @@
 import pricing {
   Cart, CartError, InvalidCart, Line, Promotion, Rules, TaxClass, cart_limit, percent,
 }
+import ../engine/pages { page_size }
 import ./plain
 import ./shops { Scale, Shop }
 
@@ -21,7 +22,7 @@ test "short carts match the plain version" (seed: u32, scale: Scale, carts: FewC
 }
 
 test "long carts match the plain version" (seed: u32, scale: Scale) {
-  expect_same_as_plain(shops.shop(seed, scale, carts: 3, max_lines: 50, max_promotions: 4))
+  expect_same_as_plain(shops.shop(seed, scale, carts: 3, max_lines: 90, max_promotions: 4))
 }
 
 // These qualify for enough promotions that the search skips some offers.
@@ -35,7 +36,9 @@ test "carts with many offers match the plain version" (seed: u32, scale: Scale) 
 }
 
 test "a batch of several pages matches the plain version" {
-  expect_same_as_plain(shops.shop(1, :everyday, carts: 4100, max_lines: 2, max_promotions: 3))
+  expect_same_as_plain(
+    shops.shop(1, :everyday, carts: 2 * page_size + 5, max_lines: 2, max_promotions: 3)
+  )
 }
 
 test "the largest cart at the highest tax is exact" {
@@ -52,8 +55,12 @@ test "the largest cart at the highest tax is exact" {
 
 test "a batch names its first invalid cart" {
   rules = Rules.new([], [])
-  var carts = List.filled(5000, Cart { lines: [] })
-  for at in [3000, 4500] { carts[at].lines.push(Line { unit_price: 1, tax_class: 7 }) }
-  expect rules.price_all(carts) fails InvalidCart { position: 3000, reason: :unknown_tax_class(7) }
-  expect rules.price(carts[3000]) fails CartError.unknown_tax_class(7)
+  var carts = List.filled(3 * page_size, Cart { lines: [] })
+  first = page_size + 100
+  for at in [first, first + page_size] {
+    carts[at].lines.push(Line { unit_price: 1, tax_class: 7 })
+  }
+
+  expect rules.price_all(carts) fails InvalidCart { position: first, reason: :unknown_tax_class(7) }
+  expect rules.price(carts[first]) fails CartError.unknown_tax_class(7)
 }

@@ -135,7 +135,7 @@ test "the best of 2^70 offers is found without trying them all" {
 test "a promotion is left out if it would make the cart cost more" {
   cent = Promotion { ..deal("cent", :amount_off(1)), line_tags: 1 }
   sale = Promotion { ..deal("sale", :percent_off(10 * percent)), line_tags: 3 }
-  others = List.filled_by(6, at => Promotion { ..deal("p{at}", :amount_off(100)), line_tags: 4 })
+  others = List.filled_by(8, at => Promotion { ..deal("p{at}", :amount_off(100)), line_tags: 4 })
   lines = [
     line(1, 100, tags: 1),
     line(1, 100, tags: 2),
@@ -143,5 +143,5 @@ test "a promotion is left out if it would make the cart cost more" {
     line(1, 1000, tags: 4),
   ]
   receipt = price([cent, sale] + others, lines)
-  expect chosen(receipt) == [1, 2, 3, 4, 5, 6, 7] and paid(receipt) == [90, 90, 103, 400]
+  expect chosen(receipt) == [1, 2, 3, 4, 5, 6, 7, 8, 9] and paid(receipt) == [90, 90, 103, 200]
 }
