@@ -6,7 +6,7 @@
 import ../pricing { Promotion, cart_limit, percent }
 import ./block { LineRow }
 import ./eligibility { Coverage }
-import ./lanes { Fraction, Lane, Mask, Row, row, width, zeros }
+import ./lanes { Fraction, Lane, Row, row, width, zeros }
 import ./spread { spread }
 
 // No discount can reach this.
@@ -63,29 +63,21 @@ pub simd fn DiscountRow.apply(
   amount
 }
 
-// Lowers a floor under what's left on each line, in the lanes of the mask. If some amounts were all
-// at or above the floor, they still are, whether or not `apply` is used on them.
+// Works out the least that `apply` could leave on each line, if every line has at least `before`.
 //
-// That holds because `apply` takes no larger a fraction of larger weights than this does, apart
-// from the half cent that it may round up, which the extra cent here covers. And a line that starts
-// higher can't end lower, since each cent on it adds at most a cent to its share.
-pub inline fn DiscountRow.lower_floor(
-  self,
-  chosen: Mask,
-  lines: [LineRow],
-  edit floor: [Row],
-  edit weights: [Row],
-) {
-  require floor.size == lines.size, weights.size == lines.size
+// From larger weights `apply` takes no larger a fraction than this does, apart from the half cent
+// that it may round up, which the extra cent here covers. And a line that starts higher can't end
+// lower, since each cent on it adds at most a cent to its share.
+pub inline fn DiscountRow.least_left(self, lines: [LineRow], before: [Row], edit after: [Row]) {
+  require before.size == lines.size, after.size == lines.size
 
-  whole = @weigh(lines, floor, edit weights)
+  whole = @weigh(lines, before, edit after)
   rounded = @uncapped(whole)
   most = lanes.lesser(row(k => rounded[k] + 1.0), lanes.lesser(whole, @cap))
-  fraction = Fraction.new(lanes.choose(chosen, most, zeros), lanes.at_least_one(whole))
-  for at, weight in weights {
-    (share, loss) = fraction.divide(weight)
-    lowered = row(k => floor[at][k] - share[k])
-    floor[at] = row(k => if loss[k] > 0.0 { lowered[k] - 1.0 } else { lowered[k] })
+  fraction = Fraction.new(most, lanes.at_least_one(whole))
+  for at, left in before {
+    (share, loss) = fraction.divide(after[at])
+    after[at] = row(k => left[k] - share[k] - if loss[k] > 0.0 { 1.0 } else { 0.0 })
   }
 }
 

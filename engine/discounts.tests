@@ -2,7 +2,6 @@ import ../pricing { Cart, Line, MultiBuy }
 import ../tests/plain
 import ../tests/shops { Scale }
 import ./block
-import ./lanes { mask }
 
 // Applies each promotion to the cart at the same position.
 fn expect_same_as_plain(promotions: [Promotion], carts: [Cart]) {
@@ -37,27 +36,4 @@ test "a promotion's numbers can be too large for a float to hold exactly" {
   promotion = Promotion { name: "large", discount, combines: :with_any, max_discount: large }
   line = Line { quantity: cart_limit, unit_price: 1, tax_class: 0 }
   expect_same_as_plain([promotion], [Cart { lines: [line] }])
-}
-
-test "the floor stays under every choice of promotions" (seed: u32, scale: Scale) {
-  shop = shops.shop(seed, scale, carts: width, max_lines: 5, max_promotions: 4)
-  var lines = List<LineRow>()
-  block.load(edit lines, shop.carts, List<Size>.filled_by(width, at => at))
-
-  var floor = lines.map(line => line.listed), scratch = List.filled(lines.size, zeros)
-  var outcomes: List<List<Row>> = [floor]
-  for promotion in shop.promotions {
-    var discounts = DiscountRow.new()
-    for k in 0..width { discounts.set(k, promotion) }
-    for at in 0..outcomes.size {
-      var after = List.filled(lines.size, zeros)
-      _ = discounts.apply(lines, outcomes[at], edit after, edit scratch)
-      outcomes.push(after)
-    }
-
-    discounts.lower_floor(0xff, lines, edit floor, edit scratch)
-    for left in outcomes {
-      for at, least in floor { expect mask(k => 0.0 <= least[k] <= left[at][k]) == 0xff }
-    }
-  }
 }

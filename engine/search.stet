@@ -9,6 +9,7 @@
 import ../pricing { Rules }
 import ./block { LineRow, make_room }
 import ./discounts { DiscountRow }
+import ./floor { Floor }
 import ./lanes { Lane, Mask, Row, mask, row, width, zeros }
 import ./taxes { Taxes }
 
@@ -31,11 +32,11 @@ pub data Best {
 
 pub type Search {
   slots: List<DiscountRow> = [],
-  combinable: List<Mask> = [],  // For each pair of slots, the lanes that may have both.
+  combinable: List<Mask> = [],  // For each slot and earlier slot, the lanes that may have both.
   levels: List<Level> = [Level {}],
   taken: List<Row> = [],  // As in Best, for the current offer.
   scratch: List<Row> = [],
-  floor: List<Row> = [],
+  floor: Floor = Floor.new(),
   pub readonly best: Best = Best {},
 }
 
@@ -61,7 +62,7 @@ pub inline fn Search.add_cart(edit self, k: Lane, rules: Rules, candidates: [Siz
     @levels[0].addable[slot] |= lane
     for earlier in 0..slot {
       is_combinable = rules.may_combine(promotion, candidates[earlier])
-      @combinable[earlier * @slots.size + slot] |= lane * Mask(Int(is_combinable))
+      @combinable[slot * @slots.size + earlier] |= lane * Mask(Int(is_combinable))
     }
   }
 }
@@ -92,7 +93,6 @@ pub simd fn Search.run(edit self, lines: [LineRow], taxes: Taxes) {
 // Makes the empty offer both the current one and the best.
 inline fn Search.start(edit self, lines: [LineRow], taxes: Taxes) {
   make_room(edit @scratch, lines.size)
-  make_room(edit @floor, lines.size)
   make_room(edit @levels[0].left, lines.size)
   make_room(edit @best.left, lines.size)
   make_room(edit @best.taken, @slots.size)
@@ -108,23 +108,17 @@ inline fn Search.start(edit self, lines: [LineRow], taxes: Taxes) {
 
 // Stops extending the offer at `depth` in the lanes where no choice of the slots from this one on
 // could beat the best. Returns whether that leaves no lane to add this slot.
-//
-// It isn't safe to assume that more promotions cost less. One that takes off a cent can move
-// another one's leftover cents to lines with less tax, so this works out a floor that allows for
-// that.
 inline fn Search.prune(edit self, depth: Size, slot: Size, lines: [LineRow], taxes: Taxes) -> Bool {
   edit addable = @levels[depth].addable[slot..@slots.size]
   if addable.count(chosen => chosen != 0) < min_slots_to_prune { return false }
 
-  edit floor = @floor[..lines.size]
-  floor.copy_from(@levels[depth].left[..lines.size])
+  @floor.reset(@levels[depth].left[..lines.size])
   for at, chosen in addable {
-    if chosen != 0 {
-      @slots[slot + at].lower_floor(chosen, lines, edit floor, edit @scratch[..lines.size])
-    }
+    first_pair = (slot + at) * @slots.size + slot
+    @floor.allow_for(@slots[slot + at], chosen, @combinable[first_pair..first_pair + at], lines)
   }
 
-  least = taxes.total(lines, floor)
+  least = taxes.total(lines, @floor.left)
   hopeful = mask(k => least[k] < @best.total[k])
   for edit chosen in addable { chosen &= hopeful }
   addable[0] == 0
@@ -150,7 +144,7 @@ inline fn Search.add_slot(edit self, depth: Size, slot: Size, lines: [LineRow], 
   @levels[depth + 1].addable.grow_to(@slots.size, 0)
   for later in slot + 1..@slots.size {
     @levels[depth + 1].addable[later] =
-      permitted & @levels[depth].addable[later] & @combinable[slot * @slots.size + later]
+      permitted & @levels[depth].addable[later] & @combinable[later * @slots.size + slot]
   }
 
   left = @levels[depth + 1].left[..size]

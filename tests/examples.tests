@@ -145,3 +145,18 @@ test "a promotion is left out if it would make the cart cost more" {
   receipt = price([cent, sale] + others, lines)
   expect chosen(receipt) == [1, 2, 3, 4, 5, 6, 7, 8, 9] and paid(receipt) == [90, 90, 103, 200]
 }
+
+test "the better of two deals is found for each of thirty products" {
+  promotions = List.filled_by(60, at => Promotion {
+    name: "p{at}",
+    discount: if at % 2 == 0 { :amount_off(200) } else { :percent_off(10 * percent) },
+    combines: :except(["p{at ^ 1}"]),
+    line_tags: u64(1) << (at / 2),
+  })
+
+  // Every third product costs enough for the percentage to be better.
+  lines =
+    List.filled_by(30, at => line(1, if at % 3 == 0 { 3000 } else { 1000 }, tags: u64(1) << at))
+  receipt = Rules.new(classes, promotions).price(Cart { lines })
+  expect chosen(receipt) == List.filled_by(30, at => 2 * at + if at % 3 == 0 { 1 } else { 0 })
+}
