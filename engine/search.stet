@@ -13,8 +13,8 @@ import ./floor { Floor }
 import ./lanes { Lane, Mask, Row, mask, row, width, zeros }
 import ./taxes { Taxes }
 
-// With fewer slots left to try, it's quicker to try them.
-const min_slots_to_prune = 6
+// If a slot goes with fewer later ones than this, it's quicker to try them all.
+const min_partners_to_prune = 4
 
 // An offer on the way from the empty one to the current one.
 type Level {
@@ -110,7 +110,12 @@ inline fn Search.start(edit self, lines: [LineRow], taxes: Taxes) {
 // could beat the best. Returns whether that leaves no lane to add this slot.
 inline fn Search.prune(edit self, depth: Size, slot: Size, lines: [LineRow], taxes: Taxes) -> Bool {
   edit addable = @levels[depth].addable[slot..@slots.size]
-  if addable.count(chosen => chosen != 0) < min_slots_to_prune { return false }
+  var partners = 0
+  for at in 1..addable.size {
+    partners += Int((addable[0] & addable[at] & @combinable[(slot + at) * @slots.size + slot]) != 0)
+  }
+
+  if partners < min_partners_to_prune { return false }
 
   @floor.reset(@levels[depth].left[..lines.size])
   for at, chosen in addable {
