@@ -1,0 +1,36 @@
+// Runs the package at sizes that are too slow for the ordinary tests, with real threads.
+
+import pricing { Cart, Rules }
+import random
+import ../bench/orders
+import ../tests/plain
+import ../tests/shops { Scale }
+
+data Mismatch { cart: Size }
+
+// Compares one cart in every `stride` with the plain version.
+fn compare(rules: Rules, carts: [Cart], stride: Int = 1) {
+  receipts = rules.price_all(carts)
+  for at in 0..carts.size by stride {
+    if receipts.receipt(at) != plain.price(rules.tax_classes, rules.promotions, carts[at]) {
+      fail Mismatch { cart: at }
+    }
+  }
+}
+
+fn main() {
+  Console.print("a million orders")
+  compare(orders.rules(), orders.carts(1_000_000), stride: 37)
+
+  Console.print("a cart of 10,000 lines")
+  var rng = random.new(1)
+  compare(orders.rules(), [Cart { lines: List.filled_by(10_000, _ => orders.line(edit rng)) }])
+
+  for scale in Scale.all {
+    Console.print("shops with many promotions, at the scale {scale}")
+    for seed in 0..300 {
+      shop = shops.shop(u32(seed), scale, carts: 20, max_lines: 8, max_promotions: 16)
+      compare(Rules.new(shop.classes, shop.promotions), shop.carts)
+    }
+  }
+}

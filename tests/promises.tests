@@ -1,0 +1,93 @@
+// What must never happen to a customer or a store. None of this uses the plain version, so it would
+// catch a mistake that the two versions share.
+
+import pricing { Cart, Promotion, Receipt, Returns, Rules }
+import random
+import ./shops { Scale, Shop }
+
+fn small_shop(seed: u32, scale: Scale) -> Shop {
+  shops.shop(seed, scale, carts: 4, max_lines: 6, max_promotions: 7)
+}
+
+fn receipts_of(shop: Shop) -> List<Receipt> {
+  receipts = Rules.new(shop.classes, shop.promotions).price_all(shop.carts)
+  List.filled_by(receipts.size, at => receipts.receipt(at))
+}
+
+test "every cent of a receipt is accounted for" (seed: u32, scale: Scale) {
+  shop = small_shop(seed, scale)
+  for at, Receipt { totals, offer, lines } in receipts_of(shop) {
+    expect lines.sum(line => line.paid) == totals.total
+    expect lines.sum(line => line.tax) == totals.tax
+    expect lines.sum(line => line.discount) == totals.discount
+    expect offer.sum(saving => saving.amount) == totals.discount
+    for index, bought in shop.carts[at].lines {
+      line = lines[index]
+      added = if shop.classes[bought.tax_class].is_included { 0 } else { line.tax }
+      expect line.discount <= bought.quantity * bought.unit_price
+      expect line.paid == bought.quantity * bought.unit_price - line.discount + added
+    }
+  }
+}
+
+test "returning everything in a shuffled order gives back what was paid" (seed: u32) {
+  var rng = random.new(seed)
+  for receipt in receipts_of(small_shop(seed, each(Scale.pennies, Scale.everyday, Scale.huge))) {
+    var units = List<Int>()
+    for at, line in receipt.lines { units.grow_by(line.quantity, at) }
+    rng.shuffle(edit units)
+
+    var returns = Returns.new(receipt.lines), amount = 0, tax = 0
+    for line in units {
+      refund = returns.refund(line)
+      amount += refund.amount
+      tax += refund.tax
+    }
+
+    expect returns.is_complete() and amount == receipt.totals.total and tax == receipt.totals.tax
+  }
+}
+
+test "running one more promotion never makes a cart cost more" (seed: u32, scale: Scale) {
+  shop = small_shop(seed, scale)
+  receipts = receipts_of(shop)
+  for ended in 0..shop.promotions.size {
+    var without = copy shop
+    without.promotions[ended].line_tags = 0
+    for at, receipt in receipts_of(without) {
+      expect receipts[at].totals.total <= receipt.totals.total
+    }
+  }
+}
+
+test "the store gives only what it offered" (seed: u32, scale: Scale) {
+  shop = small_shop(seed, scale)
+  for at, receipt in receipts_of(shop) {
+    cart = shop.carts[at]
+    used = receipt.offer.map(saving => shop.promotions[saving.promotion])
+    for index, promotion in used {
+      expect (promotion.cart_tags & ~cart.tags) == 0
+      expect receipt.totals.subtotal >= promotion.min_spend
+      if promotion.max_discount is some(cap) { expect receipt.offer[index].amount <= cap }
+      expect used.count(other => other.name == promotion.name) == 1
+      match promotion.combines {
+        :with_any => {}
+        :with_none => expect used.size == 1
+        :except(names) =>
+          expect used.all(other => other.name == promotion.name or not names.has(other.name))
+      }
+    }
+
+    for index, line in cart.lines {
+      is_covered =
+        used.any(promotion => promotion.line_tags is not some(tags) or (tags & line.tags) != 0)
+      expect is_covered or receipt.lines[index].discount == 0
+    }
+  }
+}
+
+test "checkout and a replay agree" (seed: u32, scale: Scale) {
+  shop = small_shop(seed, scale)
+  rules = Rules.new(shop.classes, shop.promotions)
+  expect receipts_of(shop) == shop.carts.map(cart => rules.price(cart))
+}
