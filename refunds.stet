@@ -90,6 +90,8 @@ pub fn Returns.units_left(self, line: Int) -> Int? {
 }
 
 pub fn Returns.is_complete(self) -> Bool {
+  claim result == every line in 0..@lines.size { @units_left(line) == 0 }
+
   @lines.all(line => line.returned == line.priced.quantity)
 }
 
