@@ -18,3 +18,18 @@ SPEC.md is silent on these, so each has a provisional answer.
 4. Nobody gets a promotion that they don't qualify for, or two that may not combine.
 5. No line, tax or refund goes below zero.
 6. A cart costs what the plain version says, to the cent, whatever else is in its batch.
+
+## Other rules
+- A percentage is rounded once for the cart, and a tax once for each class. A half cent goes up.
+- A discount is spread in proportion to what's left on the lines that it covers. Leftover cents go to
+  the lines that lost most in rounding down, and then to the earliest.
+- A promotion that would take nothing off isn't part of an offer.
+- Of offers that cost the same, the first in dictionary order of their promotions' positions wins. So
+  an early coupon may be used even where a later promotion would have made the cart free by itself.
+- A discount on a price that includes tax comes off the whole price, and the tax is worked out from
+  what's left.
+- `buy_get` counts units within one line, so a product should be on one line. A free unit is worth
+  its share of what earlier promotions left, rounded down for the line.
+- The units of a line share its price equally, free ones included, and the first to be returned get
+  the leftover cents.
+- One invalid cart fails its whole batch. `Rules.subtotal` tests a cart beforehand.
