@@ -4,8 +4,9 @@
 pub module
 
 import parallel
+import ./engine/drafts { Page }
 import ./engine/eligibility { Conditions }
-import ./engine/pages { Page, page_size }
+import ./engine/pages { page_size }
 
 part rules, receipts, refunds
 

@@ -21,23 +21,19 @@ pub type Receipts { pages: List<Page>, pub readonly size: Size }
 pub fn Receipts.totals(self, cart: Size) -> Totals {
   require cart < @size
 
-  @pages[cart / page_size].entries[cart % page_size].totals
+  @pages[cart / page_size].totals(cart % page_size)
 }
 
 pub fn Receipts.offer(self, cart: Size) -> [Saving] {
   require cart < @size
 
-  page = @pages[cart / page_size]
-  entry = page.entries[cart % page_size]
-  page.savings[entry.savings_from..entry.savings_to]
+  @pages[cart / page_size].offer(cart % page_size)
 }
 
 pub fn Receipts.lines(self, cart: Size) -> [PricedLine] {
   require cart < @size
 
-  page = @pages[cart / page_size]
-  entry = page.entries[cart % page_size]
-  page.lines[entry.lines_from..entry.lines_to]
+  @pages[cart / page_size].lines(cart % page_size)
 }
 
 // Returns a copy of all three.

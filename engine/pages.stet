@@ -2,23 +2,13 @@
 
 import ../pricing { Cart, Cents, InvalidCart, PricedLine, Rules, Saving, Totals }
 import ./block { LineRow, make_room }
+import ./drafts { Draft, Page }
 import ./lanes { Lane, Row, width }
 import ./search { Search }
 import ./taxes { Taxes }
 
 // This is enough carts to find eight that are alike, and few enough to stay in the cache.
 pub const page_size = 8192
-
-// A cart's totals, and where its lines and its offer are in its page.
-pub data Entry {
-  totals: Totals = Totals { subtotal: 0, discount: 0, tax: 0, total: 0 },
-  lines_from: Size = 0,
-  lines_to: Size = 0,
-  savings_from: Size = 0,
-  savings_to: Size = 0,
-}
-
-pub data Page { entries: List<Entry>, lines: List<PricedLine> = [], savings: List<Saving> = [] }
 
 // The promotions that each cart of a page qualifies for.
 type Candidates { all: List<Size> = [], bounds: List<Size> = [0] }
@@ -27,9 +17,9 @@ inline fn Candidates.of(self, cart: Size) -> [Size] { @all[@bounds[cart]..@bound
 
 // `first` is the position of the page's first cart in its batch.
 pub fn price_page(rules: Rules, carts: [Cart], first: Size) -> Page fails InvalidCart {
-  var page = Page { entries: List.filled(carts.size, Entry {}) }, candidates = Candidates {}
+  var subtotals = List.filled(carts.size, 0), candidates = Candidates {}
   for at, cart in carts {
-    page.entries[at].totals.subtotal = rules.subtotal(cart) catch reason {
+    subtotals[at] = rules.subtotal(cart) catch reason {
       fail InvalidCart { position: first + at, reason }
     }
 
@@ -37,21 +27,20 @@ pub fn price_page(rules: Rules, carts: [Cart], first: Size) -> Page fails Invali
     candidates.bounds.push(candidates.all.size)
   }
 
-  page.lines.reserve(carts.sum(cart => cart.lines.size))
-  page.savings.reserve(candidates.all.size)
-
   // A block takes as long as its hardest cart, so carts that are alike go together.
   var order = List<Size>.filled_by(carts.size, at => at)
   order.sort_by_int(at => carts[at].lines.size)
   order.sort_by_int(at => candidates.of(at).size)
 
-  var pricer = BlockPricer {}
+  var draft = Draft.new(carts), pricer = BlockPricer {}
   for positions in order.chunks(width) {
     pricer.price(rules, carts, candidates, positions)
-    for k, at in positions { pricer.write(k, carts[at], candidates.of(at), at, edit page) }
+    for k, at in positions {
+      pricer.write(k, carts[at], subtotals[at], candidates.of(at), at, edit draft)
+    }
   }
 
-  page
+  draft.finish()
 }
 
 // The working memory for a block, which the next block reuses.
@@ -61,6 +50,7 @@ type BlockPricer {
   search: Search = Search.new(),
   line_paid: List<Row> = [],
   line_tax: List<Row> = [],
+  offer: List<Saving> = [],
 }
 
 simd fn BlockPricer.price(
@@ -90,31 +80,27 @@ simd fn BlockPricer.price(
 
 // Copies a lane's receipt to its position in the page.
 inline fn BlockPricer.write(
-  self,
+  edit self,
   k: Lane,
   cart: Cart,
+  subtotal: Cents,
   candidates: [Size],
   position: Size,
-  edit page: Page,
+  edit draft: Draft,
 ) {
   best = @search.best
-  edit entry = page.entries[position]
-  entry.totals.total = cents(best.total[k])
-
-  entry.savings_from = page.savings.size
+  var totals = Totals { subtotal, discount: 0, tax: 0, total: cents(best.total[k]) }
+  @offer.clear()
   for slot, promotion in candidates {
     amount = cents(best.taken[slot][k])
-    if amount > 0 { page.savings.push(Saving { promotion, amount }) }
-    entry.totals.discount += amount
+    if amount > 0 { @offer.push(Saving { promotion, amount }) }
+    totals.discount += amount
   }
 
-  entry.savings_to = page.savings.size
-
-  entry.lines_from = page.lines.size
   var paid = 0, discount = 0
-  for at, line in cart.lines {
+  for at, edit priced in draft.lines(position) {
     priced = PricedLine {
-      quantity: line.quantity,
+      quantity: cart.lines[at].quantity,
       discount: cents(@lines[at].listed[k] - best.left[at][k]),
       tax: cents(@line_tax[at][k]),
       paid: cents(@line_paid[at][k]),
@@ -122,16 +108,16 @@ inline fn BlockPricer.write(
 
     paid += priced.paid
     discount += priced.discount
-    entry.totals.tax += priced.tax
-    page.lines.push(priced)
+    totals.tax += priced.tax
   }
-
-  entry.lines_to = page.lines.size
 
   // The totals were worked out before any cent was placed, so this is an independent check.
-  if paid != entry.totals.total or discount != entry.totals.discount {
+  if paid != totals.total or discount != totals.discount {
     panic("a cart's lines don't add up to its totals")
   }
+
+  draft.set_totals(position, totals)
+  draft.set_offer(position, @offer)
 }
 
 inline fn cents(amount: F64) -> Cents {

@@ -1,0 +1,69 @@
+// Collects a page's receipts, which are worked out in any order, and lays them out in the carts'
+// order, so that a replay reads straight through memory.
+
+import ../pricing { Cart, PricedLine, Saving, Totals }
+import ./narrow { NarrowTable }
+
+pub type Page {
+  amounts: NarrowTable<4>,
+  line_bounds: NarrowTable<1>,
+  saving_bounds: NarrowTable<1>,
+  all_lines: List<PricedLine>,
+  savings: List<Saving> = [],
+}
+
+pub inline fn Page.totals(self, cart: Size) -> Totals {
+  [subtotal, discount, tax, total] = @amounts.get(cart)
+  Totals { subtotal, discount, tax, total }
+}
+
+pub inline fn Page.offer(self, cart: Size) -> [Saving] {
+  @savings[@saving_bounds.get(cart)[0]..@saving_bounds.get(cart + 1)[0]]
+}
+
+pub inline fn Page.lines(self, cart: Size) -> edit [PricedLine] {
+  @all_lines[@line_bounds.get(cart)[0]..@line_bounds.get(cart + 1)[0]]
+}
+
+// Where a cart's offer is kept until the sizes of all the offers are known.
+data Span { from: Size = 0, size: Size = 0 }
+
+pub type Draft { page: Page, offers: List<Span>, savings: List<Saving> = [] }
+
+pub fn Draft.new(carts: [Cart]) -> Draft {
+  var line_bounds = NarrowTable<1>.zeros(carts.size + 1), line_count = 0
+  for at, cart in carts {
+    line_count += cart.lines.size
+    line_bounds.set(at + 1, [line_count])
+  }
+
+  page = Page {
+    amounts: NarrowTable<4>.zeros(carts.size),
+    line_bounds,
+    saving_bounds: NarrowTable<1>.zeros(carts.size + 1),
+    all_lines: List.filled(line_count, PricedLine { quantity: 1, discount: 0, tax: 0, paid: 0 }),
+  }
+
+  Draft { page, offers: List.filled(carts.size, Span {}) }
+}
+
+pub inline fn Draft.lines(self, cart: Size) -> edit [PricedLine] { @page.lines(cart) }
+
+pub inline fn Draft.set_totals(edit self, cart: Size, totals: Totals) {
+  @page.amounts.set(cart, [totals.subtotal, totals.discount, totals.tax, totals.total])
+}
+
+pub fn Draft.set_offer(edit self, cart: Size, offer: [Saving]) {
+  @offers[cart] = Span { from: @savings.size, size: offer.size }
+  @savings.extend(offer)
+}
+
+pub fn Draft.finish(take self) -> Page {
+  @page.savings.reserve_exact(@offers.sum(offer => offer.size))
+  for at, offer in @offers {
+    @page.savings.extend(@savings[offer.from..offer.from + offer.size])
+    @page.saving_bounds.set(at + 1, [@page.savings.size])
+  }
+
+  @page
+}
