@@ -1,0 +1,102 @@
+// Up to sixteen carts side by side, with a cart in each lane and a row for each line.
+
+import ../pricing { Cart }
+import ./layout { Department }
+import ./rows {
+  Lane, Mask, Row, Words, amount_bits, amount_mask, line_bits, max_lines, row, unreachable, width,
+  words, zero_words, zeros,
+}
+import ./sorting { Pair }
+
+// A line is packed into a pair of words, so that sorting brings each department's lines together.
+// The key has its department, position and quantity, and the value has its tax class and price.
+const quantity_bits = 16
+const department_shift = quantity_bits + line_bits
+pub const max_classes = 1 << (32 - amount_bits)
+
+// A department's number is that of its lowest tag.
+pub const no_department = 64
+
+pub inline fn department(line: Pair) -> Words { words(k => line.key[k] >> department_shift) }
+
+pub inline fn position(line: Pair) -> Words {
+  words(k => (line.key[k] >> quantity_bits) & (max_lines - 1))
+}
+
+pub inline fn quantity(line: Pair) -> Words { words(k => line.key[k] & ((1 << quantity_bits) - 1)) }
+pub inline fn tax_class(line: Pair) -> Words { words(k => line.value[k] >> amount_bits) }
+pub inline fn unit_price(line: Pair) -> Row { row(k => F32(line.value[k] & amount_mask)) }
+
+// What packing needs to know about a store.
+pub type Catalog {
+  class_count: Int where 0 <= it <= max_classes,
+  promoted_tags: u64 = 0,
+
+  // For each tag, its department as it appears in a key, and the tags of all the others.
+  departments: [u32; no_department + 1] = [no_department << department_shift; no_department + 1],
+  foreign_tags: [u64; no_department + 1] = [0; no_department + 1],
+}
+
+pub fn Catalog.new(departments: [Department], class_count: Size) -> Catalog {
+  var catalog = Catalog { class_count: min(class_count, max_classes) }
+  for Department { tags, .. } in departments { catalog.promoted_tags |= tags }
+  for Department { tags, .. } in departments {
+    for tag in 0..no_department {
+      if ((tags >> tag) & 1) == 0 { continue }
+      catalog.departments[tag] = u32(tags.trailing_zeros()) << department_shift
+      catalog.foreign_tags[tag] = catalog.promoted_tags & ~tags
+    }
+  }
+
+  catalog
+}
+
+pub data Block {
+  lines: List<Pair> = [],  // It has room to be sorted. Padding has no units and costs nothing.
+  size: Int where 0 <= it <= max_lines = 0,
+  line_counts: Words = zero_words,
+  low_tags: Words = zero_words,
+  high_tags: Words = zero_words,
+}
+
+// Starts on a block whose carts have at most this many lines each.
+pub inline fn Block.reset(edit self, size: Int) {
+  @size = size
+  @lines.grow_to(size + sorting.group_size, Pair { key: zero_words, value: zero_words })
+  for at, edit line in @lines[..size] {
+    key = u32((no_department << department_shift) | (at << quantity_bits))
+    line = Pair { key: [key; width], value: zero_words }
+  }
+}
+
+// Puts a cart in a lane. Returns false if a line doesn't fit in its words, has an unknown tax class
+// or is in two departments.
+pub inline fn Block.load(edit self, k: Lane, cart: Cart, catalog: Catalog) -> Bool {
+  require cart.lines.size <= @size
+
+  @line_counts[k] = u32(cart.lines.size)
+  @low_tags[k] = u32(cart.tags & 0xffff_ffff)
+  @high_tags[k] = u32(cart.tags >> 32)
+
+  edit packed = @lines[..cart.lines.size]
+  var foreign: u64 = 0
+  for at, line in cart.lines {
+    if line.quantity >= 1 << quantity_bits
+        or line.unit_price >= unreachable
+        or line.tax_class >= catalog.class_count {
+      return false
+    }
+
+    tag = (line.tags & catalog.promoted_tags).trailing_zeros()
+    foreign |= line.tags & catalog.foreign_tags[tag]
+    packed[at].key[k] = catalog.departments[tag] | u32(at << quantity_bits) | u32(line.quantity)
+    packed[at].value[k] = u32(line.tax_class << amount_bits) | u32(line.unit_price)
+  }
+
+  foreign == 0
+}
+
+// Tests whether a lane's cart has all of some tags, which are given in two halves.
+pub inline fn Block.has_tags(self, k: Lane, low: u32, high: u32) -> Bool {
+  ((low & ~@low_tags[k]) | (high & ~@high_tags[k])) == 0
+}
