@@ -7,6 +7,8 @@ import parallel
 import ./engine/drafts { Page }
 import ./engine/eligibility { Conditions }
 import ./engine/pages { page_size }
+import ./shortcut/layout { Layout }
+import ./shortcut/pricer { Store }
 
 part rules, receipts, refunds
 

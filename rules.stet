@@ -41,6 +41,7 @@ pub type Rules {
   pub readonly tax_classes: List<TaxClass>,
   pub readonly promotions: List<Promotion>,
   internal conditions: Conditions,
+  internal shortcut: Store,
   combinable: List<Bool>,  // A square table, with a row and a column for each promotion.
 }
 
@@ -81,7 +82,9 @@ pub fn Rules.new(take tax_classes: List<TaxClass>, take promotions: List<Promoti
   }
 
   conditions = Conditions.new(promotions)
-  Rules { tax_classes, promotions, conditions, combinable }
+  layout = Layout.new(promotions, (first, second) => combinable[first * count + second])
+  shortcut = Store.new(tax_classes, promotions, layout)
+  Rules { tax_classes, promotions, conditions, shortcut, combinable }
 }
 
 internal fn Rules.may_combine(self, first: Int, second: Int) -> Bool {

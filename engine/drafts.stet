@@ -2,6 +2,8 @@
 // order, so that a replay reads straight through memory.
 
 import ../pricing { Cart, PricedLine, Saving, Totals }
+import ../shortcut/rows { Lane, Words }
+import ../shortcut/savings
 import ./narrow { NarrowTable }
 
 pub type Page {
@@ -26,9 +28,18 @@ pub inline fn Page.lines(self, cart: Size) -> edit [PricedLine] {
 }
 
 // Where a cart's offer is kept until the sizes of all the offers are known.
-data Span { from: Size = 0, size: Size = 0 }
+data Span {
+  from: Size = 0,
+  size: Size = 0,
+  lane: Lane? = none,  // Its column in the packed rows, if it's there.
+}
 
-pub type Draft { page: Page, offers: List<Span>, savings: List<Saving> = [] }
+pub type Draft {
+  page: Page,
+  offers: List<Span>,
+  savings: List<Saving> = [],
+  packed: List<Words> = [],
+}
 
 pub fn Draft.new(carts: [Cart]) -> Draft {
   var line_bounds = NarrowTable<1>.zeros(carts.size + 1), line_count = 0
@@ -58,10 +69,34 @@ pub fn Draft.set_offer(edit self, cart: Size, offer: [Saving]) {
   @savings.extend(offer)
 }
 
+// Keeps the offers of a block of carts, and returns the position of their first row.
+pub inline fn Draft.add_packed_offers(edit self, offers: [Words]) -> Size {
+  first_row = @packed.size
+  @packed.extend(offers)
+  first_row
+}
+
+pub inline fn Draft.set_packed_offer(
+  edit self,
+  cart: Size,
+  first_row: Size,
+  lane: Lane,
+  size: Size,
+) {
+  @offers[cart] = Span { from: first_row, size, lane }
+}
+
 pub fn Draft.finish(take self) -> Page {
   @page.savings.reserve_exact(@offers.sum(offer => offer.size))
   for at, offer in @offers {
-    @page.savings.extend(@savings[offer.from..offer.from + offer.size])
+    if offer.lane is some(k) {
+      for words in @packed[offer.from..offer.from + offer.size] {
+        @page.savings.push(savings.unpack(words[k]))
+      }
+    } else {
+      @page.savings.extend(@savings[offer.from..offer.from + offer.size])
+    }
+
     @page.saving_bounds.set(at + 1, [@page.savings.size])
   }
 

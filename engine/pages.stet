@@ -1,6 +1,7 @@
 // Prices a page of carts, which is the share of a batch that one core takes at a time.
 
 import ../pricing { Cart, Cents, InvalidCart, PricedLine, Rules, Saving, Totals }
+import ../shortcut/trials
 import ./block { LineRow, make_room }
 import ./drafts { Draft, Page }
 import ./lanes { Lane, Row, width }
@@ -10,37 +11,57 @@ import ./taxes { Taxes }
 // This is enough carts to find eight that are alike, and few enough to stay in the cache.
 pub const page_size = 8192
 
-// The promotions that each cart of a page qualifies for.
-type Candidates { all: List<Size> = [], bounds: List<Size> = [0] }
+// A cart that needs the search. Its candidates are the promotions that it qualifies for, which are
+// a range in a list for the page.
+data Task { cart: Size, subtotal: Cents, candidates_from: Size, candidates_to: Size }
 
-inline fn Candidates.of(self, cart: Size) -> [Size] { @all[@bounds[cart]..@bounds[cart + 1]] }
+inline fn Task.candidates(self, all: [Size]) -> [Size] { all[@candidates_from..@candidates_to] }
 
 // `first` is the position of the page's first cart in its batch.
 pub fn price_page(rules: Rules, carts: [Cart], first: Size) -> Page fails InvalidCart {
-  var subtotals = List.filled(carts.size, 0), candidates = Candidates {}
-  for at, cart in carts {
-    subtotals[at] = rules.subtotal(cart) catch reason {
-      fail InvalidCart { position: first + at, reason }
-    }
-
-    rules.conditions.find_met(cart, edit candidates.all)
-    candidates.bounds.push(candidates.all.size)
-  }
-
-  // A block takes as long as its hardest cart, so carts that are alike go together.
-  var order = List<Size>.filled_by(carts.size, at => at)
-  order.sort_by_int(at => carts[at].lines.size)
-  order.sort_by_int(at => candidates.of(at).size)
-
-  var draft = Draft.new(carts), pricer = BlockPricer {}
-  for positions in order.chunks(width) {
-    pricer.price(rules, carts, candidates, positions)
-    for k, at in positions {
-      pricer.write(k, carts[at], subtotals[at], candidates.of(at), at, edit draft)
-    }
+  var draft = Draft.new(carts)
+  declined = trials.price(rules.shortcut, carts, edit draft)
+  price_by_search(rules, carts, declined, edit draft) catch invalid {
+    fail InvalidCart { ..invalid, position: first + invalid.position }
   }
 
   draft.finish()
+}
+
+// Writes the receipts of the carts at these positions, whatever their promotions are.
+pub fn price_by_search(rules: Rules, carts: [Cart], positions: [Size], edit draft: Draft)
+    fails InvalidCart {
+  if positions.is_empty() { return }
+
+  var tasks = List<Task>(), candidates = List<Size>()
+  for position in positions {
+    subtotal = rules.subtotal(carts[position]) catch reason {
+      fail InvalidCart { position, reason }
+    }
+
+    candidates_from = candidates.size
+    rules.conditions.find_met(carts[position], edit candidates)
+    tasks.push(Task { cart: position, subtotal, candidates_from, candidates_to: candidates.size })
+  }
+
+  // A block takes as long as its hardest cart, so carts that are alike go together.
+  tasks.sort_by_int(task => carts[task.cart].lines.size)
+  tasks.sort_by_int(task => task.candidates(candidates).size)
+
+  var pricer = BlockPricer {}
+  for group in tasks.chunks(width) {
+    pricer.price(rules, carts, candidates, group)
+    for k, task in group {
+      pricer.write(
+        k,
+        carts[task.cart],
+        task.subtotal,
+        task.candidates(candidates),
+        task.cart,
+        edit draft,
+      )
+    }
+  }
 }
 
 // The working memory for a block, which the next block reuses.
@@ -57,18 +78,18 @@ simd fn BlockPricer.price(
   edit self,
   rules: Rules,
   carts: [Cart],
-  candidates: Candidates,
-  positions: [Size],
+  candidates: [Size],
+  tasks: [Task],
 ) {
-  require positions.size <= width
+  require tasks.size <= width
 
-  block.load(edit @lines, carts, positions)
+  block.load(edit @lines, carts, tasks.map(task => task.cart))
   @taxes.load(@lines, rules.tax_classes)
 
   var slots = 0
-  for at in positions { slots = max(slots, candidates.of(at).size) }
+  for task in tasks { slots = max(slots, task.candidates(candidates).size) }
   @search.reset(slots)
-  for k, at in positions { @search.add_cart(k, rules, candidates.of(at)) }
+  for k, task in tasks { @search.add_cart(k, rules, task.candidates(candidates)) }
   @search.run(@lines, @taxes)
 
   size = @lines.size

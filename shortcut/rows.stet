@@ -114,3 +114,6 @@ pub inline fn Fraction.rounded(self, amount: Row) -> Row {
   (quotient, rest) = @divide(amount)
   row(k => if rest[k] + rest[k] >= @denominator[k] { quotient[k] + 1.0 } else { quotient[k] })
 }
+
+// Converts one of a promotion's numbers, which can be of any size.
+pub fn threshold(number: Int) -> F32 { F32(min(number, unreachable)) }

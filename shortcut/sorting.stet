@@ -8,6 +8,7 @@ pub const group_size = 4
 
 // This sorts after any other word.
 pub const last_word: u32 = u32.max_value()
+pub const last_words: Words = [last_word; width]
 
 // There's room for a row for each line, and a few more.
 pub const max_rows = max_lines + 4 * group_size
@@ -41,14 +42,14 @@ pub data Pair { key: Words, value: Words }
 
 // Sorts the first `size` rows, lowest first. It overwrites the rest of their last group.
 pub simd fn sort(edit keys: [Words], size: Int) {
-  sort_by_network(edit keys, size, [last_word; width], (a, b) => {
+  sort_by_network(edit keys, size, last_words, (a, b) => {
     low = words(k => min(a[k], b[k]))
     (low, other(a, b, low))
   })
 }
 
 pub simd fn sort_pairs(edit pairs: [Pair], size: Int) {
-  padding = Pair { key: [last_word; width], value: [0; width] }
+  padding = Pair { key: last_words, value: [0; width] }
   sort_by_network(edit pairs, size, padding, (a, b) => {
     low = Pair {
       key: words(k => min(a.key[k], b.key[k])),

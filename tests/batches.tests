@@ -1,17 +1,35 @@
 // Compares whole batches with the plain version.
 
 import pricing {
-  Cart, CartError, InvalidCart, Line, Promotion, Rules, TaxClass, cart_limit, percent,
+  Cart, CartError, InvalidCart, Line, Promotion, Receipt, Rules, TaxClass, cart_limit, percent,
 }
+import ../engine/drafts { Draft }
 import ../engine/pages { page_size }
 import ./plain
 import ./shops { Scale, Shop }
 
 fn expect_same_as_plain(shop: Shop) {
-  receipts = Rules.new(shop.classes, shop.promotions).price_all(shop.carts)
+  rules = Rules.new(shop.classes, shop.promotions)
+  receipts = rules.price_all(shop.carts)
   expect receipts.size == shop.carts.size
+
+  // The search is also tried on the carts that the shortcut took.
+  var draft = Draft.new(shop.carts)
+  pages.price_by_search(
+    rules,
+    shop.carts,
+    List<Size>.filled_by(shop.carts.size, at => at),
+    edit draft,
+  )
+  searched = draft.finish()
   for at, cart in shop.carts {
-    expect receipts.receipt(at) == plain.price(shop.classes, shop.promotions, cart)
+    expected = plain.price(shop.classes, shop.promotions, cart)
+    expect receipts.receipt(at) == expected
+    expect Receipt {
+      totals: searched.totals(at),
+      offer: searched.offer(at),
+      lines: searched.lines(at),
+    } == expected
   }
 }
 
@@ -23,6 +41,19 @@ test "short carts match the plain version" (seed: u32, scale: Scale, carts: FewC
 
 test "long carts match the plain version" (seed: u32, scale: Scale) {
   expect_same_as_plain(shops.shop(seed, scale, carts: 3, max_lines: 90, max_promotions: 4))
+}
+
+test "carts that suit the shortcut match the plain version" (
+  seed: u32,
+  scale: Scale,
+  carts: FewCarts,
+) {
+  expect_same_as_plain(shops.regular_shop(seed, scale, carts, max_lines: 8))
+}
+
+test "long carts that suit the shortcut match the plain version" (seed: u32) {
+  scale = each(Scale.pennies, Scale.everyday)
+  expect_same_as_plain(shops.regular_shop(seed, scale, carts: 2, max_lines: 90))
 }
 
 // These qualify for enough promotions that the search skips some offers.

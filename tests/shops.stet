@@ -32,6 +32,64 @@ pub fn shop(
   }
 }
 
+const department_tags: List<u64> = [1, 1 << 31, 1 << 63, (1 << 5) | (1 << 40)]
+
+// Makes a shop that suits the shortcut. Each department has deals that exclude each other, and then
+// come promotions for the whole cart. Many are worth about the same as another, or next to nothing.
+pub fn regular_shop(seed: u32, scale: Scale, carts: Size, max_lines: Size) -> Shop {
+  var rng = random.new(seed), promotions = List<Promotion>()
+  for at in 0..rng.below(7) {
+    line_tags = department_tags[rng.below(department_tags.size)]
+    rivals = promotions.filter(other => other.line_tags == line_tags)
+    var deal = promotion(edit rng, scale, at, 1)
+    if rivals.last() is some(rival) and rng.chance(0.4) {
+      deal.discount = nudged(edit rng, rival.discount)
+    }
+
+    promotions.push(Promotion {
+      ..deal,
+      line_tags,
+      combines: :except(rivals.map(rival => rival.name)),
+    })
+  }
+
+  deal_count = promotions.size
+  for at in deal_count..deal_count + rng.below(4) {
+    var sale = Promotion { ..promotion(edit rng, scale, at, 1), line_tags: none }
+    if sale.combines is not :with_none {
+      sale.combines = :except(["p{deal_count + rng.below(at - deal_count + 1)}"])
+      while sale.discount is :amount_off_each(_) | :buy_get(_) {
+        sale.discount = discount(edit rng, scale)
+      }
+    }
+
+    promotions.push(sale)
+  }
+
+  highest_rate = [10 * percent, 30 * percent, 100 * percent, 1000 * percent][rng.below(4)]
+  classes = List.filled_by(1 + rng.below(6), _ => {
+    class = tax_class(edit rng)
+    TaxClass { ..class, rate: min(class.rate, highest_rate) }
+  })
+
+  var all_carts = List.filled_by(carts, _ => cart(edit rng, scale, classes.size, max_lines))
+  for edit made in all_carts {
+    for edit line in made.lines {
+      line.tags = 2 | (u64(1) << [0, 5, 7, 31, 40, 63][rng.below(6)])
+    }
+  }
+
+  Shop { classes, promotions, carts: all_carts }
+}
+
+fn nudged(edit rng: Rng, original: Discount) -> Discount {
+  match original {
+    :percent_off(rate) => :percent_off(max(rate - 1000 * rng.below(3), 0))
+    :amount_off(cents) | :amount_off_each(cents) => :amount_off(cents + rng.below(4))
+    :buy_get(_) => original
+  }
+}
+
 fn tax_class(edit rng: Rng) -> TaxClass {
   rates = [0, 88_750, 20 * percent, 50 * percent, 1000 * percent, rng.below(1000 * percent)]
   TaxClass { rate: rates[rng.below(rates.size)], is_included: rng.chance(0.4) }

@@ -1,0 +1,192 @@
+// Prices one offer for each cart of a block, to the cent.
+
+import ../engine/drafts { Draft }
+import ../engine/eligibility { Conditions }
+import ../pricing { PricedLine, Promotion, TaxClass, Totals }
+import ./block { Block, Catalog }
+import ./deals { DealTable, Deals }
+import ./layout { Layout }
+import ./plans { Bill, PlanTable, Plans, Ranking }
+import ./rows { Lane, Mask, Row, Words, amount_mask, mask, row, to_words, words, zero_words, zeros }
+import ./shares { Share }
+import ./sorting { last_word, last_words }
+import ./taxes { LineRow, Survey, TaxTable }
+import ./savings
+
+// The most that a cart may cost at list prices with tax. It's far enough below `unreachable` that
+// an estimate can be compared with it.
+pub const max_cost = 4_000_000
+
+// A store's rules, in the form that the shortcut reads.
+pub data Store {
+  catalog: Catalog,
+  taxes: TaxTable,
+  deals: DealTable,
+  plans: PlanTable,
+  irregular: Conditions,
+}
+
+pub fn Store.new(classes: [TaxClass], promotions: [Promotion], layout: Layout) -> Store {
+  Store {
+    catalog: Catalog.new(layout.departments, classes.size),
+    taxes: TaxTable.new(classes.first_items(block.max_classes)),
+    deals: DealTable.new(layout.departments, promotions),
+    plans: PlanTable.new(layout, promotions),
+    irregular: Conditions.new(layout.irregular.map(at => promotions[at])),
+  }
+}
+
+// Four numbers for each lane: the fields of a PricedLine, or of Totals.
+type Fields = [Words; 4]
+
+// The working memory for a block, which the next block reuses. Its methods are called in order.
+pub data Pricer {
+  carts: Block = Block {},
+  survey: Survey = Survey {},
+  deals: Deals = Deals.new(),
+  plans: Plans = Plans.new(),
+  lines: List<LineRow> = [],
+  left: List<Row> = [],
+  shares: List<Share> = [],
+  keys: List<Words> = [],
+
+  // The receipts. Each lane's savings come first in its column of `saved`.
+  totals: Fields = [zero_words; 4],
+  priced: List<Fields> = [],
+  saved: List<Words> = [],
+  saving_counts: Words = zero_words,
+}
+
+// Starts on the carts that have been loaded. Returns the lanes whose amounts fit.
+pub simd fn Pricer.choose_deals(edit self, store: Store) -> Mask {
+  size = @carts.size
+  @lines.grow_to(size, LineRow {})
+  @left.grow_to(size, zeros)
+  @shares.grow_to(size, Share {})
+  @keys.grow_to(size + sorting.group_size, zero_words)
+  @priced.grow_to(size, [zero_words; 4])
+
+  @survey = store.taxes.unpack(@carts.lines[..size], edit @lines[..size])
+  sorting.sort_pairs(edit @carts.lines, size)
+  @deals.choose(store.deals, @carts)
+  mask(k => @survey.subtotal[k] + @survey.added_tax[k] <= F32(max_cost))
+}
+
+// Takes off the deals that were chosen, and compares the plans.
+pub simd fn Pricer.rank_plans(edit self, store: Store) -> Ranking {
+  size = @carts.size
+  @saved.clear()
+  @saved.grow_to(@deals.choices.size, last_words)
+  @deals.apply(store.deals, @carts.lines[..size], edit @left[..size], edit @saved, edit @keys)
+
+  var units = zeros, sum = zeros, added_tax = zeros
+  for at, line in @lines[..size] {
+    left = @left[at]
+    units = row(k => units[k] + F32(line.quantity[k]))
+    sum = row(k => sum[k] + left[k])
+    added_tax = row(k => left[k].mul_add(line.added_rate[k], added_tax[k]))
+  }
+
+  listed = Bill { sum: @survey.subtotal, added_tax: @survey.added_tax }
+  @plans.rank(store.plans, @carts, units, listed, Bill { sum, added_tax })
+}
+
+// Works out the receipts under these plans. Only the lanes in `used` hold a cart that fits.
+pub simd fn Pricer.finish(edit self, store: Store, plan: Words, used: Mask) {
+  @undo_deals_for_solos(plan, store.plans.first_solo)
+  @plans.trace_steps(store.plans, plan)
+
+  size = @carts.size
+  edit left = @left[..size]
+  var sum = zeros
+  for amount in left { sum = row(k => sum[k] + amount[k]) }
+  for step in @plans.steps {
+    shares.spread([step.amount], [sum], left, edit @shares[..size], edit @keys, _ => zero_words)
+    for at, share in @shares[..size] { left[at] = row(k => left[at][k] - share.amount[k]) }
+    sum = row(k => sum[k] - step.amount[k])
+    @saved.push(savings.pack(step.label, step.amount))
+  }
+
+  added_tax = store.taxes.charge(edit @lines[..size], left, edit @shares[..size], edit @keys)
+  @add_up(@sort_savings(), added_tax, used)
+}
+
+inline fn Pricer.undo_deals_for_solos(edit self, plan: Words, first_solo: u32) {
+  if mask(k => plan[k] >= first_solo) == 0 { return }
+  for at, line in @lines[..@carts.size] {
+    edit left = @left[at]
+    left = row(k => if plan[k] >= first_solo { line.listed[k] } else { left[k] })
+  }
+
+  for edit saving in @saved {
+    saving = words(k => if plan[k] >= first_solo { last_word } else { saving[k] })
+  }
+}
+
+// Puts each offer in the rules' order, and returns the sum of its savings.
+inline fn Pricer.sort_savings(edit self) -> Row {
+  size = @saved.size
+  @saved.grow_to(size.round_up(sorting.group_size), last_words)
+  sorting.sort(edit @saved, size)
+
+  var counts = zeros, sum = zeros, used_rows = 0
+  for saving in @saved[..size] {
+    counts = row(k => if saving[k] != last_word { counts[k] + 1.0 } else { counts[k] })
+    sum = row(k => if saving[k] != last_word {
+      sum[k] + F32(saving[k] & amount_mask)
+    } else {
+      sum[k]
+    })
+
+    used_rows += Int(mask(k => saving[k] != last_word) != 0)
+  }
+
+  @saved.truncate(used_rows)
+  @saving_counts = to_words(counts)
+  sum
+}
+
+inline fn Pricer.add_up(edit self, discount: Row, added_tax: Row, used: Mask) {
+  var all_paid = zeros, all_taken = zeros, all_tax = zeros, lowest = zeros
+  for at, line in @lines[..@carts.size] {
+    left = @left[at]
+    taken = row(k => line.listed[k] - left[k])
+    paid = row(k => if line.added_rate[k] > 0.0 { left[k] + line.tax[k] } else { left[k] })
+    @priced[at] = [line.quantity, to_words(taken), to_words(line.tax), to_words(paid)]
+
+    all_paid = row(k => all_paid[k] + paid[k])
+    all_taken = row(k => all_taken[k] + taken[k])
+    all_tax = row(k => all_tax[k] + line.tax[k])
+    lowest = rows.lesser(lowest, rows.lesser(rows.lesser(left, taken), line.tax))
+  }
+
+  // The totals were worked out before any cent was placed, so this is an independent check.
+  total = row(k => @survey.subtotal[k] - discount[k] + added_tax[k])
+  sound = mask(k => (all_paid[k] == total[k]) & (all_taken[k] == discount[k]) & (lowest[k] >= 0.0))
+  if (used & ~sound) != 0 {
+    panic("a cart's lines don't add up to its totals, or go below zero")
+  }
+
+  @totals = [to_words(@survey.subtotal), to_words(discount), to_words(all_tax), to_words(total)]
+}
+
+// Copies a lane's receipt to the draft, which has been given `saved` as the rows from `first_row`.
+pub inline fn Pricer.write(self, k: Lane, cart: Size, first_row: Size, edit draft: Draft) {
+  draft.set_totals(cart, Totals {
+    subtotal: @totals[0][k],
+    discount: @totals[1][k],
+    tax: @totals[2][k],
+    total: @totals[3][k],
+  })
+
+  draft.set_packed_offer(cart, first_row, k, @saving_counts[k])
+  edit lines = draft.lines(cart)
+  for at, fields in @priced[..lines.size] {
+    lines[at] = PricedLine {
+      quantity: fields[0][k],
+      discount: fields[1][k],
+      tax: fields[2][k],
+      paid: fields[3][k],
+    }
+  }
+}
