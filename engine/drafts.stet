@@ -86,19 +86,34 @@ pub inline fn Draft.set_packed_offer(
   @offers[cart] = Span { from: first_row, size, lane }
 }
 
-pub fn Draft.finish(take self) -> Page {
-  @page.savings.reserve_exact(@offers.sum(offer => offer.size))
-  for at, offer in @offers {
-    if offer.lane is some(k) {
-      for words in @packed[offer.from..offer.from + offer.size] {
-        @page.savings.push(savings.unpack(words[k]))
-      }
-    } else {
-      @page.savings.extend(@savings[offer.from..offer.from + offer.size])
-    }
+// Tests whether another offer is cheaper than a cart's, or ties and comes first in dictionary
+// order.
+pub fn Draft.is_beaten(self, cart: Size, total: Int, offer: [Saving]) -> Bool {
+  held_total = @page.totals(cart).total
+  if total != held_total { return total < held_total }
 
-    @page.saving_bounds.set(at + 1, [@page.savings.size])
+  var held = List<Saving>()
+  @copy_offer(cart, edit held)
+  offer.map(saving => saving.promotion) < held.map(saving => saving.promotion)
+}
+
+inline fn Draft.copy_offer(self, cart: Size, edit out: List<Saving>) {
+  Span { from, size, lane } = @offers[cart]
+  if lane is some(k) {
+    for words in @packed[from..from + size] { out.push(savings.unpack(words[k])) }
+  } else {
+    out.extend(@savings[from..from + size])
+  }
+}
+
+pub fn Draft.finish(take self) -> Page {
+  var ordered = List<Saving>()
+  ordered.reserve_exact(@offers.sum(offer => offer.size))
+  for cart in 0..@offers.size {
+    @copy_offer(cart, edit ordered)
+    @page.saving_bounds.set(cart + 1, [ordered.size])
   }
 
+  @page.savings = ordered
   @page
 }

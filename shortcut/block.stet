@@ -59,6 +59,25 @@ pub data Block {
   high_tags: Words = zero_words,
 }
 
+// Replaces the block with the carts at these positions. Returns the lanes that could be loaded.
+pub inline fn Block.load_all(
+  edit self,
+  carts: [Cart],
+  positions: [Size],
+  catalog: Catalog,
+) -> Mask {
+  require positions.size <= width
+
+  var longest = 0, loaded: Mask = 0
+  for at in positions { longest = max(longest, carts[at].lines.size) }
+  @reset(longest)
+  for k, at in positions {
+    if @load(k, carts[at], catalog) { loaded |= Mask(1) << k }
+  }
+
+  loaded
+}
+
 // Starts on a block whose carts have at most this many lines each.
 pub inline fn Block.reset(edit self, size: Int) {
   @size = size

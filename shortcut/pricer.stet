@@ -2,7 +2,7 @@
 
 import ../engine/drafts { Draft }
 import ../engine/eligibility { Conditions }
-import ../pricing { PricedLine, Promotion, TaxClass, Totals }
+import ../pricing { PricedLine, Promotion, Saving, TaxClass, Totals }
 import ./block { Block, Catalog }
 import ./deals { DealTable, Deals }
 import ./layout { Layout }
@@ -168,6 +168,12 @@ inline fn Pricer.add_up(edit self, discount: Row, added_tax: Row, used: Mask) {
   }
 
   @totals = [to_words(@survey.subtotal), to_words(discount), to_words(all_tax), to_words(total)]
+}
+
+pub fn Pricer.total(self, k: Lane) -> Int { @totals[3][k] }
+
+pub fn Pricer.offer(self, k: Lane) -> List<Saving> {
+  @saved[..@saving_counts[k]].map(saving => savings.unpack(saving[k]))
 }
 
 // Copies a lane's receipt to the draft, which has been given `saved` as the rows from `first_row`.

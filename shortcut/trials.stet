@@ -1,68 +1,147 @@
 // Takes a page's carts through the shortcut, sixteen at a time.
+//
+// A cart's first trial prices the offer that looks best. Where others come too close to rule out,
+// each gets a retrial in a lane of a later block, and replaces the receipt if it wins.
 
 import ../engine/drafts { Draft }
 import ../pricing { Cart }
-import ./doubts
+import ./doubts { Doubt }
 import ./margins { Margins }
+import ./plans { Ranking }
 import ./pricer { Pricer, Store }
-import ./rows { Mask, mask, max_lines, width }
+import ./rows { Lane, Mask, for_lanes_in, mask, max_lines, width }
+
+// A cart that could need more retrials than this goes to the search, which can skip some of them.
+const max_retrials = 4096
+
+data Retrial {
+  cart: Size,
+
+  // The cart's doubts, and how to settle them.
+  doubts_from: Size = 0,
+  doubts_to: Size = 0,
+  variant: Size = 0,
+
+  plan: Size? = none,  // If none, it's the one that looks best after those deals.
+}
+
+type Trials {
+  pricer: Pricer = Pricer {},
+  doubts: List<Doubt> = [],
+  waiting: List<Retrial> = [],
+  declined: List<Size> = [],
+
+  // The cart in each lane of the block. The retrials have the first lanes.
+  positions: List<Size> = [],
+  retrials: List<Retrial> = [],
+}
 
 // Writes the receipts of the carts that suit the shortcut, and returns the positions of the others,
 // in order. Those include any that are invalid.
 pub fn price(store: Store, carts: [Cart], edit draft: Draft) -> List<Size> {
-  var order = List<Size>(), declined = List<Size>(), irregular = List<Size>()
+  var trials = Trials {}, order = List<Size>(), irregular = List<Size>()
   for at, cart in carts {
     irregular.clear()
     store.irregular.find_met(cart, edit irregular)
     if irregular.is_empty() and cart.lines.size <= max_lines {
       order.push(at)
     } else {
-      declined.push(at)
+      trials.declined.push(at)
     }
   }
 
   // A block takes as long as its longest cart, so carts of the same size go together.
   order.sort_by_int(at => carts[at].lines.size)
-  var pricer = Pricer {}
-  for positions in order.chunks(width) {
-    price_block(edit pricer, store, carts, positions, edit draft, edit declined)
+  var done = 0
+  while done < order.size or not trials.waiting.is_empty() {
+    done += trials.fill_lanes(order[done..])
+    trials.price_block(store, carts, edit draft)
   }
 
-  declined.sort()
-  declined
+  trials.declined.sort()
+  trials.declined
 }
 
-simd fn price_block(
-  edit pricer: Pricer,
-  store: Store,
-  carts: [Cart],
-  positions: [Size],
-  edit draft: Draft,
-  edit declined: List<Size>,
-) {
-  require 0 < positions.size <= width
-
-  pricer.carts.reset(carts[positions[positions.size - 1]].lines.size)
-  var used: Mask = 0
-  for k, at in positions {
-    if pricer.carts.load(k, carts[at], store.catalog) { used |= Mask(1) << k }
+// Chooses the next block's trials, and returns how many of the new carts it took.
+fn Trials.fill_lanes(edit self, untried: [Size]) -> Size {
+  @positions.clear()
+  @retrials.clear()
+  while @retrials.size < width and @waiting.pop() is some(retrial) {
+    @retrials.push(retrial)
+    @positions.push(retrial.cart)
   }
 
-  used &= pricer.choose_deals(store)
-  ranking = pricer.rank_plans(store)
-  margins = Margins.new(pricer.carts.line_counts, pricer.survey, ranking)
-  var certain = used & ~mask(k => margins.may_plan_win(k, ranking.cost[k], ranking.runner_up[k]))
-  doubts.for_doubts(pricer.deals, pricer.carts.lines, margins, used, (k, _) => {
-    certain &= ~(Mask(1) << k)
-  })
+  taken = untried.first_items(width - @retrials.size)
+  @positions.extend(taken)
+  taken.size
+}
 
-  pricer.finish(store, ranking.plan, used)
-  first_row = draft.add_packed_offers(pricer.saved)
-  for k, at in positions {
-    if ((certain >> k) & 1) != 0 {
-      pricer.write(k, at, first_row, edit draft)
-    } else {
-      declined.push(at)
+simd fn Trials.price_block(edit self, store: Store, carts: [Cart], edit draft: Draft) {
+  var used = @pricer.carts.load_all(carts, @positions, store.catalog)
+  used &= @pricer.choose_deals(store)
+  for_lanes_in(first_lanes(@positions.size) & ~used, k => @declined.push(@positions[k]))
+  for k, retrial in @retrials {
+    doubts.settle(
+      @doubts[retrial.doubts_from..retrial.doubts_to],
+      retrial.variant,
+      k,
+      edit @pricer.deals,
+    )
+  }
+
+  var ranking = @pricer.rank_plans(store)
+  for k, retrial in @retrials {
+    if retrial.plan is some(plan) { ranking.plan[k] = u32(plan) }
+  }
+
+  @call_retrials(ranking, used)
+  @pricer.finish(store, ranking.plan, used)
+
+  first_row = draft.add_packed_offers(@pricer.saved)
+  for_lanes_in(used, k => {
+    cart = @positions[k]
+    if k >= @retrials.size or draft.is_beaten(cart, @pricer.total(k), @pricer.offer(k)) {
+      @pricer.write(k, cart, first_row, edit draft)
     }
+  })
+}
+
+inline fn first_lanes(count: Size) -> Mask { Mask((1 << count) - 1) }
+
+inline fn Trials.call_retrials(edit self, ranking: Ranking, used: Mask) {
+  margins = Margins.new(@pricer.carts.line_counts, @pricer.survey, ranking)
+  close_plans = mask(k => margins.may_plan_win(k, ranking.cost[k], ranking.runner_up[k]))
+  for_lanes_in(close_plans & used, k => @retry_plans(k, ranking.cost[k], ranking.plan[k], margins))
+
+  close_deals = doubts.suspects(@pricer.deals, @pricer.carts.lines, margins)
+  for_lanes_in(close_deals & used & ~first_lanes(@retrials.size), k => @retry_deals(k, margins))
+}
+
+fn Trials.retry_plans(edit self, k: Lane, best_cost: F32, best_plan: Size, margins: Margins) {
+  trial = @retrials.get(k) else Retrial { cart: @positions[k] }
+  if trial.plan is not none { return }
+
+  for plan in @pricer.plans.open {
+    if plan != best_plan and margins.may_plan_win(k, best_cost, @pricer.plans.cost(plan, k)) {
+      @waiting.push(Retrial { ..trial, plan })
+    }
+  }
+}
+
+fn Trials.retry_deals(edit self, k: Lane, margins: Margins) {
+  cart = @positions[k]
+  doubts_from = @doubts.size
+  doubts.find(@pricer.deals, @pricer.carts.lines, margins, k, edit @doubts)
+
+  // Without a slope, as when a sale makes the cart free, a larger deal may be no better at all.
+  limit = max_retrials / @pricer.plans.open.size
+  if margins.slope[k] > 0.0
+      and doubts.count_variants(@doubts[doubts_from..], limit) is some(count) {
+    for variant in 1..count {
+      @waiting.push(Retrial { cart, doubts_from, doubts_to: @doubts.size, variant })
+    }
+  } else {
+    @doubts.truncate(doubts_from)
+    @declined.push(cart)
   }
 }

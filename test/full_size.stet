@@ -32,5 +32,11 @@ fn main() {
       shop = shops.shop(u32(seed), scale, carts: 20, max_lines: 8, max_promotions: 16)
       compare(Rules.new(shop.classes, shop.promotions), shop.carts)
     }
+
+    Console.print("shops that suit the shortcut, at the scale {scale}")
+    for seed in 0..2000 {
+      shop = shops.regular_shop(u32(seed), scale, carts: 40, max_lines: 2 << (seed % 6))
+      compare(Rules.new(shop.classes, shop.promotions), shop.carts)
+    }
   }
 }
