@@ -6,7 +6,7 @@ pub module
 import parallel
 import ./engine/drafts { Page }
 import ./engine/eligibility { Conditions }
-import ./engine/pages { page_size }
+import ./engine/pages { PageBits }
 import ./shortcut/layout { Layout }
 import ./shortcut/pricer { Store }
 
@@ -56,10 +56,12 @@ pub fn Rules.price(self, cart: Cart) -> Receipt fails CartError {
 
 // Prices a batch of carts, on all cores. If any is invalid, it fails with the first of those.
 pub fn Rules.price_all(self, carts: [Cart]) -> Receipts fails InvalidCart {
+  page_bits = pages.page_bits_for(carts.size)
+  page_size = 1 << page_bits
   priced = parallel.filled_by(carts.size.ceil_div(page_size), page => {
     first = page * page_size
     pages.price_page(self, carts[first..min(first + page_size, carts.size)], first)
   })
 
-  Receipts { pages: priced, size: carts.size }
+  Receipts { pages: priced, page_bits, size: carts.size }
 }

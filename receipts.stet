@@ -16,24 +16,26 @@ pub data Saving { promotion: Size, amount: Cents }
 pub data Receipt { totals: Totals, offer: List<Saving>, lines: List<PricedLine> }
 
 // The receipts for a batch, which are found by each cart's position in it.
-pub type Receipts { pages: List<Page>, pub readonly size: Size }
+pub type Receipts { pages: List<Page>, page_bits: PageBits, pub readonly size: Size }
+
+inline fn Receipts.place_in_page(self, cart: Size) -> Size { cart & ((1 << @page_bits) - 1) }
 
 pub fn Receipts.totals(self, cart: Size) -> Totals {
   require cart < @size
 
-  @pages[cart / page_size].totals(cart % page_size)
+  @pages[cart >> @page_bits].totals(@place_in_page(cart))
 }
 
 pub fn Receipts.offer(self, cart: Size) -> [Saving] {
   require cart < @size
 
-  @pages[cart / page_size].offer(cart % page_size)
+  @pages[cart >> @page_bits].offer(@place_in_page(cart))
 }
 
 pub fn Receipts.lines(self, cart: Size) -> [PricedLine] {
   require cart < @size
 
-  @pages[cart / page_size].lines(cart % page_size)
+  @pages[cart >> @page_bits].lines(@place_in_page(cart))
 }
 
 // Returns a copy of all three.

@@ -1,15 +1,26 @@
 // Prices a page of carts, which is the share of a batch that one core takes at a time.
 
 import ../pricing { Cart, Cents, InvalidCart, PricedLine, Rules, Saving, Totals }
-import ../shortcut/trials
+import ../shortcut/trials { Trials }
 import ./block { LineRow, make_room }
 import ./drafts { Draft, Page }
 import ./lanes { Lane, Row, width }
 import ./search { Search }
 import ./taxes { Taxes }
 
-// This is enough carts to find eight that are alike, and few enough to stay in the cache.
-pub const page_size = 8192
+// A sheet is enough carts to fill blocks with ones that are alike, and few enough to stay in the
+// cache.
+const sheet_bits = 11
+pub const sheet_size = 1 << sheet_bits
+
+// A page's size is a power of two. The largest have lists of several megabytes, which the system
+// supplies far more quickly than the same memory in small pieces.
+pub type PageBits = Int where sheet_bits <= it <= 16
+
+// Makes at least 16 pages where it can, so that the cores finish at about the same time.
+pub fn page_bits_for(batch_size: Size) -> PageBits {
+  (batch_size / 32).bit_width().clamp(sheet_bits, 16)
+}
 
 // A cart that needs the search. Its candidates are the promotions that it qualifies for, which are
 // a range in a list for the page.
@@ -19,10 +30,16 @@ inline fn Task.candidates(self, all: [Size]) -> [Size] { all[@candidates_from..@
 
 // `first` is the position of the page's first cart in its batch.
 pub fn price_page(rules: Rules, carts: [Cart], first: Size) -> Page fails InvalidCart {
-  var draft = Draft.new(carts)
-  declined = trials.price(rules.shortcut, carts, edit draft)
-  price_by_search(rules, carts, declined, edit draft) catch invalid {
-    fail InvalidCart { ..invalid, position: first + invalid.position }
+  var draft = Draft.new(carts), trials = Trials.new()
+  for start in 0..carts.size by sheet_size {
+    sheet = carts[start..].first_items(sheet_size)
+    draft.start_sheet(sheet.size)
+    declined = trials.price(rules.shortcut, sheet, edit draft)
+    price_by_search(rules, sheet, declined, edit draft) catch invalid {
+      fail InvalidCart { ..invalid, position: first + start + invalid.position }
+    }
+
+    draft.end_sheet()
   }
 
   draft.finish()

@@ -23,16 +23,24 @@ pub data Store {
   taxes: TaxTable,
   deals: DealTable,
   plans: PlanTable,
-  irregular: Conditions,
+  irregular: Conditions?,
+  perk_tags: u64,  // The cart tags that any deal or sale asks for.
 }
 
 pub fn Store.new(classes: [TaxClass], promotions: [Promotion], layout: Layout) -> Store {
+  var perk_tags: u64 = 0
+  for at in layout.departments.flat_map(department => department.deals) + layout.plans.flatten() {
+    perk_tags |= promotions[at].cart_tags
+  }
+
+  irregular = layout.irregular.map(at => promotions[at])
   Store {
     catalog: Catalog.new(layout.departments, classes.size),
     taxes: TaxTable.new(classes.first_items(block.max_classes)),
     deals: DealTable.new(layout.departments, promotions),
     plans: PlanTable.new(layout, promotions),
-    irregular: Conditions.new(layout.irregular.map(at => promotions[at])),
+    irregular: if irregular.is_empty() { none } else { Conditions.new(irregular) },
+    perk_tags,
   }
 }
 

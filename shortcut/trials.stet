@@ -1,4 +1,4 @@
-// Takes a page's carts through the shortcut, sixteen at a time.
+// Takes a sheet of carts through the shortcut, sixteen at a time.
 //
 // A cart's first trial prices the offer that looks best. Where others come too close to rule out,
 // each gets a retrial in a lane of a later block, and replaces the receipt if it wins.
@@ -9,6 +9,7 @@ import ./doubts { Doubt }
 import ./margins { Margins }
 import ./plans { Ranking }
 import ./pricer { Pricer, Store }
+import ./queue
 import ./rows { Lane, Mask, for_lanes_in, mask, max_lines, width }
 
 // A cart that could need more retrials than this goes to the search, which can skip some of them.
@@ -25,7 +26,7 @@ data Retrial {
   plan: Size? = none,  // If none, it's the one that looks best after those deals.
 }
 
-type Trials {
+pub type Trials {
   pricer: Pricer = Pricer {},
   doubts: List<Doubt> = [],
   waiting: List<Retrial> = [],
@@ -36,30 +37,20 @@ type Trials {
   retrials: List<Retrial> = [],
 }
 
+pub fn Trials.new() -> Trials { Trials {} }
+
 // Writes the receipts of the carts that suit the shortcut, and returns the positions of the others,
 // in order. Those include any that are invalid.
-pub fn price(store: Store, carts: [Cart], edit draft: Draft) -> List<Size> {
-  var trials = Trials {}, order = List<Size>(), irregular = List<Size>()
-  for at, cart in carts {
-    irregular.clear()
-    store.irregular.find_met(cart, edit irregular)
-    if irregular.is_empty() and cart.lines.size <= max_lines {
-      order.push(at)
-    } else {
-      trials.declined.push(at)
-    }
-  }
-
-  // A block takes as long as its longest cart, so carts of the same size go together.
-  order.sort_by_int(at => carts[at].lines.size)
+pub fn Trials.price(edit self, store: Store, carts: [Cart], edit draft: Draft) -> List<Size> {
+  order = queue.arrange(store, carts, edit @declined)
   var done = 0
-  while done < order.size or not trials.waiting.is_empty() {
-    done += trials.fill_lanes(order[done..])
-    trials.price_block(store, carts, edit draft)
+  while done < order.size or not @waiting.is_empty() {
+    done += @fill_lanes(order[done..])
+    @price_block(store, carts, order[done..], edit draft)
   }
 
-  trials.declined.sort()
-  trials.declined
+  @declined.sort()
+  @declined.take()
 }
 
 // Chooses the next block's trials, and returns how many of the new carts it took.
@@ -76,9 +67,17 @@ fn Trials.fill_lanes(edit self, untried: [Size]) -> Size {
   taken.size
 }
 
-simd fn Trials.price_block(edit self, store: Store, carts: [Cart], edit draft: Draft) {
+simd fn Trials.price_block(
+  edit self,
+  store: Store,
+  carts: [Cart],
+  upcoming: [Size],
+  edit draft: Draft,
+) {
   var used = @pricer.carts.load_all(carts, @positions, store.catalog)
+  prefetch(carts, upcoming, 0)
   used &= @pricer.choose_deals(store)
+  prefetch(carts, upcoming, 1)
   for_lanes_in(first_lanes(@positions.size) & ~used, k => @declined.push(@positions[k]))
   for k, retrial in @retrials {
     doubts.settle(
@@ -94,8 +93,10 @@ simd fn Trials.price_block(edit self, store: Store, carts: [Cart], edit draft: D
     if retrial.plan is some(plan) { ranking.plan[k] = u32(plan) }
   }
 
+  prefetch(carts, upcoming, 2)
   @call_retrials(ranking, used)
   @pricer.finish(store, ranking.plan, used)
+  prefetch(carts, upcoming, 3)
 
   first_row = draft.add_packed_offers(@pricer.saved)
   for_lanes_in(used, k => {
@@ -104,6 +105,13 @@ simd fn Trials.price_block(edit self, store: Store, carts: [Cart], edit draft: D
       @pricer.write(k, cart, first_row, edit draft)
     }
   })
+}
+
+inline fn prefetch(carts: [Cart], upcoming: [Size], quarter: Int) {
+  for at in 4 * quarter..min(4 * quarter + 4, upcoming.size) {
+    lines = carts[upcoming[at]].lines
+    for line in 0..=lines.size by 2 { lines.prefetch(line) }
+  }
 }
 
 inline fn first_lanes(count: Size) -> Mask { Mask((1 << count) - 1) }

@@ -4,7 +4,7 @@ import pricing {
   Cart, CartError, InvalidCart, Line, Promotion, Receipt, Rules, TaxClass, cart_limit, percent,
 }
 import ../engine/drafts { Draft }
-import ../engine/pages { page_size }
+import ../engine/pages { sheet_size }
 import ./plain
 import ./shops { Scale, Shop }
 
@@ -15,12 +15,14 @@ fn expect_same_as_plain(shop: Shop) {
 
   // The search is also tried on the carts that the shortcut took.
   var draft = Draft.new(shop.carts)
+  draft.start_sheet(shop.carts.size)
   pages.price_by_search(
     rules,
     shop.carts,
     List<Size>.filled_by(shop.carts.size, at => at),
     edit draft,
   )
+  draft.end_sheet()
   searched = draft.finish()
   for at, cart in shop.carts {
     expected = plain.price(shop.classes, shop.promotions, cart)
@@ -68,7 +70,7 @@ test "carts with many offers match the plain version" (seed: u32, scale: Scale) 
 
 test "a batch of several pages matches the plain version" {
   expect_same_as_plain(
-    shops.shop(1, :everyday, carts: 2 * page_size + 5, max_lines: 2, max_promotions: 3)
+    shops.shop(1, :everyday, carts: 2 * sheet_size + 5, max_lines: 2, max_promotions: 3)
   )
 }
 
@@ -86,9 +88,9 @@ test "the largest cart at the highest tax is exact" {
 
 test "a batch names its first invalid cart" {
   rules = Rules.new([], [])
-  var carts = List.filled(3 * page_size, Cart { lines: [] })
-  first = page_size + 100
-  for at in [first, first + page_size] {
+  var carts = List.filled(3 * sheet_size, Cart { lines: [] })
+  first = sheet_size + 100
+  for at in [first, first + sheet_size] {
     carts[at].lines.push(Line { unit_price: 1, tax_class: 7 })
   }
 

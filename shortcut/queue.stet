@@ -1,0 +1,47 @@
+// Puts carts that are alike next to each other, since a block takes as long as its hardest cart.
+
+import ../pricing { Cart }
+import ./pricer { Store }
+import ./rows { max_lines }
+
+// Returns the positions of the carts that the shortcut should try, and appends the others'.
+//
+// Carts whose tags earn them nothing come first, since their blocks can skip some promotions. They
+// go from short to long, and the rest from long to short, so that neighbors are about the same
+// size.
+pub fn arrange(store: Store, carts: [Cart], edit declined: List<Size>) -> List<Size> {
+  var longest = 0
+  for cart in carts { longest = max(longest, cart.lines.size) }
+  last = 2 * min(longest, max_lines) + 1
+  unsuited = u16(last + 1)
+
+  var bins = carts.map(cart => {
+    size = cart.lines.size
+    has_perks = Int((cart.tags & store.perk_tags) != 0)
+    if size > max_lines { unsuited } else { u16(size + has_perks * (last - 2 * size)) }
+  })
+
+  if store.irregular is some(conditions) {
+    var met = List<Size>()
+    for at, cart in carts {
+      met.clear()
+      conditions.find_met(cart, edit met)
+      if not met.is_empty() { bins[at] = unsuited }
+    }
+  }
+
+  var starts = List.filled(last + 3, 0)
+  for bin in bins { starts[Int(bin) + 1] += 1 }
+  for bin in 1..starts.size { starts[bin] += starts[bin - 1] }
+  suited = starts[unsuited]
+
+  var order = List<Size>.filled(carts.size, 0)
+  for at, bin in bins {
+    order[starts[bin]] = at
+    starts[bin] += 1
+  }
+
+  declined.extend(order[suited..])
+  order.truncate(suited)
+  order
+}
