@@ -31,13 +31,11 @@ fn checksum(receipts: Receipts) -> Int {
   var hash = 0
   for at in 0..receipts.size {
     totals = receipts.totals(at)
-    var sum = totals.subtotal + 3 * totals.discount + 5 * totals.tax + 9 * totals.total
-    for saving in receipts.offer(at) { sum += (saving.promotion + 1) * saving.amount }
+    var sum = totals.subtotal + totals.discount + totals.tax + totals.total
+    for saving in receipts.offer(at) { sum += saving.promotion + saving.amount }
 
     lines = receipts.lines(at)
-    for index, line in lines {
-      sum += (index + 1) * (line.quantity + line.discount + 2 * line.tax + 4 * line.paid)
-    }
+    for line in lines { sum += line.quantity + line.discount + line.tax + line.paid }
 
     if at % 10 == 0 {
       var returns = Returns.new(lines)

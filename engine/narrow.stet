@@ -3,34 +3,32 @@
 import arrays
 import hint
 
-// `high` has the upper halves of the numbers, and is empty as long as they're all 0.
-pub type NarrowTable<columns> { low: List<[u32; columns]>, high: List<[u32; columns]> }
+// All the rows are in one of these lists, so a single test tells which, and checks an index too.
+pub type NarrowTable<columns> { narrow: List<[u32; columns]>, wide: List<[Int; columns]> }
 
-pub fn NarrowTable.zeros(rows: Size) -> NarrowTable<columns> {
-  NarrowTable { low: List.filled(rows, [u32(0); columns]), high: [] }
+pub fn NarrowTable.with_room(rows: Size) -> NarrowTable<columns> {
+  var narrow = List<[u32; columns]>()
+  narrow.reserve_exact(rows)
+  NarrowTable { narrow, wide: [] }
 }
 
-pub inline fn NarrowTable.get(self, at: Size) -> [Int; columns] {
-  low = @low[at]
-  if @high.is_empty() { return arrays.map(low, half => Int(half)) }
+pub inline fn NarrowTable.get(self, at: Size, column: Size) -> Int {
+  if at < @narrow.size { return @narrow[at][column] }
 
   hint.cold_path()
-  var numbers = [0; columns]
-  for k in 0..columns { numbers[k] = (Int(@high[at][k]) << 32) | Int(low[k]) }
-  numbers
+  @wide[at][column]
 }
 
-// The numbers can't be negative.
-pub inline fn NarrowTable.set(edit self, at: Size, numbers: [Int; columns]) {
-  var bits = 0
-  for k in 0..columns {
-    @low[at][k] = u32(numbers[k] & 0xffff_ffff)
-    bits |= numbers[k]
+pub inline fn NarrowTable.push(edit self, numbers: [Int; columns]) {
+  if @wide.is_empty() and numbers.all(number => 0 <= number <= 0xffff_ffff) {
+    @narrow.push(arrays.map(numbers, number => u32(number)))
+  } else {
+    @push_wide(numbers)
   }
+}
 
-  if (bits >> 32) == 0 and @high.is_empty() { return }
-
-  hint.cold_path()
-  @high.grow_to(@low.size, [u32(0); columns])
-  @high[at] = arrays.map(numbers, number => u32(number >> 32))
+fn NarrowTable.push_wide(edit self, numbers: [Int; columns]) {
+  hint.no_inline()
+  for row in @narrow.take() { @wide.push(arrays.map(row, number => Int(number))) }
+  @wide.push(numbers)
 }

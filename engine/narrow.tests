@@ -1,19 +1,13 @@
-type Position = Int where 0 <= it < 3
-type Number = Int where it >= 0
-
-test "a table returns what it was last given" (steps: [(Position, Number, u32)]) {
-  var narrow = NarrowTable<2>.zeros(3), expected = [[0, 0]; 3]
-  for (at, first, second) in steps {
-    expected[at] = [first, Int(second)]
-    narrow.set(at, expected[at])
-    for other in 0..3 { expect narrow.get(other) == expected[other] }
+fn expect_kept(rows: [[Int; 2]]) {
+  var narrow = NarrowTable<2>.with_room(1)
+  for count, added in rows {
+    narrow.push(added)
+    for at in 0..=count { expect [narrow.get(at, 0), narrow.get(at, 1)] == rows[at] }
   }
 }
 
-test "a small number replaces a large one" {
-  var narrow = NarrowTable<1>.zeros(1)
-  for number in [(1 << 32) - 1, 1 << 32, Int.max_value(), 7] {
-    narrow.set(0, [number])
-    expect narrow.get(0) == [number]
-  }
+test "a table returns what it was given" (rows: [[Int; 2]]) { expect_kept(rows) }
+
+test "small numbers can come before and after a large one" {
+  expect_kept([[1, (1 << 32) - 1], [2, each(1 << 32, Int.max_value())], [3, 7]])
 }

@@ -3,7 +3,7 @@
 import ../pricing { Cart, Cents, InvalidCart, PricedLine, Rules, Saving, Totals }
 import ../shortcut/trials { Trials }
 import ./block { LineRow, make_room }
-import ./drafts { Draft, Page }
+import ./drafts { Draft, Page, Searched }
 import ./lanes { Lane, Row, width }
 import ./search { Search }
 import ./taxes { Taxes }
@@ -33,22 +33,22 @@ pub fn price_page(rules: Rules, carts: [Cart], first: Size) -> Page fails Invali
   var draft = Draft.new(carts), trials = Trials.new()
   for start in 0..carts.size by sheet_size {
     sheet = carts[start..].first_items(sheet_size)
-    draft.start_sheet(sheet.size)
-    declined = trials.price(rules.shortcut, sheet, edit draft)
-    price_by_search(rules, sheet, declined, edit draft) catch invalid {
+    declined = trials.price(rules.shortcut, sheet)
+    searched = price_by_search(rules, sheet, declined) catch invalid {
       fail InvalidCart { ..invalid, position: first + start + invalid.position }
     }
 
-    draft.end_sheet()
+    draft.add_sheet(sheet, trials.receipts, trials.places, searched)
   }
 
   draft.finish()
 }
 
-// Writes the receipts of the carts at these positions, whatever their promotions are.
-pub fn price_by_search(rules: Rules, carts: [Cart], positions: [Size], edit draft: Draft)
+// Prices the carts at these positions, whatever their promotions are.
+pub fn price_by_search(rules: Rules, carts: [Cart], positions: [Size]) -> Searched
     fails InvalidCart {
-  if positions.is_empty() { return }
+  var searched = Searched { page: Page.new(positions.size), carts: [] }
+  if positions.is_empty() { return searched }
 
   var tasks = List<Task>(), candidates = List<Size>()
   for position in positions {
@@ -74,11 +74,15 @@ pub fn price_by_search(rules: Rules, carts: [Cart], positions: [Size], edit draf
         carts[task.cart],
         task.subtotal,
         task.candidates(candidates),
-        task.cart,
-        edit draft,
+        edit searched.page,
       )
+      searched.carts.push((task.cart, searched.carts.size))
     }
   }
+
+  searched.page.close()
+  searched.carts.sort_by_int(((cart, _)) => cart)
+  searched
 }
 
 // The working memory for a block, which the next block reuses.
@@ -89,6 +93,7 @@ type BlockPricer {
   line_paid: List<Row> = [],
   line_tax: List<Row> = [],
   offer: List<Saving> = [],
+  priced: List<PricedLine> = [],
 }
 
 simd fn BlockPricer.price(
@@ -123,8 +128,7 @@ inline fn BlockPricer.write(
   cart: Cart,
   subtotal: Cents,
   candidates: [Size],
-  position: Size,
-  edit draft: Draft,
+  edit page: Page,
 ) {
   best = @search.best
   var totals = Totals { subtotal, discount: 0, tax: 0, total: cents(best.total[k]) }
@@ -136,9 +140,10 @@ inline fn BlockPricer.write(
   }
 
   var paid = 0, discount = 0
-  for at, edit priced in draft.lines(position) {
+  @priced.clear()
+  for at, line in cart.lines {
     priced = PricedLine {
-      quantity: cart.lines[at].quantity,
+      quantity: line.quantity,
       discount: cents(@lines[at].listed[k] - best.left[at][k]),
       tax: cents(@line_tax[at][k]),
       paid: cents(@line_paid[at][k]),
@@ -147,6 +152,7 @@ inline fn BlockPricer.write(
     paid += priced.paid
     discount += priced.discount
     totals.tax += priced.tax
+    @priced.push(priced)
   }
 
   // The totals were worked out before any cent was placed, so this is an independent check.
@@ -154,8 +160,7 @@ inline fn BlockPricer.write(
     panic("a cart's lines don't add up to its totals")
   }
 
-  draft.set_totals(position, totals)
-  draft.set_offer(position, @offer)
+  page.add(totals, @offer, @priced)
 }
 
 inline fn cents(amount: F64) -> Cents {

@@ -10,7 +10,7 @@ import ./rows {
   Fraction, Lane, Row, Words, amount_bits, amount_mask, row, threshold, unreachable, width, words,
   zero_words, zeros,
 }
-import ./savings
+import ./packed
 import ./sorting { Pair }
 
 const whole_rate = F32(100 * percent)
@@ -52,7 +52,7 @@ type Rivals {
 }
 
 fn Rivals.set(edit self, department: Int, position: Size, deal: Promotion) {
-  @label.set(department, savings.label(position))
+  @label.set(department, packed.label(position))
   @low_tags.set(department, u32(deal.cart_tags & 0xffff_ffff))
   @high_tags.set(department, u32(deal.cart_tags >> 32))
   @min_spend.set(department, threshold(deal.min_spend))
@@ -261,7 +261,7 @@ inline fn Deals.round_down(edit self, deals: DealTable, lines: [Pair], edit save
       }
     }
 
-    saved[at] = savings.pack(label, own.amount)
+    saved[at] = packed.saving(label, own.amount)
     amount = row(k => if department[k] == next[k] { amount[k] } else { own.amount[k] })
     whole = row(k => if department[k] == next[k] { whole[k] } else { own.whole[k] })
     (share, loss) = Fraction.of_whole(amount, whole).divide(own.weight)

@@ -33,7 +33,8 @@ test "each department gets the deal that takes the most off it" (seed: u32) {
 
     expected = plain.price_offer([], shop.promotions, cart, offer.sorted())
     for at, line in expected.lines { expect left[at][k] == F32(line.paid) }
-    packed = saved.map(lanes => lanes[k]).filter(word => word != sorting.last_word).sorted()
-    expect packed.map(savings.unpack) == expected.offer.filter(saving => saving.amount > 0)
+    taken = expected.offer.filter(saving => saving.amount > 0)
+    expect saved.map(lanes => lanes[k]).filter(word => word != sorting.last_word).sorted()
+      == taken.map(saving => packed.label(saving.promotion) | u32(saving.amount))
   }
 }

@@ -8,7 +8,7 @@ import ../pricing { Promotion, percent }
 import ./block { Block }
 import ./layout { Layout }
 import ./rows { Fraction, Row, Words, row, threshold, unreachable, width, words, zero_words, zeros }
-import ./savings
+import ./packed
 
 const whole_rate = F32(100 * percent)
 const barred = F32.infinity()
@@ -64,7 +64,7 @@ pub fn PlanTable.new(layout: Layout, promotions: [Promotion]) -> PlanTable {
 fn adding(position: Size, promotion: Promotion) -> Plan {
   cap = promotion.max_discount else unreachable
   Plan {
-    label: savings.label(position),
+    label: packed.label(position),
     low_tags: u32(promotion.cart_tags & 0xffff_ffff),
     high_tags: u32(promotion.cart_tags >> 32),
     min_spend: F32(promotion.min_spend),

@@ -1,6 +1,5 @@
 // Prices one offer for each cart of a block, to the cent.
 
-import ../engine/drafts { Draft }
 import ../engine/eligibility { Conditions }
 import ../pricing { PricedLine, Promotion, Saving, TaxClass, Totals }
 import ./block { Block, Catalog }
@@ -10,8 +9,8 @@ import ./plans { Bill, PlanTable, Plans, Ranking }
 import ./rows { Lane, Mask, Row, Words, amount_mask, mask, row, to_words, words, zero_words, zeros }
 import ./shares { Share }
 import ./sorting { last_word, last_words }
-import ./taxes { LineRow, Survey, TaxTable }
-import ./savings
+import ./taxes { Charged, LineRow, Survey, TaxTable }
+import ./packed { Packed }
 
 // The most that a cart may cost at list prices with tax. It's far enough below `unreachable` that
 // an estimate can be compared with it.
@@ -44,9 +43,6 @@ pub fn Store.new(classes: [TaxClass], promotions: [Promotion], layout: Layout) -
   }
 }
 
-// Four numbers for each lane: the fields of a PricedLine, or of Totals.
-type Fields = [Words; 4]
-
 // The working memory for a block, which the next block reuses. Its methods are called in order.
 pub data Pricer {
   carts: Block = Block {},
@@ -57,12 +53,7 @@ pub data Pricer {
   left: List<Row> = [],
   shares: List<Share> = [],
   keys: List<Words> = [],
-
-  // The receipts. Each lane's savings come first in its column of `saved`.
-  totals: Fields = [zero_words; 4],
-  priced: List<Fields> = [],
   saved: List<Words> = [],
-  saving_counts: Words = zero_words,
 }
 
 // Starts on the carts that have been loaded. Returns the lanes whose amounts fit.
@@ -72,7 +63,6 @@ pub simd fn Pricer.choose_deals(edit self, store: Store) -> Mask {
   @left.grow_to(size, zeros)
   @shares.grow_to(size, Share {})
   @keys.grow_to(size + sorting.group_size, zero_words)
-  @priced.grow_to(size, [zero_words; 4])
 
   @survey = store.taxes.unpack(@carts.lines[..size], edit @lines[..size])
   sorting.sort_pairs(edit @carts.lines, size)
@@ -99,8 +89,15 @@ pub simd fn Pricer.rank_plans(edit self, store: Store) -> Ranking {
   @plans.rank(store.plans, @carts, units, listed, Bill { sum, added_tax })
 }
 
-// Works out the receipts under these plans. Only the lanes in `used` hold a cart that fits.
-pub simd fn Pricer.finish(edit self, store: Store, plan: Words, used: Mask) {
+// Adds the receipts under these plans, and returns the size of each offer. Only the lanes in `used`
+// hold a cart that fits.
+pub simd fn Pricer.finish(
+  edit self,
+  store: Store,
+  plan: Words,
+  used: Mask,
+  edit receipts: Packed,
+) -> Words {
   @undo_deals_for_solos(plan, store.plans.first_solo)
   @plans.trace_steps(store.plans, plan)
 
@@ -112,11 +109,13 @@ pub simd fn Pricer.finish(edit self, store: Store, plan: Words, used: Mask) {
     shares.spread([step.amount], [sum], left, edit @shares[..size], edit @keys, _ => zero_words)
     for at, share in @shares[..size] { left[at] = row(k => left[at][k] - share.amount[k]) }
     sum = row(k => sum[k] - step.amount[k])
-    @saved.push(savings.pack(step.label, step.amount))
+    @saved.push(packed.saving(step.label, step.amount))
   }
 
-  added_tax = store.taxes.charge(edit @lines[..size], left, edit @shares[..size], edit @keys)
-  @add_up(@sort_savings(), added_tax, used)
+  tax = store.taxes.charge(edit @lines[..size], left, edit @shares[..size], edit @keys)
+  (sizes, discount) = @write_offers(edit receipts)
+  @write_lines(discount, tax, used, edit receipts)
+  sizes
 }
 
 inline fn Pricer.undo_deals_for_solos(edit self, plan: Words, first_solo: u32) {
@@ -131,36 +130,42 @@ inline fn Pricer.undo_deals_for_solos(edit self, plan: Words, first_solo: u32) {
   }
 }
 
-// Puts each offer in the rules' order, and returns the sum of its savings.
-inline fn Pricer.sort_savings(edit self) -> Row {
+// Puts each offer in the rules' order, and returns its size and the sum of its savings.
+inline fn Pricer.write_offers(edit self, edit receipts: Packed) -> (Words, Row) {
   size = @saved.size
   @saved.grow_to(size.round_up(sorting.group_size), last_words)
   sorting.sort(edit @saved, size)
 
-  var counts = zeros, sum = zeros, used_rows = 0
+  var counts = zeros, sum = zeros
   for saving in @saved[..size] {
+    if mask(k => saving[k] != last_word) == 0 { break }
+    receipts.push_saving(saving)
     counts = row(k => if saving[k] != last_word { counts[k] + 1.0 } else { counts[k] })
     sum = row(k => if saving[k] != last_word {
       sum[k] + F32(saving[k] & amount_mask)
     } else {
       sum[k]
     })
-
-    used_rows += Int(mask(k => saving[k] != last_word) != 0)
   }
 
-  @saved.truncate(used_rows)
-  @saving_counts = to_words(counts)
-  sum
+  (to_words(counts), sum)
 }
 
-inline fn Pricer.add_up(edit self, discount: Row, added_tax: Row, used: Mask) {
+inline fn Pricer.write_lines(self, discount: Row, tax: Charged, used: Mask, edit receipts: Packed) {
+  total = row(k => @survey.subtotal[k] - discount[k] + tax.added[k])
+  receipts.push_record(
+    to_words(@survey.subtotal),
+    to_words(discount),
+    to_words(tax.all),
+    to_words(total),
+  )
+
   var all_paid = zeros, all_taken = zeros, all_tax = zeros, lowest = zeros
   for at, line in @lines[..@carts.size] {
     left = @left[at]
     taken = row(k => line.listed[k] - left[k])
     paid = row(k => if line.added_rate[k] > 0.0 { left[k] + line.tax[k] } else { left[k] })
-    @priced[at] = [line.quantity, to_words(taken), to_words(line.tax), to_words(paid)]
+    receipts.push_record(line.quantity, to_words(taken), to_words(line.tax), to_words(paid))
 
     all_paid = row(k => all_paid[k] + paid[k])
     all_taken = row(k => all_taken[k] + taken[k])
@@ -169,38 +174,13 @@ inline fn Pricer.add_up(edit self, discount: Row, added_tax: Row, used: Mask) {
   }
 
   // The totals were worked out before any cent was placed, so this is an independent check.
-  total = row(k => @survey.subtotal[k] - discount[k] + added_tax[k])
-  sound = mask(k => (all_paid[k] == total[k]) & (all_taken[k] == discount[k]) & (lowest[k] >= 0.0))
+  sound = mask(
+    k => (all_paid[k] == total[k])
+      & (all_taken[k] == discount[k])
+      & (all_tax[k] == tax.all[k])
+      & (lowest[k] >= 0.0)
+  )
   if (used & ~sound) != 0 {
     panic("a cart's lines don't add up to its totals, or go below zero")
-  }
-
-  @totals = [to_words(@survey.subtotal), to_words(discount), to_words(all_tax), to_words(total)]
-}
-
-pub fn Pricer.total(self, k: Lane) -> Int { @totals[3][k] }
-
-pub fn Pricer.offer(self, k: Lane) -> List<Saving> {
-  @saved[..@saving_counts[k]].map(saving => savings.unpack(saving[k]))
-}
-
-// Copies a lane's receipt to the draft, which has been given `saved` as the rows from `first_row`.
-pub inline fn Pricer.write(self, k: Lane, cart: Size, first_row: Size, edit draft: Draft) {
-  draft.set_totals(cart, Totals {
-    subtotal: @totals[0][k],
-    discount: @totals[1][k],
-    tax: @totals[2][k],
-    total: @totals[3][k],
-  })
-
-  draft.set_packed_offer(cart, first_row, k, @saving_counts[k])
-  edit lines = draft.lines(cart)
-  for at, fields in @priced[..lines.size] {
-    lines[at] = PricedLine {
-      quantity: fields[0][k],
-      discount: fields[1][k],
-      tax: fields[2][k],
-      paid: fields[3][k],
-    }
   }
 }

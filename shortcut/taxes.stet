@@ -91,18 +91,20 @@ pub simd fn TaxTable.unpack(self, packed: [Pair], edit lines: [LineRow]) -> Surv
   }
 }
 
-// Spreads the tax on what's left of each line, and returns how much that adds to each cart.
-// `taxes` and `keys` are scratch space.
+// A cart's tax, and the part of it that's added to the price.
+pub data Charged { all: Row, added: Row }
+
+// Spreads the tax on what's left of each line. `taxes` and `keys` are scratch space.
 pub simd fn TaxTable.charge(
   self,
   edit lines: [LineRow],
   left: [Row],
   edit taxes: [Share],
   edit keys: [Words],
-) -> Row {
+) -> Charged {
   require left.size == lines.size, taxes.size == lines.size
 
-  var band = @next_band(lines, 0), added = zeros
+  var band = @next_band(lines, 0), all = zeros, added = zeros
   while band < @bands.size {
     var taxed = [zeros; max_groups], amounts = [zeros; max_groups]
     for at, line in lines {
@@ -117,6 +119,7 @@ pub simd fn TaxTable.charge(
       class = @bands[band][group]
       amount = Fraction.new([class.rate; width], [class.divisor; width]).rounded(taxed[group])
       amounts[group] = amount
+      all = row(k => all[k] + amount[k])
       if class.added > 0.0 { added = row(k => added[k] + amount[k]) }
     }
 
@@ -125,7 +128,7 @@ pub simd fn TaxTable.charge(
     band = @next_band(lines, band + 1)
   }
 
-  added
+  Charged { all, added }
 }
 
 // Returns the place of a line's class in a band, or a higher number if it's in another band.

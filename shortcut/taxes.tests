@@ -30,7 +30,7 @@ test "each line's tax is the plain version's" (seed: u32, class_count: ClassCoun
   var keys = List.filled(size + sorting.group_size, zero_words)
   survey = taxes.unpack(loaded.lines[..size], edit lines)
   listed = lines.map(line => line.listed)
-  added = taxes.charge(edit lines, listed, edit scratch, edit keys)
+  added = taxes.charge(edit lines, listed, edit scratch, edit keys).added
   for k, cart in carts {
     expected = plain.price(classes, [], cart)
     expect survey.subtotal[k] + added[k] == F32(expected.totals.total)

@@ -3,10 +3,10 @@
 // A cart's first trial prices the offer that looks best. Where others come too close to rule out,
 // each gets a retrial in a lane of a later block, and replaces the receipt if it wins.
 
-import ../engine/drafts { Draft }
 import ../pricing { Cart }
 import ./doubts { Doubt }
 import ./margins { Margins }
+import ./packed { Packed, Place }
 import ./plans { Ranking }
 import ./pricer { Pricer, Store }
 import ./queue
@@ -27,6 +27,9 @@ data Retrial {
 }
 
 pub type Trials {
+  pub readonly receipts: Packed = Packed.new(),
+  pub readonly places: List<Place> = [],
+
   pricer: Pricer = Pricer {},
   doubts: List<Doubt> = [],
   waiting: List<Retrial> = [],
@@ -41,12 +44,16 @@ pub fn Trials.new() -> Trials { Trials {} }
 
 // Writes the receipts of the carts that suit the shortcut, and returns the positions of the others,
 // in order. Those include any that are invalid.
-pub fn Trials.price(edit self, store: Store, carts: [Cart], edit draft: Draft) -> List<Size> {
+pub fn Trials.price(edit self, store: Store, carts: [Cart]) -> List<Size> {
+  @receipts.clear()
+  @places.clear()
+  @places.grow_to(carts.size, @receipts.next_place())
+
   order = queue.arrange(store, carts, edit @declined)
   var done = 0
   while done < order.size or not @waiting.is_empty() {
     done += @fill_lanes(order[done..])
-    @price_block(store, carts, order[done..], edit draft)
+    @price_block(store, carts, order[done..])
   }
 
   @declined.sort()
@@ -67,13 +74,7 @@ fn Trials.fill_lanes(edit self, untried: [Size]) -> Size {
   taken.size
 }
 
-simd fn Trials.price_block(
-  edit self,
-  store: Store,
-  carts: [Cart],
-  upcoming: [Size],
-  edit draft: Draft,
-) {
+simd fn Trials.price_block(edit self, store: Store, carts: [Cart], upcoming: [Size]) {
   var used = @pricer.carts.load_all(carts, @positions, store.catalog)
   prefetch(carts, upcoming, 0)
   used &= @pricer.choose_deals(store)
@@ -95,15 +96,13 @@ simd fn Trials.price_block(
 
   prefetch(carts, upcoming, 2)
   @call_retrials(ranking, used)
-  @pricer.finish(store, ranking.plan, used)
+  start = @receipts.next_place()
+  sizes = @pricer.finish(store, ranking.plan, used, edit @receipts)
   prefetch(carts, upcoming, 3)
-
-  first_row = draft.add_packed_offers(@pricer.saved)
   for_lanes_in(used, k => {
-    cart = @positions[k]
-    if k >= @retrials.size or draft.is_beaten(cart, @pricer.total(k), @pricer.offer(k)) {
-      @pricer.write(k, cart, first_row, edit draft)
-    }
+    place = Place { ..start, saving_count: sizes[k], lane: u8(k) }
+    edit held = @places[@positions[k]]
+    if k >= @retrials.size or @receipts.beats(place, held) { held = place }
   })
 }
 

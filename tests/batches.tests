@@ -3,7 +3,6 @@
 import pricing {
   Cart, CartError, InvalidCart, Line, Promotion, Receipt, Rules, TaxClass, cart_limit, percent,
 }
-import ../engine/drafts { Draft }
 import ../engine/pages { sheet_size }
 import ./plain
 import ./shops { Scale, Shop }
@@ -14,24 +13,15 @@ fn expect_same_as_plain(shop: Shop) {
   expect receipts.size == shop.carts.size
 
   // The search is also tried on the carts that the shortcut took.
-  var draft = Draft.new(shop.carts)
-  draft.start_sheet(shop.carts.size)
-  pages.price_by_search(
-    rules,
-    shop.carts,
-    List<Size>.filled_by(shop.carts.size, at => at),
-    edit draft,
-  )
-  draft.end_sheet()
-  searched = draft.finish()
+  searched = pages.price_by_search(rules, shop.carts, List<Size>.filled_by(receipts.size, at => at))
   for at, cart in shop.carts {
     expected = plain.price(shop.classes, shop.promotions, cart)
     expect receipts.receipt(at) == expected
-    expect Receipt {
-      totals: searched.totals(at),
-      offer: searched.offer(at),
-      lines: searched.lines(at),
-    } == expected
+
+    (_, place) = searched.carts[at]
+    expect searched.page.totals(place) == expected.totals
+    expect searched.page.offer(place) == expected.offer
+    expect searched.page.lines(place) == expected.lines
   }
 }
 
