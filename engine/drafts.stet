@@ -17,7 +17,9 @@ pub type Page {
   savings: List<Saving> = [],
 }
 
+// These three also fetch what's a little further on, since a replay will soon want it.
 pub inline fn Page.totals(self, cart: Size) -> Totals {
+  @entries.prefetch(cart + 32)
   Totals {
     subtotal: @entries.get(cart, 0),
     discount: @entries.get(cart, 1),
@@ -26,7 +28,6 @@ pub inline fn Page.totals(self, cart: Size) -> Totals {
   }
 }
 
-// These two also fetch what's a little further on, since a replay will soon want it.
 pub inline fn Page.offer(self, cart: Size) -> [Saving] {
   to = @entries.get(cart + 1, savings_column)
   offer = @savings[@entries.get(cart, savings_column)..to]
@@ -37,7 +38,7 @@ pub inline fn Page.offer(self, cart: Size) -> [Saving] {
 pub inline fn Page.lines(self, cart: Size) -> [PricedLine] {
   to = @entries.get(cart + 1, lines_column)
   lines = @all_lines[@entries.get(cart, lines_column)..to]
-  for step in 0..6 { @all_lines.prefetch(to + 128 + 4 * step) }
+  for step in 0..8 { @all_lines.prefetch(to + 128 + 8 * step) }
   lines
 }
 
@@ -108,6 +109,7 @@ fn Page.unpack(edit self, carts: [Cart], receipts: Packed, places: [Place]) {
 
   hint.no_inline()
   for at, place in places {
+    @savings.prefetch(@savings.size + 64)
     @start_receipt(receipts.totals(place))
     receipts.copy_offer(place, edit @savings)
     receipts.copy_lines(place, carts[at].lines.size, edit @all_lines)

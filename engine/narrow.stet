@@ -19,6 +19,8 @@ pub inline fn NarrowTable.get(self, at: Size, column: Size) -> Int {
   @wide[at][column]
 }
 
+pub inline fn NarrowTable.prefetch(self, at: Int) { @narrow.prefetch(at) }
+
 pub inline fn NarrowTable.push(edit self, numbers: [Int; columns]) {
   if @wide.is_empty() and numbers.all(number => 0 <= number <= 0xffff_ffff) {
     @narrow.push(arrays.map(numbers, number => u32(number)))

@@ -1,6 +1,6 @@
 // Up to sixteen carts side by side, with a cart in each lane and a row for each line.
 
-import ../pricing { Cart }
+import ../pricing { Cart, Line }
 import ./layout { Department }
 import ./rows {
   Lane, Mask, Row, Words, amount_bits, amount_mask, line_bits, max_lines, row, unreachable, width,
@@ -65,6 +65,7 @@ pub inline fn Block.load_all(
   carts: [Cart],
   positions: [Size],
   catalog: Catalog,
+  upcoming: [Size],
 ) -> Mask {
   require positions.size <= width
 
@@ -72,7 +73,7 @@ pub inline fn Block.load_all(
   for at in positions { longest = max(longest, carts[at].lines.size) }
   @reset(longest)
   for k, at in positions {
-    if @load(k, carts[at], catalog) { loaded |= Mask(1) << k }
+    if @load(k, carts[at], catalog, carts[upcoming.get(k) else at].lines) { loaded |= Mask(1) << k }
   }
 
   loaded
@@ -81,7 +82,7 @@ pub inline fn Block.load_all(
 // Starts on a block whose carts have at most this many lines each.
 pub inline fn Block.reset(edit self, size: Int) {
   @size = size
-  @lines.grow_to(size + sorting.group_size, Pair { key: zero_words, value: zero_words })
+  rows.grow(edit @lines, size + sorting.group_size, Pair { key: zero_words, value: zero_words })
   for at, edit line in @lines[..size] {
     key = u32((no_department << department_shift) | (at << quantity_bits))
     line = Pair { key: [key; width], value: zero_words }
@@ -89,8 +90,14 @@ pub inline fn Block.reset(edit self, size: Int) {
 }
 
 // Puts a cart in a lane. Returns false if a line doesn't fit in its words, has an unknown tax class
-// or is in two departments.
-pub inline fn Block.load(edit self, k: Lane, cart: Cart, catalog: Catalog) -> Bool {
+// or is in two departments. It fetches the lines that the lane will have next as it goes.
+pub inline fn Block.load(
+  edit self,
+  k: Lane,
+  cart: Cart,
+  catalog: Catalog,
+  next: [Line] = [],
+) -> Bool {
   require cart.lines.size <= @size
 
   @line_counts[k] = u32(cart.lines.size)
@@ -106,6 +113,7 @@ pub inline fn Block.load(edit self, k: Lane, cart: Cart, catalog: Catalog) -> Bo
       return false
     }
 
+    next.prefetch(at)
     tag = (line.tags & catalog.promoted_tags).trailing_zeros()
     foreign |= line.tags & catalog.foreign_tags[tag]
     packed[at].key[k] = catalog.departments[tag] | u32(at << quantity_bits) | u32(line.quantity)

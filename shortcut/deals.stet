@@ -49,12 +49,18 @@ type Rivals {
   unit_cap: Column<F32> = Column.filled(F32(unreachable)),
   buy: Column<F32> = Column.filled(0.0),
   free: Column<F32> = Column.filled(1.0),
+
+  // The cart tags that all of them need.
+  shared_low_tags: Words = sorting.last_words,
+  shared_high_tags: Words = sorting.last_words,
 }
 
 fn Rivals.set(edit self, department: Int, position: Size, deal: Promotion) {
   @label.set(department, packed.label(position))
   @low_tags.set(department, u32(deal.cart_tags & 0xffff_ffff))
   @high_tags.set(department, u32(deal.cart_tags >> 32))
+  @shared_low_tags = words(k => @shared_low_tags[k] & u32(deal.cart_tags & 0xffff_ffff))
+  @shared_high_tags = words(k => @shared_high_tags[k] & u32(deal.cart_tags >> 32))
   @min_spend.set(department, threshold(deal.min_spend))
   @min_units.set(department, F32(deal.min_units))
 
@@ -137,10 +143,14 @@ pub simd fn Deals.choose(edit self, deals: DealTable, carts: Block) {
   }
 
   @choices.clear()
-  @choices.grow_to(size, Choice {})
-  @rival_count = deals.rivals.size
-  @bids.grow_to(size * @rival_count, Bid {})
-  for rival, rivals in deals.rivals {
+  rows.grow(edit @choices, size, Choice {})
+  last_open = deals.rivals.find_last_where(rivals => {
+    rows.mask(k => carts.has_tags(k, rivals.shared_low_tags[k], rivals.shared_high_tags[k])) != 0
+  })
+
+  @rival_count = (last_open else -1) + 1
+  rows.grow(edit @bids, size * @rival_count, Bid {})
+  for rival, rivals in deals.rivals[..@rival_count] {
     rivals.bid(u32(rival), carts, edit @bids.chunk(rival, size), edit @choices)
   }
 }
@@ -213,7 +223,7 @@ pub simd fn Deals.apply(
 ) {
   require left.size == lines.size, saved.size == @choices.size, keys.size >= lines.size
 
-  @portions.grow_to(saved.size, Portion {})
+  rows.grow(edit @portions, saved.size, Portion {})
   @round_down(deals, lines[..saved.size], edit saved)
   rank_losses(edit @portions[..saved.size])
 
@@ -249,7 +259,7 @@ inline fn Deals.round_down(edit self, deals: DealTable, lines: [Pair], edit save
     chosen = words(k => if department[k] == next[k] { chosen[k] } else { @choices[at].rival[k] })
 
     var own = Bid {}, label = zero_words
-    for number, rivals in deals.rivals {
+    for number, rivals in deals.rivals[..@rival_count] {
       rival = u32(number)
       bid = @bids[number * lines.size + at]
       labels = rivals.label.get(department)

@@ -126,7 +126,7 @@ pub simd fn Plans.rank(
   listed: Bill,
   after_deals: Bill,
 ) -> Ranking {
-  @outcomes.grow_to(store.plans.size, Outcome {})
+  rows.grow(edit @outcomes, store.plans.size, Outcome {})
   @outcomes[list_prices] = outcome_of(listed)
   @outcomes[deals_only] = outcome_of(after_deals)
   @open.clear()
@@ -213,7 +213,7 @@ pub simd fn Plans.trace_steps(edit self, store: PlanTable, chosen: Words) {
     plan = store.plans[at]
     parent = u32(plan.parent)
     amount = @outcomes[at].amount
-    @steps.grow_to(plan.depth, Step {})
+    rows.grow(edit @steps, plan.depth, Step {})
     edit step = @steps[plan.depth - 1]
     step.label = words(k => if current[k] == number { plan.label } else { step.label[k] })
     step.amount = row(k => if current[k] == number { amount[k] } else { step.amount[k] })

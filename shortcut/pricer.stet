@@ -59,10 +59,10 @@ pub data Pricer {
 // Starts on the carts that have been loaded. Returns the lanes whose amounts fit.
 pub simd fn Pricer.choose_deals(edit self, store: Store) -> Mask {
   size = @carts.size
-  @lines.grow_to(size, LineRow {})
-  @left.grow_to(size, zeros)
-  @shares.grow_to(size, Share {})
-  @keys.grow_to(size + sorting.group_size, zero_words)
+  rows.grow(edit @lines, size, LineRow {})
+  rows.grow(edit @left, size, zeros)
+  rows.grow(edit @shares, size, Share {})
+  rows.grow(edit @keys, size + sorting.group_size, zero_words)
 
   @survey = store.taxes.unpack(@carts.lines[..size], edit @lines[..size])
   sorting.sort_pairs(edit @carts.lines, size)
@@ -74,7 +74,7 @@ pub simd fn Pricer.choose_deals(edit self, store: Store) -> Mask {
 pub simd fn Pricer.rank_plans(edit self, store: Store) -> Ranking {
   size = @carts.size
   @saved.clear()
-  @saved.grow_to(@deals.choices.size, last_words)
+  rows.grow(edit @saved, @deals.choices.size, last_words)
   @deals.apply(store.deals, @carts.lines[..size], edit @left[..size], edit @saved, edit @keys)
 
   var units = zeros, sum = zeros, added_tax = zeros
@@ -133,7 +133,7 @@ inline fn Pricer.undo_deals_for_solos(edit self, plan: Words, first_solo: u32) {
 // Puts each offer in the rules' order, and returns its size and the sum of its savings.
 inline fn Pricer.write_offers(edit self, edit receipts: Packed) -> (Words, Row) {
   size = @saved.size
-  @saved.grow_to(size.round_up(sorting.group_size), last_words)
+  rows.grow(edit @saved, size.round_up(sorting.group_size), last_words)
   sorting.sort(edit @saved, size)
 
   var counts = zeros, sum = zeros

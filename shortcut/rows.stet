@@ -117,3 +117,9 @@ pub inline fn Fraction.rounded(self, amount: Row) -> Row {
 
 // Converts one of a promotion's numbers, which can be of any size.
 pub fn threshold(number: Int) -> F32 { F32(min(number, unreachable)) }
+
+// This is `grow_to`, which is slow for large items because it first tests whether they're all
+// zeros.
+pub inline fn grow<T: Plain>(edit items: List<T>, size: Int, blank: T) {
+  for _ in items.size..size { items.push(blank) }
+}

@@ -75,10 +75,8 @@ fn Trials.fill_lanes(edit self, untried: [Size]) -> Size {
 }
 
 simd fn Trials.price_block(edit self, store: Store, carts: [Cart], upcoming: [Size]) {
-  var used = @pricer.carts.load_all(carts, @positions, store.catalog)
-  prefetch(carts, upcoming, 0)
+  var used = @pricer.carts.load_all(carts, @positions, store.catalog, upcoming)
   used &= @pricer.choose_deals(store)
-  prefetch(carts, upcoming, 1)
   for_lanes_in(first_lanes(@positions.size) & ~used, k => @declined.push(@positions[k]))
   for k, retrial in @retrials {
     doubts.settle(
@@ -94,23 +92,14 @@ simd fn Trials.price_block(edit self, store: Store, carts: [Cart], upcoming: [Si
     if retrial.plan is some(plan) { ranking.plan[k] = u32(plan) }
   }
 
-  prefetch(carts, upcoming, 2)
   @call_retrials(ranking, used)
   start = @receipts.next_place()
   sizes = @pricer.finish(store, ranking.plan, used, edit @receipts)
-  prefetch(carts, upcoming, 3)
   for_lanes_in(used, k => {
     place = Place { ..start, saving_count: sizes[k], lane: u8(k) }
     edit held = @places[@positions[k]]
     if k >= @retrials.size or @receipts.beats(place, held) { held = place }
   })
-}
-
-inline fn prefetch(carts: [Cart], upcoming: [Size], quarter: Int) {
-  for at in 4 * quarter..min(4 * quarter + 4, upcoming.size) {
-    lines = carts[upcoming[at]].lines
-    for line in 0..=lines.size by 2 { lines.prefetch(line) }
-  }
 }
 
 inline fn first_lanes(count: Size) -> Mask { Mask((1 << count) - 1) }
