@@ -45,6 +45,10 @@ pub inline fn DiscountRow.set(edit self, k: Lane, promotion: Promotion) {
   }
 }
 
+pub inline fn DiscountRow.covers(self, k: Lane, line: LineRow) -> Bool {
+  @coverage.has(k, line.tags[k])
+}
+
 // Takes the discount off `before`, which is what's left on each line, and puts the result in
 // `after`. It returns the amount that it took. `scratch` is overwritten.
 pub simd fn DiscountRow.apply(
@@ -94,7 +98,7 @@ inline fn DiscountRow.weigh(self, lines: [LineRow], left: [Row], edit weights: [
 
     // This product may be inexact, but only when it's far more than the line is worth.
     capped = lanes.lesser(worth, row(k => line.quantity[k] * @unit_cap[k]))
-    weight = row(k => if @coverage.has(k, line.tags[k]) { capped[k] } else { 0.0 })
+    weight = row(k => if @covers(k, line) { capped[k] } else { 0.0 })
     weights[at] = weight
     whole = row(k => whole[k] + weight[k])
   }

@@ -6,14 +6,19 @@
 
 import ./block { LineRow }
 import ./discounts { DiscountRow }
-import ./lanes { Mask, Row }
+import ./lanes { Mask, Row, width }
 
-// Promotions that come one after another and all exclude each other are rivals. An offer has at
-// most one of them, so each starts from the same base, and the floor keeps the lowest result.
+// A bit for each of some slots, in each lane. Past 64 the bits are shared, which can only make two
+// slots seem to combine, and so lower the floor.
+type Slots = [u64; width]
+
+// Promotions that come one after another on a line and all exclude each other are its rivals, even
+// if others come between them in the rules. An offer has at most one of them, so each starts from
+// the same base, and the floor keeps the lowest result.
 pub type Floor {
   pub readonly left: List<Row> = [],
-  base: List<Row> = [],     // The floor before the current rivals.
-  rivals: List<Mask> = [],  // For each slot so far, the lanes where it's one of those.
+  base: List<Row> = [],  // The floor before each line's current rivals.
+  rivals: List<Slots> = [],
   scratch: List<Row> = [],
 }
 
@@ -26,6 +31,7 @@ pub inline fn Floor.reset(edit self, left: [Row]) {
   @base.clear()
   @base.extend(left)
   @rivals.clear()
+  @rivals.grow_to(left.size, [0; width])
   block.make_room(edit @scratch, left.size)
 }
 
@@ -38,19 +44,41 @@ pub simd fn Floor.allow_for(
   combinable: [Mask],
   lines: [LineRow],
 ) {
-  require combinable.size == @rivals.size, lines.size == @left.size
+  require lines.size == @left.size
 
-  // Where it can go with one of the current rivals, it starts a new set of them.
-  var starts: Mask = 0
-  for earlier, rival in @rivals { starts |= addable & rival & combinable[earlier] }
-  for edit rival in @rivals { rival &= ~starts }
-  @rivals.push(addable)
   if addable == 0 { return }
 
-  for at, left in @left { @base[at] = lanes.choose(starts, left, @base[at]) }
+  var partners = [u64(0); width]
+  for earlier, allowed in combinable { partners = add_slot(partners, earlier, allowed) }
+
+  // Where it can go with one of a line's current rivals, it starts a new set of them.
+  for at, line in lines {
+    rivals = @rivals[at]
+    covered = addable & lanes.mask(k => discount.covers(k, line))
+    starts = covered & lanes.mask(k => (rivals[k] & partners[k]) != 0)
+    @base[at] = lanes.choose(starts, @left[at], @base[at])
+
+    var kept = [u64(0); width]
+    for k in 0..width {
+      kept[k] = if ((starts >> k) & 1) != 0 { 0 } else { rivals[k] }
+    }
+
+    @rivals[at] = add_slot(kept, combinable.size, covered)
+  }
+
   edit least = @scratch[..lines.size]
   discount.least_left(lines, @base, edit least)
   for at, edit left in @left {
     left = lanes.choose(addable, lanes.lesser(least[at], left), left)
   }
+}
+
+inline fn add_slot(slots: Slots, slot: Size, chosen: Mask) -> Slots {
+  bit = u64(1) << (slot % 64)
+  var added = [u64(0); width]
+  for k in 0..width {
+    added[k] = if ((chosen >> k) & 1) != 0 { slots[k] | bit } else { slots[k] }
+  }
+
+  added
 }

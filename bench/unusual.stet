@@ -1,0 +1,61 @@
+// Times the loads that the replay leaves out: single carts, and carts that need the search.
+
+import pricing { Cart, Line, Promotion, Rules, percent }
+import ./supermarket
+
+fn main() {
+  rules = supermarket.rules()
+  carts = supermarket.carts(2000)
+  small = carts.filter(cart => cart.lines.size <= 8).repeat(10)
+  time(
+    "preparing the rules",
+    100,
+    _ => Rules.new(rules.tax_classes, rules.promotions).promotions.size,
+  )
+  time("one small cart", small.size, at => rules.price(small[at]).totals.total)
+
+  clearance = Promotion {
+    name: "clearance",
+    discount: :percent_off(30 * percent),
+    combines: :with_any,
+    line_tags: 0xf,
+  }
+
+  overlapping = Rules.new(rules.tax_classes, rules.promotions + [clearance])
+  time("2,000 carts with a promotion across four deals", 1, _ => total(overlapping, carts))
+
+  costly = carts.map(cart => Cart {
+    ..cart,
+    lines: cart.lines + [Line { unit_price: 5_000_000, tax_class: 0 }],
+  })
+
+  time("2,000 carts of over $50,000", 1, _ => total(rules, costly))
+
+  long = [Cart { lines: carts.flat_map(cart => cart.lines).repeat(10) }]
+  few_rules = Rules.new(rules.tax_classes, rules.promotions[..4])
+  time("a cart of {long[0].lines.size.with_commas()} lines", 1, _ => total(few_rules, long))
+
+  vouchers = List.filled_by(18, at => Promotion {
+    name: "{at}",
+    discount: :amount_off(25),
+    combines: :with_any,
+  })
+
+  stacked = Rules.new(rules.tax_classes, vouchers)
+  time("18 small vouchers on 60 lines", 1, _ => total(stacked, [
+    Cart { lines: long[0].lines[..60] },
+  ]))
+}
+
+fn total(rules: Rules, carts: [Cart]) -> Int {
+  receipts = rules.price_all(carts)
+  List.filled_by(receipts.size, at => receipts.totals(at).total).sum()
+}
+
+fn time<E>(name: Str, repeats: Int, work: fn(Int) -> Int fails E) fails E {
+  start = Clock.monotonic()
+  var checksum = 0
+  for at in 0..repeats { checksum += work(at) }
+  micros = F64((Clock.monotonic() - start).micros()) / F64(repeats)
+  Console.print("{name}: {micros.to_fixed(1)} us, checksum {checksum}")
+}
