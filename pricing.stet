@@ -49,10 +49,7 @@ InvalidCart is Shown {
 }
 
 // Prices one cart, as at checkout.
-pub fn Rules.price(self, cart: Cart) -> Receipt fails CartError {
-  receipts = @price_all([cart]) catch invalid { fail invalid.reason }
-  receipts.receipt(0)
-}
+pub fn Rules.price(self, cart: Cart) -> Receipt fails CartError { pages.price_cart(self, cart) }
 
 // Prices a batch of carts, on all cores. If any is invalid, it fails with the first of those.
 pub fn Rules.price_all(self, carts: [Cart]) -> Receipts fails InvalidCart {

@@ -42,5 +42,5 @@ pub fn Receipts.lines(self, cart: Size) -> [PricedLine] {
 pub fn Receipts.receipt(self, cart: Size) -> Receipt {
   require cart < @size
 
-  Receipt { totals: @totals(cart), offer: @offer(cart), lines: @lines(cart) }
+  @pages[cart >> @page_bits].receipt(@place_in_page(cart))
 }

@@ -2,7 +2,7 @@
 // order, so that a replay reads straight through memory.
 
 import hint
-import ../pricing { Cart, PricedLine, Saving, Totals }
+import ../pricing { Cart, PricedLine, Receipt, Saving, Totals }
 import ../shortcut/packed { Packed, Place }
 import ./narrow { NarrowTable }
 
@@ -40,6 +40,10 @@ pub inline fn Page.lines(self, cart: Size) -> [PricedLine] {
   lines = @all_lines[@entries.get(cart, lines_column)..to]
   for step in 0..8 { @all_lines.prefetch(to + 128 + 8 * step) }
   lines
+}
+
+pub fn Page.receipt(self, cart: Size) -> Receipt {
+  Receipt { totals: @totals(cart), offer: @offer(cart), lines: @lines(cart) }
 }
 
 inline fn Page.start_receipt(edit self, totals: Totals) {

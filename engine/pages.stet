@@ -1,6 +1,8 @@
 // Prices a page of carts, which is the share of a batch that one core takes at a time.
 
-import ../pricing { Cart, Cents, InvalidCart, PricedLine, Rules, Saving, Totals }
+import ../pricing {
+  Cart, CartError, Cents, InvalidCart, PricedLine, Receipt, Rules, Saving, Totals,
+}
 import ../shortcut/trials { Trials }
 import ./block { LineRow, make_room }
 import ./drafts { Draft, Page, Searched }
@@ -42,6 +44,18 @@ pub fn price_page(rules: Rules, carts: [Cart], first: Size) -> Page fails Invali
   }
 
   draft.finish()
+}
+
+// Prices one cart, without the work of laying out a page.
+pub fn price_cart(rules: Rules, cart: Cart) -> Receipt fails CartError {
+  carts = [cart]
+  var trials = Trials.new()
+  if trials.price(rules.shortcut, carts).is_empty() {
+    return trials.receipts.receipt(trials.places[0], cart.lines.size)
+  }
+
+  searched = price_by_search(rules, carts, [0]) catch invalid { fail invalid.reason }
+  searched.page.receipt(0)
 }
 
 // Prices the carts at these positions, whatever their promotions are.

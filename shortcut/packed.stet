@@ -1,6 +1,6 @@
 // Holds the shortcut's receipts as the lanes leave them, until they can be put in the carts' order.
 
-import ../pricing { PricedLine, Saving, Totals }
+import ../pricing { PricedLine, Receipt, Saving, Totals }
 import ./rows { Row, Words, amount_bits, amount_mask, width, words }
 import ./sorting { last_word }
 
@@ -89,6 +89,15 @@ pub inline fn Packed.copy_lines(self, place: Place, count: Size, edit out: List<
       paid: fields[at + 3],
     })
   }
+}
+
+pub fn Packed.receipt(self, place: Place, line_count: Size) -> Receipt {
+  var receipt = Receipt { totals: @totals(place), offer: [], lines: [] }
+  receipt.offer.reserve_exact(place.saving_count)
+  receipt.lines.reserve_exact(line_count)
+  @copy_offer(place, edit receipt.offer)
+  @copy_lines(place, line_count, edit receipt.lines)
+  receipt
 }
 
 // Tests whether one offer is cheaper than another, or ties and is first in dictionary order.

@@ -90,11 +90,10 @@ pub inline fn Fraction.of_whole(amount: Row, whole: Row) -> Fraction {
   Fraction.new(amount, greater(whole, [1.0; width]))
 }
 
-// Returns the quotient and remainder of `amount * numerator / denominator`. The quotient has to be
-// an amount too.
-pub inline fn Fraction.divide(self, amount: Row) -> (Row, Row) {
-  // The ratio's rounding leaves the product within 1/4 of the truth, so the guess is right or 1 too
-  // high.
+// Returns a quotient of `amount * numerator / denominator` that's right or 1 too high, and the
+// remainder, which is then negative. The quotient has to be an amount too.
+inline fn Fraction.estimate(self, amount: Row) -> (Row, Row) {
+  // The ratio's rounding leaves the product within 1/4 of the truth.
   guess = row(k => amount[k].mul_add(@ratio[k], integer_bias) - integer_bias)
 
   // A fused multiply-add recovers the bits that `high` lost, which come to at most 2^21. The other
@@ -105,14 +104,21 @@ pub inline fn Fraction.divide(self, amount: Row) -> (Row, Row) {
     (-guess[k]).mul_add(@denominator[k], high) + low
   })
 
+  (guess, rest)
+}
+
+// Returns this fraction of an amount, rounded down, and the remainder.
+pub inline fn Fraction.divide(self, amount: Row) -> (Row, Row) {
+  (guess, rest) = @estimate(amount)
   quotient = row(k => if rest[k] < 0.0 { guess[k] - 1.0 } else { guess[k] })
   (quotient, row(k => if rest[k] < 0.0 { rest[k] + @denominator[k] } else { rest[k] }))
 }
 
 // Returns this fraction of an amount, to the nearest cent. A half goes up.
 pub inline fn Fraction.rounded(self, amount: Row) -> Row {
-  (quotient, rest) = @divide(amount)
-  row(k => if rest[k] + rest[k] >= @denominator[k] { quotient[k] + 1.0 } else { quotient[k] })
+  (guess, rest) = @estimate(amount)
+  raised = row(k => if rest[k] >= 0.5 * @denominator[k] { guess[k] + 1.0 } else { guess[k] })
+  row(k => if rest[k] < -0.5 * @denominator[k] { raised[k] - 1.0 } else { raised[k] })
 }
 
 // Converts one of a promotion's numbers, which can be of any size.
@@ -121,5 +127,7 @@ pub fn threshold(number: Int) -> F32 { F32(min(number, unreachable)) }
 // This is `grow_to`, which is slow for large items because it first tests whether they're all
 // zeros.
 pub inline fn grow<T: Plain>(edit items: List<T>, size: Int, blank: T) {
+  if size <= items.size { return }
+  items.reserve(size - items.size)
   for _ in items.size..size { items.push(blank) }
 }

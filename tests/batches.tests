@@ -19,9 +19,7 @@ fn expect_same_as_plain(shop: Shop) {
     expect receipts.receipt(at) == expected
 
     (_, place) = searched.carts[at]
-    expect searched.page.totals(place) == expected.totals
-    expect searched.page.offer(place) == expected.offer
-    expect searched.page.lines(place) == expected.lines
+    expect searched.page.receipt(place) == expected
   }
 }
 
