@@ -12,16 +12,18 @@ import ./taxes { Taxes }
 
 // A sheet is enough carts to fill blocks with ones that are alike, and few enough to stay in the
 // cache.
-const sheet_bits = 11
-pub const sheet_size = 1 << sheet_bits
+pub const sheet_size = 2048
 
 // A page's size is a power of two. The largest have lists of several megabytes, which the system
 // supplies far more quickly than the same memory in small pieces.
-pub type PageBits = Int where sheet_bits <= it <= 16
+const min_page_bits = 10
+const max_page_bits = 16
+
+pub type PageBits = Int where min_page_bits <= it <= max_page_bits
 
 // Makes at least 16 pages where it can, so that the cores finish at about the same time.
 pub fn page_bits_for(batch_size: Size) -> PageBits {
-  (batch_size / 32).bit_width().clamp(sheet_bits, 16)
+  (batch_size / 32).bit_width().clamp(min_page_bits, max_page_bits)
 }
 
 // A cart that needs the search. Its candidates are the promotions that it qualifies for, which are

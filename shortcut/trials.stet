@@ -12,8 +12,10 @@ import ./pricer { Pricer, Store }
 import ./queue
 import ./rows { Lane, Mask, for_lanes_in, mask, max_lines, width }
 
-// A cart that could need more retrials than this goes to the search, which can skip some of them.
-const max_retrials = 4096
+// Beyond these a cart goes to the search, which can skip offers. That also bounds the memory that a
+// sheet's losing receipts take up.
+const max_variants_per_line = 8
+const max_retrials_per_sheet = 8192
 
 data Retrial {
   cart: Size,
@@ -34,6 +36,7 @@ pub type Trials {
   doubts: List<Doubt> = [],
   waiting: List<Retrial> = [],
   declined: List<Size> = [],
+  retrial_count: Size = 0,
 
   // The cart in each lane of the block. The retrials have the first lanes.
   positions: List<Size> = [],
@@ -45,6 +48,8 @@ pub fn Trials.new() -> Trials { Trials {} }
 // Writes the receipts of the carts that suit the shortcut, and returns the positions of the others,
 // in order. Those include any that are invalid.
 pub fn Trials.price(edit self, store: Store, carts: [Cart]) -> List<Size> {
+  @retrial_count = 0
+  @doubts.clear()
   @receipts.clear()
   @places.clear()
   @places.grow_to(carts.size, @receipts.next_place())
@@ -57,6 +62,7 @@ pub fn Trials.price(edit self, store: Store, carts: [Cart]) -> List<Size> {
   }
 
   @declined.sort()
+  @declined.dedup()
   @declined.take()
 }
 
@@ -117,9 +123,9 @@ fn Trials.retry_plans(edit self, k: Lane, best_cost: F32, best_plan: Size, margi
   trial = @retrials.get(k) else Retrial { cart: @positions[k] }
   if trial.plan is not none { return }
 
-  for plan in @pricer.plans.open {
+  for plan in copy @pricer.plans.open {
     if plan != best_plan and margins.may_plan_win(k, best_cost, @pricer.plans.cost(plan, k)) {
-      @waiting.push(Retrial { ..trial, plan })
+      @call(Retrial { ..trial, plan })
     }
   }
 }
@@ -130,14 +136,23 @@ fn Trials.retry_deals(edit self, k: Lane, margins: Margins) {
   doubts.find(@pricer.deals, @pricer.carts.lines, margins, k, edit @doubts)
 
   // Without a slope, as when a sale makes the cart free, a larger deal may be no better at all.
-  limit = max_retrials / @pricer.plans.open.size
+  limit = max_variants_per_line * Int(@pricer.carts.line_counts[k])
   if margins.slope[k] > 0.0
       and doubts.count_variants(@doubts[doubts_from..], limit) is some(count) {
     for variant in 1..count {
-      @waiting.push(Retrial { cart, doubts_from, doubts_to: @doubts.size, variant })
+      @call(Retrial { cart, doubts_from, doubts_to: @doubts.size, variant })
     }
   } else {
     @doubts.truncate(doubts_from)
     @declined.push(cart)
+  }
+}
+
+fn Trials.call(edit self, retrial: Retrial) {
+  if @retrial_count < max_retrials_per_sheet {
+    @retrial_count += 1
+    @waiting.push(retrial)
+  } else if @declined.last() != retrial.cart {
+    @declined.push(retrial.cart)
   }
 }

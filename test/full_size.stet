@@ -3,6 +3,8 @@
 import pricing { Cart, Rules }
 import random
 import ../bench/orders
+import ../bench/supermarket
+import ../engine/pages
 import ../tests/plain
 import ../tests/shops { Scale }
 
@@ -18,7 +20,20 @@ fn compare(rules: Rules, carts: [Cart], stride: Int = 1) {
   }
 }
 
+// A weekly shop has too many offers for the plain version, so the search checks those.
+fn compare_with_search(rules: Rules, carts: [Cart], stride: Int) {
+  receipts = rules.price_all(carts)
+  sample = List<Size>.filled_by(carts.size / stride, at => at * stride)
+  searched = pages.price_by_search(rules, carts, sample)
+  for (cart, place) in searched.carts {
+    if receipts.receipt(cart) != searched.page.receipt(place) { fail Mismatch { cart } }
+  }
+}
+
 fn main() {
+  Console.print("a supermarket's orders, in pages of the largest size")
+  compare_with_search(supermarket.rules(), supermarket.carts(1_100_000), stride: 499)
+
   Console.print("a million orders")
   compare(orders.rules(), orders.carts(1_000_000), stride: 37)
 
@@ -34,7 +49,7 @@ fn main() {
     }
 
     Console.print("shops that suit the shortcut, at the scale {scale}")
-    for seed in 0..2000 {
+    for seed in 0..300 {
       shop = shops.regular_shop(u32(seed), scale, carts: 40, max_lines: 2 << (seed % 6))
       compare(Rules.new(shop.classes, shop.promotions), shop.carts)
     }

@@ -62,6 +62,19 @@ test "a batch of several pages matches the plain version" {
   )
 }
 
+test "a page of several sheets matches the plain version, and names its invalid cart" {
+  var shop = shops.shop(1, :everyday, carts: sheet_size + 50, max_lines: 2, max_promotions: 3)
+  rules = Rules.new(shop.classes, shop.promotions)
+  page = pages.price_page(rules, shop.carts, 0)
+  for at, cart in shop.carts {
+    expect page.receipt(at) == plain.price(shop.classes, shop.promotions, cart)
+  }
+
+  shop.carts[sheet_size + 7].lines.push(Line { unit_price: cart_limit + 1, tax_class: 0 })
+  position = 100 + sheet_size + 7
+  expect pages.price_page(rules, shop.carts, 100) fails InvalidCart { position, reason: :too_large }
+}
+
 test "the largest cart at the highest tax is exact" {
   rules = Rules.new([TaxClass { rate: 1000 * percent, is_included: false }], [])
   receipt = rules.price(Cart {

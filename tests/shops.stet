@@ -6,9 +6,11 @@ import pricing {
 import random { Rng }
 
 // Rounding decides everything at the smallest scale, and the largest comes close to `cart_limit`.
+// Costly carts fall on both sides of the shortcut's limit.
 pub table Scale | max_price: Int | max_quantity: Int {
   pennies       | 6              | 3
   everyday      | 5000           | 6
+  costly        | 400_000        | 4
   bulk          | 200            | 100_000
   huge          | cart_limit / 5 | 5
 }

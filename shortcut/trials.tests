@@ -1,0 +1,134 @@
+import ../bench/supermarket
+import ../pricing {
+  CartError, Combines, Discount, Line, MultiBuy, Promotion, Rules, TaxClass, percent,
+}
+import ../tests/plain
+import ./block { max_classes }
+import ./pricer { max_cost }
+
+const untaxed = 0
+const taxed = 1
+
+const classes: List<TaxClass> = [
+  TaxClass { rate: 0, is_included: false },
+  TaxClass { rate: 10 * percent, is_included: false },
+]
+
+fn line(quantity: Int, unit_price: Int, tax_class: Size = untaxed, tags: u64 = 1) -> Line {
+  Line { quantity, unit_price, tax_class, tags }
+}
+
+fn on(
+  name: Str,
+  line_tags: u64?,
+  discount: Discount,
+  take combines: Combines = :with_any,
+) -> Promotion {
+  Promotion { name, discount, combines, line_tags }
+}
+
+fn with_sale(take deals: List<Promotion>) -> Rules {
+  Rules.new(classes, deals + [on("sale", none, :percent_off(10 * percent))])
+}
+
+fn declined(rules: Rules, carts: [Cart]) -> List<Size> {
+  var trials = Trials.new()
+  trials.price(rules.shortcut, carts)
+}
+
+// Compares a cart's receipt with the plain version's, and returns whether the shortcut made it.
+fn takes_shortcut(rules: Rules, take lines: List<Line>) -> Bool {
+  cart = Cart { lines }
+  expect rules.price(cart) == plain.price(rules.tax_classes, rules.promotions, cart)
+  declined(rules, [cart]).is_empty()
+}
+
+fn chosen(rules: Rules, lines: [Line]) -> List<Int> {
+  expect takes_shortcut(rules, lines)
+  rules.price(Cart { lines }).offer.map(saving => saving.promotion)
+}
+
+test "the supermarket's carts take the shortcut, and its small ones match the plain version" {
+  rules = supermarket.rules()
+  carts = supermarket.carts(200)
+  expect declined(rules, carts) == []
+
+  receipts = rules.price_all(carts)
+  for at, cart in carts {
+    if cart.lines.size > 8 { continue }
+    expect receipts.receipt(at) == plain.price(rules.tax_classes, rules.promotions, cart)
+  }
+}
+
+test "a cart just past one of the shortcut's limits goes to the search" {
+  rules = with_sale([on("a", 1, :percent_off(333_333))])
+  past = each(0, 1)
+  expect takes_shortcut(rules, [line(65_535 + past, 7)]) == (past == 0)
+  expect takes_shortcut(rules, [line(1, max_cost - 9 + past), line(1, 9)]) == (past == 0)
+  expect takes_shortcut(rules, List.filled(max_lines + past, line(1, 101, taxed))) == (past == 0)
+
+  many = Rules.new(List.filled(max_classes + 1, classes[taxed]), rules.promotions)
+  expect takes_shortcut(many, [line(1, 999, max_classes - 1 + past)]) == (past == 0)
+}
+
+test "a line isn't mistaken for one with the same low bits" {
+  rules = with_sale([])
+  large = each(1 << 22, 1 << 32) + 1
+  expect not takes_shortcut(rules, [line(large, 1)]) and not takes_shortcut(rules, [line(1, large)])
+  expect rules.price(Cart { lines: [line(1, 1, large)] }) fails CartError.unknown_tax_class(_)
+  expect rules.price(Cart { lines: [line(1, 1, 2)] }) fails CartError.unknown_tax_class(2)
+}
+
+test "a promotion's numbers can be larger than any that the shortcut holds" {
+  large = each((1 << 22) + 1, (1 << 32) + 1, Int.max_value())
+  discount = each(
+    Discount.amount_off(large),
+    Discount.amount_off_each(large),
+    Discount.buy_get(MultiBuy { buy: 1, free: large }),
+    Discount.buy_get(MultiBuy { buy: large, free: 1 }),
+  )
+
+  rules = with_sale([
+    Promotion { ..on("a", 1, discount), max_discount: large },
+    Promotion { ..on("b", 2, :amount_off(100)), min_spend: large },
+    Promotion { ..on("c", none, :amount_off(100)), min_units: min(large, 1 << 56) },
+  ])
+
+  expect takes_shortcut(rules, [line(65_535, 60), line(1, 900, tags: 2)])
+}
+
+test "a promotion too far down the list goes to the search" {
+  count = each(1021, 1022)
+  idle = List.filled_by(count, at => Promotion { ..on("p{at}", 2, :amount_off(1)), cart_tags: 1 })
+  expect takes_shortcut(with_sale(idle + [on("a", 1, :amount_off(50))]), [line(1, 500)])
+    == (count == 1021)
+}
+
+// The cent off moves the sale's leftover cent away from the taxed line, which tips its tax up.
+test "a deal is left out if it would make the cart cost more" {
+  lines = [line(1, 100), line(1, 100, tags: 2), line(1, 105, taxed, 2)]
+  expect chosen(with_sale([on("cent", 1, :amount_off(1))]), lines) == [1]
+}
+
+test "a smaller deal that comes earlier wins if the sale's rounding makes it a tie" {
+  rules = with_sale([on("a", 1, :amount_off(95)), on("b", 1, :amount_off(96), :except(["a"]))])
+  expect chosen(rules, [line(1, 1000)]) == [0, 2]
+  expect chosen(rules, [line(1, 1001)]) == [1, 2]
+}
+
+test "a smaller deal wins if more of it comes off taxed lines" {
+  rules =
+    with_sale([on("a", 1, :amount_off(1120)), on("b", 1, :amount_off_each(100), :except(["a"]))])
+  expect chosen(rules, [line(1, 20_000), line(10, 200, taxed)]) == [1, 2]
+}
+
+test "carts go to the search once their sheet has had its share of retrials" {
+  rules = with_sale(List.filled_by(5, at => on("p{at}", u64(1) << at, :amount_off(1))))
+  cart = Cart { lines: List.filled_by(5, at => line(1, 100 + at, at % 2, u64(1) << at)) }
+  carts = List.filled(300, cart)
+  expect 0 < declined(rules, carts).size < carts.size
+
+  receipts = rules.price_all(carts)
+  expected = plain.price(classes, rules.promotions, cart)
+  for at in 0..carts.size { expect receipts.receipt(at) == expected }
+}
