@@ -116,10 +116,22 @@ test "a smaller deal that comes earlier wins if the sale's rounding makes it a t
   expect chosen(rules, [line(1, 1001)]) == [1, 2]
 }
 
-test "a smaller deal wins if more of it comes off taxed lines" {
-  rules =
-    with_sale([on("a", 1, :amount_off(1120)), on("b", 1, :amount_off_each(100), :except(["a"]))])
+test "an equal or smaller deal wins if more of it comes off taxed lines" {
+  rules = with_sale([
+    on("a", 1, :amount_off(each(1100, 1120))),
+    on("b", 1, :amount_off_each(100), :except(["a"])),
+  ])
   expect chosen(rules, [line(1, 20_000), line(10, 200, taxed)]) == [1, 2]
+}
+
+// The third promotion is there for the second to combine with, or that wouldn't count as a deal.
+test "an earlier offer that looks dearer wins if the rounding of tax makes it a tie" {
+  rules = Rules.new(classes, [
+    on("a", none, :amount_off(102), :with_none),
+    on("b", 1, :amount_off(108)),
+    on("c", 4, :amount_off(1)),
+  ])
+  expect chosen(rules, [line(1, 1000), line(1, 1005, taxed, 2)]) == [0]
 }
 
 test "carts go to the search once their sheet has had its share of retrials" {
