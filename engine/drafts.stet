@@ -1,7 +1,6 @@
 // Collects a page's receipts, which are worked out in any order, and lays them out in the carts'
 // order, so that a replay reads straight through memory.
 
-import hint
 import ../pricing { Cart, PricedLine, Receipt, Saving, Totals }
 import ../shortcut/packed { Packed, Place }
 import ./narrow { NarrowTable }
@@ -111,7 +110,6 @@ pub fn Draft.add_sheet(
 fn Page.unpack(edit self, carts: [Cart], receipts: Packed, places: [Place]) {
   require places.size == carts.size
 
-  hint.no_inline()
   for at, place in places {
     @savings.prefetch(@savings.size + 64)
     @start_receipt(receipts.totals(place))

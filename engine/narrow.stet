@@ -1,8 +1,5 @@
 // Stores rows of numbers in four bytes each, until one of them needs more.
 
-import arrays
-import hint
-
 // All the rows are in one of these lists, so a single test tells which, and checks an index too.
 pub type NarrowTable<columns> { narrow: List<[u32; columns]>, wide: List<[Int; columns]> }
 
@@ -13,24 +10,27 @@ pub fn NarrowTable.with_room(rows: Size) -> NarrowTable<columns> {
 }
 
 pub inline fn NarrowTable.get(self, at: Size, column: Size) -> Int {
-  if at < @narrow.size { return @narrow[at][column] }
-
-  hint.cold_path()
-  @wide[at][column]
+  if at < @narrow.size { @narrow[at][column] } else { @wide[at][column] }
 }
 
 pub inline fn NarrowTable.prefetch(self, at: Int) { @narrow.prefetch(at) }
 
 pub inline fn NarrowTable.push(edit self, numbers: [Int; columns]) {
   if @wide.is_empty() and numbers.all(number => 0 <= number <= 0xffff_ffff) {
-    @narrow.push(arrays.map(numbers, number => u32(number)))
+    var row = [u32(0); columns]
+    for column in 0..columns { row[column] = u32(numbers[column]) }
+    @narrow.push(row)
   } else {
     @push_wide(numbers)
   }
 }
 
 fn NarrowTable.push_wide(edit self, numbers: [Int; columns]) {
-  hint.no_inline()
-  for row in @narrow.take() { @wide.push(arrays.map(row, number => Int(number))) }
+  for row in @narrow.take() {
+    var widened = [0; columns]
+    for column in 0..columns { widened[column] = row[column] }
+    @wide.push(widened)
+  }
+
   @wide.push(numbers)
 }

@@ -4,7 +4,7 @@ import ../pricing { Cart, Line }
 import ./layout { Department }
 import ./rows {
   Lane, Mask, Row, Words, amount_bits, amount_mask, line_bits, max_lines, row, unreachable, width,
-  words, zero_words, zeros,
+  words, zero_words,
 }
 import ./sorting { Pair }
 

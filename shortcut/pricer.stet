@@ -1,16 +1,16 @@
 // Prices one offer for each cart of a block, to the cent.
 
 import ../engine/eligibility { Conditions }
-import ../pricing { PricedLine, Promotion, Saving, TaxClass, Totals }
+import ../pricing { Promotion, TaxClass }
 import ./block { Block, Catalog }
 import ./deals { DealTable, Deals }
 import ./layout { Layout }
+import ./packed { Packed }
 import ./plans { Bill, PlanTable, Plans, Ranking }
-import ./rows { Lane, Mask, Row, Words, amount_mask, mask, row, to_words, words, zero_words, zeros }
+import ./rows { Mask, Row, Words, amount_mask, mask, row, to_words, words, zero_words, zeros }
 import ./shares { Share }
 import ./sorting { last_word, last_words }
 import ./taxes { Charged, LineRow, Survey, TaxTable }
-import ./packed { Packed }
 
 // The most that a cart may cost at list prices with tax. It's far enough below `unreachable` that
 // an estimate can be compared with it.

@@ -10,7 +10,7 @@ import ./packed { Packed, Place }
 import ./plans { Ranking }
 import ./pricer { Pricer, Store }
 import ./queue
-import ./rows { Lane, Mask, for_lanes_in, mask, max_lines, width }
+import ./rows { Lane, Mask, for_lanes_in, mask, width }
 
 // Beyond these a cart goes to the search, which can skip offers. That also bounds the memory that a
 // sheet's losing receipts take up.

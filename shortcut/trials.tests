@@ -65,7 +65,8 @@ test "a cart just past one of the shortcut's limits goes to the search" {
   past = each(0, 1)
   expect takes_shortcut(rules, [line(65_535 + past, 7)]) == (past == 0)
   expect takes_shortcut(rules, [line(1, max_cost - 9 + past), line(1, 9)]) == (past == 0)
-  expect takes_shortcut(rules, List.filled(max_lines + past, line(1, 101, taxed))) == (past == 0)
+  expect takes_shortcut(rules, List.filled(rows.max_lines + past, line(1, 101, taxed)))
+    == (past == 0)
 
   many = Rules.new(List.filled(max_classes + 1, classes[taxed]), rules.promotions)
   expect takes_shortcut(many, [line(1, 999, max_classes - 1 + past)]) == (past == 0)

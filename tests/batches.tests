@@ -1,7 +1,7 @@
 // Compares whole batches with the plain version.
 
 import pricing {
-  Cart, CartError, InvalidCart, Line, Promotion, Receipt, Rules, TaxClass, cart_limit, percent,
+  Cart, CartError, InvalidCart, Line, Promotion, Rules, TaxClass, cart_limit, percent,
 }
 import ../engine/pages { sheet_size }
 import ./plain
