@@ -47,24 +47,40 @@ To refund an order later, save its priced lines and how many units of each have 
 a new `Returns`, and call `refund` for those units first, without paying them out again.
 
 ## Speed and limits
-Carts are priced eight at a time, one in each vector lane. bench/main.stet replays made-up orders,
-with four lines on average, against twelve promotions. Build it with
-`stet build bench/main.stet -o tmp/bench`, and run `tmp/bench 10000000`. On an AMD EPYC with AVX-512:
+Everyday carts take a shortcut, sixteen at a time, one in each vector lane. It estimates each offer,
+and prices to the cent only those that rounding could make the cheapest (shortcut/margins.stet). Any
+other cart goes to a search, eight at a time. Both give the same receipts.
 
-| | Time for a cart |
-|-|-:|
-| A batch of ten million, on four cores | 0.15 to 0.19 µs |
-| The same on one core | 0.57 µs |
-| One cart at a time | 2 µs |
-| The plain version | 14 µs |
+bench/replay.stet replays a supermarket's year: five million carts with 40 million lines, against
+fifty promotions. Build it with `stet build bench/replay.stet -o tmp/replay`. On four cores of an
+Intel Xeon with AVX-512:
 
-That batch and its receipts take 3.9 GB, so pass a long history in pieces if memory is short.
+| | Time | For a cart |
+|-|-:|-:|
+| Pricing the year | 0.30 s | 60 ns |
+| The same in memory that's new to the program | 0.40 s | 80 ns |
+| The same as the first, with only AVX2 | 0.52 s | 105 ns |
+| The same as the first, on one core | 1.0 s | 200 ns |
+| Reading every receipt on one core, with a refund for one in ten | 0.33 s | 65 ns |
+| One small cart by itself | | 1 to 2 µs |
+| A weekly shop that needs the search | | about 1 ms |
 
+The carts take 1.5 GB and their receipts 1.9 GB, so pass a long history in pieces if memory is short.
+bench/unusual.stet times loads like the last two, and bench/main.stet a store whose promotions overlap.
+
+A cart takes the shortcut if it has up to 256 lines of under 65,536 units, costs up to $40,000 at list
+prices with tax, and qualifies only for these kinds of promotion (shortcut/layout.stet):
+- Deals on groups of products, where no line is in two groups. Those on one group exclude each other,
+  and combine with all other deals.
+- Percentages or amounts off the whole cart, which either come after the deals and combine with all
+  of them, or combine with nothing.
+
+It also needs the search if a great many of its offers nearly tie, or if it uses a tax class or a
+promotion past the first thousand or so. For any cart:
 - A cart can hold up to 10^14 cents and as many units, and a tax can be up to 1000%. Within those
   limits the vector arithmetic is exact. There are 64 tags for lines, and 64 for carts.
 - The search is always exact, and skips offers that can't win. A cart with 60 stacked promotions, or
-  with a choice of two deals on each of 30 products, takes milliseconds. List deals that exclude each
-  other next to each other, since that lets it skip more.
+  with a choice of two deals on each of 30 products, takes milliseconds.
 - At worst, the time still doubles with each promotion that a cart qualifies for. Twenty stacked
   vouchers of 25 cents on a cart of 60 lines take a second, because rounding could favor any of them.
 
@@ -76,12 +92,14 @@ That batch and its receipts take 3.9 GB, so pass a long history in pieces if mem
   whatever the order. It refuses a return just when the line lacks those units, and then changes
   nothing. The tax that it reports is only tested.
 - `Rules.subtotal` is right, and refuses just the carts that are too large or have an unknown tax class.
+  That `price` and `price_all` refuse the same carts is only tested, since the shortcut has its own check.
 
 **Checked on every call,** with a panic if it fails: a cart's lines add up to its total and its
 discount, and no amount is below zero.
 
-**Only tested:** all of the vector code in engine/. That covers which promotions a cart qualifies for,
-that its offer is the cheapest permitted one, and the amounts of its discounts and tax. The tests
-compare it, to the cent, with tests/plain.stet, which prices every permitted offer in whole numbers.
-They use carts that were worked out by hand, generated shops from pennies up to the limits, and a
-sample from a batch of a million.
+**Only tested:** all of the code in engine/ and shortcut/. That covers which promotions a cart qualifies
+for, that its offer is the cheapest permitted one, and the amounts of its discounts and tax. The tests
+compare both ways of pricing, to the cent, with tests/plain.stet, which prices every permitted offer in
+whole numbers. They use carts that were worked out by hand, generated shops from pennies up to the
+limits, and a sample from a batch of a million. The supermarket's weekly shops have too many offers for
+the plain version, so a sample of those is compared with the search.
