@@ -3,6 +3,7 @@ import ../pricing {
   CartError, Combines, Discount, Line, MultiBuy, Promotion, Rules, TaxClass, percent,
 }
 import ../tests/plain
+import ../tests/shops { Scale }
 import ./block { max_classes }
 import ./pricer { max_cost }
 
@@ -58,6 +59,18 @@ test "the supermarket's carts take the shortcut, and its small ones match the pl
     if cart.lines.size > 8 { continue }
     expect receipts.receipt(at) == plain.price(rules.tax_classes, rules.promotions, cart)
   }
+}
+
+// Otherwise the tests that draw on these shops could pass without trying the shortcut.
+test "most carts of the shops that are made for the shortcut do take it" {
+  scale = each(Scale.pennies, Scale.everyday)
+  var searched = 0
+  for seed in 0..50 {
+    shop = shops.regular_shop(u32(seed), scale, carts: 4, max_lines: 6)
+    searched += declined(Rules.new(shop.classes, shop.promotions), shop.carts).size
+  }
+
+  expect searched < 200 / 3
 }
 
 test "a cart just past one of the shortcut's limits goes to the search" {

@@ -1,12 +1,20 @@
 // What must never happen to a customer or a store. None of this uses the plain version, so it would
 // catch a mistake that the two versions share.
 
-import pricing { Cart, Promotion, Receipt, Returns, Rules }
+import pricing { Cart, Line, Promotion, Receipt, Returns, Rules }
 import random
 import ./shops { Scale, Shop }
 
+// Most carts of the first kind of shop go to the search, and most of the second take the shortcut.
 fn small_shop(seed: u32, scale: Scale) -> Shop {
-  shops.shop(seed, scale, carts: 4, max_lines: 6, max_promotions: 7)
+  each(
+    shops.shop(seed, scale, carts: 4, max_lines: 6, max_promotions: 7),
+    shops.regular_shop(seed, scale, carts: 4, max_lines: 6),
+  )
+}
+
+fn covers(promotion: Promotion, line: Line) -> Bool {
+  promotion.line_tags is not some(tags) or (tags & line.tags) != 0
 }
 
 fn receipts_of(shop: Shop) -> List<Receipt> {
@@ -21,6 +29,8 @@ test "every cent of a receipt is accounted for" (seed: u32, scale: Scale) {
     expect lines.sum(line => line.tax) == totals.tax
     expect lines.sum(line => line.discount) == totals.discount
     expect offer.sum(saving => saving.amount) == totals.discount
+    expect totals.subtotal == shop.carts[at].lines.sum(line => line.quantity * line.unit_price)
+    expect lines.map(line => line.quantity) == shop.carts[at].lines.map(line => line.quantity)
     for index, bought in shop.carts[at].lines {
       line = lines[index]
       added = if shop.classes[bought.tax_class].is_included { 0 } else { line.tax }
@@ -67,7 +77,10 @@ test "the store gives only what it offered" (seed: u32, scale: Scale) {
     used = receipt.offer.map(saving => shop.promotions[saving.promotion])
     for index, promotion in used {
       expect (promotion.cart_tags & ~cart.tags) == 0
-      expect receipt.totals.subtotal >= promotion.min_spend
+      covered = cart.lines.filter(line => covers(promotion, line))
+      spend = covered.sum(line => line.quantity * line.unit_price)
+      expect spend >= promotion.min_spend and 0 < receipt.offer[index].amount <= spend
+      expect covered.sum(line => line.quantity) >= promotion.min_units
       if promotion.max_discount is some(cap) { expect receipt.offer[index].amount <= cap }
       expect used.count(other => other.name == promotion.name) == 1
       match promotion.combines {
@@ -79,8 +92,7 @@ test "the store gives only what it offered" (seed: u32, scale: Scale) {
     }
 
     for index, line in cart.lines {
-      is_covered =
-        used.any(promotion => promotion.line_tags is not some(tags) or (tags & line.tags) != 0)
+      is_covered = used.any(promotion => covers(promotion, line))
       expect is_covered or receipt.lines[index].discount == 0
     }
   }
