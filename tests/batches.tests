@@ -46,6 +46,10 @@ test "long carts that suit the shortcut match the plain version" (seed: u32) {
   expect_same_as_plain(shops.regular_shop(seed, scale, carts: 2, max_lines: 90))
 }
 
+test "close calls match the plain version" (seed: u32) {
+  expect_same_as_plain(shops.close_shop(seed, carts: 20, max_lines: 6))
+}
+
 // These qualify for enough promotions that the search skips some offers.
 test "carts with many offers match the plain version" (seed: u32, scale: Scale) {
   var shop = shops.shop(seed, scale, carts: 3, max_lines: 4, max_promotions: 8)

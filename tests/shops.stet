@@ -84,6 +84,54 @@ pub fn regular_shop(seed: u32, scale: Scale, carts: Size, max_lines: Size) -> Sh
   Shop { classes, promotions, carts: all_carts }
 }
 
+// Makes a shop whose offers differ by less than its leftover cents are worth. Its lines cost a few
+// cents, and sit on both sides of a very high tax, so it matters which of them gets each cent.
+pub fn close_shop(seed: u32, carts: Size, max_lines: Size) -> Shop {
+  var rng = random.new(seed), promotions = List<Promotion>()
+  max_price = [2, 5, 30][rng.below(3)]
+  for at in 0..rng.below(4) {
+    line_tags = u64(1) << rng.below(2)
+    rivals = promotions.filter(other => other.line_tags == line_tags).map(rival => rival.name)
+    promotions.push(Promotion {
+      ..small_promotion(edit rng, at, max_price),
+      line_tags,
+      combines: :except(rivals),
+    })
+  }
+
+  for _ in 0..1 + rng.below(3) {
+    promotions.push(small_promotion(edit rng, promotions.size, max_price))
+  }
+
+  classes = List.filled_by(3, at => TaxClass {
+    rate: if at == 0 { 0 } else { [30, 100, 300, 1000][rng.below(4)] * percent },
+    is_included: false,
+  })
+
+  all_carts = List.filled_by(carts, _ => Cart {
+    lines: List.filled_by(2 + rng.below(max_lines - 1), _ => Line {
+      unit_price: 1 + rng.below(if rng.chance(0.3) { 2 } else { max_price }),
+      tax_class: [0, 0, 1, 2][rng.below(4)],
+      tags: u64(1) << rng.below(3),
+    }),
+  })
+
+  Shop { classes, promotions, carts: all_carts }
+}
+
+fn small_promotion(edit rng: Rng, position: Size, max_price: Int) -> Promotion {
+  Promotion {
+    name: "p{position}",
+    discount: if rng.chance(0.5) {
+      :percent_off(rng.below(60 * percent))
+    } else {
+      :amount_off(1 + rng.below(max_price))
+    },
+    combines: if rng.chance(0.2) { :with_none } else { :with_any },
+    max_discount: if rng.chance(0.2) { 1 + rng.below(max_price) } else { none },
+  }
+}
+
 fn nudged(edit rng: Rng, original: Discount) -> Discount {
   match original {
     :percent_off(rate) => :percent_off(max(rate - 1000 * rng.below(3), 0))

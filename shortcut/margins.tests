@@ -1,0 +1,165 @@
+// A margin that's too narrow seldom changes a receipt, since the offer that looks best usually is.
+// So these also price the offers that the margins rule out, and see how close each one came.
+
+import ../pricing { Cart, Combines, Discount, Line, Promotion, Rules, TaxClass, percent }
+import ../tests/plain
+import ../tests/shops { Scale, Shop }
+import ./deals { no_deal }
+import ./packed { Packed, Place }
+import ./pricer { Pricer }
+import ./rows { width }
+import ./doubts
+
+const untaxed = 0
+const taxed = 1
+
+fn classes_at(rate: Int) -> List<TaxClass> {
+  [TaxClass { rate: 0, is_included: false }, TaxClass { rate, is_included: false }]
+}
+
+fn line(unit_price: Int, tax_class: Size, tags: u64 = 0) -> Line {
+  Line { unit_price, tax_class, tags }
+}
+
+fn offer(name: Str, discount: Discount, take combines: Combines = :with_any) -> Promotion {
+  Promotion { name, discount, combines }
+}
+
+// Takes one cart as far as its choice of deals, in the first lane.
+fn load(rules: Rules, cart: Cart) -> Pricer? {
+  var pricer = Pricer {}
+  loaded = pricer.carts.load_all([cart], [0], rules.shortcut.catalog, [])
+  if (loaded & pricer.choose_deals(rules.shortcut) & 1) == 0 { return none }
+  pricer
+}
+
+fn margins_of(rules: Rules, edit pricer: Pricer) -> Margins {
+  ranking = pricer.rank_plans(rules.shortcut)
+  Margins.new(pricer.carts.line_counts, pricer.survey, ranking)
+}
+
+fn exact_total(rules: Rules, take pricer: Pricer, plan: Size) -> Int {
+  var receipts = Packed.new()
+  place = receipts.next_place()
+  _ = pricer.finish(rules.shortcut, [u32(plan); width], 1, edit receipts)
+  receipts.totals(place).total
+}
+
+// Returns how far the worst of a cart's estimates is from the truth, as a part of what's allowed.
+// Two estimates share a margin, so each may use half of it.
+fn worst_error(rules: Rules, cart: Cart) -> F64 {
+  var pricer = load(rules, cart) else return 0.0
+  allowed = F64(margins_of(rules, edit pricer).plan[0]) / 2.0
+  var worst = 0.0
+  for plan in pricer.plans.open {
+    estimate = F64(pricer.plans.cost(plan, 0))
+    if not estimate.is_finite() { continue }
+    worst = max(worst, (estimate - F64(exact_total(rules, pricer, plan))).abs() / allowed)
+  }
+
+  worst
+}
+
+// Wherever the margins rule out a deal, or going without one, it has to cost more under each plan.
+fn expect_ruled_out_deals_dearer(rules: Rules, cart: Cart) {
+  chosen = load(rules, cart) else return
+  var best = copy chosen, found = List<doubts.Doubt>()
+  margins = margins_of(rules, edit best)
+  doubts.find(best.deals, best.carts.lines, margins, 0, edit found)
+  if not found.is_empty() {
+    expect (doubts.suspects(best.deals, best.carts.lines, margins) & 1) == 1
+  }
+
+  for at, choice in chosen.deals.choices {
+    if choice.amount[0] == 0.0 { continue }
+    contenders = found.first_where(doubt => doubt.last_row == at)?.contenders else 0
+    for rival in 0..=no_deal {
+      is_smaller = rival == no_deal
+        or (rival < chosen.deals.rival_count
+          and 0.0 < chosen.deals.bids_of(rival)[at].amount[0] < choice.amount[0])
+      if not is_smaller or ((contenders >> rival) & 1) != 0 { continue }
+
+      var other = copy chosen
+      other.deals.overrule(0, at, rival)
+      _ = other.rank_plans(rules.shortcut)
+      for plan in best.plans.open {
+        if plan >= rules.shortcut.plans.first_solo { continue }
+        expect exact_total(rules, other, plan) > exact_total(rules, best, plan)
+      }
+    }
+  }
+}
+
+fn any_shop(seed: u32, scale: Scale) -> Shop {
+  each(
+    shops.close_shop(seed, carts: 8, max_lines: 6),
+    shops.regular_shop(seed, scale, carts: 4, max_lines: 8),
+  )
+}
+
+test "every plan's estimate is within half a margin of its total" (seed: u32, scale: Scale) {
+  shop = any_shop(seed, scale)
+  rules = Rules.new(shop.classes, shop.promotions)
+  for cart in shop.carts { expect worst_error(rules, cart) <= 1.0 }
+}
+
+test "a deal that's ruled out does cost more" (seed: u32, scale: Scale) {
+  shop = any_shop(seed, scale)
+  rules = Rules.new(shop.classes, shop.promotions)
+  for cart in shop.carts { expect_ruled_out_deals_dearer(rules, cart) }
+}
+
+// Every line's share of each voucher ends in half a cent, or nearly, and the first half of the
+// lines get the leftover cents. They're in one class and the rest in the other.
+test "the margin is only just wide enough for the worst spread" {
+  size = each(8, 64, rows.max_lines)
+  first_class = each(untaxed, taxed)
+  lines = List.filled_by(
+    size,
+    at => line(1000, if at < size / 2 { first_class } else { 1 - first_class }),
+  )
+  rules = Rules.new(classes_at(1000 * percent), [offer("a", :amount_off(size / 2))])
+  expect 0.9 < worst_error(rules, Cart { lines }) <= 1.0
+}
+
+test "the errors of two sales can add up to more than one sale's margin" {
+  lines = List.filled(32, line(1001, untaxed)) + List.filled(32, line(1000, taxed))
+  vouchers = [offer("a", :amount_off(32)), offer("b", :amount_off(32))]
+  expect 0.9 < worst_error(Rules.new(classes_at(1000 * percent), vouchers), Cart { lines }) <= 1.0
+}
+
+test "each class's rounding of tax can add half a cent" {
+  count = each(1, 4, 9)
+  classes = List.filled(count, TaxClass { rate: 50 * percent, is_included: false })
+  lines = List.filled_by(count, class => line(1, class))
+  expect 0.9 < worst_error(Rules.new(classes, []), Cart { lines }) <= 1.0
+}
+
+fn price(rate: Int, promotions: [Promotion], lines: [Line]) -> pricing.Receipt {
+  cart = Cart { lines }
+  receipt = Rules.new(classes_at(rate), promotions).price(cart)
+  expect receipt == plain.price(classes_at(rate), promotions, cart)
+  receipt
+}
+
+// The sale alone happens to take the taxed cent. With the voucher too, the cart would cost 28.
+test "a plan that looks six cents dearer wins by where its cents fall" {
+  promotions = [offer("voucher", :amount_off(8)), offer("sale", :percent_off(363_609))]
+  lines = [line(23, untaxed), line(1, taxed), line(12, untaxed)]
+  expect price(1000 * percent, promotions, lines).totals.total == 23
+}
+
+// A float of this size is only good to a quarter of a cent, so the estimates are further apart than
+// the rounding of tax could explain. The third promotion makes the second count as a deal.
+test "an earlier offer wins a tie that the floats' own rounding hides" {
+  (rate, cents, untaxed_price, taxed_price) =
+    each((2 * percent, 101, 1_700_000, 1_882_777), (percent, 195, 900_000, 1_027_953))
+  promotions = [
+    offer("a", :amount_off(cents), :with_none),
+    Promotion { ..offer("b", :amount_off(cents + 2)), line_tags: 1 },
+    Promotion { ..offer("c", :amount_off(1)), line_tags: 4 },
+  ]
+
+  receipt = price(rate, promotions, [line(untaxed_price, untaxed, 1), line(taxed_price, taxed)])
+  expect receipt.offer.map(saving => saving.promotion) == [0]
+}
