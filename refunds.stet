@@ -19,6 +19,13 @@ pub fn PricedLine.unit_refund(self, unit: Int) -> Refund {
 // Returns what the units in `from..to` are worth together.
 fn PricedLine.refund_between(self, from: Int, to: Int) -> Refund {
   require 0 <= from <= to <= @quantity
+  claim result.amount == range_list(from, to).sum(unit => unit_share(@paid, @quantity, unit))
+  claim result.tax == range_list(from, to).sum(unit => unit_share(@tax, @quantity, unit))
+  claim result.tax <= result.amount
+
+  proof shares_between(@paid, @quantity, from, to)
+  proof shares_between(@tax, @quantity, from, to)
+  proof less_has_smaller_shares(@tax, @paid, @quantity, from, to)
 
   Refund {
     amount: first_units(@paid, @quantity, to) - first_units(@paid, @quantity, from),
@@ -43,16 +50,34 @@ pub proof fn units_add_up(line: PricedLine, order: [Int]) {
   claim order.sum(unit => unit_share(line.paid, line.quantity, unit)) == line.paid
   claim order.sum(unit => unit_share(line.tax, line.quantity, unit)) == line.tax
 
-  shares_add_up(line.paid, line.quantity, line.quantity)
-  shares_add_up(line.tax, line.quantity, line.quantity)
+  shares_between(line.paid, line.quantity, 0, line.quantity)
+  shares_between(line.tax, line.quantity, 0, line.quantity)
 }
 
-proof fn shares_add_up(amount: Cents, quantity: Quantity, count: Int) {
-  require 0 <= count <= quantity
-  claim range_list(0, count).sum(unit => unit_share(amount, quantity, unit))
-    == count * (amount / quantity) + min(count, amount % quantity)
+proof fn shares_between(amount: Cents, quantity: Quantity, from: Int, to: Int) {
+  require 0 <= from <= to <= quantity
+  claim range_list(from, to).sum(unit => unit_share(amount, quantity, unit))
+    == first_shares(amount, quantity, to) - first_shares(amount, quantity, from)
 
-  if count > 0 { shares_add_up(amount, quantity, count - 1) }
+  if to > from { shares_between(amount, quantity, from, to - 1) }
+}
+
+proof fn less_has_smaller_shares(less: Cents, more: Cents, quantity: Quantity, from: Int, to: Int) {
+  require less <= more
+  claim range_list(from, to).sum(unit => unit_share(less, quantity, unit))
+    <= range_list(from, to).sum(unit => unit_share(more, quantity, unit))
+
+  prove less / quantity <= more / quantity
+
+  sum_le(
+    range_list(from, to),
+    unit => unit_share(less, quantity, unit),
+    unit => unit_share(more, quantity, unit),
+  )
+}
+
+spec fn first_shares(amount: Int, quantity: Quantity, count: Int) -> Int {
+  count * (amount / quantity) + min(count, amount % quantity)
 }
 
 // Keeps track of what has come back from one order, so that nothing is refunded twice.
@@ -61,8 +86,10 @@ pub type Returns { lines: List<ReturnLine>, pub readonly refunded: Cents }
 
 type ReturnLine { priced: PricedLine, returned: Int } where 0 <= returned <= priced.quantity
 
-spec fn ReturnLine.refunded(self) -> Int {
-  @returned * (@priced.paid / @priced.quantity) + min(@returned, @priced.paid % @priced.quantity)
+spec fn ReturnLine.refunded(self) -> Int { first_shares(@priced.paid, @priced.quantity, @returned) }
+
+spec fn ReturnLine.tax_refunded(self) -> Int {
+  first_shares(@priced.tax, @priced.quantity, @returned)
 }
 
 pub type ReturnError = no_such_line | too_many_units
@@ -78,6 +105,8 @@ ReturnError is Shown {
 
 pub fn Returns.new(lines: [PricedLine]) -> Returns {
   claim result.refunded == 0 and result.paid() == lines.sum(line => line.paid)
+  claim result.tax_refunded() == 0 and result.tax_paid() == lines.sum(line => line.tax)
+  claim result.order() == lines
   claim every at, line in lines { result.units_left(at) == line.quantity }
 
   Returns { lines: lines.map(priced => ReturnLine { priced, returned: 0 }), refunded: 0 }
@@ -100,15 +129,18 @@ pub fn Returns.refund(edit self, line: Int, units: Quantity = 1) -> Refund fails
   claim succeeds == ((old self).units_left(line) is some(left) and units <= left)
   claim if fails { identical(self, old self) }
   claim if succeeds { @refunded == old @refunded + result.amount }
+  claim if succeeds { @tax_refunded() == (old self).tax_refunded() + result.tax }
+  claim if succeeds { result.tax <= result.amount }
   claim if succeeds and (old self).units_left(line) is some(left) {
-    @units_left(line) == left - units
+    @units_left(line) == left - units and @order()[line].is_worth(left, units, result)
   }
 
   claim every other: Int {
     other == line or @units_left(other) == (old self).units_left(other)
   }
 
-  claim @paid() == (old self).paid()
+  claim @order() == (old self).order()
+  claim @paid() == (old self).paid() and @tax_paid() == (old self).tax_paid()
 
   ReturnLine { priced, returned } = @lines.get(line) else fail :no_such_line
   if units > priced.quantity - returned { fail :too_many_units }
@@ -119,10 +151,24 @@ pub fn Returns.refund(edit self, line: Int, units: Quantity = 1) -> Refund fails
   refund
 }
 
+// The next `units` of the last `left` units of a line come to this refund.
+spec fn PricedLine.is_worth(self, left: Int, units: Int, refund: Refund) -> Bool {
+  next = range_list(@quantity - left, @quantity - left + units)
+  refund.amount == next.sum(unit => unit_share(@paid, @quantity, unit))
+    and refund.tax == next.sum(unit => unit_share(@tax, @quantity, unit))
+}
+
+pub spec fn Returns.order(self) -> [PricedLine] { @lines.map(line => line.priced) }
 pub spec fn Returns.paid(self) -> Int { @lines.sum(line => line.priced.paid) }
+pub spec fn Returns.tax_paid(self) -> Int { @lines.sum(line => line.priced.tax) }
+
+// The sum of the tax that `refund` has reported so far.
+pub spec fn Returns.tax_refunded(self) -> Int { @lines.sum(line => line.tax_refunded()) }
 
 // This holds of every Returns, so it holds after any refunds in any order.
 pub proof fn refunds_match_payment(returns: Returns) {
   claim returns.refunded <= returns.paid()
   claim if returns.is_complete() { returns.refunded == returns.paid() }
+  claim returns.tax_refunded() <= returns.tax_paid()
+  claim if returns.is_complete() { returns.tax_refunded() == returns.tax_paid() }
 }
