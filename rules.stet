@@ -37,12 +37,35 @@ pub data Promotion {
   max_discount: Cents? = none,
 }
 
+spec fn Promotion.allows(self, other: Promotion) -> Bool {
+  match @combines {
+    :with_any => true
+    :with_none => false
+    :except(names) => not names.has(other.name)
+  }
+}
+
+pub spec fn both_allow(first: Promotion, second: Promotion) -> Bool {
+  first.allows(second) and second.allows(first)
+}
+
 pub type Rules {
   pub readonly tax_classes: List<TaxClass>,
   pub readonly promotions: List<Promotion>,
   internal conditions: Conditions,
   internal shortcut: Store,
   combinable: List<Bool>,  // A square table, with a row and a column for each promotion.
+}
+  claim is_table_of(@promotions, @combinable, @promotions.size)
+
+// The table has the exclusions that the first `done` promotions make, and no others.
+spec fn is_table_of(promotions: [Promotion], combinable: [Bool], done: Int) -> Bool {
+  every a, first in promotions {
+    every b, second in promotions {
+      combinable.get(a * promotions.size + b)
+        == ((a >= done or first.allows(second)) and (b >= done or second.allows(first)))
+    }
+  }
 }
 
 pub type RulesError = duplicate_name(Text) | unknown_name(Text)
@@ -59,8 +82,16 @@ RulesError is Shown {
 // The promotions of an offer apply in the order that they have here.
 pub fn Rules.new(take tax_classes: List<TaxClass>, take promotions: List<Promotion>) -> Rules
     fails RulesError {
+  claim succeeds == has_clear_names(old promotions)
+  claim if succeeds {
+    result.tax_classes == old tax_classes and result.promotions == old promotions
+  }
+
   var positions = Map<Text, Int>()
   for at, promotion in promotions {
+    invariant every i in 0..at { positions.get(promotions[i].name) == i }
+    invariant every name, i in positions { 0 <= i < at and promotions[i].name == name }
+
     if positions.has(promotion.name) { fail :duplicate_name(promotion.name) }
     positions[promotion.name] = at
   }
@@ -68,6 +99,8 @@ pub fn Rules.new(take tax_classes: List<TaxClass>, take promotions: List<Promoti
   count = promotions.size
   var combinable = List.filled(count * count, true)
   for at, promotion in promotions {
+    invariant is_table_of(promotions, combinable, at)
+
     excluded: List<Int> = match promotion.combines {
       :with_any => []
       :with_none => List.filled_by(count, other => other)
@@ -75,10 +108,8 @@ pub fn Rules.new(take tax_classes: List<TaxClass>, take promotions: List<Promoti
         names.map(name => positions.get(name) else fail RulesError.unknown_name(name))
     }
 
-    for other in excluded {
-      combinable[at * count + other] = false
-      combinable[other * count + at] = false
-    }
+    prove every i, other in promotions { excluded.has(i) == not promotion.allows(other) }
+    exclude(edit combinable, count, at, excluded)
   }
 
   conditions = Conditions.new(promotions)
@@ -87,7 +118,52 @@ pub fn Rules.new(take tax_classes: List<TaxClass>, take promotions: List<Promoti
   Rules { tax_classes, promotions, conditions, shortcut, combinable }
 }
 
+// No two have the same name, and each name that one of them excludes belongs to a promotion.
+spec fn has_clear_names(promotions: [Promotion]) -> Bool {
+  every at, promotion in promotions {
+    (every earlier in 0..at { promotions[earlier].name != promotion.name })
+      and (promotion.combines is not :except(names) or every name in names {
+        any other in promotions { other.name == name }
+      })
+  }
+}
+
+// Keeps one promotion apart from some others.
+fn exclude(edit combinable: [Bool], count: Size, at: Size, others: [Int]) {
+  proved require combinable.size == count * count and at < count
+  proved require every other in others { 0 <= other < count }
+  claim is_excluded(old combinable, combinable, count, at, others)
+
+  for done, other in others {
+    invariant is_excluded(old combinable, combinable, count, at, others[..done])
+
+    prove every a in 0..count {
+      every b in 0..count {
+        0 <= a * count + b < count * count
+          and (a * count + b == at * count + other) == (a == at and b == other)
+          and (a * count + b == other * count + at) == (a == other and b == at)
+      }
+    }
+
+    combinable[at * count + other] = false
+    combinable[other * count + at] = false
+  }
+}
+
+spec fn is_excluded(before: [Bool], after: [Bool], count: Int, at: Int, others: [Int]) -> Bool {
+  every a in 0..count {
+    every b in 0..count {
+      is_apart = (a == at and others.has(b)) or (b == at and others.has(a))
+      after.get(a * count + b) == (before.get(a * count + b) == true and not is_apart)
+    }
+  }
+}
+
 internal fn Rules.may_combine(self, first: Int, second: Int) -> Bool {
+  claim if @promotions.get(first) is some(a) and @promotions.get(second) is some(b) {
+    result == both_allow(a, b)
+  }
+
   @combinable[first * @promotions.size + second]
 }
 
