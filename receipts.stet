@@ -9,6 +9,12 @@ pub data Totals {
   total: Cents,  // What the customer pays.
 }
 
+internal inline fn Totals.add(edit self, line: PricedLine) {
+  @discount += line.discount
+  @tax += line.tax
+  @total += line.paid
+}
+
 // One promotion of an offer, by its position in the rules, and what it took off.
 pub data Saving { promotion: Size, amount: Cents }
 

@@ -5,8 +5,8 @@ import ../pricing { Cart, PricedLine, Receipt, Saving, Totals }
 import ../shortcut/packed { Packed, Place }
 import ./narrow { NarrowTable }
 
-// A cart's entry has its four totals, and then where its lines and its savings start. One more
-// entry says where the last cart's end.
+// A cart's entry has its four totals, and then where its lines and its savings end. An entry of
+// zeros comes first, to say where the first cart's start.
 const lines_column = 4
 const savings_column = 5
 
@@ -20,10 +20,10 @@ pub type Page {
 pub inline fn Page.totals(self, cart: Size) -> Totals {
   @entries.prefetch(cart + 32)
   Totals {
-    subtotal: @entries.get(cart, 0),
-    discount: @entries.get(cart, 1),
-    tax: @entries.get(cart, 2),
-    total: @entries.get(cart, 3),
+    subtotal: @entries.get(cart + 1, 0),
+    discount: @entries.get(cart + 1, 1),
+    tax: @entries.get(cart + 1, 2),
+    total: @entries.get(cart + 1, 3),
   }
 }
 
@@ -45,28 +45,20 @@ pub fn Page.receipt(self, cart: Size) -> Receipt {
   Receipt { totals: @totals(cart), offer: @offer(cart), lines: @lines(cart) }
 }
 
-inline fn Page.start_receipt(edit self, totals: Totals) {
-  @entries.push([
-    totals.subtotal,
-    totals.discount,
-    totals.tax,
-    totals.total,
-    @all_lines.size,
-    @savings.size,
-  ])
+inline fn entry(totals: Totals, lines_end: Size, savings_end: Size) -> [Int; 6] {
+  [totals.subtotal, totals.discount, totals.tax, totals.total, lines_end, savings_end]
 }
 
-pub fn Page.new(room: Size) -> Page { Page { entries: NarrowTable<6>.with_room(room + 1) } }
+pub fn Page.new(room: Size) -> Page {
+  var entries = NarrowTable<6>.with_room(room + 1)
+  entries.push([0; 6])
+  Page { entries }
+}
 
 pub fn Page.add(edit self, totals: Totals, offer: [Saving], lines: [PricedLine]) {
-  @start_receipt(totals)
   @savings.extend(offer)
   @all_lines.extend(lines)
-}
-
-// A page can be read once it's closed.
-pub fn Page.close(edit self) {
-  @start_receipt(Totals { subtotal: 0, discount: 0, tax: 0, total: 0 })
+  @entries.push(entry(totals, @all_lines.size, @savings.size))
 }
 
 // The receipts that the search worked out for some of a sheet's carts.
@@ -99,22 +91,20 @@ pub fn Draft.add_sheet(
   @make_room(searched.page.savings.size + places.sum(place => Int(place.saving_count)))
   var next = 0
   for (cart, at) in searched.carts {
-    @page.unpack(carts[next..cart], receipts, places[next..cart])
+    @page.unpack(receipts, places[next..cart])
     @page.add(searched.page.totals(at), searched.page.offer(at), searched.page.lines(at))
     next = cart + 1
   }
 
-  @page.unpack(carts[next..], receipts, places[next..])
+  @page.unpack(receipts, places[next..])
 }
 
-fn Page.unpack(edit self, carts: [Cart], receipts: Packed, places: [Place]) {
-  require places.size == carts.size
-
-  for at, place in places {
+fn Page.unpack(edit self, receipts: Packed, places: [Place]) {
+  for place in places {
     @savings.prefetch(@savings.size + 64)
-    @start_receipt(receipts.totals(place))
     receipts.copy_offer(place, edit @savings)
-    receipts.copy_lines(place, carts[at].lines.size, edit @all_lines)
+    totals = receipts.copy_lines(place, edit @all_lines)
+    @entries.push(entry(totals, @all_lines.size, @savings.size))
   }
 }
 
@@ -129,7 +119,4 @@ fn Draft.make_room(edit self, more: Size) {
   @page.savings.reserve_exact(@room_for_savings - @page.savings.size)
 }
 
-pub fn Draft.finish(take self) -> Page {
-  @page.close()
-  @page
-}
+pub fn Draft.finish(take self) -> Page { @page }

@@ -53,7 +53,7 @@ pub fn price_cart(rules: Rules, cart: Cart) -> Receipt fails CartError {
   carts = [cart]
   var trials = Trials.new()
   if trials.price(rules.shortcut, carts).is_empty() {
-    return trials.receipts.receipt(trials.places[0], cart.lines.size)
+    return trials.receipts.receipt(trials.places[0])
   }
 
   searched = price_by_search(rules, carts, [0]) catch invalid { fail invalid.reason }
@@ -96,7 +96,6 @@ pub fn price_by_search(rules: Rules, carts: [Cart], positions: [Size]) -> Search
     }
   }
 
-  searched.page.close()
   searched.carts.sort_by_int(((cart, _)) => cart)
   searched
 }
@@ -147,15 +146,15 @@ inline fn BlockPricer.write(
   edit page: Page,
 ) {
   best = @search.best
-  var totals = Totals { subtotal, discount: 0, tax: 0, total: cents(best.total[k]) }
+  var saved = 0
   @offer.clear()
   for slot, promotion in candidates {
     amount = cents(best.taken[slot][k])
     if amount > 0 { @offer.push(Saving { promotion, amount }) }
-    totals.discount += amount
+    saved += amount
   }
 
-  var paid = 0, discount = 0
+  var totals = Totals { subtotal, discount: 0, tax: 0, total: 0 }
   @priced.clear()
   for at, line in cart.lines {
     priced = PricedLine {
@@ -165,14 +164,12 @@ inline fn BlockPricer.write(
       paid: cents(@line_paid[at][k]),
     }
 
-    paid += priced.paid
-    discount += priced.discount
-    totals.tax += priced.tax
+    totals.add(priced)
     @priced.push(priced)
   }
 
-  // The totals were worked out before any cent was placed, so this is an independent check.
-  if paid != totals.total or discount != totals.discount {
+  // The search had these two before any cent was placed, so this is an independent check.
+  if totals.total != cents(best.total[k]) or totals.discount != saved {
     panic("a cart's lines don't add up to its totals")
   }
 

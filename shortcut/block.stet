@@ -1,6 +1,6 @@
 // Up to sixteen carts side by side, with a cart in each lane and a row for each line.
 
-import ../pricing { Cart, Line }
+import ../pricing { Cart, Cents, Line }
 import ./layout { Department }
 import ./rows {
   Lane, Mask, Row, Words, amount_bits, amount_mask, line_bits, max_lines, row, unreachable, width,
@@ -54,6 +54,7 @@ pub fn Catalog.new(departments: [Department], class_count: Size) -> Catalog {
 pub data Block {
   lines: List<Pair> = [],  // It has room to be sorted. Padding has no units and costs nothing.
   size: Int where 0 <= it <= max_lines = 0,
+  subtotals: [Cents; width] = [0; width],
   line_counts: Words = zero_words,
   low_tags: Words = zero_words,
   high_tags: Words = zero_words,
@@ -105,7 +106,7 @@ pub inline fn Block.load(
   @high_tags[k] = u32(cart.tags >> 32)
 
   edit packed = @lines[..cart.lines.size]
-  var foreign: u64 = 0
+  var foreign: u64 = 0, subtotal = 0
   for at, line in cart.lines {
     if line.quantity >= 1 << quantity_bits
         or line.unit_price >= unreachable
@@ -114,12 +115,14 @@ pub inline fn Block.load(
     }
 
     next.prefetch(at)
+    subtotal += line.quantity * line.unit_price
     tag = (line.tags & catalog.promoted_tags).trailing_zeros()
     foreign |= line.tags & catalog.foreign_tags[tag]
     packed[at].key[k] = catalog.departments[tag] | u32(at << quantity_bits) | u32(line.quantity)
     packed[at].value[k] = u32(line.tax_class << amount_bits) | u32(line.unit_price)
   }
 
+  @subtotals[k] = subtotal
   foreign == 0
 }
 

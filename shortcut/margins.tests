@@ -40,9 +40,9 @@ fn margins_of(rules: Rules, edit pricer: Pricer) -> Margins {
 
 fn exact_total(rules: Rules, take pricer: Pricer, plan: Size) -> Int {
   var receipts = Packed.new()
-  place = receipts.next_place()
+  place = Place { ..receipts.next_place(), line_count: pricer.carts.line_counts[0] }
   _ = pricer.finish(rules.shortcut, [u32(plan); width], 1, edit receipts)
-  receipts.totals(place).total
+  receipts.total(place)
 }
 
 // Returns how far the worst of a cart's estimates is from the truth, as a part of what's allowed.

@@ -1,6 +1,6 @@
 // Holds the shortcut's receipts as the lanes leave them, until they can be put in the carts' order.
 
-import ../pricing { PricedLine, Receipt, Saving, Totals }
+import ../pricing { Cents, PricedLine, Receipt, Saving, Totals }
 import ./rows { Row, Words, amount_bits, amount_mask, width, words }
 import ./sorting { last_word }
 
@@ -14,17 +14,19 @@ pub inline fn saving(labels: Words, amounts: Row) -> Words {
   words(k => if amounts[k] > 0.0 { labels[k] | cents[k] } else { last_word })
 }
 
-// The fields of a PricedLine or of Totals, with each lane's four next to each other.
+// The fields of a PricedLine, with each lane's four next to each other.
 type Records = [u32; 4 * width]
 
-// A block has a row of records for its totals, and then one for each line.
+// A block has a row of records for each line.
 pub type Packed { records: List<Records> = [], savings: List<Words> = [] }
 
 // Where one cart's receipt is.
 pub data Place {
   first_record: Size,
   first_saving: Size,
-  saving_count: u32 = 0,
+  subtotal: Cents = 0,
+  line_count: u32 = 0,
+  saving_count: u16 = 0,
   lane: u8 where it < width = 0,
 }
 
@@ -60,15 +62,10 @@ inline fn interleave(a: Words, b: Words) -> (Words, Words) {
   (low, words(k => if k % 2 == 0 { a[width / 2 + k / 2] } else { b[width / 2 + k / 2] }))
 }
 
-pub inline fn Packed.totals(self, place: Place) -> Totals {
-  at = 4 * Int(place.lane)
-  fields = @records[place.first_record]
-  Totals {
-    subtotal: fields[at],
-    discount: fields[at + 1],
-    tax: fields[at + 2],
-    total: fields[at + 3],
-  }
+pub fn Packed.total(self, place: Place) -> Cents {
+  @records[place.first_record..][..place.line_count].sum(
+    fields => Int(fields[4 * Int(place.lane) + 3])
+  )
 }
 
 pub inline fn Packed.copy_offer(self, place: Place, edit out: List<Saving>) {
@@ -78,32 +75,39 @@ pub inline fn Packed.copy_offer(self, place: Place, edit out: List<Saving>) {
   }
 }
 
-pub inline fn Packed.copy_lines(self, place: Place, count: Size, edit out: List<PricedLine>) {
+// Appends a cart's lines, and returns what they add up to.
+pub inline fn Packed.copy_lines(self, place: Place, edit out: List<PricedLine>) -> Totals {
   at = 4 * Int(place.lane)
-  for fields in @records[place.first_record + 1..][..count] {
-    out.prefetch(out.size + 64)
-    out.push(PricedLine {
+  var totals = Totals { subtotal: place.subtotal, discount: 0, tax: 0, total: 0 }
+  for fields in @records[place.first_record..][..place.line_count] {
+    line = PricedLine {
       quantity: fields[at],
       discount: fields[at + 1],
       tax: fields[at + 2],
       paid: fields[at + 3],
-    })
+    }
+
+    out.prefetch(out.size + 64)
+    out.push(line)
+    totals.add(line)
   }
+
+  totals
 }
 
-pub fn Packed.receipt(self, place: Place, line_count: Size) -> Receipt {
-  var receipt = Receipt { totals: @totals(place), offer: [], lines: [] }
-  receipt.offer.reserve_exact(place.saving_count)
-  receipt.lines.reserve_exact(line_count)
-  @copy_offer(place, edit receipt.offer)
-  @copy_lines(place, line_count, edit receipt.lines)
-  receipt
+pub fn Packed.receipt(self, place: Place) -> Receipt {
+  var offer = List<Saving>(), lines = List<PricedLine>()
+  offer.reserve_exact(place.saving_count)
+  lines.reserve_exact(place.line_count)
+  @copy_offer(place, edit offer)
+  totals = @copy_lines(place, edit lines)
+  Receipt { totals, offer, lines }
 }
 
 // Tests whether one offer is cheaper than another, or ties and is first in dictionary order.
 pub fn Packed.beats(self, place: Place, other: Place) -> Bool {
-  total = @totals(place).total
-  other_total = @totals(other).total
+  total = @total(place)
+  other_total = @total(other)
   total < other_total or (total == other_total and @promotions(place) < @promotions(other))
 }
 

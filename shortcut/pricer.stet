@@ -152,14 +152,6 @@ inline fn Pricer.write_offers(edit self, edit receipts: Packed) -> (Words, Row) 
 }
 
 inline fn Pricer.write_lines(self, discount: Row, tax: Charged, used: Mask, edit receipts: Packed) {
-  total = row(k => @survey.subtotal[k] - discount[k] + tax.added[k])
-  receipts.push_record(
-    to_words(@survey.subtotal),
-    to_words(discount),
-    to_words(tax.all),
-    to_words(total),
-  )
-
   var all_paid = zeros, all_taken = zeros, all_tax = zeros, lowest = zeros
   for at, line in @lines[..@carts.size] {
     left = @left[at]
@@ -173,7 +165,8 @@ inline fn Pricer.write_lines(self, discount: Row, tax: Charged, used: Mask, edit
     lowest = rows.lesser(lowest, rows.lesser(rows.lesser(left, taken), line.tax))
   }
 
-  // The totals were worked out before any cent was placed, so this is an independent check.
+  // These totals were worked out before any cent was placed, so this is an independent check.
+  total = row(k => @survey.subtotal[k] - discount[k] + tax.added[k])
   sound = mask(
     k => (all_paid[k] == total[k])
       & (all_taken[k] == discount[k])

@@ -102,7 +102,14 @@ simd fn Trials.price_block(edit self, store: Store, carts: [Cart], upcoming: [Si
   start = @receipts.next_place()
   sizes = @pricer.finish(store, ranking.plan, used, edit @receipts)
   for_lanes_in(used, k => {
-    place = Place { ..start, saving_count: sizes[k], lane: u8(k) }
+    place = Place {
+      ..start,
+      subtotal: @pricer.carts.subtotals[k],
+      line_count: @pricer.carts.line_counts[k],
+      saving_count: u16(sizes[k]),
+      lane: u8(k),
+    }
+
     edit held = @places[@positions[k]]
     if k >= @retrials.size or @receipts.beats(place, held) { held = place }
   })
