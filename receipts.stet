@@ -15,6 +15,17 @@ internal inline fn Totals.add(edit self, line: PricedLine) {
   @total += line.paid
 }
 
+pub spec fn Totals.is_sum_of(self, lines: [PricedLine]) -> Bool {
+  @discount == lines.sum(line => line.discount)
+    and @tax == lines.sum(line => line.tax)
+    and @total == lines.sum(line => line.paid)
+}
+
+// The subtotal is the cart's, each of its lines is priced, and those add up to the other totals.
+pub spec fn adds_up(cart: Cart, totals: Totals, lines: [PricedLine]) -> Bool {
+  totals.subtotal == cart.list_cost() and lines.size == cart.lines.size and totals.is_sum_of(lines)
+}
+
 // One promotion of an offer, by its position in the rules, and what it took off.
 pub data Saving { promotion: Size, amount: Cents }
 

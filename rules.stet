@@ -53,10 +53,11 @@ pub type Rules {
   pub readonly tax_classes: List<TaxClass>,
   pub readonly promotions: List<Promotion>,
   internal conditions: Conditions,
-  internal shortcut: Store,
+  internal readonly shortcut: Store,
   combinable: List<Bool>,  // A square table, with a row and a column for each promotion.
 }
   claim is_table_of(@promotions, @combinable, @promotions.size)
+  claim @shortcut.catalog.class_count <= @tax_classes.size
 
 // The table has the exclusions that the first `done` promotions make, and no others.
 spec fn is_table_of(promotions: [Promotion], combinable: [Bool], done: Int) -> Bool {
@@ -178,17 +179,19 @@ CartError is Shown {
   }
 }
 
+pub spec fn Cart.list_cost(self) -> Int { @lines.sum(line => line.quantity * line.unit_price) }
+
+pub spec fn Cart.is_valid(self, class_count: Int) -> Bool {
+  @lines.all(line => line.tax_class < class_count)
+    and @list_cost() <= cart_limit
+    and @lines.sum(line => line.quantity) <= cart_limit
+}
+
 // Returns a cart's cost at list prices. It fails for just the carts that these rules can't price.
 pub fn Rules.subtotal(self, cart: Cart) -> Cents fails CartError {
   claim never panics
-  claim if succeeds {
-    result == cart.lines.sum(line => line.quantity * line.unit_price)
-  }
-
-  claim succeeds
-    == (cart.lines.all(line => line.tax_class < @tax_classes.size)
-      and cart.lines.sum(line => line.quantity * line.unit_price) <= cart_limit
-      and cart.lines.sum(line => line.quantity) <= cart_limit)
+  claim if succeeds { result == cart.list_cost() }
+  claim succeeds == cart.is_valid(@tax_classes.size)
 
   var subtotal = 0, units = 0
   for at, line in cart.lines {

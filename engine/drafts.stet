@@ -82,13 +82,13 @@ pub fn Draft.add_sheet(
   edit self,
   carts: [Cart],
   receipts: Packed,
-  places: [Place],
+  places: [Place?],
   searched: Searched,
 ) {
   require places.size == carts.size
 
   @done += carts.size
-  @make_room(searched.page.savings.size + places.sum(place => Int(place.saving_count)))
+  @make_room(searched.page.savings.size + places.sum(place => Int(place?.saving_count else 0)))
   var next = 0
   for (cart, at) in searched.carts {
     @page.unpack(receipts, places[next..cart])
@@ -99,8 +99,9 @@ pub fn Draft.add_sheet(
   @page.unpack(receipts, places[next..])
 }
 
-fn Page.unpack(edit self, receipts: Packed, places: [Place]) {
-  for place in places {
+fn Page.unpack(edit self, receipts: Packed, places: [Place?]) {
+  for found in places {
+    place = found else panic("the search has every cart that the shortcut declined")
     @savings.prefetch(@savings.size + 64)
     receipts.copy_offer(place, edit @savings)
     totals = receipts.copy_lines(place, edit @all_lines)

@@ -52,9 +52,8 @@ pub fn price_page(rules: Rules, carts: [Cart], first: Size) -> Page fails Invali
 pub fn price_cart(rules: Rules, cart: Cart) -> Receipt fails CartError {
   carts = [cart]
   var trials = Trials.new()
-  if trials.price(rules.shortcut, carts).is_empty() {
-    return trials.receipts.receipt(trials.places[0])
-  }
+  _ = trials.price(rules.shortcut, carts)
+  if trials.places[0] is some(place) { return trials.receipts.receipt(place) }
 
   searched = price_by_search(rules, carts, [0]) catch invalid { fail invalid.reason }
   searched.page.receipt(0)

@@ -29,7 +29,7 @@ pub inline fn unit_price(line: Pair) -> Row { row(k => F32(line.value[k] & amoun
 
 // What packing needs to know about a store.
 pub type Catalog {
-  class_count: Int where 0 <= it <= max_classes,
+  pub readonly class_count: Int where 0 <= it <= max_classes,
   promoted_tags: u64 = 0,
 
   // For each tag, its department as it appears in a key, and the tags of all the others.
@@ -38,6 +38,8 @@ pub type Catalog {
 }
 
 pub fn Catalog.new(departments: [Department], class_count: Size) -> Catalog {
+  claim result.class_count <= class_count
+
   var catalog = Catalog { class_count: min(class_count, max_classes) }
   for Department { tags, .. } in departments { catalog.promoted_tags |= tags }
   for Department { tags, .. } in departments {
@@ -69,15 +71,39 @@ pub inline fn Block.load_all(
   upcoming: [Size],
 ) -> Mask {
   require positions.size <= width
+  claim @has_loaded(result, carts, positions, catalog)
 
   var longest = 0, loaded: Mask = 0
   for at in positions { longest = max(longest, carts[at].lines.size) }
   @reset(longest)
   for k, at in positions {
+    invariant @has_loaded(loaded, carts, positions[..k], catalog)
+
     if @load(k, carts[at], catalog, carts[upcoming.get(k) else at].lines) { loaded |= Mask(1) << k }
   }
 
   loaded
+}
+
+// Each of these lanes has a valid cart, and its subtotal.
+pub spec fn Block.has_loaded(
+  self,
+  lanes: Mask,
+  carts: [Cart],
+  positions: [Size],
+  catalog: Catalog,
+) -> Bool {
+  every k in 0..width {
+    if rows.has_lane(lanes, k) {
+      positions.get(k) is some(at) and carts.get(at) is some(cart) and @holds(k, cart, catalog)
+    }
+  }
+}
+
+spec fn Block.holds(self, k: Lane, cart: Cart, catalog: Catalog) -> Bool {
+  cart.is_valid(catalog.class_count)
+    and @subtotals[k] == cart.list_cost()
+    and @line_counts[k] == cart.lines.size
 }
 
 // Starts on a block whose carts have at most this many lines each.
@@ -100,6 +126,12 @@ pub inline fn Block.load(
   next: [Line] = [],
 ) -> Bool {
   require cart.lines.size <= @size
+  claim if result { @holds(k, cart, catalog) }
+  claim every other in 0..width {
+    other == k
+      or (@subtotals[other] == (old @subtotals)[other]
+        and @line_counts[other] == (old @line_counts)[other])
+  }
 
   @line_counts[k] = u32(cart.lines.size)
   @low_tags[k] = u32(cart.tags & 0xffff_ffff)
@@ -108,6 +140,12 @@ pub inline fn Block.load(
   edit packed = @lines[..cart.lines.size]
   var foreign: u64 = 0, subtotal = 0
   for at, line in cart.lines {
+    // Lines that fit in their words are too small, and too few, to reach `cart_limit`.
+    invariant subtotal == cart.lines[..at].sum(each => each.quantity * each.unit_price)
+    invariant subtotal <= at * (unreachable << quantity_bits)
+    invariant cart.lines[..at].sum(each => each.quantity) <= at * (1 << quantity_bits)
+    invariant cart.lines[..at].all(each => each.tax_class < catalog.class_count)
+
     if line.quantity >= 1 << quantity_bits
         or line.unit_price >= unreachable
         or line.tax_class >= catalog.class_count {

@@ -1,6 +1,6 @@
 // Holds the shortcut's receipts as the lanes leave them, until they can be put in the carts' order.
 
-import ../pricing { Cents, PricedLine, Receipt, Saving, Totals }
+import ../pricing { Cart, Cents, PricedLine, Receipt, Saving, Totals }
 import ./rows { Row, Words, amount_bits, amount_mask, width, words }
 import ./sorting { last_word }
 
@@ -28,6 +28,10 @@ pub data Place {
   line_count: u32 = 0,
   saving_count: u16 = 0,
   lane: u8 where it < width = 0,
+}
+
+pub spec fn Place.is_for(self, cart: Cart) -> Bool {
+  @subtotal == cart.list_cost() and @line_count == cart.lines.size
 }
 
 pub fn Packed.new() -> Packed { Packed {} }
@@ -77,9 +81,15 @@ pub inline fn Packed.copy_offer(self, place: Place, edit out: List<Saving>) {
 
 // Appends a cart's lines, and returns what they add up to.
 pub inline fn Packed.copy_lines(self, place: Place, edit out: List<PricedLine>) -> Totals {
+  claim out.size == old out.size + place.line_count and (old out).is_prefix_of(out)
+  claim result.subtotal == place.subtotal and result.is_sum_of(out[old out.size..])
+
   at = 4 * Int(place.lane)
   var totals = Totals { subtotal: place.subtotal, discount: 0, tax: 0, total: 0 }
-  for fields in @records[place.first_record..][..place.line_count] {
+  for done, fields in @records[place.first_record..][..place.line_count] {
+    invariant out.size == old out.size + done and (old out).is_prefix_of(out)
+    invariant totals.subtotal == place.subtotal and totals.is_sum_of(out[old out.size..])
+
     line = PricedLine {
       quantity: fields[at],
       discount: fields[at + 1],
@@ -96,6 +106,9 @@ pub inline fn Packed.copy_lines(self, place: Place, edit out: List<PricedLine>) 
 }
 
 pub fn Packed.receipt(self, place: Place) -> Receipt {
+  claim result.totals.subtotal == place.subtotal and result.lines.size == place.line_count
+  claim result.totals.is_sum_of(result.lines)
+
   var offer = List<Saving>(), lines = List<PricedLine>()
   offer.reserve_exact(place.saving_count)
   lines.reserve_exact(place.line_count)

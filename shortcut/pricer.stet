@@ -27,6 +27,8 @@ pub data Store {
 }
 
 pub fn Store.new(classes: [TaxClass], promotions: [Promotion], layout: Layout) -> Store {
+  claim result.catalog.class_count <= classes.size
+
   var perk_tags: u64 = 0
   for at in layout.departments.flat_map(department => department.deals) + layout.plans.flatten() {
     perk_tags |= promotions[at].cart_tags
@@ -58,6 +60,8 @@ pub data Pricer {
 
 // Starts on the carts that have been loaded. Returns the lanes whose amounts fit.
 pub simd fn Pricer.choose_deals(edit self, store: Store) -> Mask {
+  claim @carts.subtotals == old @carts.subtotals and @carts.line_counts == old @carts.line_counts
+
   size = @carts.size
   rows.grow(edit @lines, size, LineRow {})
   rows.grow(edit @left, size, zeros)

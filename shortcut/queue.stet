@@ -4,12 +4,12 @@ import ../pricing { Cart }
 import ./pricer { Store }
 import ./rows { max_lines }
 
-// Returns the positions of the carts that the shortcut should try, and appends the others'.
+// Returns the positions of the carts that the shortcut should try.
 //
 // Carts whose tags earn them nothing come first, since their blocks can skip some promotions. They
 // go from short to long, and the rest from long to short, so that neighbors are about the same
 // size.
-pub fn arrange(store: Store, carts: [Cart], edit declined: List<Size>) -> List<Size> {
+pub fn arrange(store: Store, carts: [Cart]) -> List<Size> {
   var longest = 0
   for cart in carts { longest = max(longest, cart.lines.size) }
   last = 2 * min(longest, max_lines) + 1
@@ -41,7 +41,6 @@ pub fn arrange(store: Store, carts: [Cart], edit declined: List<Size>) -> List<S
     starts[bin] += 1
   }
 
-  declined.extend(order[suited..])
   order.truncate(suited)
   order
 }

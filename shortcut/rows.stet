@@ -55,9 +55,13 @@ pub inline fn mask(is_set: fn(Lane) -> Bool) -> Mask {
   out
 }
 
+pub spec fn has_lane(lanes: Mask, k: Lane) -> Bool { ((lanes >> k) & 1) == 1 }
+
 pub inline fn for_lanes_in(chosen: Mask, visit: fn(Lane)) {
   var left = u64(chosen)
   while left != 0 {
+    invariant (left & ~u64(chosen)) == 0
+
     visit(masks.first_set_bit(left))
     left = masks.clear_first_set_bit(left)
   }

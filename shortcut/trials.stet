@@ -30,12 +30,12 @@ data Retrial {
 
 pub type Trials {
   pub readonly receipts: Packed = Packed.new(),
-  pub readonly places: List<Place> = [],
+  pub readonly places: List<Place?> = [],  // A cart that needs the search has none.
 
   pricer: Pricer = Pricer {},
   doubts: List<Doubt> = [],
   waiting: List<Retrial> = [],
-  declined: List<Size> = [],
+  given_up: List<Size> = [],  // Carts that had a trial, but need too many more.
   retrial_count: Size = 0,
 
   // The cart in each lane of the block. The retrials have the first lanes.
@@ -48,22 +48,47 @@ pub fn Trials.new() -> Trials { Trials {} }
 // Writes the receipts of the carts that suit the shortcut, and returns the positions of the others,
 // in order. Those include any that are invalid.
 pub fn Trials.price(edit self, store: Store, carts: [Cart]) -> List<Size> {
+  claim are_places_for(@places, carts, store)
+  claim result == range_list(0, carts.size).filter(at => @places[at] is none)
+
   @retrial_count = 0
+  @given_up.clear()
   @doubts.clear()
   @receipts.clear()
   @places.clear()
-  @places.grow_to(carts.size, @receipts.next_place())
+  @places.grow_to(carts.size, none)
 
-  order = queue.arrange(store, carts, edit @declined)
+  order = queue.arrange(store, carts)
   var done = 0
   while done < order.size or not @waiting.is_empty() {
+    invariant are_places_for(@places, carts, store)
+
     done += @fill_lanes(order[done..])
     @price_block(store, carts, order[done..])
   }
 
-  @declined.sort()
-  @declined.dedup()
-  @declined.take()
+  for cart in @given_up {
+    invariant are_places_for(@places, carts, store)
+
+    @places[cart] = none
+  }
+
+  var declined = List<Size>()
+  for at, place in @places {
+    invariant declined == range_list(0, at).filter(each => @places[each] is none)
+
+    if place is none { declined.push(at) }
+  }
+
+  declined
+}
+
+spec fn are_places_for(places: [Place?], carts: [Cart], store: Store) -> Bool {
+  places.size == carts.size and every at, cart in carts {
+    if places[at] is some(place) {
+      cart.is_valid(store.catalog.class_count) and place.is_for(cart)
+    }
+  }
 }
 
 // Chooses the next block's trials, and returns how many of the new carts it took.
@@ -81,9 +106,11 @@ fn Trials.fill_lanes(edit self, untried: [Size]) -> Size {
 }
 
 simd fn Trials.price_block(edit self, store: Store, carts: [Cart], upcoming: [Size]) {
+  proved require are_places_for(@places, carts, store)
+  claim are_places_for(@places, carts, store)
+
   var used = @pricer.carts.load_all(carts, @positions, store.catalog, upcoming)
   used &= @pricer.choose_deals(store)
-  for_lanes_in(first_lanes(@positions.size) & ~used, k => @declined.push(@positions[k]))
   for k, retrial in @retrials {
     doubts.settle(
       @doubts[retrial.doubts_from..retrial.doubts_to],
@@ -101,7 +128,11 @@ simd fn Trials.price_block(edit self, store: Store, carts: [Cart], upcoming: [Si
   @call_retrials(ranking, used)
   start = @receipts.next_place()
   sizes = @pricer.finish(store, ranking.plan, used, edit @receipts)
+  prove @pricer.carts.has_loaded(used, carts, @positions, store.catalog)
   for_lanes_in(used, k => {
+    invariant are_places_for(@places, carts, store)
+
+    prove rows.has_lane(used, k)
     place = Place {
       ..start,
       subtotal: @pricer.carts.subtotals[k],
@@ -111,7 +142,7 @@ simd fn Trials.price_block(edit self, store: Store, carts: [Cart], upcoming: [Si
     }
 
     edit held = @places[@positions[k]]
-    if k >= @retrials.size or @receipts.beats(place, held) { held = place }
+    if held is not some(earlier) or @receipts.beats(place, earlier) { held = place }
   })
 }
 
@@ -151,7 +182,7 @@ fn Trials.retry_deals(edit self, k: Lane, margins: Margins) {
     }
   } else {
     @doubts.truncate(doubts_from)
-    @declined.push(cart)
+    @given_up.push(cart)
   }
 }
 
@@ -159,7 +190,7 @@ fn Trials.call(edit self, retrial: Retrial) {
   if @retrial_count < max_retrials_per_sheet {
     @retrial_count += 1
     @waiting.push(retrial)
-  } else if @declined.last() != retrial.cart {
-    @declined.push(retrial.cart)
+  } else if @given_up.last() != retrial.cart {
+    @given_up.push(retrial.cart)
   }
 }
