@@ -49,16 +49,33 @@ InvalidCart is Shown {
 }
 
 // Prices one cart, as at checkout.
-pub fn Rules.price(self, cart: Cart) -> Receipt fails CartError { pages.price_cart(self, cart) }
+pub fn Rules.price(self, cart: Cart) -> Receipt fails CartError {
+  claim succeeds == @can_price(cart)
+  claim if fails reason { @refuses(cart, reason) }
+  claim if succeeds { adds_up(cart, result.totals, result.lines) }
+
+  pages.price_cart(self, cart)
+}
 
 // Prices a batch of carts, on all cores. If any is invalid, it fails with the first of those.
 pub fn Rules.price_all(self, carts: [Cart]) -> Receipts fails InvalidCart {
+  claim succeeds == @can_price_all(carts)
+  claim if fails invalid { @is_first_invalid(carts, invalid.position, invalid.reason) }
+  claim if succeeds { result.size == carts.size }
+  claim if succeeds {
+    every at, cart in carts { adds_up(cart, result.totals(at), result.lines(at)) }
+  }
+
   page_bits = pages.page_bits_for(carts.size)
   page_size = 1 << page_bits
   priced = parallel.filled_by(carts.size.ceil_div(page_size), page => {
     first = page * page_size
     pages.price_page(self, carts[first..min(first + page_size, carts.size)], first)
   })
+
+  prove every page, priced_page in priced {
+    priced_page.carts == carts[page * page_size..min((page + 1) * page_size, carts.size)]
+  }
 
   Receipts { pages: priced, page_bits, size: carts.size }
 }

@@ -58,6 +58,7 @@ pub fn Receipts.lines(self, cart: Size) -> [PricedLine] {
 // Returns a copy of all three.
 pub fn Receipts.receipt(self, cart: Size) -> Receipt {
   require cart < @size
+  claim result.totals == @totals(cart) and result.lines == @lines(cart)
 
   @pages[cart >> @page_bits].receipt(@place_in_page(cart))
 }

@@ -187,11 +187,32 @@ pub spec fn Cart.is_valid(self, class_count: Int) -> Bool {
     and @lines.sum(line => line.quantity) <= cart_limit
 }
 
+pub spec fn Rules.can_price(self, cart: Cart) -> Bool { cart.is_valid(@tax_classes.size) }
+
+pub spec fn Rules.can_price_all(self, carts: [Cart]) -> Bool {
+  every cart in carts { @can_price(cart) }
+}
+
+// The cart is invalid, and this is one of the reasons why.
+pub spec fn Rules.refuses(self, cart: Cart, reason: CartError) -> Bool {
+  match reason {
+    :unknown_tax_class(class) =>
+      class >= @tax_classes.size and cart.lines.any(line => line.tax_class == class)
+    :too_large =>
+      cart.list_cost() > cart_limit or cart.lines.sum(line => line.quantity) > cart_limit
+  }
+}
+
+pub spec fn Rules.is_first_invalid(self, carts: [Cart], at: Int, reason: CartError) -> Bool {
+  0 <= at < carts.size and @refuses(carts[at], reason) and @can_price_all(carts[..at])
+}
+
 // Returns a cart's cost at list prices. It fails for just the carts that these rules can't price.
 pub fn Rules.subtotal(self, cart: Cart) -> Cents fails CartError {
   claim never panics
   claim if succeeds { result == cart.list_cost() }
-  claim succeeds == cart.is_valid(@tax_classes.size)
+  claim succeeds == @can_price(cart)
+  claim if fails reason { @refuses(cart, reason) }
 
   var subtotal = 0, units = 0
   for at, line in cart.lines {

@@ -1,9 +1,11 @@
 // Collects a page's receipts, which are worked out in any order, and lays them out in the carts'
 // order, so that a replay reads straight through memory.
 
-import ../pricing { Cart, PricedLine, Receipt, Saving, Totals }
-import ../shortcut/packed { Packed, Place }
+import ../pricing { Cart, PricedLine, Receipt, Saving, Totals, adds_up }
+import ../shortcut/packed { Packed, Place, are_places_for }
 import ./narrow { NarrowTable }
+
+part proofs/drafts
 
 // A cart's entry has its four totals, and then where its lines and its savings end. An entry of
 // zeros comes first, to say where the first cart's start.
@@ -14,7 +16,9 @@ pub type Page {
   entries: NarrowTable<6>,
   all_lines: List<PricedLine> = [],
   savings: List<Saving> = [],
+  pub readonly carts: ProofOnly<List<Cart>> = proof_only([]),  // Those that it has receipts for.
 }
+  claim are_entries_for(@carts, @entries, @all_lines)
 
 // These three also fetch what's a little further on, since a replay will soon want it.
 pub inline fn Page.totals(self, cart: Size) -> Totals {
@@ -42,6 +46,9 @@ pub inline fn Page.lines(self, cart: Size) -> [PricedLine] {
 }
 
 pub fn Page.receipt(self, cart: Size) -> Receipt {
+  claim cart < @carts.size and adds_up(@carts[cart], result.totals, result.lines)
+  claim result.totals == @totals(cart) and result.lines == @lines(cart)
+
   Receipt { totals: @totals(cart), offer: @offer(cart), lines: @lines(cart) }
 }
 
@@ -50,15 +57,32 @@ inline fn entry(totals: Totals, lines_end: Size, savings_end: Size) -> [Int; 6] 
 }
 
 pub fn Page.new(room: Size) -> Page {
+  claim result.carts.is_empty()
+
   var entries = NarrowTable<6>.with_room(room + 1)
   entries.push([0; 6])
   Page { entries }
 }
 
-pub fn Page.add(edit self, totals: Totals, offer: [Saving], lines: [PricedLine]) {
+pub fn Page.add(edit self, cart: Cart, totals: Totals, offer: [Saving], lines: [PricedLine]) {
+  proved require adds_up(cart, totals, lines)
+  claim @carts == old @carts + [cart]
+
   @savings.extend(offer)
   @all_lines.extend(lines)
-  @entries.push(entry(totals, @all_lines.size, @savings.size))
+  numbers = entry(totals, @all_lines.size, @savings.size)
+  @entries.push(numbers)
+  proof one_more_entry(
+    @carts,
+    cart,
+    totals,
+    old @entries,
+    @entries,
+    old @all_lines,
+    @all_lines,
+    numbers,
+  )
+  @carts = proof_only(@carts + [cart])
 }
 
 // The receipts that the search worked out for some of a sheet's carts.
@@ -68,10 +92,16 @@ pub data Searched {
   carts: List<(Size, Size)>,
 }
 
+pub spec fn Searched.is_for(self, sheet: [Cart]) -> Bool {
+  every (cart, at) in @carts { cart < sheet.size and @page.carts.get(at) == sheet[cart] }
+}
+
 // A page that's being filled, a sheet of carts at a time.
-pub type Draft { page: Page, size: Size, done: Size = 0, room_for_savings: Size = 0 }
+pub type Draft { pub readonly page: Page, size: Size, done: Size = 0, room_for_savings: Size = 0 }
 
 pub fn Draft.new(carts: [Cart]) -> Draft {
+  claim result.page.carts.is_empty()
+
   var page = Page.new(carts.size)
   page.all_lines.reserve_exact(carts.sum(cart => cart.lines.size))
   Draft { page, size: carts.size }
@@ -86,32 +116,63 @@ pub fn Draft.add_sheet(
   searched: Searched,
 ) {
   require places.size == carts.size
+  proved require are_places_for(places, carts) and searched.is_for(carts)
+  claim @page.carts == old @page.carts + carts
 
   @done += carts.size
   @make_room(searched.page.savings.size + places.sum(place => Int(place?.saving_count else 0)))
   var next = 0
   for (cart, at) in searched.carts {
-    @page.unpack(receipts, places[next..cart])
-    @page.add(searched.page.totals(at), searched.page.offer(at), searched.page.lines(at))
+    invariant next <= carts.size and @page.carts == old @page.carts + carts[..next]
+
+    @page.unpack(carts[next..cart], receipts, places[next..cart])
+    proof receipts_add_up(searched.page, at)
+    @page.add(
+      carts[cart],
+      searched.page.totals(at),
+      searched.page.offer(at),
+      searched.page.lines(at),
+    )
     next = cart + 1
   }
 
-  @page.unpack(receipts, places[next..])
+  @page.unpack(carts[next..], receipts, places[next..])
 }
 
-fn Page.unpack(edit self, receipts: Packed, places: [Place?]) {
-  for found in places {
+fn Page.unpack(edit self, carts: [Cart], receipts: Packed, places: [Place?]) {
+  proved require are_places_for(places, carts)
+  claim @carts == old @carts + carts
+
+  for at, found in places {
+    invariant @carts == old @carts + carts[..at] and are_entries_for(@carts, @entries, @all_lines)
+
+    spec before = @entries
+    spec earlier_lines = @all_lines
     place = found else panic("the search has every cart that the shortcut declined")
     @savings.prefetch(@savings.size + 64)
     receipts.copy_offer(place, edit @savings)
     totals = receipts.copy_lines(place, edit @all_lines)
-    @entries.push(entry(totals, @all_lines.size, @savings.size))
+    numbers = entry(totals, @all_lines.size, @savings.size)
+    @entries.push(numbers)
+    proof one_more_entry(
+      @carts,
+      carts[at],
+      totals,
+      before,
+      @entries,
+      earlier_lines,
+      @all_lines,
+      numbers,
+    )
+    @carts = proof_only(@carts + [carts[at]])
   }
 }
 
 // Expects the rest of the page to be like its carts so far, so that the savings seldom have to
 // move.
 fn Draft.make_room(edit self, more: Size) {
+  claim @page.carts == old @page.carts
+
   needed = @page.savings.size + more
   if needed <= @room_for_savings { return }
 

@@ -1,7 +1,7 @@
 // Prices a page of carts, which is the share of a batch that one core takes at a time.
 
 import ../pricing {
-  Cart, CartError, Cents, InvalidCart, PricedLine, Receipt, Rules, Saving, Totals,
+  Cart, CartError, Cents, InvalidCart, PricedLine, Receipt, Rules, Saving, Totals, adds_up,
 }
 import ../shortcut/trials { Trials }
 import ./block { LineRow, make_room }
@@ -32,41 +32,90 @@ data Task { cart: Size, subtotal: Cents, candidates_from: Size, candidates_to: S
 
 inline fn Task.candidates(self, all: [Size]) -> [Size] { all[@candidates_from..@candidates_to] }
 
+spec fn Task.is_for(self, carts: [Cart]) -> Bool {
+  carts.get(@cart) is some(cart) and @subtotal == cart.list_cost()
+}
+
 // `first` is the position of the page's first cart in its batch.
 pub fn price_page(rules: Rules, carts: [Cart], first: Size) -> Page fails InvalidCart {
+  claim if succeeds { result.carts == carts and rules.can_price_all(carts) }
+  claim if fails invalid {
+    rules.is_first_invalid(carts, invalid.position - first, invalid.reason)
+  }
+
   var draft = Draft.new(carts), trials = Trials.new()
   for start in 0..carts.size by sheet_size {
+    invariant draft.page.carts == carts.first_items(start)
+    invariant rules.can_price_all(carts.first_items(start))
+
     sheet = carts[start..].first_items(sheet_size)
-    declined = trials.price(rules.shortcut, sheet)
-    searched = price_by_search(rules, sheet, declined) catch invalid {
+    price_sheet(rules, sheet, edit trials, edit draft) catch invalid {
+      prove carts[..start + invalid.position] == carts[..start] + sheet[..invalid.position]
       fail InvalidCart { ..invalid, position: first + start + invalid.position }
     }
 
-    draft.add_sheet(sheet, trials.receipts, trials.places, searched)
+    prove carts.first_items(start + sheet_size) == carts[..start] + sheet
   }
 
   draft.finish()
 }
 
+fn price_sheet(rules: Rules, carts: [Cart], edit trials: Trials, edit draft: Draft)
+    fails InvalidCart {
+  claim if succeeds { draft.page.carts == old draft.page.carts + carts }
+  claim if succeeds { rules.can_price_all(carts) }
+  claim if fails invalid {
+    rules.is_first_invalid(carts, invalid.position, invalid.reason)
+  }
+
+  declined = trials.price(rules.shortcut, carts)
+  prove every at, cart in carts { declined.has(at) or rules.can_price(cart) }
+  searched = price_by_search(rules, carts, declined)
+  draft.add_sheet(carts, trials.receipts, trials.places, searched)
+}
+
 // Prices one cart, without the work of laying out a page.
 pub fn price_cart(rules: Rules, cart: Cart) -> Receipt fails CartError {
+  claim succeeds == rules.can_price(cart)
+  claim if fails reason { rules.refuses(cart, reason) }
+  claim if succeeds { adds_up(cart, result.totals, result.lines) }
+
   carts = [cart]
   var trials = Trials.new()
   _ = trials.price(rules.shortcut, carts)
   if trials.places[0] is some(place) { return trials.receipts.receipt(place) }
 
   searched = price_by_search(rules, carts, [0]) catch invalid { fail invalid.reason }
-  searched.page.receipt(0)
+  (_, place) = searched.carts[0]
+  searched.page.receipt(place)
 }
 
 // Prices the carts at these positions, whatever their promotions are.
 pub fn price_by_search(rules: Rules, carts: [Cart], positions: [Size]) -> Searched
     fails InvalidCart {
+  claim if succeeds { result.is_for(carts) }
+  claim if succeeds {
+    every at in positions { can_price_at(rules, carts, at) }
+  }
+
+  claim if fails invalid {
+    carts.get(invalid.position) is some(cart) and rules.refuses(cart, invalid.reason)
+  }
+
+  claim if fails invalid {
+    if positions.is_sorted() {
+      every at in positions { at >= invalid.position or can_price_at(rules, carts, at) }
+    }
+  }
+
   var searched = Searched { page: Page.new(positions.size), carts: [] }
   if positions.is_empty() { return searched }
 
   var tasks = List<Task>(), candidates = List<Size>()
-  for position in positions {
+  for done, position in positions {
+    invariant every at in positions[..done] { can_price_at(rules, carts, at) }
+    invariant every task in tasks { task.is_for(carts) }
+
     subtotal = rules.subtotal(carts[position]) catch reason {
       fail InvalidCart { position, reason }
     }
@@ -82,8 +131,12 @@ pub fn price_by_search(rules: Rules, carts: [Cart], positions: [Size]) -> Search
 
   var pricer = BlockPricer {}
   for group in tasks.chunks(width) {
+    invariant searched.is_for(carts) and searched.carts.size == searched.page.carts.size
+
     pricer.price(rules, carts, candidates, group)
     for k, task in group {
+      invariant searched.is_for(carts) and searched.carts.size == searched.page.carts.size
+
       pricer.write(
         k,
         carts[task.cart],
@@ -97,6 +150,10 @@ pub fn price_by_search(rules: Rules, carts: [Cart], positions: [Size]) -> Search
 
   searched.carts.sort_by_int(((cart, _)) => cart)
   searched
+}
+
+spec fn can_price_at(rules: Rules, carts: [Cart], at: Int) -> Bool {
+  carts.get(at) is some(cart) and rules.can_price(cart)
 }
 
 // The working memory for a block, which the next block reuses.
@@ -144,6 +201,9 @@ inline fn BlockPricer.write(
   candidates: [Size],
   edit page: Page,
 ) {
+  proved require subtotal == cart.list_cost()
+  claim page.carts == old page.carts + [cart]
+
   best = @search.best
   var saved = 0
   @offer.clear()
@@ -156,6 +216,8 @@ inline fn BlockPricer.write(
   var totals = Totals { subtotal, discount: 0, tax: 0, total: 0 }
   @priced.clear()
   for at, line in cart.lines {
+    invariant @priced.size == at and totals.subtotal == subtotal and totals.is_sum_of(@priced)
+
     priced = PricedLine {
       quantity: line.quantity,
       discount: cents(@lines[at].listed[k] - best.left[at][k]),
@@ -172,7 +234,7 @@ inline fn BlockPricer.write(
     panic("a cart's lines don't add up to its totals")
   }
 
-  page.add(totals, @offer, @priced)
+  page.add(cart, totals, @offer, @priced)
 }
 
 inline fn cents(amount: F64) -> Cents {

@@ -30,8 +30,13 @@ pub data Place {
   lane: u8 where it < width = 0,
 }
 
-pub spec fn Place.is_for(self, cart: Cart) -> Bool {
-  @subtotal == cart.list_cost() and @line_count == cart.lines.size
+// Each cart that has a place has its own subtotal and number of lines there.
+pub spec fn are_places_for(places: [Place?], carts: [Cart]) -> Bool {
+  places.size == carts.size and every at, cart in carts {
+    if places[at] is some(place) {
+      place.subtotal == cart.list_cost() and place.line_count == cart.lines.size
+    }
+  }
 }
 
 pub fn Packed.new() -> Packed { Packed {} }

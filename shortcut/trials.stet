@@ -48,8 +48,9 @@ pub fn Trials.new() -> Trials { Trials {} }
 // Writes the receipts of the carts that suit the shortcut, and returns the positions of the others,
 // in order. Those include any that are invalid.
 pub fn Trials.price(edit self, store: Store, carts: [Cart]) -> List<Size> {
-  claim are_places_for(@places, carts, store)
-  claim result == range_list(0, carts.size).filter(at => @places[at] is none)
+  claim is_placed_well(@places, carts, store)
+  claim result.is_sorted()
+  claim every at, place in @places { result.has(at) == (place is none) }
 
   @retrial_count = 0
   @given_up.clear()
@@ -61,21 +62,22 @@ pub fn Trials.price(edit self, store: Store, carts: [Cart]) -> List<Size> {
   order = queue.arrange(store, carts)
   var done = 0
   while done < order.size or not @waiting.is_empty() {
-    invariant are_places_for(@places, carts, store)
+    invariant is_placed_well(@places, carts, store)
 
     done += @fill_lanes(order[done..])
     @price_block(store, carts, order[done..])
   }
 
   for cart in @given_up {
-    invariant are_places_for(@places, carts, store)
+    invariant is_placed_well(@places, carts, store)
 
     @places[cart] = none
   }
 
   var declined = List<Size>()
   for at, place in @places {
-    invariant declined == range_list(0, at).filter(each => @places[each] is none)
+    invariant declined.is_sorted() and every cart in declined { cart < at }
+    invariant every cart in 0..at { declined.has(cart) == (@places[cart] is none) }
 
     if place is none { declined.push(at) }
   }
@@ -83,11 +85,10 @@ pub fn Trials.price(edit self, store: Store, carts: [Cart]) -> List<Size> {
   declined
 }
 
-spec fn are_places_for(places: [Place?], carts: [Cart], store: Store) -> Bool {
-  places.size == carts.size and every at, cart in carts {
-    if places[at] is some(place) {
-      cart.is_valid(store.catalog.class_count) and place.is_for(cart)
-    }
+// Only valid carts have places, and each has its own.
+spec fn is_placed_well(places: [Place?], carts: [Cart], store: Store) -> Bool {
+  packed.are_places_for(places, carts) and every at, cart in carts {
+    places[at] is none or cart.is_valid(store.catalog.class_count)
   }
 }
 
@@ -106,8 +107,8 @@ fn Trials.fill_lanes(edit self, untried: [Size]) -> Size {
 }
 
 simd fn Trials.price_block(edit self, store: Store, carts: [Cart], upcoming: [Size]) {
-  proved require are_places_for(@places, carts, store)
-  claim are_places_for(@places, carts, store)
+  proved require is_placed_well(@places, carts, store)
+  claim is_placed_well(@places, carts, store)
 
   var used = @pricer.carts.load_all(carts, @positions, store.catalog, upcoming)
   used &= @pricer.choose_deals(store)
@@ -130,7 +131,7 @@ simd fn Trials.price_block(edit self, store: Store, carts: [Cart], upcoming: [Si
   sizes = @pricer.finish(store, ranking.plan, used, edit @receipts)
   prove @pricer.carts.has_loaded(used, carts, @positions, store.catalog)
   for_lanes_in(used, k => {
-    invariant are_places_for(@places, carts, store)
+    invariant is_placed_well(@places, carts, store)
 
     prove rows.has_lane(used, k)
     place = Place {
