@@ -2,6 +2,7 @@
 // full, in whole numbers, and shares no code with the package.
 
 import pricing { Cart, Line, PricedLine, Promotion, Receipt, Saving, TaxClass, Totals }
+import ../model/spreads { is_in_proportion }
 
 const million = 1_000_000
 
@@ -126,13 +127,43 @@ fn discounts(promotion: Promotion, lines: [Line], left: [Int]) -> List<Int> {
 // Divides an amount in proportion to weights. Each share is rounded down, and the leftover cents go
 // to the shares that lost the most, or to the earlier of two that lost the same.
 pub fn spread(amount: Int, weights: [Int]) -> List<Int> {
+  require amount >= 0 and weights.all(weight => weight >= 0)
+  claim is_in_proportion(result, weights)
+  claim weights.sum() == 0 or result.sum() == amount
+
   whole = weights.sum()
   if whole == 0 { return List.filled(weights.size, 0) }
 
   var shares = weights.map(weight => scale(amount, weight, whole, :down))
-  by_loss =
-    List.filled_by(weights.size, at => at).sorted_by(at => -Int(i128(amount) * weights[at] % whole))
-  for at in by_loss[..amount - shares.sum()] { shares[at] += 1 }
+  losses = weights.map(weight => Int(i128(amount) * weight % whole))
+  by_loss = List.filled_by(weights.size, at => at).sorted_by(at => -losses[at])
+  leftover = amount - shares.sum()
+
+  spec floors = shares
+  prove every at, weight in weights {
+    floors[at] >= 0
+      and 0 <= losses[at] < whole
+      and floors[at] * whole + losses[at] == amount * weight
+  }
+
+  prove is_permutation(by_loss, range_list(0, weights.size))
+  prove every j in 0..by_loss.size { 0 <= by_loss[j] < weights.size }
+  prove every j in 0..by_loss.size {
+    every i in 0..j {
+      by_loss[i] != by_loss[j] and losses[by_loss[i]] >= losses[by_loss[j]]
+    }
+  }
+
+  for done, at in by_loss[..leftover] {
+    invariant shares.size == floors.size and shares.sum() == floors.sum() + done
+    invariant every line, floor in floors {
+      shares[line] == floor + if by_loss[..done].has(line) { 1 } else { 0 }
+    }
+
+    shares[at] += 1
+  }
+
+  proof spreads.largest_losses_win(amount, weights, floors, losses, by_loss, shares)
   shares
 }
 
