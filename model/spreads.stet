@@ -115,6 +115,14 @@ pub spec fn weighted(amounts: [Int], rates: [Int], count: Int) -> Int {
   weighted(amounts, rates, count - 1) + item(amounts, count - 1) * item(rates, count - 1)
 }
 
+pub proof fn weighted_is_bounded(amounts: [Int], rates: [Int], highest: Int, count: Int) {
+  require 0 <= count <= amounts.size and every amount in amounts { amount >= 0 }
+  require highest >= 0 and every rate in rates { 0 <= rate <= highest }
+  claim 0 <= weighted(amounts, rates, count) <= highest * amounts[..count].sum()
+
+  if count > 0 { weighted_is_bounded(amounts, rates, highest, count - 1) }
+}
+
 // Rounding the shares of n lines changes their tax by at most n/4 cents at the highest rate.
 pub proof fn rounding_moves_little(shares: [Int], weights: [Int], rates: [Int], highest: Int) {
   require is_in_proportion(shares, weights) and weights.sum() > 0
