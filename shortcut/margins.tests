@@ -9,6 +9,7 @@ import ./packed { Packed, Place }
 import ./pricer { Pricer }
 import ./rows { width }
 import ./doubts
+import ./layout
 
 const untaxed = 0
 const taxed = 1
@@ -107,6 +108,90 @@ test "a deal that's ruled out does cost more" (seed: u32, scale: Scale) {
   shop = any_shop(seed, scale)
   rules = Rules.new(shop.classes, shop.promotions)
   for cart in shop.carts { expect_ruled_out_deals_dearer(rules, cart) }
+}
+
+// The next three tests cover what proofs/margins.stet takes as given.
+test "a cart's measures are no lower than the truth" (seed: u32, scale: Scale) {
+  shop = any_shop(seed, scale)
+  rules = Rules.new(shop.classes, shop.promotions)
+  for cart in shop.carts {
+    var pricer = load(rules, cart) else continue
+    ranking = pricer.rank_plans(rules.shortcut)
+    classes = Set.of(cart.lines.map(bought => bought.tax_class)).keys()
+    rates = classes.map(class => added_rate(rules, class)).filter(rate => rate > 0)
+    expect pricer.survey.highest_rate[0] == F32(rates.max() else 0) / 1e6
+    expect F32(rates.size) <= pricer.survey.added_classes[0] <= F32(cart.lines.size)
+    expect ranking.most_promotions[0] <= 8.0
+    for sales in sales_open_to(rules, cart) { expect F32(sales.size) <= ranking.most_promotions[0] }
+  }
+}
+
+test "the sales pass on as much of a larger sum as they're said to" (seed: u32, scale: Scale) {
+  shop = any_shop(seed, scale)
+  rules = Rules.new(shop.classes, shop.promotions)
+  for cart in shop.carts {
+    var pricer = load(rules, cart) else continue
+    passed_on = F64(pricer.rank_plans(rules.shortcut).least_passed_on[0])
+    expect 0.0 <= passed_on <= 1.0
+
+    sum = Int(pricer.left.sum(left => F64(left[0])))
+    for sales in sales_open_to(rules, cart) {
+      for extra in [1, 7, 100, 100_000] {
+        gap = left_after(rules, sales, sum + extra) - left_after(rules, sales, sum)
+        expect F64(gap + sales.size) >= (passed_on - 1e-5) * F64(extra)
+      }
+    }
+  }
+}
+
+test "floats move an estimate by no more than half the drift" (seed: u32) {
+  (scale, max_lines) = each((Scale.costly, 4), (Scale.everyday, rows.max_lines))
+  shop = shops.regular_shop(seed, scale, carts: 4, max_lines)
+  rules = Rules.new(shop.classes, shop.promotions)
+  for cart in shop.carts {
+    var pricer = load(rules, cart) else continue
+    _ = pricer.rank_plans(rules.shortcut)
+    cost = F64(pricer.survey.subtotal[0] + pricer.survey.added_tax[0])
+    allowed = cost * F64(cart.lines.size + 7) * F64(F32.epsilon()) / 2.0
+    for plan in pricer.plans.open {
+      estimate = F64(pricer.plans.cost(plan, 0))
+      if not estimate.is_finite() { continue }
+      expect (estimate - precise_estimate(rules, cart, pricer, plan)).abs() <= allowed
+    }
+  }
+}
+
+fn added_rate(rules: Rules, class: Size) -> Int {
+  if rules.tax_classes[class].is_included { 0 } else { rules.tax_classes[class].rate }
+}
+
+// The combinations of sales that a cart may have after its deals.
+fn sales_open_to(rules: Rules, cart: Cart) -> List<List<Size>> {
+  plans = layout.Layout.new(rules.promotions, (a, b) => rules.may_combine(a, b)).plans
+  plans.filter(sales => sales.all(sale => plain.qualifies(cart, rules.promotions[sale])))
+}
+
+fn left_after(rules: Rules, sales: [Size], sum: Int) -> Int {
+  plain.price_offer([], rules.promotions, Cart { lines: [line(sum, untaxed)] }, sales).totals.total
+}
+
+fn precise_estimate(rules: Rules, cart: Cart, take pricer: Pricer, plan: Size) -> F64 {
+  var sum = 0.0, added_tax = 0.0
+  for at, bought in cart.lines {
+    is_solo = plan >= rules.shortcut.plans.first_solo
+    before = if is_solo {
+      F64(bought.quantity * bought.unit_price)
+    } else {
+      F64(pricer.left[at][0])
+    }
+
+    sum += before
+    added_tax += before * F64(added_rate(rules, bought.tax_class)) / 1e6
+  }
+
+  var receipts = Packed.new()
+  _ = pricer.finish(rules.shortcut, [u32(plan); width], 1, edit receipts)
+  (sum + added_tax) * pricer.left.sum(left => F64(left[0])) / max(sum, 1.0)
 }
 
 // Every line's share of each voucher ends in half a cent, or nearly, and the first half of the

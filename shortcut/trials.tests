@@ -6,6 +6,7 @@ import ../tests/plain
 import ../tests/shops { Scale }
 import ./block { max_classes }
 import ./pricer { max_cost }
+import ./layout
 
 const untaxed = 0
 const taxed = 1
@@ -109,6 +110,15 @@ test "a promotion's numbers can be larger than any that the shortcut holds" {
   ])
 
   expect takes_shortcut(rules, [line(65_535, 60), line(1, 900, tags: 2)])
+}
+
+test "a deal past the most rivals that a department can have goes to the search" {
+  count = each(layout.max_rivals, layout.max_rivals + 1)
+  deals = List.filled_by(count, at => {
+    on("p{at}", 1, :amount_off(100 * (at + 1)), :except(List.filled_by(at, rival => "p{rival}")))
+  })
+
+  expect takes_shortcut(with_sale(deals), [line(1, 5000)]) == (count == layout.max_rivals)
 }
 
 test "a promotion too far down the list goes to the search" {
