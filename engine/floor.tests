@@ -1,4 +1,5 @@
-import ../pricing
+import random
+import ../pricing { Cart, Line, Promotion }
 import ../tests/plain
 import ../tests/shops { Scale }
 import ./lanes { width }
@@ -24,4 +25,48 @@ test "no permitted offer leaves a line below the floor" (seed: u32, scale: Scale
       }
     }
   }
+}
+
+// The plain version's step is proved never to go above what a promotion leaves.
+test "a step of the floor is the plain version's, from any amounts" (seed: u32, scale: Scale) {
+  var rng = random.new(seed)
+  shop = shops.shop(seed, scale, carts: width, max_lines: 5, max_promotions: width)
+  var lines = List<LineRow>(), discount = DiscountRow.new()
+  block.load(edit lines, shop.carts, List<Size>.filled_by(width, at => at))
+  for k, promotion in shop.promotions { discount.set(k, promotion) }
+
+  low = lines.map(line => lanes.row(k => F64(rng.below(Int(line.listed[k]) + 1))))
+  var least = copy low
+  discount.least_left(lines, low, edit least)
+  for k, promotion in shop.promotions {
+    bought = shop.carts[k].lines
+    own = low[..bought.size].map(amounts => Int(amounts[k]))
+    expect least[..bought.size].map(amounts => amounts[k])
+      == plain.least_left(promotion, bought, own).map(amount => F64(amount))
+    expect plain.keeps_to_floor(
+      promotion,
+      bought,
+      own,
+      bought.map(line => line.quantity * line.unit_price),
+    )
+  }
+}
+
+// Two vouchers stack, though all the slots before them are idle, or are rivals of both.
+test "slots past the 64th still stack" {
+  first = each(62, 63, 64, 65, 127, 128)
+  earlier: Mask = each(0, 1)
+  var lines = List<LineRow>(), floor = Floor.new(), voucher = DiscountRow.new()
+  block.load(edit lines, [Cart { lines: [Line { unit_price: 1000, tax_class: 0 }] }], [0])
+  voucher.set(0, Promotion { name: "voucher", discount: :amount_off(100), combines: :with_any })
+
+  floor.reset([lines[0].listed])
+  for slot in 0..first {
+    floor.allow_for(voucher, earlier, List.filled(slot, Mask(0)), lines)
+  }
+
+  floor.allow_for(voucher, 1, List.filled(first, Mask(0)), lines)
+  expect floor.left[0][0] == 900.0
+  floor.allow_for(voucher, 1, List.filled(first, Mask(0)) + [Mask(1)], lines)
+  expect floor.left[0][0] == 800.0
 }

@@ -21,3 +21,12 @@ test "each lane is spread as the plain version spreads it" (seed: u32, size: Lin
       == plain.spread(amount, weights[k]).map(cents => F64(cents))
   }
 }
+
+// The search for a cutoff has to start from the highest bit that a loss can have.
+test "every line can lose as much as is possible, with a sum near a power of two" {
+  whole = (1 << each(1, 2, 7)) + each(0, 1, 2)
+  weights = List.filled(whole, 1) + List.filled(max_lines_to_rank, 0)
+  var shares = weights.map(weight => row(_ => F64(weight))), losses = copy shares
+  spread(row(_ => F64(whole - 1)), row(_ => F64(whole)), edit shares, edit losses)
+  expect shares.map(share => share[0]) == plain.spread(whole - 1, weights).map(cents => F64(cents))
+}

@@ -2,6 +2,7 @@
 // full, in whole numbers, and shares no code with the package.
 
 import pricing { Cart, Line, PricedLine, Promotion, Receipt, Saving, TaxClass, Totals }
+import ../model/floors { are_cuts, are_weights }
 import ../model/spreads { is_in_proportion }
 
 const million = 1_000_000
@@ -100,28 +101,105 @@ pub fn price_offer(
 }
 
 // Returns what a promotion takes off each line, given what earlier ones have left on them.
-fn discounts(promotion: Promotion, lines: [Line], left: [Int]) -> List<Int> {
-  weights = List.filled_by(lines.size, at => {
-    line = lines[at]
-    if not covers(promotion, line) { return 0 }
-    match promotion.discount {
-      :percent_off(_) | :amount_off(_) => left[at]
-      :amount_off_each(cents) => Int(min(i128(left[at]), i128(cents) * line.quantity))
-      :buy_get(deal) => {
-        group = i128(deal.buy) + deal.free
-        free = line.quantity / group * deal.free + max(line.quantity % group - deal.buy, 0)
-        scale(left[at], Int(free), line.quantity, :down)
-      }
-    }
-  })
+pub fn discounts(promotion: Promotion, lines: [Line], left: [Int]) -> List<Int> {
+  require left.size == lines.size and left.all(amount => amount >= 0)
+  claim are_cuts(result, promotion, weigh(promotion, lines, left))
 
-  amount = match promotion.discount {
-    :percent_off(rate) => scale(weights.sum(), rate, million, :half_up)
-    :amount_off(cents) => min(cents, weights.sum())
-    :amount_off_each(_) | :buy_get(_) => weights.sum()
+  // No line goes below zero.
+  claim result.size == left.size and every at, cut in result { 0 <= cut <= left[at] }
+
+  weights = weigh(promotion, lines, left)
+  amount = cap(promotion, uncapped(promotion, weights.sum()))
+  proof floors.larger_takes_no_greater_part(promotion, 0, weights.sum())
+  cuts = spread(amount, weights)
+  prove every at, cut in cuts { cut <= weights[at] } by {
+    spreads.share_is_within_weight(cuts, weights, at)
   }
 
-  spread(min(amount, promotion.max_discount else amount), weights)
+  cuts
+}
+
+// Returns what the search's floor allows for a promotion to leave on each line.
+pub fn least_left(promotion: Promotion, lines: [Line], low: [Int]) -> List<Int> {
+  require low.size == lines.size and low.all(amount => amount >= 0)
+
+  spec weighed = weigh(promotion, lines, low)
+  claim result.size == low.size and every at, least in result {
+    least == low[at] - floors.most_cut(promotion, weighed[at], weighed.sum())
+  }
+
+  weights = weigh(promotion, lines, low)
+  whole = weights.sum()
+  List.filled_by(low.size, at => low[at] - most_cut(promotion, weights[at], whole))
+}
+
+fn most_cut(promotion: Promotion, own: Int, whole: Int) -> Int {
+  require own >= 0
+  claim result == floors.most_cut(promotion, own, whole)
+
+  if whole <= 0 { return 0 }
+  proof floors.larger_takes_no_greater_part(promotion, whole, whole)
+  most = cap(promotion, min(uncapped(promotion, whole) + 1, whole))
+  prove most == floors.most_taken(promotion, whole) and most * own >= 0
+  Int((i128(most) * own + whole - 1) / whole)
+}
+
+// If earlier promotions left at least `low` on each line, this one leaves at least the floor.
+pub fn keeps_to_floor(promotion: Promotion, lines: [Line], low: [Int], left: [Int]) -> Bool {
+  require low.size == left.size and every at, least in low { least <= left[at] }
+  claim result
+
+  floor = least_left(promotion, lines, low)
+  cuts = discounts(promotion, lines, left)
+  proof floors.floor_is_below(
+    promotion,
+    lines,
+    low,
+    weigh(promotion, lines, low),
+    left,
+    weigh(promotion, lines, left),
+    cuts,
+  )
+  every at, least in floor { least <= left[at] - cuts[at] }
+}
+
+fn weigh(promotion: Promotion, lines: [Line], left: [Int]) -> List<Int> {
+  require left.size == lines.size and left.all(amount => amount >= 0)
+  claim are_weights(result, promotion, lines, left)
+  claim every at, each in result { 0 <= each <= left[at] }
+
+  List.filled_by(lines.size, at => weight(promotion, lines[at], left[at]))
+}
+
+fn weight(promotion: Promotion, line: Line, left: Int) -> Int {
+  require left >= 0
+  claim result == floors.weight(promotion, line, left) and 0 <= result <= left
+
+  proof floors.weight_grows_slowly(promotion, line, left, left)
+  if not covers(promotion, line) { return 0 }
+  match promotion.discount {
+    :percent_off(_) | :amount_off(_) => left
+    :amount_off_each(cents) => Int(min(i128(left), i128(cents) * line.quantity))
+    :buy_get(deal) => {
+      group = i128(deal.buy) + deal.free
+      free = line.quantity / group * deal.free + max(line.quantity % group - deal.buy, 0)
+      scale(left, Int(free), line.quantity, :down)
+    }
+  }
+}
+
+fn uncapped(promotion: Promotion, whole: Int) -> Int {
+  claim if whole >= 0 { result == floors.uncapped(promotion, whole) }
+
+  match promotion.discount {
+    :percent_off(rate) => scale(whole, rate, million, :half_up)
+    :amount_off(_) | :amount_off_each(_) | :buy_get(_) => whole
+  }
+}
+
+fn cap(promotion: Promotion, amount: Int) -> Int {
+  limited = if promotion.discount is :amount_off(cents) { min(cents, amount) } else { amount }
+  min(limited, promotion.max_discount else limited)
 }
 
 // Divides an amount in proportion to weights. Each share is rounded down, and the leftover cents go

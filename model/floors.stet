@@ -1,0 +1,145 @@
+// What a promotion takes off a cart's lines, and why the search's floor is never above what it
+// leaves on them.
+
+import ../pricing { Line, Promotion }
+import ./estimates { million }
+import ./spreads { is_in_proportion }
+
+// The part of what's left on a line that counts toward a promotion.
+pub spec fn weight(promotion: Promotion, line: Line, left: Int) -> Int {
+  if promotion.line_tags is some(tags) and (line.tags & tags) == 0 { return 0 }
+  match promotion.discount {
+    :percent_off(_) | :amount_off(_) => left
+    :amount_off_each(cents) => min(left, cents * line.quantity)
+    :buy_get(deal) => left * free_units(line.quantity, deal.buy, deal.free) / line.quantity
+  }
+}
+
+spec fn free_units(quantity: Int, buy: Int, free: Int) -> Int {
+  claim if quantity >= 0 and buy > 0 and free > 0 { 0 <= result <= quantity }
+
+  if buy + free <= 0 { return 0 }
+  quantity / (buy + free) * free + max(quantity % (buy + free) - buy, 0)
+}
+
+pub spec fn are_weights(weights: [Int], promotion: Promotion, lines: [Line], left: [Int]) -> Bool {
+  weights.size == lines.size and left.size == lines.size and every at, line in lines {
+    left[at] >= 0 and weights[at] == weight(promotion, line, left[at])
+  }
+}
+
+// What it takes off lines whose weights come to `whole`, before any cap.
+pub spec fn uncapped(promotion: Promotion, whole: Int) -> Int {
+  if promotion.discount is :percent_off(rate) {
+    (whole * rate + million / 2) / million
+  } else {
+    whole
+  }
+}
+
+pub spec fn capped(promotion: Promotion, amount: Int) -> Int {
+  limited = if promotion.discount is :amount_off(cents) { min(amount, cents) } else { amount }
+  if promotion.max_discount is some(cap) { min(limited, cap) } else { limited }
+}
+
+pub spec fn are_cuts(cuts: [Int], promotion: Promotion, weights: [Int]) -> Bool {
+  is_in_proportion(cuts, weights)
+    and cuts.sum() == capped(promotion, uncapped(promotion, weights.sum()))
+}
+
+// The floor takes a cent more than the promotion would, and rounds every share up.
+pub spec fn most_cut(promotion: Promotion, weight: Int, whole: Int) -> Int {
+  if whole <= 0 { return 0 }
+  (most_taken(promotion, whole) * weight + whole - 1) / whole
+}
+
+pub spec fn most_taken(promotion: Promotion, whole: Int) -> Int {
+  capped(promotion, min(uncapped(promotion, whole) + 1, whole))
+}
+
+// If every line has at least `low`, a promotion leaves at least what the floor works out from that.
+pub proof fn floor_is_below(
+  promotion: Promotion,
+  lines: [Line],
+  low: [Int],
+  low_weights: [Int],
+  left: [Int],
+  weights: [Int],
+  cuts: [Int],
+) {
+  require are_weights(low_weights, promotion, lines, low)
+    and are_weights(weights, promotion, lines, left)
+  require are_cuts(cuts, promotion, weights) and every at, least in low { least <= left[at] }
+  claim every at, least in low {
+    least - most_cut(promotion, low_weights[at], low_weights.sum()) <= left[at] - cuts[at]
+  }
+
+  prove every at, line in lines {
+    0 <= low_weights[at] <= weights[at] <= low_weights[at] + left[at] - low[at]
+  } by {
+    weight_grows_slowly(promotion, line, low[at], left[at])
+  }
+
+  prove every n in 0..=lines.size { 0 <= low_weights[..n].sum() <= weights[..n].sum() }
+
+  low_whole = low_weights.sum()
+  whole = weights.sum()
+  prove 0 <= low_whole <= whole
+  larger_takes_no_greater_part(promotion, low_whole, whole)
+  prove every at, cut in cuts {
+    cut - (weights[at] - low_weights[at]) <= most_cut(promotion, low_weights[at], low_whole)
+  } by {
+    spreads.share_is_within_weight(cuts, weights, at)
+    if low_whole == 0 {
+      prove low_weights[at] == 0
+    } else {
+      prove spreads.excess(cuts, weights, at) < whole
+      cut_grows_slowly(
+        cut,
+        (cuts.sum(), weights[at], whole),
+        (most_taken(promotion, low_whole), low_weights[at], low_whole),
+      )
+    }
+  }
+}
+
+// Each cent more on a line adds at most a cent to its weight.
+pub proof fn weight_grows_slowly(promotion: Promotion, line: Line, low: Int, left: Int) {
+  require 0 <= low <= left
+  claim 0 <= weight(promotion, line, low) <= low
+  claim 0 <= weight(promotion, line, left) - weight(promotion, line, low) <= left - low
+
+  if promotion.discount is :buy_get(deal) {
+    free = free_units(line.quantity, deal.buy, deal.free)
+    prove 0 <= low * free <= low * line.quantity
+    prove 0 <= (left - low) * free <= (left - low) * line.quantity
+  }
+}
+
+pub proof fn larger_takes_no_greater_part(promotion: Promotion, low: Int, whole: Int) {
+  require 0 <= low <= whole
+
+  spec taken = capped(promotion, uncapped(promotion, whole))
+  claim 0 <= taken <= uncapped(promotion, whole) <= whole and 0 <= most_taken(promotion, low) <= low
+  claim taken * low <= most_taken(promotion, low) * whole
+
+  if promotion.discount is :percent_off(rate) {
+    prove 0 <= whole * rate <= whole * million and 0 <= low * rate
+    prove uncapped(promotion, whole) * million * low <= (whole * rate + million / 2) * low
+    prove (uncapped(promotion, low) + 1) * million * whole >= (low * rate + million / 2) * whole
+  }
+
+  prove uncapped(promotion, whole) * low <= (uncapped(promotion, low) + 1) * whole
+}
+
+// Each triple is an amount, a line's weight and the sum of the weights.
+proof fn cut_grows_slowly(cut: Int, real: (Int, Int, Int), low: (Int, Int, Int)) {
+  require 0 < low.2 <= real.2 and 0 <= low.1 <= real.1 and 0 <= low.0 <= low.2
+  require real.0 * low.2 <= low.0 * real.2 and cut * real.2 - real.0 * real.1 < real.2
+  claim cut - (real.1 - low.1) <= (low.0 * low.1 + low.2 - 1) / low.2
+
+  prove (cut - 1) * real.2 * low.2 < real.0 * real.1 * low.2
+  prove real.0 * low.2 * real.1 <= low.0 * real.2 * real.1
+  prove (cut - 1) * low.2 < low.0 * real.1
+  prove low.0 * (real.1 - low.1) <= low.2 * (real.1 - low.1)
+}
