@@ -11,6 +11,8 @@
 import ../pricing { Promotion }
 import ./rows
 
+part proofs/layout
+
 // More than these would take the shortcut too long, so the rest are irregular.
 pub const max_rivals = 8
 pub const max_plans = 256
@@ -29,8 +31,20 @@ pub data Layout {
 }
 
 pub fn Layout.new(promotions: [Promotion], may_combine: fn(Size, Size) -> Bool) -> Layout {
+  claim result.is_sound(promotions.size, may_combine)
+  claim every at in 0..promotions.size { result.has(at) }
+
   var layout = Layout {}, sales = List<Size>()
   for at, promotion in promotions {
+    invariant are_departments(layout.departments, may_combine) and layout.plans == [[]]
+    invariant every solo in layout.solos { is_solitary(solo, promotions.size, may_combine) }
+    invariant every j, sale in sales {
+      sale < at and every i in 0..j { sales[i] < sale }
+    }
+
+    invariant every deal: Size { deal < at or not has_deal(layout.departments, deal) }
+    invariant every earlier in 0..at { layout.has(earlier) or sales.has(earlier) }
+
     is_alone = combines_with_nothing(at, promotions.size, may_combine)
     if at >= max_promotions {
       layout.irregular.push(at)
@@ -43,11 +57,21 @@ pub fn Layout.new(promotions: [Promotion], may_combine: fn(Size, Size) -> Bool) 
     }
   }
 
-  for sale in sales {
+  for done, sale in sales {
+    invariant layout.is_sound(promotions.size, may_combine)
+    invariant every plan in layout.plans {
+      every other in plan { sales[..done].has(other) }
+    }
+
+    invariant every at in 0..promotions.size { layout.has(at) or sales[done..].has(at) }
+
     if not layout.add_sale(sale, may_combine) { layout.irregular.push(sale) }
   }
 
+  spec unsorted = layout
   layout.plans.sort()
+  prove every plan in unsorted.plans { layout.plans.has(plan) }
+  prove every plan in layout.plans { unsorted.plans.has(plan) }
   layout.irregular.sort()
   layout
 }
@@ -57,6 +81,8 @@ pub fn combines_with_nothing(
   count: Size,
   may_combine: fn(Size, Size) -> Bool,
 ) -> Bool {
+  claim result == is_solitary(promotion, count, may_combine)
+
   for other in 0..count {
     if other != promotion and may_combine(promotion, other) { return false }
   }
@@ -66,6 +92,13 @@ pub fn combines_with_nothing(
 
 // Returns false if the promotion doesn't fit with the deals so far.
 fn Layout.add_deal(edit self, deal: Size, tags: u64, may_combine: fn(Size, Size) -> Bool) -> Bool {
+  proved require are_departments(@departments, may_combine)
+  proved require every other: Size { other < deal or not has_deal(@departments, other) }
+  claim are_departments(@departments, may_combine)
+  claim every at: Size {
+    has_deal(@departments, at) == (has_deal(old @departments, at) or (result and at == deal))
+  }
+
   fits = @departments.all(department => if department.tags == tags {
     department.deals.size < max_rivals
       and not department.deals.any(other => may_combine(deal, other))
@@ -85,12 +118,46 @@ fn Layout.add_deal(edit self, deal: Size, tags: u64, may_combine: fn(Size, Size)
 
 // Returns false if the promotion doesn't fit with the deals, or would make too many plans.
 fn Layout.add_sale(edit self, sale: Size, may_combine: fn(Size, Size) -> Bool) -> Bool {
+  proved require are_plans(@plans, @departments, may_combine) and are_all_plans(@plans, may_combine)
+  proved require every plan in @plans {
+    every other in plan { other < sale }
+  }
+
+  claim are_plans(@plans, @departments, may_combine) and are_all_plans(@plans, may_combine)
+  claim every plan in @plans {
+    every other in plan { other == sale or (old @plans).has([other]) }
+  }
+
+  claim (old @plans).is_prefix_of(@plans) and (not result or @plans.has([sale]))
+
   for department in @departments {
     if not department.deals.all(deal => deal < sale and may_combine(sale, deal)) { return false }
   }
 
   open = @plans.filter(plan => plan.all(other => may_combine(sale, other)))
   if @plans.size + open.size > max_plans { return false }
-  for plan in open { @plans.push(plan + [sale]) }
+  for done, plan in open {
+    invariant @plans == old @plans + open[..done].map(each => each + [sale])
+
+    @plans.push(plan + [sale])
+  }
+
+  prove open.has([]) and @plans.has([sale])
+  prove every plan in old @plans { @plans.has(plan) }
+  prove every plan in old @plans {
+    if may_follow(sale, plan, may_combine) { open.has(plan) and @plans.has(plan + [sale]) }
+  }
+
+  prove every plan in old @plans { is_plan(plan, @plans, @departments, may_combine) }
+  prove every department in @departments { may_follow(sale, department.deals, may_combine) }
+  prove every plan in open { is_plan(plan + [sale], @plans, @departments, may_combine) } by {
+    prove (old @plans).has(plan) and may_follow(sale, plan, may_combine)
+    prove is_plan(plan, @plans, @departments, may_combine)
+  }
+
+  prove every plan in @plans {
+    (old @plans).has(plan) or any start in open { plan == start + [sale] }
+  }
+
   true
 }
