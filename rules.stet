@@ -45,7 +45,7 @@ spec fn Promotion.allows(self, other: Promotion) -> Bool {
   }
 }
 
-pub spec fn both_allow(first: Promotion, second: Promotion) -> Bool {
+spec fn both_allow(first: Promotion, second: Promotion) -> Bool {
   first.allows(second) and second.allows(first)
 }
 
@@ -160,9 +160,20 @@ spec fn is_excluded(before: [Bool], after: [Bool], count: Int, at: Int, others: 
   }
 }
 
+pub spec fn Rules.allow_together(self, first: Int, second: Int) -> Bool {
+  @promotions.get(first) is some(a) and @promotions.get(second) is some(b) and both_allow(a, b)
+}
+
+// Each two of an offer's promotions allow each other.
+pub spec fn Rules.permits(self, offer: [Saving]) -> Bool {
+  every later, saving in offer {
+    every earlier in 0..later { @allow_together(saving.promotion, offer[earlier].promotion) }
+  }
+}
+
 internal fn Rules.may_combine(self, first: Int, second: Int) -> Bool {
-  claim if @promotions.get(first) is some(a) and @promotions.get(second) is some(b) {
-    result == both_allow(a, b)
+  claim if 0 <= first < @promotions.size and 0 <= second < @promotions.size {
+    result == @allow_together(first, second)
   }
 
   @combinable[first * @promotions.size + second]

@@ -31,6 +31,8 @@ pub inline fn mask(is_set: fn(Lane) -> Bool) -> Mask {
   out
 }
 
+pub spec fn has_lane(lanes: Mask, k: Lane) -> Bool { ((lanes >> k) & 1) == 1 }
+
 // Takes the lanes that are in the mask from one row, and the others from another.
 pub inline fn choose(chosen: Mask, inside: Row, outside: Row) -> Row {
   row(k => if ((chosen >> k) & 1) != 0 { inside[k] } else { outside[k] })

@@ -139,6 +139,7 @@ pub fn price_by_search(rules: Rules, carts: [Cart], positions: [Size]) -> Search
 
       pricer.write(
         k,
+        proof_only(rules),
         carts[task.cart],
         task.subtotal,
         task.candidates(candidates),
@@ -175,6 +176,9 @@ simd fn BlockPricer.price(
   tasks: [Task],
 ) {
   require tasks.size <= width
+  claim every k, task in tasks {
+    @search.best.is_permitted(k, rules, task.candidates(candidates))
+  }
 
   block.load(edit @lines, carts, tasks.map(task => task.cart))
   @taxes.load(@lines, rules.tax_classes)
@@ -182,8 +186,21 @@ simd fn BlockPricer.price(
   var slots = 0
   for task in tasks { slots = max(slots, task.candidates(candidates).size) }
   @search.reset(slots)
-  for k, task in tasks { @search.add_cart(k, rules, task.candidates(candidates)) }
+  for k, task in tasks {
+    invariant @search.is_ready() and every later in k..width { @search.is_unused(later) }
+    invariant every done in 0..k {
+      @search.keeps_rules(done, rules, tasks[done].candidates(candidates))
+    }
+
+    @search.add_cart(k, rules, task.candidates(candidates))
+  }
+
   @search.run(@lines, @taxes)
+  prove every k, task in tasks {
+    @search.best.is_permitted(k, rules, task.candidates(candidates))
+  } by {
+    search.best_is_permitted(@search, k, rules, task.candidates(candidates))
+  }
 
   size = @lines.size
   make_room(edit @line_paid, size)
@@ -196,18 +213,28 @@ simd fn BlockPricer.price(
 inline fn BlockPricer.write(
   edit self,
   k: Lane,
+  rules: ProofOnly<Rules>,
   cart: Cart,
   subtotal: Cents,
   candidates: [Size],
   edit page: Page,
 ) {
   proved require subtotal == cart.list_cost()
+  proved require @search.best.is_permitted(k, rules, candidates)
+  claim rules.permits(@offer)
   claim page.carts == old page.carts + [cart]
 
   best = @search.best
   var saved = 0
   @offer.clear()
   for slot, promotion in candidates {
+    invariant rules.permits(@offer)
+    invariant every saving in @offer {
+      any earlier in 0..slot {
+        candidates[earlier] == saving.promotion and search.is_taken(best.taken, k, earlier)
+      }
+    }
+
     amount = cents(best.taken[slot][k])
     if amount > 0 { @offer.push(Saving { promotion, amount }) }
     saved += amount
@@ -238,5 +265,7 @@ inline fn BlockPricer.write(
 }
 
 inline fn cents(amount: F64) -> Cents {
+  claim result == 0 or amount > 0.0
+
   amount.to_int(0, 1 << 50) else panic("an amount is below zero or too large")
 }

@@ -10,8 +10,10 @@ import ../pricing { Rules }
 import ./block { LineRow, make_room }
 import ./discounts { DiscountRow }
 import ./floor { Floor }
-import ./lanes { Lane, Mask, Row, mask, row, width, zeros }
+import ./lanes { Lane, Mask, Row, has_lane, mask, row, width, zeros }
 import ./taxes { Taxes }
+
+part proofs/search
 
 // If a slot goes with fewer later ones than this, it's quicker to try them all.
 const min_partners_to_prune = 4
@@ -44,6 +46,8 @@ pub fn Search.new() -> Search { Search {} }
 
 // Starts on a block whose carts have at most this many candidates each.
 pub inline fn Search.reset(edit self, slots: Size) {
+  claim @is_ready() and @room() == slots and every k in 0..width { @is_unused(k) }
+
   @slots.clear()
   @slots.grow_to(slots, DiscountRow.new())
   @combinable.clear()
@@ -56,11 +60,40 @@ pub inline fn Search.reset(edit self, slots: Size) {
 
 // Gives a lane its candidates, as positions in the rules.
 pub inline fn Search.add_cart(edit self, k: Lane, rules: Rules, candidates: [Size]) {
+  proved require @is_unused(k)
+  claim @keeps_rules(k, rules, candidates) and @is_ready() == (old self).is_ready()
+  claim every other in 0..width { other == k or @has_lane_of(old self, other) }
+
   lane = Mask(1) << k
   for slot, promotion in candidates {
+    invariant @keeps_rules(k, rules, candidates[..slot]) and @slots.size == old @slots.size
+    invariant every at in 0..slot { candidates[at] < rules.promotions.size }
+    invariant every at, allowed in @combinable {
+      at < slot * @slots.size or not has_lane(allowed, k)
+    }
+
+    invariant every other in 0..width { other == k or @has_lane_of(old self, other) }
+
     @slots[slot].set(k, rules.promotions[promotion])
     @levels[0].addable[slot] |= lane
+    prove every a in 0..slot {
+      every b in 0..a { a * @slots.size + b < slot * @slots.size }
+    }
+
     for earlier in 0..slot {
+      invariant @keeps_rules(k, rules, candidates[..slot])
+      invariant every at, allowed in @combinable {
+        at < slot * @slots.size + earlier or not has_lane(allowed, k)
+      }
+
+      invariant every b in 0..earlier {
+        if fits(@combinable, @slots.size, k, slot, b) {
+          rules.allow_together(promotion, candidates[b])
+        }
+      }
+
+      invariant every other in 0..width { other == k or @has_lane_of(old self, other) }
+
       is_combinable = rules.may_combine(promotion, candidates[earlier])
       @combinable[slot * @slots.size + earlier] |= lane * Mask(Int(is_combinable))
     }
@@ -69,10 +102,15 @@ pub inline fn Search.add_cart(edit self, k: Lane, rules: Rules, candidates: [Siz
 
 // Leaves each cart's cheapest offer in `best`.
 pub simd fn Search.run(edit self, lines: [LineRow], taxes: Taxes) {
+  proved require @is_ready()
+  claim @is_best_sound() and @has_table_of(old self)
+
   @start(lines, taxes)
 
   var depth = 0, has_turned_back = false
   loop {
+    invariant @is_on_course(depth) and @has_table_of(old self)
+
     slot = @levels[depth].slot
     if slot == @slots.size {
       if depth == 0 { return }
@@ -92,6 +130,9 @@ pub simd fn Search.run(edit self, lines: [LineRow], taxes: Taxes) {
 
 // Makes the empty offer both the current one and the best.
 inline fn Search.start(edit self, lines: [LineRow], taxes: Taxes) {
+  proved require @is_ready()
+  claim @is_on_course(0)
+
   make_room(edit @scratch, lines.size)
   make_room(edit @levels[0].left, lines.size)
   make_room(edit @best.left, lines.size)
@@ -109,6 +150,9 @@ inline fn Search.start(edit self, lines: [LineRow], taxes: Taxes) {
 // Stops extending the offer at `depth` in the lanes where no choice of the slots from this one on
 // could beat the best. Returns whether that leaves no lane to add this slot.
 inline fn Search.prune(edit self, depth: Size, slot: Size, lines: [LineRow], taxes: Taxes) -> Bool {
+  proved require @is_on_course(depth)
+  claim @is_on_course(depth) and @levels[depth].slot == (old @levels)[depth].slot
+
   edit addable = @levels[depth].addable[slot..@slots.size]
   var partners = 0
   for at in 1..addable.size {
@@ -131,6 +175,9 @@ inline fn Search.prune(edit self, depth: Size, slot: Size, lines: [LineRow], tax
 
 // Adds a slot to the offer at `depth`, which makes the offer on the next level, and prices that.
 inline fn Search.add_slot(edit self, depth: Size, slot: Size, lines: [LineRow], taxes: Taxes) {
+  proved require @is_on_course(depth) and slot == @levels[depth].slot and slot < @slots.size
+  claim @is_on_course(depth + 1)
+
   size = lines.size
   if @levels.size == depth + 1 { @levels.push(Level {}) }
   make_room(edit @levels[depth + 1].left, size)
@@ -142,14 +189,41 @@ inline fn Search.add_slot(edit self, depth: Size, slot: Size, lines: [LineRow], 
     edit @scratch[..size],
   )
   @taken[slot] = taken
+  prove every j in 0..=depth { @levels[j].is_sound(@combinable, @slots.size, @taken) } by {
+    prove (old @levels)[j].is_sound(@combinable, @slots.size, old @taken)
+    earlier_slots_stay(@combinable, @slots.size, old @taken, @taken, slot, @levels[j].slot)
+  }
 
   // A promotion that takes nothing off has no place in an offer.
   permitted = @levels[depth].addable[slot] & mask(k => taken[k] > 0.0)
+  prove every k in 0..width {
+    if has_lane(permitted, k) { all_fit(@combinable, @slots.size, @taken, k, slot + 1) }
+  }
+
+  spec path = @levels[..depth + 1]
   @levels[depth + 1].slot = slot + 1
   @levels[depth + 1].addable.grow_to(@slots.size, 0)
   for later in slot + 1..@slots.size {
+    invariant @levels.size > depth + 1
+      and identical(@levels[..depth + 1], path)
+      and @levels[depth + 1].slot == slot + 1
+    invariant every at in slot + 1..later {
+      @levels[depth + 1].addable.get(at) is some(chosen) and every k in 0..width {
+        if has_lane(chosen, k) {
+          has_lane(permitted, k) and fits_with(@combinable, @slots.size, @taken, k, at, slot + 1)
+        }
+      }
+    }
+
     @levels[depth + 1].addable[later] =
       permitted & @levels[depth].addable[later] & @combinable[later * @slots.size + slot]
+  }
+
+  prove @levels[depth + 1].is_sound(@combinable, @slots.size, @taken)
+  prove is_clear(@taken, slot + 1, @slots.size)
+  prove @is_on_course(depth + 1)
+  prove every k in 0..width {
+    if has_lane(permitted, k) { all_fit(@combinable, @slots.size, @taken, k, @slots.size) }
   }
 
   left = @levels[depth + 1].left[..size]
@@ -158,6 +232,12 @@ inline fn Search.add_slot(edit self, depth: Size, slot: Size, lines: [LineRow], 
 
 // Keeps an offer in the lanes that may have it, and where it's cheaper.
 inline fn Best.consider(edit self, permitted: Mask, total: Row, left: [Row], taken: [Row]) {
+  claim every k in 0..width {
+    (every slot in 0..taken.size { is_taken(@taken, k, slot) == is_taken(old @taken, k, slot) })
+      or (has_lane(permitted, k)
+        and every slot in 0..taken.size { is_taken(@taken, k, slot) == is_taken(taken, k, slot) })
+  }
+
   cheaper = permitted & mask(k => total[k] < @total[k])
   if cheaper == 0 { return }
 
