@@ -5,6 +5,7 @@
 // a cent to a float's rounding.
 
 pub const width = 8
+pub const max_amount = 1 << 50
 
 pub type Lane = Int where 0 <= it < width
 

@@ -267,5 +267,5 @@ inline fn BlockPricer.write(
 inline fn cents(amount: F64) -> Cents {
   claim result == 0 or amount > 0.0
 
-  amount.to_int(0, 1 << 50) else panic("an amount is below zero or too large")
+  amount.to_int(0, lanes.max_amount) else panic("an amount is below zero or too large")
 }

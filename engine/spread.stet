@@ -1,10 +1,14 @@
 // Divides an amount among a cart's lines so that not a cent is lost, for a cart in each lane.
 
+import ../pricing { cart_limit }
 import ./lanes { Fraction, Row, mask, row, zeros }
 
 // Up to this many lines, comparing every pair is faster than searching for a cutoff.
 const max_lines_to_rank = 64
 const lines_per_pass = 4
+
+// A loss with a position in its low bits still fits in a float exactly.
+claim cart_limit * max_lines_to_rank <= 1 << 53
 
 // Replaces each line's weight with its share of `amount`. `whole` is the sum of the weights, and if
 // that's 0 then so is the amount. It's at most `cart_limit`. `losses` is scratch space.
@@ -34,7 +38,7 @@ pub simd fn spread(amount: Row, whole: Row, edit shares: [Row], edit losses: [Ro
 
 // Gives a cent to each line that has fewer than `leftover` lines ahead of it.
 inline fn place_by_rank(leftover: Row, edit shares: [Row], edit losses: [Row]) {
-  // With its position in its low bits, no loss ties with another. That's still under 2^53.
+  // With its position in its low bits, no loss ties with another.
   var position = 0.0
   for edit loss in losses {
     loss = row(k => loss[k].mul_add(F64(max_lines_to_rank), -position))

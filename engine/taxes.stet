@@ -1,9 +1,14 @@
 // Works out the tax on a block of carts. It's rounded once for each class in a cart.
 
-import ../pricing { TaxClass, percent }
+import ../pricing { TaxClass, TaxRate, cart_limit, percent }
 import ./block { LineRow, make_room, no_class }
 import ./lanes { Fraction, Row, mask, row, width, zeros }
 import ./spread { spread }
+
+// The largest cart at the highest tax stays in the range where the arithmetic is exact.
+claim every rate: TaxRate {
+  cart_limit * (100 * percent + rate) <= lanes.max_amount * 100 * percent
+}
 
 // One tax class from each cart. The lanes needn't have the same one, so a block has only as many of
 // these as its most varied cart needs, however many classes the store has.

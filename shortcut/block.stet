@@ -14,6 +14,9 @@ const quantity_bits = 16
 const department_shift = quantity_bits + line_bits
 pub const max_classes = 1 << (32 - amount_bits)
 
+// A float can count all of a cart's units exactly.
+claim max_lines << quantity_bits <= 1 << 24
+
 // A department's number is that of its lowest tag.
 pub const no_department = 64
 

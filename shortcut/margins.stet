@@ -7,7 +7,9 @@
 
 import ../model/estimates { Bounds, million }
 import ../model/swaps { Swap }
+import ./layout
 import ./plans { Ranking }
+import ./pricer
 import ./rows { Lane, Row, Words, row }
 import ./taxes { Survey }
 

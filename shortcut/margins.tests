@@ -9,7 +9,6 @@ import ./packed { Packed, Place }
 import ./pricer { Pricer }
 import ./rows { width }
 import ./doubts
-import ./layout
 
 const untaxed = 0
 const taxed = 1

@@ -16,6 +16,8 @@ import ./taxes { Charged, LineRow, Survey, TaxTable }
 // an estimate can be compared with it.
 pub const max_cost = 4_000_000
 
+claim max_cost + max_cost / 100 < rows.unreachable
+
 // A store's rules, in the form that the shortcut reads.
 pub data Store {
   catalog: Catalog,

@@ -12,6 +12,12 @@ pub const amount_mask: u32 = (1 << amount_bits) - 1
 // No amount reaches this, so a promotion's larger numbers all act as this one does.
 pub const unreachable = 1 << amount_bits
 
+// The most that a Fraction's numerator or denominator may be.
+pub const max_term = 11_000_000
+
+// Past these, `Fraction.estimate` would have to round.
+claim unreachable <= 1 << 22 and unreachable * max_term < 1 << 46
+
 // A line's position fits in these bits.
 pub const line_bits = 8
 pub const max_lines = 1 << line_bits
@@ -81,7 +87,7 @@ pub inline fn to_words(amounts: Row) -> Words {
   words(k => (amounts[k] + integer_bias).bits() & 0x7f_ffff)
 }
 
-// Both numbers are whole and at most 11 million, and the denominator is at least 1. The ratio is
+// Both numbers are whole and at most `max_term`, and the denominator is at least 1. The ratio is
 // kept so that many amounts can be scaled for the cost of one division.
 pub data Fraction { numerator: Row, denominator: Row, ratio: Row }
 

@@ -1,12 +1,14 @@
 // Works out the tax on a block of carts, four classes at a time.
 
-import ../pricing { TaxClass, percent }
+import ../pricing { TaxClass, TaxRate, percent }
 import ./rows { Fraction, Row, Words, row, width, words, zero_words, zeros }
 import ./shares { Share, max_groups }
 import ./sorting { Pair }
 import ./block
 
 const whole_rate = 100 * percent
+
+claim every rate: TaxRate { whole_rate + rate <= rows.max_term }
 
 // The tax is `rate / divisor` of a price. `added` is that ratio, or 0 if the tax is included.
 data Rate { rate: F32 = 0.0, divisor: F32 = 1.0, added: F32 = 0.0 }

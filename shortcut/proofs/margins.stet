@@ -4,12 +4,16 @@
 part of margins
 
 const most_cents = 4_000_000
+const most_sales = 8
+
+// These lemmas reach the shortcut's limits. Every subset of a plan is a plan too.
+claim pricer.max_cost <= most_cents and layout.max_plans <= 1 << most_sales
 
 // What `Margins.new` is given, and the lane that's being looked at.
 pub spec data Measures { line_counts: Words, survey: Survey, ranking: Ranking, k: Lane }
 
 spec fn Measures.are(self, bounds: Bounds) -> Bool {
-  is_count(@ranking.most_promotions[@k], bounds.sales, 8)
+  is_count(@ranking.most_promotions[@k], bounds.sales, most_sales)
     and is_count(@survey.added_classes[@k], bounds.classes, rows.max_lines)
     and is_rate(@survey.highest_rate[@k], bounds.rate)
     and @line_counts[@k] == bounds.lines
@@ -19,6 +23,8 @@ spec fn Measures.are(self, bounds: Bounds) -> Bool {
 spec fn is_count(float: F32, exact: Int, most: Int) -> Bool {
   0 <= exact <= most <= most_cents and F64(float) == F64(exact)
 }
+
+spec fn is_amount(float: F32) -> Bool { 0.0 <= float <= F32(most_cents) }
 
 // The float may have been rounded down.
 spec fn is_rate(float: F32, exact: Int) -> Bool {
@@ -53,7 +59,7 @@ pub proof fn ruled_out_plan_costs_more(
   spec added_tax = seen.survey.added_tax[k]
   spec margins = Margins.new(seen.line_counts, seen.survey, seen.ranking)
 
-  require seen.are(bounds) and 0.0 <= subtotal <= 4e6 and 0.0 <= added_tax <= 4e6
+  require seen.are(bounds) and is_amount(subtotal) and is_amount(added_tax)
   require seen.is_estimate(bounds, best_cost, best_total) and seen.is_estimate(bounds, cost, total)
 
   claim margins.may_plan_win(k, best_cost, cost) or total > best_total
@@ -93,7 +99,8 @@ proof fn errors_are_covered(seen: Measures, bounds: Bounds) {
 }
 
 proof fn errors_round_little(bounds: Bounds, sales: F32, rate: F32, lines: u32, classes: F32) {
-  require is_count(sales, bounds.sales, 8) and is_count(classes, bounds.classes, rows.max_lines)
+  require is_count(sales, bounds.sales, most_sales)
+    and is_count(classes, bounds.classes, rows.max_lines)
   require is_rate(rate, bounds.rate) and lines == bounds.lines and lines <= rows.max_lines
 
   spec errors = errors_of(sales, rate, lines, classes)
@@ -108,7 +115,7 @@ proof fn errors_round_little(bounds: Bounds, sales: F32, rate: F32, lines: u32, 
 }
 
 proof fn drift_is_covered(subtotal: F32, added_tax: F32, lines: u32) {
-  require 0.0 <= subtotal <= 4e6 and 0.0 <= added_tax <= 4e6 and lines <= rows.max_lines
+  require is_amount(subtotal) and is_amount(added_tax) and lines <= rows.max_lines
 
   spec drift = drift_of(subtotal, added_tax, lines)
   spec most = most_drift(subtotal, added_tax, lines)
@@ -222,7 +229,7 @@ proof fn rounding_is_covered(
 ) {
   require 0 <= error <= 21_000 * million and 0.0 <= errors <= 10_500.0
   require F64(errors) >= F64(error) / 2e6 + 0.003
-  require is_rate(rate, exact_rate) and is_count(sales, count, 8)
+  require is_rate(rate, exact_rate) and is_count(sales, count, most_sales)
 
   spec deal = errors + (1.0 + rate) * sales
   claim 0.002 <= deal <= 11_000.0
