@@ -24,8 +24,6 @@ fn PricedLine.refund_between(self, from: Int, to: Int) -> Refund {
   claim result.tax <= result.amount
 
   proof shares_between(@paid, @quantity, from, to)
-  proof shares_between(@tax, @quantity, from, to)
-  proof less_has_smaller_shares(@tax, @paid, @quantity, from, to)
 
   Refund {
     amount: first_units(@paid, @quantity, to) - first_units(@paid, @quantity, from),
@@ -60,20 +58,6 @@ proof fn shares_between(amount: Cents, quantity: Quantity, from: Int, to: Int) {
     == first_shares(amount, quantity, to) - first_shares(amount, quantity, from)
 
   if to > from { shares_between(amount, quantity, from, to - 1) }
-}
-
-proof fn less_has_smaller_shares(less: Cents, more: Cents, quantity: Quantity, from: Int, to: Int) {
-  require less <= more
-  claim range_list(from, to).sum(unit => unit_share(less, quantity, unit))
-    <= range_list(from, to).sum(unit => unit_share(more, quantity, unit))
-
-  prove less / quantity <= more / quantity
-
-  sum_le(
-    range_list(from, to),
-    unit => unit_share(less, quantity, unit),
-    unit => unit_share(more, quantity, unit),
-  )
 }
 
 spec fn first_shares(amount: Int, quantity: Quantity, count: Int) -> Int {

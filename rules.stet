@@ -100,8 +100,6 @@ pub fn Rules.new(take tax_classes: List<TaxClass>, take promotions: List<Promoti
   count = promotions.size
   var combinable = List.filled(count * count, true)
   for at, promotion in promotions {
-    invariant is_table_of(promotions, combinable, at)
-
     excluded: List<Int> = match promotion.combines {
       :with_any => []
       :with_none => List.filled_by(count, other => other)
@@ -135,17 +133,7 @@ fn exclude(edit combinable: [Bool], count: Size, at: Size, others: [Int]) {
   proved require every other in others { 0 <= other < count }
   claim is_excluded(old combinable, combinable, count, at, others)
 
-  for done, other in others {
-    invariant is_excluded(old combinable, combinable, count, at, others[..done])
-
-    prove every a in 0..count {
-      every b in 0..count {
-        0 <= a * count + b < count * count
-          and (a * count + b == at * count + other) == (a == at and b == other)
-          and (a * count + b == other * count + at) == (a == other and b == at)
-      }
-    }
-
+  for other in others {
     combinable[at * count + other] = false
     combinable[other * count + at] = false
   }

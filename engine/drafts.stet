@@ -72,16 +72,6 @@ pub fn Page.add(edit self, cart: Cart, totals: Totals, offer: [Saving], lines: [
   @all_lines.extend(lines)
   numbers = entry(totals, @all_lines.size, @savings.size)
   @entries.push(numbers)
-  proof one_more_entry(
-    @carts,
-    cart,
-    totals,
-    old @entries,
-    @entries,
-    old @all_lines,
-    @all_lines,
-    numbers,
-  )
   @carts = proof_only(@carts + [cart])
 }
 
@@ -126,7 +116,6 @@ pub fn Draft.add_sheet(
     invariant next <= carts.size and @page.carts == old @page.carts + carts[..next]
 
     @page.unpack(carts[next..cart], receipts, places[next..cart])
-    proof receipts_add_up(searched.page, at)
     @page.add(
       carts[cart],
       searched.page.totals(at),
@@ -144,8 +133,6 @@ fn Page.unpack(edit self, carts: [Cart], receipts: Packed, places: [Place?]) {
   claim @carts == old @carts + carts
 
   for at, found in places {
-    invariant @carts == old @carts + carts[..at] and are_entries_for(@carts, @entries, @all_lines)
-
     spec before = @entries
     spec earlier_lines = @all_lines
     place = found else panic("the search has every cart that the shortcut declined")

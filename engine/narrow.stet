@@ -58,9 +58,6 @@ fn NarrowTable.push_wide(edit self, numbers: [Int; columns]) {
 
   for done, row in @narrow.take() {
     invariant @narrow.is_empty() and @wide.size == old @wide.size + done
-    invariant every at in 0..@wide.size {
-      every column in 0..columns { @wide[at][column] == (old self).cell(at, column) }
-    }
 
     var widened = [0; columns]
     for column in 0..columns { widened[column] = row[column] }

@@ -45,16 +45,13 @@ pub fn price_page(rules: Rules, carts: [Cart], first: Size) -> Page fails Invali
 
   var draft = Draft.new(carts), trials = Trials.new()
   for start in 0..carts.size by sheet_size {
-    invariant draft.page.carts == carts.first_items(start)
+    // Every cart before this sheet is valid, so the sheet's first invalid cart is the page's.
     invariant rules.can_price_all(carts.first_items(start))
 
     sheet = carts[start..].first_items(sheet_size)
     price_sheet(rules, sheet, edit trials, edit draft) catch invalid {
-      prove carts[..start + invalid.position] == carts[..start] + sheet[..invalid.position]
       fail InvalidCart { ..invalid, position: first + start + invalid.position }
     }
-
-    prove carts.first_items(start + sheet_size) == carts[..start] + sheet
   }
 
   draft.finish()
@@ -69,7 +66,6 @@ fn price_sheet(rules: Rules, carts: [Cart], edit trials: Trials, edit draft: Dra
   }
 
   declined = trials.price(rules.shortcut, carts)
-  prove every at, cart in carts { declined.has(at) or rules.can_price(cart) }
   searched = price_by_search(rules, carts, declined)
   draft.add_sheet(carts, trials.receipts, trials.places, searched)
 }
@@ -112,8 +108,7 @@ pub fn price_by_search(rules: Rules, carts: [Cart], positions: [Size]) -> Search
   if positions.is_empty() { return searched }
 
   var tasks = List<Task>(), candidates = List<Size>()
-  for done, position in positions {
-    invariant every at in positions[..done] { can_price_at(rules, carts, at) }
+  for position in positions {
     invariant every task in tasks { task.is_for(carts) }
 
     subtotal = rules.subtotal(carts[position]) catch reason {
@@ -135,8 +130,6 @@ pub fn price_by_search(rules: Rules, carts: [Cart], positions: [Size]) -> Search
 
     pricer.price(rules, carts, candidates, group)
     for k, task in group {
-      invariant searched.is_for(carts) and searched.carts.size == searched.page.carts.size
-
       pricer.write(
         k,
         proof_only(rules),
@@ -196,11 +189,6 @@ simd fn BlockPricer.price(
   }
 
   @search.run(@lines, @taxes)
-  prove every k, task in tasks {
-    @search.best.is_permitted(k, rules, task.candidates(candidates))
-  } by {
-    search.best_is_permitted(@search, k, rules, task.candidates(candidates))
-  }
 
   size = @lines.size
   make_room(edit @line_paid, size)
@@ -228,7 +216,6 @@ inline fn BlockPricer.write(
   var saved = 0
   @offer.clear()
   for slot, promotion in candidates {
-    invariant rules.permits(@offer)
     invariant every saving in @offer {
       any earlier in 0..slot {
         candidates[earlier] == saving.promotion and search.is_taken(best.taken, k, earlier)

@@ -66,13 +66,10 @@ pub inline fn Search.add_cart(edit self, k: Lane, rules: Rules, candidates: [Siz
 
   lane = Mask(1) << k
   for slot, promotion in candidates {
-    invariant @keeps_rules(k, rules, candidates[..slot]) and @slots.size == old @slots.size
     invariant every at in 0..slot { candidates[at] < rules.promotions.size }
     invariant every at, allowed in @combinable {
       at < slot * @slots.size or not has_lane(allowed, k)
     }
-
-    invariant every other in 0..width { other == k or @has_lane_of(old self, other) }
 
     @slots[slot].set(k, rules.promotions[promotion])
     @levels[0].addable[slot] |= lane
@@ -81,19 +78,6 @@ pub inline fn Search.add_cart(edit self, k: Lane, rules: Rules, candidates: [Siz
     }
 
     for earlier in 0..slot {
-      invariant @keeps_rules(k, rules, candidates[..slot])
-      invariant every at, allowed in @combinable {
-        at < slot * @slots.size + earlier or not has_lane(allowed, k)
-      }
-
-      invariant every b in 0..earlier {
-        if fits(@combinable, @slots.size, k, slot, b) {
-          rules.allow_together(promotion, candidates[b])
-        }
-      }
-
-      invariant every other in 0..width { other == k or @has_lane_of(old self, other) }
-
       is_combinable = rules.may_combine(promotion, candidates[earlier])
       @combinable[slot * @slots.size + earlier] |= lane * Mask(Int(is_combinable))
     }

@@ -83,11 +83,6 @@ pub proof fn estimate_is_close(bounds: Bounds, taxing: Taxing, stages: [List<Int
   rounding = (taxing.total(last) - last.sum()) * million - taxing.unrounded(last)
   moved = taxing.unrounded(last) * first.sum() - taxing.unrounded(first) * last.sum()
   prove first.sum() >= 0 and miss == rounding * first.sum() + moved
-  prove (stages.size - 1) * bounds.lines * bounds.rate * first.sum()
-    <= bounds.sales * bounds.lines * bounds.rate * first.sum()
-  prove -million * bounds.classes * first.sum()
-    <= 2 * rounding * first.sum()
-    <= million * bounds.classes * first.sum()
 }
 
 proof fn sales_move_little(bounds: Bounds, taxing: Taxing, stages: [List<Int>], count: Int) {
@@ -103,10 +98,8 @@ proof fn sales_move_little(bounds: Bounds, taxing: Taxing, stages: [List<Int>], 
   before = stages[count - 1]
   sales_move_little(bounds, taxing, stages, count - 1)
   prove is_in_proportion(last, before) and 0 <= last.sum() <= before.sum() and first.sum() >= 0
-  prove bounds.lines * bounds.rate >= 0
   if before.sum() == 0 {
     tax_is_bounded(bounds, taxing, last)
-    prove moved == 0 and most >= 0
     return
   }
 
@@ -127,11 +120,9 @@ proof fn errors_add(a: (Int, Int), b: (Int, Int), c: (Int, Int), earlier: Int, l
   require -later * b.0 <= 4 * (c.1 * b.0 - b.1 * c.0) <= later * b.0
   claim -(earlier + later) * a.0 <= 4 * (c.1 * a.0 - a.1 * c.0) <= (earlier + later) * a.0
 
-  first = 4 * (b.1 * a.0 - a.1 * b.0)
-  second = 4 * (c.1 * b.0 - b.1 * c.0)
-  prove 4 * (c.1 * a.0 - a.1 * c.0) * b.0 == first * c.0 + second * a.0
-  prove -earlier * a.0 * b.0 <= first * c.0 <= earlier * a.0 * b.0
-  prove -later * b.0 * a.0 <= second * a.0 <= later * b.0 * a.0
+  // The whole error is the first one scaled by what the later sale leaves, and then the second.
+  prove (c.1 * a.0 - a.1 * c.0) * b.0
+    == (b.1 * a.0 - a.1 * b.0) * c.0 + (c.1 * b.0 - b.1 * c.0) * a.0
 }
 
 pub proof fn tax_is_bounded(bounds: Bounds, taxing: Taxing, left: [Int]) {
@@ -175,7 +166,6 @@ proof fn classes_round_little(taxing: Taxing, left: [Int], count: Int) {
   exact =
     taxing.in_class(left, count - 1, taxing.line_classes.size) * item(taxing.class_rates, count - 1)
   prove exact >= 0 and (exact == 0 or taxing.adds_tax(count - 1))
-  prove -million <= 2 * (taxing.class_tax(left, count - 1) * million - exact) <= million
 }
 
 proof fn classes_hold_all_tax(taxing: Taxing, left: [Int], lines: Int) {

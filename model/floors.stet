@@ -80,20 +80,14 @@ pub proof fn floor_is_below(
     weight_grows_slowly(promotion, line, low[at], left[at])
   }
 
-  prove every n in 0..=lines.size { 0 <= low_weights[..n].sum() <= weights[..n].sum() }
-
   low_whole = low_weights.sum()
   whole = weights.sum()
-  prove 0 <= low_whole <= whole
   larger_takes_no_greater_part(promotion, low_whole, whole)
   prove every at, cut in cuts {
     cut - (weights[at] - low_weights[at]) <= most_cut(promotion, low_weights[at], low_whole)
   } by {
     spreads.share_is_within_weight(cuts, weights, at)
-    if low_whole == 0 {
-      prove low_weights[at] == 0
-    } else {
-      prove spreads.excess(cuts, weights, at) < whole
+    if low_whole > 0 {
       cut_grows_slowly(
         cut,
         (cuts.sum(), weights[at], whole),
@@ -108,12 +102,6 @@ pub proof fn weight_grows_slowly(promotion: Promotion, line: Line, low: Int, lef
   require 0 <= low <= left
   claim 0 <= weight(promotion, line, low) <= low
   claim 0 <= weight(promotion, line, left) - weight(promotion, line, low) <= left - low
-
-  if promotion.discount is :buy_get(deal) {
-    free = free_units(line.quantity, deal.buy, deal.free)
-    prove 0 <= low * free <= low * line.quantity
-    prove 0 <= (left - low) * free <= (left - low) * line.quantity
-  }
 }
 
 pub proof fn larger_takes_no_greater_part(promotion: Promotion, low: Int, whole: Int) {
@@ -124,12 +112,8 @@ pub proof fn larger_takes_no_greater_part(promotion: Promotion, low: Int, whole:
   claim taken * low <= most_taken(promotion, low) * whole
 
   if promotion.discount is :percent_off(rate) {
-    prove 0 <= whole * rate <= whole * million and 0 <= low * rate
     prove uncapped(promotion, whole) * million * low <= (whole * rate + million / 2) * low
-    prove (uncapped(promotion, low) + 1) * million * whole >= (low * rate + million / 2) * whole
   }
-
-  prove uncapped(promotion, whole) * low <= (uncapped(promotion, low) + 1) * whole
 }
 
 // Each triple is an amount, a line's weight and the sum of the weights.
@@ -137,9 +121,4 @@ proof fn cut_grows_slowly(cut: Int, real: (Int, Int, Int), low: (Int, Int, Int))
   require 0 < low.2 <= real.2 and 0 <= low.1 <= real.1 and 0 <= low.0 <= low.2
   require real.0 * low.2 <= low.0 * real.2 and cut * real.2 - real.0 * real.1 < real.2
   claim cut - (real.1 - low.1) <= (low.0 * low.1 + low.2 - 1) / low.2
-
-  prove (cut - 1) * real.2 * low.2 < real.0 * real.1 * low.2
-  prove real.0 * low.2 * real.1 <= low.0 * real.2 * real.1
-  prove (cut - 1) * low.2 < low.0 * real.1
-  prove low.0 * (real.1 - low.1) <= low.2 * (real.1 - low.1)
 }

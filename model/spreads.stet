@@ -55,13 +55,8 @@ pub proof fn largest_losses_win(
 
   claim is_in_proportion(shares, weights)
 
-  prove every n in 0..=size {
-    floors[..n].sum() * whole + losses[..n].sum() == amount * weights[..n].sum()
-  }
-
   prove losses.sum() == leftover * whole
   prove range_list(0, size).map(at => item(losses, at)) == losses
-  permutation_sum(by_loss, range_list(0, size), at => item(losses, at))
   prove by_loss.sum(at => item(losses, at)) == leftover * whole
 
   // The losses add up to the leftover cents, so each line that gets one has lost something.
@@ -72,16 +67,10 @@ pub proof fn largest_losses_win(
   }
 
   cutoff = if leftover > 0 { item(losses, by_loss[leftover - 1]) } else { whole }
-  prove cutoff > 0
   prove every at in 0..size {
     -min(cutoff, whole - 1) <= excess(shares, weights, at) <= whole - cutoff
   } by {
     prove by_loss.has(at)
-    if by_loss[..leftover].has(at) {
-      prove losses[at] >= cutoff and excess(shares, weights, at) == whole - losses[at]
-    } else {
-      prove losses[at] <= cutoff and excess(shares, weights, at) == -losses[at]
-    }
   }
 }
 
@@ -92,21 +81,13 @@ pub proof fn rest_is_in_proportion(before: [Int], shares: [Int], after: [Int]) {
   claim after.sum() == before.sum() - shares.sum()
   claim is_in_proportion(after, before)
 
-  prove every n in 0..=after.size { after[..n].sum() == before[..n].sum() - shares[..n].sum() }
-  prove after.sum() == before.sum() - shares.sum()
   prove every at in 0..after.size { excess(after, before, at) == -excess(shares, before, at) }
-  prove every at, share in shares { share <= before[at] } by {
-    share_is_within_weight(shares, before, at)
-  }
 }
 
 pub proof fn share_is_within_weight(shares: [Int], weights: [Int], at: Int) {
   require is_in_proportion(shares, weights) and shares.sum() <= weights.sum()
   require 0 <= at < shares.size
   claim 0 <= shares[at] <= weights[at]
-
-  prove if weights.sum() > 0 { excess(shares, weights, at) < weights.sum() }
-  prove shares.sum() * weights[at] <= weights.sum() * weights[at]
 }
 
 // The tax on the first `count` amounts at these rates, before any rounding.
@@ -136,10 +117,7 @@ pub proof fn rounding_moves_little(shares: [Int], weights: [Int], rates: [Int], 
   // The excesses all lie in a range that's one cent wide, and has 0 in it.
   below = deepest(shares, weights, size)
   above = whole - below
-  prove size > 0 and 0 <= below < whole
-  prove every i in 0..size { -below <= excess(shares, weights, i) <= above }
   moved_so_far(shares, weights, rates, highest, below, size)
-  prove shares[..size].sum() * whole - shares.sum() * weights[..size].sum() == 0
   quarter_at_most(moved, size, highest, below, above)
   quarter_at_most(-moved, size, highest, below, above)
 }
@@ -178,8 +156,6 @@ proof fn moved_so_far(
   last = count - 1
   moved_so_far(shares, weights, rates, highest, below, last)
   over = excess(shares, weights, last)
-  prove shares[..count].sum() == shares[..last].sum() + shares[last]
-  prove weights[..count].sum() == weights[..last].sum() + weights[last]
   prove net == shares[..last].sum() * whole - shares.sum() * weights[..last].sum() + over
   prove moved
     == weighted(shares, rates, last) * whole
@@ -192,15 +168,6 @@ proof fn moved_so_far(
 proof fn one_line_moves(over: Int, rate: Int, highest: Int, below: Int, above: Int) {
   require 0 <= rate <= highest and below >= 0 and above >= 0 and -below <= over <= above
   claim over * rate * (below + above) <= highest * above * (over + below)
-
-  prove above * (over + below) >= 0
-
-  if over > 0 {
-    prove over * (below + above) <= above * (over + below)
-    prove rate * (over * (below + above)) <= highest * (above * (over + below))
-  } else {
-    prove over * rate <= 0
-  }
 }
 
 proof fn quarter_at_most(moved: Int, size: Int, highest: Int, below: Int, above: Int) {
@@ -209,5 +176,4 @@ proof fn quarter_at_most(moved: Int, size: Int, highest: Int, below: Int, above:
   claim 4 * moved <= size * highest * (below + above)
 
   prove (below - above) * (below - above) >= 0
-  prove size * highest * (4 * below * above) <= size * highest * ((below + above) * (below + above))
 }

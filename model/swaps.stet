@@ -94,16 +94,11 @@ proof fn gap_is_passed_on(least: Int, sum: Int, more: Int, sales: [Sale], count:
   low = left_after(least, sales, count - 1)
   middle = left_after(sum, sales, count - 1)
   high = left_after(more, sales, count - 1)
-  takes_in_proportion(sale, 0, low)
-  takes_in_proportion(sale, low, middle)
   takes_in_proportion(sale, middle, high)
   if sale.uncapped(low) < sale.cap {
     passed = passed_on(least, sales, count - 1)
     kept = million - sale.rate
-    prove (gap + 1) * million >= (high - middle) * kept
     prove kept * ((high - middle + count - 1) * million) >= kept * (passed * (more - sum))
-    prove passed_on(least, sales, count) * million * (more - sum) <= passed * kept * (more - sum)
-    prove kept * (count - 1) <= million * (count - 1)
   }
 }
 
@@ -112,8 +107,6 @@ proof fn takes_in_proportion(sale: Sale, sum: Int, more: Int) {
 
   spec extra = sale.uncapped(more) - sale.uncapped(sum)
   claim 0 <= extra <= more - sum and (extra - 1) * million < (more - sum) * sale.rate
-
-  prove 0 <= sum * sale.rate and 0 <= (more - sum) * sale.rate <= (more - sum) * million
 }
 
 // A cart's sum before and after its sales, and its tax then, in millionths of a cent. Only the tax
@@ -143,9 +136,7 @@ proof fn run_is_close(bounds: Bounds, taxing: Taxing, stages: [List<Int>]) {
 
   estimates.estimate_is_close(bounds, taxing, stages)
   estimates.tax_is_bounded(bounds, taxing, stages[0])
-  estimates.tax_is_bounded(bounds, taxing, stages[stages.size - 1])
   estimates.tax_rounds_little(bounds, taxing, stages[stages.size - 1])
-  prove bounds.sales * bounds.lines * bounds.rate >= 0 and bounds.classes >= 0
 }
 
 proof fn tax_falls_little(a: Run, b: Run, rate: Int, error: Int, saved: Int) {
@@ -158,10 +149,8 @@ proof fn tax_falls_little(a: Run, b: Run, rate: Int, error: Int, saved: Int) {
 
   claim 4 * (b.final_tax - a.final_tax) >= -2 * error - 4 * (saved + rate * taken_back)
 
-  prove rate * taken_back >= 0
   if a.sum == 0 {
-    prove b.tax * b.left >= 0
-    prove 4 * b.final_tax >= -error by { cases b.sum == 0 }
+    prove 4 * b.final_tax >= -error
     return
   }
 
@@ -169,11 +158,6 @@ proof fn tax_falls_little(a: Run, b: Run, rate: Int, error: Int, saved: Int) {
   prove b.tax * taken_back <= rate * b.sum * taken_back
   prove (b.tax + saved - a.tax) * (a.left + gap) >= 0 and saved * (a.left + gap) <= saved * b.sum
   lost = saved + rate * taken_back
-  prove b.tax * b.left >= a.tax * (a.left + gap) - lost * b.sum
-  prove (4 * b.final_tax + error + 4 * lost) * b.sum >= 4 * a.tax * (a.left + gap)
   prove (4 * b.final_tax + error + 4 * lost) * b.sum * a.sum >= 4 * a.tax * (a.left + gap) * a.sum
   prove a.tax * ((a.left + gap) * a.sum) >= a.tax * (a.left * b.sum)
-  prove 4 * a.tax * a.left * b.sum >= (4 * a.final_tax - error) * a.sum * b.sum
-  prove a.sum * b.sum > 0
-  prove (4 * b.final_tax + 2 * error + 4 * lost - 4 * a.final_tax) * (a.sum * b.sum) >= 0
 }

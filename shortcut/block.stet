@@ -146,8 +146,6 @@ pub inline fn Block.load(
     // Lines that fit in their words are too small, and too few, to reach `cart_limit`.
     invariant subtotal == cart.lines[..at].sum(each => each.quantity * each.unit_price)
     invariant subtotal <= at * (unreachable << quantity_bits)
-    invariant cart.lines[..at].sum(each => each.quantity) <= at * (1 << quantity_bits)
-    invariant cart.lines[..at].all(each => each.tax_class < catalog.class_count)
 
     if line.quantity >= 1 << quantity_bits
         or line.unit_price >= unreachable

@@ -91,10 +91,7 @@ pub inline fn Packed.copy_lines(self, place: Place, edit out: List<PricedLine>) 
 
   at = 4 * Int(place.lane)
   var totals = Totals { subtotal: place.subtotal, discount: 0, tax: 0, total: 0 }
-  for done, fields in @records[place.first_record..][..place.line_count] {
-    invariant out.size == old out.size + done and (old out).is_prefix_of(out)
-    invariant totals.subtotal == place.subtotal and totals.is_sum_of(out[old out.size..])
-
+  for fields in @records[place.first_record..][..place.line_count] {
     line = PricedLine {
       quantity: fields[at],
       discount: fields[at + 1],

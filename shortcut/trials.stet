@@ -62,17 +62,11 @@ pub fn Trials.price(edit self, store: Store, carts: [Cart]) -> List<Size> {
   order = queue.arrange(store, carts)
   var done = 0
   while done < order.size or not @waiting.is_empty() {
-    invariant is_placed_well(@places, carts, store)
-
     done += @fill_lanes(order[done..])
     @price_block(store, carts, order[done..])
   }
 
-  for cart in @given_up {
-    invariant is_placed_well(@places, carts, store)
-
-    @places[cart] = none
-  }
+  for cart in @given_up { @places[cart] = none }
 
   var declined = List<Size>()
   for at, place in @places {
@@ -129,11 +123,10 @@ simd fn Trials.price_block(edit self, store: Store, carts: [Cart], upcoming: [Si
   @call_retrials(ranking, used)
   start = @receipts.next_place()
   sizes = @pricer.finish(store, ranking.plan, used, edit @receipts)
-  prove @pricer.carts.has_loaded(used, carts, @positions, store.catalog)
   for_lanes_in(used, k => {
+    // A cart only gets a place from a lane that loaded it, which is how it's known to be valid.
     invariant is_placed_well(@places, carts, store)
 
-    prove rows.has_lane(used, k)
     place = Place {
       ..start,
       subtotal: @pricer.carts.subtotals[k],

@@ -111,12 +111,7 @@ pub fn discounts(promotion: Promotion, lines: [Line], left: [Int]) -> List<Int> 
   weights = weigh(promotion, lines, left)
   amount = cap(promotion, uncapped(promotion, weights.sum()))
   proof floors.larger_takes_no_greater_part(promotion, 0, weights.sum())
-  cuts = spread(amount, weights)
-  prove every at, cut in cuts { cut <= weights[at] } by {
-    spreads.share_is_within_weight(cuts, weights, at)
-  }
-
-  cuts
+  spread(amount, weights)
 }
 
 // Returns what the search's floor allows for a promotion to leave on each line.
@@ -138,9 +133,7 @@ fn most_cut(promotion: Promotion, own: Int, whole: Int) -> Int {
   claim result == floors.most_cut(promotion, own, whole)
 
   if whole <= 0 { return 0 }
-  proof floors.larger_takes_no_greater_part(promotion, whole, whole)
   most = cap(promotion, min(uncapped(promotion, whole) + 1, whole))
-  prove most == floors.most_taken(promotion, whole) and most * own >= 0
   Int((i128(most) * own + whole - 1) / whole)
 }
 
@@ -175,7 +168,6 @@ fn weight(promotion: Promotion, line: Line, left: Int) -> Int {
   require left >= 0
   claim result == floors.weight(promotion, line, left) and 0 <= result <= left
 
-  proof floors.weight_grows_slowly(promotion, line, left, left)
   if not covers(promotion, line) { return 0 }
   match promotion.discount {
     :percent_off(_) | :amount_off(_) => left
@@ -224,8 +216,6 @@ pub fn spread(amount: Int, weights: [Int]) -> List<Int> {
       and floors[at] * whole + losses[at] == amount * weight
   }
 
-  prove is_permutation(by_loss, range_list(0, weights.size))
-  prove every j in 0..by_loss.size { 0 <= by_loss[j] < weights.size }
   prove every j in 0..by_loss.size {
     every i in 0..j {
       by_loss[i] != by_loss[j] and losses[by_loss[i]] >= losses[by_loss[j]]
@@ -233,7 +223,6 @@ pub fn spread(amount: Int, weights: [Int]) -> List<Int> {
   }
 
   for done, at in by_loss[..leftover] {
-    invariant shares.size == floors.size and shares.sum() == floors.sum() + done
     invariant every line, floor in floors {
       shares[line] == floor + if by_loss[..done].has(line) { 1 } else { 0 }
     }

@@ -44,13 +44,10 @@ proof fn one_more_entry(
   claim are_entries_for(carts + [cart], after, all_lines)
 
   prove every at, each in carts { is_entry_for(each, after, at, all_lines) } by {
-    prove is_entry_for(each, before, at, earlier_lines)
     from = before.cell(at, lines_column)
     to = before.cell(at + 1, lines_column)
     prove all_lines[from..to] == earlier_lines[from..to]
   }
-
-  prove is_entry_for(cart, after, carts.size, all_lines)
 }
 
 pub proof fn receipts_add_up(page: Page, at: Size) {

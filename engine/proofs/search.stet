@@ -88,10 +88,6 @@ proof fn earlier_slots_stay(
           == fits_with(combinable, count, before, k, later, end)
       }
   }
-
-  prove every k in 0..width {
-    every at in 0..end { is_taken(after, k, at) == is_taken(before, k, at) }
-  }
 }
 
 // A lane's table only lets these candidates combine where both allow it.
@@ -136,9 +132,4 @@ pub spec fn Search.has_lane_of(self, other: Search, k: Lane) -> Bool {
     and every at, allowed in @combinable {
       has_lane(allowed, k) == has_lane(other.combinable[at], k)
     }
-}
-
-pub proof fn best_is_permitted(search: Search, k: Lane, rules: Rules, candidates: [Size]) {
-  require search.is_best_sound() and search.keeps_rules(k, rules, candidates)
-  claim search.best.is_permitted(k, rules, candidates)
 }

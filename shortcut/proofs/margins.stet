@@ -127,8 +127,6 @@ proof fn gap_is_real(best_cost: F32, cost: F32, errors: F32, drift: F32) {
   require 0.0 <= errors <= 10_500.0 and 0.0 <= drift <= 256.0
   require not (cost - best_cost <= errors + drift)
   claim F64(cost) - F64(best_cost) > F64(errors) + F64(drift) - 0.002
-
-  cases cost - best_cost >= 0.0
 }
 
 proof fn totals_are_apart(
@@ -201,11 +199,6 @@ proof fn slope_is_low(rate: F32, exact_rate: Int, passed_on: F32, exact_passed_o
 
   spec exact = million * million - (million + exact_rate) * (million - exact_passed_on)
   claim is_slope(slope_of(rate, passed_on), exact)
-
-  prove 0 <= (million + exact_rate) * (million - exact_passed_on) <= 11 * million * million
-  prove F64(slope_of(rate, passed_on)) <= 0.991 - (1.0 + F64(rate)) * (1.0 - F64(passed_on))
-  prove (1.0 + F64(rate)) * (1.0 - F64(passed_on)) + 0.001
-    >= F64((million + exact_rate) * (million - exact_passed_on)) / 1e12
 }
 
 spec fn is_slope(float: F32, exact: Int) -> Bool {
@@ -234,17 +227,12 @@ proof fn rounding_is_covered(
   spec deal = errors + (1.0 + rate) * sales
   claim 0.002 <= deal <= 11_000.0
   claim covers(deal, error + 2 * (million + exact_rate) * count, 1.000_001)
-
-  prove 0.0 <= sales <= 8.0 and 0 <= (million + exact_rate) * count <= 88 * million
-  prove F64((1.0 + rate) * sales) + 0.0001 >= F64((million + exact_rate) * count) / 1e6
 }
 
 proof fn saving_is_covered(amount: Amount, rate: F32, exact_rate: Int) {
   require amount.is_exact() and is_rate(rate, exact_rate)
   claim amount.float * rate <= 5e7
   claim covers(amount.float * rate, 2 * amount.cents * exact_rate, 1.000_001)
-
-  prove 0.0 <= amount.float <= 4e6 and 0 <= amount.cents * exact_rate <= 40 * million * million
 }
 
 proof fn sum_is_covered(deal: F32, fixed: Int, saved: F32, exact_saved: Int) {
