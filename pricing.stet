@@ -4,6 +4,7 @@
 pub module
 
 import parallel
+import ./engine/combinable { Combinable }
 import ./engine/drafts { Page }
 import ./engine/eligibility { Conditions }
 import ./engine/pages { PageBits }

@@ -54,9 +54,9 @@ pub type Rules {
   pub readonly promotions: List<Promotion>,
   internal conditions: Conditions,
   internal readonly shortcut: Store,
-  combinable: List<Bool>,  // A square table, with a row and a column for each promotion.
+  internal readonly pairs: Combinable,
 }
-  claim is_table_of(@promotions, @combinable, @promotions.size)
+  claim @pairs.count == @promotions.size and is_table_of(@promotions, @pairs.cells, @pairs.count)
   claim @shortcut.catalog.class_count <= @tax_classes.size
 
 // The table has the exclusions that the first `done` promotions make, and no others.
@@ -112,9 +112,10 @@ pub fn Rules.new(take tax_classes: List<TaxClass>, take promotions: List<Promoti
   }
 
   conditions = Conditions.new(promotions)
-  layout = Layout.new(promotions, (first, second) => combinable[first * count + second])
+  pairs = Combinable { count, cells: combinable }
+  layout = Layout.new(promotions, pairs)
   shortcut = Store.new(tax_classes, promotions, layout)
-  Rules { tax_classes, promotions, conditions, shortcut, combinable }
+  Rules { tax_classes, promotions, conditions, shortcut, pairs }
 }
 
 // No two have the same name, and each name that one of them excludes belongs to a promotion.
@@ -164,7 +165,7 @@ internal fn Rules.may_combine(self, first: Int, second: Int) -> Bool {
     result == @allow_together(first, second)
   }
 
-  @combinable[first * @promotions.size + second]
+  @pairs.get(first, second)
 }
 
 pub type CartError = unknown_tax_class(Size) | too_large

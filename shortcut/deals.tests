@@ -7,7 +7,7 @@ import ./layout { Layout }
 test "each department gets the deal that takes the most off it" (seed: u32) {
   shop = shops.regular_shop(seed, each(Scale.pennies, Scale.everyday), carts: width, max_lines: 12)
   rules = Rules.new(shop.classes, shop.promotions)
-  departments = Layout.new(shop.promotions, (a, b) => rules.may_combine(a, b)).departments
+  departments = Layout.new(shop.promotions, rules.pairs).departments
   deal_table = DealTable.new(departments, shop.promotions)
 
   var carts = Block {}, deals = Deals.new()

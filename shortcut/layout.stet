@@ -8,6 +8,7 @@
 //
 // Any other promotion is irregular, and a cart that qualifies for one needs the search.
 
+import ../engine/combinable { Combinable }
 import ../pricing { Promotion }
 import ./rows
 
@@ -30,14 +31,14 @@ pub data Layout {
   irregular: List<Size> = [],
 }
 
-pub fn Layout.new(promotions: [Promotion], may_combine: fn(Size, Size) -> Bool) -> Layout {
-  claim result.is_sound(promotions.size, may_combine)
+pub fn Layout.new(promotions: [Promotion], pairs: Combinable) -> Layout {
+  claim result.is_sound(promotions.size, pairs)
   claim every at in 0..promotions.size { result.has(at) }
 
   var layout = Layout {}, sales = List<Size>()
   for at, promotion in promotions {
-    invariant are_departments(layout.departments, may_combine) and layout.plans == [[]]
-    invariant every solo in layout.solos { is_solitary(solo, promotions.size, may_combine) }
+    invariant are_departments(layout.departments, pairs) and layout.plans == [[]]
+    invariant every solo in layout.solos { is_solitary(solo, promotions.size, pairs) }
     invariant every j, sale in sales {
       sale < at and every i in 0..j { sales[i] < sale }
     }
@@ -45,11 +46,11 @@ pub fn Layout.new(promotions: [Promotion], may_combine: fn(Size, Size) -> Bool) 
     invariant every deal: Size { deal < at or not has_deal(layout.departments, deal) }
     invariant every earlier in 0..at { layout.has(earlier) or sales.has(earlier) }
 
-    is_alone = combines_with_nothing(at, promotions.size, may_combine)
+    is_alone = combines_with_nothing(at, promotions.size, pairs)
     if at >= max_promotions {
       layout.irregular.push(at)
     } else if promotion.line_tags is some(tags) {
-      if is_alone or not layout.add_deal(at, tags, may_combine) { layout.irregular.push(at) }
+      if is_alone or not layout.add_deal(at, tags, pairs) { layout.irregular.push(at) }
     } else if promotion.discount is :percent_off(_) | :amount_off(_) {
       if is_alone { layout.solos.push(at) } else { sales.push(at) }
     } else {
@@ -58,52 +59,51 @@ pub fn Layout.new(promotions: [Promotion], may_combine: fn(Size, Size) -> Bool) 
   }
 
   for done, sale in sales {
-    invariant layout.is_sound(promotions.size, may_combine)
+    invariant layout.is_sound(promotions.size, pairs)
     invariant every plan in layout.plans {
       every other in plan { sales[..done].has(other) }
     }
 
     invariant every at in 0..promotions.size { layout.has(at) or sales[done..].has(at) }
 
-    if not layout.add_sale(sale, may_combine) { layout.irregular.push(sale) }
+    if not layout.add_sale(sale, pairs) { layout.irregular.push(sale) }
   }
 
   spec unsorted = layout
   layout.plans.sort()
   prove every plan in unsorted.plans { layout.plans.has(plan) }
   prove every plan in layout.plans { unsorted.plans.has(plan) }
+  prove every plan in layout.plans { is_plan(plan, layout.plans, layout.departments, pairs) } by {
+    prove is_plan(plan, unsorted.plans, layout.departments, pairs)
+  }
+
   layout.irregular.sort()
   layout
 }
 
-pub fn combines_with_nothing(
-  promotion: Size,
-  count: Size,
-  may_combine: fn(Size, Size) -> Bool,
-) -> Bool {
-  claim result == is_solitary(promotion, count, may_combine)
+pub fn combines_with_nothing(promotion: Size, count: Size, pairs: Combinable) -> Bool {
+  claim result == is_solitary(promotion, count, pairs)
 
   for other in 0..count {
-    if other != promotion and may_combine(promotion, other) { return false }
+    if other != promotion and pairs.get(promotion, other) { return false }
   }
 
   true
 }
 
 // Returns false if the promotion doesn't fit with the deals so far.
-fn Layout.add_deal(edit self, deal: Size, tags: u64, may_combine: fn(Size, Size) -> Bool) -> Bool {
-  proved require are_departments(@departments, may_combine)
+fn Layout.add_deal(edit self, deal: Size, tags: u64, pairs: Combinable) -> Bool {
+  proved require are_departments(@departments, pairs)
   proved require every other: Size { other < deal or not has_deal(@departments, other) }
-  claim are_departments(@departments, may_combine)
+  claim are_departments(@departments, pairs)
   claim every at: Size {
     has_deal(@departments, at) == (has_deal(old @departments, at) or (result and at == deal))
   }
 
   fits = @departments.all(department => if department.tags == tags {
-    department.deals.size < max_rivals
-      and not department.deals.any(other => may_combine(deal, other))
+    department.deals.size < max_rivals and not department.deals.any(other => pairs.get(deal, other))
   } else {
-    (department.tags & tags) == 0 and department.deals.all(other => may_combine(deal, other))
+    (department.tags & tags) == 0 and department.deals.all(other => pairs.get(deal, other))
   })
 
   if not fits or tags == 0 { return false }
@@ -117,13 +117,13 @@ fn Layout.add_deal(edit self, deal: Size, tags: u64, may_combine: fn(Size, Size)
 }
 
 // Returns false if the promotion doesn't fit with the deals, or would make too many plans.
-fn Layout.add_sale(edit self, sale: Size, may_combine: fn(Size, Size) -> Bool) -> Bool {
-  proved require are_plans(@plans, @departments, may_combine) and are_all_plans(@plans, may_combine)
+fn Layout.add_sale(edit self, sale: Size, pairs: Combinable) -> Bool {
+  proved require are_plans(@plans, @departments, pairs) and are_all_plans(@plans, pairs)
   proved require every plan in @plans {
     every other in plan { other < sale }
   }
 
-  claim are_plans(@plans, @departments, may_combine) and are_all_plans(@plans, may_combine)
+  claim are_plans(@plans, @departments, pairs) and are_all_plans(@plans, pairs)
   claim every plan in @plans {
     every other in plan { other == sale or (old @plans).has([other]) }
   }
@@ -131,10 +131,10 @@ fn Layout.add_sale(edit self, sale: Size, may_combine: fn(Size, Size) -> Bool) -
   claim (old @plans).is_prefix_of(@plans) and (not result or @plans.has([sale]))
 
   for department in @departments {
-    if not department.deals.all(deal => deal < sale and may_combine(sale, deal)) { return false }
+    if not department.deals.all(deal => deal < sale and pairs.get(sale, deal)) { return false }
   }
 
-  open = @plans.filter(plan => plan.all(other => may_combine(sale, other)))
+  open = @plans.filter(plan => plan.all(other => pairs.get(sale, other)))
   if @plans.size + open.size > max_plans { return false }
   for done, plan in open {
     invariant @plans == old @plans + open[..done].map(each => each + [sale])
@@ -145,14 +145,14 @@ fn Layout.add_sale(edit self, sale: Size, may_combine: fn(Size, Size) -> Bool) -
   prove open.has([]) and @plans.has([sale])
   prove every plan in old @plans { @plans.has(plan) }
   prove every plan in old @plans {
-    if may_follow(sale, plan, may_combine) { open.has(plan) and @plans.has(plan + [sale]) }
+    if may_follow(sale, plan, pairs) { open.has(plan) and @plans.has(plan + [sale]) }
   }
 
-  prove every plan in old @plans { is_plan(plan, @plans, @departments, may_combine) }
-  prove every department in @departments { may_follow(sale, department.deals, may_combine) }
-  prove every plan in open { is_plan(plan + [sale], @plans, @departments, may_combine) } by {
-    prove (old @plans).has(plan) and may_follow(sale, plan, may_combine)
-    prove is_plan(plan, @plans, @departments, may_combine)
+  prove every plan in old @plans { is_plan(plan, @plans, @departments, pairs) }
+  prove every department in @departments { may_follow(sale, department.deals, pairs) }
+  prove every plan in open { is_plan(plan + [sale], @plans, @departments, pairs) } by {
+    prove (old @plans).has(plan) and may_follow(sale, plan, pairs)
+    prove is_plan(plan, @plans, @departments, pairs)
   }
 
   prove every plan in @plans {

@@ -1,9 +1,7 @@
 import ../bench/supermarket
 import ../pricing { Combines, Rules }
 
-fn layout_of(rules: Rules) -> Layout {
-  Layout.new(rules.promotions, (a, b) => rules.may_combine(a, b))
-}
+fn layout_of(rules: Rules) -> Layout { Layout.new(rules.promotions, rules.pairs) }
 
 fn irregular_among(take promotions: List<Promotion>) -> List<Size> {
   layout_of(Rules.new([], promotions)).irregular

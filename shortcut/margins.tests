@@ -166,7 +166,7 @@ fn added_rate(rules: Rules, class: Size) -> Int {
 
 // The combinations of sales that a cart may have after its deals.
 fn sales_open_to(rules: Rules, cart: Cart) -> List<List<Size>> {
-  plans = layout.Layout.new(rules.promotions, (a, b) => rules.may_combine(a, b)).plans
+  plans = layout.Layout.new(rules.promotions, rules.pairs).plans
   plans.filter(sales => sales.all(sale => plain.qualifies(cart, rules.promotions[sale])))
 }
 

@@ -1,13 +1,13 @@
-// What the shortcut relies on a layout for. `may_combine` is asked about the later promotion first.
+// What the shortcut relies on a layout for. `pairs` is asked about the later promotion first.
 
 part of layout
 
 // Every offer that the shortcut can put together from it is permitted, and it leaves none out.
-pub spec fn Layout.is_sound(self, count: Size, may_combine: fn(Size, Size) -> Bool) -> Bool {
-  are_departments(@departments, may_combine)
-    and are_plans(@plans, @departments, may_combine)
-    and are_all_plans(@plans, may_combine)
-    and every solo in @solos { is_solitary(solo, count, may_combine) }
+pub spec fn Layout.is_sound(self, count: Size, pairs: Combinable) -> Bool {
+  are_departments(@departments, pairs)
+    and are_plans(@plans, @departments, pairs)
+    and are_all_plans(@plans, pairs)
+    and every solo in @solos { is_solitary(solo, count, pairs) }
 }
 
 // A promotion that's in none of these would be ignored.
@@ -22,55 +22,51 @@ spec fn has_deal(departments: [Department], deal: Size) -> Bool {
   any department in departments { department.deals.has(deal) }
 }
 
-spec fn is_solitary(promotion: Size, count: Size, may_combine: fn(Size, Size) -> Bool) -> Bool {
-  every other in 0..count { other == promotion or not may_combine(promotion, other) }
+spec fn is_solitary(promotion: Size, count: Size, pairs: Combinable) -> Bool {
+  every other in 0..count { other == promotion or not pairs.allows(promotion, other) }
 }
 
 // Departments share no tags, and two deals combine just when their departments differ.
-spec fn are_departments(departments: [Department], may_combine: fn(Size, Size) -> Bool) -> Bool {
+spec fn are_departments(departments: [Department], pairs: Combinable) -> Bool {
   every i, first in departments {
     first.tags != 0 and first.deals.size <= max_rivals and every j, second in departments {
       (i == j or (first.tags & second.tags) == 0) and every later in first.deals {
         every earlier in second.deals {
-          later <= earlier or may_combine(later, earlier) == (i != j)
+          later <= earlier or pairs.allows(later, earlier) == (i != j)
         }
       }
     }
   }
 }
 
-spec fn are_plans(
-  plans: [List<Size>],
-  departments: [Department],
-  may_combine: fn(Size, Size) -> Bool,
-) -> Bool {
+spec fn are_plans(plans: [List<Size>], departments: [Department], pairs: Combinable) -> Bool {
   plans.has([])
     and plans.size <= max_plans
-    and every plan in plans { is_plan(plan, plans, departments, may_combine) }
+    and every plan in plans { is_plan(plan, plans, departments, pairs) }
 }
 
 spec fn is_plan(
   plan: [Size],
   plans: [List<Size>],
   departments: [Department],
-  may_combine: fn(Size, Size) -> Bool,
+  pairs: Combinable,
 ) -> Bool {
   every at, sale in plan {
     plans.has([sale])
-      and (every earlier in 0..at { plan[earlier] < sale and may_combine(sale, plan[earlier]) })
-      and every department in departments { may_follow(sale, department.deals, may_combine) }
+      and (every earlier in 0..at { plan[earlier] < sale and pairs.allows(sale, plan[earlier]) })
+      and every department in departments { may_follow(sale, department.deals, pairs) }
   }
 }
 
 // Any sale that may follow a plan makes another plan.
-spec fn are_all_plans(plans: [List<Size>], may_combine: fn(Size, Size) -> Bool) -> Bool {
+spec fn are_all_plans(plans: [List<Size>], pairs: Combinable) -> Bool {
   every plan in plans {
     every single in plans {
-      if single.size == 1 and may_follow(single[0], plan, may_combine) { plans.has(plan + single) }
+      if single.size == 1 and may_follow(single[0], plan, pairs) { plans.has(plan + single) }
     }
   }
 }
 
-spec fn may_follow(promotion: Size, others: [Size], may_combine: fn(Size, Size) -> Bool) -> Bool {
-  every other in others { other < promotion and may_combine(promotion, other) }
+spec fn may_follow(promotion: Size, others: [Size], pairs: Combinable) -> Bool {
+  every other in others { other < promotion and pairs.allows(promotion, other) }
 }
