@@ -148,6 +148,24 @@ test "an equal or smaller deal wins if more of it comes off taxed lines" {
   expect chosen(rules, [line(1, 20_000), line(10, 200, taxed)]) == [1, 2]
 }
 
+test "that holds wherever the taxed line is in its department" {
+  rules =
+    with_sale([on("a", 1, :amount_off(1220)), on("b", 1, :amount_off_each(100), :except(["a"]))])
+
+  var lines: List<Line> = [line(1, 20_000), line(1, 5000)]
+  lines.insert(each(0..=2), line(10, 200, taxed))
+  expect chosen(rules, lines) == [1, 2]
+}
+
+test "a close rival isn't forgotten for a distant one that comes later" {
+  rules = with_sale([
+    on("a", 1, :amount_off(95)),
+    on("b", 1, :amount_off(96), :except(["a"])),
+    on("c", 1, :amount_off(10), :except(["a", "b"])),
+  ])
+  expect chosen(rules, [line(1, 1000)]) == [0, 3]
+}
+
 // The third promotion is there for the second to combine with, or that wouldn't count as a deal.
 test "an earlier offer that looks dearer wins if the rounding of tax makes it a tie" {
   rules = Rules.new(classes, [
@@ -167,4 +185,12 @@ test "carts go to the search once their sheet has had its share of retrials" {
   receipts = rules.price_all(carts)
   expected = plain.price(classes, rules.promotions, cart)
   for at in 0..carts.size { expect receipts.receipt(at) == expected }
+}
+
+test "a sheet isn't affected by the carts that the one before it gave up on" {
+  rules = with_sale(List.filled_by(5, at => on("p{at}", u64(1) << at, :amount_off(1))))
+  close = Cart { lines: List.filled_by(5, at => line(1, 100 + at, at % 2, u64(1) << at)) }
+  var trials = Trials.new()
+  expect not trials.price(rules.shortcut, List.filled(300, close)).is_empty()
+  expect trials.price(rules.shortcut, [close]) == []
 }
