@@ -85,21 +85,51 @@ promotion past the first thousand or so. For any cart:
   vouchers of 25 cents on a cart of 60 lines take a second, because rounding could favor any of them.
 
 ## What's proved, and what's tested
-**Proved:**
+The proofs are about calls that return. They don't rule out a panic, except in `Rules.subtotal` and
+`unit_refund`.
+
+**Proved of the package:**
+- `price`, `price_all` and `Rules.subtotal` refuse just the carts that are too large or have an unknown
+  tax class, and give a true reason. A batch names its first invalid cart.
+- Every receipt has its own cart's subtotal and number of lines, and those lines add up to its discount,
+  its tax and its total. What's on each line, its quantity included, is only tested.
 - Refunding each unit of a priced line once, in any order, returns exactly what was paid for the line,
   and exactly its tax.
-- `Returns` never pays out more than was paid, and has paid exactly that once every unit is back,
-  whatever the order. It refuses a return just when the line lacks those units, and then changes
-  nothing. The tax that it reports is only tested.
-- `Rules.subtotal` is right, and refuses just the carts that are too large or have an unknown tax class.
-  That `price` and `price_all` refuse the same carts is only tested, since the shortcut has its own check.
+- `Returns` pays what a line's next units are worth, and reports their tax. It never gives back more
+  money or tax than was paid, and has given exactly that once every unit is back, whatever the order.
+  It refuses a return just when the line lacks those units, and then changes nothing.
+- `Rules.new` refuses just a list of promotions with a repeated or an unknown name, and lets two
+  combine just when both allow it.
+- The search never chooses two promotions that may not combine. Copying its offer to the receipt is
+  only tested.
+- The shortcut's sorting of promotions into deals, sales and the rest keeps to the store's exclusions,
+  leaves no promotion out, and lists every permitted stack of its sales. That a cart's offer is then
+  built from those is only tested.
 
-**Checked on every call,** with a panic if it fails: a cart's lines add up to its total and its
-discount, and no amount is below zero.
+**Proved of a model.** These are the reasons why the package may skip an offer without pricing it.
+model/ states them in exact numbers, and tests are what tie them to the vector code.
+- An estimate is within a stated error of its total, and a deal that's smaller by a stated amount costs
+  more, whatever else is in the offer. The shortcut's real margins, with their own rounding, rule out
+  nothing closer than that (shortcut/proofs/margins.stet). It's only tested that they're given a cart's
+  true measures, that floats move an estimate by no more than they allow for, and that each offer that
+  they don't rule out gets priced.
+- In the plain version (tests/plain.stet), a discount's shares add up to it, each is within a cent of
+  its exact value, no line goes below zero, and no promotion leaves less than one step of the search's
+  floor. It's only tested that the vector code does the same, and that the floor rightly chains its
+  steps across rivals.
 
-**Only tested:** all of the code in engine/ and shortcut/. That covers which promotions a cart qualifies
-for, that its offer is the cheapest permitted one, and the amounts of its discounts and tax. The tests
-compare both ways of pricing, to the cent, with tests/plain.stet, which prices every permitted offer in
-whole numbers. They use carts that were worked out by hand, generated shops from pennies up to the
-limits, and a sample from a batch of a million. The supermarket's weekly shops have too many offers for
-the plain version, so a sample of those is compared with the search.
+**Checked on every call,** with a panic if it fails: no amount is below zero, and a cart's lines come to
+the discount and the total that were worked out before any cent was placed.
+
+**Only tested:** which promotions a cart qualifies for, that its offer is the cheapest permitted one, and
+the amounts of its discounts and tax. All of those rest on floats being exact, which the prover can't
+follow, though claims do keep the package's limits within the range where they should be.
+- Both ways of pricing are compared, to the cent, with tests/plain.stet, which prices every permitted
+  offer in whole numbers. The carts were worked out by hand, or come from generated shops, from pennies
+  up to the limits, or from a batch of a million. The supermarket's weekly shops have too many offers
+  for the plain version, so a sample of those is compared with the search.
+- tests/promises.tests checks the receipts of both ways without using the plain version.
+- shortcut/margins.tests prices the offers that the margins rule out, and has carts that come within a
+  tenth of a margin.
+- The shortcut's floats are tried on every amount for seven fractions, and the search's on products that
+  fall next to a whole or a half cent.
