@@ -90,7 +90,7 @@ The proofs are about calls that return. They don't rule out a panic, except in `
 
 **Proved of the package:**
 - `price`, `price_all` and `Rules.subtotal` refuse just the carts that are too large or have an unknown
-  tax class, and give a true reason. A batch names its first invalid cart.
+  tax class, and give a true reason. A batch names its first invalid cart. `Rules.subtotal` is right.
 - Every receipt has its own cart's subtotal and number of lines, and those lines add up to its discount,
   its tax and its total. What's on each line, its quantity included, is only tested.
 - Refunding each unit of a priced line once, in any order, returns exactly what was paid for the line,
