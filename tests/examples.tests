@@ -160,3 +160,20 @@ test "the better of two deals is found for each of thirty products" {
   receipt = Rules.new(classes, promotions).price(Cart { lines })
   expect chosen(receipt) == List.filled_by(30, at => 2 * at + if at % 3 == 0 { 1 } else { 0 })
 }
+
+test "a choice of two coupons doesn't hold up a cart with forty other deals" {
+  deals = List.filled_by(40, at => Promotion {
+    ..deal("p{at}", :amount_off(100)),
+    line_tags: u64(1) << at,
+  })
+
+  coupons = [
+    Promotion { ..deal("kettle", :amount_off(3000)), line_tags: 1 << 40 },
+    Promotion { ..deal("toaster", :amount_off(4000), :except(["kettle"])), line_tags: 1 << 41 },
+  ]
+
+  lines = List.filled_by(42, at => line(1, if at < 40 { 500 } else { 9000 }, tags: u64(1) << at))
+  receipt = Rules.new(classes, deals + coupons).price(Cart { lines })
+  expect chosen(receipt) == List.filled_by(40, at => at) + [41]
+  expect receipt.totals.total == 40 * 400 + 9000 + 5000
+}
