@@ -8,6 +8,7 @@ import ./block { LineRow, make_room }
 import ./drafts { Draft, Page, Searched }
 import ./lanes { Lane, Row, width }
 import ./search { Search }
+import ./shortlists { Splitter }
 import ./taxes { Taxes }
 
 // A sheet is enough carts to fill blocks with ones that are alike, and few enough to stay in the
@@ -26,8 +27,8 @@ pub fn page_bits_for(batch_size: Size) -> PageBits {
   (batch_size / 32).bit_width().clamp(min_page_bits, max_page_bits)
 }
 
-// A cart that needs the search. Its candidates are the promotions that it qualifies for, which are
-// a range in a list for the page.
+// A cart that needs the search. Its candidates are the promotions that it qualifies for, or just
+// its best offer's if the splitter has found that. They're a range in a list for the page.
 data Task { cart: Size, subtotal: Cents, candidates_from: Size, candidates_to: Size }
 
 inline fn Task.candidates(self, all: [Size]) -> [Size] { all[@candidates_from..@candidates_to] }
@@ -107,7 +108,7 @@ pub fn price_by_search(rules: Rules, carts: [Cart], positions: [Size]) -> Search
   var searched = Searched { page: Page.new(positions.size), carts: [] }
   if positions.is_empty() { return searched }
 
-  var tasks = List<Task>(), candidates = List<Size>()
+  var tasks = List<Task>(), candidates = List<Size>(), splitter = Splitter.new()
   for position in positions {
     invariant every task in tasks { task.is_for(carts) }
 
@@ -117,6 +118,12 @@ pub fn price_by_search(rules: Rules, carts: [Cart], positions: [Size]) -> Search
 
     candidates_from = candidates.size
     rules.conditions.find_met(carts[position], edit candidates)
+    if splitter.needs_split(rules, candidates[candidates_from..]) {
+      offer = splitter.best_offer(rules, carts, position, candidates[candidates_from..])
+      candidates.truncate(candidates_from)
+      candidates.extend(offer)
+    }
+
     tasks.push(Task { cart: position, subtotal, candidates_from, candidates_to: candidates.size })
   }
 

@@ -112,6 +112,14 @@ pub simd fn Search.run(edit self, lines: [LineRow], taxes: Taxes) {
   }
 }
 
+// Returns a floor under the cost of each lane's offers, without trying any of them.
+pub simd fn Search.least_total(edit self, lines: [LineRow], taxes: Taxes) -> Row {
+  proved require @is_ready()
+
+  @start(lines, taxes)
+  @least_from(0, 0, lines, taxes)
+}
+
 // Makes the empty offer both the current one and the best.
 inline fn Search.start(edit self, lines: [LineRow], taxes: Taxes) {
   proved require @is_ready()
@@ -137,7 +145,7 @@ inline fn Search.prune(edit self, depth: Size, slot: Size, lines: [LineRow], tax
   proved require @is_on_course(depth)
   claim @is_on_course(depth) and @levels[depth].slot == (old @levels)[depth].slot
 
-  edit addable = @levels[depth].addable[slot..@slots.size]
+  addable = @levels[depth].addable[slot..@slots.size]
   var partners = 0
   for at in 1..addable.size {
     partners += Int((addable[0] & addable[at] & @combinable[(slot + at) * @slots.size + slot]) != 0)
@@ -145,16 +153,27 @@ inline fn Search.prune(edit self, depth: Size, slot: Size, lines: [LineRow], tax
 
   if partners < min_partners_to_prune { return false }
 
+  least = @least_from(depth, slot, lines, taxes)
+  hopeful = mask(k => least[k] < @best.total[k])
+  for edit chosen in @levels[depth].addable[slot..@slots.size] { chosen &= hopeful }
+  @levels[depth].addable[slot] == 0
+}
+
+// Returns a floor under the cost of the offer at `depth`, with any of the slots from this one on.
+inline fn Search.least_from(
+  edit self,
+  depth: Size,
+  slot: Size,
+  lines: [LineRow],
+  taxes: Taxes,
+) -> Row {
   @floor.reset(@levels[depth].left[..lines.size])
-  for at, chosen in addable {
+  for at, chosen in @levels[depth].addable[slot..@slots.size] {
     first_pair = (slot + at) * @slots.size + slot
     @floor.allow_for(@slots[slot + at], chosen, @combinable[first_pair..first_pair + at], lines)
   }
 
-  least = taxes.total(lines, @floor.left)
-  hopeful = mask(k => least[k] < @best.total[k])
-  for edit chosen in addable { chosen &= hopeful }
-  addable[0] == 0
+  taxes.total(lines, @floor.left)
 }
 
 // Adds a slot to the offer at `depth`, which makes the offer on the next level, and prices that.

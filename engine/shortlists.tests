@@ -1,0 +1,66 @@
+import ../pricing { Discount, Line, MultiBuy, Promotion, TaxClass, percent }
+import ../tests/plain
+import ../tests/shops { Scale, Shop }
+
+// With so low a limit, it splits on every exclusion, even in carts that the plain version can
+// price.
+fn expect_same_as_plain(shop: Shop) {
+  rules = Rules.new(shop.classes, shop.promotions)
+  var splitter = Splitter.new(max_offers: 1)
+  for at, cart in shop.carts {
+    var candidates = List<Size>()
+    rules.conditions.find_met(cart, edit candidates)
+    expect splitter.best_offer(rules, shop.carts, at, candidates)
+      == plain.price(shop.classes, shop.promotions, cart).offer.map(saving => saving.promotion)
+  }
+}
+
+test "splitting finds the plain version's offer" (seed: u32, scale: Scale) {
+  var shop = shops.shop(seed, scale, carts: 3, max_lines: 4, max_promotions: 9)
+  for edit promotion in shop.promotions {
+    promotion = Promotion { ..promotion, cart_tags: 0, min_spend: 0, min_units: 0 }
+  }
+
+  expect_same_as_plain(shop)
+}
+
+test "a tie between shortlists goes to the first offer in dictionary order" (seed: u32) {
+  var shop = shops.shop(seed, :pennies, carts: 3, max_lines: 3, max_promotions: 9)
+  for at, edit promotion in shop.promotions {
+    promotion = Promotion {
+      name: promotion.name,
+      discount: :amount_off(1 + (Int(seed) >> (2 * at)) % 4),
+      combines: promotion.combines,
+    }
+  }
+
+  expect_same_as_plain(shop)
+}
+
+// Each of thirty products has two deals that exclude each other, and then there's a sale.
+fn offer_with_pairs(deal: Discount, sale: Discount) -> List<Size> {
+  pairs = List.filled_by(60, at => Promotion {
+    name: "p{at}",
+    discount: deal,
+    combines: :except(["p{at ^ 1}"]),
+    line_tags: u64(1) << (at / 2),
+  })
+
+  rules = Rules.new(
+    [TaxClass { rate: 10 * percent, is_included: false }],
+    pairs + [Promotion { name: "sale", discount: sale, combines: :with_any }],
+  )
+
+  lines = List.filled_by(30, at => Line { unit_price: 999, tax_class: 0, tags: u64(1) << at })
+  var splitter = Splitter.new()
+  splitter.best_offer(rules, [Cart { lines }], 0, List<Size>.filled_by(61, at => at))
+}
+
+test "deals that take nothing off aren't split on" {
+  two_for_one = Discount.buy_get(MultiBuy { buy: 1, free: 1 })
+  expect offer_with_pairs(two_for_one, :percent_off(10 * percent)) == [60]
+}
+
+test "the first of a billion offers that make a cart free is found" {
+  expect offer_with_pairs(:amount_off(100), :amount_off(50_000)) == List.filled_by(31, at => 2 * at)
+}
