@@ -177,3 +177,22 @@ test "a choice of two coupons doesn't hold up a cart with forty other deals" {
   expect chosen(receipt) == List.filled_by(40, at => at) + [41]
   expect receipt.totals.total == 40 * 400 + 9000 + 5000
 }
+
+test "a sale doesn't hold up a long cart with forty small deals" {
+  deals = List.filled_by(40, at => Promotion {
+    ..deal("p{at}", :amount_off(10)),
+    line_tags: u64(1) << at,
+  })
+
+  promotions = deals + [deal("sale", :percent_off(5 * percent))]
+  cart = Cart { lines: List.filled_by(320, at => line(1, 205, tags: u64(1) << (at % 40))) }
+  receipt = Rules.new(classes, promotions).price(cart)
+  expect chosen(receipt) == List.filled_by(41, at => at)
+  expect receipt.totals.total == (320 * 205 - 40 * 10) * 95 / 100
+}
+
+test "forty small vouchers are all taken" {
+  vouchers = List.filled_by(40, at => deal("p{at}", :amount_off(25)))
+  receipt = Rules.new(classes, vouchers).price(Cart { lines: List.filled(60, line(1, 300)) })
+  expect receipt.offer.size == 40 and receipt.totals.total == 60 * 300 - 40 * 25
+}
