@@ -95,3 +95,19 @@ test "a few exclusions don't hold up the other promotions, wherever they are" (s
   cart = cart_of(edit rng, products, least_price: 50_000)
   expect Rules.new(classes, promotions).price(cart) == cheapest(promotions, cart)
 }
+
+type ExtraLines = Int where 0 <= it <= 120
+
+test "small promotions don't hold up a cart, however long it is" (seed: u32, extra: ExtraLines) {
+  var rng = random.new(seed), promotions = deals(edit rng, least: 20)
+  for edit deal in promotions {
+    if rng.chance(0.2) { deal.line_tags = none }
+  }
+
+  for number in 0..1 + rng.below(3) {
+    promotions.insert(rng.below(promotions.size + 1), sale(edit rng, number, most: 1000))
+  }
+
+  cart = cart_of(edit rng, products + extra, least_price: 500)
+  expect Rules.new(classes, promotions).price(cart) == cheapest(promotions, cart)
+}
