@@ -85,6 +85,30 @@ pub inline fn DiscountRow.least_left(self, lines: [LineRow], before: [Row], edit
   }
 }
 
+// Works out the least that `apply` could leave on all the lines together, if each has from `low` to
+// `high`, and they have at least `sum` between them. `scratch` is overwritten.
+//
+// The cents above `low` may be on any line, so it takes them to add to the weights, as far as
+// `high` has room for them. A larger sum can't end lower, since each cent adds at most a cent to
+// the amount.
+pub inline fn DiscountRow.least_sum(
+  self,
+  lines: [LineRow],
+  low: [Row],
+  high: [Row],
+  sum: Row,
+  edit scratch: [Row],
+) -> Row {
+  require low.size == lines.size, high.size == lines.size, scratch.size == lines.size
+
+  low_sum = lanes.sum(low)
+  spare = lanes.excess(sum, low_sum)
+  low_whole = @weigh(lines, low, edit scratch)
+  whole = lanes.lesser(row(k => low_whole[k] + spare[k]), @weigh(lines, high, edit scratch))
+  amount = lanes.lesser(@uncapped(whole), @cap)
+  row(k => low_sum[k] + spare[k] - amount[k])
+}
+
 inline fn DiscountRow.uncapped(self, whole: Row) -> Row {
   Fraction.new(@rate, [whole_rate; width]).rounded(whole)
 }

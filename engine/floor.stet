@@ -3,10 +3,14 @@
 //
 // It isn't safe to assume that more promotions cost less. One that takes off a cent can move
 // another one's leftover cents to lines with less tax. So the floor rounds every share up instead.
+// That can take a cent too much off every line for each promotion, though only some lines can
+// really get a leftover cent. So there's also a floor under the lines' sum, which puts those cents
+// back.
 
 import ./block { LineRow }
 import ./discounts { DiscountRow }
-import ./lanes { Mask, Row, width }
+import ./lanes { Mask, Row, row, width, zeros }
+import ./taxes { Taxes }
 
 // A bit for each of some slots, in each lane. Past 64 the bits are shared, which can only make two
 // slots seem to combine, and so lower the floor.
@@ -17,7 +21,9 @@ type Slots = [u64; width]
 // the same base, and the floor keeps the lowest result.
 pub type Floor {
   pub readonly left: List<Row> = [],
-  base: List<Row> = [],  // The floor before each line's current rivals.
+  pub readonly sum: Row = zeros,
+  start: List<Row> = [],  // No extension leaves more than this on a line.
+  base: List<Row> = [],   // The floor before each line's current rivals.
   rivals: List<Slots> = [],
   scratch: List<Row> = [],
 }
@@ -28,6 +34,9 @@ pub fn Floor.new() -> Floor { Floor {} }
 pub inline fn Floor.reset(edit self, left: [Row]) {
   @left.clear()
   @left.extend(left)
+  @sum = lanes.sum(left)
+  @start.clear()
+  @start.extend(left)
   @base.clear()
   @base.extend(left)
   @rivals.clear()
@@ -67,10 +76,19 @@ pub simd fn Floor.allow_for(
   }
 
   edit least = @scratch[..lines.size]
+  @sum = lanes.choose(addable, discount.least_sum(lines, @left, @start, @sum, edit least), @sum)
   discount.least_left(lines, @base, edit least)
   for at, edit left in @left {
     left = lanes.choose(addable, lanes.lesser(least[at], left), left)
   }
+}
+
+// Returns a floor under each cart's cost. A cent that's put back costs at least a cent, on any
+// line.
+pub inline fn Floor.total(self, lines: [LineRow], taxes: Taxes) -> Row {
+  total = taxes.total(lines, @left)
+  spare = lanes.excess(@sum, lanes.sum(@left))
+  row(k => total[k] + spare[k])
 }
 
 inline fn add_slot(slots: Slots, slot: Size, chosen: Mask) -> Slots {

@@ -4,7 +4,7 @@ import ../tests/plain
 import ../tests/shops { Scale }
 import ./lanes { width }
 
-test "no permitted offer leaves a line below the floor" (seed: u32, scale: Scale) {
+test "no permitted offer leaves a line, or costs, less than the floor" (seed: u32, scale: Scale) {
   shop = shops.shop(seed, scale, carts: width, max_lines: 4, max_promotions: 6)
   rules = pricing.Rules.new(shop.classes, shop.promotions)
   var lines = List<LineRow>(), floor = Floor.new()
@@ -18,8 +18,14 @@ test "no permitted offer leaves a line below the floor" (seed: u32, scale: Scale
     floor.allow_for(discount, addable, combinable, lines)
   }
 
+  var taxes = Taxes.new()
+  taxes.load(lines, shop.classes)
+  least = floor.total(lines, taxes)
   for k, cart in shop.carts {
     for offer in plain.permitted_offers(shop.promotions, cart) {
+      totals = plain.price_offer(shop.classes, shop.promotions, cart, offer).totals
+      expect floor.sum[k] <= F64(totals.subtotal - totals.discount)
+        and least[k] <= F64(totals.total)
       for at, line in plain.price_offer([], shop.promotions, cart, offer).lines {
         expect 0.0 <= floor.left[at][k] <= F64(line.paid)
       }
@@ -35,7 +41,7 @@ test "a step of the floor is the plain version's, from any amounts" (seed: u32, 
   block.load(edit lines, shop.carts, List<Size>.filled_by(width, at => at))
   for k, promotion in shop.promotions { discount.set(k, promotion) }
 
-  low = lines.map(line => lanes.row(k => F64(rng.below(Int(line.listed[k]) + 1))))
+  low = lines.map(line => drawn_up_to(edit rng, line.listed))
   var least = copy low
   discount.least_left(lines, low, edit least)
   for k, promotion in shop.promotions {
@@ -50,6 +56,35 @@ test "a step of the floor is the plain version's, from any amounts" (seed: u32, 
       bought.map(line => line.quantity * line.unit_price),
     )
   }
+}
+
+// This step of the plain version is proved too.
+test "a step of the floor's sum is the plain version's, from any amounts" (
+  seed: u32,
+  scale: Scale,
+) {
+  var rng = random.new(seed)
+  shop = shops.shop(seed, scale, carts: width, max_lines: 5, max_promotions: width)
+  var lines = List<LineRow>(), discount = DiscountRow.new()
+  block.load(edit lines, shop.carts, List<Size>.filled_by(width, at => at))
+  for k, promotion in shop.promotions { discount.set(k, promotion) }
+
+  high = lines.map(line => drawn_up_to(edit rng, line.listed))
+  low = high.map(amounts => drawn_up_to(edit rng, amounts))
+  sum = drawn_up_to(edit rng, lanes.sum(high))
+  var scratch = List.filled(lines.size, zeros)
+  least = discount.least_sum(lines, low, high, sum, edit scratch)
+  for k, promotion in shop.promotions {
+    bought = shop.carts[k].lines
+    own_low = low[..bought.size].map(amounts => Int(amounts[k]))
+    own_high = high[..bought.size].map(amounts => Int(amounts[k]))
+    expect least[k] == F64(plain.least_sum(promotion, bought, own_low, own_high, Int(sum[k])))
+    expect plain.keeps_to_sum(promotion, bought, own_low, own_high, Int(sum[k]), own_high)
+  }
+}
+
+fn drawn_up_to(edit rng: random.Rng, most: Row) -> Row {
+  lanes.row(k => F64(rng.below(Int(most[k]) + 1)))
 }
 
 // Two vouchers stack, though all the slots before them are idle, or are rivals of both.

@@ -44,6 +44,17 @@ pub inline fn lesser(a: Row, b: Row) -> Row {
   row(k => if a[k] < b[k] { a[k] } else { b[k] })
 }
 
+// Returns how far one amount is above another, or 0 if it isn't.
+pub inline fn excess(a: Row, b: Row) -> Row {
+  row(k => if a[k] > b[k] { a[k] - b[k] } else { 0.0 })
+}
+
+pub inline fn sum(amounts: [Row]) -> Row {
+  var total = zeros
+  for amount in amounts { total = row(k => total[k] + amount[k]) }
+  total
+}
+
 // Makes a denominator of a sum that may be 0, where there's then nothing to divide.
 pub inline fn at_least_one(sum: Row) -> Row {
   row(k => if sum[k] > 1.0 { sum[k] } else { 1.0 })

@@ -173,7 +173,7 @@ inline fn Search.least_from(
     @floor.allow_for(@slots[slot + at], chosen, @combinable[first_pair..first_pair + at], lines)
   }
 
-  taxes.total(lines, @floor.left)
+  @floor.total(lines, taxes)
 }
 
 // Adds a slot to the offer at `depth`, which makes the offer on the next level, and prices that.

@@ -97,6 +97,67 @@ pub proof fn floor_is_below(
   }
 }
 
+// The floor under a cart's sum, after a promotion. Before it the lines have at least `sum`, and
+// their own floors come to `low`. Their weights come to `low_whole` there, and at most
+// `high_whole`.
+pub spec fn least_sum(
+  promotion: Promotion,
+  sum: Int,
+  low: Int,
+  low_whole: Int,
+  high_whole: Int,
+) -> Int {
+  spare = max(sum - low, 0)
+  low + spare - capped(promotion, uncapped(promotion, min(low_whole + spare, high_whole)))
+}
+
+// If every line has from `low` to `high`, and together they have at least `sum`, a promotion leaves
+// them at least what the floor works out from that.
+pub proof fn sum_is_below(
+  promotion: Promotion,
+  lines: [Line],
+  sum: Int,
+  low: [Int],
+  low_weights: [Int],
+  high: [Int],
+  high_weights: [Int],
+  left: [Int],
+  weights: [Int],
+  cuts: [Int],
+) {
+  require are_weights(low_weights, promotion, lines, low)
+    and are_weights(high_weights, promotion, lines, high)
+    and are_weights(weights, promotion, lines, left)
+  require are_cuts(cuts, promotion, weights) and sum <= left.sum()
+  require every at, amount in left { low[at] <= amount <= high[at] }
+  claim least_sum(promotion, sum, low.sum(), low_weights.sum(), high_weights.sum())
+    <= left.sum() - cuts.sum()
+
+  prove every at, line in lines {
+    0 <= low_weights[at] <= weights[at] <= low_weights[at] + left[at] - low[at]
+      and weights[at] <= high_weights[at]
+  } by {
+    weight_grows_slowly(promotion, line, low[at], left[at])
+    weight_grows_slowly(promotion, line, left[at], high[at])
+  }
+
+  prove 0 <= low_weights.sum() <= weights.sum() <= high_weights.sum()
+  prove weights.sum() <= low_weights.sum() + left.sum() - low.sum()
+
+  amount_grows_slowly(
+    promotion,
+    min(low_weights.sum() + max(sum - low.sum(), 0), high_weights.sum()),
+    weights.sum(),
+  )
+}
+
+// Each cent more of weight adds at most a cent to what a promotion takes.
+proof fn amount_grows_slowly(promotion: Promotion, assumed: Int, whole: Int) {
+  require assumed >= 0 and whole >= 0
+  claim capped(promotion, uncapped(promotion, whole))
+    <= capped(promotion, uncapped(promotion, assumed)) + max(whole - assumed, 0)
+}
+
 // Each cent more on a line adds at most a cent to its weight.
 pub proof fn weight_grows_slowly(promotion: Promotion, line: Line, low: Int, left: Int) {
   require 0 <= low <= left

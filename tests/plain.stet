@@ -156,6 +156,54 @@ pub fn keeps_to_floor(promotion: Promotion, lines: [Line], low: [Int], left: [In
   every at, least in floor { least <= left[at] - cuts[at] }
 }
 
+// Returns what the search's floor allows for a promotion to leave on all the lines together.
+pub fn least_sum(promotion: Promotion, lines: [Line], low: [Int], high: [Int], sum: Int) -> Int {
+  require low.size == lines.size and low.all(amount => amount >= 0)
+  require high.size == lines.size and high.all(amount => amount >= 0)
+  claim result == floors.least_sum(
+    promotion,
+    sum,
+    low.sum(),
+    weigh(promotion, lines, low).sum(),
+    weigh(promotion, lines, high).sum(),
+  )
+
+  spare = max(sum - low.sum(), 0)
+  whole = min(weigh(promotion, lines, low).sum() + spare, weigh(promotion, lines, high).sum())
+  low.sum() + spare - cap(promotion, uncapped(promotion, whole))
+}
+
+// If earlier promotions left from `low` to `high` on each line, and at least `sum` in all, this one
+// leaves at least the floor's sum.
+pub fn keeps_to_sum(
+  promotion: Promotion,
+  lines: [Line],
+  low: [Int],
+  high: [Int],
+  sum: Int,
+  left: [Int],
+) -> Bool {
+  require low.size == left.size and high.size == left.size and sum <= left.sum()
+  require every at, amount in left { low[at] <= amount <= high[at] }
+  claim result
+
+  floor = least_sum(promotion, lines, low, high, sum)
+  cuts = discounts(promotion, lines, left)
+  proof floors.sum_is_below(
+    promotion,
+    lines,
+    sum,
+    low,
+    weigh(promotion, lines, low),
+    high,
+    weigh(promotion, lines, high),
+    left,
+    weigh(promotion, lines, left),
+    cuts,
+  )
+  floor <= left.sum() - cuts.sum()
+}
+
 fn weigh(promotion: Promotion, lines: [Line], left: [Int]) -> List<Int> {
   require left.size == lines.size and left.all(amount => amount >= 0)
   claim are_weights(result, promotion, lines, left)
