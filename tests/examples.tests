@@ -196,3 +196,17 @@ test "forty small vouchers are all taken" {
   receipt = Rules.new(classes, vouchers).price(Cart { lines: List.filled(60, line(1, 300)) })
   expect receipt.offer.size == 40 and receipt.totals.total == 60 * 300 - 40 * 25
 }
+
+// The cart costs too much for the shortcut, which has its own way with these.
+test "the same deal on offer twice, for each of thirty products, goes to the earlier" {
+  twins = List.filled_by(60, at => Promotion {
+    ..deal("p{at}", :percent_off(10 * percent), :except(["p{at ^ 1}"])),
+    line_tags: u64(1) << (at / 2),
+  })
+
+  lines = List.filled_by(30, at => line(1, 200_000, sales_tax, u64(1) << at))
+  receipt =
+    Rules.new(classes, twins + [deal("sale", :percent_off(5 * percent))]).price(Cart { lines })
+  expect chosen(receipt) == List.filled_by(31, at => 2 * at)
+  expect receipt.totals.total == 30 * 188_100
+}
