@@ -111,3 +111,30 @@ test "small promotions don't hold up a cart, however long it is" (seed: u32, ext
   cart = cart_of(edit rng, products + extra, least_price: 500)
   expect Rules.new(classes, promotions).price(cart) == cheapest(promotions, cart)
 }
+
+test "deals that are on offer twice don't hold up a cart" (seed: u32) {
+  var rng = random.new(seed), promotions = deals(edit rng, least: 500)
+  for edit deal in promotions {
+    if rng.chance(0.5) { deal.discount = :percent_off((1 + rng.below(30)) * percent) }
+  }
+
+  // The earlier of two wins their tie, so the later might as well cover nothing.
+  var idle = copy promotions
+  for deal in copy promotions {
+    first = promotions.find_where(other => other.name == deal.name) else panic("it's in the list")
+    at = first + 1 + rng.below(promotions.size - first)
+    again = Promotion { ..deal, name: "{deal.name} again", combines: :except([deal.name]) }
+    promotions.insert(at, again)
+    idle.insert(at, Promotion { ..again, combines: :except([]), line_tags: 0 })
+  }
+
+  for number in 0..1 + rng.below(2) {
+    at = if rng.chance(0.5) { promotions.size } else { 0 }
+    added = sale(edit rng, number, most: 50_000)
+    promotions.insert(at, added)
+    idle.insert(at, added)
+  }
+
+  cart = cart_of(edit rng, products, least_price: 200_000)
+  expect Rules.new(classes, promotions).price(cart) == cheapest(idle, cart)
+}
