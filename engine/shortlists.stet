@@ -11,6 +11,7 @@ import ./block { LineRow }
 import ./lanes { width }
 import ./search { Search }
 import ./taxes { Taxes }
+import ./twins { without_twins }
 
 // Some of a cart's candidates, in order, and a floor under the cost of any offer from them.
 data Shortlist { promotions: List<Size>, least: F64 = 0.0 }
@@ -58,8 +59,9 @@ pub fn Splitter.best_offer(
   block.load(edit @lines, carts, List<Size>.filled(width, position))
   @taxes.load(@lines, rules.tax_classes)
 
+  useful = @without_idle(rules, without_twins(rules, carts[position], candidates))
   var best = Offer { total: F64.infinity(), promotions: [] }
-  var waiting: List<Shortlist> = [Shortlist { promotions: @without_idle(rules, candidates) }]
+  var waiting: List<Shortlist> = [Shortlist { promotions: useful }]
   while waiting.pop() is some(shortlist) {
     if not shortlist.may_beat(best, rules) { continue }
     if @needs_split(rules, shortlist.promotions) {

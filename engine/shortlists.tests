@@ -1,3 +1,4 @@
+import random
 import ../pricing { Discount, Line, MultiBuy, Promotion, TaxClass, percent }
 import ../tests/plain
 import ../tests/shops { Scale, Shop }
@@ -37,13 +38,37 @@ test "a tie between shortlists goes to the first offer in dictionary order" (see
   expect_same_as_plain(shop)
 }
 
-// Each of thirty products has two deals that exclude each other, and then there's a sale.
+test "a promotion that's like an earlier one is kept wherever it could do better" (
+  seed: u32,
+  scale: Scale,
+) {
+  var rng = random.new(seed)
+  var shop = shops.shop(seed, scale, carts: 3, max_lines: 4, max_promotions: 7)
+  for at in 1..shop.promotions.size {
+    earlier = shop.promotions[rng.below(at)]
+    edit later = shop.promotions[at]
+    if rng.chance(0.3) { continue }
+    later = Promotion {
+      name: later.name,
+      discount: earlier.discount,
+      combines: :except([earlier.name]),
+      line_tags: if rng.chance(0.2) { later.line_tags } else { earlier.line_tags },
+      max_discount: if rng.chance(0.2) { later.max_discount } else { earlier.max_discount },
+    }
+  }
+
+  expect_same_as_plain(shop)
+}
+
+// Each of thirty products has two deals that exclude each other, and then there's a sale. The deals
+// have different caps, which they don't reach, so they aren't left out as twins.
 fn offer_with_pairs(deal: Discount, sale: Discount) -> List<Size> {
   pairs = List.filled_by(60, at => Promotion {
     name: "p{at}",
     discount: deal,
     combines: :except(["p{at ^ 1}"]),
     line_tags: u64(1) << (at / 2),
+    max_discount: 1000 + at,
   })
 
   rules = Rules.new(
