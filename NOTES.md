@@ -10,6 +10,10 @@ SPEC.md is silent on these, so each has a provisional answer.
   over the class's lines. Some countries round each line instead.
 - **Does a return take back a promotion that the rest of the cart wouldn't have earned?** No, since
   each unit's refund is fixed at checkout.
+- **May a very hard cart be refused, or given a nearly cheapest offer?** No. It gets the cheapest,
+  however long that takes, and its batch waits for it. README.md says which carts can take minutes.
+- **Should a multi-buy count a product that's on two lines?** It doesn't, since a line doesn't say
+  what its product is. Two lines of one unit each get nothing from "buy one, get one free".
 
 ## Rules that must always hold
 1. A cart's lines add up to the cart exactly: its discount, its tax and its total.

@@ -44,7 +44,8 @@ certain tags, and need a minimum spend, a minimum number of units, or tags on th
 coupon. rules.stet describes each field, and NOTES.md has the rules for rounding and ties.
 
 To refund an order later, save its priced lines and how many units of each have come back. Then make
-a new `Returns`, and call `refund` for those units first, without paying them out again.
+a new `Returns`, and call `refund` for those units first, without paying them out again. Skip a line
+that has had none back, since `units` has to be at least 1, and 0 panics.
 
 ## Speed and limits
 Everyday carts take a shortcut, sixteen at a time, one in each vector lane. It estimates each offer,
@@ -63,26 +64,29 @@ Intel Xeon with AVX-512:
 | The same as the first, on one core | 1.0 s | 200 ns |
 | Reading every receipt on one core, with a refund for one in ten | 0.33 s | 65 ns |
 | One small cart by itself | | 1 to 2 µs |
-| A weekly shop that needs the search | | about 1 ms |
+| A weekly shop that needs the search | | about 0.5 ms |
 
 The carts take 1.5 GB and their receipts 1.9 GB, so pass a long history in pieces if memory is short.
 bench/unusual.stet times loads like the last two, and bench/main.stet a store whose promotions overlap.
 
 A cart takes the shortcut if it has up to 256 lines of under 65,536 units, costs up to $40,000 at list
 prices with tax, and qualifies only for these kinds of promotion (shortcut/layout.stet):
-- Deals on groups of products, where no line is in two groups. Those on one group exclude each other,
-  and combine with all other deals.
+- Deals on groups of products, where no line is in two groups. Up to eight on one group exclude each
+  other, and combine with all other deals.
 - Percentages or amounts off the whole cart, which either come after the deals and combine with all
-  of them, or combine with nothing.
+  of them, or combine with nothing. Those that follow the deals can stack in up to 256 ways.
 
 It also needs the search if a great many of its offers nearly tie, or if it uses a tax class or a
 promotion past the first thousand or so. For any cart:
 - A cart can hold up to 10^14 cents and as many units, and a tax can be up to 1000%. Within those
   limits the vector arithmetic is exact. There are 64 tags for lines, and 64 for carts.
-- The search is always exact, and skips offers that can't win. A cart with 60 stacked promotions, or
-  with a choice of two deals on each of 30 products, takes milliseconds.
-- At worst, the time still doubles with each promotion that a cart qualifies for. Twenty stacked
-  vouchers of 25 cents on a cart of 60 lines take a second, because rounding could favor any of them.
+- The search is always exact, and skips offers that can't win. A cart with 60 stacked promotions, a
+  choice of two deals on each of 30 products, or a few exclusions anywhere among them, takes
+  milliseconds. Against the supermarket's promotions, 300 lines take up to 50 ms, and 8,000 take 8 s.
+- The time still doubles with each choice that's too close to call, and a call has no time limit. On a
+  cart of 40 lines, 14 pairs of rival deals that come to about the same take 3 s, and 17 take 30 s.
+  Exact repeats don't count, unless another promotion on those lines is listed between them. Dozens of
+  exclusions that are tangled together can be slow too.
 
 ## What's proved, and what's tested
 The proofs are about calls that return. They don't rule out a panic, except in `Rules.subtotal` and
@@ -115,8 +119,8 @@ model/ states them in exact numbers, and tests are what tie them to the vector c
   they don't rule out gets priced.
 - In the plain version (tests/plain.stet), a discount's shares add up to it, each is within a cent of
   its exact value, no line goes below zero, and no promotion leaves less than one step of the search's
-  floor. It's only tested that the vector code does the same, and that the floor rightly chains its
-  steps across rivals.
+  floor, on a line or in all. It's only tested that the vector code does the same, that the floor rightly
+  chains its steps, and that splitting a cart's promotions into shortlists never loses its best offer.
 
 **Checked on every call,** with a panic if it fails: no amount is below zero, and a cart's lines come to
 the discount and the total that were worked out before any cent was placed.
@@ -128,6 +132,7 @@ follow, though claims do keep the package's limits within the range where they s
   offer in whole numbers. The carts were worked out by hand, or come from generated shops, from pennies
   up to the limits, or from a batch of a million. The supermarket's weekly shops have too many offers
   for the plain version, so a sample of those is compared with the search.
+- tests/crowds.tests has carts with billions of offers and a known answer, which have to finish in time.
 - tests/promises.tests checks the receipts of both ways without using the plain version.
 - shortcut/margins.tests prices the offers that the margins rule out, and has carts that come within a
   tenth of a margin.
