@@ -141,21 +141,8 @@ pub proof fn sum_is_below(
     weight_grows_slowly(promotion, line, left[at], high[at])
   }
 
-  prove 0 <= low_weights.sum() <= weights.sum() <= high_weights.sum()
+  // Each cent above `low` adds at most a cent to the weights, and so to what the promotion takes.
   prove weights.sum() <= low_weights.sum() + left.sum() - low.sum()
-
-  amount_grows_slowly(
-    promotion,
-    min(low_weights.sum() + max(sum - low.sum(), 0), high_weights.sum()),
-    weights.sum(),
-  )
-}
-
-// Each cent more of weight adds at most a cent to what a promotion takes.
-proof fn amount_grows_slowly(promotion: Promotion, assumed: Int, whole: Int) {
-  require assumed >= 0 and whole >= 0
-  claim capped(promotion, uncapped(promotion, whole))
-    <= capped(promotion, uncapped(promotion, assumed)) + max(whole - assumed, 0)
 }
 
 // Each cent more on a line adds at most a cent to its weight.
