@@ -1,30 +1,27 @@
 # Notes
 
 ## Open questions
-SPEC.md is silent on these, so each has a provisional answer.
-- **In what order do stacked promotions apply?** In the order that the store lists them, each to what
-  the earlier ones left. The search tries every permitted combination, but no other order.
-- **Is a minimum spend judged before or after other discounts?** Before, at list prices, and on the
-  lines that the promotion covers. So one promotion never disqualifies another.
-- **Where is tax rounded?** Once for each tax class in a cart, after discounts, and then it's spread
-  over the class's lines. Some countries round each line instead.
-- **Does a return take back a promotion that the rest of the cart wouldn't have earned?** No, since
-  each unit's refund is fixed at checkout.
-- **May a very hard cart be refused, or given a nearly cheapest offer?** No. It gets the cheapest,
-  however long that takes, and its batch waits for it. README.md says which carts can take minutes.
-- **Should a multi-buy count a product that's on two lines?** It doesn't, since a line doesn't say
-  what its product is. Two lines of one unit each get nothing from "buy one, get one free".
+None.
 
 ## Rules that must always hold
 1. A cart's lines add up to the cart exactly: its discount, its tax and its total.
 2. Returning every unit, in any order, gives back exactly what was paid, and never more.
-3. The customer gets the cheapest offer that the store permits, tax and all.
+3. A customer who gets a receipt gets the cheapest offer that the store permits, tax and all, and never
+   a nearly cheapest one.
 4. Nobody gets a promotion that they don't qualify for, or two that may not combine.
 5. No line, tax or refund goes below zero.
-6. A cart costs what the plain version says, to the cent, whatever else is in its batch.
+6. A receipt is what the plain version says, to the cent.
+7. No cart holds up a checkout without end. It's priced, or refused with a reason.
+8. A cart gets the same receipt, or the same refusal, on any machine and whatever else is in its batch.
 
 ## Other rules
-- A percentage is rounded once for the cart, and a tax once for each class. A half cent goes up.
+- Stacked promotions apply in the order that the store lists them, each to what the earlier ones left.
+  No other order is tried.
+- A minimum spend is judged at list prices, on the lines that the promotion covers. So one promotion
+  never disqualifies another.
+- Tax is rounded once for each class in a cart, after discounts, and then spread over the class's lines.
+- A return takes back no promotion, since each unit's refund is fixed at checkout.
+- A percentage is rounded once for the cart. There and in tax, a half cent goes up.
 - A discount is spread in proportion to what's left on the lines that it covers. Leftover cents go to
   the lines that lost most in rounding down, and then to the earliest.
 - A promotion that would take nothing off isn't part of an offer.
@@ -36,4 +33,6 @@ SPEC.md is silent on these, so each has a provisional answer.
   its share of what earlier promotions left, rounded down for the line.
 - The units of a line share its price equally, free ones included, and the first to be returned get
   the leftover cents.
-- One invalid cart fails its whole batch. `Rules.subtotal` tests a cart beforehand.
+- A valid cart whose cheapest offer isn't settled within a fixed limit on work is refused as too hard.
+- One cart that's invalid or too hard fails its whole batch, which names the first of those.
+  `Rules.subtotal` tests beforehand that a cart is valid, but doesn't foresee that it's too hard.
