@@ -1,0 +1,56 @@
+import pricing { Receipt, Rules, Totals }
+import ./plain
+
+fn store_with_sales() -> Rules { Rules.new(classes, deals(40) + sales) }
+
+// The offer has the second deal of every group after the first, and any sales.
+fn expected(rules: Rules, cart: Cart, first_deal: Size) -> Receipt {
+  later = List<Size>.filled_by(rules.promotions.size, at => at)[2..]
+  offer = [first_deal] + later.filter(at => at % 2 == 1 or at >= 80)
+  plain.price_offer(classes, rules.promotions, cart, offer)
+}
+
+fn untaxed_cart() -> Cart { one_of_each(40, _ => 200, _ => 0) }
+
+fn tied_cart() -> Cart {
+  Cart { lines: one_of_each(40, _ => 100, _ => 0).lines + [Line { unit_price: 4, tax_class: 0 }] }
+}
+
+test "forty deals are each a cent better than their rivals" {
+  rules = Rules.new(classes, deals(40))
+  cart = one_of_each(40, _ => 100, _ => 2)
+  receipt = rules.price(cart)
+  expect receipt == expected(rules, cart, first_deal: 1)
+  expect receipt.totals == Totals { subtotal: 4000, discount: 240, tax: 334, total: 4094 }
+}
+
+test "forty close deals are followed by two sales" {
+  rules = store_with_sales()
+  receipt = rules.price(untaxed_cart())
+  expect receipt == expected(rules, untaxed_cart(), first_deal: 1)
+  expect receipt.totals == Totals { subtotal: 8000, discount: 1732, tax: 0, total: 6268 }
+}
+
+test "of forty smaller deals that a sale's rounding makes a tie, the first is taken" {
+  rules = store_with_sales()
+  receipt = rules.price(tied_cart())
+  expect receipt == expected(rules, tied_cart(), first_deal: 0)
+  expect receipt.totals == Totals { subtotal: 4004, discount: 1116, tax: 0, total: 2888 }
+}
+
+test "one smaller deal in forty saves a cent of tax" {
+  rules = store_with_sales()
+  cart = one_of_each(40, at => 49 + 20 * at, at => at % 3)
+  receipt = rules.price(cart)
+  expect receipt == expected(rules, cart, first_deal: 0)
+  expect receipt.totals == Totals { subtotal: 17_560, discount: 3206, tax: 651, total: 15_005 }
+  expect expected(rules, cart, first_deal: 1).totals.total == 15_006
+}
+
+test "carts with close deals get the same receipts anywhere in a batch" {
+  rules = store_with_sales()
+  carts = [untaxed_cart(), tied_cart(), Cart { lines: [] }]
+  order = each([0, 1, 2], [0, 2, 1], [1, 0, 2], [1, 2, 0], [2, 0, 1], [2, 1, 0])
+  receipts = rules.price_all(order.map(at => carts[at]))
+  for position, at in order { expect receipts.receipt(position) == rules.price(carts[at]) }
+}
