@@ -1,4 +1,5 @@
 import pricing { Receipt, Rules, Totals }
+import random
 import ./plain
 
 fn store_with_sales() -> Rules { Rules.new(classes, deals(40) + sales) }
@@ -53,4 +54,33 @@ test "carts with close deals get the same receipts anywhere in a batch" {
   order = each([0, 1, 2], [0, 2, 1], [1, 0, 2], [1, 2, 0], [2, 0, 1], [2, 1, 0])
   receipts = rules.price_all(order.map(at => carts[at]))
   for position, at in order { expect receipts.receipt(position) == rules.price(carts[at]) }
+}
+
+// test/close_shops.stet looks further from the largest deals than there's time for here.
+test "close deals don't hold up a weekly shop, and no offer nearby beats its own" (seed: u32) {
+  var rng = random.new(seed)
+  (first, second) = [(5, 6), (6, 5), (10, 12)][rng.below(3)]
+  rivals = deals(60, first, second)
+  cart = weekly_shop(edit rng)
+  receipt = Rules.new(classes, rivals + sales).price(cart)
+  nearby = cheapest_nearby(rivals, cart, reach: 2)
+
+  offer = receipt.offer.map(saving => saving.promotion)
+  expect receipt == plain.price_offer(classes, rivals + sales, cart, offer)
+  expect (receipt.totals.total, offer)
+    <= (nearby.totals.total, nearby.offer.map(saving => saving.promotion))
+}
+
+// With one class only the lines' sum matters, so no offer is cheaper than the largest deals.
+test "close deals don't hold up a cart with one tax class, however many of them tie" (seed: u32) {
+  var rng = random.new(seed)
+  rules = Rules.new(classes, deals(60) + sales)
+  class = rng.below(classes.size)
+  least_price = 50 + rng.below(100)
+  spread = 1 + rng.below(50)
+  cart = one_of_each(30 + rng.below(31), _ => least_price + rng.below(spread), _ => class)
+
+  largest = List<Size>.filled_by(cart.lines.size, group => 2 * group + 1) + [120, 121]
+  expect rules.price(cart).totals.total
+    == plain.price_offer(classes, rules.promotions, cart, largest).totals.total
 }
