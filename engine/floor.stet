@@ -83,12 +83,9 @@ pub simd fn Floor.allow_for(
   }
 }
 
-// Returns a floor under each cart's cost. A cent that's put back costs at least a cent, on any
-// line.
+// Returns a floor under each cart's cost, with the tax on the cents that are put back.
 pub inline fn Floor.total(self, lines: [LineRow], taxes: Taxes) -> Row {
-  total = taxes.total(lines, @left)
-  spare = lanes.excess(@sum, lanes.sum(@left))
-  row(k => total[k] + spare[k])
+  taxes.least_total(lines, @left, lanes.excess(@sum, lanes.sum(@left)))
 }
 
 inline fn add_slot(slots: Slots, slot: Size, chosen: Mask) -> Slots {

@@ -64,20 +64,47 @@ pub inline fn Taxes.total(self, lines: [LineRow], left: [Row]) -> Row {
 
   var total = zeros
   for class in @classes {
-    var taxed = zeros
-    for at, line in lines {
-      taxed = row(k => if line.tax_class[k] == class.class[k] {
-        taxed[k] + left[at][k]
-      } else {
-        taxed[k]
-      })
-    }
-
-    tax = class.rate.rounded(taxed)
-    total = row(k => total[k] + tax[k].mul_add(class.added[k], taxed[k]))
+    cost = class.with_tax(class.sum(lines, left))
+    total = row(k => total[k] + cost[k])
   }
 
   total
+}
+
+// Returns the least that each cart could cost, if it had `spare` more cents on any of its lines.
+//
+// They'd cost least in the class with the lowest rate. Sharing them with the other classes could
+// save no more than a cent in the rounding of each one's tax.
+pub inline fn Taxes.least_total(self, lines: [LineRow], left: [Row], spare: Row) -> Row {
+  require left.size == lines.size
+
+  var total = zeros, least_rise = zeros
+  for at, class in @classes {
+    taxed = class.sum(lines, left)
+    cost = class.with_tax(taxed)
+    with_spare = class.with_tax(row(k => taxed[k] + spare[k]))
+    rise = row(k => with_spare[k] - cost[k])
+    least_rise = if at == 0 { rise } else { lanes.lesser(least_rise, rise) }
+    total = row(k => total[k] + cost[k])
+  }
+
+  other_classes = F64(max(@classes.size - 1, 0))
+  spare_tax = lanes.excess(least_rise, row(k => spare[k] + other_classes))
+  row(k => total[k] + spare[k] + spare_tax[k])
+}
+
+inline fn ClassRow.sum(self, lines: [LineRow], left: [Row]) -> Row {
+  var taxed = zeros
+  for at, line in lines {
+    taxed = row(k => if line.tax_class[k] == @class[k] { taxed[k] + left[at][k] } else { taxed[k] })
+  }
+
+  taxed
+}
+
+inline fn ClassRow.with_tax(self, taxed: Row) -> Row {
+  tax = @rate.rounded(taxed)
+  row(k => tax[k].mul_add(@added[k], taxed[k]))
 }
 
 // Spreads each class's tax over its lines. `paid` starts as what the discounts left on each line.
