@@ -28,8 +28,14 @@ pub fn page_bits_for(batch_size: Size) -> PageBits {
 }
 
 // A cart that needs the search. Its candidates are the promotions that it qualifies for, or just
-// its best offer's if the splitter has found that. They're a range in a list for the page.
-data Task { cart: Size, subtotal: Cents, candidates_from: Size, candidates_to: Size }
+// its best offer's if the splitter has settled that. They're a range in a list for the page.
+data Task {
+  cart: Size,
+  subtotal: Cents,
+  candidates_from: Size,
+  candidates_to: Size,
+  is_settled: Bool,
+}
 
 inline fn Task.candidates(self, all: [Size]) -> [Size] { all[@candidates_from..@candidates_to] }
 
@@ -118,13 +124,20 @@ pub fn price_by_search(rules: Rules, carts: [Cart], positions: [Size]) -> Search
 
     candidates_from = candidates.size
     rules.conditions.find_met(carts[position], edit candidates)
-    if splitter.needs_split(rules, candidates[candidates_from..]) {
+    is_settled = splitter.needs_split(rules, candidates[candidates_from..])
+    if is_settled {
       offer = splitter.best_offer(rules, carts, position, candidates[candidates_from..])
       candidates.truncate(candidates_from)
       candidates.extend(offer)
     }
 
-    tasks.push(Task { cart: position, subtotal, candidates_from, candidates_to: candidates.size })
+    tasks.push(Task {
+      cart: position,
+      subtotal,
+      candidates_from,
+      candidates_to: candidates.size,
+      is_settled,
+    })
   }
 
   // A block takes as long as its hardest cart, so carts that are alike go together.
@@ -195,7 +208,7 @@ simd fn BlockPricer.price(
     @search.add_cart(k, rules, task.candidates(candidates))
   }
 
-  @search.run(@lines, @taxes)
+  @search.run(@lines, @taxes, settled: lanes.mask(k => k < tasks.size and tasks[k].is_settled))
 
   size = @lines.size
   make_room(edit @line_paid, size)

@@ -84,8 +84,9 @@ pub inline fn Search.add_cart(edit self, k: Lane, rules: Rules, candidates: [Siz
   }
 }
 
-// Leaves each cart's cheapest offer in `best`.
-pub simd fn Search.run(edit self, lines: [LineRow], taxes: Taxes) {
+// Leaves each cart's cheapest offer in `best`. In a `settled` lane that's known to be all of its
+// slots, which the walk comes to before it first turns back.
+pub simd fn Search.run(edit self, lines: [LineRow], taxes: Taxes, settled: Mask = 0) {
   proved require @is_ready()
   claim @is_best_sound() and @has_table_of(old self)
 
@@ -103,7 +104,9 @@ pub simd fn Search.run(edit self, lines: [LineRow], taxes: Taxes) {
       @taken[@levels[depth].slot] = zeros
       @levels[depth].slot += 1
     } else if @levels[depth].addable[slot] == 0
-        or (has_turned_back and @prune(depth, slot, lines, taxes)) {
+        or (has_turned_back
+          and ((@levels[depth].addable[slot] & ~settled) == 0
+            or @prune(depth, slot, lines, taxes))) {
       @levels[depth].slot += 1
     } else {
       @add_slot(depth, slot, lines, taxes)

@@ -80,9 +80,8 @@ pub fn cheapest_nearby(deals: [Promotion], cart: Cart, reach: Int) -> Receipt {
   }
 
   both_sales: List<Size> = [deals.size, deals.size + 1]
-  best = choices.min_by(choice => (total_after_sales(cart, choice.left), choice.offer + both_sales))
-  chosen = best else panic("the largest deals are within reach")
-  plain.price_offer(classes, deals + sales, cart, chosen.offer + both_sales)
+  offers = choices.map(choice => (total_after_sales(cart, choice.left), choice.offer + both_sales))
+  plain.price_offer(classes, deals + sales, cart, offers.sorted()[0].1)
 }
 
 fn total_after_sales(cart: Cart, left: [Int]) -> Int {
