@@ -8,6 +8,7 @@
 // back.
 
 import ./block { LineRow }
+import ./candidates { Cut }
 import ./discounts { DiscountRow }
 import ./lanes { Mask, Row, row, width, zeros }
 import ./taxes { Taxes }
@@ -42,6 +43,18 @@ pub inline fn Floor.reset(edit self, left: [Row]) {
   @rivals.clear()
   @rivals.grow_to(left.size, [0; width])
   block.make_room(edit @scratch, left.size)
+}
+
+// Allows for a promotion whose cut is known, since nothing can come before it on its lines. These
+// come before any slot. `sum` is the floor's, from before this one and any others that it excludes.
+pub simd fn Floor.allow_for_cut(edit self, cut: Cut, addable: Mask, covered: [Size], sum: Row) {
+  @sum = lanes.choose(addable, lanes.lesser(row(k => sum[k] - cut.amount), @sum), @sum)
+  for at, line in covered {
+    left = @left[line]
+    least = lanes.choose(addable, lanes.lesser([cut.left[at]; width], left), left)
+    @left[line] = least
+    @base[line] = least
+  }
 }
 
 // Allows for the next slot in the lanes that may add it. `combinable` has the lanes where it can go

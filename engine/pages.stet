@@ -8,7 +8,7 @@ import ./block { LineRow, make_room }
 import ./drafts { Draft, Page, Searched }
 import ./lanes { Lane, Row, width }
 import ./search { Search }
-import ./shortlists { Splitter }
+import ./shortlists
 import ./taxes { Taxes }
 
 // A sheet is enough carts to fill blocks with ones that are alike, and few enough to stay in the
@@ -114,7 +114,7 @@ pub fn price_by_search(rules: Rules, carts: [Cart], positions: [Size]) -> Search
   var searched = Searched { page: Page.new(positions.size), carts: [] }
   if positions.is_empty() { return searched }
 
-  var tasks = List<Task>(), candidates = List<Size>(), splitter = Splitter.new()
+  var tasks = List<Task>(), candidates = List<Size>()
   for position in positions {
     invariant every task in tasks { task.is_for(carts) }
 
@@ -124,9 +124,9 @@ pub fn price_by_search(rules: Rules, carts: [Cart], positions: [Size]) -> Search
 
     candidates_from = candidates.size
     rules.conditions.find_met(carts[position], edit candidates)
-    is_settled = splitter.needs_split(rules, candidates[candidates_from..])
+    is_settled = shortlists.needs_split(rules, candidates[candidates_from..])
     if is_settled {
-      offer = splitter.best_offer(rules, carts, position, candidates[candidates_from..])
+      offer = shortlists.best_offer(rules, carts[position], candidates[candidates_from..])
       candidates.truncate(candidates_from)
       candidates.extend(offer)
     }

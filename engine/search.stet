@@ -115,14 +115,6 @@ pub simd fn Search.run(edit self, lines: [LineRow], taxes: Taxes, settled: Mask 
   }
 }
 
-// Returns a floor under the cost of each lane's offers, without trying any of them.
-pub simd fn Search.least_total(edit self, lines: [LineRow], taxes: Taxes) -> Row {
-  proved require @is_ready()
-
-  @start(lines, taxes)
-  @least_from(0, 0, lines, taxes)
-}
-
 // Makes the empty offer both the current one and the best.
 inline fn Search.start(edit self, lines: [LineRow], taxes: Taxes) {
   proved require @is_ready()

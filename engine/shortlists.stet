@@ -1,40 +1,30 @@
-// Settles the exclusions among a cart's candidates, where they make too many offers for the search.
+// Finds the cheapest offer for one cart, where there are too many for a block's search.
 //
-// The floor may stack promotions that exclude each other. The search goes in the rules' order, so
-// it would try every choice of the promotions before such a pair, and never find a floor high
-// enough to skip one. So the candidates are first split on a promotion, into a shortlist without it
-// and a shortlist without those that it excludes. Every permitted offer is on one of the two. Each
-// is split again, until the search can take it or its floor shows that it can't win.
+// The cart's candidates are split on a promotion, into a shortlist that's sure to have it and one
+// without it. Every permitted offer is on one of the two. Each is split again, until it's down to
+// one offer or its floor shows that it can't win.
+//
+// A promotion is ready if it can't follow any other of the shortlist's on its lines, as with most
+// deals. What it would take off is then known to the cent, so the floor loses nothing on it, and
+// can tell it from a rival that's only a few cents smaller.
 
 import ../pricing { Cart, Rules }
 import ./block { LineRow }
-import ./lanes { width }
-import ./search { Search }
+import ./candidates { Candidate, Cut, Cutter }
+import ./floor { Floor }
+import ./lanes { Mask, Row, width }
 import ./taxes { Taxes }
 import ./twins { without_twins }
 
-// Some of a cart's candidates, in order, and a floor under the cost of any offer from them.
-data Shortlist { promotions: List<Size>, least: F64 = 0.0 }
+// Up to this many offers, a block's search is quick even if it skips none.
+const max_offers = 4096
 
-// Any offer that has the promotion is on `kept`, and any other is on `dropped`.
-data Split { promotion: Size, kept: Shortlist, dropped: Shortlist }
+// With this many splits to try, it's little more work to price a likely offer too.
+const min_splits_to_guess = 12
 
-data Offer { total: F64, promotions: List<Size> }
-
-// The working memory for one cart. It's in every lane, and each lane has its own shortlist.
-pub type Splitter {
-  max_offers: Size,
-  lines: List<LineRow> = [],
-  taxes: Taxes = Taxes.new(),
-  search: Search = Search.new(),
-}
-
-// Up to `max_offers`, the search is left to itself, since it's quick even if it skips none.
-pub fn Splitter.new(max_offers: Size = 4096) -> Splitter { Splitter { max_offers } }
-
-// Tests whether some promotions have exclusions among them, and may make too many offers.
-pub fn Splitter.needs_split(self, rules: Rules, promotions: [Size]) -> Bool {
-  if promotions.size < @max_offers.bit_width() { return false }
+// Tests whether some promotions may make too many offers for a block's search.
+pub fn needs_split(rules: Rules, promotions: [Size]) -> Bool {
+  if promotions.size < max_offers.bit_width() { return false }
 
   // An offer has at most one from each group of promotions that all exclude each other.
   var groups = List<List<Size>>()
@@ -45,137 +35,66 @@ pub fn Splitter.needs_split(self, rules: Rules, promotions: [Size]) -> Bool {
 
   var offers = 1.0
   for group in groups { offers *= F64(group.size + 1) }
-  groups.size < promotions.size and offers > F64(@max_offers)
+  offers > F64(max_offers)
 }
 
-// Returns the promotions of the offer that the search would choose for the cart at a position.
-pub fn Splitter.best_offer(
-  edit self,
-  rules: Rules,
-  carts: [Cart],
-  position: Size,
-  candidates: [Size],
-) -> List<Size> {
-  block.load(edit @lines, carts, List<Size>.filled(width, position))
-  @taxes.load(@lines, rules.tax_classes)
-
-  useful = @without_idle(rules, without_twins(rules, carts[position], candidates))
-  var best = Offer { total: F64.infinity(), promotions: [] }
-  var waiting: List<Shortlist> = [Shortlist { promotions: useful }]
+// Returns the promotions of a cart's cheapest offer.
+pub fn best_offer(rules: Rules, cart: Cart, candidates: [Size]) -> List<Size> {
+  var splitter = Splitter.new(rules, cart, without_twins(rules, cart, candidates))
+  var waiting: List<Shortlist> = [splitter.everything()]
   while waiting.pop() is some(shortlist) {
-    if not shortlist.may_beat(best, rules) { continue }
-    if @needs_split(rules, shortlist.promotions) {
-      waiting.append(best_halves(@splits_of(rules, shortlist.promotions), best, rules))
-    } else {
-      found = @search_in(rules, shortlist)
-      if found.beats(best) { best = found }
-    }
+    if shortlist.may_beat(splitter.best, rules) { waiting.append(splitter.split(rules, shortlist)) }
   }
 
-  best.promotions
+  splitter.best.promotions
 }
 
-// Leaves out the promotions that take nothing off at list prices, and so are in no offer. A split
-// on those would only make two shortlists with the same offers.
-fn Splitter.without_idle(edit self, rules: Rules, candidates: [Size]) -> List<Size> {
-  var useful = List<Size>()
-  for group in candidates.chunks(width) {
-    @load(rules, group.map(promotion => Shortlist { promotions: [promotion] }))
-    @search.run(@lines, @taxes)
-    for k, promotion in group {
-      if @search.best.taken[0][k] > 0.0 { useful.push(promotion) }
-    }
-  }
-
-  useful
-}
-
-// Returns a split on each promotion that excludes another.
-fn Splitter.splits_of(edit self, rules: Rules, promotions: [Size]) -> List<Split> {
-  var splits = List<Split>()
-  for promotion in promotions {
-    kept = promotions.filter(other => other == promotion or rules.may_combine(promotion, other))
-    if kept.size == promotions.size { continue }
-    splits.push(Split {
-      promotion,
-      kept: Shortlist { promotions: kept },
-      dropped: Shortlist { promotions: promotions.filter(other => other != promotion) },
-    })
-  }
-
-  for first in 0..splits.size by width / 2 {
-    edit group = splits[first..min(first + width / 2, splits.size)]
-    @load(rules, group.flat_map(split => [split.kept, split.dropped]))
-    least = @search.least_total(@lines, @taxes)
-    for at, edit split in group {
-      split.kept.least = least[2 * at]
-      split.dropped.least = least[2 * at + 1]
-    }
-  }
-
-  splits
-}
-
-// Returns the halves of the split that raises the floor most, with the more hopeful one last. In a
-// tie it keeps the most hopeful promotion, and then the earliest, to come to a good offer soon.
-fn best_halves(splits: [Split], best: Offer, rules: Rules) -> List<Shortlist> {
-  chosen = splits.min_by(split => (-min(split.kept.least, split.dropped.least), split.kept.least))
-  Split { kept, dropped, .. } = chosen else panic("a shortlist is only split if it has exclusions")
-  var halves: List<Shortlist> = if dropped.least < kept.least {
-    [kept, dropped]
-  } else {
-    [dropped, kept]
-  }
-
-  // The other splits may have shown that no offer with their promotion can win.
-  for split in splits {
-    if split.kept.may_beat(best, rules) { continue }
-    for edit half in halves {
-      half.promotions.retain(promotion => promotion != split.promotion)
-    }
-  }
-
-  halves
-}
-
-fn Splitter.search_in(edit self, rules: Rules, shortlist: Shortlist) -> Offer {
-  @load(rules, [shortlist])
-  @search.run(@lines, @taxes)
-
-  var taken = List<Size>()
-  for slot, promotion in shortlist.promotions {
-    if @search.best.taken[slot][0] > 0.0 { taken.push(promotion) }
-  }
-
-  Offer { total: @search.best.total[0], promotions: taken }
-}
-
-simd fn Splitter.load(edit self, rules: Rules, shortlists: [Shortlist]) {
-  require shortlists.size <= width
-  claim @search.is_ready()
-
-  var slots = 0
-  for shortlist in shortlists { slots = max(slots, shortlist.promotions.size) }
-  @search.reset(slots)
-  for k, shortlist in shortlists {
-    invariant @search.is_ready() and every later in k..width { @search.is_unused(later) }
-
-    @search.add_cart(k, rules, shortlist.promotions)
-  }
-}
+data Offer { total: F64, promotions: List<Size> }
 
 // Tests whether this offer is cheaper than another, or ties and is first in dictionary order.
 fn Offer.beats(self, other: Offer) -> Bool {
   @total < other.total or (@total == other.total and @promotions < other.promotions)
 }
 
+// A candidate that hasn't been applied. If it's sure, those that it excludes have been removed.
+data Entry { slot: Size, promotion: Size, is_sure: Bool = false }
+
+inline fn Entry.combines_with(self, other: Entry, rules: Rules) -> Bool {
+  rules.may_combine(@promotion, other.promotion)
+}
+
+// The offers that have all of the applied promotions, and can have any of the entries.
+data Shortlist {
+  applied: List<Size>,
+  left: List<F64>,       // What those leave on each line.
+  entries: List<Entry>,  // In the rules' order.
+  least: F64,            // A floor under the cost of its offers.
+}
+
+fn Shortlist.has(self, promotion: Size) -> Bool {
+  @entries.any(entry => entry.promotion == promotion)
+}
+
+// Makes an entry sure, unless another has already excluded it.
+fn Shortlist.keep(edit self, promotion: Size, rules: Rules) {
+  edit entry = @entries.first_where(entry => entry.promotion == promotion) else return
+  entry.is_sure = true
+  @entries.retain(
+    other => other.promotion == promotion or rules.may_combine(promotion, other.promotion)
+  )
+}
+
+fn Shortlist.drop(edit self, promotion: Size) {
+  @entries.retain(entry => entry.promotion != promotion)
+}
+
 fn Shortlist.may_beat(self, best: Offer, rules: Rules) -> Bool {
   if @least != best.total { return @least < best.total }
 
   // To win a tie, an offer has to start as the best does, and then take an earlier promotion. One
-  // that just stops short of the best has already lost to it, in the search that found it.
+  // that just stops short of the best costs more, since the last promotion always saves something.
   var shared = 0
-  for promotion in @promotions {
+  for promotion in (@applied + @entries.map(entry => entry.promotion)).sorted() {
     next = best.promotions.get(shared) else return false
     if promotion > next { return false }
     if promotion == next {
@@ -186,4 +105,207 @@ fn Shortlist.may_beat(self, best: Offer, rules: Rules) -> Bool {
   }
 
   false
+}
+
+// An entry that's ready. Two of those that cover the same line always exclude each other.
+data Bid { entry: Entry, first_line: Size, cut: Cut }
+
+// A shortlist's entries, by whether they're ready.
+data Turns { ready: List<Bid> = [], later: List<Entry> = [] }
+
+// The floors under a shortlist's offers that have a promotion, and under those that don't.
+data Split { promotion: Size, kept: F64, dropped: F64 }
+
+// The working memory for one cart. It's in every lane, and each lane has half of a split.
+type Splitter {
+  lines: List<LineRow>,
+  taxes: Taxes,
+  candidates: List<Candidate>,
+  best: Offer = Offer { total: F64.infinity(), promotions: [] },
+  cutter: Cutter = Cutter.new(),
+  floor: Floor = Floor.new(),
+  left: List<Row> = [],         // The current shortlist's, in every lane.
+  combinable: List<Mask> = [],  // For each of its later entries, and each one before that.
+}
+
+fn Splitter.new(rules: Rules, cart: Cart, promotions: [Size]) -> Splitter {
+  var lines = List<LineRow>(), taxes = Taxes.new()
+  block.load(edit lines, [cart], [0; width])
+  taxes.load(lines, rules.tax_classes)
+  found = promotions.map(at => Candidate.new(at, rules.promotions[at], lines))
+  Splitter { lines, taxes, candidates: found }
+}
+
+fn Splitter.everything(self) -> Shortlist {
+  Shortlist {
+    applied: [],
+    left: @lines.map(line => line.listed[0]),
+    entries: List.filled_by(@candidates.size, slot => Entry {
+      slot,
+      promotion: @candidates[slot].promotion,
+    }),
+    least: 0.0,
+  }
+}
+
+// Returns the parts of a shortlist that may still win, with the more hopeful one last.
+fn Splitter.split(edit self, rules: Rules, take shortlist: Shortlist) -> List<Shortlist> {
+  turns = @advance(rules, edit shortlist)
+  if shortlist.entries.is_empty() {
+    @consider(shortlist)
+    return []
+  }
+
+  splits = @splits_of(rules, shortlist, turns)
+  if splits.size >= min_splits_to_guess { @guess(rules, shortlist, splits) }
+
+  // A split with a half that can't win settles its promotion.
+  var open = List<Split>()
+  for split in splits {
+    shortlist.least = max(shortlist.least, min(split.kept, split.dropped))
+    if split.dropped > @best.total {
+      if not shortlist.has(split.promotion) { return [] }
+      shortlist.keep(split.promotion, rules)
+    } else if split.kept > @best.total {
+      shortlist.drop(split.promotion)
+    } else {
+      open.push(split)
+    }
+  }
+
+  // The best split raises the floor most. In a tie it keeps the most hopeful promotion, and then
+  // the earliest, to come to a good offer soon.
+  open.retain(split => shortlist.has(split.promotion))
+  chosen =
+    open.min_by(split => (-min(split.kept, split.dropped), split.kept)) else return [shortlist]
+  var kept = Shortlist { ..shortlist, least: max(shortlist.least, chosen.kept) }
+  var dropped = Shortlist { ..shortlist, least: max(shortlist.least, chosen.dropped) }
+  kept.keep(chosen.promotion, rules)
+  dropped.drop(chosen.promotion)
+  if chosen.dropped < chosen.kept { [kept, dropped] } else { [dropped, kept] }
+}
+
+// Applies each sure entry that's ready, and removes any that's ready but takes nothing off. Returns
+// the rest.
+fn Splitter.advance(edit self, rules: Rules, edit shortlist: Shortlist) -> Turns {
+  var entries = List<Entry>(), turns = Turns {}
+  for entry in shortlist.entries {
+    candidate = @candidates[entry.slot]
+    may_follow = entries.any(earlier => {
+      candidate.shares_a_line(@candidates[earlier.slot]) and entry.combines_with(earlier, rules)
+    })
+
+    if may_follow {
+      turns.later.push(entry)
+      entries.push(entry)
+      continue
+    }
+
+    cut = @cutter.cut(candidate, @lines, shortlist.left)
+    if cut.amount == 0.0 { continue }
+    if entry.is_sure {
+      for at, line in candidate.covered { shortlist.left[line] = cut.left[at] }
+      shortlist.applied.push(entry.promotion)
+    } else {
+      turns.ready.push(Bid { entry, first_line: candidate.covered[0], cut })
+      entries.push(entry)
+    }
+  }
+
+  shortlist.entries = entries
+  turns
+}
+
+// Prices a shortlist that's down to one offer, and keeps that if it's the best so far.
+simd fn Splitter.consider(edit self, shortlist: Shortlist) {
+  @load(shortlist)
+  offer = Offer { total: @taxes.total(@lines, @left)[0], promotions: shortlist.applied.sorted() }
+  if offer.beats(@best) { @best = offer }
+}
+
+inline fn Splitter.load(edit self, shortlist: Shortlist) {
+  @left.clear()
+  for amount in shortlist.left { @left.push([amount; width]) }
+}
+
+// Prices the offer that takes the most hopeful promotions first, so that there's a total to beat.
+fn Splitter.guess(edit self, rules: Rules, take shortlist: Shortlist, splits: [Split]) {
+  for split in splits.sorted_by(split => (split.kept, -split.dropped)) {
+    shortlist.keep(split.promotion, rules)
+  }
+
+  _ = @advance(rules, edit shortlist)
+  @consider(shortlist)
+}
+
+// Returns a split on each entry that isn't sure.
+fn Splitter.splits_of(
+  edit self,
+  rules: Rules,
+  shortlist: Shortlist,
+  take turns: Turns,
+) -> List<Split> {
+  @load(shortlist)
+  turns.ready.sort_by_int(bid => bid.first_line)
+  @combinable.clear()
+  for at, entry in turns.later {
+    for earlier in turns.later[..at] {
+      @combinable.push(if entry.combines_with(earlier, rules) { 0xff } else { 0 })
+    }
+  }
+
+  var splits = List<Split>(), addable = List.filled(@candidates.size, Mask(0))
+  unsure = shortlist.entries.filter(entry => not entry.is_sure)
+  for group in unsure.chunks(width / 2) {
+    for entry in shortlist.entries { addable[entry.slot] = lanes_with(entry, group, rules) }
+    least = @floors_of(turns, addable)
+    for at, entry in group {
+      splits.push(Split {
+        promotion: entry.promotion,
+        kept: least[2 * at],
+        dropped: least[2 * at + 1],
+      })
+    }
+  }
+
+  splits
+}
+
+// Returns the floor under each lane's offers. `addable` has the lanes that may have each slot.
+simd fn Splitter.floors_of(edit self, turns: Turns, addable: [Mask]) -> Row {
+  @floor.reset(@left)
+
+  // An offer has at most one of the bids on a line, and so at most one of those that start on it.
+  for rivals in turns.ready.chunks_by(bid => bid.first_line) {
+    sum = @floor.sum
+    for bid in rivals {
+      slot = bid.entry.slot
+      @floor.allow_for_cut(bid.cut, addable[slot], @candidates[slot].covered, sum)
+    }
+  }
+
+  for at, entry in turns.later {
+    combinable = @combinable[at * (at - 1) / 2..][..at]
+    @floor.allow_for(@candidates[entry.slot].discount, addable[entry.slot], combinable, @lines)
+  }
+
+  @floor.total(@lines, @taxes)
+}
+
+// Returns the lanes that still have an entry, where each pair of them is split on one of a group.
+fn lanes_with(entry: Entry, group: [Entry], rules: Rules) -> Mask {
+  var found: Mask = 0
+  for at, other in group {
+    pair: Mask = if other.slot == entry.slot {
+      0b01
+    } else if other.combines_with(entry, rules) {
+      0b11
+    } else {
+      0b10
+    }
+
+    found |= pair << (2 * at)
+  }
+
+  found
 }

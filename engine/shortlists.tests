@@ -3,15 +3,13 @@ import ../pricing { Discount, Line, MultiBuy, Promotion, TaxClass, percent }
 import ../tests/plain
 import ../tests/shops { Scale, Shop }
 
-// With so low a limit, it splits on every exclusion, even in carts that the plain version can
-// price.
+// These carts have few enough offers for the plain version, so the package wouldn't split them.
 fn expect_same_as_plain(shop: Shop) {
   rules = Rules.new(shop.classes, shop.promotions)
-  var splitter = Splitter.new(max_offers: 1)
-  for at, cart in shop.carts {
+  for cart in shop.carts {
     var candidates = List<Size>()
     rules.conditions.find_met(cart, edit candidates)
-    expect splitter.best_offer(rules, shop.carts, at, candidates)
+    expect best_offer(rules, cart, candidates)
       == plain.price(shop.classes, shop.promotions, cart).offer.map(saving => saving.promotion)
   }
 }
@@ -23,6 +21,14 @@ test "splitting finds the plain version's offer" (seed: u32, scale: Scale) {
   }
 
   expect_same_as_plain(shop)
+}
+
+test "splitting finds the plain version's offer among rival deals" (seed: u32, scale: Scale) {
+  expect_same_as_plain(shops.regular_shop(seed, scale, carts: 3, max_lines: 6))
+}
+
+test "splitting finds the plain version's offer where leftover cents decide it" (seed: u32) {
+  expect_same_as_plain(shops.close_shop(seed, carts: 10, max_lines: 6))
 }
 
 test "a tie between shortlists goes to the first offer in dictionary order" (seed: u32) {
@@ -77,8 +83,7 @@ fn offer_with_pairs(deal: Discount, sale: Discount) -> List<Size> {
   )
 
   lines = List.filled_by(30, at => Line { unit_price: 999, tax_class: 0, tags: u64(1) << at })
-  var splitter = Splitter.new()
-  splitter.best_offer(rules, [Cart { lines }], 0, List<Size>.filled_by(61, at => at))
+  best_offer(rules, Cart { lines }, List<Size>.filled_by(61, at => at))
 }
 
 test "deals that take nothing off aren't split on" {
