@@ -185,8 +185,8 @@ fn Splitter.split(edit self, rules: Rules, take shortlist: Shortlist) -> List<Sh
   if chosen.dropped < chosen.kept { [kept, dropped] } else { [dropped, kept] }
 }
 
-// Applies each sure entry that's ready, and removes any that's ready but takes nothing off. Returns
-// the rest.
+// Applies each sure entry that's ready, and removes any that's ready but takes nothing off, or only
+// repeats an earlier one. Returns the rest.
 fn Splitter.advance(edit self, rules: Rules, edit shortlist: Shortlist) -> Turns {
   var entries = List<Entry>(), turns = Turns {}
   for entry in shortlist.entries {
@@ -206,7 +206,7 @@ fn Splitter.advance(edit self, rules: Rules, edit shortlist: Shortlist) -> Turns
     if entry.is_sure {
       for at, line in candidate.covered { shortlist.left[line] = cut.left[at] }
       shortlist.applied.push(entry.promotion)
-    } else {
+    } else if not turns.ready.any(bid => @can_replace(rules, shortlist, bid, entry, cut)) {
       turns.ready.push(Bid { entry, first_line: candidate.covered[0], cut })
       entries.push(entry)
     }
@@ -214,6 +214,26 @@ fn Splitter.advance(edit self, rules: Rules, edit shortlist: Shortlist) -> Turns
 
   shortlist.entries = entries
   turns
+}
+
+// Tests whether every offer with a ready entry could have an earlier bid in its place, and leave
+// the same on each line. Two different discounts often round to the same, and the earlier wins the
+// tie.
+inline fn Splitter.can_replace(
+  self,
+  rules: Rules,
+  shortlist: Shortlist,
+  bid: Bid,
+  entry: Entry,
+  cut: Cut,
+) -> Bool {
+  bid.cut == cut
+    and @candidates[bid.entry.slot].covered == @candidates[entry.slot].covered
+    and shortlist.entries.all(other => {
+      other == entry
+        or not entry.combines_with(other, rules)
+        or bid.entry.combines_with(other, rules)
+    })
 }
 
 // Prices a shortlist that's down to one offer, and keeps that if it's the best so far.

@@ -66,15 +66,15 @@ test "a promotion that's like an earlier one is kept wherever it could do better
   expect_same_as_plain(shop)
 }
 
-// Each of thirty products has two deals that exclude each other, and then there's a sale. The deals
-// have different caps, which they don't reach, so they aren't left out as twins.
+// Each of thirty products has two deals that exclude each other, and then there's a sale. The
+// second deal is capped at 99 cents, so neither is left out as a repeat of the other.
 fn offer_with_pairs(deal: Discount, sale: Discount) -> List<Size> {
   pairs = List.filled_by(60, at => Promotion {
     name: "p{at}",
     discount: deal,
     combines: :except(["p{at ^ 1}"]),
     line_tags: u64(1) << (at / 2),
-    max_discount: 1000 + at,
+    max_discount: 1000 - 901 * (at % 2),
   })
 
   rules = Rules.new(

@@ -15,7 +15,7 @@ fn main() {
     for seed in 0..40 {
       var rng = random.new(u32(seed))
       cart = close_deals.weekly_shop(edit rng)
-      if rules.price(cart) != close_deals.cheapest_nearby(deals, cart, reach: 6) {
+      if rules.price(cart) != close_deals.cheapest_nearby(deals, cart, reach: 11) {
         fail Mismatch { seed }
       }
     }

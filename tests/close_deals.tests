@@ -84,3 +84,16 @@ test "close deals don't hold up a cart with one tax class, however many of them 
   expect rules.price(cart).totals.total
     == plain.price_offer(classes, rules.promotions, cart, largest).totals.total
 }
+
+// At these prices 5% and 6% both round to three cents.
+test "deals that round to the same don't hold up a cart, and the earlier ones are taken" {
+  rules = Rules.new(classes, deals(40) + sales)
+  cart = one_of_each(40, at => 50 + at % 9, at => at % 3)
+  earlier_only = rules.promotions.map(deal => if deal.discount == :percent_off(6 * percent) {
+    Promotion { ..deal, line_tags: 0 }
+  } else {
+    deal
+  })
+
+  expect rules.price(cart) == Rules.new(classes, earlier_only).price(cart)
+}
