@@ -1,0 +1,80 @@
+// Times carts that are built to be hard, with up to 300 lines against up to 200 promotions. Each
+// has to be priced or refused in about five seconds, so run it on an idle machine like README.md's.
+
+import pricing { Cart, Line, Promotion, Rules, TaxClass, percent }
+import random { Rng }
+import ../tests/close_deals
+
+const max_time = 6s
+
+data TooSlow { carts: Int }
+
+// Each spends its work in a different place.
+type Store =
+  | few_vouchers
+  | many_vouchers
+  | close_rivals
+  | sparse_tangle
+  | dense_tangle
+  | tangled_deals
+
+fn promotions_of(store: Store, edit rng: Rng) -> List<Promotion> {
+  match store {
+    :few_vouchers => tangle(edit rng, 30, exclusions: 0.0, whole_cart: 1.0)
+    :many_vouchers => tangle(edit rng, 200, exclusions: 0.0, whole_cart: 1.0)
+    :sparse_tangle => tangle(edit rng, 200, exclusions: 0.05, whole_cart: 0.5)
+    :dense_tangle => tangle(edit rng, 200, exclusions: 0.5, whole_cart: 1.0)
+    :tangled_deals => tangle(edit rng, 200, exclusions: 0.05, whole_cart: 0.0)
+    :close_rivals => {
+      var rivals = close_deals.deals(60)
+      for at, edit deal in rivals { deal.discount = :amount_off(3 + at % 2) }
+      rivals + close_deals.sales
+    }
+  }
+}
+
+// Promotions of a few cents, where each pair has some chance of excluding each other.
+fn tangle(edit rng: Rng, count: Size, exclusions: F64, whole_cart: F64) -> List<Promotion> {
+  List.filled_by(count, at => Promotion {
+    name: "{at}",
+    discount: :amount_off(1 + rng.below(3)),
+    combines: :except(List.filled_by(at, other => "{other}").filter(_ => rng.chance(exclusions))),
+    line_tags: if rng.chance(whole_cart) { none } else { u64(1) << rng.below(60) },
+  })
+}
+
+fn time_of(store: Store, size: Size, class_count: Size, max_price: Int) -> Duration {
+  var rng = random.new(1)
+  classes = List.filled_by(class_count, at => TaxClass {
+    rate: at * 50 * percent / class_count,
+    is_included: false,
+  })
+
+  rules = Rules.new(classes, promotions_of(store, edit rng))
+  cart = Cart {
+    lines: List.filled_by(size, at => Line {
+      unit_price: max_price - rng.below(max_price / 2),
+      tax_class: at % class_count,
+      tags: u64(1) << (at % 60),
+    }),
+  }
+
+  start = Clock.monotonic()
+  outcome = "{rules.price(cart).totals.total}" catch reason { "{reason}" }
+  time = Clock.monotonic() - start
+  Console.print("{store}, {size} lines, {class_count} classes: {time}, {outcome}")
+  time
+}
+
+fn main() {
+  var too_slow = 0
+  for store in Store.all {
+    for size in [4, 20, 64, 300] {
+      for (class_count, max_price) in [(3, 1000), (3, 100_000_000_000), (300, 1000)] {
+        if time_of(store, size, class_count, max_price) > max_time { too_slow += 1 }
+      }
+    }
+  }
+
+  if too_slow > 0 { fail TooSlow { carts: too_slow } }
+}
