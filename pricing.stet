@@ -8,6 +8,7 @@ import ./engine/combinable { Combinable }
 import ./engine/drafts { Page }
 import ./engine/eligibility { Conditions }
 import ./engine/pages { PageBits }
+import ./engine/shortlists
 import ./shortcut/layout { Layout }
 import ./shortcut/pricer { Store }
 
@@ -21,6 +22,10 @@ pub type Quantity = Int where it >= 1
 // The most that a cart may cost at list prices, and the most units that it may hold. That's a
 // trillion dollars, and beyond it the vector arithmetic wouldn't be exact.
 pub const cart_limit = 100_000_000_000_000
+
+// The most steps of work that go into finding one cart's cheapest offer, before the cart is refused
+// as too hard. engine/work.stet says what they count.
+pub const work_limit = 3_000_000_000
 
 pub data Line {
   quantity: Quantity = 1,
@@ -51,16 +56,16 @@ InvalidCart is Shown {
 
 // Prices one cart, as at checkout.
 pub fn Rules.price(self, cart: Cart) -> Receipt fails CartError {
-  claim succeeds == @can_price(cart)
+  claim if succeeds { @can_price(cart) }
   claim if fails reason { @refuses(cart, reason) }
   claim if succeeds { adds_up(cart, result.totals, result.lines) }
 
   pages.price_cart(self, cart)
 }
 
-// Prices a batch of carts, on all cores. If any is invalid, it fails with the first of those.
+// Prices a batch of carts, on all cores. If any is refused, it fails with the first of those.
 pub fn Rules.price_all(self, carts: [Cart]) -> Receipts fails InvalidCart {
-  claim succeeds == @can_price_all(carts)
+  claim if succeeds { @can_price_all(carts) }
   claim if fails invalid { @is_first_invalid(carts, invalid.position, invalid.reason) }
   claim if succeeds { result.size == carts.size }
   claim if succeeds {

@@ -55,6 +55,7 @@ pub type Rules {
   internal conditions: Conditions,
   internal readonly shortcut: Store,
   internal readonly pairs: Combinable,
+  internal max_work: Int = work_limit,  // Only tests lower it.
 }
   claim @pairs.count == @promotions.size and is_table_of(@promotions, @pairs.cells, @pairs.count)
   claim @shortcut.catalog.class_count <= @tax_classes.size
@@ -168,13 +169,15 @@ internal fn Rules.may_combine(self, first: Int, second: Int) -> Bool {
   @pairs.get(first, second)
 }
 
-pub type CartError = unknown_tax_class(Size) | too_large
+// The first two make a cart invalid. One that's too hard is valid, but ran into `work_limit`.
+pub type CartError = unknown_tax_class(Size) | too_large | too_hard
 
 CartError is Shown {
   fn text(self) -> Text {
     match self {
       :unknown_tax_class(class) => "there's no tax class {class}"
       :too_large => "a cart can have at most {cart_limit.with_commas()} cents, and as many units"
+      :too_hard => "the cart's cheapest offer is too hard to find"
     }
   }
 }
@@ -187,19 +190,21 @@ pub spec fn Cart.is_valid(self, class_count: Int) -> Bool {
     and @lines.sum(line => line.quantity) <= cart_limit
 }
 
+// The cart is valid, so it's priced unless it's too hard.
 pub spec fn Rules.can_price(self, cart: Cart) -> Bool { cart.is_valid(@tax_classes.size) }
 
 pub spec fn Rules.can_price_all(self, carts: [Cart]) -> Bool {
   every cart in carts { @can_price(cart) }
 }
 
-// The cart is invalid, and this is one of the reasons why.
+// The reason is true of the cart. Only a valid cart can be too hard.
 pub spec fn Rules.refuses(self, cart: Cart, reason: CartError) -> Bool {
   match reason {
     :unknown_tax_class(class) =>
       class >= @tax_classes.size and cart.lines.any(line => line.tax_class == class)
     :too_large =>
       cart.list_cost() > cart_limit or cart.lines.sum(line => line.quantity) > cart_limit
+    :too_hard => @can_price(cart) and shortlists.best_offer(self, cart) is none
   }
 }
 
@@ -207,7 +212,8 @@ pub spec fn Rules.is_first_invalid(self, carts: [Cart], at: Int, reason: CartErr
   0 <= at < carts.size and @refuses(carts[at], reason) and @can_price_all(carts[..at])
 }
 
-// Returns a cart's cost at list prices. It fails for just the carts that these rules can't price.
+// Returns a cart's cost at list prices. It fails for just the carts that are invalid, and doesn't
+// foresee that one is too hard.
 pub fn Rules.subtotal(self, cart: Cart) -> Cents fails CartError {
   claim never panics
   claim if succeeds { result == cart.list_cost() }

@@ -79,7 +79,7 @@ fn price_sheet(rules: Rules, carts: [Cart], edit trials: Trials, edit draft: Dra
 
 // Prices one cart, without the work of laying out a page.
 pub fn price_cart(rules: Rules, cart: Cart) -> Receipt fails CartError {
-  claim succeeds == rules.can_price(cart)
+  claim if succeeds { rules.can_price(cart) }
   claim if fails reason { rules.refuses(cart, reason) }
   claim if succeeds { adds_up(cart, result.totals, result.lines) }
 
@@ -126,7 +126,8 @@ pub fn price_by_search(rules: Rules, carts: [Cart], positions: [Size]) -> Search
     rules.conditions.find_met(carts[position], edit candidates)
     is_settled = shortlists.needs_split(rules, candidates[candidates_from..])
     if is_settled {
-      offer = shortlists.best_offer(rules, carts[position], candidates[candidates_from..])
+      offer = shortlists.best_offer(rules, carts[position])
+        else fail InvalidCart { position, reason: :too_hard }
       candidates.truncate(candidates_from)
       candidates.extend(offer)
     }

@@ -15,6 +15,7 @@ import ./floor { Floor }
 import ./lanes { Mask, Row, width }
 import ./taxes { Taxes }
 import ./twins { without_twins }
+import ./work { Allowance, OutOfWork }
 
 // Up to this many offers, a block's search is quick even if it skips none.
 const max_offers = 4096
@@ -38,12 +39,16 @@ pub fn needs_split(rules: Rules, promotions: [Size]) -> Bool {
   offers > F64(max_offers)
 }
 
-// Returns the promotions of a cart's cheapest offer.
-pub fn best_offer(rules: Rules, cart: Cart, candidates: [Size]) -> List<Size> {
-  var splitter = Splitter.new(rules, cart, without_twins(rules, cart, candidates))
+// Returns the promotions of a valid cart's cheapest offer, or none if that isn't settled within the
+// limit on work. It starts afresh for each cart, so no other can make a difference.
+pub fn best_offer(rules: Rules, cart: Cart) -> List<Size>? {
+  var qualified = List<Size>()
+  rules.conditions.find_met(cart, edit qualified)
+  var splitter = Splitter.new(rules, cart, without_twins(rules, cart, qualified))
   var waiting: List<Shortlist> = [splitter.everything()]
   while waiting.pop() is some(shortlist) {
-    if shortlist.may_beat(splitter.best, rules) { waiting.append(splitter.split(rules, shortlist)) }
+    if not shortlist.may_beat(splitter.best, rules) { continue }
+    waiting.append(splitter.split(rules, shortlist) catch OutOfWork {} { return none })
   }
 
   splitter.best.promotions
@@ -121,6 +126,7 @@ type Splitter {
   lines: List<LineRow>,
   taxes: Taxes,
   candidates: List<Candidate>,
+  work: Allowance,
   best: Offer = Offer { total: F64.infinity(), promotions: [] },
   cutter: Cutter = Cutter.new(),
   floor: Floor = Floor.new(),
@@ -133,7 +139,7 @@ fn Splitter.new(rules: Rules, cart: Cart, promotions: [Size]) -> Splitter {
   block.load(edit lines, [cart], [0; width])
   taxes.load(lines, rules.tax_classes)
   found = promotions.map(at => Candidate.new(at, rules.promotions[at], lines))
-  Splitter { lines, taxes, candidates: found }
+  Splitter { lines, taxes, candidates: found, work: Allowance.new(rules.max_work) }
 }
 
 fn Splitter.everything(self) -> Shortlist {
@@ -188,6 +194,7 @@ fn Splitter.split(edit self, rules: Rules, take shortlist: Shortlist) -> List<Sh
 // Applies each sure entry that's ready, and removes any that's ready but takes nothing off, or only
 // repeats an earlier one. Returns the rest.
 fn Splitter.advance(edit self, rules: Rules, edit shortlist: Shortlist) -> Turns {
+  @work.pay_for_shortlist(@candidates.size, shortlist.entries.size, @lines.size)
   var entries = List<Entry>(), turns = Turns {}
   for entry in shortlist.entries {
     candidate = @candidates[entry.slot]
@@ -201,6 +208,7 @@ fn Splitter.advance(edit self, rules: Rules, edit shortlist: Shortlist) -> Turns
       continue
     }
 
+    @work.pay_for_cut(candidate.covered.size)
     cut = @cutter.cut(candidate, @lines, shortlist.left)
     if cut.amount == 0.0 { continue }
     if entry.is_sure {
@@ -238,6 +246,7 @@ inline fn Splitter.can_replace(
 
 // Prices a shortlist that's down to one offer, and keeps that if it's the best so far.
 simd fn Splitter.consider(edit self, shortlist: Shortlist) {
+  @work.pay_for_total(@lines.size, @taxes.class_count())
   @load(shortlist)
   offer = Offer { total: @taxes.total(@lines, @left)[0], promotions: shortlist.applied.sorted() }
   if offer.beats(@best) { @best = offer }
@@ -276,7 +285,10 @@ fn Splitter.splits_of(
 
   var splits = List<Split>(), addable = List.filled(@candidates.size, Mask(0))
   unsure = shortlist.entries.filter(entry => not entry.is_sure)
+  cut_lines = turns.ready.sum(bid => bid.cut.left.size)
   for group in unsure.chunks(width / 2) {
+    @work.pay_for_floor(@lines.size, shortlist.entries.size, cut_lines, turns.later.size)
+    @work.pay_for_total(@lines.size, @taxes.class_count())
     for entry in shortlist.entries { addable[entry.slot] = lanes_with(entry, group, rules) }
     least = @floors_of(turns, addable)
     for at, entry in group {

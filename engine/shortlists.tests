@@ -7,9 +7,7 @@ import ../tests/shops { Scale, Shop }
 fn expect_same_as_plain(shop: Shop) {
   rules = Rules.new(shop.classes, shop.promotions)
   for cart in shop.carts {
-    var candidates = List<Size>()
-    rules.conditions.find_met(cart, edit candidates)
-    expect best_offer(rules, cart, candidates)
+    expect best_offer(rules, cart)
       == plain.price(shop.classes, shop.promotions, cart).offer.map(saving => saving.promotion)
   }
 }
@@ -29,6 +27,17 @@ test "splitting finds the plain version's offer among rival deals" (seed: u32, s
 
 test "splitting finds the plain version's offer where leftover cents decide it" (seed: u32) {
   expect_same_as_plain(shops.close_shop(seed, carts: 10, max_lines: 6))
+}
+
+test "a cart that's short of work gets no offer, and never a dearer one" (seed: u32) {
+  shop = shops.close_shop(seed, carts: 1, max_lines: 6)
+  cart = shop.carts[0]
+  var rules = Rules.new(shop.classes, shop.promotions)
+  rules.max_work = 0
+  expect best_offer(rules, cart) is none
+  while best_offer(rules, cart) is none { rules.max_work += 100 + rules.max_work / 10 }
+  expect best_offer(rules, cart)
+    == plain.price(shop.classes, shop.promotions, cart).offer.map(saving => saving.promotion)
 }
 
 test "a tie between shortlists goes to the first offer in dictionary order" (seed: u32) {
@@ -68,7 +77,7 @@ test "a promotion that's like an earlier one is kept wherever it could do better
 
 // Each of thirty products has two deals that exclude each other, and then there's a sale. The
 // second deal is capped at 99 cents, so neither is left out as a repeat of the other.
-fn offer_with_pairs(deal: Discount, sale: Discount) -> List<Size> {
+fn offer_with_pairs(deal: Discount, sale: Discount) -> List<Size>? {
   pairs = List.filled_by(60, at => Promotion {
     name: "p{at}",
     discount: deal,
@@ -83,7 +92,7 @@ fn offer_with_pairs(deal: Discount, sale: Discount) -> List<Size> {
   )
 
   lines = List.filled_by(30, at => Line { unit_price: 999, tax_class: 0, tags: u64(1) << at })
-  best_offer(rules, Cart { lines }, List<Size>.filled_by(61, at => at))
+  best_offer(rules, Cart { lines })
 }
 
 test "deals that take nothing off aren't split on" {

@@ -22,6 +22,8 @@ pub type Taxes { classes: List<ClassRow> = [], shares: List<Row> = [], losses: L
 
 pub fn Taxes.new() -> Taxes { Taxes {} }
 
+pub fn Taxes.class_count(self) -> Size { @classes.size }
+
 // Finds the classes that each cart uses, from its lowest to its highest.
 pub simd fn Taxes.load(edit self, lines: [LineRow], classes: [TaxClass]) {
   @classes.clear()

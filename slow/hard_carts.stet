@@ -14,6 +14,7 @@ type Store =
   | few_vouchers
   | many_vouchers
   | close_rivals
+  | few_offers
   | sparse_tangle
   | dense_tangle
   | tangled_deals
@@ -25,6 +26,11 @@ fn promotions_of(store: Store, edit rng: Rng) -> List<Promotion> {
     :sparse_tangle => tangle(edit rng, 200, exclusions: 0.05, whole_cart: 0.5)
     :dense_tangle => tangle(edit rng, 200, exclusions: 0.5, whole_cart: 1.0)
     :tangled_deals => tangle(edit rng, 200, exclusions: 0.05, whole_cart: 0.0)
+    :few_offers => {
+      // This has nearly as many offers as a block's search takes, and it can skip few of them.
+      var rivals = tangle(edit rng, 196, exclusions: 1.0, whole_cart: 1.0)
+      rivals + List.filled_by(4, at => Promotion { ..rivals[0], name: "stacked {at}" })
+    }
     :close_rivals => {
       var rivals = close_deals.deals(60)
       for at, edit deal in rivals { deal.discount = :amount_off(3 + at % 2) }

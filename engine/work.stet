@@ -1,0 +1,42 @@
+// Counts the work that goes into settling a cart's offer, so that it can be stopped at a limit.
+//
+// The count depends only on the cart and the rules. Each job is paid for before it's done, at about
+// a step for each nanosecond that it takes on README.md's machine, which slow/hard_carts.stet
+// checks. Changing these prices changes which carts are refused.
+
+pub data OutOfWork {}
+
+pub type Allowance { steps: Int }
+
+pub fn Allowance.new(steps: Int) -> Allowance { Allowance { steps } }
+
+fn Allowance.spend(edit self, steps: Int) fails OutOfWork {
+  if steps > @steps { fail OutOfWork {} }
+  @steps -= steps
+}
+
+// Lines past the first hundred count double, since they don't fit in the fastest cache.
+fn pass_over(lines: Size) -> Int { lines + max(lines - 100, 0) }
+
+// Sorting out a shortlist compares each two of its entries.
+pub fn Allowance.pay_for_shortlist(edit self, candidates: Size, entries: Size, lines: Size)
+    fails OutOfWork {
+  @spend(300 + 10 * candidates + 3 * entries * entries + 2 * pass_over(lines))
+}
+
+// On more lines, placing the leftover cents takes more passes, up to a point.
+pub fn Allowance.pay_for_cut(edit self, lines: Size) fails OutOfWork {
+  @spend(100 + (15 + min(lines, 64) / 2) * pass_over(lines))
+}
+
+pub fn Allowance.pay_for_total(edit self, lines: Size, classes: Size) fails OutOfWork {
+  @spend(100 + classes * (20 + 2 * pass_over(lines)))
+}
+
+// `cut_lines` is how many lines the ready entries cover between them.
+pub fn Allowance.pay_for_floor(edit self, lines: Size, entries: Size, cut_lines: Size, later: Size)
+    fails OutOfWork {
+  @spend(
+    20 * entries + 2 * cut_lines + later * (50 + later / 2) + (5 + 8 * later) * pass_over(lines)
+  )
+}
