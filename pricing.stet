@@ -8,7 +8,6 @@ import ./engine/combinable { Combinable }
 import ./engine/drafts { Page }
 import ./engine/eligibility { Conditions }
 import ./engine/pages { PageBits }
-import ./engine/shortlists
 import ./shortcut/layout { Layout }
 import ./shortcut/pricer { Store }
 

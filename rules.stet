@@ -204,7 +204,7 @@ pub spec fn Rules.refuses(self, cart: Cart, reason: CartError) -> Bool {
       class >= @tax_classes.size and cart.lines.any(line => line.tax_class == class)
     :too_large =>
       cart.list_cost() > cart_limit or cart.lines.sum(line => line.quantity) > cart_limit
-    :too_hard => @can_price(cart) and shortlists.best_offer(self, cart) is none
+    :too_hard => @can_price(cart) and pages.settle_alone(self, cart) is none
   }
 }
 

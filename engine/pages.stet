@@ -28,7 +28,7 @@ pub fn page_bits_for(batch_size: Size) -> PageBits {
 }
 
 // A cart that needs the search. Its candidates are the promotions that it qualifies for, or just
-// its best offer's if the splitter has settled that. They're a range in a list for the page.
+// its best offer's if that was settled beforehand. They're a range in a list for the page.
 data Task {
   cart: Size,
   subtotal: Cents,
@@ -126,7 +126,7 @@ pub fn price_by_search(rules: Rules, carts: [Cart], positions: [Size]) -> Search
     rules.conditions.find_met(carts[position], edit candidates)
     is_settled = shortlists.needs_split(rules, candidates[candidates_from..])
     if is_settled {
-      offer = shortlists.best_offer(rules, carts[position])
+      offer = settle_alone(rules, carts[position])
         else fail InvalidCart { position, reason: :too_hard }
       candidates.truncate(candidates_from)
       candidates.extend(offer)
@@ -165,6 +165,18 @@ pub fn price_by_search(rules: Rules, carts: [Cart], positions: [Size]) -> Search
 
   searched.carts.sort_by_int(((cart, _)) => cart)
   searched
+}
+
+// Returns the cheapest offer of a valid cart that has too many for a block, or none if it's too
+// hard.
+//
+// The rest of its sheet may be all that kept it from the shortcut, by using up the retrials or
+// widening the margins. That mustn't get it refused, so it first has a trial by itself.
+pub fn settle_alone(rules: Rules, cart: Cart) -> List<Size>? {
+  var trials = Trials.new()
+  _ = trials.price(rules.shortcut, [cart])
+  place = trials.places[0] else return shortlists.best_offer(rules, cart)
+  trials.receipts.promotions(place)
 }
 
 spec fn can_price_at(rules: Rules, carts: [Cart], at: Int) -> Bool {

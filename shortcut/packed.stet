@@ -126,7 +126,7 @@ pub fn Packed.beats(self, place: Place, other: Place) -> Bool {
   total < other_total or (total == other_total and @promotions(place) < @promotions(other))
 }
 
-fn Packed.promotions(self, place: Place) -> List<Size> {
+pub fn Packed.promotions(self, place: Place) -> List<Size> {
   var offer = List<Saving>()
   @copy_offer(place, edit offer)
   offer.map(taken => taken.promotion)

@@ -194,3 +194,18 @@ test "a sheet isn't affected by the carts that the one before it gave up on" {
   expect not trials.price(rules.shortcut, List.filled(300, close)).is_empty()
   expect trials.price(rules.shortcut, [close]) == []
 }
+
+// Otherwise a batch could price a cart that's refused as too hard by itself.
+test "a cart that takes the shortcut in a batch also takes it alone" (seed: u32, scale: Scale) {
+  shop = if seed % 2 == 0 {
+    shops.regular_shop(seed, scale, carts: 20, max_lines: 6)
+  } else {
+    shops.close_shop(seed, carts: 20, max_lines: 6)
+  }
+
+  rules = Rules.new(shop.classes, shop.promotions)
+  in_batch = declined(rules, shop.carts)
+  for at, cart in shop.carts {
+    expect in_batch.has(at) or declined(rules, [cart]).is_empty()
+  }
+}

@@ -5,6 +5,7 @@ import random
 import ../bench/orders
 import ../bench/supermarket
 import ../engine/pages
+import ../engine/shortlists
 import ../tests/plain
 import ../tests/shops { Scale }
 
@@ -20,13 +21,17 @@ fn compare(rules: Rules, carts: [Cart], stride: Int = 1) {
   }
 }
 
-// A weekly shop has too many offers for the plain version, so the search checks those.
+// A weekly shop has too many offers for the plain version, so the search and the splitter check
+// those.
 fn compare_with_search(rules: Rules, carts: [Cart], stride: Int) {
   receipts = rules.price_all(carts)
   sample = List<Size>.filled_by(carts.size / stride, at => at * stride)
   searched = pages.price_by_search(rules, carts, sample)
   for (cart, place) in searched.carts {
     if receipts.receipt(cart) != searched.page.receipt(place) { fail Mismatch { cart } }
+
+    offer = shortlists.best_offer(rules, carts[cart])
+    if offer != receipts.offer(cart).map(saving => saving.promotion) { fail Mismatch { cart } }
   }
 }
 

@@ -58,3 +58,35 @@ test "each cart of a batch has the whole limit to itself" (seed: u32) {
   receipts = rules.price_all(priced + priced.reversed())
   for at, cart in priced + priced.reversed() { expect receipts.receipt(at) == rules.price(cart) }
 }
+
+// The shortcut prices this cart by itself, though the splitter has no work to spend on it.
+test "a cart isn't refused because its batch has used up the shortcut's retrials" {
+  promotions = List.filled_by(13, at => Promotion {
+    name: "p{at}",
+    discount: :amount_off(if at < 5 { 1 } else { 50 }),
+    combines: :with_any,
+    line_tags: u64(1) << at,
+  })
+
+  rules = rules_with_limit(0, promotions + [sales[0]])
+  cart = one_of_each(13, at => 100 + at, at => at % 3)
+  receipt = rules.price(cart)
+  receipts = rules.price_all(List.filled(300, cart))
+  for at in 0..receipts.size { expect receipts.receipt(at) == receipt }
+}
+
+// The shortcut's margins allow for the tax classes of every cart in a block.
+test "a cart isn't refused because of its neighbors' tax classes" {
+  promotions = List.filled_by(13, at => Promotion {
+    name: "p{at}",
+    discount: :amount_off(6),
+    combines: :with_any,
+    line_tags: u64(1) << at,
+  })
+
+  var rules = Rules.new(List.filled(12, classes[1]), promotions)
+  rules.max_work = 0
+  cart = one_of_each(13, _ => 100, _ => 0)
+  neighbor = one_of_each(12, _ => 100, at => at)
+  expect rules.price_all([cart, neighbor]).receipt(0) == rules.price(cart)
+}
