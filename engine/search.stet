@@ -86,7 +86,7 @@ pub inline fn Search.add_cart(edit self, k: Lane, rules: Rules, candidates: [Siz
 
 // Leaves each cart's cheapest offer in `best`. In a `settled` lane that's known to be all of its
 // slots, which the walk comes to before it first turns back.
-pub simd fn Search.run(edit self, lines: [LineRow], taxes: Taxes, settled: Mask = 0) {
+pub simd fn Search.run(edit self, lines: [LineRow], taxes: Taxes, settled: Mask) {
   proved require @is_ready()
   claim @is_best_sound() and @has_table_of(old self)
 

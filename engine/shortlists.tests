@@ -53,6 +53,48 @@ test "a tie between shortlists goes to the first offer in dictionary order" (see
   expect_same_as_plain(shop)
 }
 
+// Deals on different lines can be applied out of the rules' order. The last one often makes a tie.
+test "a tie goes to the first offer, whichever of its deals were applied first" (seed: u32) {
+  var rng = random.new(seed)
+  deals = List.filled_by(7, at => Promotion {
+    name: "p{at}",
+    discount: :amount_off(1 + rng.below(20)),
+    combines: :except(List.filled_by(at, other => "p{other}").filter(_ => rng.chance(0.3))),
+    line_tags: u64(1) << rng.below(4),
+  })
+
+  sale = Promotion { name: "sale", discount: :percent_off(90 * percent), combines: :with_any }
+  carts = List.filled_by(5, _ => Cart {
+    lines: List.filled_by(4, at => Line {
+      unit_price: 20 + rng.below(30),
+      tax_class: 0,
+      tags: u64(1) << at,
+    }),
+  })
+
+  untaxed = TaxClass { rate: 0, is_included: false }
+  expect_same_as_plain(Shop { classes: [untaxed], promotions: deals + [sale], carts })
+}
+
+test "a rival that takes as much off is kept, if it takes that from other lines" {
+  rules = Rules.new(
+    [TaxClass { rate: 0, is_included: false }, TaxClass { rate: 10 * percent, is_included: false }],
+    [
+      Promotion { name: "a", discount: :amount_off(1100), combines: :with_none },
+      Promotion { name: "b", discount: :amount_off_each(100), combines: :with_none },
+    ],
+  )
+
+  cart = Cart {
+    lines: [
+      Line { unit_price: 20_000, tax_class: 0 },
+      Line { quantity: 10, unit_price: 200, tax_class: 1 },
+    ],
+  }
+
+  expect best_offer(rules, cart) == [1]
+}
+
 test "a promotion that's like an earlier one is kept wherever it could do better" (
   seed: u32,
   scale: Scale,
