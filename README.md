@@ -32,9 +32,9 @@ demo/main.stet is a longer example, which `stet build demo/main.stet -o tmp/demo
 | Call | What it does |
 |-|-|
 | `Rules.new(tax_classes, promotions)` | Prepares a store's rules. Stacked promotions apply in this order. |
-| `rules.price(cart)` | Returns a cart's totals, its offer and its priced lines. |
-| `rules.price_all(carts)` | Prices a batch on all cores. Read the result with `totals(i)`, `offer(i)`, `lines(i)` or `receipt(i)`. |
-| `rules.subtotal(cart)` | Returns the cost at list prices, or fails if the cart can't be priced. |
+| `rules.price(cart)` | Returns a cart's totals, its offer and its priced lines. It fails if the cart is invalid or too hard. |
+| `rules.price_all(carts)` | Prices a batch on all cores. Read the result with `totals(i)`, `offer(i)`, `lines(i)` or `receipt(i)`. It fails with the first cart that's refused for any reason. |
+| `rules.subtotal(cart)` | Returns the cost at list prices, or fails if the cart is invalid. It doesn't foresee that one is too hard. |
 | `line.unit_refund(unit)` | Returns what one unit of a priced line is worth, and the tax in that. |
 | `Returns.new(lines)`, `returns.refund(line, units)` | Pays out an order's returns, and refuses more units than were bought. |
 
@@ -50,7 +50,8 @@ that has had none back, since `units` has to be at least 1, and 0 panics.
 ## Speed and limits
 Everyday carts take a shortcut, sixteen at a time, one in each vector lane. It estimates each offer,
 and prices to the cent only those that rounding could make the cheapest (shortcut/margins.stet). Any
-other cart goes to a search, eight at a time. Both give the same receipts.
+other cart goes to a search, eight at a time, or by itself if it may have over 4,096 offers
+(engine/shortlists.stet). All give the same receipts.
 
 bench/replay.stet replays a supermarket's year: five million carts with 40 million lines, against
 fifty promotions. Build it with `stet build bench/replay.stet -o tmp/replay`. On four cores of an
@@ -64,7 +65,7 @@ Intel Xeon with AVX-512:
 | The same as the first, on one core | 1.0 s | 200 ns |
 | Reading every receipt on one core, with a refund for one in ten | 0.33 s | 65 ns |
 | One small cart by itself | | 1 to 2 µs |
-| A weekly shop that needs the search | | about 0.5 ms |
+| A weekly shop that needs the search | | about 0.1 ms |
 
 The carts take 1.5 GB and their receipts 1.9 GB, so pass a long history in pieces if memory is short.
 bench/unusual.stet times loads like the last two, and bench/main.stet a store whose promotions overlap.
@@ -82,19 +83,46 @@ promotion past the first thousand or so. For any cart:
   limits the vector arithmetic is exact. There are 64 tags for lines, and 64 for carts.
 - The search is always exact, and skips offers that can't win. A cart with 60 stacked promotions, a
   choice of two deals on each of 30 products, or a few exclusions anywhere among them, takes
-  milliseconds. Against the supermarket's promotions, 300 lines take up to 50 ms, and 8,000 take 8 s.
-- The time still doubles with each choice that's too close to call, and a call has no time limit. On a
-  cart of 40 lines, 14 pairs of rival deals that come to about the same take 3 s, and 17 take 30 s.
-  Exact repeats don't count, unless another promotion on those lines is listed between them. Dozens of
-  exclusions that are tangled together can be slow too.
+  milliseconds. Against the supermarket's promotions, 300 lines take 2 ms, and 8,000 take 0.1 s.
+- Against 5% or 6% off each of 60 groups and then two sales, a weekly shop in three tax classes
+  typically takes 0.3 to 3 ms. The slowest of 8,000 took 60 ms.
+- The time and memory that `Rules.new` takes grow with the square of the promotions. For 20,000 that's
+  3 s and about 400 MB.
+
+### Carts that are too hard
+A cart gets its cheapest offer or no receipt, and never a nearly cheapest one. If that offer isn't
+settled within `work_limit`, which is three billion steps, the cart is refused with
+`CartError.too_hard`. In a batch that's the `reason` of an `InvalidCart`. Steps count work and not time
+(engine/work.stet), so a cart is priced or refused alike on any machine, alone or in any batch.
+
+On the machine above, a cart of up to 300 lines against up to 200 promotions reaches the limit in 1.5 to
+4 s. A longer cart or a larger store may take longer. Each cart of a batch has the whole limit.
+
+A cart that takes the shortcut, or qualifies for at most 12 promotions, is never too hard. Others can be
+if they have many choices that are too close to call. That mostly takes lines with different rates of
+added tax, and later promotions whose leftover cents could fall on either. These were refused:
+- Sixty items at 1.00 in three tax classes, each with two deals that are a cent apart, and then two
+  sales. Forty such items take 60 ms, and refusals begin at about fifty.
+- 22 stacked vouchers of a cent or two on 60 lines in three tax classes, and 200 of a dollar on 300.
+- 200 small promotions whose exclusions are tangled together.
+- Some carts that 30 or more stacked promotions bring down to a few cents, even in one tax class.
+- 100,000 lines against the supermarket's promotions.
+
+Trying such a cart again gives the same answer. A checkout can tell the customer, and offer to split the
+order into smaller carts. Or it can price the cart against other `Rules` with fewer promotions, though
+that receipt is only the cheapest under those. A batch can be priced again without the cart that it names.
 
 ## What's proved, and what's tested
 The proofs are about calls that return. They don't rule out a panic, except in `Rules.subtotal` and
 `unit_refund`.
 
 **Proved of the package:**
-- `price`, `price_all` and `Rules.subtotal` refuse just the carts that are too large or have an unknown
-  tax class, and give a true reason. A batch names its first invalid cart. `Rules.subtotal` is right.
+- `price`, `price_all` and `Rules.subtotal` refuse every cart that's too large or has an unknown tax
+  class, and give a true reason. `Rules.subtotal` refuses no other, and is right.
+- `price` and `price_all` refuse a valid cart only as too hard, and only if the work on that cart alone
+  doesn't settle it. Which carts those are, and how long it takes, is only tested.
+- Every cart before the one that a batch names is valid. It's only tested that none of those is too
+  hard, and that a batch prices no cart that's too hard by itself.
 - Every receipt has its own cart's subtotal and number of lines, and those lines add up to its discount,
   its tax and its total. What's on each line, its quantity included, is only tested.
 - Refunding each unit of a priced line once, in any order, returns exactly what was paid for the line,
@@ -119,8 +147,9 @@ model/ states them in exact numbers, and tests are what tie them to the vector c
   they don't rule out gets priced.
 - In the plain version (tests/plain.stet), a discount's shares add up to it, each is within a cent of
   its exact value, no line goes below zero, and no promotion leaves less than one step of the search's
-  floor, on a line or in all. It's only tested that the vector code does the same, that the floor rightly
-  chains its steps, and that splitting a cart's promotions into shortlists never loses its best offer.
+  floor, on a line or in all. It's only tested that the vector code does the same, that the floor
+  rightly chains its steps and adds their tax, and that splitting a cart's promotions into shortlists
+  never loses its best offer.
 
 **Checked on every call,** with a panic if it fails: no amount is below zero, and a cart's lines come to
 the discount and the total that were worked out before any cent was placed.
@@ -133,6 +162,9 @@ follow, though claims do keep the package's limits within the range where they s
   up to the limits, or from a batch of a million. The supermarket's weekly shops have too many offers
   for the plain version, so a sample of those is compared with the search.
 - tests/crowds.tests has carts with billions of offers and a known answer, which have to finish in time.
+  test/close_shops.stet compares weekly shops that have close deals with every offer that's nearly as good.
+- tests/too_hard.tests refuses carts with a lower limit on work. slow/too_hard.stet has the real one, and
+  slow/hard_carts.stet times it. The gate runs neither, so build them with `stet build` and run them.
 - tests/promises.tests checks the receipts of both ways without using the plain version.
 - shortcut/margins.tests prices the offers that the margins rule out, and has carts that come within a
   tenth of a margin.

@@ -90,3 +90,11 @@ test "a cart isn't refused because of its neighbors' tax classes" {
   neighbor = one_of_each(12, _ => 100, at => at)
   expect rules.price_all([cart, neighbor]).receipt(0) == rules.price(cart)
 }
+
+// README.md offers this as a way out. The cart costs too much for the shortcut.
+test "a cart that qualifies for twelve promotions is never too hard" {
+  count = each(12, 13)
+  rules = rules_with_limit(0, List.filled_by(count, at => Promotion { ..sales[1], name: "p{at}" }))
+  cart = one_of_each(3, _ => 5_000_000, at => at)
+  expect (receipt_alone(rules, cart) is not none) == (count == 12)
+}
