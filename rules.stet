@@ -19,9 +19,21 @@ pub type Discount =
   | amount_off(Cents)
   | amount_off_each(Cents)  // From each unit.
   | buy_get(MultiBuy)
+  | mix_buy_get(MixBuyGet)
+  | mix_for_price(MixForPrice)
 
 // Within one line, each `buy` units that are paid for are followed by up to `free` that aren't.
 pub data MultiBuy { buy: Quantity, free: Quantity }
+
+// These two mix and match across lines. They line up the covered units by list price, dearest
+// first, and take up to `max_sets` sets from the front. The amount is spread over all the units in
+// sets.
+//
+// In this one, each `buy` units at full price are followed by up to `get` with `rate` off.
+pub data MixBuyGet { buy: Quantity, get: Quantity, rate: DiscountRate, max_sets: Quantity? = none }
+
+// Any `units` cost `price` together, if they list at more than that.
+pub data MixForPrice { units: Quantity, price: Cents, max_sets: Quantity? = none }
 
 // Two promotions may be in the same offer only if both allow it.
 pub type Combines = with_any | with_none | except(List<Text>)

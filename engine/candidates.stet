@@ -1,7 +1,7 @@
 // The promotions that one cart qualifies for, each with just the lines that it covers. A deal
 // seldom covers more than a few, so this is far quicker than applying it to a whole block.
 
-import ../pricing { Promotion }
+import ../pricing { Line, Promotion }
 import ./block { LineRow, make_room }
 import ./discounts { DiscountRow }
 import ./lanes { Row, width }
@@ -10,21 +10,24 @@ pub type Candidate {
   pub readonly promotion: Size,        // Its position in the rules.
   pub readonly discount: DiscountRow,  // It's in every lane.
   pub readonly covered: List<Size>,
+  on_covered: DiscountRow,  // The same, for a cart of just those lines.
   line_tags: u64?,
   covered_tags: u64,  // All the tags that its lines have.
 }
 
-// The cart has to be in the first lane, and have a line that the promotion covers.
-pub fn Candidate.new(position: Size, promotion: Promotion, lines: [LineRow]) -> Candidate {
-  var discount = DiscountRow.new(), covered = List<Size>(), covered_tags: u64 = 0
-  for k in 0..width { discount.set(k, promotion) }
-  for at, line in lines {
-    if not discount.covers(0, line) { continue }
-    covered.push(at)
-    covered_tags |= line.tags[0]
+pub fn Candidate.new(position: Size, promotion: Promotion, lines: [Line]) -> Candidate {
+  discount = DiscountRow.in_every_lane(promotion, lines)
+  covered = discount.covered_lines(0, lines)
+  var covered_tags: u64 = 0
+  for at in covered { covered_tags |= lines[at].tags }
+  Candidate {
+    promotion: position,
+    discount,
+    covered,
+    on_covered: discount.for_only(covered),
+    line_tags: promotion.line_tags,
+    covered_tags,
   }
-
-  Candidate { promotion: position, discount, covered, line_tags: promotion.line_tags, covered_tags }
 }
 
 pub inline fn Candidate.shares_a_line(self, other: Candidate) -> Bool {
@@ -56,6 +59,6 @@ pub simd fn Cutter.cut(edit self, candidate: Candidate, lines: [LineRow], left: 
   size = @lines.size
   make_room(edit @after, size)
   make_room(edit @scratch, size)
-  amount = candidate.discount.apply(@lines, @before, edit @after[..size], edit @scratch[..size])
+  amount = candidate.on_covered.apply(@lines, @before, edit @after[..size], edit @scratch[..size])
   Cut { amount: amount[0], left: @after[..size].map(amounts => amounts[0]) }
 }

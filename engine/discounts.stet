@@ -2,16 +2,23 @@
 // same kind, since every kind fits one formula: each line has a weight, and a capped fraction of
 // their sum is spread over them. No weight is more than what's left on its line, so no line goes
 // below zero.
+//
+// A mix and match weighs a line by its units in sets. Its amount comes from just the reduced ones,
+// less what the sets cost, so it's still no more than the weights.
 
-import ../pricing { Promotion, cart_limit, percent }
+import ../pricing { Line, Promotion, cart_limit, percent }
 import ./block { LineRow }
 import ./eligibility { Coverage }
-import ./lanes { Fraction, Lane, Row, row, width, zeros }
+import ./lanes { Fraction, Lane, Mask, Row, row, width, zeros }
+import ./sets { Mix }
 import ./spread { spread }
 
 // No discount can reach this.
 const unlimited = F64(cart_limit)
 const whole_rate = F64(100 * percent)
+
+// A line that has units in the sets of a mix and match, and the lanes where it does.
+data MemberRow { lanes: Mask, line: Size, in_sets: F64, reduced: F64 }
 
 // A promotion for each lane. Each field's default has no effect, and an unused lane covers no
 // lines.
@@ -25,12 +32,27 @@ pub type DiscountRow {
   buy: Row = zeros,
   free: Row = [1.0; width],
   has_multi_buy: Bool = false,
+
+  members: List<MemberRow> = [],
+  cost_of_sets: Row = zeros,
 }
 
 pub fn DiscountRow.new() -> DiscountRow { DiscountRow {} }
 
-// Puts a promotion in an unused lane.
-pub inline fn DiscountRow.set(edit self, k: Lane, promotion: Promotion) {
+// Puts a promotion in an unused lane, whose cart has these lines.
+pub inline fn DiscountRow.set(edit self, k: Lane, promotion: Promotion, lines: [Line]) {
+  @set_numbers(k, promotion)
+  if Mix.of(promotion.discount) is some(mix) { @make_sets(Mask(1) << k, mix, lines) }
+}
+
+pub fn DiscountRow.in_every_lane(promotion: Promotion, lines: [Line]) -> DiscountRow {
+  var discount = DiscountRow {}
+  for k in 0..width { discount.set_numbers(k, promotion) }
+  if Mix.of(promotion.discount) is some(mix) { discount.make_sets(0xff, mix, lines) }
+  discount
+}
+
+inline fn DiscountRow.set_numbers(edit self, k: Lane, promotion: Promotion) {
   @coverage.set(k, promotion.line_tags)
   if promotion.max_discount is some(cap) { @cap[k] = F64(cap) }
   match promotion.discount {
@@ -42,11 +64,54 @@ pub inline fn DiscountRow.set(edit self, k: Lane, promotion: Promotion) {
       @free[k] = F64(deal.free)
       @has_multi_buy = true
     }
+
+    // All of their weight comes from their members.
+    :mix_buy_get(deal) => {
+      @unit_cap[k] = 0.0
+      @rate[k] = F64(deal.rate)
+    }
+
+    :mix_for_price(_) => @unit_cap[k] = 0.0
+  }
+}
+
+// The lanes all have the same cart and promotion.
+fn DiscountRow.make_sets(edit self, chosen: Mask, mix: Mix, lines: [Line]) {
+  sets = mix.sets(lines, @covered_lines(chosen.trailing_zeros(), lines))
+  cost = F64(sets.count * (mix.price else 0))
+  @cost_of_sets = lanes.choose(chosen, [cost; width], @cost_of_sets)
+  for member in sets.members {
+    @members.push(MemberRow {
+      lanes: chosen,
+      line: member.line,
+      in_sets: F64(member.in_sets),
+      reduced: F64(member.reduced),
+    })
   }
 }
 
 pub inline fn DiscountRow.covers(self, k: Lane, line: LineRow) -> Bool {
   @coverage.has(k, line.tags[k])
+}
+
+// Returns the positions of the lines that a lane covers, in order.
+pub fn DiscountRow.covered_lines(self, k: Lane, lines: [Line]) -> List<Size> {
+  var covered = List<Size>()
+  for at, line in lines {
+    if @coverage.has(k, line.tags) { covered.push(at) }
+  }
+
+  covered
+}
+
+// Returns the same discount for a cart that has only the lines that it covers.
+pub fn DiscountRow.for_only(self, covered: [Size]) -> DiscountRow {
+  members = @members.map(member => MemberRow {
+    ..member,
+    line: covered.partition_point(line => line < member.line),
+  })
+
+  DiscountRow { ..self, members }
 }
 
 // Takes the discount off `before`, which is what's left on each line, and puts the result in
@@ -61,25 +126,34 @@ pub simd fn DiscountRow.apply(
   require before.size == lines.size, after.size == lines.size, scratch.size == lines.size
 
   whole = @weigh(lines, before, edit after)
-  amount = lanes.lesser(@uncapped(whole), @cap)
+  amount = lanes.lesser(@uncapped(@basis(whole, lines, before)), @cap)
   spread(amount, whole, edit after, edit scratch)
   for at, left in before { after[at] = row(k => left[k] - after[at][k]) }
   amount
 }
 
-// Works out the least that `apply` could leave on each line, if every line has at least `before`.
+// Works out the least that `apply` could leave on each line, if each has from `low` to `high`.
 //
 // From larger weights `apply` takes no larger a fraction than this does, apart from the half cent
 // that it may round up, which the extra cent here covers. And a line that starts higher can't end
 // lower, since each cent on it adds at most a cent to its share.
-pub inline fn DiscountRow.least_left(self, lines: [LineRow], before: [Row], edit after: [Row]) {
-  require before.size == lines.size, after.size == lines.size
+//
+// A mix and match can take a larger fraction from larger weights, and more off one line because of
+// what's left on another. So this spreads its amount at `high` over its weights at `low`.
+pub inline fn DiscountRow.least_left(
+  self,
+  lines: [LineRow],
+  low: [Row],
+  high: [Row],
+  edit after: [Row],
+) {
+  require low.size == lines.size, high.size == lines.size, after.size == lines.size
 
-  whole = @weigh(lines, before, edit after)
-  rounded = @uncapped(whole)
+  whole = @weigh(lines, low, edit after)
+  rounded = @uncapped(@basis(whole, lines, high))
   most = lanes.lesser(row(k => rounded[k] + 1.0), lanes.lesser(whole, @cap))
   fraction = Fraction.new(most, lanes.at_least_one(whole))
-  for at, left in before {
+  for at, left in low {
     (share, loss) = fraction.divide(after[at])
     after[at] = row(k => left[k] - share[k] - if loss[k] > 0.0 { 1.0 } else { 0.0 })
   }
@@ -103,14 +177,30 @@ pub inline fn DiscountRow.least_sum(
 
   low_sum = lanes.sum(low)
   spare = lanes.excess(sum, low_sum)
-  low_whole = @weigh(lines, low, edit scratch)
-  whole = lanes.lesser(row(k => low_whole[k] + spare[k]), @weigh(lines, high, edit scratch))
-  amount = lanes.lesser(@uncapped(whole), @cap)
+  low_basis = @basis(@weigh(lines, low, edit scratch), lines, low)
+  high_basis = @basis(@weigh(lines, high, edit scratch), lines, high)
+  basis = lanes.lesser(row(k => low_basis[k] + spare[k]), high_basis)
+  amount = lanes.lesser(@uncapped(basis), @cap)
   row(k => low_sum[k] + spare[k] - amount[k])
 }
 
-inline fn DiscountRow.uncapped(self, whole: Row) -> Row {
-  Fraction.new(@rate, [whole_rate; width]).rounded(whole)
+inline fn DiscountRow.uncapped(self, basis: Row) -> Row {
+  lanes.excess(Fraction.new(@rate, [whole_rate; width]).rounded(basis), @cost_of_sets)
+}
+
+// Returns what the amount is worked out from. For a mix and match that's what its reduced units are
+// worth, and for any other kind it's `whole`, the sum of the weights.
+inline fn DiscountRow.basis(self, whole: Row, lines: [LineRow], left: [Row]) -> Row {
+  if @members.is_empty() { return whole }
+
+  var sum = zeros, mixed: Mask = 0
+  for member in @members {
+    worth = member.worth_of(member.reduced, lines, left)
+    sum = row(k => sum[k] + worth[k])
+    mixed |= member.lanes
+  }
+
+  lanes.choose(mixed, sum, whole)
 }
 
 // Works out each line's weight, and returns their sum.
@@ -127,7 +217,19 @@ inline fn DiscountRow.weigh(self, lines: [LineRow], left: [Row], edit weights: [
     whole = row(k => whole[k] + weight[k])
   }
 
+  for member in @members {
+    weight = member.worth_of(member.in_sets, lines, left)
+    weights[member.line] = lanes.choose(member.lanes, weight, weights[member.line])
+    whole = row(k => whole[k] + weight[k])
+  }
+
   whole
+}
+
+// Returns some units' share of what's left on the line, rounded down. It's 0 in the other lanes.
+inline fn MemberRow.worth_of(self, units: F64, lines: [LineRow], left: [Row]) -> Row {
+  own_units = lanes.choose(@lanes, [units; width], zeros)
+  Fraction.new(own_units, lanes.at_least_one(lines[@line].quantity)).divide(left[@line]).0
 }
 
 inline fn DiscountRow.worth_of_free_units(self, quantity: Row, left: Row) -> Row {

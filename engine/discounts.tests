@@ -7,7 +7,7 @@ import ./block
 fn expect_same_as_plain(promotions: [Promotion], carts: [Cart]) {
   var lines = List<LineRow>(), discounts = DiscountRow.new()
   block.load(edit lines, carts, List<Size>.filled_by(carts.size, at => at))
-  for k, promotion in promotions { discounts.set(k, promotion) }
+  for k, promotion in promotions { discounts.set(k, promotion, carts[k].lines) }
 
   var after = List.filled(lines.size, zeros), scratch = List.filled(lines.size, zeros)
   taken = discounts.apply(lines, lines.map(line => line.listed), edit after, edit scratch)

@@ -90,7 +90,7 @@ pub simd fn Floor.allow_for(
 
   edit least = @scratch[..lines.size]
   @sum = lanes.choose(addable, discount.least_sum(lines, @left, @start, @sum, edit least), @sum)
-  discount.least_left(lines, @base, edit least)
+  discount.least_left(lines, @base, @start, edit least)
   for at, edit left in @left {
     left = lanes.choose(addable, lanes.lesser(least[at], left), left)
   }

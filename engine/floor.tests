@@ -12,7 +12,7 @@ test "no permitted offer leaves a line, or costs, less than the floor" (seed: u3
   floor.reset(lines.map(line => line.listed))
   for at, promotion in shop.promotions {
     var discount = DiscountRow.new()
-    for k in 0..width { discount.set(k, promotion) }
+    for k, cart in shop.carts { discount.set(k, promotion, cart.lines) }
     addable = lanes.mask(k => plain.qualifies(shop.carts[k], promotion))
     combinable = List.filled_by(at, earlier => lanes.mask(_ => rules.may_combine(at, earlier)))
     floor.allow_for(discount, addable, combinable, lines)
@@ -39,11 +39,11 @@ test "a step of the floor is the plain version's, from any amounts" (seed: u32, 
   shop = shops.shop(seed, scale, carts: width, max_lines: 5, max_promotions: width)
   var lines = List<LineRow>(), discount = DiscountRow.new()
   block.load(edit lines, shop.carts, List<Size>.filled_by(width, at => at))
-  for k, promotion in shop.promotions { discount.set(k, promotion) }
+  for k, promotion in shop.promotions { discount.set(k, promotion, shop.carts[k].lines) }
 
   low = lines.map(line => drawn_up_to(edit rng, line.listed))
   var least = copy low
-  discount.least_left(lines, low, edit least)
+  discount.least_left(lines, low, lines.map(line => line.listed), edit least)
   for k, promotion in shop.promotions {
     bought = shop.carts[k].lines
     own = low[..bought.size].map(amounts => Int(amounts[k]))
@@ -67,7 +67,7 @@ test "a step of the floor's sum is the plain version's, from any amounts" (
   shop = shops.shop(seed, scale, carts: width, max_lines: 5, max_promotions: width)
   var lines = List<LineRow>(), discount = DiscountRow.new()
   block.load(edit lines, shop.carts, List<Size>.filled_by(width, at => at))
-  for k, promotion in shop.promotions { discount.set(k, promotion) }
+  for k, promotion in shop.promotions { discount.set(k, promotion, shop.carts[k].lines) }
 
   high = lines.map(line => drawn_up_to(edit rng, line.listed))
   low = high.map(amounts => drawn_up_to(edit rng, amounts))
@@ -92,8 +92,13 @@ test "slots past the 64th still stack" {
   first = each(62, 63, 64, 65, 127, 128)
   earlier: Mask = each(0, 1)
   var lines = List<LineRow>(), floor = Floor.new(), voucher = DiscountRow.new()
-  block.load(edit lines, [Cart { lines: [Line { unit_price: 1000, tax_class: 0 }] }], [0])
-  voucher.set(0, Promotion { name: "voucher", discount: :amount_off(100), combines: :with_any })
+  cart = Cart { lines: [Line { unit_price: 1000, tax_class: 0 }] }
+  block.load(edit lines, [cart], [0])
+  voucher.set(
+    0,
+    Promotion { name: "voucher", discount: :amount_off(100), combines: :with_any },
+    cart.lines,
+  )
 
   floor.reset([lines[0].listed])
   for slot in 0..first {

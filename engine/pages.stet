@@ -218,7 +218,7 @@ simd fn BlockPricer.price(
       @search.keeps_rules(done, rules, tasks[done].candidates(candidates))
     }
 
-    @search.add_cart(k, rules, task.candidates(candidates))
+    @search.add_cart(k, rules, carts[task.cart], task.candidates(candidates))
   }
 
   @search.run(@lines, @taxes, settled: lanes.mask(k => k < tasks.size and tasks[k].is_settled))

@@ -6,7 +6,7 @@
 // which lanes may have the current one. The walk is in dictionary order, and a tie goes to the
 // first.
 
-import ../pricing { Rules }
+import ../pricing { Cart, Rules }
 import ./block { LineRow, make_room }
 import ./discounts { DiscountRow }
 import ./floor { Floor }
@@ -59,7 +59,7 @@ pub inline fn Search.reset(edit self, slots: Size) {
 }
 
 // Gives a lane its candidates, as positions in the rules.
-pub inline fn Search.add_cart(edit self, k: Lane, rules: Rules, candidates: [Size]) {
+pub inline fn Search.add_cart(edit self, k: Lane, rules: Rules, cart: Cart, candidates: [Size]) {
   proved require @is_unused(k)
   claim @keeps_rules(k, rules, candidates) and @is_ready() == (old self).is_ready()
   claim every other in 0..width { other == k or @has_lane_of(old self, other) }
@@ -71,7 +71,7 @@ pub inline fn Search.add_cart(edit self, k: Lane, rules: Rules, candidates: [Siz
       at < slot * @slots.size or not has_lane(allowed, k)
     }
 
-    @slots[slot].set(k, rules.promotions[promotion])
+    @slots[slot].set(k, rules.promotions[promotion], cart.lines)
     @levels[0].addable[slot] |= lane
     prove every a in 0..slot {
       every b in 0..a { a * @slots.size + b < slot * @slots.size }

@@ -19,8 +19,8 @@ test "a settled lane gets all of its slots, while the lane beside it is searched
   block.load(edit lines, [cart], [0, 0])
   taxes.load(lines, classes)
   search.reset(50)
-  search.add_cart(0, rules, List<Size>.filled_by(50, at => at))
-  search.add_cart(1, rules, [0, 1, 50])
+  search.add_cart(0, rules, cart, List<Size>.filled_by(50, at => at))
+  search.add_cart(1, rules, cart, [0, 1, 50])
   search.run(lines, taxes, settled: 1)
 
   expect search.best.taken.all(taken => taken[0] == 2.0)

@@ -1,7 +1,7 @@
 // Makes the sets of a mix and match. They depend only on list prices, so a cart's are made once,
 // and hold for every offer. Units are counted a line at a time, however many it has.
 
-import ../pricing { Cents, Line, Quantity }
+import ../pricing { Cents, Discount, Line, Quantity }
 
 // Both kinds of mix and match in one form. A set has `paid` units, and then up to `reduced` more.
 pub data Mix {
@@ -9,6 +9,20 @@ pub data Mix {
   reduced: Quantity,
   price: Cents? = none,  // If there's one, a set has to be full and list at more than this.
   max_sets: Quantity? = none,
+}
+
+// Returns none for a discount of any other kind.
+pub inline fn Mix.of(discount: Discount) -> Mix? {
+  match discount {
+    :percent_off(_) | :amount_off(_) | :amount_off_each(_) | :buy_get(_) => none
+    :mix_buy_get(deal) => Mix { paid: deal.buy, reduced: deal.get, max_sets: deal.max_sets }
+    :mix_for_price(deal) => Mix {
+      paid: 0,
+      reduced: deal.units,
+      price: deal.price,
+      max_sets: deal.max_sets,
+    }
+  }
 }
 
 // A line that has units in sets, and how many of those are reduced.

@@ -138,7 +138,7 @@ fn Splitter.new(rules: Rules, cart: Cart, promotions: [Size]) -> Splitter {
   var lines = List<LineRow>(), taxes = Taxes.new()
   block.load(edit lines, [cart], [0; width])
   taxes.load(lines, rules.tax_classes)
-  found = promotions.map(at => Candidate.new(at, rules.promotions[at], lines))
+  found = promotions.map(at => Candidate.new(at, rules.promotions[at], cart.lines))
   Splitter { lines, taxes, candidates: found, work: Allowance.new(rules.max_work) }
 }
 

@@ -12,6 +12,7 @@ pub spec fn weight(promotion: Promotion, line: Line, left: Int) -> Int {
     :percent_off(_) | :amount_off(_) => left
     :amount_off_each(cents) => min(left, cents * line.quantity)
     :buy_get(deal) => left * free_units(line.quantity, deal.buy, deal.free) / line.quantity
+    :mix_buy_get(_) | :mix_for_price(_) => 0  // mixes.stet has these.
   }
 }
 

@@ -74,6 +74,8 @@ fn Rivals.set(edit self, department: Int, position: Size, deal: Promotion) {
       @buy.set(department, threshold(multi_buy.buy))
       @free.set(department, threshold(multi_buy.free))
     }
+
+    :mix_buy_get(_) | :mix_for_price(_) => panic("a mix and match is irregular")
   }
 }
 

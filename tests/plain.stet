@@ -4,6 +4,7 @@
 import pricing { Cart, Line, PricedLine, Promotion, Receipt, Saving, TaxClass, Totals }
 import ../model/floors { are_cuts, are_weights }
 import ../model/spreads { is_in_proportion }
+import ./plain_mixes
 
 const million = 1_000_000
 
@@ -42,9 +43,14 @@ fn allows(promotion: Promotion, other: Promotion) -> Bool {
   }
 }
 
-fn covers(promotion: Promotion, line: Line) -> Bool {
+pub fn covers(promotion: Promotion, line: Line) -> Bool {
   tags = promotion.line_tags else return true
   (line.tags & tags) != 0
+}
+
+// plain_mixes.stet has these two kinds, and their floor.
+pub fn is_mix(promotion: Promotion) -> Bool {
+  promotion.discount is :mix_buy_get(_) | :mix_for_price(_)
 }
 
 pub fn qualifies(cart: Cart, promotion: Promotion) -> Bool {
@@ -103,10 +109,12 @@ pub fn price_offer(
 // Returns what a promotion takes off each line, given what earlier ones have left on them.
 pub fn discounts(promotion: Promotion, lines: [Line], left: [Int]) -> List<Int> {
   require left.size == lines.size and left.all(amount => amount >= 0)
-  claim are_cuts(result, promotion, weigh(promotion, lines, left))
+  claim is_mix(promotion) or are_cuts(result, promotion, weigh(promotion, lines, left))
 
   // No line goes below zero.
   claim result.size == left.size and every at, cut in result { 0 <= cut <= left[at] }
+
+  if is_mix(promotion) { return plain_mixes.sets_of(promotion, lines).discounts(left) }
 
   weights = weigh(promotion, lines, left)
   amount = cap(promotion, uncapped(promotion, weights.sum()))
@@ -225,6 +233,8 @@ fn weight(promotion: Promotion, line: Line, left: Int) -> Int {
       free = line.quantity / group * deal.free + max(line.quantity % group - deal.buy, 0)
       scale(left, Int(free), line.quantity, :down)
     }
+
+    :mix_buy_get(_) | :mix_for_price(_) => panic("a mix and match is weighed by its sets")
   }
 }
 
@@ -234,6 +244,7 @@ fn uncapped(promotion: Promotion, whole: Int) -> Int {
   match promotion.discount {
     :percent_off(rate) => scale(whole, rate, million, :half_up)
     :amount_off(_) | :amount_off_each(_) | :buy_get(_) => whole
+    :mix_buy_get(_) | :mix_for_price(_) => panic("a mix and match goes by its sets")
   }
 }
 
@@ -282,6 +293,6 @@ pub fn spread(amount: Int, weights: [Int]) -> List<Int> {
   shares
 }
 
-fn scale(amount: Int, numerator: Int, denominator: Int, rounding: Round) -> Int {
+pub fn scale(amount: Int, numerator: Int, denominator: Int, rounding: Round) -> Int {
   amount.mul_div(numerator, denominator, rounding) else panic("the cart is within its limit")
 }

@@ -136,7 +136,7 @@ fn nudged(edit rng: Rng, original: Discount) -> Discount {
   match original {
     :percent_off(rate) => :percent_off(max(rate - 1000 * rng.below(3), 0))
     :amount_off(cents) | :amount_off_each(cents) => :amount_off(cents + rng.below(4))
-    :buy_get(_) => original
+    :buy_get(_) | :mix_buy_get(_) | :mix_for_price(_) => original
   }
 }
 
