@@ -1,4 +1,4 @@
-import ../pricing { Cart, Line, MultiBuy }
+import ../pricing { Cart, Line, MixBuyGet, MixForPrice, MultiBuy }
 import ../tests/plain
 import ../tests/shops { Scale }
 import ./block
@@ -31,6 +31,10 @@ test "a promotion's numbers can be too large for a float to hold exactly" {
     pricing.Discount.amount_off_each(large),
     pricing.Discount.buy_get(MultiBuy { buy: 1, free: large }),
     pricing.Discount.buy_get(MultiBuy { buy: large, free: large }),
+    pricing.Discount.mix_buy_get(MixBuyGet { buy: 1, get: large, rate: 333_333, max_sets: large }),
+    pricing.Discount.mix_buy_get(MixBuyGet { buy: large, get: large, rate: 100 * percent }),
+    pricing.Discount.mix_for_price(MixForPrice { units: large, price: 7 }),
+    pricing.Discount.mix_for_price(MixForPrice { units: cart_limit, price: large }),
   )
 
   promotion = Promotion { name: "large", discount, combines: :with_any, max_discount: large }

@@ -1,11 +1,16 @@
 import random
 import ../pricing { Cart, Line, Promotion }
 import ../tests/plain
+import ../tests/plain_mixes
 import ../tests/shops { Scale }
 import ./lanes { width }
 
 test "no permitted offer leaves a line, or costs, less than the floor" (seed: u32, scale: Scale) {
-  shop = shops.shop(seed, scale, carts: width, max_lines: 4, max_promotions: 6)
+  shop = each(
+    shops.shop(seed, scale, carts: width, max_lines: 4, max_promotions: 6),
+    shops.mixed_shop(seed, scale, carts: width, max_lines: 4, count: 4),
+  )
+
   rules = pricing.Rules.new(shop.classes, shop.promotions)
   var lines = List<LineRow>(), floor = Floor.new()
   block.load(edit lines, shop.carts, List<Size>.filled_by(width, at => at))
@@ -47,14 +52,17 @@ test "a step of the floor is the plain version's, from any amounts" (seed: u32, 
   for k, promotion in shop.promotions {
     bought = shop.carts[k].lines
     own = low[..bought.size].map(amounts => Int(amounts[k]))
-    expect least[..bought.size].map(amounts => amounts[k])
-      == plain.least_left(promotion, bought, own).map(amount => F64(amount))
-    expect plain.keeps_to_floor(
-      promotion,
-      bought,
-      own,
-      bought.map(line => line.quantity * line.unit_price),
-    )
+    listed: List<Int> = bought.map(line => line.quantity * line.unit_price)
+    found = least[..bought.size].map(amounts => amounts[k])
+    if plain.is_mix(promotion) {
+      sets = plain_mixes.sets_of(promotion, bought)
+      left = List.filled_by(own.size, at => if rng.chance(0.5) { own[at] } else { listed[at] })
+      expect found == sets.least_left(own, listed).map(amount => F64(amount))
+      expect sets.keeps_to_floor(own, listed, left)
+    } else {
+      expect found == plain.least_left(promotion, bought, own).map(amount => F64(amount))
+      expect plain.keeps_to_floor(promotion, bought, own, listed)
+    }
   }
 }
 
@@ -78,8 +86,14 @@ test "a step of the floor's sum is the plain version's, from any amounts" (
     bought = shop.carts[k].lines
     own_low = low[..bought.size].map(amounts => Int(amounts[k]))
     own_high = high[..bought.size].map(amounts => Int(amounts[k]))
-    expect least[k] == F64(plain.least_sum(promotion, bought, own_low, own_high, Int(sum[k])))
-    expect plain.keeps_to_sum(promotion, bought, own_low, own_high, Int(sum[k]), own_high)
+    if plain.is_mix(promotion) {
+      sets = plain_mixes.sets_of(promotion, bought)
+      expect least[k] == F64(sets.least_sum(own_low, own_high, Int(sum[k])))
+      expect sets.keeps_to_sum(own_low, own_high, Int(sum[k]), own_high)
+    } else {
+      expect least[k] == F64(plain.least_sum(promotion, bought, own_low, own_high, Int(sum[k])))
+      expect plain.keeps_to_sum(promotion, bought, own_low, own_high, Int(sum[k]), own_high)
+    }
   }
 }
 

@@ -53,6 +53,12 @@ fn main() {
       compare(Rules.new(shop.classes, shop.promotions), shop.carts)
     }
 
+    Console.print("shops with stacks of mix and match, at the scale {scale}")
+    for seed in 0..100 {
+      shop = shops.mixed_shop(u32(seed), scale, carts: 10, max_lines: 6, count: 9)
+      compare(Rules.new(shop.classes, shop.promotions), shop.carts)
+    }
+
     Console.print("shops that suit the shortcut, at the scale {scale}")
     for seed in 0..300 {
       shop = shops.regular_shop(u32(seed), scale, carts: 40, max_lines: 2 << (seed % 6))

@@ -60,6 +60,10 @@ test "carts with many offers match the plain version" (seed: u32, scale: Scale) 
   expect_same_as_plain(shop)
 }
 
+test "stacks of mix and match match the plain version" (seed: u32, scale: Scale) {
+  expect_same_as_plain(shops.mixed_shop(seed, scale, carts: 3, max_lines: 4, count: 7))
+}
+
 test "a batch of several pages matches the plain version" {
   expect_same_as_plain(
     shops.shop(1, :everyday, carts: 2 * sheet_size + 5, max_lines: 2, max_promotions: 3)

@@ -104,6 +104,37 @@ pub fn Sets.discounts(self, left: [Int]) -> List<Int> {
   plain.spread(@capped(@uncapped(@reduced_worths(left).sum())), @weights(left))
 }
 
+// Returns what the search's floor allows for the promotion to leave on each line.
+pub fn Sets.least_left(self, low: [Int], high: [Int]) -> List<Int> {
+  weights = @weights(low)
+  whole = weights.sum()
+  most = @capped(min(@uncapped(@reduced_worths(high).sum()) + 1, whole))
+  List.filled_by(low.size, at => low[at] - most_cut(most, weights[at], whole))
+}
+
+fn most_cut(amount: Int, weight: Int, whole: Int) -> Int {
+  if whole <= 0 { 0 } else { Int((i128(amount) * weight + whole - 1) / whole) }
+}
+
+// If earlier promotions left from `low` to `high` on each line, this one leaves at least the floor.
+pub fn Sets.keeps_to_floor(self, low: [Int], high: [Int], left: [Int]) -> Bool {
+  floor = @least_left(low, high)
+  cuts = @discounts(left)
+  every at, least in floor { least <= left[at] - cuts[at] }
+}
+
+// Returns what the search's floor allows for the promotion to leave on all the lines together.
+pub fn Sets.least_sum(self, low: [Int], high: [Int], sum: Int) -> Int {
+  spare = max(sum - low.sum(), 0)
+  worth = min(@reduced_worths(low).sum() + spare, @reduced_worths(high).sum())
+  low.sum() + spare - @capped(@uncapped(worth))
+}
+
+// If they also left at least `sum` in all, this one leaves at least the floor's sum.
+pub fn Sets.keeps_to_sum(self, low: [Int], high: [Int], sum: Int, left: [Int]) -> Bool {
+  @least_sum(low, high, sum) <= left.sum() - @discounts(left).sum()
+}
+
 fn Sets.weights(self, left: [Int]) -> List<Int> {
   List.filled_by(left.size, at => scale(left[at], @lines[at].in_sets, @lines[at].quantity, :down))
 }

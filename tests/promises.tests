@@ -1,15 +1,16 @@
 // What must never happen to a customer or a store. None of this uses the plain version, so it would
 // catch a mistake that the two versions share.
 
-import pricing { Cart, Line, Promotion, Receipt, Returns, Rules }
+import pricing { Cart, Discount, Line, Promotion, Receipt, Returns, Rules, TaxClass }
 import random
 import ./shops { Scale, Shop }
 
-// Most carts of the first kind of shop go to the search, and most of the second take the shortcut.
+// Most carts of the second kind of shop take the shortcut, and most of the others go to the search.
 fn small_shop(seed: u32, scale: Scale) -> Shop {
   each(
     shops.shop(seed, scale, carts: 4, max_lines: 6, max_promotions: 7),
     shops.regular_shop(seed, scale, carts: 4, max_lines: 6),
+    shops.mixed_shop(seed, scale, carts: 4, max_lines: 6, count: 4),
   )
 }
 
@@ -102,4 +103,68 @@ test "checkout and a replay agree" (seed: u32, scale: Scale) {
   shop = small_shop(seed, scale)
   rules = Rules.new(shop.classes, shop.promotions)
   expect receipts_of(shop) == shop.carts.map(cart => rules.price(cart))
+}
+
+// Prices untaxed lines against a mix and match alone. The other promotion covers none of them, and
+// is there to combine with, since the shortcut only takes a deal that combines with something.
+fn receipt_with(discount: Discount, line_tags: u64?, take lines: List<Line>) -> Receipt {
+  mix = Promotion { name: "mix", discount, combines: :with_any, line_tags }
+  other = Promotion { ..mix, name: "other", line_tags: 2 }
+  Rules.new([TaxClass { rate: 0, is_included: false }], [mix, other]).price(Cart { lines })
+}
+
+fn drawn_lines(seed: u32, scale: Scale) -> List<Line> {
+  lines = shops.shop(seed, scale, carts: 1, max_lines: 8).carts[0].lines
+  lines.map(line => Line { ..line, tax_class: 0 })
+}
+
+test "a mix and match takes as much off however its units are split or ordered" (
+  seed: u32,
+  scale: Scale,
+) {
+  var rng = random.new(seed), pieces = List<Line>()
+  discount = shops.mix(edit rng, scale)
+  line_tags: u64? = each(none, 1)
+  lines = drawn_lines(seed, scale)
+  for line in lines {
+    var rest: Int = line.quantity
+    while rest > 0 {
+      quantity = 1 + rng.below(rest)
+      pieces.push(Line { ..line, quantity })
+      rest -= quantity
+    }
+  }
+
+  rng.shuffle(edit pieces)
+  expect receipt_with(discount, line_tags, pieces).offer
+    == receipt_with(discount, line_tags, lines).offer
+}
+
+// A line that comes after enough dearer ones to fill the only set has no unit in it.
+test "a mix and match takes nothing from a line that's in no set" (seed: u32, scale: Scale) {
+  var rng = random.new(seed), discount = shops.mix(edit rng, scale)
+  var size = 0
+  match edit discount {
+    :mix_buy_get(deal) => {
+      deal.max_sets = 1
+      size = deal.buy + deal.get
+    }
+
+    :mix_for_price(deal) => {
+      deal.max_sets = 1
+      size = deal.units
+    }
+
+    else => panic("it's a mix and match")
+  }
+
+  line_tags: u64? = each(none, 1)
+  lines = drawn_lines(seed, scale)
+  covered = lines.filter(line => line_tags is none or (line.tags & 1) != 0)
+  for at, priced in receipt_with(discount, line_tags, lines).lines {
+    dearer = covered.filter(line => line.unit_price > lines[at].unit_price)
+    if dearer.sum(line => line.quantity) >= size or not covered.has(lines[at]) {
+      expect priced.discount == 0
+    }
+  }
 }

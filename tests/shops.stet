@@ -1,7 +1,8 @@
 // Makes up shops and their carts for the tests, with few enough values that things often collide.
 
 import pricing {
-  Cart, Combines, Discount, Line, MultiBuy, Promotion, TaxClass, cart_limit, percent,
+  Cart, Combines, Discount, Line, MixBuyGet, MixForPrice, MultiBuy, Promotion, TaxClass, cart_limit,
+  percent,
 }
 import random { Rng }
 
@@ -60,7 +61,7 @@ pub fn regular_shop(seed: u32, scale: Scale, carts: Size, max_lines: Size) -> Sh
     var sale = Promotion { ..promotion(edit rng, scale, at, 1), line_tags: none }
     if sale.combines is not :with_none {
       sale.combines = :except(["p{deal_count + rng.below(at - deal_count + 1)}"])
-      while sale.discount is :amount_off_each(_) | :buy_get(_) {
+      while sale.discount is not :percent_off(_) | :amount_off(_) {
         sale.discount = discount(edit rng, scale)
       }
     }
@@ -92,11 +93,9 @@ pub fn close_shop(seed: u32, carts: Size, max_lines: Size) -> Shop {
   for at in 0..rng.below(4) {
     line_tags = u64(1) << rng.below(2)
     rivals = promotions.filter(other => other.line_tags == line_tags).map(rival => rival.name)
-    promotions.push(Promotion {
-      ..small_promotion(edit rng, at, max_price),
-      line_tags,
-      combines: :except(rivals),
-    })
+    var deal = small_promotion(edit rng, at, max_price)
+    if rng.chance(0.3) { deal.discount = mix(edit rng, :pennies) }
+    promotions.push(Promotion { ..deal, line_tags, combines: :except(rivals) })
   }
 
   for _ in 0..1 + rng.below(3) {
@@ -117,6 +116,23 @@ pub fn close_shop(seed: u32, carts: Size, max_lines: Size) -> Shop {
   })
 
   Shop { classes, promotions, carts: all_carts }
+}
+
+// Makes a shop where about half the promotions mix and match, and most stack on the same lines.
+pub fn mixed_shop(seed: u32, scale: Scale, carts: Size, max_lines: Size, count: Size) -> Shop {
+  var rng = random.new(seed), made = shop(seed, scale, carts, max_lines)
+  made.promotions = List.filled_by(count, at => {
+    drawn = promotion(edit rng, scale, at, count)
+    Promotion {
+      name: drawn.name,
+      discount: if rng.chance(0.4) { mix(edit rng, scale) } else { drawn.discount },
+      combines: if rng.chance(0.5) { :with_any } else { drawn.combines },
+      line_tags: if rng.chance(0.5) { u64(1) << [0, 32, 63][rng.below(3)] } else { none },
+      max_discount: drawn.max_discount,
+    }
+  })
+
+  made
 }
 
 fn small_promotion(edit rng: Rng, position: Size, max_price: Int) -> Promotion {
@@ -165,14 +181,29 @@ fn promotion(edit rng: Rng, scale: Scale, position: Size, count: Size) -> Promot
 }
 
 fn discount(edit rng: Rng, scale: Scale) -> Discount {
-  match rng.below(9) {
+  match rng.below(12) {
     0 | 1 => :percent_off(rng.below(60 * percent))
     2 => :percent_off(rng.below(11) * 10 * percent)
     3 | 4 => :amount_off(amount(edit rng, scale))
     5 => :amount_off(1 + rng.below(3))
     6 => :amount_off_each(amount(edit rng, scale) / 2)
-    else => :buy_get(MultiBuy { buy: 1 + rng.below(3), free: 1 + rng.below(2) })
+    7 | 8 => :buy_get(MultiBuy { buy: 1 + rng.below(3), free: 1 + rng.below(2) })
+    else => mix(edit rng, scale)
   }
+}
+
+// Draws a mix and match of either kind.
+pub fn mix(edit rng: Rng, scale: Scale) -> Discount {
+  most = if rng.chance(0.8) { 3 } else { 2 * scale.max_quantity }
+  max_sets: Int? = if rng.chance(0.3) { 1 + rng.below(most) } else { none }
+  units = 1 + rng.below(most)
+  if rng.chance(0.5) {
+    price = units * amount(edit rng, scale) / (1 + rng.below(3))
+    return :mix_for_price(MixForPrice { units, price, max_sets })
+  }
+
+  rate = [100 * percent, 50 * percent, rng.below(100 * percent)][rng.below(3)]
+  :mix_buy_get(MixBuyGet { buy: units, get: 1 + rng.below(most), rate, max_sets })
 }
 
 fn amount(edit rng: Rng, scale: Scale) -> Int { rng.below(scale.max_price + 1) }
