@@ -1,20 +1,24 @@
 // Times a replay of a supermarket's year, which reads every receipt and refunds a unit from one
-// order in ten. Its argument is the number of carts.
+// order in ten. Its arguments are the number of carts, and the kind of the store's multi-buys.
 
 import pricing { Receipts, Returns }
-import ./supermarket
+import ./supermarket { MultiBuys }
 
 fn main() -> u8 {
-  count = match Env.args() {
-    [] => 5_000_000
-    [word] if word.to_int() is some(number) and number > 0 => number
-    else => {
-      Log.line("usage: replay [CARTS]")
-      return 2
-    }
+  args = Env.args()
+  size = if args.get(0) is some(word) { word.to_int() } else { 5_000_000 }
+  kind = if args.get(1) is some(word) { MultiBuys.from_name(word.utf8_lossy()) } else { :buy_get }
+  if args.size <= 2 and size is some(count) and count > 0 and kind is some(multi_buys) {
+    replay(count, multi_buys)
+    return 0
   }
 
-  rules = supermarket.rules()
+  Log.line("usage: replay [CARTS [buy_get | mix_buy_get | mix_for_price]]")
+  2
+}
+
+fn replay(count: Size, multi_buys: MultiBuys) {
+  rules = supermarket.rules(multi_buys)
   carts = supermarket.carts(count)
   for _ in 0..5 {
     start = Clock.monotonic()
@@ -23,8 +27,6 @@ fn main() -> u8 {
     Console.print("checksum {checksum(receipts)}")
     Log.line("priced in {priced - start}, and read in {Clock.monotonic() - priced}")
   }
-
-  0
 }
 
 fn checksum(receipts: Receipts) -> Int {

@@ -1,6 +1,8 @@
 // Makes up a supermarket with fifty promotions, and its year of orders.
 
-import pricing { Cart, Discount, Line, MultiBuy, Promotion, Rules, TaxClass, percent }
+import pricing {
+  Cart, Discount, Line, MixBuyGet, MixForPrice, MultiBuy, Promotion, Rules, TaxClass, percent,
+}
 import random { Rng }
 
 const groups = 60
@@ -16,7 +18,10 @@ const classes: List<TaxClass> = [
   TaxClass { rate: 88_750, is_included: false },
 ]
 
-pub fn rules() -> Rules {
+// The kind of promotion that its nine multi-buys are.
+pub type MultiBuys = buy_get | mix_buy_get | mix_for_price
+
+pub fn rules(multi_buys: MultiBuys = :buy_get) -> Rules {
   members = Promotion {
     name: "members",
     discount: :percent_off(5 * percent),
@@ -26,7 +31,7 @@ pub fn rules() -> Rules {
 
   Rules.new(
     classes,
-    List.filled_by(36, deal) + List.filled_by(8, coupon) + [
+    List.filled_by(36, group => deal(group, multi_buys)) + List.filled_by(8, coupon) + [
       members,
       tier(0, spend: 10_000, off: 500),
       tier(1, spend: 25_000, off: 1500),
@@ -37,13 +42,13 @@ pub fn rules() -> Rules {
   )
 }
 
-fn deal(group: Int) -> Promotion {
+fn deal(group: Int, multi_buys: MultiBuys) -> Promotion {
   step = group / 4
   discount: Discount = match group % 4 {
     0 => :percent_off((5 + 3 * step) * percent)
     1 => :amount_off(100 + 50 * step)
     2 => :amount_off_each(20 + 10 * step)
-    else => :buy_get(MultiBuy { buy: 1 + step % 3, free: 1 })
+    else => multi_buy(multi_buys, 1 + step % 3)
   }
 
   Promotion {
@@ -52,6 +57,15 @@ fn deal(group: Int) -> Promotion {
     combines: :with_any,
     line_tags: u64(1) << group,
     min_spend: if discount is :amount_off(_) { 2000 } else { 0 },
+  }
+}
+
+// Gives about one unit free, after `buy` at the average price.
+fn multi_buy(kind: MultiBuys, buy: Int) -> Discount {
+  match kind {
+    :buy_get => :buy_get(MultiBuy { buy, free: 1 })
+    :mix_buy_get => :mix_buy_get(MixBuyGet { buy, get: 1, rate: 100 * percent })
+    :mix_for_price => :mix_for_price(MixForPrice { units: buy + 1, price: 5000 * buy })
   }
 }
 

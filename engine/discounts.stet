@@ -33,6 +33,7 @@ pub type DiscountRow {
   free: Row = [1.0; width],
   has_multi_buy: Bool = false,
 
+  mixed: Mask = 0,  // The lanes that have a mix and match.
   members: List<MemberRow> = [],
   cost_of_sets: Row = zeros,
 }
@@ -79,6 +80,7 @@ inline fn DiscountRow.set_numbers(edit self, k: Lane, promotion: Promotion) {
 fn DiscountRow.make_sets(edit self, chosen: Mask, mix: Mix, lines: [Line]) {
   sets = mix.sets(lines, @covered_lines(chosen.trailing_zeros(), lines))
   cost = F64(sets.count * (mix.price else 0))
+  @mixed |= chosen
   @cost_of_sets = lanes.choose(chosen, [cost; width], @cost_of_sets)
   for member in sets.members {
     @members.push(MemberRow {
@@ -191,16 +193,15 @@ inline fn DiscountRow.uncapped(self, basis: Row) -> Row {
 // Returns what the amount is worked out from. For a mix and match that's what its reduced units are
 // worth, and for any other kind it's `whole`, the sum of the weights.
 inline fn DiscountRow.basis(self, whole: Row, lines: [LineRow], left: [Row]) -> Row {
-  if @members.is_empty() { return whole }
+  if @mixed == 0 { return whole }
 
-  var sum = zeros, mixed: Mask = 0
+  var sum = zeros
   for member in @members {
     worth = member.worth_of(member.reduced, lines, left)
     sum = row(k => sum[k] + worth[k])
-    mixed |= member.lanes
   }
 
-  lanes.choose(mixed, sum, whole)
+  lanes.choose(@mixed, sum, whole)
 }
 
 // Works out each line's weight, and returns their sum.

@@ -3,9 +3,11 @@
 // The lines are sorted, so that each department's are a run of rows. Sums build up along a run, and
 // its last row has the totals. Deals apply at list prices, since no line gets two of them.
 
+import ../engine/sets { Mix }
 import ../pricing { Promotion, percent }
 import ./block { Block, no_department }
 import ./layout { Department, max_rivals }
+import ./mixes { Member, Sets, Terms, no_sets }
 import ./rows {
   Fraction, Lane, Row, Words, amount_bits, amount_mask, row, threshold, unreachable, width, words,
   zero_words, zeros,
@@ -50,6 +52,15 @@ type Rivals {
   buy: Column<F32> = Column.filled(0.0),
   free: Column<F32> = Column.filled(1.0),
 
+  terms: Terms<Column<F32>> = Terms {
+    paid: Column.filled(no_sets.paid),
+    size: Column.filled(no_sets.size),
+    needed: Column.filled(no_sets.needed),
+    price: Column.filled(no_sets.price),
+    max_sets: Column.filled(no_sets.max_sets),
+  },
+  has_mixes: Bool = false,
+
   // The cart tags that all of them need.
   shared_low_tags: Words = sorting.last_words,
   shared_high_tags: Words = sorting.last_words,
@@ -75,8 +86,36 @@ fn Rivals.set(edit self, department: Int, position: Size, deal: Promotion) {
       @free.set(department, threshold(multi_buy.free))
     }
 
-    :mix_buy_get(_) | :mix_for_price(_) => panic("a mix and match is irregular")
+    :mix_buy_get(mix) => @rate.set(department, F32(mix.rate))
+    :mix_for_price(_) => {}
   }
+
+  if Mix.of(deal.discount) is some(mix) { @set_terms(department, mixes.terms_of(mix)) }
+}
+
+fn Rivals.set_terms(edit self, department: Int, terms: Terms<F32>) {
+  @has_mixes = true
+  @unit_cap.set(department, 0.0)  // All of its weight comes from its sets.
+  @terms.paid.set(department, terms.paid)
+  @terms.size.set(department, terms.size)
+  @terms.needed.set(department, terms.needed)
+  @terms.price.set(department, terms.price)
+  @terms.max_sets.set(department, terms.max_sets)
+}
+
+inline fn Rivals.terms_for(self, line: Pair) -> Terms<Row> {
+  department = block.department(line)
+  Terms {
+    paid: @terms.paid.get(department),
+    size: @terms.size.get(department),
+    needed: @terms.needed.get(department),
+    price: @terms.price.get(department),
+    max_sets: @terms.max_sets.get(department),
+  }
+}
+
+simd fn Rivals.make_sets(self, lines: [Pair], edit made: Sets) {
+  made.make(lines, line => @terms_for(line))
 }
 
 inline fn Rivals.weight(self, department: Words, quantity: Row, price: Row) -> Row {
@@ -129,6 +168,7 @@ pub type Deals {
   pub readonly rival_count: Size = 0,
   bids: List<Bid> = [],
   portions: List<Portion> = [],
+  sets: Sets = Sets.new(),
 }
 
 pub fn Deals.new() -> Deals { Deals {} }
@@ -153,15 +193,24 @@ pub simd fn Deals.choose(edit self, deals: DealTable, carts: Block) {
   @rival_count = (last_open else -1) + 1
   rows.grow(edit @bids, size * @rival_count, Bid {})
   for rival, rivals in deals.rivals[..@rival_count] {
-    rivals.bid(u32(rival), carts, edit @bids.chunk(rival, size), edit @choices)
+    if rivals.has_mixes { rivals.make_sets(carts.lines[..size], edit @sets) }
+    rivals.bid(u32(rival), carts, @sets.members, edit @bids.chunk(rival, size), edit @choices)
   }
 }
 
-inline fn Rivals.bid(self, rival: u32, carts: Block, edit bids: [Bid], edit choices: [Choice]) {
+// `members` is only read if one of the rivals is a mix and match.
+inline fn Rivals.bid(
+  self,
+  rival: u32,
+  carts: Block,
+  members: [Member],
+  edit bids: [Bid],
+  edit choices: [Choice],
+) {
   require choices.size == bids.size
 
   lines = carts.lines[..bids.size]
-  var previous = zero_words, spend = zeros, units = zeros, whole = zeros
+  var previous = zero_words, spend = zeros, units = zeros, whole = zeros, basis = zeros
   for at, line in lines {
     department = block.department(line)
     next = if at + 1 < lines.size {
@@ -173,15 +222,23 @@ inline fn Rivals.bid(self, rival: u32, carts: Block, edit bids: [Bid], edit choi
     count = block.quantity(line)
     quantity = row(k => F32(count[k]))
     price = block.unit_price(line)
-    weight = @weight(department, quantity, price)
+    var weight = @weight(department, quantity, price)
+    var counted = weight, cost_of_sets = zeros
+    if @has_mixes {
+      member = members[at]
+      weight = row(k => weight[k] + member.in_sets[k])
+      counted = row(k => counted[k] + member.reduced[k])
+      cost_of_sets = member.cost_of_sets
+    }
 
     spend = add_along(previous, department, spend, row(k => quantity[k] * price[k]))
     units = add_along(previous, department, units, quantity)
     whole = add_along(previous, department, whole, weight)
+    basis = add_along(previous, department, basis, counted)
     previous = department
 
-    uncapped = Fraction.new(@rate.get(department), [whole_rate; width]).rounded(whole)
-    capped = rows.lesser(uncapped, @cap.get(department))
+    rounded = Fraction.new(@rate.get(department), [whole_rate; width]).rounded(basis)
+    capped = rows.lesser(row(k => rounded[k] - cost_of_sets[k]), @cap.get(department))
     min_spend = @min_spend.get(department)
     min_units = @min_units.get(department)
     low_tags = @low_tags.get(department)

@@ -47,7 +47,7 @@ pub fn Layout.new(promotions: [Promotion], pairs: Combinable) -> Layout {
     invariant every earlier in 0..at { layout.has(earlier) or sales.has(earlier) }
 
     is_alone = combines_with_nothing(at, promotions.size, pairs)
-    if at >= max_promotions or promotion.discount is :mix_buy_get(_) | :mix_for_price(_) {
+    if at >= max_promotions {
       layout.irregular.push(at)
     } else if promotion.line_tags is some(tags) {
       if is_alone or not layout.add_deal(at, tags, pairs) { layout.irregular.push(at) }

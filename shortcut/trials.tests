@@ -1,6 +1,8 @@
-import ../bench/supermarket
+import random
+import ../bench/supermarket { MultiBuys }
 import ../pricing {
-  CartError, Combines, Discount, Line, MultiBuy, Promotion, Rules, TaxClass, percent,
+  CartError, Combines, Discount, Line, MixBuyGet, MixForPrice, MultiBuy, Promotion, Rules, TaxClass,
+  percent,
 }
 import ../tests/plain
 import ../tests/shops { Scale }
@@ -51,7 +53,7 @@ fn chosen(rules: Rules, lines: [Line]) -> List<Int> {
 }
 
 test "the supermarket's carts take the shortcut, and its small ones match the plain version" {
-  rules = supermarket.rules()
+  rules = supermarket.rules(each(MultiBuys.all))
   carts = supermarket.carts(200)
   expect declined(rules, carts) == []
 
@@ -101,6 +103,10 @@ test "a promotion's numbers can be larger than any that the shortcut holds" {
     Discount.amount_off_each(large),
     Discount.buy_get(MultiBuy { buy: 1, free: large }),
     Discount.buy_get(MultiBuy { buy: large, free: 1 }),
+    Discount.mix_buy_get(MixBuyGet { buy: 1, get: large, rate: 333_333, max_sets: large }),
+    Discount.mix_buy_get(MixBuyGet { buy: large, get: large, rate: 100 * percent }),
+    Discount.mix_for_price(MixForPrice { units: large, price: 0 }),
+    Discount.mix_for_price(MixForPrice { units: 2, price: large }),
   )
 
   rules = with_sale([
@@ -110,6 +116,35 @@ test "a promotion's numbers can be larger than any that the shortcut holds" {
   ])
 
   expect takes_shortcut(rules, [line(65_535, 60), line(1, 900, tags: 2)])
+}
+
+test "free units fill a set, even where there are more of them than any amount" {
+  units = rows.max_lines * 65_535
+  size = each(rows.unreachable + 1, units / 2, units / 2 + 1, units, units + 1, (1 << 24) + 1)
+  rules = with_sale([on("a", 1, :mix_for_price(MixForPrice { units: size, price: 1000 }))])
+  lines = List.filled(rows.max_lines - 1, line(65_535, 0)) + [line(65_535, 50)]
+  expect chosen(rules, lines) == if size <= units { [0, 1] } else { [1] }
+}
+
+// Many lines share a department and a price, and a set can span several of them.
+test "a block makes each department's sets as the plain version does" (seed: u32) {
+  var rng = random.new(seed)
+  scale = each(Scale.pennies, Scale.everyday)
+  tags: List<u64> = [1, 1 << 33, 1 << 63]
+  deals = tags.map(tag => on("p{tag}", tag, shops.mix(edit rng, scale)))
+  rules = Rules.new(classes, deals)
+  carts = List.filled_by(8, _ => Cart {
+    lines: List.filled_by(rng.below(16), _ => {
+      price = scale.max_price * rng.below(7) / 6
+      line(1 + rng.below(4), price, tags: (tags + [2])[rng.below(4)])
+    }),
+  })
+
+  expect declined(rules, carts) == []
+  receipts = rules.price_all(carts)
+  for at, cart in carts {
+    expect receipts.receipt(at) == plain.price(classes, deals, cart)
+  }
 }
 
 test "a deal past the most rivals that a department can have goes to the search" {

@@ -3,7 +3,7 @@
 import pricing { Cart, Rules }
 import random
 import ../bench/orders
-import ../bench/supermarket
+import ../bench/supermarket { MultiBuys }
 import ../engine/pages
 import ../engine/shortlists
 import ../tests/plain
@@ -38,6 +38,11 @@ fn compare_with_search(rules: Rules, carts: [Cart], stride: Int) {
 fn main() {
   Console.print("a supermarket's orders, in pages of the largest size")
   compare_with_search(supermarket.rules(), supermarket.carts(1_100_000), stride: 499)
+
+  Console.print("the same supermarket with mix and match")
+  for kind in [MultiBuys.mix_buy_get, MultiBuys.mix_for_price] {
+    compare_with_search(supermarket.rules(kind), supermarket.carts(100_000), stride: 49)
+  }
 
   Console.print("a million orders")
   compare(orders.rules(), orders.carts(1_000_000), stride: 37)
