@@ -33,7 +33,7 @@ pub type DiscountRow {
   free: Row = [1.0; width],
   has_multi_buy: Bool = false,
 
-  mixed: Mask = 0,  // The lanes that have a mix and match.
+  pub readonly mixed: Mask = 0,  // The lanes that have a mix and match.
   members: List<MemberRow> = [],
   cost_of_sets: Row = zeros,
 }

@@ -6,6 +6,9 @@
 // That can take a cent too much off every line for each promotion, though only some lines can
 // really get a leftover cent. So there's also a floor under the lines' sum, which puts those cents
 // back.
+//
+// A mix and match that follows another promotion puts back far more than cents. That's known to be
+// on its own lines, so it's held there, and promotions on other lines can't be supposed to take it.
 
 import ./block { LineRow }
 import ./candidates { Cut }
@@ -27,6 +30,10 @@ pub type Floor {
   base: List<Row> = [],   // The floor before each line's current rivals.
   rivals: List<Slots> = [],
   scratch: List<Row> = [],
+
+  // The lines in `holders` have at least this much between them, above `left`.
+  held: Row = zeros,
+  holders: List<Mask> = [],  // For each line. It's empty until there's a mix and match.
 }
 
 pub fn Floor.new() -> Floor { Floor {} }
@@ -43,6 +50,8 @@ pub inline fn Floor.reset(edit self, left: [Row]) {
   @rivals.clear()
   @rivals.grow_to(left.size, [0; width])
   block.make_room(edit @scratch, left.size)
+  @held = zeros
+  @holders.clear()
 }
 
 // Allows for a promotion whose cut is known, since nothing can come before it on its lines. These
@@ -88,11 +97,45 @@ pub simd fn Floor.allow_for(
     @rivals[at] = add_slot(kept, combinable.size, covered)
   }
 
+  if not @holders.is_empty() { @release(discount, addable, lines) }
+
   edit least = @scratch[..lines.size]
-  @sum = lanes.choose(addable, discount.least_sum(lines, @left, @start, @sum, edit least), @sum)
+  unheld = discount.least_sum(lines, @left, @start, lanes.excess(@sum, @held), edit least)
+  @sum = lanes.choose(addable, row(k => unheld[k] + @held[k]), @sum)
+
+  mixed = addable & discount.mixed
+  own_sum = if mixed == 0 {
+    zeros
+  } else {
+    discount.least_sum(lines, @left, @left, zeros, edit least)
+  }
+
   discount.least_left(lines, @base, @start, edit least)
   for at, edit left in @left {
     left = lanes.choose(addable, lanes.lesser(least[at], left), left)
+  }
+
+  if mixed != 0 { @hold(discount, mixed, own_sum, lines) }
+}
+
+// Holds what a mix and match puts back. `sum` is what it would leave if each line had been at its
+// floor.
+inline fn Floor.hold(edit self, discount: DiscountRow, mixed: Mask, sum: Row, lines: [LineRow]) {
+  put_back = lanes.choose(mixed, lanes.excess(sum, lanes.sum(@left)), zeros)
+  @held = row(k => @held[k] + put_back[k])
+  @holders.grow_to(lines.size, 0)
+  for at, line in lines {
+    @holders[at] |= mixed & lanes.mask(k => discount.covers(k, line))
+  }
+}
+
+// Gives up all that's held, in the lanes where a promotion covers any of its lines.
+inline fn Floor.release(edit self, discount: DiscountRow, addable: Mask, lines: [LineRow]) {
+  for at, line in lines {
+    touched = addable & @holders[at] & lanes.mask(k => discount.covers(k, line))
+    if touched == 0 { continue }
+    @held = lanes.choose(touched, zeros, @held)
+    for edit holder in @holders { holder &= ~touched }
   }
 }
 

@@ -1,5 +1,5 @@
 import random
-import ../pricing { Cart, Line, Promotion }
+import ../pricing { Cart, Discount, Line, MixBuyGet, Promotion, percent }
 import ../tests/plain
 import ../tests/plain_mixes
 import ../tests/shops { Scale }
@@ -8,7 +8,7 @@ import ./lanes { width }
 test "no permitted offer leaves a line, or costs, less than the floor" (seed: u32, scale: Scale) {
   shop = each(
     shops.shop(seed, scale, carts: width, max_lines: 4, max_promotions: 6),
-    shops.mixed_shop(seed, scale, carts: width, max_lines: 4, count: 4),
+    shops.mixed_shop(seed, scale, carts: width, max_lines: 4, count: 5),
   )
 
   rules = pricing.Rules.new(shop.classes, shop.promotions)
@@ -99,6 +99,41 @@ test "a step of the floor's sum is the plain version's, from any amounts" (
 
 fn drawn_up_to(edit rng: random.Rng, most: Row) -> Row {
   lanes.row(k => F64(rng.below(Int(most[k]) + 1)))
+}
+
+// Half of each line may go to a sale, and then half of the rest to a mix and match. From the full
+// price that would be all of the rest, so each line's own floor is 0.
+test "what a mix and match puts back is only taken by promotions on its lines" {
+  cart = Cart {
+    lines: List.filled_by(2, at => Line {
+      quantity: 2,
+      unit_price: 1000,
+      tax_class: 0,
+      tags: u64(1) << at,
+    }),
+  }
+
+  var lines = List<LineRow>(), floor = Floor.new()
+  block.load(edit lines, [cart], [0])
+  floor.reset(lines.map(line => line.listed))
+  half = Discount.percent_off(50 * percent)
+  two_for_one = Discount.mix_buy_get(MixBuyGet { buy: 1, get: 1, rate: 100 * percent })
+  steps: List<(Discount, u64)> = [(half, 3), (two_for_one, 1), (two_for_one, 2), (half, 1)]
+  var sums = List<F64>()
+  for slot, (discount, line_tags) in steps {
+    promotion = Promotion { name: "p", discount, combines: :with_any, line_tags }
+    floor.allow_for(
+      DiscountRow.in_every_lane(promotion, cart.lines),
+      1,
+      List.filled(slot, Mask(1)),
+      lines,
+    )
+    sums.push(floor.sum[0])
+  }
+
+  // The real offers leave at least 2000, 1500, 1000 and 750.
+  expect sums[0] == 2000.0 and 1495.0 <= sums[1] <= 1500.0 and 995.0 <= sums[2] <= 1000.0
+  expect sums[3] <= 750.0
 }
 
 // Two vouchers stack, though all the slots before them are idle, or are rivals of both.

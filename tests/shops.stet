@@ -118,7 +118,8 @@ pub fn close_shop(seed: u32, carts: Size, max_lines: Size) -> Shop {
   Shop { classes, promotions, carts: all_carts }
 }
 
-// Makes a shop where about half the promotions mix and match, and most stack on the same lines.
+// Makes a shop where about half the promotions mix and match, and most stack on the same lines. In
+// half of its carts no line is in two groups.
 pub fn mixed_shop(seed: u32, scale: Scale, carts: Size, max_lines: Size, count: Size) -> Shop {
   var rng = random.new(seed), made = shop(seed, scale, carts, max_lines)
   made.promotions = List.filled_by(count, at => {
@@ -127,13 +128,20 @@ pub fn mixed_shop(seed: u32, scale: Scale, carts: Size, max_lines: Size, count: 
       name: drawn.name,
       discount: if rng.chance(0.4) { mix(edit rng, scale) } else { drawn.discount },
       combines: if rng.chance(0.5) { :with_any } else { drawn.combines },
-      line_tags: if rng.chance(0.5) { u64(1) << [0, 32, 63][rng.below(3)] } else { none },
+      line_tags: if rng.chance(0.7) { one_tag(edit rng) } else { none },
       max_discount: drawn.max_discount,
     }
   })
 
+  for edit drawn in made.carts {
+    if rng.chance(0.5) { continue }
+    for edit line in drawn.lines { line.tags = one_tag(edit rng) }
+  }
+
   made
 }
+
+fn one_tag(edit rng: Rng) -> u64 { u64(1) << [0, 63][rng.below(2)] }
 
 fn small_promotion(edit rng: Rng, position: Size, max_price: Int) -> Promotion {
   Promotion {
