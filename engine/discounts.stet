@@ -33,7 +33,7 @@ pub type DiscountRow {
   free: Row = [1.0; width],
   has_multi_buy: Bool = false,
 
-  pub readonly mixed: Mask = 0,  // The lanes that have a mix and match.
+  pub readonly mixed: Mask = 0,  // The lanes that have members.
   members: List<MemberRow> = [],
   cost_of_sets: Row = zeros,
 }
@@ -80,9 +80,9 @@ inline fn DiscountRow.set_numbers(edit self, k: Lane, promotion: Promotion) {
 fn DiscountRow.make_sets(edit self, chosen: Mask, mix: Mix, lines: [Line]) {
   sets = mix.sets(lines, @covered_lines(chosen.trailing_zeros(), lines))
   cost = F64(sets.count * (mix.price else 0))
-  @mixed |= chosen
   @cost_of_sets = lanes.choose(chosen, [cost; width], @cost_of_sets)
   for member in sets.members {
+    @mixed |= chosen
     @members.push(MemberRow {
       lanes: chosen,
       line: member.line,
@@ -95,6 +95,9 @@ fn DiscountRow.make_sets(edit self, chosen: Mask, mix: Mix, lines: [Line]) {
 pub inline fn DiscountRow.covers(self, k: Lane, line: LineRow) -> Bool {
   @coverage.has(k, line.tags[k])
 }
+
+// Counts the lines that have units in sets.
+pub fn DiscountRow.member_count(self) -> Size { @members.size }
 
 // Returns the positions of the lines that a lane covers, in order.
 pub fn DiscountRow.covered_lines(self, k: Lane, lines: [Line]) -> List<Size> {

@@ -208,7 +208,7 @@ fn Splitter.advance(edit self, rules: Rules, edit shortlist: Shortlist) -> Turns
       continue
     }
 
-    @work.pay_for_cut(candidate.covered.size)
+    @work.pay_for_cut(candidate.covered.size, candidate.discount.member_count())
     cut = @cutter.cut(candidate, @lines, shortlist.left)
     if cut.amount == 0.0 { continue }
     if entry.is_sure {
@@ -286,8 +286,11 @@ fn Splitter.splits_of(
   var splits = List<Split>(), addable = List.filled(@candidates.size, Mask(0))
   unsure = shortlist.entries.filter(entry => not entry.is_sure)
   cut_lines = turns.ready.sum(bid => bid.cut.left.size)
+  mixes = turns.later.count(entry => @candidates[entry.slot].discount.mixed != 0)
+  members = turns.later.sum(entry => @candidates[entry.slot].discount.member_count())
   for group in unsure.chunks(width / 2) {
     @work.pay_for_floor(@lines.size, shortlist.entries.size, cut_lines, turns.later.size)
+    @work.pay_for_mixes(@lines.size, turns.later.size, mixes, members)
     @work.pay_for_total(@lines.size, @taxes.class_count())
     for entry in shortlist.entries { addable[entry.slot] = lanes_with(entry, group, rules) }
     least = @floors_of(turns, addable)

@@ -24,9 +24,10 @@ pub fn Allowance.pay_for_shortlist(edit self, candidates: Size, entries: Size, l
   @spend(300 + 10 * candidates + 3 * entries * entries + 2 * pass_over(lines))
 }
 
-// On more lines, placing the leftover cents takes more passes, up to a point.
-pub fn Allowance.pay_for_cut(edit self, lines: Size) fails OutOfWork {
-  @spend(100 + (15 + min(lines, 64) / 2) * pass_over(lines))
+// On more lines, placing the leftover cents takes more passes, up to a point. `members` is how
+// many of the lines have units in the sets of a mix and match.
+pub fn Allowance.pay_for_cut(edit self, lines: Size, members: Size) fails OutOfWork {
+  @spend(100 + (15 + min(lines, 64) / 2) * pass_over(lines) + 10 * members)
 }
 
 pub fn Allowance.pay_for_total(edit self, lines: Size, classes: Size) fails OutOfWork {
@@ -39,4 +40,13 @@ pub fn Allowance.pay_for_floor(edit self, lines: Size, entries: Size, cut_lines:
   @spend(
     20 * entries + 2 * cut_lines + later * (50 + later / 2) + (5 + 8 * later) * pass_over(lines)
   )
+}
+
+// A floor takes this much more if some of its later entries mix and match. They have `members`
+// between them, and every later entry has to look for the lines that they hold.
+pub fn Allowance.pay_for_mixes(edit self, lines: Size, later: Size, mixes: Size, members: Size)
+    fails OutOfWork {
+  if mixes > 0 {
+    @spend(100 * mixes + 45 * members + (10 * mixes + 2 * later) * pass_over(lines))
+  }
 }

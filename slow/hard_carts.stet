@@ -1,7 +1,7 @@
 // Times carts that are built to be hard, with up to 300 lines against up to 200 promotions. Each
 // has to be priced or refused in about five seconds, so run it on an idle machine like README.md's.
 
-import pricing { Cart, Line, Promotion, Rules, TaxClass, percent }
+import pricing { Cart, Discount, Line, MixBuyGet, MixForPrice, Promotion, Rules, TaxClass, percent }
 import random { Rng }
 import ../tests/close_deals
 
@@ -18,6 +18,12 @@ type Store =
   | sparse_tangle
   | dense_tangle
   | tangled_deals
+  | few_mixes
+  | many_mixes
+  | tangled_mixes
+  | few_mixed_offers
+  | absorbed_deals
+  | mix_then_vouchers
 
 fn promotions_of(store: Store, edit rng: Rng) -> List<Promotion> {
   match store {
@@ -36,6 +42,23 @@ fn promotions_of(store: Store, edit rng: Rng) -> List<Promotion> {
       for at, edit deal in rivals { deal.discount = :amount_off(3 + at % 2) }
       rivals + close_deals.sales
     }
+
+    :few_mixes => as_mixes(promotions_of(:few_vouchers, edit rng))
+    :many_mixes => as_mixes(promotions_of(:many_vouchers, edit rng))
+    :tangled_mixes => as_mixes(promotions_of(:sparse_tangle, edit rng))
+    :few_mixed_offers => as_mixes(promotions_of(:few_offers, edit rng))
+    :mix_then_vouchers => {
+      vouchers = promotions_of(:many_vouchers, edit rng)
+      as_mixes(copy vouchers[..2]) + vouchers[2..]
+    }
+
+    :absorbed_deals => {
+      // The set's price is the same with or without each deal.
+      discount = Discount.mix_for_price(MixForPrice { units: 2, price: 101 })
+      close_deals.deals(60)
+        + [Promotion { name: "set", discount, combines: :with_any }]
+        + close_deals.sales
+    }
   }
 }
 
@@ -47,6 +70,20 @@ fn tangle(edit rng: Rng, count: Size, exclusions: F64, whole_cart: F64) -> List<
     combines: :except(List.filled_by(at, other => "{other}").filter(_ => rng.chance(exclusions))),
     line_tags: if rng.chance(whole_cart) { none } else { u64(1) << rng.below(60) },
   })
+}
+
+// Has each take its few cents off as a mix and match, with nearly every line in a set.
+fn as_mixes(take promotions: List<Promotion>) -> List<Promotion> {
+  for at, edit promotion in promotions {
+    if promotion.discount is :amount_off(cents) { promotion.max_discount = cents }
+    promotion.discount = if at % 2 == 0 {
+      :mix_buy_get(MixBuyGet { buy: 1 + at % 3, get: 1, rate: 100 * percent })
+    } else {
+      :mix_for_price(MixForPrice { units: 1 + at % 3, price: at })
+    }
+  }
+
+  promotions
 }
 
 fn time_of(store: Store, size: Size, class_count: Size, max_price: Int) -> Duration {

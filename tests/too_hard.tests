@@ -2,7 +2,9 @@
 // one.
 
 import random
-import ../pricing { Cart, CartError, InvalidCart, Line, Promotion, Receipt, Rules }
+import ../pricing {
+  Cart, CartError, InvalidCart, Line, MixBuyGet, Promotion, Receipt, Rules, percent,
+}
 import ./close_deals { classes, deals, one_of_each, sales }
 
 const empty = Cart { lines: [] }
@@ -32,6 +34,21 @@ test "a cart that's too hard has a subtotal, and fails its batch unless an earli
   // These are on different pages.
   far_apart = List.filled(1500, empty) + [hard] + List.filled(1500, empty) + [invalid]
   expect rules.price_all(far_apart) fails InvalidCart { position: 1500, reason: :too_hard }
+}
+
+// Each takes off a cent, as a voucher would, but weighing its sets takes several times as long.
+test "a mix and match uses up more of the limit on work than a voucher that does the same" {
+  vouchers = List.filled_by(13, at => Promotion { ..sales[1], name: "p{at}", max_discount: 1 })
+  mixes = vouchers.map(voucher => Promotion {
+    ..voucher,
+    discount: :mix_buy_get(MixBuyGet { buy: 1, get: 1, rate: 100 * percent }),
+  })
+
+  cart = one_of_each(20, at => 100 + at, _ => 0)
+  var limit = 1000
+  while receipt_alone(rules_with_limit(limit, vouchers), cart) is none { limit += limit / 4 }
+  expect rules_with_limit(2 * limit, mixes).price(cart) fails CartError.too_hard
+  expect rules_with_limit(20 * limit, mixes).price(cart) == Rules.new(classes, vouchers).price(cart)
 }
 
 test "a cart that's both hard and invalid is refused as invalid" {
