@@ -193,17 +193,22 @@ pub simd fn Deals.choose(edit self, deals: DealTable, carts: Block) {
   @rival_count = (last_open else -1) + 1
   rows.grow(edit @bids, size * @rival_count, Bid {})
   for rival, rivals in deals.rivals[..@rival_count] {
-    if rivals.has_mixes { rivals.make_sets(carts.lines[..size], edit @sets) }
-    rivals.bid(u32(rival), carts, @sets.members, edit @bids.chunk(rival, size), edit @choices)
+    // With a call for each case, rivals that have no mix and match pay nothing for it.
+    edit bids = @bids.chunk(rival, size)
+    if rivals.has_mixes {
+      rivals.make_sets(carts.lines[..size], edit @sets)
+      rivals.bid(u32(rival), carts, @sets.members, edit bids, edit @choices)
+    } else {
+      rivals.bid(u32(rival), carts, none, edit bids, edit @choices)
+    }
   }
 }
 
-// `members` is only read if one of the rivals is a mix and match.
 inline fn Rivals.bid(
   self,
   rival: u32,
   carts: Block,
-  members: [Member],
+  members: [Member]?,
   edit bids: [Bid],
   edit choices: [Choice],
 ) {
@@ -223,22 +228,25 @@ inline fn Rivals.bid(
     quantity = row(k => F32(count[k]))
     price = block.unit_price(line)
     var weight = @weight(department, quantity, price)
-    var counted = weight, cost_of_sets = zeros
-    if @has_mixes {
-      member = members[at]
-      weight = row(k => weight[k] + member.in_sets[k])
-      counted = row(k => counted[k] + member.reduced[k])
-      cost_of_sets = member.cost_of_sets
+    if members is some(made) {
+      basis = add_along(previous, department, basis, row(k => weight[k] + made[at].reduced[k]))
+      weight = row(k => weight[k] + made[at].in_sets[k])
     }
 
     spend = add_along(previous, department, spend, row(k => quantity[k] * price[k]))
     units = add_along(previous, department, units, quantity)
     whole = add_along(previous, department, whole, weight)
-    basis = add_along(previous, department, basis, counted)
     previous = department
 
-    rounded = Fraction.new(@rate.get(department), [whole_rate; width]).rounded(basis)
-    capped = rows.lesser(row(k => rounded[k] - cost_of_sets[k]), @cap.get(department))
+    rate = Fraction.new(@rate.get(department), [whole_rate; width])
+    uncapped = if members is some(made) {
+      rounded = rate.rounded(basis)
+      row(k => rounded[k] - made[at].cost_of_sets[k])
+    } else {
+      rate.rounded(whole)
+    }
+
+    capped = rows.lesser(uncapped, @cap.get(department))
     min_spend = @min_spend.get(department)
     min_units = @min_units.get(department)
     low_tags = @low_tags.get(department)
