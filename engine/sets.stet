@@ -1,7 +1,7 @@
 // Makes the sets of a mix and match. They depend only on list prices, so a cart's are made once,
 // and hold for every offer. Units are counted a line at a time, however many it has.
 
-import ../pricing { Cents, Discount, Line, Quantity }
+import ../pricing { Cents, Discount, Line, Quantity, cart_limit }
 
 // Both kinds of mix and match in one form. A set has `paid` units, and then up to `reduced` more.
 pub data Mix {
@@ -28,12 +28,27 @@ pub inline fn Mix.of(discount: Discount) -> Mix? {
 // A line that has units in sets, and how many of those are reduced.
 pub data Member { line: Size, in_sets: Int, reduced: Int }
 
+// It's a covered line, and has no more units in sets than were bought, or more reduced than in
+// sets.
+spec fn Member.is_within(self, lines: [Line], covered: [Size]) -> Bool {
+  covered.has(@line)
+    and lines.get(@line) is some(line)
+    and 0 <= @reduced <= @in_sets
+    and 0 < @in_sets <= line.quantity
+}
+
 // The members are in the cart's order.
 pub data Sets { count: Int, members: List<Member> }
 
-// `covered` has the positions of the covered lines, in order. The cart has to be valid.
+// `covered` has the positions of the covered lines, in order.
 pub fn Mix.sets(self, lines: [Line], covered: [Size]) -> Sets {
+  require covered.sum(at => lines[at].quantity) <= cart_limit
+  claim if @max_sets is some(most) { result.count <= most }
+  claim result.members.sum(member => member.in_sets) <= result.count * (@paid + @reduced)
+  claim every member in result.members { member.is_within(lines, covered) }
+
   lineup = covered.sorted_by(at => -lines[at].unit_price)
+  prove lineup.sum(at => lines[at].quantity) <= cart_limit
   possible = if @price is some(price) {
     @count_dearer_sets(lines, lineup, price)
   } else {
@@ -44,9 +59,14 @@ pub fn Mix.sets(self, lines: [Line], covered: [Size]) -> Sets {
   count = min(possible, @max_sets else possible)
   end = count * @size()
   var members = List<Member>(), ahead = 0
-  for line in lineup {
+  for done, line in lineup {
+    invariant ahead <= lineup[..done].sum(at => lines[at].quantity)
+    invariant ahead == members.sum(member => member.in_sets) and 0 <= ahead <= end
+    invariant every member in members { member.is_within(lines, covered) }
+
     if ahead >= end { break }
     in_sets = min(lines[line].quantity, end - ahead)
+    proof reduced_grows_slowly(self, ahead, ahead + in_sets)
     reduced = @reduced_among(ahead + in_sets) - @reduced_among(ahead)
     members.push(Member { line, in_sets, reduced })
     ahead += in_sets
@@ -62,6 +82,18 @@ fn Mix.size(self) -> Quantity { @paid.saturating_add(@reduced) }
 // Returns how many of the first units of the lineup would be reduced.
 fn Mix.reduced_among(self, units: Int) -> Int {
   units / @size() * @reduced + max(units % @size() - @paid, 0)
+}
+
+proof fn reduced_grows_slowly(mix: Mix, fewer: Int, more: Int) {
+  require 0 <= fewer <= more <= cart_limit
+  claim 0 <= mix.reduced_among(more) - mix.reduced_among(fewer) <= more - fewer
+
+  size = mix.size()
+  if size > cart_limit { return }
+  prove size == mix.paid + mix.reduced
+  sets = more / size - fewer / size
+  prove sets >= 0 and more - fewer == sets * size + more % size - fewer % size
+  prove sets == 0 or (sets * mix.reduced >= mix.reduced and sets * mix.paid >= mix.paid)
 }
 
 // Counts the full sets that list at more than a price. None lists at more than the one before it.

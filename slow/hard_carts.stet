@@ -32,23 +32,19 @@ fn promotions_of(store: Store, edit rng: Rng) -> List<Promotion> {
     :sparse_tangle => tangle(edit rng, 200, exclusions: 0.05, whole_cart: 0.5)
     :dense_tangle => tangle(edit rng, 200, exclusions: 0.5, whole_cart: 1.0)
     :tangled_deals => tangle(edit rng, 200, exclusions: 0.05, whole_cart: 0.0)
-    :few_offers => {
-      // This has nearly as many offers as a block's search takes, and it can skip few of them.
-      var rivals = tangle(edit rng, 196, exclusions: 1.0, whole_cart: 1.0)
-      rivals + List.filled_by(4, at => Promotion { ..rivals[0], name: "stacked {at}" })
-    }
+    :few_offers => few_offers(edit rng)
     :close_rivals => {
       var rivals = close_deals.deals(60)
       for at, edit deal in rivals { deal.discount = :amount_off(3 + at % 2) }
       rivals + close_deals.sales
     }
 
-    :few_mixes => as_mixes(promotions_of(:few_vouchers, edit rng))
-    :many_mixes => as_mixes(promotions_of(:many_vouchers, edit rng))
-    :tangled_mixes => as_mixes(promotions_of(:sparse_tangle, edit rng))
-    :few_mixed_offers => as_mixes(promotions_of(:few_offers, edit rng))
+    :few_mixes => as_mixes(tangle(edit rng, 30, exclusions: 0.0, whole_cart: 1.0))
+    :many_mixes => as_mixes(tangle(edit rng, 200, exclusions: 0.0, whole_cart: 1.0))
+    :tangled_mixes => as_mixes(tangle(edit rng, 200, exclusions: 0.05, whole_cart: 0.5))
+    :few_mixed_offers => as_mixes(few_offers(edit rng))
     :mix_then_vouchers => {
-      vouchers = promotions_of(:many_vouchers, edit rng)
+      vouchers = tangle(edit rng, 200, exclusions: 0.0, whole_cart: 1.0)
       as_mixes(copy vouchers[..2]) + vouchers[2..]
     }
 
@@ -60,6 +56,12 @@ fn promotions_of(store: Store, edit rng: Rng) -> List<Promotion> {
         + close_deals.sales
     }
   }
+}
+
+// This has nearly as many offers as a block's search takes, and it can skip few of them.
+fn few_offers(edit rng: Rng) -> List<Promotion> {
+  rivals = tangle(edit rng, 196, exclusions: 1.0, whole_cart: 1.0)
+  rivals + List.filled_by(4, at => Promotion { ..rivals[0], name: "stacked {at}" })
 }
 
 // Promotions of a few cents, where each pair has some chance of excluding each other.

@@ -147,6 +147,7 @@ fn most_cut(promotion: Promotion, own: Int, whole: Int) -> Int {
 
 // If earlier promotions left at least `low` on each line, this one leaves at least the floor.
 pub fn keeps_to_floor(promotion: Promotion, lines: [Line], low: [Int], left: [Int]) -> Bool {
+  require not is_mix(promotion)
   require low.size == left.size and every at, least in low { least <= left[at] }
   claim result
 
@@ -191,6 +192,7 @@ pub fn keeps_to_sum(
   sum: Int,
   left: [Int],
 ) -> Bool {
+  require not is_mix(promotion)
   require low.size == left.size and high.size == left.size and sum <= left.sum()
   require every at, amount in left { low[at] <= amount <= high[at] }
   claim result

@@ -2,6 +2,8 @@
 // has a range of them, and each set has another.
 
 import pricing { Cents, DiscountRate, Line, MixBuyGet, MixForPrice, Promotion, Quantity }
+import ../model/mixes
+import ../model/spreads { is_in_proportion }
 import ./plain { scale }
 
 const million = 1_000_000
@@ -100,26 +102,72 @@ fn count_sets(spans: [Span], limit: Quantity?, size: i128, counts: fn(Span) -> B
 // Returns what the promotion takes off each line, given what earlier ones have left on them.
 pub fn Sets.discounts(self, left: [Int]) -> List<Int> {
   require left.size == @lines.size and left.all(amount => amount >= 0)
+  claim is_in_proportion(result, @weights(left))
+  claim result.sum() == mixes.capped(self, mixes.uncapped(self, @reduced_worths(left).sum()))
+  claim result.sum() <= @weights(left).sum()
 
-  plain.spread(@capped(@uncapped(@reduced_worths(left).sum())), @weights(left))
+  // No line goes below zero, and one that has no unit in a set gets nothing.
+  claim result.size == left.size and every at, cut in result { 0 <= cut <= left[at] }
+  claim every at, line in @lines { line.in_sets > 0 or result[at] == 0 }
+
+  weights = @weights(left)
+  worths = @reduced_worths(left)
+  prove every at, worth in worths { worth <= weights[at] }
+  proof mixes.amount_grows_slowly(self, worths.sum(), worths.sum())
+  cuts = plain.spread(@capped(@uncapped(worths.sum())), weights)
+  prove every at, cut in cuts { 0 <= cut <= weights[at] } by {
+    spreads.share_is_within_weight(cuts, weights, at)
+  }
+
+  cuts
 }
 
 // Returns what the search's floor allows for the promotion to leave on each line.
 pub fn Sets.least_left(self, low: [Int], high: [Int]) -> List<Int> {
+  spec weighed = @weights(low)
+  spec most_taken =
+    mixes.capped(self, min(mixes.uncapped(self, @reduced_worths(high).sum()) + 1, weighed.sum()))
+  claim result.size == low.size and every at, least in result {
+    least == low[at] - mixes.most_cut(most_taken, weighed[at], weighed.sum())
+  }
+
   weights = @weights(low)
   whole = weights.sum()
   most = @capped(min(@uncapped(@reduced_worths(high).sum()) + 1, whole))
   List.filled_by(low.size, at => low[at] - most_cut(most, weights[at], whole))
 }
 
-fn most_cut(amount: Int, weight: Int, whole: Int) -> Int {
-  if whole <= 0 { 0 } else { Int((i128(amount) * weight + whole - 1) / whole) }
+fn most_cut(most: Int, weight: Int, whole: Int) -> Int {
+  claim result == mixes.most_cut(most, weight, whole)
+
+  if whole <= 0 { 0 } else { Int((i128(most) * weight + whole - 1) / whole) }
 }
 
 // If earlier promotions left from `low` to `high` on each line, this one leaves at least the floor.
 pub fn Sets.keeps_to_floor(self, low: [Int], high: [Int], left: [Int]) -> Bool {
+  require low.size == left.size and high.size == left.size
+  require every at, amount in left { low[at] <= amount <= high[at] }
+  claim result
+
   floor = @least_left(low, high)
   cuts = @discounts(left)
+
+  spec low_weights = @weights(low)
+  spec weights = @weights(left)
+  spec worths = @reduced_worths(left)
+  spec high_worths = @reduced_worths(high)
+  prove every at, line in @lines {
+    0 <= low_weights[at] <= weights[at] <= low_weights[at] + left[at] - low[at]
+      and worths[at] <= high_worths[at]
+  } by {
+    mixes.worth_grows_slowly(line, line.in_sets, low[at], left[at])
+    mixes.worth_grows_slowly(line, line.reduced, left[at], high[at])
+  }
+
+  proof mixes.amount_grows_slowly(self, worths.sum(), high_worths.sum())
+  spec most =
+    mixes.capped(self, min(mixes.uncapped(self, high_worths.sum()) + 1, low_weights.sum()))
+  proof mixes.floor_is_below(most, low, low_weights, left, weights, cuts)
   every at, least in floor { least <= left[at] - cuts[at] }
 }
 
@@ -132,17 +180,58 @@ pub fn Sets.least_sum(self, low: [Int], high: [Int], sum: Int) -> Int {
 
 // If they also left at least `sum` in all, this one leaves at least the floor's sum.
 pub fn Sets.keeps_to_sum(self, low: [Int], high: [Int], sum: Int, left: [Int]) -> Bool {
-  @least_sum(low, high, sum) <= left.sum() - @discounts(left).sum()
+  require low.size == left.size and high.size == left.size and sum <= left.sum()
+  require every at, amount in left { low[at] <= amount <= high[at] }
+  claim result
+
+  floor = @least_sum(low, high, sum)
+  cuts = @discounts(left)
+
+  spec low_worths = @reduced_worths(low)
+  spec worths = @reduced_worths(left)
+  spec high_worths = @reduced_worths(high)
+  prove every at, line in @lines {
+    0 <= low_worths[at] <= worths[at] <= low_worths[at] + left[at] - low[at]
+      and worths[at] <= high_worths[at]
+  } by {
+    mixes.worth_grows_slowly(line, line.reduced, low[at], left[at])
+    mixes.worth_grows_slowly(line, line.reduced, left[at], high[at])
+  }
+
+  // Each cent above `low` adds at most a cent to the reduced units, and so to the amount.
+  prove worths.sum() <= low_worths.sum() + left.sum() - low.sum()
+  spec allowed = min(low_worths.sum() + max(sum - low.sum(), 0), high_worths.sum())
+  proof mixes.amount_grows_slowly(self, min(allowed, worths.sum()), max(allowed, worths.sum()))
+  floor <= left.sum() - cuts.sum()
 }
 
 fn Sets.weights(self, left: [Int]) -> List<Int> {
-  List.filled_by(left.size, at => scale(left[at], @lines[at].in_sets, @lines[at].quantity, :down))
+  require left.size == @lines.size and left.all(amount => amount >= 0)
+  claim mixes.are_weights(result, self, left)
+  claim every at, weight in result { 0 <= weight <= left[at] }
+
+  List.filled_by(left.size, at => @lines[at].worth(@lines[at].in_sets, left[at]))
 }
 
 fn Sets.reduced_worths(self, left: [Int]) -> List<Int> {
-  List.filled_by(left.size, at => scale(left[at], @lines[at].reduced, @lines[at].quantity, :down))
+  require left.size == @lines.size and left.all(amount => amount >= 0)
+  claim mixes.are_reduced(result, self, left)
+  claim every worth in result { worth >= 0 }
+
+  List.filled_by(left.size, at => @lines[at].worth(@lines[at].reduced, left[at]))
 }
 
-fn Sets.uncapped(self, worth: Int) -> Int { max(scale(worth, @rate, million, :half_up) - @cost, 0) }
+fn Units.worth(self, units: Int, left: Int) -> Int {
+  require 0 <= units <= @quantity and left >= 0
+  claim result == mixes.worth(self, units, left) and 0 <= result <= left
+
+  scale(left, units, @quantity, :down)
+}
+
+fn Sets.uncapped(self, worth: Int) -> Int {
+  claim if worth >= 0 { result == mixes.uncapped(self, worth) }
+
+  max(scale(worth, @rate, million, :half_up) - @cost, 0)
+}
 
 fn Sets.capped(self, amount: Int) -> Int { min(amount, @cap else amount) }
