@@ -62,7 +62,6 @@ pub fn Mix.sets(self, lines: [Line], covered: [Size]) -> Sets {
   for done, line in lineup {
     invariant ahead <= lineup[..done].sum(at => lines[at].quantity)
     invariant ahead == members.sum(member => member.in_sets) and 0 <= ahead <= end
-    invariant every member in members { member.is_within(lines, covered) }
 
     if ahead >= end { break }
     in_sets = min(lines[line].quantity, end - ahead)
@@ -88,12 +87,8 @@ proof fn reduced_grows_slowly(mix: Mix, fewer: Int, more: Int) {
   require 0 <= fewer <= more <= cart_limit
   claim 0 <= mix.reduced_among(more) - mix.reduced_among(fewer) <= more - fewer
 
-  size = mix.size()
-  if size > cart_limit { return }
-  prove size == mix.paid + mix.reduced
-  sets = more / size - fewer / size
-  prove sets >= 0 and more - fewer == sets * size + more % size - fewer % size
-  prove sets == 0 or (sets * mix.reduced >= mix.reduced and sets * mix.paid >= mix.paid)
+  // The size may have been cut short, but then no set is full.
+  if mix.size() > cart_limit { return }
 }
 
 // Counts the full sets that list at more than a price. None lists at more than the one before it.

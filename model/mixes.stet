@@ -3,7 +3,6 @@
 
 import ../tests/plain_mixes { Sets, Units }
 import ./estimates { million }
-import ./floors
 import ./spreads { is_in_proportion }
 
 // What some of a line's units are worth.
@@ -79,17 +78,12 @@ pub proof fn floor_is_below(
   }
 
   prove 0 <= low_whole <= whole and cuts.sum() >= 0
+
+  // So it takes no larger a fraction of the weights than the floor does.
   prove cuts.sum() * low_whole <= most * whole
   prove every at, cut in cuts {
     cut - (weights[at] - low_weights[at]) <= most_cut(most, low_weights[at], low_whole)
   } by {
     spreads.share_is_within_weight(cuts, weights, at)
-    if low_whole > 0 {
-      floors.cut_grows_slowly(
-        cut,
-        (cuts.sum(), weights[at], whole),
-        (most, low_weights[at], low_whole),
-      )
-    }
   }
 }

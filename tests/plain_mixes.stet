@@ -164,6 +164,7 @@ pub fn Sets.keeps_to_floor(self, low: [Int], high: [Int], left: [Int]) -> Bool {
     mixes.worth_grows_slowly(line, line.reduced, left[at], high[at])
   }
 
+  // The amount is largest at `high`.
   proof mixes.amount_grows_slowly(self, worths.sum(), high_worths.sum())
   spec most =
     mixes.capped(self, min(mixes.uncapped(self, high_worths.sum()) + 1, low_weights.sum()))
