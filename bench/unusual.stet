@@ -1,6 +1,9 @@
 // Times the loads that the replay leaves out: single carts, and carts that need the search.
 
 import pricing { Cart, Line, Promotion, Rules, percent }
+import random
+import ../tests/close_deals
+import ../tests/mixed_deals { Kind }
 import ./supermarket
 
 fn main() {
@@ -45,6 +48,25 @@ fn main() {
   time("18 small vouchers on 60 lines", 1, _ => total(stacked, [
     Cart { lines: long[0].lines[..60] },
   ]))
+
+  for kind in Kind.all { time_weekly_shops(kind) }
+}
+
+// The store has 5% off the cart, then a mix and match on each of forty groups, and then two sales.
+fn time_weekly_shops(kind: Kind) {
+  rules = Rules.new(close_deals.classes, mixed_deals.store(kind))
+  var rng = random.new(1), micros = List<Int>()
+  for _ in 0..8000 {
+    cart = close_deals.weekly_shop(edit rng)
+    start = Clock.monotonic()
+    _ = rules.price(cart)
+    micros.push((Clock.monotonic() - start).micros())
+  }
+
+  micros.sort()
+  Console.print(
+    "a weekly shop with {kind} deals: {micros[micros.size / 2]} us, and at worst {micros[micros.size - 1]}"
+  )
 }
 
 fn total(rules: Rules, carts: [Cart]) -> Int {
