@@ -39,13 +39,59 @@ demo/main.stet is a longer example, which `stet build demo/main.stet -o tmp/demo
 | `Returns.new(lines)`, `returns.refund(line, units)` | Pays out an order's returns, and refuses more units than were bought. |
 
 Money is in whole cents, and rates are in millionths. A promotion takes off a percentage, an amount,
-an amount for each unit, or the free units of a multi-buy. It can be capped, cover only lines with
-certain tags, and need a minimum spend, a minimum number of units, or tags on the cart, such as a
-coupon. rules.stet describes each field, and NOTES.md has the rules for rounding and ties.
+an amount for each unit or the free units of a multi-buy, or it's a mix and match. It can be capped,
+cover only lines with certain tags, and need a minimum spend, a minimum number of units, or tags on the
+cart, such as a coupon. rules.stet describes each field, and NOTES.md has the rules for rounding and ties.
 
 To refund an order later, save its priced lines and how many units of each have come back. Then make
 a new `Returns`, and call `refund` for those units first, without paying them out again. Skip a line
 that has had none back, since `units` has to be at least 1, and 0 panics.
+
+## Mix and match
+`buy_get` counts units within one line. These two kinds count them across all the lines that they cover,
+and make sets of them from the dearest down. Either can have a limit, `max_sets`.
+
+```stet
+import shop/pricing { Cart, Line, MixBuyGet, MixForPrice, Promotion, Rules, TaxClass, percent }
+
+const books: u64 = 1
+const snacks: u64 = 2
+
+fn main() {
+  three_for_two = Promotion {
+    name: "3 for 2 on books",
+    discount: :mix_buy_get(MixBuyGet { buy: 2, get: 1, rate: 100 * percent }),
+    combines: :with_any,
+    line_tags: books,
+  }
+
+  any_three = Promotion {
+    name: "any 3 snacks for 10.00",
+    discount: :mix_for_price(MixForPrice { units: 3, price: 1000, max_sets: 2 }),
+    combines: :with_any,
+    line_tags: snacks,
+  }
+
+  rules = Rules.new([TaxClass { rate: 0, is_included: false }], [three_for_two, any_three])
+  receipt = rules.price(Cart {
+    lines: [
+      Line { unit_price: 1299, tax_class: 0, tags: books },
+      Line { unit_price: 999, tax_class: 0, tags: books },
+      Line { unit_price: 899, tax_class: 0, tags: books },
+      Line { unit_price: 499, tax_class: 0, tags: books },
+      Line { quantity: 2, unit_price: 450, tax_class: 0, tags: snacks },
+      Line { quantity: 2, unit_price: 400, tax_class: 0, tags: snacks },
+    ],
+  })
+
+  Console.print("{receipt.offer.map(saving => saving.amount)}")  // [899, 300]
+  Console.print("{receipt.lines.map(line => line.discount)}")  // [365, 281, 253, 0, 208, 92]
+}
+```
+
+The amount is spread over all the units in sets, paid and reduced alike, so returning the free book here
+refunds 6.46. The fourth book is in no set, and gets nothing. NOTES.md says which sets count, and what
+their units are worth after earlier promotions.
 
 ## Speed and limits
 Everyday carts take a shortcut, sixteen at a time, one in each vector lane. It estimates each offer,
@@ -70,10 +116,19 @@ Intel Xeon with AVX-512:
 The carts take 1.5 GB and their receipts 1.9 GB, so pass a long history in pieces if memory is short.
 bench/unusual.stet times loads like the last two, and bench/main.stet a store whose promotions overlap.
 
+`tmp/replay 5000000 mix_buy_get`, or `mix_for_price`, makes the nine multi-buys mix and match. These were
+timed side by side, in a later run than the table above:
+
+| Pricing the year with | AVX-512 | Only AVX2 |
+|-|-:|-:|
+| `buy_get` | 0.20 s | 0.32 s |
+| `mix_buy_get` | 0.22 s | 0.39 s |
+| `mix_for_price` | 0.24 s | 0.40 s |
+
 A cart takes the shortcut if it has up to 256 lines of under 65,536 units, costs up to $40,000 at list
 prices with tax, and qualifies only for these kinds of promotion (shortcut/layout.stet):
 - Deals on groups of products, where no line is in two groups. Up to eight on one group exclude each
-  other, and combine with all other deals.
+  other, and combine with all other deals. A deal can be of any kind, including mix and match.
 - Percentages or amounts off the whole cart, which either come after the deals and combine with all
   of them, or combine with nothing. Those that follow the deals can stack in up to 256 ways.
 
@@ -86,6 +141,8 @@ promotion past the first thousand or so. For any cart:
   milliseconds. Against the supermarket's promotions, 300 lines take 2 ms, and 8,000 take 0.1 s.
 - Against 5% or 6% off each of 60 groups and then two sales, a weekly shop in three tax classes
   typically takes 0.3 to 3 ms. The slowest of 8,000 took 60 ms.
+- Against 5% off the cart, a mix and match on each of 40 groups and then two sales, a weekly shop
+  typically takes 0.15 ms. The slowest of 24,000 took 0.7 ms. A line's quantity adds no time to making sets.
 - The time and memory that `Rules.new` takes grow with the square of the promotions. For 20,000 that's
   3 s and about 400 MB.
 
@@ -95,8 +152,9 @@ settled within `work_limit`, which is three billion steps, the cart is refused w
 `CartError.too_hard`. In a batch that's the `reason` of an `InvalidCart`. Steps count work and not time
 (engine/work.stet), so a cart is priced or refused alike on any machine, alone or in any batch.
 
-On the machine above, a cart of up to 300 lines against up to 200 promotions reaches the limit in 1.5 to
-4 s. A longer cart or a larger store may take longer. Each cart of a batch has the whole limit.
+On the machine above, a cart of up to 300 lines against up to 200 promotions reaches the limit in 1 to
+4 s, whatever their kinds. A longer cart or a larger store may take longer. Each cart of a batch has the
+whole limit.
 
 A cart that takes the shortcut, or qualifies for at most 12 promotions, is never too hard. Others can be
 if they have many choices that are too close to call. That mostly takes lines with different rates of
@@ -106,6 +164,9 @@ added tax, and later promotions whose leftover cents could fall on either. These
 - 22 stacked vouchers of a cent or two on 60 lines in three tax classes, and 200 of a dollar on 300.
 - 200 small promotions whose exclusions are tangled together.
 - Some carts that 30 or more stacked promotions bring down to a few cents, even in one tax class.
+- A choice of two deals on each of 14 lines, and then a `mix_for_price` whose sets have all those lines.
+  The sets cost the same with or without each deal, so only tax and leftover cents tell the offers apart.
+  Some weekly shops are also refused if each of 40 groups has a deal and then a `mix_for_price`.
 - 100,000 lines against the supermarket's promotions.
 
 Trying such a cart again gives the same answer. A checkout can tell the customer, and offer to split the
@@ -134,6 +195,9 @@ The proofs are about calls that return. They don't rule out a panic, except in `
   combine just when both allow it.
 - The search never chooses two promotions that may not combine. Copying its offer to the receipt is
   only tested.
+- The search never makes more sets for a mix and match than its limit, or puts more units in them than
+  they have room for. Which sets count, and which units are in them, is only tested, as are the shortcut's
+  sets.
 - The shortcut's sorting of promotions into deals, sales and the rest keeps to the store's exclusions,
   leaves no promotion out, and lists every permitted stack of its sales. That a cart's offer is then
   built from those is only tested.
@@ -150,6 +214,9 @@ model/ states them in exact numbers, and tests are what tie them to the vector c
   floor, on a line or in all. It's only tested that the vector code does the same, that the floor
   rightly chains its steps and adds their tax, and that splitting a cart's promotions into shortlists
   never loses its best offer.
+- The same goes for a mix and match, whatever its sets are (tests/plain_mixes.stet). It also takes nothing
+  from a line that has no unit in a set. What the floor holds on its lines from one step to the next is
+  only tested.
 
 **Checked on every call,** with a panic if it fails: no amount is below zero, and a cart's lines come to
 the discount and the total that were worked out before any cent was placed.
@@ -163,9 +230,13 @@ follow, though claims do keep the package's limits within the range where they s
   for the plain version, so a sample of those is compared with the search.
 - tests/crowds.tests has carts with billions of offers and a known answer, which have to finish in time.
   test/close_shops.stet compares weekly shops that have close deals with every offer that's nearly as good.
+- tests/mixes.tests has carts with a mix and match that were worked out by hand, and engine/sets.tests
+  compares sets with ones made a unit at a time. test/mixed_shops.stet compares weekly shops against forty
+  such deals with every offer that's nearly as good.
 - tests/too_hard.tests refuses carts with a lower limit on work. slow/too_hard.stet has the real one, and
   slow/hard_carts.stet times it. The gate runs neither, so build them with `stet build` and run them.
-- tests/promises.tests checks the receipts of both ways without using the plain version.
+- tests/promises.tests checks the receipts of both ways without using the plain version. That includes
+  that a mix and match takes off the same amount however its units are split into lines or ordered.
 - shortcut/margins.tests prices the offers that the margins rule out, and has carts that come within a
   tenth of a margin.
 - The shortcut's floats are tried on every amount for seven fractions, and the search's on products that
