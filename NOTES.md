@@ -1,11 +1,18 @@
 # Notes
 
 ## Open questions
-None.
+- Should a credit come off every unit that the customer still has? The ticket doesn't say what a later
+  return pays, and rule 2 means that it has to be less. A credit is for the line as a whole, so those
+  units bear it equally: after 3.00 on two mugs at 6.00, each refunds 4.50.
+- May a credit's tax leave the line's proportion? The ticket asks for that proportion every time, but
+  rounded shares can add up to more or less tax than was paid. On a line of 12.00 with 2.00 of tax, 400
+  credits of 0.03 would give back 4.00 of tax, and 600 of 0.02 none. Rules 2 and 5 win, on just the
+  credits that would break them, as "Other rules" says.
 
 ## Rules that must always hold
 1. A cart's lines add up to the cart exactly: its discount, its tax and its total.
-2. Returning every unit, in any order, gives back exactly what was paid, and never more.
+2. Returning every unit, in any order, gives back exactly what was paid, and never more. That holds for
+   each line and for its tax, and counts any credits. No refund or credit has more tax than money in it.
 3. A customer who gets a receipt gets the cheapest offer that the store permits, tax and all, and never
    a nearly cheapest one.
 4. Nobody gets a promotion that they don't qualify for, or two that may not combine.
@@ -16,6 +23,9 @@ None.
 9. Where no earlier promotion has touched its lines, a mix and match takes off the same amount however
    the cart's units are split into lines or ordered.
 10. A mix and match takes nothing from a line that has no unit in a set.
+11. A credit takes back no unit, and changes nothing on any other line.
+12. A credit that's refused changes nothing.
+13. On a line that has had no credit, each unit refunds its `unit_refund`.
 
 ## Other rules
 - Stacked promotions apply in the order that the store lists them, each to what the earlier ones left.
@@ -23,7 +33,7 @@ None.
 - A minimum spend is judged at list prices, on the lines that the promotion covers. So one promotion
   never disqualifies another.
 - Tax is rounded once for each class in a cart, after discounts, and then spread over the class's lines.
-- A return takes back no promotion, since each unit's refund is fixed at checkout.
+- A return takes back no promotion, since what each line cost is fixed at checkout.
 - A percentage is rounded once for the cart. There and in tax, a half cent goes up.
 - A discount is spread in proportion to what's left on the lines that it covers, or for a mix and match,
   to what their units in sets are worth, paid and reduced alike. A cap applies before that. Leftover
@@ -45,7 +55,13 @@ None.
 - A line's reduced units are together worth their share of what earlier promotions left on it, rounded
   down. So are its units in sets.
 - The units of a line share its price equally, free ones included, and the first to be returned get
-  the leftover cents.
+  the leftover cents. After a credit, the units that haven't come back share what's left on the line in
+  the same way, and its tax too. They can still be returned if nothing is left, for 0.
+- A credit is too large if it's more than what's left on its line, which is what was paid less the
+  line's refunds and credits so far. So a line whose units are all back can't be credited.
+- A credit's tax is in the proportion that the line had at checkout, and a half cent goes up. If that's
+  more tax than is left on the line, or would leave more tax than money there, it's the nearest amount
+  that does neither. So a credit of all that's left has all the tax that's left.
 - A valid cart whose cheapest offer isn't settled within a fixed limit on work is refused as too hard.
 - One cart that's invalid or too hard fails its whole batch, which names the first of those.
   `Rules.subtotal` tests beforehand that a cart is valid, but doesn't foresee that it's too hard.
