@@ -13,21 +13,9 @@ pub fn PricedLine.unit_refund(self, unit: Int) -> Refund {
   claim result.tax == unit_share(@tax, @quantity, unit)
   claim result.tax <= result.amount
 
-  @refund_between(unit, unit + 1)
-}
-
-// Returns what the units in `from..to` are worth together.
-fn PricedLine.refund_between(self, from: Int, to: Int) -> Refund {
-  require 0 <= from <= to <= @quantity
-  claim result.amount == range_list(from, to).sum(unit => unit_share(@paid, @quantity, unit))
-  claim result.tax == range_list(from, to).sum(unit => unit_share(@tax, @quantity, unit))
-  claim result.tax <= result.amount
-
-  proof shares_between(@paid, @quantity, from, to)
-
   Refund {
-    amount: first_units(@paid, @quantity, to) - first_units(@paid, @quantity, from),
-    tax: first_units(@tax, @quantity, to) - first_units(@tax, @quantity, from),
+    amount: first_units(@paid, @quantity, unit + 1) - first_units(@paid, @quantity, unit),
+    tax: first_units(@tax, @quantity, unit + 1) - first_units(@tax, @quantity, unit),
   }
 }
 
@@ -68,12 +56,33 @@ spec fn first_shares(amount: Int, quantity: Quantity, count: Int) -> Int {
 pub type Returns { lines: List<ReturnLine>, pub readonly refunded: Cents }
   claim @refunded == @lines.sum(line => line.refunded())
 
-type ReturnLine { priced: PricedLine, returned: Int } where 0 <= returned <= priced.quantity
+type ReturnLine { priced: PricedLine, left: Balance }
+  claim @left.is_rest_of(@priced)
 
-spec fn ReturnLine.refunded(self) -> Int { first_shares(@priced.paid, @priced.quantity, @returned) }
+spec fn ReturnLine.refunded(self) -> Int { @priced.paid - @left.amount }
+spec fn ReturnLine.tax_refunded(self) -> Int { @priced.tax - @left.tax }
 
-spec fn ReturnLine.tax_refunded(self) -> Int {
-  first_shares(@priced.tax, @priced.quantity, @returned)
+// What hasn't gone back yet on one line. `tax` is part of `amount`.
+data Balance { units: Int, amount: Cents, tax: Cents }
+  where units >= 0 and tax <= amount and (units > 0 or amount == 0)
+
+// This is what the line's last units were worth at checkout.
+spec fn Balance.is_rest_of(self, line: PricedLine) -> Bool {
+  @units <= line.quantity
+    and @amount == line.paid - first_shares(line.paid, line.quantity, line.quantity - @units)
+    and @tax == line.tax - first_shares(line.tax, line.quantity, line.quantity - @units)
+}
+
+// The units that are left share the balance equally, and the next ones get the leftover cents.
+fn Balance.refund_for(self, units: Quantity) -> Refund {
+  require units <= @units
+
+  Refund { amount: first_units(@amount, @units, units), tax: first_units(@tax, @units, units) }
+}
+
+// Returns what's left once `refund` has been paid, and `units` have come back.
+fn Balance.less(self, refund: Refund, units: Int) -> Balance {
+  Balance { units: @units - units, amount: @amount - refund.amount, tax: @tax - refund.tax }
 }
 
 pub type ReturnError = no_such_line | too_many_units
@@ -93,19 +102,24 @@ pub fn Returns.new(lines: [PricedLine]) -> Returns {
   claim result.order() == lines
   claim every at, line in lines { result.units_left(at) == line.quantity }
 
-  Returns { lines: lines.map(priced => ReturnLine { priced, returned: 0 }), refunded: 0 }
+  whole_lines = lines.map(priced => ReturnLine {
+    priced,
+    left: Balance { units: priced.quantity, amount: priced.paid, tax: priced.tax },
+  })
+
+  Returns { lines: whole_lines, refunded: 0 }
 }
 
 // Returns how many of a line's units can still come back, or none if there's no such line.
 pub fn Returns.units_left(self, line: Int) -> Int? {
   found = try @lines.get(line)
-  found.priced.quantity - found.returned
+  found.left.units
 }
 
 pub fn Returns.is_complete(self) -> Bool {
   claim result == every line in 0..@lines.size { @units_left(line) == 0 }
 
-  @lines.all(line => line.returned == line.priced.quantity)
+  @lines.all(line => line.left.units == 0)
 }
 
 // Takes back the next units of a line, and returns what to pay for them.
@@ -126,11 +140,11 @@ pub fn Returns.refund(edit self, line: Int, units: Quantity = 1) -> Refund fails
   claim @order() == (old self).order()
   claim @paid() == (old self).paid() and @tax_paid() == (old self).tax_paid()
 
-  ReturnLine { priced, returned } = @lines.get(line) else fail :no_such_line
-  if units > priced.quantity - returned { fail :too_many_units }
+  ReturnLine { priced, left } = @lines.get(line) else fail :no_such_line
+  if units > left.units { fail :too_many_units }
 
-  refund = priced.refund_between(returned, returned + units)
-  @lines[line].returned = returned + units
+  refund = left.refund_for(units)
+  @lines[line] = ReturnLine { priced, left: left.less(refund, units) }
   @refunded += refund.amount
   refund
 }

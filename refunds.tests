@@ -49,3 +49,20 @@ test "returns in any order come to what was paid, and all its tax" (
   expect refunds.sum(refund => refund.amount) == 1024
   expect refunds.sum(refund => refund.tax) == 171
 }
+
+test "units that come back together refund what each was worth at checkout" (
+  paid: u16,
+  tax: u16,
+  steps: [FewUnits],
+) {
+  quantity = steps.sum() + 1
+  priced = PricedLine { quantity, discount: 0, tax: min(tax, paid), paid: max(tax, paid) }
+  var returns = Returns.new([priced]), returned = 0
+  for units in steps + [1] {
+    worth = List.filled_by(units, unit => priced.unit_refund(returned + unit))
+    refund = returns.refund(0, units)
+    expect refund.amount == worth.sum(unit => unit.amount)
+    expect refund.tax == worth.sum(unit => unit.tax)
+    returned += units
+  }
+}
