@@ -1,11 +1,12 @@
-// What each unit of an order is worth when it's returned.
+// What goes back to a customer, for units that are returned or as a credit on ones that are kept.
 
 part of pricing
 
 // `amount` goes back to the customer, and `tax` is the part of it that was tax.
 pub data Refund { amount: Cents, tax: Cents }
 
-// Returns what one unit is worth, counting from 0. The first units get the leftover cents.
+// Returns what one unit is worth, counting from 0, unless its line has had a credit. The first
+// units get the leftover cents.
 pub fn PricedLine.unit_refund(self, unit: Int) -> Refund {
   require 0 <= unit < @quantity
   claim never panics
@@ -56,8 +57,15 @@ spec fn first_shares(amount: Int, quantity: Quantity, count: Int) -> Int {
 pub type Returns { lines: List<ReturnLine>, pub readonly refunded: Cents }
   claim @refunded == @lines.sum(line => line.refunded())
 
-type ReturnLine { priced: PricedLine, left: Balance }
-  claim @left.is_rest_of(@priced)
+type ReturnLine {
+  priced: PricedLine,
+  left: Balance,
+  is_credited: ProofOnly<Bool> = proof_only(false),
+}
+  claim @left.units <= @priced.quantity
+    and @left.amount <= @priced.paid
+    and @left.tax <= @priced.tax
+  claim @is_credited or @left.is_rest_of(@priced)
 
 spec fn ReturnLine.refunded(self) -> Int { @priced.paid - @left.amount }
 spec fn ReturnLine.tax_refunded(self) -> Int { @priced.tax - @left.tax }
@@ -68,8 +76,7 @@ data Balance { units: Int, amount: Cents, tax: Cents }
 
 // This is what the line's last units were worth at checkout.
 spec fn Balance.is_rest_of(self, line: PricedLine) -> Bool {
-  @units <= line.quantity
-    and @amount == line.paid - first_shares(line.paid, line.quantity, line.quantity - @units)
+  @amount == line.paid - first_shares(line.paid, line.quantity, line.quantity - @units)
     and @tax == line.tax - first_shares(line.tax, line.quantity, line.quantity - @units)
 }
 
@@ -101,6 +108,7 @@ pub fn Returns.new(lines: [PricedLine]) -> Returns {
   claim result.tax_refunded() == 0 and result.tax_paid() == lines.sum(line => line.tax)
   claim result.order() == lines
   claim every at, line in lines { result.units_left(at) == line.quantity }
+  claim every at in 0..lines.size { not result.is_credited(at) }
 
   whole_lines = lines.map(priced => ReturnLine {
     priced,
@@ -122,7 +130,8 @@ pub fn Returns.is_complete(self) -> Bool {
   @lines.all(line => line.left.units == 0)
 }
 
-// Takes back the next units of a line, and returns what to pay for them.
+// Takes back the next units of a line, and returns what to pay for them. That's their share of what
+// earlier refunds and credits have left on the line.
 pub fn Returns.refund(edit self, line: Int, units: Quantity = 1) -> Refund fails ReturnError {
   claim succeeds == ((old self).units_left(line) is some(left) and units <= left)
   claim if fails { identical(self, old self) }
@@ -130,7 +139,8 @@ pub fn Returns.refund(edit self, line: Int, units: Quantity = 1) -> Refund fails
   claim if succeeds { @tax_refunded() == (old self).tax_refunded() + result.tax }
   claim if succeeds { result.tax <= result.amount }
   claim if succeeds and (old self).units_left(line) is some(left) {
-    @units_left(line) == left - units and @order()[line].is_worth(left, units, result)
+    @units_left(line) == left - units
+      and (@is_credited(line) or @order()[line].is_worth(left, units, result))
   }
 
   claim every other: Int {
@@ -140,11 +150,11 @@ pub fn Returns.refund(edit self, line: Int, units: Quantity = 1) -> Refund fails
   claim @order() == (old self).order()
   claim @paid() == (old self).paid() and @tax_paid() == (old self).tax_paid()
 
-  ReturnLine { priced, left } = @lines.get(line) else fail :no_such_line
+  ReturnLine { priced, left, is_credited } = @lines.get(line) else fail :no_such_line
   if units > left.units { fail :too_many_units }
 
   refund = left.refund_for(units)
-  @lines[line] = ReturnLine { priced, left: left.less(refund, units) }
+  @lines[line] = ReturnLine { priced, left: left.less(refund, units), is_credited }
   @refunded += refund.amount
   refund
 }
@@ -156,14 +166,48 @@ spec fn PricedLine.is_worth(self, left: Int, units: Int, refund: Refund) -> Bool
     and refund.tax == next.sum(unit => unit_share(@tax, @quantity, unit))
 }
 
+pub type CreditError = no_such_line | too_small | too_large
+
+CreditError is Shown {
+  fn text(self) -> Text {
+    match self {
+      :no_such_line => "the order has no such line"
+      :too_small => "a credit has to be at least a cent"
+      :too_large => "the credit is more than what's left to refund on the line"
+    }
+  }
+}
+
+// Gives back `amount` cents, tax included, on a line whose units the customer keeps. If those are
+// returned later, they refund that much less between them.
+pub fn Returns.credit(edit self, line: Int, amount: Int) -> Refund fails CreditError {
+  ReturnLine { priced, left, .. } = @lines.get(line) else fail :no_such_line
+  if amount < 1 { fail :too_small }
+  if amount > left.amount { fail :too_large }
+
+  // Each share is rounded, so several could give back more tax than was paid, or leave more tax on
+  // the line than there's money to return it in.
+  share = amount.mul_div(priced.tax, priced.paid, :half_up) else never
+  tax = share.clamp(left.tax - (left.amount - amount), left.tax)
+
+  credit = Refund { amount, tax }
+  @lines[line] = ReturnLine { priced, left: left.less(credit, 0), is_credited: proof_only(true) }
+  @refunded += amount
+  credit
+}
+
+pub spec fn Returns.is_credited(self, line: Int) -> Bool {
+  @lines.get(line) is some(found) and found.is_credited
+}
+
 pub spec fn Returns.order(self) -> [PricedLine] { @lines.map(line => line.priced) }
 pub spec fn Returns.paid(self) -> Int { @lines.sum(line => line.priced.paid) }
 pub spec fn Returns.tax_paid(self) -> Int { @lines.sum(line => line.priced.tax) }
 
-// The sum of the tax that `refund` has reported so far.
+// The sum of the tax that `refund` and `credit` have reported so far.
 pub spec fn Returns.tax_refunded(self) -> Int { @lines.sum(line => line.tax_refunded()) }
 
-// This holds of every Returns, so it holds after any refunds in any order.
+// This holds of every Returns, so it holds after any refunds and credits in any order.
 pub proof fn refunds_match_payment(returns: Returns) {
   claim returns.refunded <= returns.paid()
   claim if returns.is_complete() { returns.refunded == returns.paid() }
