@@ -53,6 +53,20 @@ spec fn first_shares(amount: Int, quantity: Quantity, count: Int) -> Int {
   count * (amount / quantity) + min(count, amount % quantity)
 }
 
+proof fn shares_of_rest(amount: Cents, quantity: Quantity, from: Int, count: Quantity) {
+  require 0 <= from <= quantity - count
+
+  spec rest = amount - first_shares(amount, quantity, from)
+  claim first_shares(rest, quantity - from, count)
+    == first_shares(amount, quantity, from + count) - first_shares(amount, quantity, from)
+  claim first_shares(rest, quantity - from, count)
+    == range_list(from, from + count).sum(unit => unit_share(amount, quantity, unit))
+
+  shares_between(amount, quantity, from, from + count)
+  prove rest / (quantity - from) == amount / quantity
+  prove rest % (quantity - from) == max(amount % quantity - from, 0)
+}
+
 // Keeps track of what has come back from one order, so that nothing is refunded twice.
 pub type Returns { lines: List<ReturnLine>, pub readonly refunded: Cents }
   claim @refunded == @lines.sum(line => line.refunded())
@@ -108,7 +122,11 @@ pub fn Returns.new(lines: [PricedLine]) -> Returns {
   claim result.tax_refunded() == 0 and result.tax_paid() == lines.sum(line => line.tax)
   claim result.order() == lines
   claim every at, line in lines { result.units_left(at) == line.quantity }
-  claim every at in 0..lines.size { not result.is_credited(at) }
+  claim every at, line in lines {
+    result.amount_left(at) == line.paid and result.tax_left(at) == line.tax
+  }
+
+  claim every at: Int { not result.is_credited(at) }
 
   whole_lines = lines.map(priced => ReturnLine {
     priced,
@@ -143,15 +161,23 @@ pub fn Returns.refund(edit self, line: Int, units: Quantity = 1) -> Refund fails
       and (@is_credited(line) or @order()[line].is_worth(left, units, result))
   }
 
-  claim every other: Int {
-    other == line or @units_left(other) == (old self).units_left(other)
-  }
-
+  claim if succeeds { (old self).lines[line].left.is_worth(units, result) }
+  claim if succeeds { @has_paid_out(old self, line, result) }
+  claim every other: Int { other == line or @has_same_line(old self, other) }
+  claim @is_credited(line) == (old self).is_credited(line)
   claim @order() == (old self).order()
   claim @paid() == (old self).paid() and @tax_paid() == (old self).tax_paid()
 
   ReturnLine { priced, left, is_credited } = @lines.get(line) else fail :no_such_line
   if units > left.units { fail :too_many_units }
+
+  proof shares_between(left.amount, left.units, 0, units)
+  proof shares_between(left.tax, left.units, 0, units)
+
+  // Sharing what's left among the units that are left gives each the share that it had at checkout.
+  spec returned = priced.quantity - left.units
+  proof shares_of_rest(priced.paid, priced.quantity, returned, units)
+  proof shares_of_rest(priced.tax, priced.quantity, returned, units)
 
   refund = left.refund_for(units)
   @lines[line] = ReturnLine { priced, left: left.less(refund, units), is_credited }
@@ -164,6 +190,13 @@ spec fn PricedLine.is_worth(self, left: Int, units: Int, refund: Refund) -> Bool
   next = range_list(@quantity - left, @quantity - left + units)
   refund.amount == next.sum(unit => unit_share(@paid, @quantity, unit))
     and refund.tax == next.sum(unit => unit_share(@tax, @quantity, unit))
+}
+
+// The next `units` have equal shares of the balance, and those come to this refund.
+spec fn Balance.is_worth(self, units: Int, refund: Refund) -> Bool {
+  @units >= 1
+    and refund.amount == range_list(0, units).sum(unit => unit_share(@amount, @units, unit))
+    and refund.tax == range_list(0, units).sum(unit => unit_share(@tax, @units, unit))
 }
 
 pub type CreditError = no_such_line | too_small | too_large
@@ -181,6 +214,23 @@ CreditError is Shown {
 // Gives back `amount` cents, tax included, on a line whose units the customer keeps. If those are
 // returned later, they refund that much less between them.
 pub fn Returns.credit(edit self, line: Int, amount: Int) -> Refund fails CreditError {
+  claim succeeds == ((old self).credit_error(line, amount) is none)
+  claim if fails reason { (old self).credit_error(line, amount) == reason }
+  claim if fails { identical(self, old self) }
+  claim if succeeds {
+    result.amount == amount and @refunded == old @refunded + amount
+  }
+
+  claim if succeeds { @tax_refunded() == (old self).tax_refunded() + result.tax }
+  claim if succeeds { result.tax <= result.amount }
+  claim if succeeds { (old self).lines[line].has_right_tax(result) }
+  claim if succeeds { @has_paid_out(old self, line, result) }
+  claim every other: Int { other == line or @has_same_line(old self, other) }
+  claim @units_left(line) == (old self).units_left(line)
+  claim @is_complete() == (old self).is_complete()
+  claim @order() == (old self).order()
+  claim @paid() == (old self).paid() and @tax_paid() == (old self).tax_paid()
+
   ReturnLine { priced, left, .. } = @lines.get(line) else fail :no_such_line
   if amount < 1 { fail :too_small }
   if amount > left.amount { fail :too_large }
@@ -194,6 +244,40 @@ pub fn Returns.credit(edit self, line: Int, amount: Int) -> Refund fails CreditE
   @lines[line] = ReturnLine { priced, left: left.less(credit, 0), is_credited: proof_only(true) }
   @refunded += amount
   credit
+}
+
+// The first reason to refuse a credit, if there's any.
+pub spec fn Returns.credit_error(self, line: Int, amount: Int) -> CreditError? {
+  left = @amount_left(line) else return :no_such_line
+  if amount < 1 { :too_small } else if amount > left { :too_large } else { none }
+}
+
+// The tax is the line's proportion to the nearest cent, with a half going up. It's only less if
+// it's all the tax that's left, and only more if the rest of the credit is all that's left besides
+// tax.
+spec fn ReturnLine.has_right_tax(self, credit: Refund) -> Bool {
+  excess = 2 * (credit.tax * @priced.paid - credit.amount * @priced.tax)
+  (excess > -@priced.paid or credit.tax == @left.tax)
+    and (excess <= @priced.paid or credit.amount - credit.tax == @left.amount - @left.tax)
+}
+
+// What was paid for a line, and the tax in that, less its refunds and credits so far.
+pub spec fn Returns.amount_left(self, line: Int) -> Int? { @lines.get(line)?.left.amount }
+pub spec fn Returns.tax_left(self, line: Int) -> Int? { @lines.get(line)?.left.tax }
+
+// What's left on the line has gone down by just this refund.
+pub spec fn Returns.has_paid_out(self, before: Returns, line: Int, refund: Refund) -> Bool {
+  @amount_left(line) is some(amount)
+    and before.amount_left(line) == amount + refund.amount
+    and @tax_left(line) is some(tax)
+    and before.tax_left(line) == tax + refund.tax
+}
+
+pub spec fn Returns.has_same_line(self, before: Returns, line: Int) -> Bool {
+  @units_left(line) == before.units_left(line)
+    and @amount_left(line) == before.amount_left(line)
+    and @tax_left(line) == before.tax_left(line)
+    and @is_credited(line) == before.is_credited(line)
 }
 
 pub spec fn Returns.is_credited(self, line: Int) -> Bool {
@@ -213,4 +297,13 @@ pub proof fn refunds_match_payment(returns: Returns) {
   claim if returns.is_complete() { returns.refunded == returns.paid() }
   claim returns.tax_refunded() <= returns.tax_paid()
   claim if returns.is_complete() { returns.tax_refunded() == returns.tax_paid() }
+}
+
+// The same goes for each line by itself.
+pub proof fn line_refunds_match_payment(returns: Returns, line: Int) {
+  require 0 <= line < returns.order().size
+  claim returns.amount_left(line) is some(amount)
+    and returns.tax_left(line) is some(tax)
+    and 0 <= tax <= amount
+    and (returns.units_left(line) != 0 or amount == 0)
 }
