@@ -307,3 +307,11 @@ pub proof fn line_refunds_match_payment(returns: Returns, line: Int) {
     and 0 <= tax <= amount
     and (returns.units_left(line) != 0 or amount == 0)
 }
+
+// No line or amount that staff type can stop the program, if the order's total fits in an Int.
+fn credit_never_panics(edit returns: Returns, line: Int, amount: Int) -> Refund {
+  proved require returns.paid() <= Int.max_value()
+  claim never panics
+
+  returns.credit(line, amount)
+}
