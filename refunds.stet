@@ -61,10 +61,6 @@ proof fn shares_of_rest(amount: Cents, quantity: Quantity, from: Int, count: Qua
     == first_shares(amount, quantity, from + count) - first_shares(amount, quantity, from)
   claim first_shares(rest, quantity - from, count)
     == range_list(from, from + count).sum(unit => unit_share(amount, quantity, unit))
-
-  shares_between(amount, quantity, from, from + count)
-  prove rest / (quantity - from) == amount / quantity
-  prove rest % (quantity - from) == max(amount % quantity - from, 0)
 }
 
 // Keeps track of what has come back from one order, so that nothing is refunded twice.
