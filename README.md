@@ -35,8 +35,9 @@ demo/main.stet is a longer example, which `stet build demo/main.stet -o tmp/demo
 | `rules.price(cart)` | Returns a cart's totals, its offer and its priced lines. It fails if the cart is invalid or too hard. |
 | `rules.price_all(carts)` | Prices a batch on all cores. Read the result with `totals(i)`, `offer(i)`, `lines(i)` or `receipt(i)`. It fails with the first cart that's refused for any reason. |
 | `rules.subtotal(cart)` | Returns the cost at list prices, or fails if the cart is invalid. It doesn't foresee that one is too hard. |
-| `line.unit_refund(unit)` | Returns what one unit of a priced line is worth, and the tax in that. |
+| `line.unit_refund(unit)` | Returns what one unit of a priced line is worth, and the tax in that. It doesn't know of credits. |
 | `Returns.new(lines)`, `returns.refund(line, units)` | Pays out an order's returns, and refuses more units than were bought. |
+| `returns.credit(line, amount)` | Gives money back on a line that the customer keeps, and returns it with the tax in it. |
 
 Money is in whole cents, and rates are in millionths. A promotion takes off a percentage, an amount,
 an amount for each unit or the free units of a multi-buy, or it's a mix and match. It can be capped,
@@ -45,7 +46,42 @@ cart, such as a coupon. rules.stet describes each field, and NOTES.md has the ru
 
 To refund an order later, save its priced lines and how many units of each have come back. Then make
 a new `Returns`, and call `refund` for those units first, without paying them out again. Skip a line
-that has had none back, since `units` has to be at least 1, and 0 panics.
+that has had none back, since `units` has to be at least 1, and 0 panics. An order that has had a
+credit needs more, as the next section says.
+
+## Credits
+A credit gives back an amount on one line, tax included, while the customer keeps the goods. It counts
+toward `returns.refunded`, and takes back no unit.
+
+```stet
+import shop/pricing { Cart, Line, Returns, Rules, TaxClass, percent }
+
+fn main() {
+  rules = Rules.new([TaxClass { rate: 20 * percent, is_included: true }], [])
+  receipt = rules.price(Cart { lines: [Line { quantity: 2, unit_price: 4000, tax_class: 0 }] })
+
+  var returns = Returns.new(receipt.lines)
+  credit = returns.credit(0, 600)
+  Console.print("{credit.amount}, of which {credit.tax} is tax")  // 600, of which 100 is tax
+  Console.print("{returns.refund(0).amount}")  // 3700, since the two lamps share the credit.
+
+  _ = returns.credit(0, 5000) catch reason {
+    Console.print("{reason}")  // the credit is more than what's left to refund on the line
+  }
+}
+```
+
+A bad credit changes nothing, and fails with the first `CreditError` that applies: `no_such_line`,
+`too_small` for less than a cent, or `too_large` for more than the line's refunds and credits have left
+of what was paid. Units that come back later share what's left, so a line never gives back more than it
+cost. The tax is in the line's proportion, except where that would keep the line's tax from coming out
+exact. NOTES.md has those rules.
+
+**Save each credit that was paid, in order: its line, its amount, and that line's `units_left` at the
+time.** A total isn't enough, since each credit's tax is rounded by itself, and a return pays less after
+a credit than before it. To bring the order back, make a new `Returns`. For each credit in turn, `refund`
+its line down to the saved `units_left` if it's above that, and call `credit`. Then `refund` any other
+units that have come back. Pay none of those out again. `restore` in tests/plain_returns.tests does this.
 
 ## Mix and match
 `buy_get` counts units within one line. These two kinds count them across all the lines that they cover,
@@ -174,8 +210,8 @@ order into smaller carts. Or it can price the cart against other `Rules` with fe
 that receipt is only the cheapest under those. A batch can be priced again without the cart that it names.
 
 ## What's proved, and what's tested
-The proofs are about calls that return. They don't rule out a panic, except in `Rules.subtotal` and
-`unit_refund`.
+The proofs are about calls that return. They don't rule out a panic, except in `Rules.subtotal`,
+`unit_refund`, and `credit` on an order whose total fits in an Int, as every receipt's does.
 
 **Proved of the package:**
 - `price`, `price_all` and `Rules.subtotal` refuse every cart that's too large or has an unknown tax
@@ -188,9 +224,15 @@ The proofs are about calls that return. They don't rule out a panic, except in `
   its tax and its total. What's on each line, its quantity included, is only tested.
 - Refunding each unit of a priced line once, in any order, returns exactly what was paid for the line,
   and exactly its tax.
-- `Returns` pays what a line's next units are worth, and reports their tax. It never gives back more
-  money or tax than was paid, and has given exactly that once every unit is back, whatever the order.
-  It refuses a return just when the line lacks those units, and then changes nothing.
+- `Returns` pays a line's next units their equal share of what's left on it, and reports their tax. If the
+  line has had no credit, that's what they were worth at checkout. It refuses a return just when the line
+  lacks those units, and then changes nothing.
+- Refunds and credits together never give back more money or tax than was paid for a line, and have given
+  exactly that once all its units are back, whatever the order.
+- A credit pays the amount asked for, takes back no unit, and changes nothing on any other line. Its tax is
+  the line's proportion to the nearest cent, or else the nearest amount that what's left on the line allows.
+  It's refused just when one of the three reasons applies, gives the first, and then changes nothing.
+  Bringing an order back from what was saved is only tested.
 - `Rules.new` refuses just a list of promotions with a repeated or an unknown name, and lets two
   combine just when both allow it.
 - The search never chooses two promotions that may not combine. Copying its offer to the receipt is
@@ -237,6 +279,9 @@ follow, though claims do keep the package's limits within the range where they s
   slow/hard_carts.stet times it. The gate runs neither, so build them with `stet build` and run them.
 - tests/promises.tests checks the receipts of both ways without using the plain version. That includes
   that a mix and match takes off the same amount however its units are split into lines or ordered.
+- tests/credits.tests has credits that were worked out by hand, and tests/plain_returns.tests compares drawn
+  credits and returns with a version that keeps each unit's worth. test/large_credits.stet runs them at a
+  cart's limits.
 - shortcut/margins.tests prices the offers that the margins rule out, and has carts that come within a
   tenth of a margin.
 - The shortcut's floats are tried on every amount for seven fractions, and the search's on products that
