@@ -210,55 +210,62 @@ order into smaller carts. Or it can price the cart against other `Rules` with fe
 that receipt is only the cheapest under those. A batch can be priced again without the cart that it names.
 
 ## What's proved, and what's tested
-The proofs are about calls that return. They don't rule out a panic, except in `Rules.subtotal`,
-`unit_refund`, and `credit` on an order whose total fits in an Int, as every receipt's does.
+In short, it's proved that a receipt adds up, and that refunds and credits give back what was paid. It's
+only tested that the receipt has the right promotions and amounts.
 
-**Proved of the package:**
+The proofs don't rule out a panic, except in three calls: `Rules.subtotal`, `unit_refund` for a unit that
+the line has, and `credit` on an order whose total fits in an Int, as every receipt's does.
+
+**Proved of pricing:**
+- `Rules.new` fails just when a promotion's name is repeated or unknown. It records that two promotions
+  may combine just when both allow it.
 - `price`, `price_all` and `Rules.subtotal` refuse every cart that's too large or has an unknown tax
-  class, and give a true reason. `Rules.subtotal` refuses no other, and is right.
-- `price` and `price_all` refuse a valid cart only as too hard, and only if the work on that cart alone
-  doesn't settle it. Which carts those are, and how long it takes, is only tested.
-- Every cart before the one that a batch names is valid. It's only tested that none of those is too
-  hard, and that a batch prices no cart that's too hard by itself.
+  class, and give a true reason. `Rules.subtotal` gives any other cart's cost at list prices.
+- `price` and `price_all` refuse a valid cart only as too hard, and only after trying it by itself. Which
+  carts are too hard, and how long that takes to find out, is only tested.
+- When a batch fails, every cart before the one that it names is valid.
 - Every receipt has its own cart's subtotal and number of lines, and those lines add up to its discount,
   its tax and its total. What's on each line, its quantity included, is only tested.
-- Refunding each unit of a priced line once, in any order, returns exactly what was paid for the line,
-  and exactly its tax.
-- `Returns` pays a line's next units their equal share of what's left on it, and reports their tax. If the
+
+It isn't proved that a cart that's too hard by itself is refused in every batch, and today that can fail.
+REVIEWS.md has a cart that `price` refuses, but that some batches price.
+
+**Proved of refunds and credits:**
+- A line's `unit_refund`s, taken once each in any order, add up to exactly what was paid for it, and to
+  exactly its tax.
+- `refund` pays a line's next units their equal share of the money and the tax that are left on it. If the
   line has had no credit, that's what they were worth at checkout. It refuses a return just when the line
   lacks those units, and then changes nothing.
-- Refunds and credits together never give back more money or tax than was paid for a line, and have given
-  exactly that once all its units are back, whatever the order.
 - A credit pays the amount asked for, takes back no unit, and changes nothing on any other line. Its tax is
   the line's proportion to the nearest cent, or else the nearest amount that what's left on the line allows.
   It's refused just when one of the three reasons applies, gives the first, and then changes nothing.
-  Bringing an order back from what was saved is only tested.
-- `Rules.new` refuses just a list of promotions with a repeated or an unknown name, and lets two
-  combine just when both allow it.
-- The search never chooses two promotions that may not combine. Copying its offer to the receipt is
-  only tested.
-- The search never makes more sets for a mix and match than its limit, or puts more units in them than
-  they have room for. Which sets count, and which units are in them, is only tested, as are the shortcut's
-  sets.
-- The shortcut's sorting of promotions into deals, sales and the rest keeps to the store's exclusions,
-  leaves no promotion out, and lists every permitted stack of its sales. That a cart's offer is then
-  built from those is only tested.
+- Refunds and credits together never give back more money or tax than was paid for a line. Once all its
+  units are back they've given exactly that, whatever the order.
 
-**Proved of a model.** These are the reasons why the package may skip an offer without pricing it.
-model/ states them in exact numbers, and tests are what tie them to the vector code.
-- An estimate is within a stated error of its total, and a deal that's smaller by a stated amount costs
-  more, whatever else is in the offer. The shortcut's real margins, with their own rounding, rule out
-  nothing closer than that (shortcut/proofs/margins.stet). It's only tested that they're given a cart's
-  true measures, that floats move an estimate by no more than they allow for, and that each offer that
-  they don't rule out gets priced.
-- In the plain version (tests/plain.stet), a discount's shares add up to it, each is within a cent of
-  its exact value, no line goes below zero, and no promotion leaves less than one step of the search's
-  floor, on a line or in all. It's only tested that the vector code does the same, that the floor
-  rightly chains its steps and adds their tax, and that splitting a cart's promotions into shortlists
-  never loses its best offer.
-- The same goes for a mix and match, whatever its sets are (tests/plain_mixes.stet). It also takes nothing
-  from a line that has no unit in a set. What the floor holds on its lines from one step to the next is
-  only tested.
+The last three are about one `Returns`, which knows only of the calls that were made on it. Bringing an
+order back from what was saved is only tested.
+
+**Proved of single steps in choosing an offer.** For each of these, it's only tested that the receipt then
+follows from that step. So it isn't proved that a receipt keeps to exclusions, or to `max_sets`.
+- The search never chooses two promotions that may not combine.
+- Given a mix and match's size and limit, the search makes no more sets than the limit, and puts no more
+  units in them than they have room for. Which sets count and which units are in them is only tested, as
+  are all of the shortcut's sets.
+- The shortcut sorts the store's promotions into deals on groups, sales on the whole cart, and the rest.
+  That sorting keeps to the exclusions, leaves no promotion out, and lists every permitted stack of sales.
+
+**Proved of a model, and not of the code that prices carts.** The model is in exact numbers, in model/ and
+in the plain version, tests/plain.stet and tests/plain_mixes.stet. It's only tested that the vector code
+does the same.
+- A discount's shares add up to it, each is within a cent of its exact value, and no line goes below zero.
+  A mix and match takes nothing from a line that has no unit in a set.
+- The shortcut skips an offer whose estimated cost is too high, or that has a much smaller deal. In the
+  model, such an offer always costs more, and the shortcut's real margins are wide enough for that
+  (shortcut/proofs/margins.stet). It's only tested that the margins are given a cart's true measures, that
+  they allow enough for the floats in an estimate, and that every offer that isn't skipped gets priced.
+- The search skips offers by a floor under their cost, which it builds a promotion at a time. In the model,
+  no promotion leaves less than its step of the floor, on a line or in all. It's only tested that the steps
+  and their tax are put together rightly, and that the search never loses the best offer as it narrows down.
 
 **Checked on every call,** with a panic if it fails: no amount is below zero, and a cart's lines come to
 the discount and the total that were worked out before any cent was placed.
