@@ -77,3 +77,90 @@ The documents allow each of these. I saw them all, and each could hurt a store o
    offer, so a store would mark it as spent.
 8. **Should `buy_get` count a product that's scanned twice?** With buy one, get one free, two lines of one
    unit at 5.00 cost 10.00, and one line of two costs 5.00.
+
+## 2027-01-08, of 322b3b0
+I found two more bugs, and no wrong amount. In both, a cart that README.md says is priced is refused as too
+hard. I built both carts on purpose. The bug above is still open, since the code hasn't changed.
+
+### What I tried
+- Calling the package from another project, after `stet add`. README.md's three examples print what they say.
+- About 31,000 drawn carts against a separate plain version in Python, alone and in batches, built for
+  AVX-512, for AVX2 alone and with `--dev`. They had up to 8 lines, many ties, and up to 110 promotions with
+  tangled exclusions. All agreed. I didn't try arm64 or Wasm.
+- 300 batches of up to 5,000 carts, each with two invalid ones. Each named the first.
+- 20,000 orders, saved as JSON and brought back as README.md says before each credit or return. All agreed
+  with a `Returns` that was kept in memory.
+- 60-line shops against 720 stores with one or two deals on each of 30 groups, and sales or a voucher for
+  more than the cart. None took over 20 ms.
+- Adding a promotion that the cart doesn't qualify for, stacks of 60, and stores of up to 20,000 promotions.
+
+### Bug: a promotion that a cart doesn't qualify for gets it refused
+**Input:**
+
+```stet
+classes = [0, 88_750].map(rate => TaxClass { rate, is_included: false })
+
+// Each of 24 groups has buy one, get one free, or else 5.20 off.
+deals = List.filled_by(48, at => Promotion {
+  name: "p{at}",
+  discount: if at % 2 == 0 { :buy_get(MultiBuy { buy: 1, free: 1 }) } else { :amount_off(520) },
+  combines: :except(["p{at ^ 1}"]),
+  line_tags: u64(1) << (at / 2),
+})
+
+sale = Promotion { name: "sale", discount: :percent_off(5 * percent), combines: :with_any }
+
+// The cart has no line for the first of these, and lacks the tag for the second.
+garden = Promotion { ..sale, name: "garden", line_tags: u64(1) << 63 }
+coupon = Promotion { ..sale, name: "coupon", line_tags: 3, cart_tags: 1 }
+
+var lines: List<Line> = [Line { unit_price: 300, tax_class: 0 }]
+for group in 0..24 {
+  lines.push(Line { quantity: 2, unit_price: 500, tax_class: 1, tags: u64(1) << group })
+  lines.push(Line { quantity: 1, unit_price: 2000, tax_class: 1, tags: u64(1) << group })
+}
+
+cart = Cart { lines }
+```
+
+**The right answer** is 618.47 in every row below, since the cart always qualifies for the same promotions in
+the same order. README.md says that a cart takes the shortcut if it "qualifies only for" deals on groups and
+sales that come after them, and that such a cart "is never too hard".
+
+**What it did,** from both `price` and `price_all`:
+
+| The store's promotions, in order | Answer |
+|-|-|
+| deals, sale | 618.47, in under 0.1 ms |
+| deals, garden, sale | 618.47 |
+| deals, sale, coupon | 618.47 |
+| deals, sale, garden | `too_hard`, after 1.6 s |
+| coupon, deals, sale | `too_hard`, after 1.6 s |
+
+So adding a deal to the end of the list can stop a checkout that has nothing to do with it. No drawn shop was
+refused for this, but they're slowed. A million of the supermarket's carts took 0.05 to 0.12 s, and 1.45 s
+with `garden` added last, though none of them qualifies for it.
+
+### Bug: 60 stacked promotions can get a three-line cart refused
+**Input:** three untaxed lines of one unit, at 10.00, 20.00 and 30.00. Each of 60 promotions covers every
+line, is `:with_any`, and has the discount `:mix_buy_get(MixBuyGet { buy: 2, get: 1, rate: 10 * percent })`.
+
+**The right answer** is 21.87, with all 60. README.md says that "a cart with 60 stacked promotions ... takes
+milliseconds". Nothing here is too close to call, since each promotion saves at least 0.37.
+
+**What it did:** `too_hard`, after 1.3 s, and the same with 50. It priced 45 in 1.1 s, and 40 in 0.14 s.
+A store is unlikely to stack so many, so this one is minor.
+
+### For the owner to decide
+The documents allow these too, and I saw each of them.
+
+9. **Should "everything at 0.99" be able to get a small cart refused?** Take 21 items at 4.99 to 8.99, each
+   with its own 20% off, and every other one with 8.875% tax added. With a `mix_for_price` of one unit for
+   0.99 listed after those deals, the cart is too hard, though no promotion excludes another.
+10. **Should the limit on work bound the time in a very large store?** I gave 60 groups 20,000 deals between
+    them, of 10%, 20% or 30%, where a group's deals exclude each other. A cart that qualified for them all
+    took 23 s with 300 lines, and 173 s with 2,000. It was priced both times.
+11. **Should README.md warn against two desks working on one order?** If both bring back an order for a lamp
+    at 40.00, one can credit 5.00 while the other refunds 40.00. The store has to prevent that itself.
+12. **Should a credit for one damaged unit lower the refund for a good one?** After 30.00 for one of two lamps
+    at 40.00, returning the other refunds 25.00. This is NOTES.md's first open question.
