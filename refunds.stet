@@ -304,6 +304,26 @@ pub proof fn line_refunds_match_payment(returns: Returns, line: Int) {
     and (returns.units_left(line) != 0 or amount == 0)
 }
 
+// Nobody gains or loses by bringing back only part of a line. Unless it has had a credit, its
+// refunds so far are within a cent of the returned units' share, and so is the tax in them.
+pub proof fn part_returns_are_fair(returns: Returns, line: Int) {
+  require 0 <= line < returns.order().size and not returns.is_credited(line)
+
+  spec priced = returns.order()[line]
+  claim returns.units_left(line) is some(units)
+    and returns.amount_left(line) is some(amount)
+    and is_near_share(priced.paid - amount, priced.paid, priced.quantity - units, priced.quantity)
+  claim returns.amount_left(line) is some(amount)
+    and returns.tax_left(line) is some(tax)
+    and (priced.paid == 0
+      or is_near_share(priced.tax - tax, priced.tax, priced.paid - amount, priced.paid))
+}
+
+// `share` is less than a cent from `part / whole` of the amount.
+spec fn is_near_share(share: Int, amount: Int, part: Int, whole: Int) -> Bool {
+  -whole < share * whole - amount * part < whole
+}
+
 // No line or amount that staff type can stop the program, if the order's total fits in an Int.
 fn credit_never_panics(edit returns: Returns, line: Int, amount: Int) -> Refund {
   proved require returns.paid() <= Int.max_value()
