@@ -26,6 +26,8 @@
 11. A credit takes back no unit, and changes nothing on any other line.
 12. A credit that's refused changes nothing.
 13. On a line that has had no credit, each unit refunds its `unit_refund`.
+14. On a line that has had no credit, the refunds so far are within a cent of the returned units' share
+    of what was paid.
 
 ## Other rules
 - Stacked promotions apply in the order that the store lists them, each to what the earlier ones left.
@@ -54,9 +56,11 @@
   all the units in its sets are worth, less the price for each set, or nothing if that isn't above zero.
 - A line's reduced units are together worth their share of what earlier promotions left on it, rounded
   down. So are its units in sets.
-- The units of a line share its price equally, free ones included, and the first to be returned get
-  the leftover cents. After a credit, the units that haven't come back share what's left on the line in
-  the same way, and its tax too. They can still be returned if nothing is left, for 0.
+- The units of a line share its price equally, free ones included. Once k of its n units are back, its
+  refunds total k/n of what was paid, rounded up to a cent. The tax in that total is in the line's
+  proportion, and a half cent goes up. A return pays the rise in those two totals.
+- A credit starts that count afresh, from the units, money and tax that it leaves on the line. Those
+  units can still be returned if nothing is left, for 0.
 - A credit is too large if it's more than what's left on its line, which is what was paid less the
   line's refunds and credits so far. So a line whose units are all back can't be credited.
 - A credit's tax is in the proportion that the line had at checkout, and a half cent goes up. If that's

@@ -233,16 +233,19 @@ REVIEWS.md has a cart that `price` refuses, but that some batches price.
 **Proved of refunds and credits:**
 - A line's `unit_refund`s, taken once each in any order, add up to exactly what was paid for it, and to
   exactly its tax.
-- `refund` pays a line's next units their equal share of the money and the tax that are left on it. If the
-  line has had no credit, that's what they were worth at checkout. It refuses a return just when the line
-  lacks those units, and then changes nothing.
+- `refund` pays the rise in a line's two totals: the returned units' share of the money, rounded up, and
+  the tax in that, to the nearest cent. They're shares of what checkout or the last credit left on the
+  line. If it has had no credit, that's what the units were worth at checkout. A return is refused just
+  when the line lacks those units, and then changes nothing.
+- On a line that has had no credit, the refunds so far are within a cent of the returned units' share of
+  what was paid, and the tax in them is within a cent of the line's proportion.
 - A credit pays the amount asked for, takes back no unit, and changes nothing on any other line. Its tax is
   the line's proportion to the nearest cent, or else the nearest amount that what's left on the line allows.
   It's refused just when one of the three reasons applies, gives the first, and then changes nothing.
 - Refunds and credits together never give back more money or tax than was paid for a line. Once all its
   units are back they've given exactly that, whatever the order.
 
-The last three are about one `Returns`, which knows only of the calls that were made on it. Bringing an
+The last four are about one `Returns`, which knows only of the calls that were made on it. Bringing an
 order back from what was saved is only tested.
 
 **Proved of single steps in choosing an offer.** For each of these, it's only tested that the receipt then
@@ -286,9 +289,9 @@ follow, though claims do keep the package's limits within the range where they s
   slow/hard_carts.stet times it. The gate runs neither, so build them with `stet build` and run them.
 - tests/promises.tests checks the receipts of both ways without using the plain version. That includes
   that a mix and match takes off the same amount however its units are split into lines or ordered.
-- tests/credits.tests has credits that were worked out by hand, and tests/plain_returns.tests compares drawn
-  credits and returns with a version that keeps each unit's worth. test/large_credits.stet runs them at a
-  cart's limits.
+- tests/credits.tests and tests/part_returns.tests have credits and returns that were worked out by hand, and
+  tests/plain_returns.tests compares drawn ones with a version that keeps each unit's worth.
+  test/large_credits.stet runs them at a cart's limits.
 - shortcut/margins.tests prices the offers that the margins rule out, and has carts that come within a
   tenth of a margin.
 - The shortcut's floats are tried on every amount for seven fractions, and the search's on products that

@@ -5,62 +5,87 @@ part of pricing
 // `amount` goes back to the customer, and `tax` is the part of it that was tax.
 pub data Refund { amount: Cents, tax: Cents }
 
-// Returns what one unit is worth, counting from 0, unless its line has had a credit. The first
-// units get the leftover cents.
+// Returns what one unit is worth, counting from 0 in the order that they come back, unless its line
+// has had a credit.
 pub fn PricedLine.unit_refund(self, unit: Int) -> Refund {
   require 0 <= unit < @quantity
   claim never panics
-  claim result.amount == unit_share(@paid, @quantity, unit)
-  claim result.tax == unit_share(@tax, @quantity, unit)
+  claim result.amount == @lot().unit_amount(unit) and result.tax == @lot().unit_tax(unit)
   claim result.tax <= result.amount
 
-  Refund {
-    amount: first_units(@paid, @quantity, unit + 1) - first_units(@paid, @quantity, unit),
-    tax: first_units(@tax, @quantity, unit + 1) - first_units(@tax, @quantity, unit),
-  }
+  @lot().refund_for(unit, unit + 1)
 }
 
-// Returns how much of a line's amount belongs to its first `count` units.
-fn first_units(amount: Cents, quantity: Quantity, count: Int) -> Cents {
-  require 0 <= count <= quantity
+// Units that share an amount, and the tax that's part of it.
+data Lot { units: Quantity, amount: Cents, tax: Cents } where tax <= amount
 
-  count * (amount / quantity) + min(count, amount % quantity)
+fn PricedLine.lot(self) -> Lot { Lot { units: @quantity, amount: @paid, tax: @tax } }
+
+// Returns what to pay when the number of units that are back goes from `from` to `to`.
+fn Lot.refund_for(self, from: Int, to: Int) -> Refund {
+  require 0 <= from <= to <= @units
+  claim result.amount == @amount_for(to) - @amount_for(from)
+  claim result.tax == @tax_for(to) - @tax_for(from) and result.tax <= result.amount
+
+  proof totals_rise(self, from, to)
+  before = @first_units(from)
+  after = @first_units(to)
+  Refund { amount: after.amount - before.amount, tax: after.tax - before.tax }
 }
 
-spec fn unit_share(amount: Int, quantity: Quantity, unit: Int) -> Int {
-  amount / quantity + if unit < amount % quantity { 1 } else { 0 }
+// Returns what the first `count` units refund in all. Only these totals are rounded, so that the
+// leftover cents don't pile up on any of the units.
+fn Lot.first_units(self, count: Int) -> Refund {
+  require 0 <= count <= @units
+  claim result.amount == @amount_for(count) and result.tax == @tax_for(count)
+
+  if count == 0 or @amount == 0 { return Refund { amount: 0, tax: 0 } }
+
+  // With `mul_div`, these two would slow a replay.
+  amount = Int((i128(count) * @amount + @units - 1) / @units)
+  Refund { amount, tax: Int((i128(amount) * @tax + @amount / 2) / @amount) }
+}
+
+// Their share of the amount, rounded up.
+spec fn Lot.amount_for(self, count: Int) -> Int { (count * @amount + @units - 1) / @units }
+
+// The tax in that, in the lot's proportion, to the nearest cent. A half goes up.
+spec fn Lot.tax_for(self, count: Int) -> Int {
+  if @amount == 0 { 0 } else { (2 * @amount_for(count) * @tax + @amount) / (2 * @amount) }
+}
+
+// A unit is worth the rise in those totals.
+spec fn Lot.unit_amount(self, unit: Int) -> Int { @amount_for(unit + 1) - @amount_for(unit) }
+spec fn Lot.unit_tax(self, unit: Int) -> Int { @tax_for(unit + 1) - @tax_for(unit) }
+
+// Neither total ever falls, and the tax rises no faster than the amount.
+proof fn totals_rise(lot: Lot, from: Int, to: Int) {
+  require 0 <= from <= to <= lot.units
+  claim 0 <= lot.tax_for(to) - lot.tax_for(from) <= lot.amount_for(to) - lot.amount_for(from)
 }
 
 // Refunding each unit of a line once, in any order, returns what was paid for it, and all its tax.
 pub proof fn units_add_up(line: PricedLine, order: [Int]) {
   require is_permutation(order, range_list(0, line.quantity))
-  claim order.sum(unit => unit_share(line.paid, line.quantity, unit)) == line.paid
-  claim order.sum(unit => unit_share(line.tax, line.quantity, unit)) == line.tax
+  claim order.sum(unit => line.lot().unit_amount(unit)) == line.paid
+  claim order.sum(unit => line.lot().unit_tax(unit)) == line.tax
 
-  shares_between(line.paid, line.quantity, 0, line.quantity)
-  shares_between(line.tax, line.quantity, 0, line.quantity)
+  units_between(line.lot(), 0, line.quantity)
+  totals_at_ends(line.lot())
 }
 
-proof fn shares_between(amount: Cents, quantity: Quantity, from: Int, to: Int) {
-  require 0 <= from <= to <= quantity
-  claim range_list(from, to).sum(unit => unit_share(amount, quantity, unit))
-    == first_shares(amount, quantity, to) - first_shares(amount, quantity, from)
-
-  if to > from { shares_between(amount, quantity, from, to - 1) }
+proof fn totals_at_ends(lot: Lot) {
+  claim lot.amount_for(0) == 0 and lot.tax_for(0) == 0
+  claim lot.amount_for(lot.units) == lot.amount and lot.tax_for(lot.units) == lot.tax
 }
 
-spec fn first_shares(amount: Int, quantity: Quantity, count: Int) -> Int {
-  count * (amount / quantity) + min(count, amount % quantity)
-}
+proof fn units_between(lot: Lot, from: Int, to: Int) {
+  require 0 <= from <= to <= lot.units
+  claim range_list(from, to).sum(unit => lot.unit_amount(unit))
+    == lot.amount_for(to) - lot.amount_for(from)
+  claim range_list(from, to).sum(unit => lot.unit_tax(unit)) == lot.tax_for(to) - lot.tax_for(from)
 
-proof fn shares_of_rest(amount: Cents, quantity: Quantity, from: Int, count: Quantity) {
-  require 0 <= from <= quantity - count
-
-  spec rest = amount - first_shares(amount, quantity, from)
-  claim first_shares(rest, quantity - from, count)
-    == first_shares(amount, quantity, from + count) - first_shares(amount, quantity, from)
-  claim first_shares(rest, quantity - from, count)
-    == range_list(from, from + count).sum(unit => unit_share(amount, quantity, unit))
+  if to > from { units_between(lot, from, to - 1) }
 }
 
 // Keeps track of what has come back from one order, so that nothing is refunded twice.
@@ -69,38 +94,21 @@ pub type Returns { lines: List<ReturnLine>, pub readonly refunded: Cents }
 
 type ReturnLine {
   priced: PricedLine,
-  left: Balance,
+  lot: Lot,           // What checkout or the last credit left on the line.
+  returned: Int = 0,  // How many of the lot's units have come back.
   is_credited: ProofOnly<Bool> = proof_only(false),
-}
-  claim @left.units <= @priced.quantity
-    and @left.amount <= @priced.paid
-    and @left.tax <= @priced.tax
-  claim @is_credited or @left.is_rest_of(@priced)
+} where 0 <= returned <= lot.units
+  claim @lot.units <= @priced.quantity and @lot.amount <= @priced.paid and @lot.tax <= @priced.tax
+  claim @is_credited or @lot == @priced.lot()
+  claim 0 <= @tax_left() <= @amount_left() <= @lot.amount and @tax_left() <= @lot.tax
 
-spec fn ReturnLine.refunded(self) -> Int { @priced.paid - @left.amount }
-spec fn ReturnLine.tax_refunded(self) -> Int { @priced.tax - @left.tax }
+// What hasn't gone back yet. The tax is part of the amount.
+fn ReturnLine.units_left(self) -> Int { @lot.units - @returned }
+spec fn ReturnLine.amount_left(self) -> Int { @lot.amount - @lot.amount_for(@returned) }
+spec fn ReturnLine.tax_left(self) -> Int { @lot.tax - @lot.tax_for(@returned) }
 
-// What hasn't gone back yet on one line. `tax` is part of `amount`.
-data Balance { units: Int, amount: Cents, tax: Cents }
-  where units >= 0 and tax <= amount and (units > 0 or amount == 0)
-
-// This is what the line's last units were worth at checkout.
-spec fn Balance.is_rest_of(self, line: PricedLine) -> Bool {
-  @amount == line.paid - first_shares(line.paid, line.quantity, line.quantity - @units)
-    and @tax == line.tax - first_shares(line.tax, line.quantity, line.quantity - @units)
-}
-
-// The units that are left share the balance equally, and the next ones get the leftover cents.
-fn Balance.refund_for(self, units: Quantity) -> Refund {
-  require units <= @units
-
-  Refund { amount: first_units(@amount, @units, units), tax: first_units(@tax, @units, units) }
-}
-
-// Returns what's left once `refund` has been paid, and `units` have come back.
-fn Balance.less(self, refund: Refund, units: Int) -> Balance {
-  Balance { units: @units - units, amount: @amount - refund.amount, tax: @tax - refund.tax }
-}
+spec fn ReturnLine.refunded(self) -> Int { @priced.paid - @amount_left() }
+spec fn ReturnLine.tax_refunded(self) -> Int { @priced.tax - @tax_left() }
 
 pub type ReturnError = no_such_line | too_many_units
 
@@ -124,28 +132,23 @@ pub fn Returns.new(lines: [PricedLine]) -> Returns {
 
   claim every at: Int { not result.is_credited(at) }
 
-  whole_lines = lines.map(priced => ReturnLine {
-    priced,
-    left: Balance { units: priced.quantity, amount: priced.paid, tax: priced.tax },
-  })
-
-  Returns { lines: whole_lines, refunded: 0 }
+  Returns { lines: lines.map(priced => ReturnLine { priced, lot: priced.lot() }), refunded: 0 }
 }
 
 // Returns how many of a line's units can still come back, or none if there's no such line.
 pub fn Returns.units_left(self, line: Int) -> Int? {
   found = try @lines.get(line)
-  found.left.units
+  found.units_left()
 }
 
 pub fn Returns.is_complete(self) -> Bool {
   claim result == every line in 0..@lines.size { @units_left(line) == 0 }
 
-  @lines.all(line => line.left.units == 0)
+  @lines.all(line => line.units_left() == 0)
 }
 
-// Takes back the next units of a line, and returns what to pay for them. That's their share of what
-// earlier refunds and credits have left on the line.
+// Takes back the next units of a line, and returns what to pay for them. That brings its refunds
+// up to the returned units' share of what checkout or its last credit left on it.
 pub fn Returns.refund(edit self, line: Int, units: Quantity = 1) -> Refund fails ReturnError {
   claim succeeds == ((old self).units_left(line) is some(left) and units <= left)
   claim if fails { identical(self, old self) }
@@ -154,45 +157,35 @@ pub fn Returns.refund(edit self, line: Int, units: Quantity = 1) -> Refund fails
   claim if succeeds { result.tax <= result.amount }
   claim if succeeds and (old self).units_left(line) is some(left) {
     @units_left(line) == left - units
-      and (@is_credited(line) or @order()[line].is_worth(left, units, result))
+      and (old self).lines[line].lot.is_worth(left, units, result)
+      and (@is_credited(line) or @order()[line].lot().is_worth(left, units, result))
   }
 
-  claim if succeeds { (old self).lines[line].left.is_worth(units, result) }
+  claim if succeeds { @lines[line].lot == (old self).lines[line].lot }
   claim if succeeds { @has_paid_out(old self, line, result) }
   claim every other: Int { other == line or @has_same_line(old self, other) }
   claim @is_credited(line) == (old self).is_credited(line)
   claim @order() == (old self).order()
   claim @paid() == (old self).paid() and @tax_paid() == (old self).tax_paid()
 
-  ReturnLine { priced, left, is_credited } = @lines.get(line) else fail :no_such_line
-  if units > left.units { fail :too_many_units }
+  ReturnLine { lot, returned, .. } = @lines.get(line) else fail :no_such_line
+  if units > lot.units - returned { fail :too_many_units }
 
-  proof shares_between(left.amount, left.units, 0, units)
-  proof shares_between(left.tax, left.units, 0, units)
-
-  // Sharing what's left among the units that are left gives each the share that it had at checkout.
-  spec returned = priced.quantity - left.units
-  proof shares_of_rest(priced.paid, priced.quantity, returned, units)
-  proof shares_of_rest(priced.tax, priced.quantity, returned, units)
-
-  refund = left.refund_for(units)
-  @lines[line] = ReturnLine { priced, left: left.less(refund, units), is_credited }
+  proof units_between(lot, returned, returned + units)
+  proof totals_rise(lot, 0, returned + units)
+  proof totals_rise(lot, returned + units, lot.units)
+  proof totals_at_ends(lot)
+  refund = lot.refund_for(returned, returned + units)
+  @lines[line].returned += units
   @refunded += refund.amount
   refund
 }
 
-// The next `units` of the last `left` units of a line come to this refund.
-spec fn PricedLine.is_worth(self, left: Int, units: Int, refund: Refund) -> Bool {
-  next = range_list(@quantity - left, @quantity - left + units)
-  refund.amount == next.sum(unit => unit_share(@paid, @quantity, unit))
-    and refund.tax == next.sum(unit => unit_share(@tax, @quantity, unit))
-}
-
-// The next `units` have equal shares of the balance, and those come to this refund.
-spec fn Balance.is_worth(self, units: Int, refund: Refund) -> Bool {
-  @units >= 1
-    and refund.amount == range_list(0, units).sum(unit => unit_share(@amount, @units, unit))
-    and refund.tax == range_list(0, units).sum(unit => unit_share(@tax, @units, unit))
+// The next `units` of the last `left` units of a lot come to this refund.
+spec fn Lot.is_worth(self, left: Int, units: Int, refund: Refund) -> Bool {
+  next = range_list(@units - left, @units - left + units)
+  refund.amount == next.sum(unit => @unit_amount(unit))
+    and refund.tax == next.sum(unit => @unit_tax(unit))
 }
 
 pub type CreditError = no_such_line | too_small | too_large
@@ -220,6 +213,7 @@ pub fn Returns.credit(edit self, line: Int, amount: Int) -> Refund fails CreditE
   claim if succeeds { @tax_refunded() == (old self).tax_refunded() + result.tax }
   claim if succeeds { result.tax <= result.amount }
   claim if succeeds { (old self).lines[line].has_right_tax(result) }
+  claim if succeeds { @lines[line].returned == 0 }  // Later returns are counted afresh.
   claim if succeeds { @has_paid_out(old self, line, result) }
   claim every other: Int { other == line or @has_same_line(old self, other) }
   claim @units_left(line) == (old self).units_left(line)
@@ -227,8 +221,9 @@ pub fn Returns.credit(edit self, line: Int, amount: Int) -> Refund fails CreditE
   claim @order() == (old self).order()
   claim @paid() == (old self).paid() and @tax_paid() == (old self).tax_paid()
 
-  ReturnLine { priced, left, .. } = @lines.get(line) else fail :no_such_line
+  ReturnLine { priced, lot, returned, .. } = @lines.get(line) else fail :no_such_line
   if amount < 1 { fail :too_small }
+  left = lot.refund_for(returned, lot.units)
   if amount > left.amount { fail :too_large }
 
   // Each share is rounded, so several could give back more tax than was paid, or leave more tax on
@@ -236,10 +231,10 @@ pub fn Returns.credit(edit self, line: Int, amount: Int) -> Refund fails CreditE
   share = amount.mul_div(priced.tax, priced.paid, :half_up) else never
   tax = share.clamp(left.tax - (left.amount - amount), left.tax)
 
-  credit = Refund { amount, tax }
-  @lines[line] = ReturnLine { priced, left: left.less(credit, 0), is_credited: proof_only(true) }
+  rest = Lot { units: lot.units - returned, amount: left.amount - amount, tax: left.tax - tax }
+  @lines[line] = ReturnLine { priced, lot: rest, is_credited: proof_only(true) }
   @refunded += amount
-  credit
+  Refund { amount, tax }
 }
 
 // The first reason to refuse a credit, if there's any.
@@ -253,13 +248,13 @@ pub spec fn Returns.credit_error(self, line: Int, amount: Int) -> CreditError? {
 // tax.
 spec fn ReturnLine.has_right_tax(self, credit: Refund) -> Bool {
   excess = 2 * (credit.tax * @priced.paid - credit.amount * @priced.tax)
-  (excess > -@priced.paid or credit.tax == @left.tax)
-    and (excess <= @priced.paid or credit.amount - credit.tax == @left.amount - @left.tax)
+  (excess > -@priced.paid or credit.tax == @tax_left())
+    and (excess <= @priced.paid or credit.amount - credit.tax == @amount_left() - @tax_left())
 }
 
 // What was paid for a line, and the tax in that, less its refunds and credits so far.
-pub spec fn Returns.amount_left(self, line: Int) -> Int? { @lines.get(line)?.left.amount }
-pub spec fn Returns.tax_left(self, line: Int) -> Int? { @lines.get(line)?.left.tax }
+pub spec fn Returns.amount_left(self, line: Int) -> Int? { @lines.get(line)?.amount_left() }
+pub spec fn Returns.tax_left(self, line: Int) -> Int? { @lines.get(line)?.tax_left() }
 
 // What's left on the line has gone down by just this refund.
 pub spec fn Returns.has_paid_out(self, before: Returns, line: Int, refund: Refund) -> Bool {
@@ -274,6 +269,7 @@ pub spec fn Returns.has_same_line(self, before: Returns, line: Int) -> Bool {
     and @amount_left(line) == before.amount_left(line)
     and @tax_left(line) == before.tax_left(line)
     and @is_credited(line) == before.is_credited(line)
+    and @lines.get(line)?.lot == before.lines.get(line)?.lot
 }
 
 pub spec fn Returns.is_credited(self, line: Int) -> Bool {

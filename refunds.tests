@@ -1,13 +1,13 @@
-test "the first units get the leftover cents" {
+test "a unit is worth the rise in its line's rounded totals" {
   line = PricedLine { quantity: 3, discount: 0, tax: 167, paid: 1000 }
   expect line.unit_refund(0) == Refund { amount: 334, tax: 56 }
-  expect line.unit_refund(1) == Refund { amount: 333, tax: 56 }
-  expect line.unit_refund(2) == Refund { amount: 333, tax: 55 }
+  expect line.unit_refund(1) == Refund { amount: 333, tax: 55 }
+  expect line.unit_refund(2) == Refund { amount: 333, tax: 56 }
 }
 
 test "a line can have more units than cents" {
   line = PricedLine { quantity: 4, discount: 0, tax: 1, paid: 2 }
-  expect List.filled_by(4, unit => line.unit_refund(unit).amount) == [1, 1, 0, 0]
+  expect List.filled_by(4, unit => line.unit_refund(unit).amount) == [1, 0, 1, 0]
 }
 
 const order: List<PricedLine> = [
@@ -18,9 +18,9 @@ const order: List<PricedLine> = [
 
 test "a unit can't be refunded twice" {
   var returns = Returns.new(order)
-  expect returns.refund(0, units: 2) == Refund { amount: 667, tax: 112 }
+  expect returns.refund(0, units: 2) == Refund { amount: 667, tax: 111 }
   expect returns.refund(0, units: 2) fails :too_many_units
-  expect returns.refund(0) == Refund { amount: 333, tax: 55 }
+  expect returns.refund(0) == Refund { amount: 333, tax: 56 }
   expect returns.refund(0) fails :too_many_units
   expect returns.refund(each(-1, 3)) fails :no_such_line
   expect returns.refunded == 1000 and not returns.is_complete()

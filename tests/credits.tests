@@ -106,9 +106,9 @@ test "credits whose tax rounds down give tax once nothing else is left" {
 }
 
 test "a credit of what a return left has just the tax that it left" {
-  var returns = order([line(3, 400)], vat, [:amount_off(200)])
-  expect returns.refund(0, units: 2) == Refund { amount: 667, tax: 112 }
+  var returns = order([line(2, 600)], vat, [:amount_off(200)])
+  expect returns.refund(0) == Refund { amount: 500, tax: 84 }
 
-  // In the line's proportion, this would have 56 cents of tax.
-  expect returns.credit(0, 333) == Refund { amount: 333, tax: 55 }
+  // In the line's proportion, this would have 84 cents of tax too.
+  expect returns.credit(0, 500) == Refund { amount: 500, tax: 83 }
 }

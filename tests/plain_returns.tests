@@ -4,16 +4,21 @@ import pricing { CreditError, PricedLine, Refund, Returns }
 
 data PlainLine { priced: PricedLine, units: List<Refund> }
 
-// Deals out the cents to the units one at a time, from the first.
+// Deals out the cents one at a time. Each unit takes them until the units so far have their share,
+// and then takes tax for as long as that comes no further from the proportion.
 fn deal(amount: Int, tax: Int, count: Int) -> List<Refund> {
-  List.filled_by(count, unit => Refund {
-    amount: dealt(amount, unit, count),
-    tax: dealt(tax, unit, count),
-  })
-}
+  var dealt = Refund { amount: 0, tax: 0 }, units = List<Refund>()
+  for back in 1..=count {
+    before = copy dealt
+    while dealt.amount * count < amount * back { dealt.amount += 1 }
+    while dealt.tax < tax and (2 * dealt.tax + 1) * amount <= 2 * dealt.amount * tax {
+      dealt.tax += 1
+    }
 
-fn dealt(cents: Int, unit: Int, count: Int) -> Int {
-  List.filled_by(cents, cent => cent % count).count(owner => owner == unit)
+    units.push(Refund { amount: dealt.amount - before.amount, tax: dealt.tax - before.tax })
+  }
+
+  units
 }
 
 fn total(refunds: [Refund]) -> Refund {
