@@ -110,13 +110,14 @@ spec fn ReturnLine.tax_left(self) -> Int { @lot.tax - @lot.tax_for(@returned) }
 spec fn ReturnLine.refunded(self) -> Int { @priced.paid - @amount_left() }
 spec fn ReturnLine.tax_refunded(self) -> Int { @priced.tax - @tax_left() }
 
-pub type ReturnError = no_such_line | too_many_units
+pub type ReturnError = no_such_line | too_many_units | too_few_units
 
 ReturnError is Shown {
   fn text(self) -> Text {
     match self {
       :no_such_line => "the order has no such line"
       :too_many_units => "the line doesn't have that many units left to return"
+      :too_few_units => "a return has to be at least one unit"
     }
   }
 }

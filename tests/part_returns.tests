@@ -57,3 +57,13 @@ test "a part return is exact at a cart's limits" {
   expect returns.refund(0, units: 66_666_666_666_667)
     == Refund { amount: 72_583_333_333_333, tax: 5_916_666_666_667 }
 }
+
+test "a bad return is refused with the first reason that applies, and changes nothing" {
+  var returns = Returns.new([bought(2, 600, rate: 0)])
+  too_few = each(0, -1, Int.min_value())
+  expect returns.refund(0, units: too_few) fails :too_few_units
+  expect returns.refund(1, units: too_few) fails :no_such_line
+  expect returns.refund(0, units: each(3, Int.max_value())) fails :too_many_units
+  expect returns.refunded == 0 and returns.units_left(0) == 2
+  expect returns.refund(0, units: 2).amount == 1200
+}
