@@ -328,3 +328,11 @@ fn credit_never_panics(edit returns: Returns, line: Int, amount: Int) -> Refund 
 
   returns.credit(line, amount)
 }
+
+// Nor can any line or number of units.
+fn refund_never_panics(edit returns: Returns, line: Int, units: Int) -> Refund {
+  proved require returns.paid() <= Int.max_value()
+  claim never panics
+
+  returns.refund(line, units)
+}
