@@ -24,7 +24,7 @@
    the cart's units are split into lines or ordered.
 10. A mix and match takes nothing from a line that has no unit in a set.
 11. A credit takes back no unit, and changes nothing on any other line.
-12. A credit that's refused changes nothing.
+12. A return or a credit that's refused changes nothing.
 13. On a line that has had no credit, each unit refunds its `unit_refund`.
 14. On a line that has had no credit, the refunds so far are within a cent of the returned units' share
     of what was paid.

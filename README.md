@@ -36,7 +36,7 @@ demo/main.stet is a longer example, which `stet build demo/main.stet -o tmp/demo
 | `rules.price_all(carts)` | Prices a batch on all cores. Read the result with `totals(i)`, `offer(i)`, `lines(i)` or `receipt(i)`. It fails with the first cart that's refused for any reason. |
 | `rules.subtotal(cart)` | Returns the cost at list prices, or fails if the cart is invalid. It doesn't foresee that one is too hard. |
 | `line.unit_refund(unit)` | Returns what one unit of a priced line is worth, and the tax in that. It doesn't know of credits. |
-| `Returns.new(lines)`, `returns.refund(line, units)` | Pays out an order's returns, and refuses more units than were bought. |
+| `Returns.new(lines)`, `returns.refund(line, units)` | Pays out an order's returns, and refuses a bad one. |
 | `returns.credit(line, amount)` | Gives money back on a line that the customer keeps, and returns it with the tax in it. |
 
 Money is in whole cents, and rates are in millionths. A promotion takes off a percentage, an amount,
@@ -44,9 +44,12 @@ an amount for each unit or the free units of a multi-buy, or it's a mix and matc
 cover only lines with certain tags, and need a minimum spend, a minimum number of units, or tags on the
 cart, such as a coupon. rules.stet describes each field, and NOTES.md has the rules for rounding and ties.
 
+A bad return changes nothing, and fails with the first `ReturnError` that applies: `no_such_line`,
+`too_few_units` for fewer than one, or `too_many_units` for more than the line has left.
+
 To refund an order later, save its priced lines and how many units of each have come back. Then make
 a new `Returns`, and call `refund` for those units first, without paying them out again. Skip a line
-that has had none back, since `units` has to be at least 1, and 0 panics. An order that has had a
+that has had none back, since a return of 0 units is refused. An order that has had a
 credit needs more, as the next section says.
 
 ## Credits
@@ -213,8 +216,8 @@ that receipt is only the cheapest under those. A batch can be priced again witho
 In short, it's proved that a receipt adds up, and that refunds and credits give back what was paid. It's
 only tested that the receipt has the right promotions and amounts.
 
-The proofs don't rule out a panic, except in three calls: `Rules.subtotal`, `unit_refund` for a unit that
-the line has, and `credit` on an order whose total fits in an Int, as every receipt's does.
+The proofs don't rule out a panic, except in four calls: `Rules.subtotal`, `unit_refund` for a unit that
+the line has, and `refund` and `credit` on an order whose total fits in an Int, as every receipt's does.
 
 **Proved of pricing:**
 - `Rules.new` fails just when a promotion's name is repeated or unknown. It records that two promotions
@@ -236,7 +239,7 @@ REVIEWS.md has a cart that `price` refuses, but that some batches price.
 - `refund` pays the rise in a line's two totals: the returned units' share of the money, rounded up, and
   the tax in that, to the nearest cent. They're shares of what checkout or the last credit left on the
   line. If it has had no credit, that's what the units were worth at checkout. A return is refused just
-  when the line lacks those units, and then changes nothing.
+  when one of the three reasons applies, gives the first, and then changes nothing.
 - On a line that has had no credit, the refunds so far are within a cent of the returned units' share of
   what was paid, and the tax in them is within a cent of the line's proportion.
 - A credit pays the amount asked for, takes back no unit, and changes nothing on any other line. Its tax is

@@ -150,8 +150,9 @@ pub fn Returns.is_complete(self) -> Bool {
 
 // Takes back the next units of a line, and returns what to pay for them. That brings its refunds
 // up to the returned units' share of what checkout or its last credit left on it.
-pub fn Returns.refund(edit self, line: Int, units: Quantity = 1) -> Refund fails ReturnError {
-  claim succeeds == ((old self).units_left(line) is some(left) and units <= left)
+pub fn Returns.refund(edit self, line: Int, units: Int = 1) -> Refund fails ReturnError {
+  claim succeeds == ((old self).return_error(line, units) is none)
+  claim if fails reason { (old self).return_error(line, units) == reason }
   claim if fails { identical(self, old self) }
   claim if succeeds { @refunded == old @refunded + result.amount }
   claim if succeeds { @tax_refunded() == (old self).tax_refunded() + result.tax }
@@ -170,6 +171,7 @@ pub fn Returns.refund(edit self, line: Int, units: Quantity = 1) -> Refund fails
   claim @paid() == (old self).paid() and @tax_paid() == (old self).tax_paid()
 
   ReturnLine { lot, returned, .. } = @lines.get(line) else fail :no_such_line
+  if units < 1 { fail :too_few_units }
   if units > lot.units - returned { fail :too_many_units }
 
   proof units_between(lot, returned, returned + units)
@@ -177,9 +179,16 @@ pub fn Returns.refund(edit self, line: Int, units: Quantity = 1) -> Refund fails
   proof totals_rise(lot, returned + units, lot.units)
   proof totals_at_ends(lot)
   refund = lot.refund_for(returned, returned + units)
+  prove @refunded + refund.amount <= @paid()
   @lines[line].returned += units
   @refunded += refund.amount
   refund
+}
+
+// The first reason to refuse a return, if there's any.
+pub spec fn Returns.return_error(self, line: Int, units: Int) -> ReturnError? {
+  left = @units_left(line) else return :no_such_line
+  if units < 1 { :too_few_units } else if units > left { :too_many_units } else { none }
 }
 
 // The next `units` of the last `left` units of a lot come to this refund.
