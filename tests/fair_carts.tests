@@ -1,0 +1,52 @@
+// Carts with a great many offers that have to be priced, and not refused as too hard. The limit on
+// work is lowered, so that a refusal is quick.
+
+import ../pricing {
+  Cart, Line, MultiBuy, Promotion, Rules, Saving, TaxClass, Totals, percent, work_limit,
+}
+
+fn rules_of(rates: [Int], take promotions: List<Promotion>) -> Rules {
+  var rules = Rules.new(rates.map(rate => TaxClass { rate, is_included: false }), promotions)
+  rules.max_work = work_limit / 100
+  rules
+}
+
+// Each group has buy one, get one free, or else an amount off.
+fn rival_deals(groups: Size, amount: Int) -> List<Promotion> {
+  List.filled_by(2 * groups, at => Promotion {
+    name: "deal {at}",
+    discount: if at % 2 == 0 {
+      :buy_get(MultiBuy { buy: 1, free: 1 })
+    } else {
+      :amount_off(amount)
+    },
+    combines: :except(["deal {at ^ 1}"]),
+    line_tags: u64(1) << (at / 2),
+  })
+}
+
+fn cart_of(groups: Size, untaxed: Size, taxed: Size) -> Cart {
+  var lines: List<Line> = [Line { unit_price: 300, tax_class: untaxed }]
+  for group in 0..groups {
+    lines.push(Line { quantity: 2, unit_price: 500, tax_class: taxed, tags: u64(1) << group })
+    lines.push(Line { quantity: 1, unit_price: 2000, tax_class: taxed, tags: u64(1) << group })
+  }
+
+  Cart { lines }
+}
+
+test "a cart in a store's last tax classes is priced alone, and in any batch" {
+  rules = rules_of([50_000, 60_000, 70_000, 80_000, 0, 88_750], rival_deals(22, 504))
+  cart = cart_of(22, untaxed: 4, taxed: 5)
+  receipt = rules.price(cart)
+  expect receipt.offer == List.filled_by(22, at => Saving { promotion: 2 * at + 1, amount: 504 })
+  expect receipt.totals.tax == 4873 and receipt.totals.total == 60_085
+
+  for copies in [1, 15, 16, 17] {
+    receipts = rules.price_all(List.filled(copies, cart))
+    for at in 0..copies { expect receipts.receipt(at) == receipt }
+  }
+
+  neighbor = Cart { lines: List.filled(45, Line { unit_price: 100, tax_class: 5 }) }
+  expect rules.price_all([cart] + List.filled(15, neighbor)).receipt(0) == receipt
+}
