@@ -109,6 +109,23 @@ test "a deal that's ruled out does cost more" (seed: u32, scale: Scale) {
   for cart in shop.carts { expect_ruled_out_deals_dearer(rules, cart) }
 }
 
+// The margins decide whether a cart takes the shortcut, and so whether it can be too hard.
+test "a cart's margins don't depend on the other lanes" (seed: u32, scale: Scale) {
+  shop = each(shops.crowded_shop(seed, carts: 4), shops.regular_shop(seed, scale, 4, max_lines: 8))
+  rules = Rules.new(shop.classes, shop.promotions)
+  var block = Pricer {}
+  positions = List<Size>.filled_by(each(4, width), k => k % 4)
+  _ = block.carts.load_all(shop.carts, positions, rules.shortcut.catalog, [])
+  _ = block.choose_deals(rules.shortcut)
+  together = margins_of(rules, edit block)
+  for k, cart in shop.carts {
+    var pricer = load(rules, cart) else continue
+    alone = margins_of(rules, edit pricer)
+    expect together.plan[k] == alone.plan[0] and together.deal[k] == alone.deal[0]
+    expect together.slope[k] == alone.slope[0] and together.highest_rate[k] == alone.highest_rate[0]
+  }
+}
+
 // The next three tests cover what proofs/margins.stet takes as given.
 test "a cart's measures are no lower than the truth" (seed: u32, scale: Scale) {
   shop = any_shop(seed, scale)

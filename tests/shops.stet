@@ -141,6 +141,43 @@ pub fn mixed_shop(seed: u32, scale: Scale, carts: Size, max_lines: Size, count: 
   made
 }
 
+// Makes a shop whose carts have too many offers for a block's search, and deals so close that they
+// only just take the shortcut, or only just don't. Each cart uses one or two of many tax classes.
+pub fn crowded_shop(seed: u32, carts: Size) -> Shop {
+  var rng = random.new(seed)
+  groups = 9 + rng.below(4)
+  gap = 1 + rng.below(8)
+  var promotions = List.filled_by(2 * groups, at => Promotion {
+    name: "p{at}",
+    discount: :amount_off(50 + gap * (at % 2)),
+    combines: :except(["p{at ^ 1}"]),
+    line_tags: u64(1) << (at / 2),
+  })
+
+  for _ in 0..rng.below(3) {
+    discount = Discount.percent_off((1 + rng.below(10)) * percent)
+    promotions.push(Promotion { name: "p{promotions.size}", discount, combines: :with_any })
+  }
+
+  classes = List.filled_by(1 + rng.below(12), _ => TaxClass {
+    rate: [0, 5, 10, 100][rng.below(4)] * percent,
+    is_included: rng.chance(0.2),
+  })
+
+  all_carts = List.filled_by(carts, _ => {
+    own_classes = List.filled_by(2, _ => rng.below(classes.size))
+    Cart {
+      lines: List.filled_by(groups + rng.below(4), at => Line {
+        unit_price: 100 + rng.below(900),
+        tax_class: own_classes[rng.below(2)],
+        tags: u64(1) << at,
+      }),
+    }
+  })
+
+  Shop { classes, promotions, carts: all_carts }
+}
+
 fn one_tag(edit rng: Rng) -> u64 { u64(1) << [0, 63][rng.below(2)] }
 
 fn small_promotion(edit rng: Rng, position: Size, max_price: Int) -> Promotion {

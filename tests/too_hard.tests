@@ -6,6 +6,7 @@ import ../pricing {
   Cart, CartError, InvalidCart, Line, MixBuyGet, Promotion, Receipt, Rules, percent,
 }
 import ./close_deals { classes, deals, one_of_each, sales }
+import ./shops
 
 const empty = Cart { lines: [] }
 
@@ -74,6 +75,23 @@ test "each cart of a batch has the whole limit to itself" (seed: u32) {
   priced = carts.filter(cart => receipt_alone(rules, cart) is not none)
   receipts = rules.price_all(priced + priced.reversed())
   for at, cart in priced + priced.reversed() { expect receipts.receipt(at) == rules.price(cart) }
+}
+
+// With no work to spend, a cart is priced just if the shortcut takes it. Sixteen copies fill a
+// block.
+test "a cart gets the same receipt or refusal whatever else is in its batch" (seed: u32) {
+  (carts, copies) = each((1, 16), (2, 8), (3, 1))
+  shop = shops.crowded_shop(seed, carts)
+  var rules = Rules.new(shop.classes, shop.promotions)
+  rules.max_work = 0
+  batch = shop.carts.flat_map(cart => List.filled(copies, cart))
+  alone = shop.carts.flat_map(cart => List.filled(copies, receipt_alone(rules, cart)))
+  if alone.find_where(receipt => receipt is none) is some(position) {
+    expect rules.price_all(batch) fails InvalidCart { position, reason: :too_hard }
+  } else {
+    receipts = rules.price_all(batch)
+    for at, receipt in alone { expect receipts.receipt(at) == receipt }
+  }
 }
 
 // The shortcut prices this cart by itself, though the splitter has no work to spend on it.
