@@ -230,8 +230,7 @@ the line has, and `refund` and `credit` on an order whose total fits in an Int, 
 - Every receipt has its own cart's subtotal and number of lines, and those lines add up to its discount,
   its tax and its total. What's on each line, its quantity included, is only tested.
 
-It isn't proved that a cart that's too hard by itself is refused in every batch, and today that can fail.
-REVIEWS.md has a cart that `price` refuses, but that some batches price.
+It's only tested that a cart that's too hard by itself is refused in every batch.
 
 **Proved of refunds and credits:**
 - A line's `unit_refund`s, taken once each in any order, add up to exactly what was paid for it, and to

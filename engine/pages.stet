@@ -170,8 +170,8 @@ pub fn price_by_search(rules: Rules, carts: [Cart], positions: [Size]) -> Search
 // Returns the cheapest offer of a valid cart that has too many for a block, or none if it's too
 // hard.
 //
-// The rest of its sheet may be all that kept it from the shortcut, by using up the retrials or
-// widening the margins. That mustn't get it refused, so it first has a trial by itself.
+// The rest of its sheet may be all that kept it from the shortcut, by using up the retrials. That
+// mustn't get it refused, so it first has a trial by itself.
 pub fn settle_alone(rules: Rules, cart: Cart) -> List<Size>? {
   var trials = Trials.new()
   _ = trials.price(rules.shortcut, [cart])

@@ -136,7 +136,7 @@ test "a cart's measures are no lower than the truth" (seed: u32, scale: Scale) {
     classes = Set.of(cart.lines.map(bought => bought.tax_class)).keys()
     rates = classes.map(class => added_rate(rules, class)).filter(rate => rate > 0)
     expect pricer.survey.highest_rate[0] == F32(rates.max() else 0) / 1e6
-    expect F32(rates.size) <= pricer.survey.added_classes[0] <= F32(cart.lines.size)
+    expect pricer.survey.added_classes[0] == F32(rates.size)
     expect ranking.most_promotions[0] <= 8.0
     for sales in sales_open_to(rules, cart) { expect F32(sales.size) <= ranking.most_promotions[0] }
   }

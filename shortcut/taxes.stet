@@ -29,6 +29,9 @@ pub fn TaxTable.new(classes: [TaxClass]) -> TaxTable {
   TaxTable { bands }
 }
 
+// The padding below a cart's last line is in no band, so it adds nothing to the cart's survey.
+const no_class = u32(block.max_classes)
+
 // The same line of each cart.
 pub data LineRow {
   quantity: Words = zero_words,
@@ -38,12 +41,13 @@ pub data LineRow {
   tax: Row = zeros,
 }
 
-// What a cart's lines come to at list prices, and how far tax can move that.
+// What a cart's lines come to at list prices, and how far tax can move that. This decides whether
+// it takes the shortcut, so none of it may depend on the other lanes.
 pub data Survey {
   subtotal: Row = zeros,
   added_tax: Row = zeros,      // This is an estimate, with no rounding to cents.
   highest_rate: Row = zeros,   // Of added tax.
-  added_classes: Row = zeros,  // At least as many as the classes that add tax to the cart.
+  added_classes: Row = zeros,  // How many classes add tax to the cart.
 }
 
 pub simd fn TaxTable.unpack(self, packed: [Pair], edit lines: [LineRow]) -> Survey {
@@ -52,45 +56,44 @@ pub simd fn TaxTable.unpack(self, packed: [Pair], edit lines: [LineRow]) -> Surv
   for at, line in packed {
     quantity = block.quantity(line)
     price = block.unit_price(line)
+    class = block.tax_class(line)
     lines[at] = LineRow {
       quantity,
       listed: row(k => F32(quantity[k]) * price[k]),
-      class: block.tax_class(line),
+      class: words(k => if quantity[k] == 0 { no_class } else { class[k] }),
     }
   }
 
-  var band = @next_band(lines, 0), added_classes = 0
+  var band = @next_band(lines, 0), added_classes = zeros
   while band < @bands.size {
     rates = @bands[band]
-    added_classes += rates.count(rate => rate.added > 0.0)
+    var used = [zeros; max_groups]
     for edit line in lines {
       own = group_in(band, line)
       var added = line.added_rate
       for group in 0..max_groups {
         added = row(k => if own[k] == u32(group) { rates[group].added } else { added[k] })
+        used[group] = row(k => if own[k] == u32(group) { 1.0 } else { used[group][k] })
       }
 
       line.added_rate = added
     }
 
+    for group in 0..max_groups {
+      if rates[group].added > 0.0 { added_classes = row(k => added_classes[k] + used[group][k]) }
+    }
+
     band = @next_band(lines, band + 1)
   }
 
-  var subtotal = zeros, added_tax = zeros, highest_rate = zeros, taxed_lines = zeros
+  var subtotal = zeros, added_tax = zeros, highest_rate = zeros
   for line in lines {
     subtotal = row(k => subtotal[k] + line.listed[k])
     added_tax = row(k => line.listed[k].mul_add(line.added_rate[k], added_tax[k]))
     highest_rate = rows.greater(highest_rate, line.added_rate)
-    taxed_lines =
-      row(k => if line.added_rate[k] > 0.0 { taxed_lines[k] + 1.0 } else { taxed_lines[k] })
   }
 
-  Survey {
-    subtotal,
-    added_tax,
-    highest_rate,
-    added_classes: rows.lesser(taxed_lines, [F32(added_classes); width]),
-  }
+  Survey { subtotal, added_tax, highest_rate, added_classes }
 }
 
 // A cart's tax, and the part of it that's added to the price.

@@ -110,7 +110,6 @@ test "a cart isn't refused because its batch has used up the shortcut's retrials
   for at in 0..receipts.size { expect receipts.receipt(at) == receipt }
 }
 
-// The shortcut's margins allow for the tax classes of every cart in a block.
 test "a cart isn't refused because of its neighbors' tax classes" {
   promotions = List.filled_by(13, at => Promotion {
     name: "p{at}",
