@@ -42,6 +42,14 @@ pub fn rules(multi_buys: MultiBuys = :buy_get) -> Rules {
   )
 }
 
+// A deal that none of the carts qualifies for.
+pub const garden = Promotion {
+  name: "garden",
+  discount: :percent_off(5 * percent),
+  combines: :with_any,
+  line_tags: u64(1) << 63,
+}
+
 fn deal(group: Int, multi_buys: MultiBuys) -> Promotion {
   step = group / 4
   discount: Discount = match group % 4 {

@@ -27,6 +27,11 @@ fn main() {
   overlapping = Rules.new(rules.tax_classes, rules.promotions + [clearance])
   time("2,000 carts with a promotion across four deals", 1, _ => total(overlapping, carts))
 
+  year = supermarket.carts(200_000)
+  with_garden = Rules.new(rules.tax_classes, rules.promotions + [supermarket.garden])
+  time("200,000 carts", 20, _ => total(rules, year))
+  time("the same, with a last deal that none qualifies for", 20, _ => total(with_garden, year))
+
   costly = carts.map(cart => Cart {
     ..cart,
     lines: cart.lines + [Line { unit_price: 5_000_000, tax_class: 0 }],

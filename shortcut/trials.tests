@@ -64,6 +64,12 @@ test "the supermarket's carts take the shortcut, and its small ones match the pl
   }
 }
 
+test "a garden deal after the supermarket's sales doesn't keep its carts from the shortcut" {
+  rules = supermarket.rules()
+  with_garden = Rules.new(rules.tax_classes, rules.promotions + [supermarket.garden])
+  expect declined(with_garden, supermarket.carts(200)) == []
+}
+
 // Otherwise the tests that draw on these shops could pass without trying the shortcut.
 test "most carts of the shops that are made for the shortcut do take it" {
   scale = each(Scale.pennies, Scale.everyday)

@@ -50,3 +50,13 @@ test "a cart in a store's last tax classes is priced alone, and in any batch" {
   neighbor = Cart { lines: List.filled(45, Line { unit_price: 100, tax_class: 5 }) }
   expect rules.price_all([cart] + List.filled(15, neighbor)).receipt(0) == receipt
 }
+
+test "a cart is priced alike beside a promotion that it doesn't qualify for" {
+  sale = Promotion { name: "sale", discount: :percent_off(5 * percent), combines: :with_any }
+  garden = Promotion { ..sale, name: "garden", line_tags: u64(1) << 63 }
+  coupon = Promotion { ..sale, name: "coupon", line_tags: 3, cart_tags: 1 }
+  own = rival_deals(24, 520) + [sale]
+  rules = rules_of([0, 88_750], each(own, own + [garden], [coupon] + own))
+  expect rules.price(cart_of(24, untaxed: 0, taxed: 1)).totals
+    == Totals { subtotal: 72_300, discount: 15_471, tax: 5018, total: 61_847 }
+}
