@@ -70,6 +70,22 @@ test "a garden deal after the supermarket's sales doesn't keep its carts from th
   expect declined(with_garden, supermarket.carts(200)) == []
 }
 
+test "no last promotion on lines that a cart lacks keeps it from the shortcut" (
+  seed: u32,
+  scale: Scale,
+) {
+  var rng = random.new(seed)
+  shop = shops.regular_shop(seed, scale, carts: 8, max_lines: 6)
+  last = Promotion {
+    ..shops.idle_promotion(edit rng, "last", shop.promotions),
+    line_tags: shops.on_no_line,
+  }
+
+  before = declined(Rules.new(shop.classes, shop.promotions), shop.carts)
+  after = declined(Rules.new(shop.classes, shop.promotions + [last]), shop.carts)
+  expect after.all(cart => before.has(cart))
+}
+
 // Otherwise the tests that draw on these shops could pass without trying the shortcut.
 test "most carts of the shops that are made for the shortcut do take it" {
   scale = each(Scale.pennies, Scale.everyday)

@@ -141,6 +141,12 @@ pub fn mixed_shop(seed: u32, scale: Scale, carts: Size, max_lines: Size, count: 
   made
 }
 
+// No promotion of a crowded shop has this tag, but all of its lines do.
+const on_every_line: u64 = 1 << 40
+
+// No line of a regular or a crowded shop has this one.
+pub const on_no_line: u64 = 1 << 62
+
 // Makes a shop whose carts have too many offers for a block's search, and deals so close that they
 // only just take the shortcut, or only just don't. Each cart uses one or two of many tax classes.
 pub fn crowded_shop(seed: u32, carts: Size) -> Shop {
@@ -170,12 +176,37 @@ pub fn crowded_shop(seed: u32, carts: Size) -> Shop {
       lines: List.filled_by(groups + rng.below(4), at => Line {
         unit_price: 100 + rng.below(900),
         tax_class: own_classes[rng.below(2)],
-        tags: u64(1) << at,
+        tags: (u64(1) << at) | on_every_line,
       }),
     }
   })
 
   Shop { classes, promotions, carts: all_carts }
+}
+
+// Draws a promotion of any shape that no cart of a crowded shop qualifies for.
+pub fn idle_promotion(edit rng: Rng, name: Str, others: [Promotion]) -> Promotion {
+  coverages: List<u64?> = [none, none, 1, 3, on_every_line]
+  combinations: List<Combines> = [
+    :with_any,
+    :with_any,
+    :with_none,
+    :except(others.map(other => other.name).filter(_ => rng.chance(0.2))),
+  ]
+
+  drawn = Promotion {
+    name,
+    discount: discount(edit rng, :everyday),
+    combines: combinations[rng.below(combinations.size)],
+    line_tags: coverages[rng.below(coverages.size)],
+  }
+
+  match rng.below(4) {
+    0 => Promotion { ..drawn, line_tags: on_no_line }
+    1 => Promotion { ..drawn, cart_tags: 1 }
+    2 => Promotion { ..drawn, min_spend: 100_000 }
+    else => Promotion { ..drawn, min_units: 100 }
+  }
 }
 
 fn one_tag(edit rng: Rng) -> u64 { u64(1) << [0, 63][rng.below(2)] }

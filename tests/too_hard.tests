@@ -5,8 +5,9 @@ import random
 import ../pricing {
   Cart, CartError, InvalidCart, Line, MixBuyGet, Promotion, Receipt, Rules, percent,
 }
+import ../shortcut/layout { max_rivals }
 import ./close_deals { classes, deals, one_of_each, sales }
-import ./shops
+import ./shops { Shop }
 
 const empty = Cart { lines: [] }
 
@@ -92,6 +93,50 @@ test "a cart gets the same receipt or refusal whatever else is in its batch" (se
     receipts = rules.price_all(batch)
     for at, receipt in alone { expect receipts.receipt(at) == receipt }
   }
+}
+
+// Returns a cart's receipt with each promotion's name in place of its position, or none if it's
+// too hard.
+fn named_receipt(shop: Shop, max_work: Int) -> (List<Text>, Receipt)? {
+  var rules = Rules.new(shop.classes, shop.promotions)
+  rules.max_work = max_work
+  receipt = try receipt_alone(rules, shop.carts[0])
+  savings = receipt.offer.map(saving => "{shop.promotions[saving.promotion].name}: {saving.amount}")
+  (savings, Receipt { ..receipt, offer: [] })
+}
+
+test "promotions that a cart doesn't qualify for change neither its receipt nor its refusal" (
+  seed: u32,
+) {
+  var rng = random.new(seed), shop = shops.crowded_shop(seed, carts: 1)
+  max_work = each(0, rng.below(200_000))
+  expected = named_receipt(shop, max_work)
+  for number in 0..4 {
+    idle = shops.idle_promotion(edit rng, "idle {number}", shop.promotions)
+    shop.promotions.insert(rng.below(shop.promotions.size + 1), idle)
+    expect named_receipt(shop, max_work) == expected
+  }
+}
+
+// These take up all of the shortcut's room for rivals, for stacks of sales, or for promotions.
+test "that holds however many of them come first" {
+  (line_tags, count) = each((u64.of(1), max_rivals), (none, 8), (u64.of(0), 1024))
+  own = deals(13, first: 5, second: 50) + sales
+  idle = List.filled_by(count, at => Promotion {
+    ..sales[1],
+    name: "idle {at}",
+    combines: :except(
+      if line_tags == 1 { List.filled_by(at, rival => "idle {rival}") } else { [] }
+    ),
+    line_tags,
+    cart_tags: 1,
+  })
+
+  shop = Shop { classes, promotions: own, carts: [one_of_each(13, _ => 1000, at => at % 3)] }
+  at = if line_tags is none { 26 } else { 0 }
+  crowded = Shop { ..shop, promotions: own[..at] + idle + own[at..] }
+  expect named_receipt(shop, max_work: 0) is not none
+  expect named_receipt(crowded, max_work: 0) == named_receipt(shop, max_work: 0)
 }
 
 // The shortcut prices this cart by itself, though the splitter has no work to spend on it.
