@@ -28,6 +28,8 @@
 13. On a line that has had no credit, each unit refunds its `unit_refund`.
 14. On a line that has had no credit, the refunds so far are within a cent of the returned units' share
     of what was paid.
+15. Adding a promotion that a cart doesn't qualify for, anywhere in the list, never changes its price or
+    gets it refused.
 
 ## Other rules
 - Stacked promotions apply in the order that the store lists them, each to what the earlier ones left.

@@ -12,3 +12,14 @@ pub inline fn Combinable.get(self, first: Int, second: Int) -> Bool {
 pub spec fn Combinable.allows(self, first: Int, second: Int) -> Bool {
   @cells.get(first * @count + second) == true
 }
+
+// Returns the table for just the promotions at these positions.
+pub fn Combinable.among(self, positions: [Size]) -> Combinable {
+  var cells = List<Bool>()
+  cells.reserve_exact(positions.size * positions.size)
+  for first in positions {
+    for second in positions { cells.push(@get(first, second)) }
+  }
+
+  Combinable { count: positions.size, cells }
+}

@@ -3,6 +3,8 @@
 import ../pricing {
   Cart, CartError, Cents, InvalidCart, PricedLine, Receipt, Rules, Saving, Totals, adds_up,
 }
+import ../shortcut/layout { Layout }
+import ../shortcut/pricer { Store }
 import ../shortcut/trials { Trials }
 import ./block { LineRow, make_room }
 import ./drafts { Draft, Page, Searched }
@@ -170,13 +172,27 @@ pub fn price_by_search(rules: Rules, carts: [Cart], positions: [Size]) -> Search
 // Returns the cheapest offer of a valid cart that has too many for a block, or none if it's too
 // hard.
 //
-// The rest of its sheet may be all that kept it from the shortcut, by using up the retrials. That
-// mustn't get it refused, so it first has a trial by itself.
+// This is the only place where a cart is found too hard. It starts afresh from the cart and the
+// promotions that it qualifies for, so nothing else in its batch or its store can get it refused.
 pub fn settle_alone(rules: Rules, cart: Cart) -> List<Size>? {
+  var qualified = List<Size>()
+  rules.conditions.find_met(cart, edit qualified)
+  offer_by_shortcut(rules, cart, qualified) else shortlists.best_offer(rules, cart)
+}
+
+// Tries a cart by itself, as if the store had only these promotions. Other carts may have used up
+// its sheet's retrials, and other promotions may have kept these out of the store's layout.
+fn offer_by_shortcut(rules: Rules, cart: Cart, qualified: [Size]) -> List<Size>? {
+  if qualified.size > layout.max_promotions { return none }
+
+  promotions = qualified.map(at => rules.promotions[at])
+  own_layout = Layout.new(promotions, rules.pairs.among(qualified))
+  if not own_layout.irregular.is_empty() { return none }
+
   var trials = Trials.new()
-  _ = trials.price(rules.shortcut, [cart])
-  place = trials.places[0] else return shortlists.best_offer(rules, cart)
-  trials.receipts.promotions(place)
+  _ = trials.price(Store.new(rules.tax_classes, promotions, own_layout), [cart])
+  place = try trials.places[0]
+  trials.receipts.promotions(place).map(at => qualified[at])
 }
 
 spec fn can_price_at(rules: Rules, carts: [Cart], at: Int) -> Bool {

@@ -19,7 +19,7 @@ pub const max_rivals = 8
 pub const max_plans = 256
 
 // A promotion's position has to fit in a word beside an amount, and not look like padding.
-const max_promotions = (1 << (32 - rows.amount_bits)) - 1
+pub const max_promotions = (1 << (32 - rows.amount_bits)) - 1
 
 pub data Department { tags: u64, deals: List<Size> }
 
