@@ -172,7 +172,13 @@ prices with tax, and qualifies only for these kinds of promotion (shortcut/layou
   of them, or combine with nothing. Those that follow the deals can stack in up to 256 ways.
 
 It also needs the search if a great many of its offers nearly tie, or if it uses a tax class or a
-promotion past the first thousand or so. For any cart:
+promotion past the first thousand or so.
+
+Promotions that a cart doesn't qualify for never change its price or get it refused. One that's added to
+the end of the list, on lines that the cart lacks, also leaves it on the shortcut: the year takes 1.1 to
+1.3 times as long. Others can slow it, as when a coupon for two groups is listed before their deals.
+
+For any cart:
 - A cart can hold up to 10^14 cents and as many units, and a tax can be up to 1000%. Within those
   limits the vector arithmetic is exact. There are 64 tags for lines, and 64 for carts.
 - The search is always exact, and skips offers that can't win. A cart with 60 stacked promotions, a
@@ -190,14 +196,16 @@ A cart gets its cheapest offer or no receipt, and never a nearly cheapest one. I
 settled within `work_limit`, which is three billion steps, the cart is refused with
 `CartError.too_hard`. In a batch that's the `reason` of an `InvalidCart`. Steps count work and not time
 (engine/work.stet), so a cart is priced or refused alike on any machine, alone or in any batch.
+That depends only on the cart, the tax classes and the promotions that it qualifies for.
 
 On the machine above, a cart of up to 300 lines against up to 200 promotions reaches the limit in 1 to
 4 s, whatever their kinds. A longer cart or a larger store may take longer. Each cart of a batch has the
 whole limit.
 
-A cart that takes the shortcut, or qualifies for at most 12 promotions, is never too hard. Others can be
-if they have many choices that are too close to call. That mostly takes lines with different rates of
-added tax, and later promotions whose leftover cents could fall on either. These were refused:
+A cart is never too hard if it qualifies for at most 12 promotions, or if it would take the shortcut in a
+store with only the ones that it qualifies for. Others can be if they have many choices that are too close
+to call. That mostly takes lines with different rates of added tax, and later promotions whose leftover
+cents could fall on either. These were refused:
 - Sixty items at 1.00 in three tax classes, each with two deals that are a cent apart, and then two
   sales. Forty such items take 60 ms, and refusals begin at about fifty.
 - 22 stacked vouchers of a cent or two on 60 lines in three tax classes, and 200 of a dollar on 300.
@@ -230,7 +238,8 @@ the line has, and `refund` and `credit` on an order whose total fits in an Int, 
 - Every receipt has its own cart's subtotal and number of lines, and those lines add up to its discount,
   its tax and its total. What's on each line, its quantity included, is only tested.
 
-It's only tested that a cart that's too hard by itself is refused in every batch.
+It's only tested that a cart that's too hard by itself is refused in every batch, and that promotions which
+it doesn't qualify for make no difference.
 
 **Proved of refunds and credits:**
 - A line's `unit_refund`s, taken once each in any order, add up to exactly what was paid for it, and to
@@ -258,6 +267,8 @@ follows from that step. So it isn't proved that a receipt keeps to exclusions, o
   are all of the shortcut's sets.
 - The shortcut sorts the store's promotions into deals on groups, sales on the whole cart, and the rest.
   That sorting keeps to the exclusions, leaves no promotion out, and lists every permitted stack of sales.
+  It may mark a group whose deals no sale can follow. It's only tested that a cart with both a sale and a
+  line in such a group is kept from the shortcut.
 
 **Proved of a model, and not of the code that prices carts.** The model is in exact numbers, in model/ and
 in the plain version, tests/plain.stet and tests/plain_mixes.stet. It's only tested that the vector code
@@ -289,6 +300,7 @@ follow, though claims do keep the package's limits within the range where they s
   such deals with every offer that's nearly as good.
 - tests/too_hard.tests refuses carts with a lower limit on work. slow/too_hard.stet has the real one, and
   slow/hard_carts.stet times it. The gate runs neither, so build them with `stet build` and run them.
+  tests/fair_carts.tests has carts with a great many offers that mustn't be refused.
 - tests/promises.tests checks the receipts of both ways without using the plain version. That includes
   that a mix and match takes off the same amount however its units are split into lines or ordered.
 - tests/credits.tests and tests/part_returns.tests have credits and returns that were worked out by hand, and

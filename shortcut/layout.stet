@@ -7,6 +7,10 @@
 // - A solo is like a sale, but combines with nothing.
 //
 // Any other promotion is irregular, and a cart that qualifies for one needs the search.
+//
+// A department is late if no sale can follow its deals, as when one is added to the end of the
+// list. That doesn't make the sales irregular. A cart only needs the search if it qualifies for one
+// of them and has a line in that department.
 
 import ../engine/combinable { Combinable }
 import ../pricing { Promotion }
@@ -21,7 +25,7 @@ pub const max_plans = 256
 // A promotion's position has to fit in a word beside an amount, and not look like padding.
 pub const max_promotions = (1 << (32 - rows.amount_bits)) - 1
 
-pub data Department { tags: u64, deals: List<Size> }
+pub data Department { tags: u64, deals: List<Size>, is_late: Bool = false }
 
 // Promotions are given by their positions in the rules.
 pub data Layout {
@@ -58,6 +62,7 @@ pub fn Layout.new(promotions: [Promotion], pairs: Combinable) -> Layout {
     }
   }
 
+  layout.mark_late(sales, pairs)
   for done, sale in sales {
     invariant layout.is_sound(promotions.size, pairs)
     invariant every plan in layout.plans {
@@ -116,6 +121,23 @@ fn Layout.add_deal(edit self, deal: Size, tags: u64, pairs: Combinable) -> Bool 
   true
 }
 
+fn Department.may_precede(self, sale: Size, pairs: Combinable) -> Bool {
+  claim result == may_follow(sale, @deals, pairs)
+
+  @deals.all(deal => deal < sale and pairs.get(sale, deal))
+}
+
+fn Layout.mark_late(edit self, sales: [Size], pairs: Combinable) {
+  proved require are_departments(@departments, pairs)
+  claim are_departments(@departments, pairs)
+  claim every at: Size { has_deal(@departments, at) == has_deal(old @departments, at) }
+
+  if sales.is_empty() { return }
+  for edit department in @departments {
+    department.is_late = not sales.any(sale => department.may_precede(sale, pairs))
+  }
+}
+
 // Returns false if the promotion doesn't fit with the deals, or would make too many plans.
 fn Layout.add_sale(edit self, sale: Size, pairs: Combinable) -> Bool {
   proved require are_plans(@plans, @departments, pairs) and are_all_plans(@plans, pairs)
@@ -131,7 +153,7 @@ fn Layout.add_sale(edit self, sale: Size, pairs: Combinable) -> Bool {
   claim (old @plans).is_prefix_of(@plans) and (not result or @plans.has([sale]))
 
   for department in @departments {
-    if not department.deals.all(deal => deal < sale and pairs.get(sale, deal)) { return false }
+    if not department.is_late and not department.may_precede(sale, pairs) { return false }
   }
 
   open = @plans.filter(plan => plan.all(other => pairs.get(sale, other)))
@@ -149,7 +171,7 @@ fn Layout.add_sale(edit self, sale: Size, pairs: Combinable) -> Bool {
   }
 
   prove every plan in old @plans { is_plan(plan, @plans, @departments, pairs) }
-  prove every department in @departments { may_follow(sale, department.deals, pairs) }
+  prove every department in @departments { department.admits(sale, pairs) }
   prove every plan in open { is_plan(plan + [sale], @plans, @departments, pairs) } by {
     prove (old @plans).has(plan) and may_follow(sale, plan, pairs)
     prove is_plan(plan, @plans, @departments, pairs)

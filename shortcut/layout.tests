@@ -24,11 +24,23 @@ test "a deal is irregular if its worth or its place depends on another deal" {
 }
 
 test "a sale is irregular unless it's in proportion and can follow every deal" {
-  expect irregular_among([on("sale", none), on("a", 1)]) == [0]
-  expect irregular_among([on("a", 1), on("b", 2), on("sale", none, :except(["a"]))]) == [2]
+  last = on("last", none)
+  expect irregular_among([on("sale", none), on("a", 1), last]) == [0]
+  expect irregular_among([on("a", 1), on("b", 2), on("sale", none, :except(["a"])), last]) == [2]
 
   each_unit = Promotion { ..on("sale", none), discount: :amount_off_each(5) }
   expect irregular_among([on("a", 1), each_unit]) == [1]
+}
+
+test "a department that no sale can follow is late, and leaves the sales regular" {
+  promotions = each(
+    [on("a", 1), on("sale", none), on("b", 2)],
+    [on("a", 1), on("b", 2), on("sale", none, :except(["b"]))],
+  )
+
+  layout = layout_of(Rules.new([], promotions))
+  expect layout.departments.map(department => department.is_late) == [false, true]
+  expect layout.plans.size == 2 and layout.irregular == []
 }
 
 test "sales are irregular once there are too many ways to stack them" {

@@ -25,6 +25,8 @@ pub data Store {
   deals: DealTable,
   plans: PlanTable,
   irregular: Conditions?,
+  sales: Conditions,
+  late_tags: u64,  // The line tags of the departments that no sale can follow.
   perk_tags: u64,  // The cart tags that any deal or sale asks for.
 }
 
@@ -36,6 +38,12 @@ pub fn Store.new(classes: [TaxClass], promotions: [Promotion], layout: Layout) -
     perk_tags |= promotions[at].cart_tags
   }
 
+  var late_tags: u64 = 0
+  for department in layout.departments {
+    if department.is_late { late_tags |= department.tags }
+  }
+
+  sales = layout.plans.filter(plan => plan.size == 1).map(plan => promotions[plan[0]])
   irregular = layout.irregular.map(at => promotions[at])
   Store {
     catalog: Catalog.new(layout.departments, classes.size),
@@ -43,6 +51,8 @@ pub fn Store.new(classes: [TaxClass], promotions: [Promotion], layout: Layout) -
     deals: DealTable.new(layout.departments, promotions),
     plans: PlanTable.new(layout, promotions),
     irregular: if irregular.is_empty() { none } else { Conditions.new(irregular) },
+    sales: Conditions.new(sales),
+    late_tags,
     perk_tags,
   }
 }

@@ -1,5 +1,6 @@
 // Puts carts that are alike next to each other, since a block takes as long as its hardest cart.
 
+import ../engine/eligibility { Conditions }
 import ../pricing { Cart }
 import ./pricer { Store }
 import ./rows { max_lines }
@@ -21,12 +22,17 @@ pub fn arrange(store: Store, carts: [Cart]) -> List<Size> {
     if size > max_lines { unsuited } else { u16(size + has_perks * (last - 2 * size)) }
   })
 
+  var met = List<Size>()
   if store.irregular is some(conditions) {
-    var met = List<Size>()
     for at, cart in carts {
-      met.clear()
-      conditions.find_met(cart, edit met)
-      if not met.is_empty() { bins[at] = unsuited }
+      if meets_any(cart, conditions, edit met) { bins[at] = unsuited }
+    }
+  }
+
+  if store.late_tags != 0 {
+    for at, cart in carts {
+      is_late = cart.lines.any(line => (line.tags & store.late_tags) != 0)
+      if is_late and meets_any(cart, store.sales, edit met) { bins[at] = unsuited }
     }
   }
 
@@ -43,4 +49,11 @@ pub fn arrange(store: Store, carts: [Cart]) -> List<Size> {
 
   order.truncate(suited)
   order
+}
+
+// `met` is scratch space.
+inline fn meets_any(cart: Cart, conditions: Conditions, edit met: List<Size>) -> Bool {
+  met.clear()
+  conditions.find_met(cart, edit met)
+  not met.is_empty()
 }

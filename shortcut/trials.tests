@@ -110,6 +110,14 @@ test "a cart just past one of the shortcut's limits goes to the search" {
   expect takes_shortcut(many, [line(1, 999, max_classes - 1 + past)]) == (past == 0)
 }
 
+test "a cart goes to the search if it has both a sale and a line with a later deal" {
+  sale = Promotion { ..on("sale", none, :percent_off(10 * percent)), min_spend: 1000 }
+  rules = Rules.new(classes, [on("a", 1, :amount_off(100)), sale, on("b", 2, :amount_off(100))])
+  expect takes_shortcut(rules, [line(1, 1000)])
+  expect takes_shortcut(rules, [line(1, 500), line(1, 499, tags: 2)])
+  expect not takes_shortcut(rules, [line(1, 500), line(1, 500, tags: 2)])
+}
+
 test "a line isn't mistaken for one with the same low bits" {
   rules = with_sale([])
   large = each(1 << 22, 1 << 32) + 1

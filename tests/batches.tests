@@ -3,6 +3,7 @@
 import pricing {
   Cart, CartError, InvalidCart, Line, Promotion, Rules, TaxClass, cart_limit, percent,
 }
+import random
 import ../engine/pages { sheet_size }
 import ./plain
 import ./shops { Scale, Shop }
@@ -39,6 +40,15 @@ test "carts that suit the shortcut match the plain version" (
   carts: FewCarts,
 ) {
   expect_same_as_plain(shops.regular_shop(seed, scale, carts, max_lines: 8))
+}
+
+test "a store that lists its deals and sales in any order matches the plain version" (
+  seed: u32,
+  scale: Scale,
+) {
+  var rng = random.new(seed), shop = shops.regular_shop(seed, scale, carts: 8, max_lines: 4)
+  rng.shuffle(edit shop.promotions)
+  expect_same_as_plain(shop)
 }
 
 test "long carts that suit the shortcut match the plain version" (seed: u32) {

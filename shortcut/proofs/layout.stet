@@ -3,6 +3,8 @@
 part of layout
 
 // Every offer that the shortcut can put together from it is permitted, and it leaves none out.
+// That's apart from offers with both a sale and a late department's deal, whose carts queue.stet
+// turns away.
 pub spec fn Layout.is_sound(self, count: Size, pairs: Combinable) -> Bool {
   are_departments(@departments, pairs)
     and are_plans(@plans, @departments, pairs)
@@ -54,8 +56,12 @@ spec fn is_plan(
   every at, sale in plan {
     plans.has([sale])
       and (every earlier in 0..at { plan[earlier] < sale and pairs.allows(sale, plan[earlier]) })
-      and every department in departments { may_follow(sale, department.deals, pairs) }
+      and every department in departments { department.admits(sale, pairs) }
   }
+}
+
+spec fn Department.admits(self, sale: Size, pairs: Combinable) -> Bool {
+  @is_late or may_follow(sale, @deals, pairs)
 }
 
 // Any sale that may follow a plan makes another plan.
