@@ -2,7 +2,8 @@
 // work is lowered, so that a refusal is quick.
 
 import ../pricing {
-  Cart, Line, MultiBuy, Promotion, Rules, Saving, TaxClass, Totals, percent, work_limit,
+  Cart, Line, MixForPrice, MultiBuy, Promotion, Rules, Saving, TaxClass, Totals, percent,
+  work_limit,
 }
 
 fn rules_of(rates: [Int], take promotions: List<Promotion>) -> Rules {
@@ -59,4 +60,31 @@ test "a cart is priced alike beside a promotion that it doesn't qualify for" {
   rules = rules_of([0, 88_750], each(own, own + [garden], [coupon] + own))
   expect rules.price(cart_of(24, untaxed: 0, taxed: 1)).totals
     == Totals { subtotal: 72_300, discount: 15_471, tax: 5018, total: 61_847 }
+}
+
+test "everything at 0.99 follows each item's own 20% off" {
+  (size, discount, tax, total) = each((21, 12_600, 78, 2157), (30, 20_700, 119, 3089))
+  deals = List.filled_by(size, at => Promotion {
+    name: "deal {at}",
+    discount: :percent_off(20 * percent),
+    combines: :with_any,
+    line_tags: u64(1) << at,
+  })
+
+  everything = Promotion {
+    name: "everything",
+    discount: :mix_for_price(MixForPrice { units: 1, price: 99 }),
+    combines: :with_any,
+  }
+
+  lines = List.filled_by(size, at => Line {
+    unit_price: 499 + 20 * at,
+    tax_class: at % 2,
+    tags: u64(1) << at,
+  })
+
+  receipt = rules_of([0, 88_750], deals + [everything]).price(Cart { lines })
+  expect receipt.offer.map(saving => saving.promotion)
+    == [0] + List.filled_by(size / 2, at => 2 * at + 1) + [size]
+  expect receipt.totals == Totals { subtotal: discount + 99 * size, discount, tax, total }
 }
