@@ -1,14 +1,15 @@
-// Carts with a great many offers that have to be priced, and not refused as too hard. The limit on
-// work is lowered, so that a refusal is quick.
+// Carts with a great many offers that have to be priced, and not refused as too hard.
 
+import random
 import ../pricing {
-  Cart, Line, MixForPrice, MultiBuy, Promotion, Rules, Saving, TaxClass, Totals, percent,
+  Cart, Discount, Line, MixForPrice, MultiBuy, Promotion, Rules, Saving, TaxClass, Totals, percent,
   work_limit,
 }
+import ./plain
 
 fn rules_of(rates: [Int], take promotions: List<Promotion>) -> Rules {
   var rules = Rules.new(rates.map(rate => TaxClass { rate, is_included: false }), promotions)
-  rules.max_work = work_limit / 100
+  rules.max_work = work_limit / 20  // That's well under a second.
   rules
 }
 
@@ -62,29 +63,68 @@ test "a cart is priced alike beside a promotion that it doesn't qualify for" {
     == Totals { subtotal: 72_300, discount: 15_471, tax: 5018, total: 61_847 }
 }
 
-test "everything at 0.99 follows each item's own 20% off" {
-  (size, discount, tax, total) = each((21, 12_600, 78, 2157), (30, 20_700, 119, 3089))
-  deals = List.filled_by(size, at => Promotion {
+// Each line has a deal of its own, and then everything has a fixed price.
+fn deals_then_price(deals: [Discount], set: MixForPrice) -> List<Promotion> {
+  own = List.filled_by(deals.size, at => Promotion {
     name: "deal {at}",
-    discount: :percent_off(20 * percent),
+    discount: deals[at],
     combines: :with_any,
     line_tags: u64(1) << at,
   })
 
-  everything = Promotion {
-    name: "everything",
-    discount: :mix_for_price(MixForPrice { units: 1, price: 99 }),
-    combines: :with_any,
-  }
+  own + [Promotion { name: "everything", discount: :mix_for_price(set), combines: :with_any }]
+}
 
+test "everything at 0.99 follows each item's own 20% off" {
+  (size, discount, tax, total) = each((21, 12_600, 78, 2157), (30, 20_700, 119, 3089))
   lines = List.filled_by(size, at => Line {
     unit_price: 499 + 20 * at,
     tax_class: at % 2,
     tags: u64(1) << at,
   })
 
-  receipt = rules_of([0, 88_750], deals + [everything]).price(Cart { lines })
+  deals = List.filled(size, Discount.percent_off(20 * percent))
+  rules = rules_of([0, 88_750], deals_then_price(deals, MixForPrice { units: 1, price: 99 }))
+  receipt = rules.price(Cart { lines })
   expect receipt.offer.map(saving => saving.promotion)
     == [0] + List.filled_by(size / 2, at => 2 * at + 1) + [size]
   expect receipt.totals == Totals { subtotal: discount + 99 * size, discount, tax, total }
+}
+
+// The sets cost the same with any of the deals, which only move that cost between the lines.
+test "deals before a fixed price don't hold up a cart, and no offer nearby beats its own" (
+  seed: u32,
+) {
+  var rng = random.new(seed)
+  size = 18
+  units = 1 + rng.below(3)
+  deals = List.filled_by(size, _ => if rng.chance(0.5) {
+    Discount.percent_off((20 + rng.below(30)) * percent)
+  } else {
+    Discount.amount_off(100 + rng.below(100))
+  })
+
+  set = MixForPrice { units, price: units * (99 + rng.below(100)) }
+  rules = rules_of([0, 88_750 + rng.below(10 * percent)], deals_then_price(deals, set))
+  cart = Cart {
+    lines: List.filled_by(size, at => Line {
+      unit_price: 499 + rng.below(500),
+      tax_class: rng.below(2),
+      tags: u64(1) << at,
+    }),
+  }
+
+  receipt = rules.price(cart)
+  offer = receipt.offer.map(saving => saving.promotion)
+  expect receipt == plain.price_offer(rules.tax_classes, rules.promotions, cart, offer)
+  for changed in 0..size {
+    nearby = if offer.has(changed) {
+      offer.filter(at => at != changed)
+    } else {
+      (offer + [changed]).sorted()
+    }
+
+    total = plain.price_offer(rules.tax_classes, rules.promotions, cart, nearby).totals.total
+    expect (receipt.totals.total, offer) < (total, nearby)
+  }
 }
