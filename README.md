@@ -181,9 +181,9 @@ the end of the list, on lines that the cart lacks, also leaves it on the shortcu
 For any cart:
 - A cart can hold up to 10^14 cents and as many units, and a tax can be up to 1000%. Within those
   limits the vector arithmetic is exact. There are 64 tags for lines, and 64 for carts.
-- The search is always exact, and skips offers that can't win. A cart with 60 stacked promotions, a
-  choice of two deals on each of 30 products, or a few exclusions anywhere among them, takes
-  milliseconds. Against the supermarket's promotions, 300 lines take 2 ms, and 8,000 take 0.1 s.
+- The search is always exact, and skips offers that can't win. A cart with 60 stacked promotions that
+  don't mix and match, a choice of two deals on each of 30 products, or a few exclusions anywhere among
+  them, takes milliseconds. Against the supermarket's promotions, 300 lines take 2 ms, and 8,000 take 0.1 s.
 - Against 5% or 6% off each of 60 groups and then two sales, a weekly shop in three tax classes
   typically takes 0.3 to 3 ms. The slowest of 8,000 took 60 ms.
 - Against 5% off the cart, a mix and match on each of 40 groups and then two sales, a weekly shop
@@ -211,9 +211,12 @@ cents could fall on either. These were refused:
 - 22 stacked vouchers of a cent or two on 60 lines in three tax classes, and 200 of a dollar on 300.
 - 200 small promotions whose exclusions are tangled together.
 - Some carts that 30 or more stacked promotions bring down to a few cents, even in one tax class.
-- A choice of two deals on each of 14 lines, and then a `mix_for_price` whose sets have all those lines.
-  The sets cost the same with or without each deal, so only tax and leftover cents tell the offers apart.
-  Some weekly shops are also refused if each of 40 groups has a deal and then a `mix_for_price`.
+- Many deals, and then a `mix_for_price` whose sets have all their lines. The sets cost the same with or
+  without each deal, so only tax and leftover cents tell the offers apart. With 20% off each item and then
+  everything at 0.99, in two tax classes, 30 items take 20 ms and 45 take 0.4 s, but 48 were refused. So were
+  33 in three classes, and 18 with a choice of two deals each. Weekly shops at the supermarket can be refused
+  too, if a fixed price on everything follows its promotions.
+- 50 stacked `mix_buy_get`s on the same three lines.
 - 100,000 lines against the supermarket's promotions.
 
 Trying such a cart again gives the same answer. A checkout can tell the customer, and offer to split the

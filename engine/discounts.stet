@@ -145,6 +145,10 @@ pub simd fn DiscountRow.apply(
 //
 // A mix and match can take a larger fraction from larger weights, and more off one line because of
 // what's left on another. So this spreads its amount at `high` over its weights at `low`.
+//
+// Sets with a price take all of their weights but that price, which is the largest fraction at
+// `high`. Unless a cap gets in the way, this takes just that fraction, and so leaves each line its
+// share of the price.
 pub inline fn DiscountRow.least_left(
   self,
   lines: [LineRow],
@@ -155,9 +159,15 @@ pub inline fn DiscountRow.least_left(
   require low.size == lines.size, high.size == lines.size, after.size == lines.size
 
   whole = @weigh(lines, low, edit after)
-  rounded = @uncapped(@basis(whole, lines, high))
+  basis = @basis(whole, lines, high)
+  rounded = @uncapped(basis)
   most = lanes.lesser(row(k => rounded[k] + 1.0), lanes.lesser(whole, @cap))
-  fraction = Fraction.new(most, lanes.at_least_one(whole))
+  at_price = lanes.mask(k => (@cost_of_sets[k] > 0.0) & (rounded[k] <= @cap[k]))
+  fraction = Fraction.new(
+    lanes.choose(at_price, rounded, most),
+    lanes.at_least_one(lanes.choose(at_price, basis, whole)),
+  )
+
   for at, left in low {
     (share, loss) = fraction.divide(after[at])
     after[at] = row(k => left[k] - share[k] - if loss[k] > 0.0 { 1.0 } else { 0.0 })

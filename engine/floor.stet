@@ -66,6 +66,13 @@ pub simd fn Floor.allow_for_cut(edit self, cut: Cut, addable: Mask, covered: [Si
   }
 }
 
+// Counts on a known cut in the lanes whose offers all have it, so none leaves more than it does.
+pub inline fn Floor.count_on(edit self, cut: Cut, sure: Mask, covered: [Size]) {
+  for at, line in covered {
+    @start[line] = lanes.choose(sure, [cut.left[at]; width], @start[line])
+  }
+}
+
 // Allows for the next slot in the lanes that may add it. `combinable` has the lanes where it can go
 // with each slot that was allowed for before it.
 pub simd fn Floor.allow_for(

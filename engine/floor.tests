@@ -9,6 +9,7 @@ test "no permitted offer leaves a line, or costs, less than the floor" (seed: u3
   shop = each(
     shops.shop(seed, scale, carts: width, max_lines: 4, max_promotions: 6),
     shops.mixed_shop(seed, scale, carts: width, max_lines: 4, count: 5),
+    shops.fixed_price_shop(seed, scale, carts: width, max_lines: 4),
   )
 
   rules = pricing.Rules.new(shop.classes, shop.promotions)

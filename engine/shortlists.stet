@@ -7,6 +7,10 @@
 // A promotion is ready if it can't follow any other of the shortlist's on its lines, as with most
 // deals. What it would take off is then known to the cent, so the floor loses nothing on it, and
 // can tell it from a rival that's only a few cents smaller.
+//
+// A deal before a fixed price saves nothing itself, but moves some of that price to the other
+// lines, whose tax may be lower. So there the floor also counts on a deal that a split keeps. Other
+// carts have no need of that, and a change in the order of their splits could get some refused.
 
 import ../pricing { Cart, Rules }
 import ./block { LineRow }
@@ -126,6 +130,7 @@ type Splitter {
   lines: List<LineRow>,
   taxes: Taxes,
   candidates: List<Candidate>,
+  has_set_price: Bool,  // Some candidate sells its sets at a fixed price.
   work: Allowance,
   best: Offer = Offer { total: F64.infinity(), promotions: [] },
   cutter: Cutter = Cutter.new(),
@@ -139,7 +144,8 @@ fn Splitter.new(rules: Rules, cart: Cart, promotions: [Size]) -> Splitter {
   block.load(edit lines, [cart], [0; width])
   taxes.load(lines, rules.tax_classes)
   found = promotions.map(at => Candidate.new(at, rules.promotions[at], cart.lines))
-  Splitter { lines, taxes, candidates: found, work: Allowance.new(rules.max_work) }
+  has_set_price = promotions.any(at => rules.promotions[at].discount is :mix_for_price(_))
+  Splitter { lines, taxes, candidates: found, has_set_price, work: Allowance.new(rules.max_work) }
 }
 
 fn Splitter.everything(self) -> Shortlist {
@@ -180,10 +186,14 @@ fn Splitter.split(edit self, rules: Rules, take shortlist: Shortlist) -> List<Sh
   }
 
   // The best split raises the floor most. In a tie it keeps the most hopeful promotion, and then
-  // the earliest, to come to a good offer soon.
+  // the earliest, to come to a good offer soon. Before a fixed price, keeping a deal raises the
+  // floor by so little that most splits tie, so the one that costs most to drop goes first.
   open.retain(split => shortlist.has(split.promotion))
-  chosen =
-    open.min_by(split => (-min(split.kept, split.dropped), split.kept)) else return [shortlist]
+  best_split = open.min_by(split => {
+    (-min(split.kept, split.dropped), split.kept, if @has_set_price { -split.dropped } else { 0.0 })
+  })
+
+  chosen = best_split else return [shortlist]
   var kept = Shortlist { ..shortlist, least: max(shortlist.least, chosen.kept) }
   var dropped = Shortlist { ..shortlist, least: max(shortlist.least, chosen.dropped) }
   kept.keep(chosen.promotion, rules)
@@ -293,7 +303,7 @@ fn Splitter.splits_of(
     @work.pay_for_mixes(@lines.size, turns.later.size, mixes, members)
     @work.pay_for_total(@lines.size, @taxes.class_count())
     for entry in shortlist.entries { addable[entry.slot] = lanes_with(entry, group, rules) }
-    least = @floors_of(turns, addable)
+    least = @floors_of(turns, addable, group)
     for at, entry in group {
       splits.push(Split {
         promotion: entry.promotion,
@@ -306,8 +316,9 @@ fn Splitter.splits_of(
   splits
 }
 
-// Returns the floor under each lane's offers. `addable` has the lanes that may have each slot.
-simd fn Splitter.floors_of(edit self, turns: Turns, addable: [Mask]) -> Row {
+// Returns the floor under each lane's offers. `addable` has the lanes that may have each slot, and
+// `group` has the entry that each pair of lanes is split on.
+simd fn Splitter.floors_of(edit self, turns: Turns, addable: [Mask], group: [Entry]) -> Row {
   @floor.reset(@left)
 
   // An offer has at most one of the bids on a line, and so at most one of those that start on it.
@@ -316,6 +327,9 @@ simd fn Splitter.floors_of(edit self, turns: Turns, addable: [Mask]) -> Row {
     for bid in rivals {
       slot = bid.entry.slot
       @floor.allow_for_cut(bid.cut, addable[slot], @candidates[slot].covered, sum)
+      if @has_set_price and group.find_where(entry => entry.slot == slot) is some(at) {
+        @floor.count_on(bid.cut, Mask(1) << (2 * at), @candidates[slot].covered)
+      }
     }
   }
 

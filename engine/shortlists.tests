@@ -36,6 +36,13 @@ test "splitting finds the plain version's offer among stacks of mix and match" (
   expect_same_as_plain(shops.mixed_shop(seed, scale, carts: 3, max_lines: 4, count: 7))
 }
 
+test "splitting finds the plain version's offer where deals come before a fixed price" (
+  seed: u32,
+  scale: Scale,
+) {
+  expect_same_as_plain(shops.fixed_price_shop(seed, scale, carts: 3, max_lines: 5))
+}
+
 test "a cart that's short of work gets no offer, and never a dearer one" (seed: u32) {
   shop = shops.close_shop(seed, carts: 1, max_lines: 6)
   cart = shop.carts[0]

@@ -166,8 +166,8 @@ pub proof fn larger_takes_no_greater_part(promotion: Promotion, low: Int, whole:
 }
 
 // Each triple is an amount, a line's weight and the sum of the weights.
-proof fn cut_grows_slowly(cut: Int, real: (Int, Int, Int), low: (Int, Int, Int)) {
-  require 0 < low.2 <= real.2 and 0 <= low.1 <= real.1 and 0 <= low.0 <= low.2
+pub proof fn cut_grows_slowly(cut: Int, real: (Int, Int, Int), low: (Int, Int, Int)) {
+  require 0 < low.2 and 0 < real.2 and 0 <= low.1 <= real.1 and 0 <= low.0 <= low.2
   require real.0 * low.2 <= low.0 * real.2 and cut * real.2 - real.0 * real.1 < real.2
   claim cut - (real.1 - low.1) <= (low.0 * low.1 + low.2 - 1) / low.2
 }

@@ -3,6 +3,7 @@
 
 import ../tests/plain_mixes { Sets, Units }
 import ./estimates { million }
+import ./floors
 import ./spreads { is_in_proportion }
 
 // What some of a line's units are worth.
@@ -36,6 +37,34 @@ pub spec fn most_cut(most: Int, weight: Int, whole: Int) -> Int {
   if whole <= 0 { 0 } else { (most * weight + whole - 1) / whole }
 }
 
+pub spec data Part { most: Int, over: Int }
+
+// The floor takes this fraction of each weight, given their sum at `low`, and what the reduced
+// units are worth at `high`.
+pub spec fn largest_part(sets: Sets, low_whole: Int, high_reduced: Int) -> Part {
+  most = uncapped(sets, high_reduced)
+  if sets.cost > 0 and capped(sets, most) == most { return Part { most, over: high_reduced } }
+  Part { most: capped(sets, min(most + 1, low_whole)), over: low_whole }
+}
+
+// From any amounts between those, the promotion takes no larger a fraction.
+pub proof fn part_is_largest(
+  sets: Sets,
+  low_whole: Int,
+  whole: Int,
+  reduced: Int,
+  high_reduced: Int,
+) {
+  require 0 <= low_whole <= whole and 0 <= reduced <= min(whole, high_reduced)
+  require sets.cost == 0 or reduced == whole
+
+  spec largest = largest_part(sets, low_whole, high_reduced)
+  claim 0 <= largest.most <= largest.over and low_whole <= largest.over
+  claim capped(sets, uncapped(sets, reduced)) * largest.over <= largest.most * whole
+
+  amount_grows_slowly(sets, reduced, high_reduced)
+}
+
 // Each cent more on a line adds at most a cent to what its units are worth.
 pub proof fn worth_grows_slowly(line: Units, units: Int, low: Int, left: Int) {
   require 0 <= low <= left and 0 <= units <= line.quantity
@@ -50,10 +79,11 @@ pub proof fn amount_grows_slowly(sets: Sets, low: Int, reduced: Int) {
   claim 0 <= uncapped(sets, reduced) - uncapped(sets, low) <= reduced - low
 }
 
-// If the amount is at most `most`, or that's all of the weights at `low`, each line keeps at least
-// what it would if `most` were spread over those.
+// If the amount is at most `most / over` of the weights, each line keeps at least what it would if
+// that fraction were taken of its weight at `low`.
 pub proof fn floor_is_below(
   most: Int,
+  over: Int,
   low: [Int],
   low_weights: [Int],
   left: [Int],
@@ -71,19 +101,19 @@ pub proof fn floor_is_below(
   }
 
   require is_in_proportion(cuts, weights) and cuts.sum() <= whole
-  require min(cuts.sum(), low_whole) <= most <= low_whole
+  require 0 <= most <= over and low_whole <= over and cuts.sum() * over <= most * whole
 
   claim every at, least in low {
-    least - most_cut(most, low_weights[at], low_whole) <= left[at] - cuts[at]
+    least - most_cut(most, low_weights[at], over) <= left[at] - cuts[at]
   }
 
   prove 0 <= low_whole <= whole and cuts.sum() >= 0
-
-  // So it takes no larger a fraction of the weights than the floor does.
-  prove cuts.sum() * low_whole <= most * whole
   prove every at, cut in cuts {
-    cut - (weights[at] - low_weights[at]) <= most_cut(most, low_weights[at], low_whole)
+    cut - (weights[at] - low_weights[at]) <= most_cut(most, low_weights[at], over)
   } by {
     spreads.share_is_within_weight(cuts, weights, at)
+    if whole > 0 and over > 0 {
+      floors.cut_grows_slowly(cut, (cuts.sum(), weights[at], whole), (most, low_weights[at], over))
+    }
   }
 }

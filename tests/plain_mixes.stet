@@ -15,6 +15,7 @@ pub data Units { quantity: Quantity, in_sets: Int, reduced: Int }
 // What a mix and match makes of a cart. In sets with a price every unit is reduced, at a rate of
 // 100%, and `cost` is the price of them all.
 pub data Sets { lines: List<Units>, rate: DiscountRate, cost: Cents, cap: Cents? }
+  where cost == 0 or (rate == million and lines.all(line => line.reduced == line.in_sets))
 
 // The numbers of some units, counting from 0.
 data Span { from: i128, to: i128 }
@@ -125,15 +126,20 @@ pub fn Sets.discounts(self, left: [Int]) -> List<Int> {
 // Returns what the search's floor allows for the promotion to leave on each line.
 pub fn Sets.least_left(self, low: [Int], high: [Int]) -> List<Int> {
   spec weighed = @weights(low)
-  spec most_taken =
-    mixes.capped(self, min(mixes.uncapped(self, @reduced_worths(high).sum()) + 1, weighed.sum()))
+  spec largest = mixes.largest_part(self, weighed.sum(), @reduced_worths(high).sum())
   claim result.size == low.size and every at, least in result {
-    least == low[at] - mixes.most_cut(most_taken, weighed[at], weighed.sum())
+    least == low[at] - mixes.most_cut(largest.most, weighed[at], largest.over)
   }
 
   weights = @weights(low)
-  whole = weights.sum()
-  most = @capped(min(@uncapped(@reduced_worths(high).sum()) + 1, whole))
+  reduced = @reduced_worths(high).sum()
+  amount = @uncapped(reduced)
+  (most, whole) = if @cost > 0 and @capped(amount) == amount {
+    (amount, reduced)
+  } else {
+    (@capped(min(amount + 1, weights.sum())), weights.sum())
+  }
+
   List.filled_by(low.size, at => low[at] - most_cut(most, weights[at], whole))
 }
 
@@ -166,9 +172,16 @@ pub fn Sets.keeps_to_floor(self, low: [Int], high: [Int], left: [Int]) -> Bool {
 
   // The amount is largest at `high`.
   proof mixes.amount_grows_slowly(self, worths.sum(), high_worths.sum())
-  spec most =
-    mixes.capped(self, min(mixes.uncapped(self, high_worths.sum()) + 1, low_weights.sum()))
-  proof mixes.floor_is_below(most, low, low_weights, left, weights, cuts)
+  prove if @cost > 0 { worths == weights }
+  proof mixes.part_is_largest(
+    self,
+    low_weights.sum(),
+    weights.sum(),
+    worths.sum(),
+    high_worths.sum(),
+  )
+  spec largest = mixes.largest_part(self, low_weights.sum(), high_worths.sum())
+  proof mixes.floor_is_below(largest.most, largest.over, low, low_weights, left, weights, cuts)
   every at, least in floor { least <= left[at] - cuts[at] }
 }
 

@@ -141,6 +141,31 @@ pub fn mixed_shop(seed: u32, scale: Scale, carts: Size, max_lines: Size, count: 
   made
 }
 
+// Makes a shop whose deals come before a fixed price, so they mostly just move it between classes.
+pub fn fixed_price_shop(seed: u32, scale: Scale, carts: Size, max_lines: Size) -> Shop {
+  var rng = random.new(seed), made = shop(seed, scale, carts, max_lines)
+  count = 7
+  fixed = count - 1 - rng.below(3)
+  made.promotions = List.filled_by(count, at => {
+    drawn = promotion(edit rng, scale, at, count)
+    units = 1 + rng.below(3)
+    set = MixForPrice { units, price: units * amount(edit rng, scale) / 4 }
+    Promotion {
+      name: drawn.name,
+      discount: if at == fixed { :mix_for_price(set) } else { drawn.discount },
+      combines: if rng.chance(0.7) { :with_any } else { drawn.combines },
+      line_tags: if at < fixed { u64(1) << rng.below(max_lines) } else { none },
+      max_discount: drawn.max_discount,
+    }
+  })
+
+  for edit drawn in made.carts {
+    for at, edit line in drawn.lines { line.tags = u64(1) << at }
+  }
+
+  made
+}
+
 // No promotion of a crowded shop has this tag, but all of its lines do.
 const on_every_line: u64 = 1 << 40
 
