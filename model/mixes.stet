@@ -56,7 +56,7 @@ pub proof fn part_is_largest(
   high_reduced: Int,
 ) {
   require 0 <= low_whole <= whole and 0 <= reduced <= min(whole, high_reduced)
-  require sets.cost == 0 or reduced == whole
+  require sets.cost == 0 or (sets.rate == million and reduced == whole)
 
   spec largest = largest_part(sets, low_whole, high_reduced)
   claim 0 <= largest.most <= largest.over and low_whole <= largest.over

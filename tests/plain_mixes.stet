@@ -15,7 +15,6 @@ pub data Units { quantity: Quantity, in_sets: Int, reduced: Int }
 // What a mix and match makes of a cart. In sets with a price every unit is reduced, at a rate of
 // 100%, and `cost` is the price of them all.
 pub data Sets { lines: List<Units>, rate: DiscountRate, cost: Cents, cap: Cents? }
-  where cost == 0 or (rate == million and lines.all(line => line.reduced == line.in_sets))
 
 // The numbers of some units, counting from 0.
 data Span { from: i128, to: i128 }
@@ -151,6 +150,7 @@ fn most_cut(most: Int, weight: Int, whole: Int) -> Int {
 
 // If earlier promotions left from `low` to `high` on each line, this one leaves at least the floor.
 pub fn Sets.keeps_to_floor(self, low: [Int], high: [Int], left: [Int]) -> Bool {
+  require @cost == 0 or (@rate == million and @lines.all(line => line.reduced == line.in_sets))
   require low.size == left.size and high.size == left.size
   require every at, amount in left { low[at] <= amount <= high[at] }
   claim result
