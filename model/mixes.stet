@@ -107,7 +107,6 @@ pub proof fn floor_is_below(
     least - most_cut(most, low_weights[at], over) <= left[at] - cuts[at]
   }
 
-  prove 0 <= low_whole <= whole and cuts.sum() >= 0
   prove every at, cut in cuts {
     cut - (weights[at] - low_weights[at]) <= most_cut(most, low_weights[at], over)
   } by {

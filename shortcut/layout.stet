@@ -76,8 +76,6 @@ pub fn Layout.new(promotions: [Promotion], pairs: Combinable) -> Layout {
 
   spec unsorted = layout
   layout.plans.sort()
-  prove every plan in unsorted.plans { layout.plans.has(plan) }
-  prove every plan in layout.plans { unsorted.plans.has(plan) }
   prove every plan in layout.plans { is_plan(plan, layout.plans, layout.departments, pairs) } by {
     prove is_plan(plan, unsorted.plans, layout.departments, pairs)
   }
@@ -165,13 +163,11 @@ fn Layout.add_sale(edit self, sale: Size, pairs: Combinable) -> Bool {
   }
 
   prove open.has([]) and @plans.has([sale])
-  prove every plan in old @plans { @plans.has(plan) }
   prove every plan in old @plans {
     if may_follow(sale, plan, pairs) { open.has(plan) and @plans.has(plan + [sale]) }
   }
 
   prove every plan in old @plans { is_plan(plan, @plans, @departments, pairs) }
-  prove every department in @departments { department.admits(sale, pairs) }
   prove every plan in open { is_plan(plan + [sale], @plans, @departments, pairs) } by {
     prove (old @plans).has(plan) and may_follow(sale, plan, pairs)
     prove is_plan(plan, @plans, @departments, pairs)
