@@ -1,13 +1,7 @@
 # Notes
 
 ## Open questions
-- Should a credit come off every unit that the customer still has? The ticket doesn't say what a later
-  return pays, and rule 2 means that it has to be less. A credit is for the line as a whole, so those
-  units bear it equally: after 3.00 on two mugs at 6.00, each refunds 4.50.
-- May a credit's tax leave the line's proportion? The ticket asks for that proportion every time, but
-  rounded shares can add up to more or less tax than was paid. On a line of 12.00 with 2.00 of tax, 400
-  credits of 0.03 would give back 4.00 of tax, and 600 of 0.02 none. Rules 2 and 5 win, on just the
-  credits that would break them, as "Other rules" says.
+None.
 
 ## Rules that must always hold
 1. A cart's lines add up to the cart exactly: its discount, its tax and its total.
@@ -61,8 +55,9 @@
 - The units of a line share its price equally, free ones included. Once k of its n units are back, its
   refunds total k/n of what was paid, rounded up to a cent. The tax in that total is in the line's
   proportion, and a half cent goes up. A return pays the rise in those two totals.
-- A credit starts that count afresh, from the units, money and tax that it leaves on the line. Those
-  units can still be returned if nothing is left, for 0.
+- A credit starts that count afresh, from the units, money and tax that it leaves on the line. So it
+  comes equally off the units that the customer still has: after 3.00 on two mugs at 6.00, each refunds
+  4.50. They can still be returned if nothing is left, for 0.
 - A credit is too large if it's more than what's left on its line, which is what was paid less the
   line's refunds and credits so far. So a line whose units are all back can't be credited.
 - A credit's tax is in the proportion that the line had at checkout, and a half cent goes up. If that's

@@ -1,4 +1,6 @@
 # Reviews
+Since these were written, the first two bugs have been fixed, and so have the owner's cases 1, 5 and 9.
+Stacked mix and match promotions can still get a cart refused, which README.md now says.
 
 ## 2027-01-08, of 4c6215d
 I found one bug, and no wrong amount.
