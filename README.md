@@ -214,8 +214,8 @@ cents could fall on either. These were refused:
 - Many deals, and then a `mix_for_price` whose sets have all their lines. The sets cost the same with or
   without each deal, so only tax and leftover cents tell the offers apart. With 20% off each item and then
   everything at 0.99, in two tax classes, 30 items take 20 ms on an AMD EPYC and 45 take 0.4 s, but 48 were
-  refused. So were 33 in three classes, and 18 with a choice of two deals each. Weekly shops at the
-  supermarket can be refused too, if a fixed price on everything follows its promotions.
+  refused. So were 33 in three classes, 18 with a choice of two deals each, and 21 of which all but
+  one are taxed. The supermarket's weekly shops can be too, if a fixed price follows its promotions.
 - 50 stacked `mix_buy_get`s on the same three lines.
 - 100,000 lines against the supermarket's promotions.
 

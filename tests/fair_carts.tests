@@ -105,7 +105,7 @@ test "deals before a fixed price don't hold up a cart, and no offer nearby beats
   })
 
   set = MixForPrice { units, price: units * (99 + rng.below(100)) }
-  rules = rules_of([0, 88_750 + rng.below(10 * percent)], deals_then_price(deals, set))
+  var rules = rules_of([0, 88_750 + rng.below(10 * percent)], deals_then_price(deals, set))
   cart = Cart {
     lines: List.filled_by(size, at => Line {
       unit_price: 499 + rng.below(500),
@@ -113,6 +113,10 @@ test "deals before a fixed price don't hold up a cart, and no offer nearby beats
       tags: u64(1) << at,
     }),
   }
+
+  // With hardly any untaxed lines, a deal moves well under a cent of tax, and most offers nearly
+  // tie.
+  if cart.lines.count(line => line.tax_class == 0) <= 3 { rules.max_work = work_limit }
 
   receipt = rules.price(cart)
   offer = receipt.offer.map(saving => saving.promotion)
