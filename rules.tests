@@ -1,15 +1,13 @@
-fn named(name: Str, take combines: Combines) -> Promotion {
-  Promotion { name, discount: :amount_off(100), combines }
-}
+import ./tests/builders { added, line, promotion }
 
 test "either of two promotions can keep them apart" {
   rules = Rules.new(
     [],
     [
-      named("a", :with_any),
-      named("b", :except(["a"])),
-      named("c", :with_any),
-      named("d", :with_none),
+      promotion("a", :amount_off(100)),
+      promotion("b", :amount_off(100), :except(["a"])),
+      promotion("c", :amount_off(100)),
+      promotion("d", :amount_off(100), :with_none),
     ],
   )
   expect not rules.may_combine(0, 1) and not rules.may_combine(1, 0)
@@ -19,22 +17,19 @@ test "either of two promotions can keep them apart" {
 }
 
 test "a misspelled or ambiguous exclusion is refused" {
-  expect Rules.new([], [named("a", :except(["b"]))]) fails :unknown_name("b")
-  expect Rules.new([], [named("a", :with_any), named("a", :with_none)]) fails :duplicate_name("a")
+  expect Rules.new([], [promotion("a", :amount_off(100), :except(["b"]))]) fails :unknown_name("b")
+  namesakes = [promotion("a", :amount_off(100)), promotion("a", :amount_off(100), :with_none)]
+  expect Rules.new([], namesakes) fails :duplicate_name("a")
 }
 
 fn subtotal_of(take lines: List<Line>) -> Cents {
-  Rules.new([TaxClass { rate: 0, is_included: false }], []).subtotal(Cart { lines })
-}
-
-fn line_of(quantity: Quantity, unit_price: Cents) -> Line {
-  Line { quantity, unit_price, tax_class: 0 }
+  Rules.new([added(0)], []).subtotal(Cart { lines })
 }
 
 expect subtotal_of([]) == 0
-expect subtotal_of([line_of(3, 250), line_of(1, 99)]) == 849
-expect subtotal_of([line_of(1, cart_limit)]) == cart_limit
-expect subtotal_of([line_of(1, cart_limit), line_of(1, 1)]) fails CartError.too_large
-expect subtotal_of([line_of(cart_limit, 0), line_of(1, 0)]) fails CartError.too_large
-expect subtotal_of([line_of(2, Int.max_value())]) fails CartError.too_large
+expect subtotal_of([line(3, 250), line(1, 99)]) == 849
+expect subtotal_of([line(1, cart_limit)]) == cart_limit
+expect subtotal_of([line(1, cart_limit), line(1, 1)]) fails CartError.too_large
+expect subtotal_of([line(cart_limit, 0), line(1, 0)]) fails CartError.too_large
+expect subtotal_of([line(2, Int.max_value())]) fails CartError.too_large
 expect subtotal_of([Line { unit_price: 1, tax_class: 1 }]) fails CartError.unknown_tax_class(1)

@@ -1,5 +1,6 @@
 import ../bench/supermarket
-import ../pricing { Combines, Rules }
+import ../pricing { Discount, Rules }
+import ../tests/builders { promotion }
 
 fn layout_of(rules: Rules) -> Layout { Layout.new(rules.promotions, rules.pairs) }
 
@@ -7,9 +8,8 @@ fn irregular_among(take promotions: List<Promotion>) -> List<Size> {
   layout_of(Rules.new([], promotions)).irregular
 }
 
-fn on(name: Str, line_tags: u64?, take combines: Combines = :with_any) -> Promotion {
-  Promotion { name, discount: :amount_off(100), combines, line_tags }
-}
+// A layout doesn't depend on how much a promotion takes off.
+const dollar_off = Discount.amount_off(100)
 
 test "all of the supermarket's promotions are regular" {
   layout = layout_of(supermarket.rules())
@@ -19,24 +19,33 @@ test "all of the supermarket's promotions are regular" {
 }
 
 test "a deal is irregular if its worth or its place depends on another deal" {
-  second = each(on("b", 3), on("b", 6), on("b", 6, :except(["a"])), on("b", 4, :except(["a"])))
-  expect irregular_among([on("a", 3), second, on("c", 8)]) == [1]
+  second = each(
+    promotion("b", dollar_off, line_tags: 3),
+    promotion("b", dollar_off, line_tags: 6),
+    promotion("b", dollar_off, :except(["a"]), line_tags: 6),
+    promotion("b", dollar_off, :except(["a"]), line_tags: 4),
+  )
+  expect irregular_among([
+    promotion("a", dollar_off, line_tags: 3),
+    second,
+    promotion("c", dollar_off, line_tags: 8),
+  ]) == [1]
 }
 
 test "a sale is irregular unless it's in proportion and can follow every deal" {
-  last = on("last", none)
-  expect irregular_among([on("sale", none), on("a", 1), last]) == [0]
-  expect irregular_among([on("a", 1), on("b", 2), on("sale", none, :except(["a"])), last]) == [2]
-
-  each_unit = Promotion { ..on("sale", none), discount: :amount_off_each(5) }
-  expect irregular_among([on("a", 1), each_unit]) == [1]
+  a = promotion("a", dollar_off, line_tags: 1)
+  b = promotion("b", dollar_off, line_tags: 2)
+  last = promotion("last", dollar_off)
+  expect irregular_among([promotion("sale", dollar_off), a, last]) == [0]
+  expect irregular_among([a, b, promotion("sale", dollar_off, :except(["a"])), last]) == [2]
+  expect irregular_among([a, promotion("sale", :amount_off_each(5))]) == [1]
 }
 
 test "a department that no sale can follow is late, and leaves the sales regular" {
-  promotions = each(
-    [on("a", 1), on("sale", none), on("b", 2)],
-    [on("a", 1), on("b", 2), on("sale", none, :except(["b"]))],
-  )
+  a = promotion("a", dollar_off, line_tags: 1)
+  b = promotion("b", dollar_off, line_tags: 2)
+  sale = promotion("sale", dollar_off)
+  promotions = each([a, sale, b], [a, b, Promotion { ..sale, combines: :except(["b"]) }])
 
   layout = layout_of(Rules.new([], promotions))
   expect layout.departments.map(department => department.is_late) == [false, true]
@@ -44,5 +53,5 @@ test "a department that no sale can follow is late, and leaves the sales regular
 }
 
 test "sales are irregular once there are too many ways to stack them" {
-  expect irregular_among(List.filled_by(10, at => on("p{at}", none))) == [8, 9]
+  expect irregular_among(List.filled_by(10, at => promotion("p{at}", dollar_off))) == [8, 9]
 }

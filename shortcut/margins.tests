@@ -1,7 +1,9 @@
 // A margin that's too narrow seldom changes a receipt, since the offer that looks best usually is.
 // So these also price the offers that the margins rule out, and see how close each one came.
 
-import ../pricing { Cart, Combines, Discount, Line, Promotion, Rules, TaxClass, percent }
+import ../pricing { Cart, Rules, TaxClass, percent }
+import ../tests/builders { added, chosen, line, promotion, taxed, untaxed }
+import ../tests/checked { price }
 import ../tests/plain
 import ../tests/shops { Scale, Shop }
 import ./deals { no_deal }
@@ -10,20 +12,7 @@ import ./pricer { Pricer }
 import ./rows { width }
 import ./doubts
 
-const untaxed = 0
-const taxed = 1
-
-fn classes_at(rate: Int) -> List<TaxClass> {
-  [TaxClass { rate: 0, is_included: false }, TaxClass { rate, is_included: false }]
-}
-
-fn line(unit_price: Int, tax_class: Size, tags: u64 = 0) -> Line {
-  Line { unit_price, tax_class, tags }
-}
-
-fn offer(name: Str, discount: Discount, take combines: Combines = :with_any) -> Promotion {
-  Promotion { name, discount, combines }
-}
+fn classes_at(rate: Int) -> List<TaxClass> { [added(0), added(rate)] }
 
 // Takes one cart as far as its choice of deals, in the first lane.
 fn load(rules: Rules, cart: Cart) -> Pricer? {
@@ -188,7 +177,7 @@ fn sales_open_to(rules: Rules, cart: Cart) -> List<List<Size>> {
 }
 
 fn left_after(rules: Rules, sales: [Size], sum: Int) -> Int {
-  plain.price_offer([], rules.promotions, Cart { lines: [line(sum, untaxed)] }, sales).totals.total
+  plain.price_offer([], rules.promotions, Cart { lines: [line(1, sum)] }, sales).totals.total
 }
 
 fn precise_estimate(rules: Rules, cart: Cart, take pricer: Pricer, plan: Size) -> F64 {
@@ -217,37 +206,30 @@ test "the margin is only just wide enough for the worst spread" {
   first_class = each(untaxed, taxed)
   lines = List.filled_by(
     size,
-    at => line(1000, if at < size / 2 { first_class } else { 1 - first_class }),
+    at => line(1, 1000, if at < size / 2 { first_class } else { 1 - first_class }),
   )
-  rules = Rules.new(classes_at(1000 * percent), [offer("a", :amount_off(size / 2))])
+  rules = Rules.new(classes_at(1000 * percent), [promotion("a", :amount_off(size / 2))])
   expect 0.9 < worst_error(rules, Cart { lines }) <= 1.0
 }
 
 test "the errors of two sales can add up to more than one sale's margin" {
-  lines = List.filled(32, line(1001, untaxed)) + List.filled(32, line(1000, taxed))
-  vouchers = [offer("a", :amount_off(32)), offer("b", :amount_off(32))]
+  lines = List.filled(32, line(1, 1001)) + List.filled(32, line(1, 1000, taxed))
+  vouchers = [promotion("a", :amount_off(32)), promotion("b", :amount_off(32))]
   expect 0.9 < worst_error(Rules.new(classes_at(1000 * percent), vouchers), Cart { lines }) <= 1.0
 }
 
 test "each class's rounding of tax can add half a cent" {
   count = each(1, 4, 9)
-  classes = List.filled(count, TaxClass { rate: 50 * percent, is_included: false })
-  lines = List.filled_by(count, class => line(1, class))
+  classes = List.filled(count, added(50 * percent))
+  lines = List.filled_by(count, class => line(1, 1, class))
   expect 0.9 < worst_error(Rules.new(classes, []), Cart { lines }) <= 1.0
-}
-
-fn price(rate: Int, promotions: [Promotion], lines: [Line]) -> pricing.Receipt {
-  cart = Cart { lines }
-  receipt = Rules.new(classes_at(rate), promotions).price(cart)
-  expect receipt == plain.price(classes_at(rate), promotions, cart)
-  receipt
 }
 
 // The sale alone happens to take the taxed cent. With the voucher too, the cart would cost 28.
 test "a plan that looks six cents dearer wins by where its cents fall" {
-  promotions = [offer("voucher", :amount_off(8)), offer("sale", :percent_off(363_609))]
-  lines = [line(23, untaxed), line(1, taxed), line(12, untaxed)]
-  expect price(1000 * percent, promotions, lines).totals.total == 23
+  promotions = [promotion("voucher", :amount_off(8)), promotion("sale", :percent_off(363_609))]
+  lines = [line(1, 23), line(1, 1, taxed), line(1, 12)]
+  expect price(promotions, lines, classes: classes_at(1000 * percent)).totals.total == 23
 }
 
 // A float of this size is only good to a quarter of a cent, so the estimates are further apart than
@@ -256,11 +238,15 @@ test "an earlier offer wins a tie that the floats' own rounding hides" {
   (rate, cents, untaxed_price, taxed_price) =
     each((2 * percent, 101, 1_700_000, 1_882_777), (percent, 195, 900_000, 1_027_953))
   promotions = [
-    offer("a", :amount_off(cents), :with_none),
-    Promotion { ..offer("b", :amount_off(cents + 2)), line_tags: 1 },
-    Promotion { ..offer("c", :amount_off(1)), line_tags: 4 },
+    promotion("a", :amount_off(cents), :with_none),
+    promotion("b", :amount_off(cents + 2), line_tags: 1),
+    promotion("c", :amount_off(1), line_tags: 4),
   ]
 
-  receipt = price(rate, promotions, [line(untaxed_price, untaxed, 1), line(taxed_price, taxed)])
-  expect receipt.offer.map(saving => saving.promotion) == [0]
+  receipt = price(
+    promotions,
+    [line(1, untaxed_price, tags: 1), line(1, taxed_price, taxed)],
+    classes: classes_at(rate),
+  )
+  expect chosen(receipt) == [0]
 }

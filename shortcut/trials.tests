@@ -1,38 +1,19 @@
 import random
 import ../bench/supermarket { MultiBuys }
 import ../pricing {
-  CartError, Combines, Discount, Line, MixBuyGet, MixForPrice, MultiBuy, Promotion, Rules, TaxClass,
-  percent,
+  CartError, Discount, Line, MixBuyGet, MixForPrice, MultiBuy, Promotion, Rules, TaxClass, percent,
 }
+import ../tests/builders { added, chosen, line, promotion, taxed }
 import ../tests/plain
 import ../tests/shops { Scale }
 import ./block { max_classes }
 import ./pricer { max_cost }
 import ./layout
 
-const untaxed = 0
-const taxed = 1
-
-const classes: List<TaxClass> = [
-  TaxClass { rate: 0, is_included: false },
-  TaxClass { rate: 10 * percent, is_included: false },
-]
-
-fn line(quantity: Int, unit_price: Int, tax_class: Size = untaxed, tags: u64 = 1) -> Line {
-  Line { quantity, unit_price, tax_class, tags }
-}
-
-fn on(
-  name: Str,
-  line_tags: u64?,
-  discount: Discount,
-  take combines: Combines = :with_any,
-) -> Promotion {
-  Promotion { name, discount, combines, line_tags }
-}
+const classes: List<TaxClass> = [added(0), added(10 * percent)]
 
 fn with_sale(take deals: List<Promotion>) -> Rules {
-  Rules.new(classes, deals + [on("sale", none, :percent_off(10 * percent))])
+  Rules.new(classes, deals + [promotion("sale", :percent_off(10 * percent))])
 }
 
 fn declined(rules: Rules, carts: [Cart]) -> List<Size> {
@@ -47,9 +28,9 @@ fn takes_shortcut(rules: Rules, take lines: List<Line>) -> Bool {
   declined(rules, [cart]).is_empty()
 }
 
-fn chosen(rules: Rules, lines: [Line]) -> List<Int> {
+fn shortcut_offer(rules: Rules, lines: [Line]) -> List<Int> {
   expect takes_shortcut(rules, lines)
-  rules.price(Cart { lines }).offer.map(saving => saving.promotion)
+  chosen(rules.price(Cart { lines }))
 }
 
 test "the supermarket's carts take the shortcut, and its small ones match the plain version" {
@@ -99,31 +80,38 @@ test "most carts of the shops that are made for the shortcut do take it" {
 }
 
 test "a cart just past one of the shortcut's limits goes to the search" {
-  rules = with_sale([on("a", 1, :percent_off(333_333))])
+  rules = with_sale([promotion("a", :percent_off(333_333), line_tags: 1)])
   past = each(0, 1)
-  expect takes_shortcut(rules, [line(65_535 + past, 7)]) == (past == 0)
-  expect takes_shortcut(rules, [line(1, max_cost - 9 + past), line(1, 9)]) == (past == 0)
-  expect takes_shortcut(rules, List.filled(rows.max_lines + past, line(1, 101, taxed)))
+  expect takes_shortcut(rules, [line(65_535 + past, 7, tags: 1)]) == (past == 0)
+  expect takes_shortcut(rules, [line(1, max_cost - 9 + past, tags: 1), line(1, 9, tags: 1)])
+    == (past == 0)
+  expect takes_shortcut(rules, List.filled(rows.max_lines + past, line(1, 101, taxed, tags: 1)))
     == (past == 0)
 
   many = Rules.new(List.filled(max_classes + 1, classes[taxed]), rules.promotions)
-  expect takes_shortcut(many, [line(1, 999, max_classes - 1 + past)]) == (past == 0)
+  expect takes_shortcut(many, [line(1, 999, max_classes - 1 + past, tags: 1)]) == (past == 0)
 }
 
 test "a cart goes to the search if it has both a sale and a line with a later deal" {
-  sale = Promotion { ..on("sale", none, :percent_off(10 * percent)), min_spend: 1000 }
-  rules = Rules.new(classes, [on("a", 1, :amount_off(100)), sale, on("b", 2, :amount_off(100))])
-  expect takes_shortcut(rules, [line(1, 1000)])
-  expect takes_shortcut(rules, [line(1, 500), line(1, 499, tags: 2)])
-  expect not takes_shortcut(rules, [line(1, 500), line(1, 500, tags: 2)])
+  sale = Promotion { ..promotion("sale", :percent_off(10 * percent)), min_spend: 1000 }
+  rules = Rules.new(classes, [
+    promotion("a", :amount_off(100), line_tags: 1),
+    sale,
+    promotion("b", :amount_off(100), line_tags: 2),
+  ])
+  expect takes_shortcut(rules, [line(1, 1000, tags: 1)])
+  expect takes_shortcut(rules, [line(1, 500, tags: 1), line(1, 499, tags: 2)])
+  expect not takes_shortcut(rules, [line(1, 500, tags: 1), line(1, 500, tags: 2)])
 }
 
 test "a line isn't mistaken for one with the same low bits" {
   rules = with_sale([])
   large = each(1 << 22, 1 << 32) + 1
-  expect not takes_shortcut(rules, [line(large, 1)]) and not takes_shortcut(rules, [line(1, large)])
-  expect rules.price(Cart { lines: [line(1, 1, large)] }) fails CartError.unknown_tax_class(_)
-  expect rules.price(Cart { lines: [line(1, 1, 2)] }) fails CartError.unknown_tax_class(2)
+  expect not takes_shortcut(rules, [line(large, 1, tags: 1)])
+    and not takes_shortcut(rules, [line(1, large, tags: 1)])
+  misfiled = Cart { lines: [line(1, 1, large, tags: 1)] }
+  expect rules.price(misfiled) fails CartError.unknown_tax_class(_)
+  expect rules.price(Cart { lines: [line(1, 1, 2, tags: 1)] }) fails CartError.unknown_tax_class(2)
 }
 
 test "a promotion's numbers can be larger than any that the shortcut holds" {
@@ -140,20 +128,22 @@ test "a promotion's numbers can be larger than any that the shortcut holds" {
   )
 
   rules = with_sale([
-    Promotion { ..on("a", 1, discount), max_discount: large },
-    Promotion { ..on("b", 2, :amount_off(100)), min_spend: large },
-    Promotion { ..on("c", none, :amount_off(100)), min_units: min(large, 1 << 56) },
+    Promotion { ..promotion("a", discount, line_tags: 1), max_discount: large },
+    Promotion { ..promotion("b", :amount_off(100), line_tags: 2), min_spend: large },
+    Promotion { ..promotion("c", :amount_off(100)), min_units: min(large, 1 << 56) },
   ])
 
-  expect takes_shortcut(rules, [line(65_535, 60), line(1, 900, tags: 2)])
+  expect takes_shortcut(rules, [line(65_535, 60, tags: 1), line(1, 900, tags: 2)])
 }
 
 test "free units fill a set, even where there are more of them than any amount" {
   units = rows.max_lines * 65_535
   size = each(rows.unreachable + 1, units / 2, units / 2 + 1, units, units + 1, (1 << 24) + 1)
-  rules = with_sale([on("a", 1, :mix_for_price(MixForPrice { units: size, price: 1000 }))])
-  lines = List.filled(rows.max_lines - 1, line(65_535, 0)) + [line(65_535, 50)]
-  expect chosen(rules, lines) == if size <= units { [0, 1] } else { [1] }
+  rules = with_sale([
+    promotion("a", :mix_for_price(MixForPrice { units: size, price: 1000 }), line_tags: 1),
+  ])
+  lines = List.filled(rows.max_lines - 1, line(65_535, 0, tags: 1)) + [line(65_535, 50, tags: 1)]
+  expect shortcut_offer(rules, lines) == if size <= units { [0, 1] } else { [1] }
 }
 
 // Many lines share a department and a price, and a set can span several of them.
@@ -161,7 +151,7 @@ test "a block makes each department's sets as the plain version does" (seed: u32
   var rng = random.new(seed)
   scale = each(Scale.pennies, Scale.everyday)
   tags: List<u64> = [1, 1 << 33, 1 << 63]
-  deals = tags.map(tag => on("p{tag}", tag, shops.mix(edit rng, scale)))
+  deals = tags.map(tag => promotion("p{tag}", shops.mix(edit rng, scale), line_tags: tag))
   rules = Rules.new(classes, deals)
   carts = List.filled_by(8, _ => Cart {
     lines: List.filled_by(rng.below(16), _ => {
@@ -180,70 +170,85 @@ test "a block makes each department's sets as the plain version does" (seed: u32
 test "a deal past the most rivals that a department can have goes to the search" {
   count = each(layout.max_rivals, layout.max_rivals + 1)
   deals = List.filled_by(count, at => {
-    on("p{at}", 1, :amount_off(100 * (at + 1)), :except(List.filled_by(at, rival => "p{rival}")))
+    promotion(
+      "p{at}",
+      :amount_off(100 * (at + 1)),
+      :except(List.filled_by(at, rival => "p{rival}")),
+      line_tags: 1,
+    )
   })
 
-  expect takes_shortcut(with_sale(deals), [line(1, 5000)]) == (count == layout.max_rivals)
+  expect takes_shortcut(with_sale(deals), [line(1, 5000, tags: 1)]) == (count == layout.max_rivals)
 }
 
 test "a promotion too far down the list goes to the search" {
   count = each(1021, 1022)
-  idle = List.filled_by(count, at => Promotion { ..on("p{at}", 2, :amount_off(1)), cart_tags: 1 })
-  expect takes_shortcut(with_sale(idle + [on("a", 1, :amount_off(50))]), [line(1, 500)])
-    == (count == 1021)
+  idle = List.filled_by(count, at => Promotion {
+    ..promotion("p{at}", :amount_off(1), line_tags: 2),
+    cart_tags: 1,
+  })
+
+  rules = with_sale(idle + [promotion("a", :amount_off(50), line_tags: 1)])
+  expect takes_shortcut(rules, [line(1, 500, tags: 1)]) == (count == 1021)
 }
 
 // The cent off moves the sale's leftover cent away from the taxed line, which tips its tax up.
 test "a deal is left out if it would make the cart cost more" {
-  lines = [line(1, 100), line(1, 100, tags: 2), line(1, 105, taxed, 2)]
-  expect chosen(with_sale([on("cent", 1, :amount_off(1))]), lines) == [1]
+  lines = [line(1, 100, tags: 1), line(1, 100, tags: 2), line(1, 105, taxed, tags: 2)]
+  expect shortcut_offer(with_sale([promotion("cent", :amount_off(1), line_tags: 1)]), lines) == [1]
 }
 
 test "a smaller deal that comes earlier wins if the sale's rounding makes it a tie" {
-  rules = with_sale([on("a", 1, :amount_off(95)), on("b", 1, :amount_off(96), :except(["a"]))])
-  expect chosen(rules, [line(1, 1000)]) == [0, 2]
-  expect chosen(rules, [line(1, 1001)]) == [1, 2]
+  rules = with_sale([
+    promotion("a", :amount_off(95), line_tags: 1),
+    promotion("b", :amount_off(96), :except(["a"]), line_tags: 1),
+  ])
+  expect shortcut_offer(rules, [line(1, 1000, tags: 1)]) == [0, 2]
+  expect shortcut_offer(rules, [line(1, 1001, tags: 1)]) == [1, 2]
 }
 
 test "an equal or smaller deal wins if more of it comes off taxed lines" {
   rules = with_sale([
-    on("a", 1, :amount_off(each(1100, 1120))),
-    on("b", 1, :amount_off_each(100), :except(["a"])),
+    promotion("a", :amount_off(each(1100, 1120)), line_tags: 1),
+    promotion("b", :amount_off_each(100), :except(["a"]), line_tags: 1),
   ])
-  expect chosen(rules, [line(1, 20_000), line(10, 200, taxed)]) == [1, 2]
+  expect shortcut_offer(rules, [line(1, 20_000, tags: 1), line(10, 200, taxed, tags: 1)]) == [1, 2]
 }
 
 test "that holds wherever the taxed line is in its department" {
-  rules =
-    with_sale([on("a", 1, :amount_off(1220)), on("b", 1, :amount_off_each(100), :except(["a"]))])
+  rules = with_sale([
+    promotion("a", :amount_off(1220), line_tags: 1),
+    promotion("b", :amount_off_each(100), :except(["a"]), line_tags: 1),
+  ])
 
-  var lines: List<Line> = [line(1, 20_000), line(1, 5000)]
-  lines.insert(each(0..=2), line(10, 200, taxed))
-  expect chosen(rules, lines) == [1, 2]
+  var lines: List<Line> = [line(1, 20_000, tags: 1), line(1, 5000, tags: 1)]
+  lines.insert(each(0..=2), line(10, 200, taxed, tags: 1))
+  expect shortcut_offer(rules, lines) == [1, 2]
 }
 
 test "a close rival isn't forgotten for a distant one that comes later" {
   rules = with_sale([
-    on("a", 1, :amount_off(95)),
-    on("b", 1, :amount_off(96), :except(["a"])),
-    on("c", 1, :amount_off(10), :except(["a", "b"])),
+    promotion("a", :amount_off(95), line_tags: 1),
+    promotion("b", :amount_off(96), :except(["a"]), line_tags: 1),
+    promotion("c", :amount_off(10), :except(["a", "b"]), line_tags: 1),
   ])
-  expect chosen(rules, [line(1, 1000)]) == [0, 3]
+  expect shortcut_offer(rules, [line(1, 1000, tags: 1)]) == [0, 3]
 }
 
 // The third promotion is there for the second to combine with, or that wouldn't count as a deal.
 test "an earlier offer that looks dearer wins if the rounding of tax makes it a tie" {
   rules = Rules.new(classes, [
-    on("a", none, :amount_off(102), :with_none),
-    on("b", 1, :amount_off(108)),
-    on("c", 4, :amount_off(1)),
+    promotion("a", :amount_off(102), :with_none),
+    promotion("b", :amount_off(108), line_tags: 1),
+    promotion("c", :amount_off(1), line_tags: 4),
   ])
-  expect chosen(rules, [line(1, 1000), line(1, 1005, taxed, 2)]) == [0]
+  expect shortcut_offer(rules, [line(1, 1000, tags: 1), line(1, 1005, taxed, tags: 2)]) == [0]
 }
 
 test "carts go to the search once their sheet has had its share of retrials" {
-  rules = with_sale(List.filled_by(5, at => on("p{at}", u64(1) << at, :amount_off(1))))
-  cart = Cart { lines: List.filled_by(5, at => line(1, 100 + at, at % 2, u64(1) << at)) }
+  rules =
+    with_sale(List.filled_by(5, at => promotion("p{at}", :amount_off(1), line_tags: u64(1) << at)))
+  cart = Cart { lines: List.filled_by(5, at => line(1, 100 + at, at % 2, tags: u64(1) << at)) }
   carts = List.filled(300, cart)
   expect 0 < declined(rules, carts).size < carts.size
 
@@ -253,8 +258,9 @@ test "carts go to the search once their sheet has had its share of retrials" {
 }
 
 test "a sheet isn't affected by the carts that the one before it gave up on" {
-  rules = with_sale(List.filled_by(5, at => on("p{at}", u64(1) << at, :amount_off(1))))
-  close = Cart { lines: List.filled_by(5, at => line(1, 100 + at, at % 2, u64(1) << at)) }
+  rules =
+    with_sale(List.filled_by(5, at => promotion("p{at}", :amount_off(1), line_tags: u64(1) << at)))
+  close = Cart { lines: List.filled_by(5, at => line(1, 100 + at, at % 2, tags: u64(1) << at)) }
   var trials = Trials.new()
   expect not trials.price(rules.shortcut, List.filled(300, close)).is_empty()
   expect trials.price(rules.shortcut, [close]) == []

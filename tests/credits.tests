@@ -1,18 +1,12 @@
 // Credits on goods that the customer keeps, and what later returns then refund.
 
 import pricing {
-  Cart, Discount, Line, MixBuyGet, Promotion, Refund, Returns, Rules, TaxClass, cart_limit, percent,
+  Cart, Discount, Line, MixBuyGet, Refund, Returns, Rules, TaxClass, cart_limit, percent,
 }
+import ./builders { added, included, line, promotion }
 
-const untaxed = TaxClass { rate: 0, is_included: false }
-const vat = TaxClass { rate: 20 * percent, is_included: true }
-
-fn added(rate: Int) -> TaxClass { TaxClass { rate, is_included: false } }
-
-fn line(quantity: Int, unit_price: Int) -> Line { Line { quantity, unit_price, tax_class: 0 } }
-
-fn order(lines: [Line], class: TaxClass = untaxed, discounts: [Discount] = []) -> Returns {
-  promotions = discounts.map(discount => Promotion { name: "deal", discount, combines: :with_any })
+fn order(lines: [Line], class: TaxClass = added(0), discounts: [Discount] = []) -> Returns {
+  promotions = discounts.map(discount => promotion("deal", discount))
   Returns.new(Rules.new([class], promotions).price(Cart { lines }).lines)
 }
 
@@ -24,7 +18,7 @@ test "a credit counts as refunded, and takes back no unit" {
 }
 
 test "a credit has its share of an included tax" {
-  var returns = order([line(3, 1000)], vat, [:amount_off(500)])
+  var returns = order([line(3, 1000)], included(20 * percent), [:amount_off(500)])
   expect returns.credit(0, 600) == Refund { amount: 600, tax: 100 }
   expect returns.refund(0, units: 3) == Refund { amount: 2500 - 600, tax: 417 - 100 }
 }
@@ -47,7 +41,7 @@ test "a half cent of tax goes up, and a credit can be all that the line cost" {
 
 test "a credit is limited by what its line cost after a mix and match" {
   three_for_two = Discount.mix_buy_get(MixBuyGet { buy: 2, get: 1, rate: 100 * percent })
-  var returns = order([line(1, 1299), line(1, 999), line(1, 899)], untaxed, [three_for_two])
+  var returns = order([line(1, 1299), line(1, 999), line(1, 899)], added(0), [three_for_two])
   expect returns.credit(0, 200).amount == 200
   expect returns.credit(1, 719) fails :too_large
   expect returns.refund(2).amount == 646
@@ -106,7 +100,7 @@ test "credits whose tax rounds down give tax once nothing else is left" {
 }
 
 test "a credit of what a return left has just the tax that it left" {
-  var returns = order([line(2, 600)], vat, [:amount_off(200)])
+  var returns = order([line(2, 600)], included(20 * percent), [:amount_off(200)])
   expect returns.refund(0) == Refund { amount: 500, tax: 84 }
 
   // In the line's proportion, this would have 84 cents of tax too.

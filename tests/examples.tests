@@ -1,86 +1,59 @@
 // Carts whose receipts were worked out by hand, for both the package and the plain version.
 
-import pricing {
-  Cart, Combines, Discount, Line, MultiBuy, Promotion, Receipt, Rules, Saving, TaxClass, Totals,
-  percent,
-}
+import pricing { Cart, Discount, MultiBuy, Promotion, Receipt, Rules, Saving, Totals, percent }
+import ./builders { chosen, line, promotion, simple_classes, taxed, vat }
+import ./checked { price }
 import ./plain
 
-const untaxed = 0
-const sales_tax = 1
-const vat = 2
-
-const classes: List<TaxClass> = [
-  TaxClass { rate: 0, is_included: false },
-  TaxClass { rate: 10 * percent, is_included: false },
-  TaxClass { rate: 20 * percent, is_included: true },
-]
-
-fn price(promotions: [Promotion], lines: [Line], tags: u64 = 0) -> Receipt {
-  cart = Cart { lines, tags }
-  receipt = Rules.new(classes, promotions).price(cart)
-  expect receipt == plain.price(classes, promotions, cart)
-  receipt
-}
-
-fn line(quantity: Int, unit_price: Int, tax_class: Size = untaxed, tags: u64 = 0) -> Line {
-  Line { quantity, unit_price, tax_class, tags }
-}
-
-fn deal(name: Str, discount: Discount, take combines: Combines = :with_any) -> Promotion {
-  Promotion { name, discount, combines }
-}
-
 fn paid(receipt: Receipt) -> List<Int> { receipt.lines.map(priced => priced.paid) }
-fn chosen(receipt: Receipt) -> List<Int> { receipt.offer.map(saving => saving.promotion) }
 
 test "an empty cart costs nothing" {
-  receipt = price([deal("a", :amount_off(500))], [])
+  receipt = price([promotion("a", :amount_off(500))], [])
   expect receipt.totals == Totals { subtotal: 0, discount: 0, tax: 0, total: 0 }
   expect receipt.offer == [] and receipt.lines == []
 }
 
 test "tax is added or included, after the discount" {
   receipt =
-    price([deal("a", :percent_off(50 * percent))], [line(2, 1000, sales_tax), line(1, 2400, vat)])
+    price([promotion("a", :percent_off(50 * percent))], [line(2, 1000, taxed), line(1, 2400, vat)])
   expect receipt.totals == Totals { subtotal: 4400, discount: 2200, tax: 300, total: 2300 }
   expect paid(receipt) == [1100, 1200] and receipt.lines.map(priced => priced.tax) == [100, 200]
 }
 
 test "tax is rounded once for a class, with a half going up" {
-  expect paid(price([], [line(1, 5, sales_tax), line(1, 5, sales_tax), line(1, 5, sales_tax)]))
-    == [6, 6, 5]
+  expect paid(price([], [line(1, 5, taxed), line(1, 5, taxed), line(1, 5, taxed)])) == [6, 6, 5]
 }
 
 test "leftover cents go to the lines that lost most in rounding, and then to the earliest" {
-  expect paid(price([deal("a", :amount_off(10))], [line(1, 400), line(1, 200), line(1, 100)]))
+  expect paid(price([promotion("a", :amount_off(10))], [line(1, 400), line(1, 200), line(1, 100)]))
     == [394, 197, 99]
-  expect paid(price([deal("a", :amount_off(100))], [line(1, 500), line(1, 500), line(1, 500)]))
+  expect paid(price([promotion("a", :amount_off(100))], [line(1, 500), line(1, 500), line(1, 500)]))
     == [466, 467, 467]
 }
 
 test "a discount stops at zero, and stays on the lines that it covers" {
   lines = [line(2, 150, tags: 1), line(1, 900)]
   discount = each(Discount.amount_off(5000), Discount.amount_off_each(Int.max_value()))
-  receipt = price([Promotion { ..deal("a", discount), line_tags: 3 }], lines)
+  receipt = price([promotion("a", discount, line_tags: 3)], lines)
   expect paid(receipt) == [0, 900] and receipt.offer == [Saving { promotion: 0, amount: 300 }]
 }
 
 test "a promotion's own limit caps it" {
-  capped = Promotion { ..deal("a", :amount_off_each(100)), max_discount: 200 }
+  capped = Promotion { ..promotion("a", :amount_off_each(100)), max_discount: 200 }
   expect paid(price([capped], [line(3, 500), line(1, 500)])) == [1350, 450]
 }
 
 test "a free unit is worth what earlier promotions left of it" {
-  two_for_one = deal("b", :buy_get(MultiBuy { buy: 1, free: 1 }))
+  two_for_one = promotion("b", :buy_get(MultiBuy { buy: 1, free: 1 }))
   expect paid(price([two_for_one], [line(5, 100), line(1, 100)])) == [300, 100]
-  expect paid(price([deal("a", :percent_off(50 * percent)), two_for_one], [line(2, 100)])) == [50]
+  expect paid(price([promotion("a", :percent_off(50 * percent)), two_for_one], [line(2, 100)]))
+    == [50]
 }
 
 test "a cart has to meet each condition, at list prices" {
-  half = deal("a", :percent_off(50 * percent))
+  half = promotion("a", :percent_off(50 * percent))
   coupon = Promotion {
-    ..deal("b", :amount_off(1)),
+    ..promotion("b", :amount_off(1)),
     line_tags: 1,
     cart_tags: 6,
     min_spend: 1000,
@@ -95,51 +68,58 @@ test "a cart has to meet each condition, at list prices" {
 
 test "two small promotions can beat a large one that excludes them" {
   promotions = [
-    deal("a", :amount_off(500), :with_none),
-    deal("b", :amount_off(300)),
-    deal("c", :amount_off(300)),
+    promotion("a", :amount_off(500), :with_none),
+    promotion("b", :amount_off(300)),
+    promotion("c", :amount_off(300)),
   ]
   expect chosen(price(promotions, [line(1, 2000)])) == [1, 2]
 }
 
 test "the smaller discount wins if it saves more tax" {
   promotions = [
-    Promotion { ..deal("a", :amount_off(105), :with_none), line_tags: 1 },
-    Promotion { ..deal("b", :amount_off(100)), line_tags: 2 },
+    promotion("a", :amount_off(105), :with_none, line_tags: 1),
+    promotion("b", :amount_off(100), line_tags: 2),
   ]
 
-  expect chosen(price(promotions, [line(1, 1000, untaxed, 1), line(1, 1000, sales_tax, 2)])) == [1]
+  expect chosen(price(promotions, [line(1, 1000, tags: 1), line(1, 1000, taxed, tags: 2)])) == [1]
 }
 
 test "a tie goes to the earlier promotion, and one that takes nothing off is left out" {
-  rivals = [deal("a", :amount_off(100), :with_none), deal("b", :percent_off(10 * percent))]
+  rivals = [
+    promotion("a", :amount_off(100), :with_none),
+    promotion("b", :percent_off(10 * percent)),
+  ]
   expect chosen(price(rivals, [line(1, 1000)])) == [0]
 
-  idle = [deal("a", :percent_off(1)), deal("b", :amount_off(1000)), deal("c", :amount_off(1))]
+  idle = [
+    promotion("a", :percent_off(1)),
+    promotion("b", :amount_off(1000)),
+    promotion("c", :amount_off(1)),
+  ]
   expect chosen(price(idle, [line(1, 1000)])) == [1]
 }
 
 test "the best of 2^70 offers is found without trying them all" {
   promotions = List.filled_by(
     70,
-    at => deal("p{at}", if at % 2 == 0 { :amount_off(500) } else { :percent_off(percent) }),
+    at => promotion("p{at}", if at % 2 == 0 { :amount_off(500) } else { :percent_off(percent) }),
   )
-  cart = Cart { lines: [line(1, 40_000, sales_tax), line(3, 9999, vat), line(2, 7500)] }
+  cart = Cart { lines: [line(1, 40_000, taxed), line(3, 9999, vat), line(2, 7500)] }
   everything = List<Size>.filled_by(70, at => at)
-  expect Rules.new(classes, promotions).price(cart)
-    == plain.price_offer(classes, promotions, cart, everything)
+  expect Rules.new(simple_classes, promotions).price(cart)
+    == plain.price_offer(simple_classes, promotions, cart, everything)
 }
 
 // The cent off moves one of the sale's leftover cents away from the taxed line, which tips its tax
 // up. The other promotions are there to make the search prune.
 test "a promotion is left out if it would make the cart cost more" {
-  cent = Promotion { ..deal("cent", :amount_off(1)), line_tags: 1 }
-  sale = Promotion { ..deal("sale", :percent_off(10 * percent)), line_tags: 3 }
-  others = List.filled_by(8, at => Promotion { ..deal("p{at}", :amount_off(100)), line_tags: 4 })
+  cent = promotion("cent", :amount_off(1), line_tags: 1)
+  sale = promotion("sale", :percent_off(10 * percent), line_tags: 3)
+  others = List.filled_by(8, at => promotion("p{at}", :amount_off(100), line_tags: 4))
   lines = [
     line(1, 100, tags: 1),
     line(1, 100, tags: 2),
-    line(1, 105, sales_tax, 2),
+    line(1, 105, taxed, tags: 2),
     line(1, 1000, tags: 4),
   ]
   receipt = price([cent, sale] + others, lines)
@@ -157,56 +137,55 @@ test "the better of two deals is found for each of thirty products" {
   // Every third product costs enough for the percentage to be better.
   lines =
     List.filled_by(30, at => line(1, if at % 3 == 0 { 3000 } else { 1000 }, tags: u64(1) << at))
-  receipt = Rules.new(classes, promotions).price(Cart { lines })
+  receipt = Rules.new(simple_classes, promotions).price(Cart { lines })
   expect chosen(receipt) == List.filled_by(30, at => 2 * at + if at % 3 == 0 { 1 } else { 0 })
 }
 
 test "a choice of two coupons doesn't hold up a cart with forty other deals" {
-  deals = List.filled_by(40, at => Promotion {
-    ..deal("p{at}", :amount_off(100)),
-    line_tags: u64(1) << at,
-  })
+  deals = List.filled_by(40, at => promotion("p{at}", :amount_off(100), line_tags: u64(1) << at))
 
   coupons = [
-    Promotion { ..deal("kettle", :amount_off(3000)), line_tags: 1 << 40 },
-    Promotion { ..deal("toaster", :amount_off(4000), :except(["kettle"])), line_tags: 1 << 41 },
+    promotion("kettle", :amount_off(3000), line_tags: 1 << 40),
+    promotion("toaster", :amount_off(4000), :except(["kettle"]), line_tags: 1 << 41),
   ]
 
   lines = List.filled_by(42, at => line(1, if at < 40 { 500 } else { 9000 }, tags: u64(1) << at))
-  receipt = Rules.new(classes, deals + coupons).price(Cart { lines })
+  receipt = Rules.new(simple_classes, deals + coupons).price(Cart { lines })
   expect chosen(receipt) == List.filled_by(40, at => at) + [41]
   expect receipt.totals.total == 40 * 400 + 9000 + 5000
 }
 
 test "a sale doesn't hold up a long cart with forty small deals" {
-  deals = List.filled_by(40, at => Promotion {
-    ..deal("p{at}", :amount_off(10)),
-    line_tags: u64(1) << at,
-  })
+  deals = List.filled_by(40, at => promotion("p{at}", :amount_off(10), line_tags: u64(1) << at))
 
-  promotions = deals + [deal("sale", :percent_off(5 * percent))]
+  promotions = deals + [promotion("sale", :percent_off(5 * percent))]
   cart = Cart { lines: List.filled_by(320, at => line(1, 205, tags: u64(1) << (at % 40))) }
-  receipt = Rules.new(classes, promotions).price(cart)
+  receipt = Rules.new(simple_classes, promotions).price(cart)
   expect chosen(receipt) == List.filled_by(41, at => at)
   expect receipt.totals.total == (320 * 205 - 40 * 10) * 95 / 100
 }
 
 test "forty small vouchers are all taken" {
-  vouchers = List.filled_by(40, at => deal("p{at}", :amount_off(25)))
-  receipt = Rules.new(classes, vouchers).price(Cart { lines: List.filled(60, line(1, 300)) })
+  vouchers = List.filled_by(40, at => promotion("p{at}", :amount_off(25)))
+  receipt = Rules.new(simple_classes, vouchers).price(Cart { lines: List.filled(60, line(1, 300)) })
   expect receipt.offer.size == 40 and receipt.totals.total == 60 * 300 - 40 * 25
 }
 
 // The cart costs too much for the shortcut, which has its own way with these.
 test "the same deal on offer twice, for each of thirty products, goes to the earlier" {
-  twins = List.filled_by(60, at => Promotion {
-    ..deal("p{at}", :percent_off(10 * percent), :except(["p{at ^ 1}"])),
-    line_tags: u64(1) << (at / 2),
-  })
+  twins = List.filled_by(
+    60,
+    at => promotion(
+      "p{at}",
+      :percent_off(10 * percent),
+      :except(["p{at ^ 1}"]),
+      line_tags: u64(1) << (at / 2),
+    ),
+  )
 
-  lines = List.filled_by(30, at => line(1, 200_000, sales_tax, u64(1) << at))
-  receipt =
-    Rules.new(classes, twins + [deal("sale", :percent_off(5 * percent))]).price(Cart { lines })
+  lines = List.filled_by(30, at => line(1, 200_000, taxed, tags: u64(1) << at))
+  receipt = Rules.new(simple_classes, twins + [promotion("sale", :percent_off(5 * percent))])
+    .price(Cart { lines })
   expect chosen(receipt) == List.filled_by(31, at => 2 * at)
   expect receipt.totals.total == 30 * 188_100
 }

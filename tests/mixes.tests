@@ -1,54 +1,34 @@
 // Carts with a mix and match whose receipts were worked out by hand, for both the package and the
 // plain version.
 
-import pricing {
-  Cart, Discount, Line, MixBuyGet, MixForPrice, Promotion, Receipt, Returns, Rules, Saving,
-  TaxClass, percent,
-}
+import pricing { Cart, Line, MixBuyGet, MixForPrice, Promotion, Receipt, Returns, Saving, percent }
 import random
+import ./builders { added, line, promotion, taxed }
+import ./checked { price }
 import ./plain
-
-const untaxed = 0
-const taxed = 1
-
-const classes: List<TaxClass> = [
-  TaxClass { rate: 0, is_included: false },
-  TaxClass { rate: 20 * percent, is_included: false },
-]
 
 const books: u64 = 1
 const clearance: u64 = 2
 
-fn price(promotions: [Promotion], lines: [Line]) -> Receipt {
-  cart = Cart { lines }
-  receipt = Rules.new(classes, promotions).price(cart)
-  expect receipt == plain.price(classes, promotions, cart)
-  receipt
-}
-
-fn line(quantity: Int, unit_price: Int, tags: u64 = books, tax_class: Size = untaxed) -> Line {
-  Line { quantity, unit_price, tax_class, tags }
-}
-
-fn singles(prices: [Int]) -> List<Line> { prices.map(unit_price => line(1, unit_price)) }
-
-fn on(line_tags: u64?, discount: Discount, name: Str = "other") -> Promotion {
-  Promotion { name, discount, combines: :with_any, line_tags }
+fn singles(prices: [Int]) -> List<Line> {
+  prices.map(unit_price => line(1, unit_price, tags: books))
 }
 
 fn buy_get(buy: Int, get: Int, percentage: Int = 100, max_sets: Int? = none) -> Promotion {
-  on(books, :mix_buy_get(MixBuyGet { buy, get, rate: percentage * percent, max_sets }), "buy, get")
+  mix = MixBuyGet { buy, get, rate: percentage * percent, max_sets }
+  promotion("buy, get", :mix_buy_get(mix), line_tags: books)
 }
 
 fn any_for(units: Int, set_price: Int, max_sets: Int? = none) -> Promotion {
-  on(books, :mix_for_price(MixForPrice { units, price: set_price, max_sets }), "any for")
+  mix = MixForPrice { units, price: set_price, max_sets }
+  promotion("any for", :mix_for_price(mix), line_tags: books)
 }
 
 fn discounts(receipt: Receipt) -> List<Int> { receipt.lines.map(priced => priced.discount) }
 fn savings(receipt: Receipt) -> List<Int> { receipt.offer.map(saving => saving.amount) }
 
 test "the free book comes off all three of its set, and so do their refunds" {
-  receipt = price([buy_get(2, 1)], singles([1299, 999, 899, 499]) + [line(1, 200, tags: 0)])
+  receipt = price([buy_get(2, 1)], singles([1299, 999, 899, 499]) + [line(1, 200)])
   expect savings(receipt) == [899] and discounts(receipt) == [365, 281, 253, 0, 0]
   expect receipt.totals.total == 2997
 
@@ -58,7 +38,7 @@ test "the free book comes off all three of its set, and so do their refunds" {
 }
 
 test "a line's units can fall in several sets, up to a limit or a cap" {
-  lines = [line(2, 500), line(4, 1000), line(1, 800)]
+  lines = [line(2, 500, tags: books), line(4, 1000, tags: books), line(1, 800, tags: books)]
   expect discounts(price([buy_get(2, 1)], lines)) == [142, 1132, 226]
   expect discounts(price([buy_get(2, 1, max_sets: 1)], lines)) == [0, 1000, 0]
   expect discounts(price([Promotion { ..buy_get(2, 1), max_discount: 1200 }], lines))
@@ -83,17 +63,19 @@ test "a short last set counts if it has a unit to reduce" {
 }
 
 test "a set for a price counts only if it's full and lists at more" {
-  dearer = [line(2, 450), line(2, 400)]
-  expect discounts(price([any_for(3, 1000)], dearer + [line(3, 300)])) == [208, 92, 0]
-  expect discounts(price([any_for(3, 1000)], dearer + [line(3, 301)])) == [118, 105, 79]
-  expect discounts(price([any_for(3, 1000, max_sets: 1)], dearer + [line(3, 301)])) == [208, 92, 0]
-  expect price([any_for(3, 1000)], [line(2, 5000)]).offer == []
+  dearer = [line(2, 450, tags: books), line(2, 400, tags: books)]
+  expect discounts(price([any_for(3, 1000)], dearer + [line(3, 300, tags: books)])) == [208, 92, 0]
+  expect discounts(price([any_for(3, 1000)], dearer + [line(3, 301, tags: books)]))
+    == [118, 105, 79]
+  expect discounts(price([any_for(3, 1000, max_sets: 1)], dearer + [line(3, 301, tags: books)]))
+    == [208, 92, 0]
+  expect price([any_for(3, 1000)], [line(2, 5000, tags: books)]).offer == []
   expect discounts(price([any_for(3, 0)], dearer)) == [900, 400]
 }
 
 test "a set for a price stacks before or after a sale, unless that leaves it nothing to take" {
-  lines = [line(4, 433), line(1, 500)]
-  sale = on(none, :percent_off(10 * percent))
+  lines = [line(4, 433, tags: books), line(1, 500, tags: books)]
+  sale = promotion("sale", :percent_off(10 * percent))
   after = price([sale, any_for(3, 1000)], lines)
   expect savings(after) == [223, 229]
     and discounts(after) == [318, 134]
@@ -102,23 +84,24 @@ test "a set for a price stacks before or after a sale, unless that leaves it not
   before = price([any_for(3, 1000), sale], lines)
   expect savings(before) == [366, 187] and before.totals.total == 1679
 
-  alone = price([on(none, :percent_off(30 * percent)), any_for(3, 1000)], lines)
+  alone = price([promotion("sale", :percent_off(30 * percent)), any_for(3, 1000)], lines)
   expect alone.offer == [Saving { promotion: 0, amount: 670 }] and alone.totals.total == 1562
 }
 
 test "an earlier promotion doesn't change which unit is free" {
   receipt = price(
-    [on(clearance, :percent_off(50 * percent)), buy_get(2, 1)],
-    [line(1, 1200, books | clearance), line(1, 1000), line(1, 800)],
+    [promotion("clearance", :percent_off(50 * percent), line_tags: clearance), buy_get(2, 1)],
+    [line(1, 1200, tags: books | clearance), line(1, 1000, tags: books), line(1, 800, tags: books)],
   )
   expect savings(receipt) == [600, 800] and receipt.totals.total == 1600
   expect receipt.lines.map(priced => priced.paid) == [400, 667, 533]
 }
 
 test "an earlier coupon is left out if it would take the set's discount away from taxed lines" {
-  promotions = [on(clearance, :amount_off(300)), buy_get(2, 1)]
-  lines = [line(2, 1000, books, taxed), line(1, 600, books | clearance)]
-  receipt = price(promotions, lines)
+  promotions = [promotion("coupon", :amount_off(300), line_tags: clearance), buy_get(2, 1)]
+  lines = [line(2, 1000, taxed, tags: books), line(1, 600, tags: books | clearance)]
+  classes = [added(0), added(20 * percent)]
+  receipt = price(promotions, lines, classes: classes)
   expect receipt.offer == [Saving { promotion: 1, amount: 600 }]
     and discounts(receipt) == [462, 138]
   expect receipt.totals.tax == 308 and receipt.totals.total == 2308
@@ -131,7 +114,7 @@ test "a unit can be in the sets of two promotions" {
 }
 
 test "trillions of units are priced exactly, and at once" {
-  lines = [line(10_000_000_000_000, 3), line(10_000_000_000_000, 5)]
+  lines = [line(10_000_000_000_000, 3, tags: books), line(10_000_000_000_000, 5, tags: books)]
   expect discounts(price([buy_get(2, 1)], lines)) == [9_999_999_999_998, 16_666_666_666_666]
   expect discounts(price([any_for(3, 10)], lines)) == [2, 16_666_666_666_664]
 }
