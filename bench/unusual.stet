@@ -2,8 +2,8 @@
 
 import pricing { Cart, Line, Promotion, Rules, percent }
 import random
-import ../tests/close_deals
 import ../tests/mixed_deals { Kind }
+import ../tests/weekly_shops { classes, weekly_shop }
 import ./supermarket
 
 fn main() {
@@ -59,10 +59,10 @@ fn main() {
 
 // The store has 5% off the cart, then a mix and match on each of forty groups, and then two sales.
 fn time_weekly_shops(kind: Kind) {
-  rules = Rules.new(close_deals.classes, mixed_deals.store(kind))
+  rules = Rules.new(classes, mixed_deals.store(kind))
   var rng = random.new(1), micros = List<Int>()
   for _ in 0..8000 {
-    cart = close_deals.weekly_shop(edit rng)
+    cart = weekly_shop(edit rng)
     start = Clock.monotonic()
     _ = rules.price(cart)
     micros.push((Clock.monotonic() - start).micros())

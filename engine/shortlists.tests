@@ -1,5 +1,6 @@
 import random
 import ../pricing { Discount, Line, MultiBuy, Promotion, TaxClass, percent }
+import ../tests/builders { added, one_of_each, promotion, rival_deals, rules_with_limit }
 import ../tests/plain
 import ../tests/shops { Scale, Shop }
 
@@ -46,8 +47,7 @@ test "splitting finds the plain version's offer where deals come before a fixed 
 test "a cart that's short of work gets no offer, and never a dearer one" (seed: u32) {
   shop = shops.close_shop(seed, carts: 1, max_lines: 6)
   cart = shop.carts[0]
-  var rules = Rules.new(shop.classes, shop.promotions)
-  rules.max_work = 0
+  var rules = rules_with_limit(0, shop.classes, shop.promotions)
   expect best_offer(rules, cart) is none
   while best_offer(rules, cart) is none { rules.max_work += 100 + rules.max_work / 10 }
   expect best_offer(rules, cart)
@@ -134,21 +134,13 @@ test "a promotion that's like an earlier one is kept wherever it could do better
 // Each of thirty products has two deals that exclude each other, and then there's a sale. The
 // second deal is capped at 99 cents, so neither is left out as a repeat of the other.
 fn offer_with_pairs(deal: Discount, sale: Discount) -> List<Size>? {
-  pairs = List.filled_by(60, at => Promotion {
-    name: "p{at}",
-    discount: deal,
-    combines: :except(["p{at ^ 1}"]),
-    line_tags: u64(1) << (at / 2),
-    max_discount: 1000 - 901 * (at % 2),
-  })
+  var pairs = rival_deals(30, deal, deal)
+  for at, edit rival in pairs {
+    rival.max_discount = if at % 2 == 0 { 1000 } else { 99 }
+  }
 
-  rules = Rules.new(
-    [TaxClass { rate: 10 * percent, is_included: false }],
-    pairs + [Promotion { name: "sale", discount: sale, combines: :with_any }],
-  )
-
-  lines = List.filled_by(30, at => Line { unit_price: 999, tax_class: 0, tags: u64(1) << at })
-  best_offer(rules, Cart { lines })
+  rules = Rules.new([added(10 * percent)], pairs + [promotion("sale", sale)])
+  best_offer(rules, one_of_each(30, _ => 999, _ => 0))
 }
 
 test "deals that take nothing off aren't split on" {

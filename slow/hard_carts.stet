@@ -3,7 +3,9 @@
 
 import pricing { Cart, Discount, Line, MixBuyGet, MixForPrice, Promotion, Rules, TaxClass, percent }
 import random { Rng }
+import ../tests/builders { rival_deals }
 import ../tests/close_deals
+import ../tests/weekly_shops { sales }
 
 const max_time = 6s
 
@@ -33,11 +35,7 @@ fn promotions_of(store: Store, edit rng: Rng) -> List<Promotion> {
     :dense_tangle => tangle(edit rng, 200, exclusions: 0.5, whole_cart: 1.0)
     :tangled_deals => tangle(edit rng, 200, exclusions: 0.05, whole_cart: 0.0)
     :few_offers => few_offers(edit rng)
-    :close_rivals => {
-      var rivals = close_deals.deals(60)
-      for at, edit deal in rivals { deal.discount = :amount_off(3 + at % 2) }
-      rivals + close_deals.sales
-    }
+    :close_rivals => rival_deals(60, :amount_off(3), :amount_off(4)) + sales
 
     :few_mixes => as_mixes(tangle(edit rng, 30, exclusions: 0.0, whole_cart: 1.0))
     :many_mixes => as_mixes(tangle(edit rng, 200, exclusions: 0.0, whole_cart: 1.0))
@@ -51,9 +49,7 @@ fn promotions_of(store: Store, edit rng: Rng) -> List<Promotion> {
     :absorbed_deals => {
       // The set's price is the same with or without each deal.
       discount = Discount.mix_for_price(MixForPrice { units: 2, price: 101 })
-      close_deals.deals(60)
-        + [Promotion { name: "set", discount, combines: :with_any }]
-        + close_deals.sales
+      close_deals.deals(60) + [Promotion { name: "set", discount, combines: :with_any }] + sales
     }
   }
 }

@@ -1,8 +1,10 @@
 // Prices carts against the real limit on work, which takes minutes unless it's built with
 // `stet build`.
 
-import pricing { Cart, InvalidCart, Line, Promotion, Receipt, Rules }
-import ../tests/close_deals { classes, deals, one_of_each, sales }
+import pricing { Cart, InvalidCart, Line, Promotion, Rules }
+import ../tests/builders { one_of_each, receipt_alone }
+import ../tests/close_deals { deals }
+import ../tests/weekly_shops { classes, sales }
 
 const empty = Cart { lines: [] }
 
@@ -11,10 +13,6 @@ data Unexpected { what: Text }
 fn check(what: Str, holds: Bool) {
   Console.print(what)
   if not holds { fail Unexpected { what } }
-}
-
-fn receipt_alone(rules: Rules, cart: Cart) -> Receipt? {
-  rules.price(cart) catch _ { none }
 }
 
 fn refusal(rules: Rules, carts: [Cart]) -> InvalidCart? {

@@ -2,25 +2,22 @@
 // limit on work.
 
 import random
-import ../pricing { Promotion, Rules, percent, work_limit }
-import ../tests/close_deals { classes, sales }
+import ../pricing { Promotion, percent, work_limit }
+import ../tests/builders { rules_with_limit }
 import ../tests/mixed_deals { Kind }
 import ../tests/plain
+import ../tests/weekly_shops { classes, sales, weekly_shop }
+
+const quick_limit = work_limit / 300  // That's about 10 ms.
 
 data Mismatch { seed: Int }
 
-fn rules_of(take promotions: List<Promotion>) -> Rules {
-  var rules = Rules.new(copy classes, promotions)
-  rules.max_work = work_limit / 300  // That's about 10 ms.
-  rules
-}
-
 fn check_sale_first(kind: Kind) {
   Console.print("5% off the cart, and then deals of the kind {kind}")
-  rules = rules_of(mixed_deals.store(kind))
+  rules = rules_with_limit(quick_limit, classes, mixed_deals.store(kind))
   for seed in 0..60 {
     var rng = random.new(u32(seed))
-    cart = close_deals.weekly_shop(edit rng)
+    cart = weekly_shop(edit rng)
     if rules.price(cart) != mixed_deals.cheapest_nearby(rules.promotions, cart, reach: 11) {
       fail Mismatch { seed }
     }
@@ -37,11 +34,11 @@ fn check_stacked_deals() {
     discount: :percent_off(10 * percent),
   })
 
-  rules = rules_of(earlier + deals + copy sales)
+  rules = rules_with_limit(quick_limit, classes, earlier + deals + sales)
   all = List<Size>.filled_by(rules.promotions.size, at => at)
   for seed in 0..40 {
     var rng = random.new(u32(seed))
-    var cart = close_deals.weekly_shop(edit rng)
+    var cart = weekly_shop(edit rng)
     for edit line in cart.lines { line.unit_price += 500 }
 
     var expected = plain.price_offer(classes, rules.promotions, cart, all)

@@ -1,52 +1,13 @@
 // Stores that have two deals on each group of products, which come to nearly the same.
 
-import pricing { Cart, Line, Promotion, Receipt, TaxClass, percent }
-import random { Rng }
+import pricing { Cart, Line, Promotion, Receipt, percent }
+import ./builders { rival_deals }
 import ./plain
+import ./weekly_shops { classes, sales }
 
-pub const classes: List<TaxClass> = [
-  TaxClass { rate: 0, is_included: false },
-  TaxClass { rate: 5 * percent, is_included: false },
-  TaxClass { rate: 88_750, is_included: false },
-]
-
-pub const sales: List<Promotion> = [
-  Promotion { name: "sale", discount: :percent_off(10 * percent), combines: :with_any },
-  Promotion { name: "voucher", discount: :amount_off(500), combines: :with_any },
-]
-
-// Group by group, it lists two percentages that exclude each other.
+// Each group has a choice of two percentages.
 pub fn deals(groups: Size, first: Int = 5, second: Int = 6) -> List<Promotion> {
-  List.filled_by(2 * groups, at => Promotion {
-    name: "deal {at}",
-    discount: :percent_off(percent * if at % 2 == 0 { first } else { second }),
-    combines: :except(["deal {at ^ 1}"]),
-    line_tags: u64(1) << (at / 2),
-  })
-}
-
-// Makes a cart with one unit from each group.
-pub fn one_of_each(groups: Size, price: fn(Int) -> Int, class: fn(Int) -> Int) -> Cart {
-  Cart {
-    lines: List.filled_by(groups, at => Line {
-      unit_price: price(at),
-      tax_class: class(at),
-      tags: u64(1) << at,
-    }),
-  }
-}
-
-// Draws 20 to 60 cheap lines from sixty groups. In half of these carts, lines can share a group.
-pub fn weekly_shop(edit rng: Rng) -> Cart {
-  has_repeats = rng.chance(0.5)
-  Cart {
-    lines: List.filled_by(20 + rng.below(41), at => Line {
-      quantity: 1 + rng.below(3),
-      unit_price: 49 + 10 * rng.below(60),
-      tax_class: rng.below(classes.size),
-      tags: u64(1) << if has_repeats { rng.below(60) } else { at },
-    }),
-  }
+  rival_deals(groups, :percent_off(first * percent), :percent_off(second * percent))
 }
 
 // Some deals, what they leave on each line, and how many cents less they take than the largest do.

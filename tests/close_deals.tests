@@ -1,6 +1,8 @@
 import pricing { Receipt, Rules, Totals }
 import random
+import ./builders { one_of_each }
 import ./plain
+import ./weekly_shops { weekly_shop }
 
 fn store_with_sales() -> Rules { Rules.new(classes, deals(40) + sales) }
 

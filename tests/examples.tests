@@ -1,7 +1,7 @@
 // Carts whose receipts were worked out by hand, for both the package and the plain version.
 
 import pricing { Cart, Discount, MultiBuy, Promotion, Receipt, Rules, Saving, Totals, percent }
-import ./builders { chosen, line, promotion, simple_classes, taxed, vat }
+import ./builders { chosen, line, promotion, rival_deals, simple_classes, taxed, vat }
 import ./checked { price }
 import ./plain
 
@@ -127,12 +127,7 @@ test "a promotion is left out if it would make the cart cost more" {
 }
 
 test "the better of two deals is found for each of thirty products" {
-  promotions = List.filled_by(60, at => Promotion {
-    name: "p{at}",
-    discount: if at % 2 == 0 { :amount_off(200) } else { :percent_off(10 * percent) },
-    combines: :except(["p{at ^ 1}"]),
-    line_tags: u64(1) << (at / 2),
-  })
+  promotions = rival_deals(30, :amount_off(200), :percent_off(10 * percent))
 
   // Every third product costs enough for the percentage to be better.
   lines =
@@ -173,16 +168,7 @@ test "forty small vouchers are all taken" {
 
 // The cart costs too much for the shortcut, which has its own way with these.
 test "the same deal on offer twice, for each of thirty products, goes to the earlier" {
-  twins = List.filled_by(
-    60,
-    at => promotion(
-      "p{at}",
-      :percent_off(10 * percent),
-      :except(["p{at ^ 1}"]),
-      line_tags: u64(1) << (at / 2),
-    ),
-  )
-
+  twins = rival_deals(30, :percent_off(10 * percent), :percent_off(10 * percent))
   lines = List.filled_by(30, at => line(1, 200_000, taxed, tags: u64(1) << at))
   receipt = Rules.new(simple_classes, twins + [promotion("sale", :percent_off(5 * percent))])
     .price(Cart { lines })

@@ -2,30 +2,14 @@
 
 import random
 import ../pricing {
-  Cart, Discount, Line, MixForPrice, MultiBuy, Promotion, Rules, Saving, TaxClass, Totals, percent,
-  work_limit,
+  Cart, Discount, Line, MixForPrice, MultiBuy, Promotion, Saving, Totals, percent, work_limit,
 }
+import ./builders { added, rival_deals, rules_with_limit }
 import ./plain
 
-fn rules_of(rates: [Int], take promotions: List<Promotion>) -> Rules {
-  var rules = Rules.new(rates.map(rate => TaxClass { rate, is_included: false }), promotions)
-  rules.max_work = work_limit / 20  // That's well under a second.
-  rules
-}
+const quick_limit = work_limit / 20  // That's well under a second.
 
-// Each group has buy one, get one free, or else an amount off.
-fn rival_deals(groups: Size, amount: Int) -> List<Promotion> {
-  List.filled_by(2 * groups, at => Promotion {
-    name: "deal {at}",
-    discount: if at % 2 == 0 {
-      :buy_get(MultiBuy { buy: 1, free: 1 })
-    } else {
-      :amount_off(amount)
-    },
-    combines: :except(["deal {at ^ 1}"]),
-    line_tags: u64(1) << (at / 2),
-  })
-}
+const two_for_one = Discount.buy_get(MultiBuy { buy: 1, free: 1 })
 
 fn cart_of(groups: Size, untaxed: Size, taxed: Size) -> Cart {
   var lines: List<Line> = [Line { unit_price: 300, tax_class: untaxed }]
@@ -38,7 +22,8 @@ fn cart_of(groups: Size, untaxed: Size, taxed: Size) -> Cart {
 }
 
 test "a cart in a store's last tax classes is priced alone, and in any batch" {
-  rules = rules_of([50_000, 60_000, 70_000, 80_000, 0, 88_750], rival_deals(22, 504))
+  classes = [50_000, 60_000, 70_000, 80_000, 0, 88_750].map(added)
+  rules = rules_with_limit(quick_limit, classes, rival_deals(22, two_for_one, :amount_off(504)))
   cart = cart_of(22, untaxed: 4, taxed: 5)
   receipt = rules.price(cart)
   expect receipt.offer == List.filled_by(22, at => Saving { promotion: 2 * at + 1, amount: 504 })
@@ -57,8 +42,9 @@ test "a cart is priced alike beside a promotion that it doesn't qualify for" {
   sale = Promotion { name: "sale", discount: :percent_off(5 * percent), combines: :with_any }
   garden = Promotion { ..sale, name: "garden", line_tags: u64(1) << 63 }
   coupon = Promotion { ..sale, name: "coupon", line_tags: 3, cart_tags: 1 }
-  own = rival_deals(24, 520) + [sale]
-  rules = rules_of([0, 88_750], each(own, own + [garden], [coupon] + own))
+  own = rival_deals(24, two_for_one, :amount_off(520)) + [sale]
+  promotions = each(own, own + [garden], [coupon] + own)
+  rules = rules_with_limit(quick_limit, [added(0), added(88_750)], promotions)
   expect rules.price(cart_of(24, untaxed: 0, taxed: 1)).totals
     == Totals { subtotal: 72_300, discount: 15_471, tax: 5018, total: 61_847 }
 }
@@ -84,7 +70,8 @@ test "everything at 0.99 follows each item's own 20% off" {
   })
 
   deals = List.filled(size, Discount.percent_off(20 * percent))
-  rules = rules_of([0, 88_750], deals_then_price(deals, MixForPrice { units: 1, price: 99 }))
+  promotions = deals_then_price(deals, MixForPrice { units: 1, price: 99 })
+  rules = rules_with_limit(quick_limit, [added(0), added(88_750)], promotions)
   receipt = rules.price(Cart { lines })
   expect receipt.offer.map(saving => saving.promotion)
     == [0] + List.filled_by(size / 2, at => 2 * at + 1) + [size]
@@ -105,7 +92,7 @@ test "deals before a fixed price don't hold up a cart, and no offer nearby beats
   })
 
   set = MixForPrice { units, price: units * (99 + rng.below(100)) }
-  var rules = rules_of([0, 88_750 + rng.below(10 * percent)], deals_then_price(deals, set))
+  classes = [added(0), added(88_750 + rng.below(10 * percent))]
   cart = Cart {
     lines: List.filled_by(size, at => Line {
       unit_price: 499 + rng.below(500),
@@ -116,8 +103,8 @@ test "deals before a fixed price don't hold up a cart, and no offer nearby beats
 
   // With hardly any untaxed lines, a deal moves well under a cent of tax, and most offers nearly
   // tie.
-  if cart.lines.count(line => line.tax_class == 0) <= 3 { rules.max_work = work_limit }
-
+  limit = if cart.lines.count(line => line.tax_class == 0) <= 3 { work_limit } else { quick_limit }
+  rules = rules_with_limit(limit, classes, deals_then_price(deals, set))
   receipt = rules.price(cart)
   offer = receipt.offer.map(saving => saving.promotion)
   expect receipt == plain.price_offer(rules.tax_classes, rules.promotions, cart, offer)

@@ -1,12 +1,12 @@
 // Stores that have a mix and match on each of forty groups, with other promotions before and after.
 
 import pricing { Cart, Discount, MixBuyGet, MixForPrice, Promotion, Receipt, Saving, percent }
-import ./close_deals { classes, sales }
 import ./plain
+import ./weekly_shops { classes, sales }
 
 pub type Kind = buy_get | for_price | both
 
-// The prices of the sets are near what close_deals.weekly_shop's lines list at.
+// The prices of the sets are near what a weekly shop's lines list at.
 pub fn deals(kind: Kind) -> List<Promotion> {
   List.filled_by(40, group => {
     units = 2 + group % 3

@@ -5,6 +5,7 @@ import pricing {
   percent,
 }
 import random { Rng }
+import ./builders { rival_deals }
 
 // Rounding decides everything at the smallest scale, and the largest comes close to `cart_limit`.
 // Costly carts fall on both sides of the shortcut's limit.
@@ -178,12 +179,7 @@ pub fn crowded_shop(seed: u32, carts: Size) -> Shop {
   var rng = random.new(seed)
   groups = 9 + rng.below(4)
   gap = 1 + rng.below(8)
-  var promotions = List.filled_by(2 * groups, at => Promotion {
-    name: "p{at}",
-    discount: :amount_off(50 + gap * (at % 2)),
-    combines: :except(["p{at ^ 1}"]),
-    line_tags: u64(1) << (at / 2),
-  })
+  var promotions = rival_deals(groups, :amount_off(50), :amount_off(50 + gap))
 
   for _ in 0..rng.below(3) {
     discount = Discount.percent_off((1 + rng.below(10)) * percent)

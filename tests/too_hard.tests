@@ -6,19 +6,15 @@ import ../pricing {
   Cart, CartError, InvalidCart, Line, MixBuyGet, Promotion, Receipt, Rules, percent,
 }
 import ../shortcut/layout { max_rivals }
-import ./close_deals { classes, deals, one_of_each, sales }
+import ./builders { one_of_each, receipt_alone, rules_with_limit }
+import ./close_deals { deals }
 import ./shops { Shop }
+import ./weekly_shops { classes, sale, sales, voucher, weekly_shop }
 
 const empty = Cart { lines: [] }
 
-fn rules_with_limit(max_work: Int, take promotions: List<Promotion>) -> Rules {
-  var rules = Rules.new(classes, promotions)
-  rules.max_work = max_work
-  rules
-}
-
 test "a cart that's too hard has a subtotal, and fails its batch unless an earlier cart does" {
-  rules = rules_with_limit(2_000_000, deals(60) + sales)
+  rules = rules_with_limit(2_000_000, classes, deals(60) + sales)
   hard = one_of_each(60, _ => 100, at => at % 3)
   invalid = Cart { lines: [Line { unit_price: 100, tax_class: 3 }] }
   expect rules.price(hard) fails CartError.too_hard
@@ -40,35 +36,34 @@ test "a cart that's too hard has a subtotal, and fails its batch unless an earli
 
 // Each takes off a cent, as a voucher would, but weighing its sets takes several times as long.
 test "a mix and match uses up more of the limit on work than a voucher that does the same" {
-  vouchers = List.filled_by(13, at => Promotion { ..sales[1], name: "p{at}", max_discount: 1 })
-  mixes = vouchers.map(voucher => Promotion {
-    ..voucher,
+  vouchers = List.filled_by(13, at => Promotion { ..voucher, name: "p{at}", max_discount: 1 })
+  mixes = vouchers.map(capped => Promotion {
+    ..capped,
     discount: :mix_buy_get(MixBuyGet { buy: 1, get: 1, rate: 100 * percent }),
   })
 
   cart = one_of_each(20, at => 100 + at, _ => 0)
   var limit = 1000
-  while receipt_alone(rules_with_limit(limit, vouchers), cart) is none { limit += limit / 4 }
-  expect rules_with_limit(2 * limit, mixes).price(cart) fails CartError.too_hard
-  expect rules_with_limit(20 * limit, mixes).price(cart) == Rules.new(classes, vouchers).price(cart)
+  while receipt_alone(rules_with_limit(limit, classes, vouchers), cart) is none {
+    limit += limit / 4
+  }
+
+  expect rules_with_limit(2 * limit, classes, mixes).price(cart) fails CartError.too_hard
+  expect rules_with_limit(20 * limit, classes, mixes).price(cart)
+    == Rules.new(classes, vouchers).price(cart)
 }
 
 test "a cart that's both hard and invalid is refused as invalid" {
-  rules = rules_with_limit(0, deals(60) + sales)
+  rules = rules_with_limit(0, classes, deals(60) + sales)
   cart = one_of_each(60, _ => 100, at => at % 4)
   expect rules.price(cart) fails CartError.unknown_tax_class(3)
-}
-
-fn receipt_alone(rules: Rules, cart: Cart) -> Receipt? {
-  rules.price(cart) catch _ { none }
 }
 
 // The limit is about what one of these carts needs, so it lets some through and not others.
 test "each cart of a batch has the whole limit to itself" (seed: u32) {
   var rng = random.new(seed)
-  rules = rules_with_limit(rng.below(1_000_000), deals(60) + sales)
-  carts =
-    List.filled_by(6, _ => Cart { lines: close_deals.weekly_shop(edit rng).lines[..rng.below(21)] })
+  rules = rules_with_limit(rng.below(1_000_000), classes, deals(60) + sales)
+  carts = List.filled_by(6, _ => Cart { lines: weekly_shop(edit rng).lines[..rng.below(21)] })
   if carts.find_where(cart => receipt_alone(rules, cart) is none) is some(position) {
     expect rules.price_all(carts) fails InvalidCart { position, reason: :too_hard }
   }
@@ -83,8 +78,7 @@ test "each cart of a batch has the whole limit to itself" (seed: u32) {
 test "a cart gets the same receipt or refusal whatever else is in its batch" (seed: u32) {
   (carts, copies) = each((1, 16), (2, 8), (3, 1))
   shop = shops.crowded_shop(seed, carts)
-  var rules = Rules.new(shop.classes, shop.promotions)
-  rules.max_work = 0
+  rules = rules_with_limit(0, shop.classes, shop.promotions)
   batch = shop.carts.flat_map(cart => List.filled(copies, cart))
   alone = shop.carts.flat_map(cart => List.filled(copies, receipt_alone(rules, cart)))
   if alone.find_where(receipt => receipt is none) is some(position) {
@@ -98,8 +92,7 @@ test "a cart gets the same receipt or refusal whatever else is in its batch" (se
 // Returns a cart's receipt with each promotion's name in place of its position, or none if it's
 // too hard.
 fn named_receipt(shop: Shop, max_work: Int) -> (List<Text>, Receipt)? {
-  var rules = Rules.new(shop.classes, shop.promotions)
-  rules.max_work = max_work
+  rules = rules_with_limit(max_work, shop.classes, shop.promotions)
   receipt = try receipt_alone(rules, shop.carts[0])
   savings = receipt.offer.map(saving => "{shop.promotions[saving.promotion].name}: {saving.amount}")
   (savings, Receipt { ..receipt, offer: [] })
@@ -123,7 +116,7 @@ test "that holds however many of them come first" {
   (line_tags, count) = each((u64.of(1), max_rivals), (none, 8), (u64.of(0), 1024))
   own = deals(13, first: 5, second: 50) + sales
   idle = List.filled_by(count, at => Promotion {
-    ..sales[1],
+    ..voucher,
     name: "idle {at}",
     combines: :except(
       if line_tags == 1 { List.filled_by(at, rival => "idle {rival}") } else { [] }
@@ -148,7 +141,7 @@ test "a cart isn't refused because its batch has used up the shortcut's retrials
     line_tags: u64(1) << at,
   })
 
-  rules = rules_with_limit(0, promotions + [sales[0]])
+  rules = rules_with_limit(0, classes, promotions + [sale])
   cart = one_of_each(13, at => 100 + at, at => at % 3)
   receipt = rules.price(cart)
   receipts = rules.price_all(List.filled(300, cart))
@@ -163,8 +156,7 @@ test "a cart isn't refused because of its neighbors' tax classes" {
     line_tags: u64(1) << at,
   })
 
-  var rules = Rules.new(List.filled(12, classes[1]), promotions)
-  rules.max_work = 0
+  rules = rules_with_limit(0, List.filled(12, classes[1]), promotions)
   cart = one_of_each(13, _ => 100, _ => 0)
   neighbor = one_of_each(12, _ => 100, at => at)
   expect rules.price_all([cart, neighbor]).receipt(0) == rules.price(cart)
@@ -173,7 +165,11 @@ test "a cart isn't refused because of its neighbors' tax classes" {
 // README.md offers this as a way out. The cart costs too much for the shortcut.
 test "a cart that qualifies for twelve promotions is never too hard" {
   count = each(12, 13)
-  rules = rules_with_limit(0, List.filled_by(count, at => Promotion { ..sales[1], name: "p{at}" }))
+  rules = rules_with_limit(0, classes, List.filled_by(count, at => Promotion {
+    ..voucher,
+    name: "p{at}",
+  }))
+
   cart = one_of_each(3, _ => 5_000_000, at => at)
   expect (receipt_alone(rules, cart) is not none) == (count == 12)
 }
