@@ -84,7 +84,7 @@ exact. NOTES.md has those rules.
 time.** A total isn't enough, since each credit's tax is rounded by itself, and a return pays less after
 a credit than before it. To bring the order back, make a new `Returns`. For each credit in turn, `refund`
 its line down to the saved `units_left` if it's above that, and call `credit`. Then `refund` any other
-units that have come back. Pay none of those out again. `restore` in tests/plain_returns.tests does this.
+units that have come back. Pay none of those out again. `restore` in tests/refunds.tests does this.
 
 ## Mix and match
 `buy_get` counts units within one line. These two kinds count them across all the lines that they cover,
