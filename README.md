@@ -303,7 +303,7 @@ follow, though claims do keep the package's limits within the range where they s
   such deals with every offer that's nearly as good.
 - tests/too_hard.tests refuses carts with a lower limit on work. slow/too_hard.stet has the real one, and
   slow/hard_carts.stet times it. The gate runs neither, so build them with `stet build` and run them.
-  tests/fair_carts.tests has carts with a great many offers that mustn't be refused.
+  tests/independence.tests varies a cart's batch and its store. tests/fair_carts.tests has carts with a great many offers that mustn't be refused.
 - tests/promises.tests checks the receipts of both ways without using the plain version. That includes
   that a mix and match takes off the same amount however its units are split into lines or ordered.
 - tests/credits.tests and tests/part_returns.tests have credits and returns that were worked out by hand, and

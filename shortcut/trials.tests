@@ -215,7 +215,7 @@ test "an equal or smaller deal wins if more of it comes off taxed lines" {
   expect shortcut_offer(rules, [line(1, 20_000, tags: 1), line(10, 200, taxed, tags: 1)]) == [1, 2]
 }
 
-test "that holds wherever the taxed line is in its department" {
+test "a smaller deal that saves more tax wins wherever the taxed line is in its department" {
   rules = with_sale([
     promotion("a", :amount_off(1220), line_tags: 1),
     promotion("b", :amount_off_each(100), :except(["a"]), line_tags: 1),

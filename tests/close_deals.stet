@@ -1,13 +1,21 @@
 // Stores that have two deals on each group of products, which come to nearly the same.
 
 import pricing { Cart, Line, Promotion, Receipt, percent }
-import ./builders { rival_deals }
+import ./builders { line, one_of_each, rival_deals }
 import ./plain
 import ./weekly_shops { classes, sales }
 
 // Each group has a choice of two percentages.
 pub fn deals(groups: Size, first: Int = 5, second: Int = 6) -> List<Promotion> {
   rival_deals(groups, :percent_off(first * percent), :percent_off(second * percent))
+}
+
+// In this cart, each of forty groups is best off with its larger deal.
+pub fn untaxed_cart() -> Cart { one_of_each(40, _ => 200, _ => 0) }
+
+// In this one, the sales' rounding makes the first group's two deals tie.
+pub fn tied_cart() -> Cart {
+  Cart { lines: one_of_each(40, _ => 100, _ => 0).lines + [line(1, 4)] }
 }
 
 // Some deals, what they leave on each line, and how many cents less they take than the largest do.

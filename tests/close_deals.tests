@@ -13,12 +13,6 @@ fn expected(rules: Rules, cart: Cart, first_deal: Size) -> Receipt {
   plain.price_offer(classes, rules.promotions, cart, offer)
 }
 
-fn untaxed_cart() -> Cart { one_of_each(40, _ => 200, _ => 0) }
-
-fn tied_cart() -> Cart {
-  Cart { lines: one_of_each(40, _ => 100, _ => 0).lines + [Line { unit_price: 4, tax_class: 0 }] }
-}
-
 test "forty deals are each a cent better than their rivals" {
   rules = Rules.new(classes, deals(40))
   cart = one_of_each(40, _ => 100, _ => 2)
@@ -48,14 +42,6 @@ test "one smaller deal in forty saves a cent of tax" {
   expect receipt == expected(rules, cart, first_deal: 0)
   expect receipt.totals == Totals { subtotal: 17_560, discount: 3206, tax: 651, total: 15_005 }
   expect expected(rules, cart, first_deal: 1).totals.total == 15_006
-}
-
-test "carts with close deals get the same receipts anywhere in a batch" {
-  rules = store_with_sales()
-  carts = [untaxed_cart(), tied_cart(), Cart { lines: [] }]
-  order = each([0, 1, 2], [0, 2, 1], [1, 0, 2], [1, 2, 0], [2, 0, 1], [2, 1, 0])
-  receipts = rules.price_all(order.map(at => carts[at]))
-  for position, at in order { expect receipts.receipt(position) == rules.price(carts[at]) }
 }
 
 // test/close_shops.stet looks further from the largest deals than there's time for here.

@@ -1,53 +1,11 @@
 // Carts with a great many offers that have to be priced, and not refused as too hard.
 
 import random
-import ../pricing {
-  Cart, Discount, Line, MixForPrice, MultiBuy, Promotion, Saving, Totals, percent, work_limit,
-}
-import ./builders { added, rival_deals, rules_with_limit }
+import ../pricing { Cart, Discount, Line, MixForPrice, Promotion, Totals, percent, work_limit }
+import ./builders { added, rules_with_limit }
 import ./plain
 
 const quick_limit = work_limit / 20  // That's well under a second.
-
-const two_for_one = Discount.buy_get(MultiBuy { buy: 1, free: 1 })
-
-fn cart_of(groups: Size, untaxed: Size, taxed: Size) -> Cart {
-  var lines: List<Line> = [Line { unit_price: 300, tax_class: untaxed }]
-  for group in 0..groups {
-    lines.push(Line { quantity: 2, unit_price: 500, tax_class: taxed, tags: u64(1) << group })
-    lines.push(Line { quantity: 1, unit_price: 2000, tax_class: taxed, tags: u64(1) << group })
-  }
-
-  Cart { lines }
-}
-
-test "a cart in a store's last tax classes is priced alone, and in any batch" {
-  classes = [50_000, 60_000, 70_000, 80_000, 0, 88_750].map(added)
-  rules = rules_with_limit(quick_limit, classes, rival_deals(22, two_for_one, :amount_off(504)))
-  cart = cart_of(22, untaxed: 4, taxed: 5)
-  receipt = rules.price(cart)
-  expect receipt.offer == List.filled_by(22, at => Saving { promotion: 2 * at + 1, amount: 504 })
-  expect receipt.totals.tax == 4873 and receipt.totals.total == 60_085
-
-  for copies in [1, 15, 16, 17] {
-    receipts = rules.price_all(List.filled(copies, cart))
-    for at in 0..copies { expect receipts.receipt(at) == receipt }
-  }
-
-  neighbor = Cart { lines: List.filled(45, Line { unit_price: 100, tax_class: 5 }) }
-  expect rules.price_all([cart] + List.filled(15, neighbor)).receipt(0) == receipt
-}
-
-test "a cart is priced alike beside a promotion that it doesn't qualify for" {
-  sale = Promotion { name: "sale", discount: :percent_off(5 * percent), combines: :with_any }
-  garden = Promotion { ..sale, name: "garden", line_tags: u64(1) << 63 }
-  coupon = Promotion { ..sale, name: "coupon", line_tags: 3, cart_tags: 1 }
-  own = rival_deals(24, two_for_one, :amount_off(520)) + [sale]
-  promotions = each(own, own + [garden], [coupon] + own)
-  rules = rules_with_limit(quick_limit, [added(0), added(88_750)], promotions)
-  expect rules.price(cart_of(24, untaxed: 0, taxed: 1)).totals
-    == Totals { subtotal: 72_300, discount: 15_471, tax: 5018, total: 61_847 }
-}
 
 // Each line has a deal of its own, and then everything has a fixed price.
 fn deals_then_price(deals: [Discount], set: MixForPrice) -> List<Promotion> {
