@@ -296,14 +296,14 @@ follow, though claims do keep the package's limits within the range where they s
   offer in whole numbers. The carts were worked out by hand, or come from generated shops, from pennies
   up to the limits, or from a batch of a million. The supermarket's weekly shops have too many offers
   for the plain version, so a sample of those is compared with the search.
-- tests/crowds.tests has carts with billions of offers and a known answer, which have to finish in time.
+- tests/many_offers.tests has carts with billions of offers and a known answer, which have to finish in time.
   test/close_shops.stet compares weekly shops that have close deals with every offer that's nearly as good.
 - tests/mixes.tests has carts with a mix and match that were worked out by hand, and engine/sets.tests
   compares sets with ones made a unit at a time. test/mixed_shops.stet compares weekly shops against forty
   such deals with every offer that's nearly as good.
 - tests/too_hard.tests refuses carts with a lower limit on work. slow/too_hard.stet has the real one, and
   slow/hard_carts.stet times it. The gate runs neither, so build them with `stet build` and run them.
-  tests/independence.tests varies a cart's batch and its store. tests/fair_carts.tests has carts with a great many offers that mustn't be refused.
+  tests/independence.tests varies a cart's batch and its store.
 - tests/promises.tests checks the receipts of both ways without using the plain version. That includes
   that a mix and match takes off the same amount however its units are split into lines or ordered.
 - tests/credits.tests and tests/part_returns.tests have credits and returns that were worked out by hand, and

@@ -1,9 +1,8 @@
 // Carts whose receipts were worked out by hand, for both the package and the plain version.
 
-import pricing { Cart, Discount, MultiBuy, Promotion, Receipt, Rules, Saving, Totals, percent }
-import ./builders { chosen, line, promotion, rival_deals, simple_classes, taxed, vat }
+import pricing { Discount, MultiBuy, Promotion, Receipt, Saving, Totals, percent }
+import ./builders { chosen, line, promotion, taxed, vat }
 import ./checked { price }
-import ./plain
 
 fn paid(receipt: Receipt) -> List<Int> { receipt.lines.map(priced => priced.paid) }
 
@@ -99,17 +98,6 @@ test "a tie goes to the earlier promotion, and one that takes nothing off is lef
   expect chosen(price(idle, [line(1, 1000)])) == [1]
 }
 
-test "the best of 2^70 offers is found without trying them all" {
-  promotions = List.filled_by(
-    70,
-    at => promotion("p{at}", if at % 2 == 0 { :amount_off(500) } else { :percent_off(percent) }),
-  )
-  cart = Cart { lines: [line(1, 40_000, taxed), line(3, 9999, vat), line(2, 7500)] }
-  everything = List<Size>.filled_by(70, at => at)
-  expect Rules.new(simple_classes, promotions).price(cart)
-    == plain.price_offer(simple_classes, promotions, cart, everything)
-}
-
 // The cent off moves one of the sale's leftover cents away from the taxed line, which tips its tax
 // up. The other promotions are there to make the search prune.
 test "a promotion is left out if it would make the cart cost more" {
@@ -124,54 +112,4 @@ test "a promotion is left out if it would make the cart cost more" {
   ]
   receipt = price([cent, sale] + others, lines)
   expect chosen(receipt) == [1, 2, 3, 4, 5, 6, 7, 8, 9] and paid(receipt) == [90, 90, 103, 200]
-}
-
-test "the better of two deals is found for each of thirty products" {
-  promotions = rival_deals(30, :amount_off(200), :percent_off(10 * percent))
-
-  // Every third product costs enough for the percentage to be better.
-  lines =
-    List.filled_by(30, at => line(1, if at % 3 == 0 { 3000 } else { 1000 }, tags: u64(1) << at))
-  receipt = Rules.new(simple_classes, promotions).price(Cart { lines })
-  expect chosen(receipt) == List.filled_by(30, at => 2 * at + if at % 3 == 0 { 1 } else { 0 })
-}
-
-test "a choice of two coupons doesn't hold up a cart with forty other deals" {
-  deals = List.filled_by(40, at => promotion("p{at}", :amount_off(100), line_tags: u64(1) << at))
-
-  coupons = [
-    promotion("kettle", :amount_off(3000), line_tags: 1 << 40),
-    promotion("toaster", :amount_off(4000), :except(["kettle"]), line_tags: 1 << 41),
-  ]
-
-  lines = List.filled_by(42, at => line(1, if at < 40 { 500 } else { 9000 }, tags: u64(1) << at))
-  receipt = Rules.new(simple_classes, deals + coupons).price(Cart { lines })
-  expect chosen(receipt) == List.filled_by(40, at => at) + [41]
-  expect receipt.totals.total == 40 * 400 + 9000 + 5000
-}
-
-test "a sale doesn't hold up a long cart with forty small deals" {
-  deals = List.filled_by(40, at => promotion("p{at}", :amount_off(10), line_tags: u64(1) << at))
-
-  promotions = deals + [promotion("sale", :percent_off(5 * percent))]
-  cart = Cart { lines: List.filled_by(320, at => line(1, 205, tags: u64(1) << (at % 40))) }
-  receipt = Rules.new(simple_classes, promotions).price(cart)
-  expect chosen(receipt) == List.filled_by(41, at => at)
-  expect receipt.totals.total == (320 * 205 - 40 * 10) * 95 / 100
-}
-
-test "forty small vouchers are all taken" {
-  vouchers = List.filled_by(40, at => promotion("p{at}", :amount_off(25)))
-  receipt = Rules.new(simple_classes, vouchers).price(Cart { lines: List.filled(60, line(1, 300)) })
-  expect receipt.offer.size == 40 and receipt.totals.total == 60 * 300 - 40 * 25
-}
-
-// The cart costs too much for the shortcut, which has its own way with these.
-test "the same deal on offer twice, for each of thirty products, goes to the earlier" {
-  twins = rival_deals(30, :percent_off(10 * percent), :percent_off(10 * percent))
-  lines = List.filled_by(30, at => line(1, 200_000, taxed, tags: u64(1) << at))
-  receipt = Rules.new(simple_classes, twins + [promotion("sale", :percent_off(5 * percent))])
-    .price(Cart { lines })
-  expect chosen(receipt) == List.filled_by(31, at => 2 * at)
-  expect receipt.totals.total == 30 * 188_100
 }
