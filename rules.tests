@@ -22,6 +22,18 @@ test "a misspelled or ambiguous exclusion is refused" {
   expect Rules.new([], namesakes) fails :duplicate_name("a")
 }
 
+fn failure_of(promotions: [Promotion]) -> Text {
+  _ = Rules.new([], promotions) catch reason { return "{reason}" }
+  "they were accepted"
+}
+
+test "a repeated name is reported before an unknown one" {
+  first = promotion("p0", :amount_off(100), :except(["p9"]))
+  second = promotion("p1", :amount_off(100))
+  expect failure_of([first, second, second]) == "two promotions are named p1"
+  expect failure_of([first, second]) == "a promotion excludes p9, but none has that name"
+}
+
 fn subtotal_of(take lines: List<Line>) -> Cents {
   Rules.new([added(0)], []).subtotal(Cart { lines })
 }

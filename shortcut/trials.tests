@@ -114,6 +114,20 @@ test "a line isn't mistaken for one with the same low bits" {
   expect rules.price(Cart { lines: [line(1, 1, 2, tags: 1)] }) fails CartError.unknown_tax_class(2)
 }
 
+test "a cart needs every tag that a deal or a sale asks for, in both halves of its tags" {
+  bits = [0, 31, 32, 63].map(bit => u64(1) << bit)
+  cart_tags = bits.sum()
+  rules = Rules.new(classes, [
+    Promotion { ..promotion("deal", :amount_off(100), line_tags: 1), cart_tags },
+    Promotion { ..promotion("sale", :percent_off(10 * percent)), cart_tags },
+  ])
+
+  missing = each(bits + [0])
+  cart = Cart { lines: [line(1, 2000, tags: 1)], tags: cart_tags & ~missing }
+  expect declined(rules, [cart]) == []
+  expect rules.price(cart).totals.total == if missing == 0 { 1710 } else { 2000 }
+}
+
 test "a promotion's numbers can be larger than any that the shortcut holds" {
   large = each((1 << 22) + 1, (1 << 32) + 1, Int.max_value())
   discount = each(

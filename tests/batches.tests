@@ -5,6 +5,7 @@ import pricing {
 }
 import random
 import ../engine/pages { sheet_size }
+import ./builders { added, line }
 import ./plain
 import ./shops { Scale, Shop }
 
@@ -115,4 +116,18 @@ test "a batch names its first invalid cart" {
 
   expect rules.price_all(carts) fails InvalidCart { position: first, reason: :unknown_tax_class(7) }
   expect rules.price(carts[first]) fails CartError.unknown_tax_class(7)
+}
+
+fn failure_of_batch(lines: [Line]) -> Text {
+  carts = [Cart { lines: [] }, Cart { lines }]
+  _ = Rules.new([added(0)], []).price_all(carts) catch invalid { return "{invalid}" }
+  "it was priced"
+}
+
+test "a cart with two faults is refused for the one on its earlier line" {
+  too_dear = line(1, cart_limit + 1)
+  misfiled = line(1, 100, tax_class: 7)
+  expect failure_of_batch([too_dear, misfiled])
+    == "cart 1: a cart can have at most 100,000,000,000,000 cents, and as many units"
+  expect failure_of_batch([misfiled, too_dear]) == "cart 1: there's no tax class 7"
 }

@@ -30,6 +30,9 @@ pub fn promotion(
 // Returns the positions of the promotions in a receipt's offer.
 pub fn chosen(receipt: Receipt) -> List<Size> { receipt.offer.map(saving => saving.promotion) }
 
+// Returns what each of those took off.
+pub fn savings(receipt: Receipt) -> List<Int> { receipt.offer.map(saving => saving.amount) }
+
 // Group by group, it lists two deals that exclude each other. A group's tag is the bit at its
 // number.
 pub fn rival_deals(groups: Size, first: Discount, second: Discount) -> List<Promotion> {

@@ -1,7 +1,7 @@
 // Carts whose receipts were worked out by hand, for both the package and the plain version.
 
 import pricing { Discount, MultiBuy, Promotion, Receipt, Saving, Totals, percent }
-import ./builders { chosen, line, promotion, taxed, vat }
+import ./builders { chosen, line, promotion, savings, taxed, vat }
 import ./checked { price }
 
 fn paid(receipt: Receipt) -> List<Int> { receipt.lines.map(priced => priced.paid) }
@@ -112,4 +112,29 @@ test "a promotion is left out if it would make the cart cost more" {
   ]
   receipt = price([cent, sale] + others, lines)
   expect chosen(receipt) == [1, 2, 3, 4, 5, 6, 7, 8, 9] and paid(receipt) == [90, 90, 103, 200]
+}
+
+test "promotions apply in the order that the store lists them" {
+  sale = promotion("sale", :percent_off(10 * percent))
+  garden = promotion("garden", :amount_off(500), line_tags: 1)
+  lines = [line(1, 2000, taxed, tags: 1), line(1, 1000)]
+  sale_first = price([sale, garden], lines)
+  expect savings(sale_first) == [300, 500]
+  expect sale_first.totals.total == 2330 and sale_first.totals.tax == 130
+
+  garden_first = price([garden, sale], lines)
+  expect savings(garden_first) == [500, 250]
+  expect garden_first.totals.total == 2385 and garden_first.totals.tax == 135
+}
+
+test "a promotion that excludes its own name still combines with others" {
+  promotions = [promotion("a", :amount_off(500), :except(["a"])), promotion("b", :amount_off(300))]
+  receipt = price(promotions, [line(1, 2000)])
+  expect savings(receipt) == [500, 300] and receipt.totals.total == 1200
+}
+
+test "an earlier coupon is used even if the next promotion would make the cart free by itself" {
+  promotions = [promotion("a", :amount_off(500)), promotion("b", :percent_off(100 * percent))]
+  receipt = price(promotions, [line(1, 2000)])
+  expect savings(receipt) == [500, 1500] and receipt.totals.total == 0
 }

@@ -3,7 +3,7 @@
 
 import pricing { Cart, Line, MixBuyGet, MixForPrice, Promotion, Receipt, Returns, Saving, percent }
 import random
-import ./builders { added, line, promotion, taxed }
+import ./builders { added, chosen, line, promotion, savings, taxed }
 import ./checked { price }
 import ./plain
 
@@ -25,7 +25,6 @@ fn any_for(units: Int, set_price: Int, max_sets: Int? = none) -> Promotion {
 }
 
 fn discounts(receipt: Receipt) -> List<Int> { receipt.lines.map(priced => priced.discount) }
-fn savings(receipt: Receipt) -> List<Int> { receipt.offer.map(saving => saving.amount) }
 
 test "the free book comes off all three of its set, and so do their refunds" {
   receipt = price([buy_get(2, 1)], singles([1299, 999, 899, 499]) + [line(1, 200)])
@@ -106,6 +105,22 @@ test "an earlier coupon is left out if it would take the set's discount away fro
     and discounts(receipt) == [462, 138]
   expect receipt.totals.tax == 308 and receipt.totals.total == 2308
   expect plain.price_offer(classes, promotions, Cart { lines }, [0, 1]).totals.total == 2348
+}
+
+test "a deal before a fixed price is only taken if it saves tax, unless the set is capped" {
+  lines = [line(1, 1000, tags: books), line(1, 1000, taxed, tags: clearance)]
+  deals = [
+    promotion("books", :percent_off(20 * percent), line_tags: books),
+    promotion("clearance", :percent_off(20 * percent), line_tags: clearance),
+  ]
+
+  pair = promotion("any 2", :mix_for_price(MixForPrice { units: 2, price: 1000 }))
+  receipt = price(deals + [pair], lines)
+  expect chosen(receipt) == [1, 2] and savings(receipt) == [200, 800]
+  expect receipt.lines.map(priced => priced.paid) == [556, 488]
+
+  capped = price(deals + [Promotion { ..pair, max_discount: 500 }], lines)
+  expect chosen(capped) == [0, 1, 2] and capped.lines.map(priced => priced.paid) == [550, 605]
 }
 
 test "a unit can be in the sets of two promotions" {

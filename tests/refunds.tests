@@ -206,6 +206,23 @@ test "a credit of what a return left has just the tax that it left" {
   expect returns.credit(0, 500) == Refund { amount: 500, tax: 83 }
 }
 
+test "an order with both kinds of tax gets all its money back, by returns and a credit" {
+  rules = Rules.new([included(20 * percent), added(88_750)], [promotion("a", :amount_off(1000))])
+  receipt = rules.price(Cart { lines: [line(3, 1299, tax_class: 0), line(2, 850, tax_class: 1)] })
+  expect receipt.lines == [
+    PricedLine { quantity: 3, discount: 696, tax: 534, paid: 3201 },
+    PricedLine { quantity: 2, discount: 304, tax: 124, paid: 1520 },
+  ]
+
+  var returns = Returns.new(receipt.lines)
+  expect returns.refund(0) == Refund { amount: 1067, tax: 178 }
+  expect returns.credit(1, 300) == Refund { amount: 300, tax: 24 }
+  expect returns.refund(1) == Refund { amount: 610, tax: 50 }
+  expect returns.refund(0, units: 2) == Refund { amount: 2134, tax: 356 }
+  expect returns.refund(1) == Refund { amount: 610, tax: 50 }
+  expect returns.is_complete() and returns.refunded == 4721
+}
+
 // Drawn returns
 
 type OneOfThree = Int where 0 <= it < 3
