@@ -1,9 +1,12 @@
 // Carts that run into the limit on work. It's lowered here, and slow/too_hard.stet has the real
 // one.
 
-import ../pricing { Cart, CartError, InvalidCart, Line, MixBuyGet, Promotion, Rules, percent }
-import ./builders { one_of_each, receipt_alone, rules_with_limit }
+import ../pricing {
+  Cart, CartError, InvalidCart, Line, MixBuyGet, MixForPrice, Promotion, Rules, percent,
+}
+import ./builders { one_of_each, promotion, receipt_alone, rules_with_limit }
 import ./close_deals { deals }
+import ./mixed_deals
 import ./weekly_shops { classes, sales, voucher }
 
 const empty = Cart { lines: [] }
@@ -64,4 +67,20 @@ test "a cart that qualifies for twelve promotions is never too hard" {
 
   cart = one_of_each(3, _ => 5_000_000, at => at)
   expect (receipt_alone(rules, cart) is not none) == (count == 12)
+}
+
+// The order of splits and the price of each job decide which carts are refused. These counts are
+// just what the search takes today, so that neither can change by accident.
+test "a cart takes the same work as it always has" {
+  singles = one_of_each(14, at => 149 + 20 * at, at => at % 3)
+  fours = Cart { lines: singles.lines.map(line => Line { ..line, quantity: 4 }) }
+  fixed_price = promotion("set", :mix_for_price(MixForPrice { units: 1, price: 99 }))
+  (promotions, cart, work) = each(
+    (deals(14, first: 1, second: 2) + sales, singles, 62_254),
+    (deals(9, first: 10, second: 30) + [fixed_price], fours, 727_068),
+    (mixed_deals.store(:both), fours, 50_139),
+  )
+
+  expect rules_with_limit(work, classes, promotions).price(cart) succeeds
+  expect rules_with_limit(work - 1, classes, promotions).price(cart) fails CartError.too_hard
 }
