@@ -8,6 +8,7 @@ import ./engine/combinable { Combinable }
 import ./engine/drafts { Page }
 import ./engine/eligibility { Conditions }
 import ./engine/pages { PageBits }
+import ./engine/routes
 import ./shortcut/layout { Layout }
 import ./shortcut/pricer { Store }
 
@@ -59,7 +60,7 @@ pub fn Rules.price(self, cart: Cart) -> Receipt fails CartError {
   claim if fails reason { @refuses(cart, reason) }
   claim if succeeds { adds_up(cart, result.totals, result.lines) }
 
-  pages.price_cart(self, cart)
+  routes.price_cart(self, cart)
 }
 
 // Prices a batch of carts, on all cores. If any is refused, it fails with the first of those.

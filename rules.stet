@@ -216,7 +216,8 @@ pub spec fn Rules.refuses(self, cart: Cart, reason: CartError) -> Bool {
       class >= @tax_classes.size and cart.lines.any(line => line.tax_class == class)
     :too_large =>
       cart.list_cost() > cart_limit or cart.lines.sum(line => line.quantity) > cart_limit
-    :too_hard => @can_price(cart) and pages.settle_alone(self, cart) is none
+    :too_hard =>
+      @can_price(cart) and routes.route_of(self, cart, @conditions.met_by(cart)) is :too_hard
   }
 }
 

@@ -39,7 +39,14 @@ pub fn Conditions.new(promotions: [Promotion]) -> Conditions {
   Conditions { rows }
 }
 
-// Appends the positions of the promotions that a cart qualifies for, in order.
+// Returns the positions of the promotions that a cart qualifies for, in order.
+pub fn Conditions.met_by(self, cart: Cart) -> List<Size> {
+  var found = List<Size>()
+  @find_met(cart, edit found)
+  found
+}
+
+// Appends those positions to a list, which a loop over carts can reuse.
 pub simd fn Conditions.find_met(self, cart: Cart, edit found: List<Size>) {
   for at, conditions in @rows {
     var met = mask(k => (cart.tags & conditions.cart_tags[k]) == conditions.cart_tags[k])

@@ -45,9 +45,7 @@ pub fn needs_split(rules: Rules, promotions: [Size]) -> Bool {
 
 // Returns the promotions of a valid cart's cheapest offer, or none if that isn't settled within the
 // limit on work. It starts afresh for each cart, so no other can make a difference.
-pub fn best_offer(rules: Rules, cart: Cart) -> List<Size>? {
-  var qualified = List<Size>()
-  rules.conditions.find_met(cart, edit qualified)
+pub fn best_offer(rules: Rules, cart: Cart, qualified: [Size]) -> List<Size>? {
   var splitter = Splitter.new(rules, cart, without_twins(rules, cart, qualified))
   var waiting: List<Shortlist> = [splitter.everything()]
   while waiting.pop() is some(shortlist) {

@@ -4,11 +4,15 @@ import ../tests/builders { added, one_of_each, promotion, rival_deals, rules_wit
 import ../tests/plain
 import ../tests/shops { Scale, Shop }
 
+fn split_offer(rules: Rules, cart: Cart) -> List<Size>? {
+  best_offer(rules, cart, rules.conditions.met_by(cart))
+}
+
 // These carts have few enough offers for the plain version, so the package wouldn't split them.
 fn expect_same_as_plain(shop: Shop) {
   rules = Rules.new(shop.classes, shop.promotions)
   for cart in shop.carts {
-    expect best_offer(rules, cart)
+    expect split_offer(rules, cart)
       == plain.price(shop.classes, shop.promotions, cart).offer.map(saving => saving.promotion)
   }
 }
@@ -48,9 +52,9 @@ test "a cart that's short of work gets no offer, and never a dearer one" (seed: 
   shop = shops.close_shop(seed, carts: 1, max_lines: 6)
   cart = shop.carts[0]
   var rules = rules_with_limit(0, shop.classes, shop.promotions)
-  expect best_offer(rules, cart) is none
-  while best_offer(rules, cart) is none { rules.max_work += 100 + rules.max_work / 10 }
-  expect best_offer(rules, cart)
+  expect split_offer(rules, cart) is none
+  while split_offer(rules, cart) is none { rules.max_work += 100 + rules.max_work / 10 }
+  expect split_offer(rules, cart)
     == plain.price(shop.classes, shop.promotions, cart).offer.map(saving => saving.promotion)
 }
 
@@ -106,7 +110,7 @@ test "a rival that takes as much off is kept, if it takes that from other lines"
     ],
   }
 
-  expect best_offer(rules, cart) == [1]
+  expect split_offer(rules, cart) == [1]
 }
 
 test "a promotion that's like an earlier one is kept wherever it could do better" (
@@ -140,7 +144,7 @@ fn offer_with_pairs(deal: Discount, sale: Discount) -> List<Size>? {
   }
 
   rules = Rules.new([added(10 * percent)], pairs + [promotion("sale", sale)])
-  best_offer(rules, one_of_each(30, _ => 999, _ => 0))
+  split_offer(rules, one_of_each(30, _ => 999, _ => 0))
 }
 
 test "deals that take nothing off aren't split on" {

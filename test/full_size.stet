@@ -1,11 +1,11 @@
 // Runs the package at sizes that are too slow for the ordinary tests, with real threads.
 
-import pricing { Cart, Rules }
 import random
 import ../bench/orders
 import ../bench/supermarket { MultiBuys }
-import ../engine/pages
+import ../engine/routes
 import ../engine/shortlists
+import ../pricing { Cart, Rules }
 import ../tests/plain
 import ../tests/shops { Scale }
 
@@ -26,11 +26,11 @@ fn compare(rules: Rules, carts: [Cart], stride: Int = 1) {
 fn compare_with_search(rules: Rules, carts: [Cart], stride: Int) {
   receipts = rules.price_all(carts)
   sample = List<Size>.filled_by(carts.size / stride, at => at * stride)
-  searched = pages.price_by_search(rules, carts, sample)
+  searched = routes.price_declined(rules, carts, sample)
   for (cart, place) in searched.carts {
     if receipts.receipt(cart) != searched.page.receipt(place) { fail Mismatch { cart } }
 
-    offer = shortlists.best_offer(rules, carts[cart])
+    offer = shortlists.best_offer(rules, carts[cart], rules.conditions.met_by(carts[cart]))
     if offer != receipts.offer(cart).map(saving => saving.promotion) { fail Mismatch { cart } }
   }
 }

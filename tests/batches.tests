@@ -5,6 +5,7 @@ import pricing {
 }
 import random
 import ../engine/pages { sheet_size }
+import ../engine/routes
 import ./builders { added, line }
 import ./plain
 import ./shops { Scale, Shop }
@@ -15,7 +16,7 @@ fn expect_same_as_plain(shop: Shop) {
   expect receipts.size == shop.carts.size
 
   // The search is also tried on the carts that the shortcut took.
-  searched = pages.price_by_search(rules, shop.carts, List<Size>.filled_by(receipts.size, at => at))
+  searched = routes.price_declined(rules, shop.carts, List<Size>.filled_by(receipts.size, at => at))
   for at, cart in shop.carts {
     expected = plain.price(shop.classes, shop.promotions, cart)
     expect receipts.receipt(at) == expected
