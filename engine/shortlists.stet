@@ -7,16 +7,13 @@
 // A promotion is ready if it can't follow any other of the shortlist's on its lines, as with most
 // deals. What it would take off is then known to the cent, so the floor loses nothing on it, and
 // can tell it from a rival that's only a few cents smaller.
-//
-// A deal before a fixed price saves nothing itself, but moves some of that price to the other
-// lines, whose tax may be lower. So there the floor also counts on a deal that a split keeps. Other
-// carts have no need of that, and a change in the order of their splits could get some refused.
 
 import ../pricing { Cart, Rules }
 import ./block { LineRow }
 import ./candidates { Candidate, Cut, Cutter }
 import ./floor { Floor }
 import ./lanes { Mask, Row, width }
+import ./splits { Split, SplitRow, Tactic, splits_per_row }
 import ./taxes { Taxes }
 import ./twins { without_twins }
 import ./work { Allowance, OutOfWork }
@@ -95,6 +92,35 @@ fn Shortlist.drop(edit self, promotion: Size) {
   @entries.retain(entry => entry.promotion != promotion)
 }
 
+// Keeps or drops the promotion of each split that has a half which costs more than the best so far.
+// Returns the splits that are still open, or none if that leaves no offer.
+fn Shortlist.narrow(edit self, splits: [Split], best_total: F64, rules: Rules) -> List<Split>? {
+  var open = List<Split>()
+  for split in splits {
+    @least = max(@least, min(split.kept, split.dropped))
+    if split.dropped > best_total {
+      if not @has(split.promotion) { return none }
+      @keep(split.promotion, rules)
+    } else if split.kept > best_total {
+      @drop(split.promotion)
+    } else {
+      open.push(split)
+    }
+  }
+
+  open.retain(split => @has(split.promotion))
+  open
+}
+
+// Returns the two sides of a split, with the more hopeful one last.
+fn Shortlist.halves(take self, split: Split, rules: Rules) -> List<Shortlist> {
+  var kept = Shortlist { ..self, least: max(@least, split.kept) }
+  var dropped = Shortlist { ..self, least: max(@least, split.dropped) }
+  kept.keep(split.promotion, rules)
+  dropped.drop(split.promotion)
+  if split.dropped < split.kept { [kept, dropped] } else { [dropped, kept] }
+}
+
 fn Shortlist.may_beat(self, best: Offer, rules: Rules) -> Bool {
   if @least != best.total { return @least < best.total }
 
@@ -120,15 +146,12 @@ data Bid { entry: Entry, first_line: Size, cut: Cut }
 // A shortlist's entries, by whether they're ready.
 data Turns { ready: List<Bid> = [], later: List<Entry> = [] }
 
-// The floors under a shortlist's offers that have a promotion, and under those that don't.
-data Split { promotion: Size, kept: F64, dropped: F64 }
-
 // The working memory for one cart. It's in every lane, and each lane has half of a split.
 type Splitter {
   lines: List<LineRow>,
   taxes: Taxes,
   candidates: List<Candidate>,
-  has_set_price: Bool,  // Some candidate sells its sets at a fixed price.
+  tactic: Tactic,
   work: Allowance,
   best: Offer = Offer { total: F64.infinity(), promotions: [] },
   cutter: Cutter = Cutter.new(),
@@ -142,8 +165,8 @@ fn Splitter.new(rules: Rules, cart: Cart, promotions: [Size]) -> Splitter {
   block.load(edit lines, [cart], [0; width])
   taxes.load(lines, rules.tax_classes)
   found = promotions.map(at => Candidate.new(at, rules.promotions[at], cart.lines))
-  has_set_price = promotions.any(at => rules.promotions[at].discount is :mix_for_price(_))
-  Splitter { lines, taxes, candidates: found, has_set_price, work: Allowance.new(rules.max_work) }
+  tactic = Tactic.for_candidates(rules, promotions)
+  Splitter { lines, taxes, candidates: found, tactic, work: Allowance.new(rules.max_work) }
 }
 
 fn Splitter.everything(self) -> Shortlist {
@@ -169,34 +192,9 @@ fn Splitter.split(edit self, rules: Rules, take shortlist: Shortlist) -> List<Sh
   splits = @splits_of(rules, shortlist, turns)
   if splits.size >= min_splits_to_guess { @guess(rules, shortlist, splits) }
 
-  // A split with a half that can't win settles its promotion.
-  var open = List<Split>()
-  for split in splits {
-    shortlist.least = max(shortlist.least, min(split.kept, split.dropped))
-    if split.dropped > @best.total {
-      if not shortlist.has(split.promotion) { return [] }
-      shortlist.keep(split.promotion, rules)
-    } else if split.kept > @best.total {
-      shortlist.drop(split.promotion)
-    } else {
-      open.push(split)
-    }
-  }
-
-  // The best split raises the floor most. In a tie it keeps the most hopeful promotion, and then
-  // the earliest, to come to a good offer soon. Before a fixed price, keeping a deal raises the
-  // floor by so little that most splits tie, so the one that costs most to drop goes first.
-  open.retain(split => shortlist.has(split.promotion))
-  best_split = open.min_by(split => {
-    (-min(split.kept, split.dropped), split.kept, if @has_set_price { -split.dropped } else { 0.0 })
-  })
-
-  chosen = best_split else return [shortlist]
-  var kept = Shortlist { ..shortlist, least: max(shortlist.least, chosen.kept) }
-  var dropped = Shortlist { ..shortlist, least: max(shortlist.least, chosen.dropped) }
-  kept.keep(chosen.promotion, rules)
-  dropped.drop(chosen.promotion)
-  if chosen.dropped < chosen.kept { [kept, dropped] } else { [dropped, kept] }
+  open = shortlist.narrow(splits, @best.total, rules) else return []
+  chosen = @tactic.best_of(open) else return [shortlist]
+  shortlist.halves(chosen, rules)
 }
 
 // Applies each sure entry that's ready, and removes any that's ready but takes nothing off, or only
@@ -292,31 +290,28 @@ fn Splitter.splits_of(
   }
 
   var splits = List<Split>(), addable = List.filled(@candidates.size, Mask(0))
-  unsure = shortlist.entries.filter(entry => not entry.is_sure)
+  unsure = shortlist.entries.filter_map(entry => if entry.is_sure { none } else { entry.promotion })
   cut_lines = turns.ready.sum(bid => bid.cut.left.size)
   mixes = turns.later.count(entry => @candidates[entry.slot].discount.mixed != 0)
   members = turns.later.sum(entry => @candidates[entry.slot].discount.member_count())
-  for group in unsure.chunks(width / 2) {
+  for promotions in unsure.chunks(splits_per_row) {
     @work.pay_for_floor(@lines.size, shortlist.entries.size, cut_lines, turns.later.size)
     @work.pay_for_mixes(@lines.size, turns.later.size, mixes, members)
     @work.pay_for_total(@lines.size, @taxes.class_count())
-    for entry in shortlist.entries { addable[entry.slot] = lanes_with(entry, group, rules) }
-    least = @floors_of(turns, addable, group)
-    for at, entry in group {
-      splits.push(Split {
-        promotion: entry.promotion,
-        kept: least[2 * at],
-        dropped: least[2 * at + 1],
-      })
+
+    row = SplitRow { promotions }
+    for entry in shortlist.entries {
+      addable[entry.slot] = row.lanes_open_to(entry.promotion, rules)
     }
+
+    row.copy_splits(@floors_of(turns, addable, row), edit splits)
   }
 
   splits
 }
 
-// Returns the floor under each lane's offers. `addable` has the lanes that may have each slot, and
-// `group` has the entry that each pair of lanes is split on.
-simd fn Splitter.floors_of(edit self, turns: Turns, addable: [Mask], group: [Entry]) -> Row {
+// Returns the floor under each lane's offers. `addable` has the lanes that may have each slot.
+simd fn Splitter.floors_of(edit self, turns: Turns, addable: [Mask], row: SplitRow) -> Row {
   @floor.reset(@left)
 
   // An offer has at most one of the bids on a line, and so at most one of those that start on it.
@@ -325,8 +320,8 @@ simd fn Splitter.floors_of(edit self, turns: Turns, addable: [Mask], group: [Ent
     for bid in rivals {
       slot = bid.entry.slot
       @floor.allow_for_cut(bid.cut, addable[slot], @candidates[slot].covered, sum)
-      if @has_set_price and group.find_where(entry => entry.slot == slot) is some(at) {
-        @floor.count_on(bid.cut, Mask(1) << (2 * at), @candidates[slot].covered)
+      if @tactic.lane_counting_on(bid.entry.promotion, row) is some(lane) {
+        @floor.count_on(bid.cut, lane, @candidates[slot].covered)
       }
     }
   }
@@ -337,22 +332,4 @@ simd fn Splitter.floors_of(edit self, turns: Turns, addable: [Mask], group: [Ent
   }
 
   @floor.total(@lines, @taxes)
-}
-
-// Returns the lanes that still have an entry, where each pair of them is split on one of a group.
-fn lanes_with(entry: Entry, group: [Entry], rules: Rules) -> Mask {
-  var found: Mask = 0
-  for at, other in group {
-    pair: Mask = if other.slot == entry.slot {
-      0b01
-    } else if other.combines_with(entry, rules) {
-      0b11
-    } else {
-      0b10
-    }
-
-    found |= pair << (2 * at)
-  }
-
-  found
 }
