@@ -137,18 +137,9 @@ pub simd fn DiscountRow.apply(
   amount
 }
 
-// Works out the least that `apply` could leave on each line, if each has from `low` to `high`.
-//
-// From larger weights `apply` takes no larger a fraction than this does, apart from the half cent
-// that it may round up, which the extra cent here covers. And a line that starts higher can't end
-// lower, since each cent on it adds at most a cent to its share.
-//
-// A mix and match can take a larger fraction from larger weights, and more off one line because of
-// what's left on another. So this spreads its amount at `high` over its weights at `low`.
-//
-// Sets with a price take all of their weights but that price, which is the largest fraction at
-// `high`. Unless a cap gets in the way, this takes just that fraction, and so leaves each line its
-// share of the price.
+// Works out the least that `apply` could leave on each line, if each has from `low` to `high`. It
+// takes the largest fraction that `apply` could from each line's lowest weight. A line that starts
+// higher can't end lower, since each cent on it adds at most a cent to its share.
 pub inline fn DiscountRow.least_left(
   self,
   lines: [LineRow],
@@ -159,19 +150,31 @@ pub inline fn DiscountRow.least_left(
   require low.size == lines.size, high.size == lines.size, after.size == lines.size
 
   whole = @weigh(lines, low, edit after)
-  basis = @basis(whole, lines, high)
-  rounded = @uncapped(basis)
-  most = lanes.lesser(row(k => rounded[k] + 1.0), lanes.lesser(whole, @cap))
-  at_price = lanes.mask(k => (@cost_of_sets[k] > 0.0) & (rounded[k] <= @cap[k]))
-  fraction = Fraction.new(
-    lanes.choose(at_price, rounded, most),
+  fraction = @largest_fraction(whole, @basis(whole, lines, high))
+  for at, left in low {
+    share = fraction.rounded_up(after[at])
+    after[at] = row(k => left[k] - share[k])
+  }
+}
+
+// Returns the most of its weight that `apply` could take from a line. `whole` is the sum of the
+// lowest weights. So is `basis`, except for a mix and match, which can take more off one line
+// because of what's left on another, and so has its highest basis.
+inline fn DiscountRow.largest_fraction(self, whole: Row, basis: Row) -> Fraction {
+  amount = @uncapped(basis)
+
+  // From larger weights, `apply` takes no larger a fraction than this amount is of the whole.
+  // That's apart from the half cent that it may round up, which the extra cent covers.
+  most = lanes.lesser(row(k => amount[k] + 1.0), lanes.lesser(whole, @cap))
+
+  // Sets with a price take all of their weights but that price, so their fraction is largest at the
+  // highest basis. Unless a cap gets in the way, that closer bound leaves each line its share of
+  // the price.
+  at_price = lanes.mask(k => (@cost_of_sets[k] > 0.0) & (amount[k] <= @cap[k]))
+  Fraction.new(
+    lanes.choose(at_price, amount, most),
     lanes.at_least_one(lanes.choose(at_price, basis, whole)),
   )
-
-  for at, left in low {
-    (share, loss) = fraction.divide(after[at])
-    after[at] = row(k => left[k] - share[k] - if loss[k] > 0.0 { 1.0 } else { 0.0 })
-  }
 }
 
 // Works out the least that `apply` could leave on all the lines together, if each has from `low` to

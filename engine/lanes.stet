@@ -91,3 +91,9 @@ pub inline fn Fraction.rounded(self, amount: Row) -> Row {
   (quotient, rest) = @divide(amount)
   row(k => if rest[k] + rest[k] >= @denominator[k] { quotient[k] + 1.0 } else { quotient[k] })
 }
+
+// Returns this fraction of an amount, rounded up.
+pub inline fn Fraction.rounded_up(self, amount: Row) -> Row {
+  (quotient, rest) = @divide(amount)
+  row(k => if rest[k] > 0.0 { quotient[k] + 1.0 } else { quotient[k] })
+}
