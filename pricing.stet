@@ -12,7 +12,7 @@ import ./engine/routes
 import ./shortcut/layout { Layout }
 import ./shortcut/pricer { Store }
 
-part rules, receipts, refunds
+part rules, receipts, refunds, proofs/refunds
 
 // An amount of money, in the smallest unit of its currency.
 pub type Cents = Int where it >= 0
