@@ -104,33 +104,27 @@ pub fn Returns.is_complete(self) -> Bool {
 // Takes back the next units of a line, and returns what to pay for them. That brings its refunds
 // up to the returned units' share of what checkout or its last credit left on it.
 pub fn Returns.refund(edit self, line: Int, units: Int = 1) -> Refund fails ReturnError {
+  // It's refused just when there's a reason, gives the first, and then changes nothing.
   claim succeeds == ((old self).return_error(line, units) is none)
-  claim if fails reason { (old self).return_error(line, units) == reason }
-  claim if fails { identical(self, old self) }
-  claim if succeeds { @refunded == old @refunded + result.amount }
-  claim if succeeds { @tax_refunded() == (old self).tax_refunded() + result.tax }
-  claim if succeeds { result.tax <= result.amount }
-  claim if succeeds and (old self).units_left(line) is some(left) {
-    @units_left(line) == left - units
-      and (old self).lines[line].lot.is_worth(left, units, result)
-      and (@is_credited(line) or @order()[line].lot().is_worth(left, units, result))
+  claim if fails reason {
+    (old self).return_error(line, units) == reason and identical(self, old self)
   }
 
-  claim if succeeds { @lines[line].lot == (old self).lines[line].lot }
-  claim if succeeds { @has_paid_out(old self, line, result) }
-  claim every other: Int { other == line or @has_same_line(old self, other) }
-  claim @is_credited(line) == (old self).is_credited(line)
-  claim @order() == (old self).order()
-  claim @paid() == (old self).paid() and @tax_paid() == (old self).tax_paid()
+  // It takes back the units, and pays what they're worth.
+  claim if succeeds { @has_taken_back(old self, line, units, result) }
+
+  // The line and the order record just what it paid.
+  claim if succeeds { @has_recorded(old self, line, result) }
+
+  // It leaves the rest of the order alone, and doesn't count as a credit.
+  claim @has_same_rest(old self, line) and @is_credited(line) == (old self).is_credited(line)
 
   ReturnLine { lot, returned, .. } = @lines.get(line) else fail :no_such_line
   if units < 1 { fail :too_few_units }
   if units > lot.units - returned { fail :too_many_units }
 
   proof units_between(lot, returned, returned + units)
-  proof totals_rise(lot, 0, returned + units)
-  proof totals_rise(lot, returned + units, lot.units)
-  proof totals_at_ends(lot)
+  proof totals_fit_lot(lot, returned + units)
   refund = lot.refund_for(returned, returned + units)
   prove @refunded + refund.amount <= @paid()
   @lines[line].returned += units
@@ -153,35 +147,43 @@ CreditError is Shown {
 // Gives back `amount` cents, tax included, on a line whose units the customer keeps. If those are
 // returned later, they refund that much less between them.
 pub fn Returns.credit(edit self, line: Int, amount: Int) -> Refund fails CreditError {
+  // It's refused just when there's a reason, gives the first, and then changes nothing.
   claim succeeds == ((old self).credit_error(line, amount) is none)
-  claim if fails reason { (old self).credit_error(line, amount) == reason }
-  claim if fails { identical(self, old self) }
-  claim if succeeds {
-    result.amount == amount and @refunded == old @refunded + amount
+  claim if fails reason {
+    (old self).credit_error(line, amount) == reason and identical(self, old self)
   }
 
-  claim if succeeds { @tax_refunded() == (old self).tax_refunded() + result.tax }
-  claim if succeeds { result.tax <= result.amount }
-  claim if succeeds { (old self).lines[line].has_right_tax(result) }
-  claim if succeeds { @lines[line].returned == 0 }  // Later returns are counted afresh.
-  claim if succeeds { @has_paid_out(old self, line, result) }
-  claim every other: Int { other == line or @has_same_line(old self, other) }
+  // It pays the amount asked for, with the right tax in it.
+  claim if succeeds {
+    result.amount == amount and (old self).lines[line].has_right_tax(result)
+  }
+
+  // The line and the order record just what it paid, and later returns are counted afresh.
+  claim if succeeds {
+    @has_recorded(old self, line, result) and @lines[line].returned == 0
+  }
+
+  // It leaves the rest of the order alone, and takes back no unit.
+  claim @has_same_rest(old self, line)
   claim @units_left(line) == (old self).units_left(line)
-  claim @is_complete() == (old self).is_complete()
-  claim @order() == (old self).order()
-  claim @paid() == (old self).paid() and @tax_paid() == (old self).tax_paid()
+    and @is_complete() == (old self).is_complete()
 
   ReturnLine { priced, lot, returned, .. } = @lines.get(line) else fail :no_such_line
   if amount < 1 { fail :too_small }
-  left = lot.refund_for(returned, lot.units)
-  if amount > left.amount { fail :too_large }
+  refundable = lot.refund_for(returned, lot.units)
+  if amount > refundable.amount { fail :too_large }
 
   // Each share is rounded, so several could give back more tax than was paid, or leave more tax on
   // the line than there's money to return it in.
   share = amount.mul_div(priced.tax, priced.paid, :half_up) else never
-  tax = share.clamp(left.tax - (left.amount - amount), left.tax)
+  tax = share.clamp(refundable.tax - (refundable.amount - amount), refundable.tax)
 
-  rest = Lot { units: lot.units - returned, amount: left.amount - amount, tax: left.tax - tax }
+  rest = Lot {
+    units: lot.units - returned,
+    amount: refundable.amount - amount,
+    tax: refundable.tax - tax,
+  }
+
   @lines[line] = ReturnLine { priced, lot: rest, is_credited: proof_only(true) }
   @refunded += amount
   Refund { amount, tax }

@@ -17,9 +17,9 @@ spec fn Lot.tax_for(self, count: Int) -> Int {
 spec fn Lot.unit_amount(self, unit: Int) -> Int { @amount_for(unit + 1) - @amount_for(unit) }
 spec fn Lot.unit_tax(self, unit: Int) -> Int { @tax_for(unit + 1) - @tax_for(unit) }
 
-// The next `units` of the last `left` units of a lot come to this refund.
-spec fn Lot.is_worth(self, left: Int, units: Int, refund: Refund) -> Bool {
-  next = range_list(@units - left, @units - left + units)
+// When a lot has `units_left`, its next `units` come to this refund.
+spec fn Lot.is_worth(self, units_left: Int, units: Int, refund: Refund) -> Bool {
+  next = range_list(@units - units_left, @units - units_left + units)
   refund.amount == next.sum(unit => @unit_amount(unit))
     and refund.tax == next.sum(unit => @unit_tax(unit))
 }
@@ -42,6 +42,17 @@ proof fn units_between(lot: Lot, from: Int, to: Int) {
   claim range_list(from, to).sum(unit => lot.unit_tax(unit)) == lot.tax_for(to) - lot.tax_for(from)
 
   if to > from { units_between(lot, from, to - 1) }
+}
+
+// However many units are back, what they refund and what they leave are both sound amounts.
+proof fn totals_fit_lot(lot: Lot, count: Int) {
+  require 0 <= count <= lot.units
+  claim 0 <= lot.tax_for(count) <= lot.amount_for(count)
+  claim 0 <= lot.tax - lot.tax_for(count) <= lot.amount - lot.amount_for(count)
+
+  totals_rise(lot, 0, count)
+  totals_rise(lot, count, lot.units)
+  totals_at_ends(lot)
 }
 
 // What an order has had back
@@ -72,14 +83,30 @@ pub spec fn Returns.tax_refunded(self) -> Int { @lines.sum(line => line.tax_refu
 
 // The first reason to refuse a return, if there's any.
 pub spec fn Returns.return_error(self, line: Int, units: Int) -> ReturnError? {
-  left = @units_left(line) else return :no_such_line
-  if units < 1 { :too_few_units } else if units > left { :too_many_units } else { none }
+  units_left = @units_left(line) else return :no_such_line
+  if units < 1 { :too_few_units } else if units > units_left { :too_many_units } else { none }
+}
+
+// The line has that many fewer units of the same lot, and the refund is what they're worth. Unless
+// the line has had a credit, that's also what they were worth at checkout.
+pub spec fn Returns.has_taken_back(
+  self,
+  before: Returns,
+  line: Int,
+  units: Int,
+  refund: Refund,
+) -> Bool {
+  before.units_left(line) is some(units_left)
+    and @units_left(line) == units_left - units
+    and @lines[line].lot == before.lines[line].lot
+    and before.lines[line].lot.is_worth(units_left, units, refund)
+    and (@is_credited(line) or @order()[line].lot().is_worth(units_left, units, refund))
 }
 
 // The first reason to refuse a credit, if there's any.
 pub spec fn Returns.credit_error(self, line: Int, amount: Int) -> CreditError? {
-  left = @amount_left(line) else return :no_such_line
-  if amount < 1 { :too_small } else if amount > left { :too_large } else { none }
+  amount_left = @amount_left(line) else return :no_such_line
+  if amount < 1 { :too_small } else if amount > amount_left { :too_large } else { none }
 }
 
 // The tax is the line's proportion to the nearest cent, with a half going up. It's only less if
@@ -91,12 +118,29 @@ spec fn ReturnLine.has_right_tax(self, credit: Refund) -> Bool {
     and (excess <= @priced.paid or credit.amount - credit.tax == @amount_left() - @tax_left())
 }
 
+// The order's totals have gone up by a refund, whose tax is part of it, and the line has paid it
+// out.
+pub spec fn Returns.has_recorded(self, before: Returns, line: Int, refund: Refund) -> Bool {
+  refund.tax <= refund.amount
+    and @refunded == before.refunded + refund.amount
+    and @tax_refunded() == before.tax_refunded() + refund.tax
+    and @has_paid_out(before, line, refund)
+}
+
 // What's left on the line has gone down by just this refund.
 pub spec fn Returns.has_paid_out(self, before: Returns, line: Int, refund: Refund) -> Bool {
   @amount_left(line) is some(amount)
     and before.amount_left(line) == amount + refund.amount
     and @tax_left(line) is some(tax)
     and before.tax_left(line) == tax + refund.tax
+}
+
+// What was bought and paid is the same, and so is every line but this one.
+pub spec fn Returns.has_same_rest(self, before: Returns, line: Int) -> Bool {
+  @order() == before.order()
+    and @paid() == before.paid()
+    and @tax_paid() == before.tax_paid()
+    and every other: Int { other == line or @has_same_line(before, other) }
 }
 
 pub spec fn Returns.has_same_line(self, before: Returns, line: Int) -> Bool {
