@@ -1,6 +1,7 @@
 // Up to sixteen carts side by side, with a cart in each lane and a row for each line.
 
 import ../pricing { Cart, Cents, Line }
+import ./cart_tags { CartTags, TagRow }
 import ./layout { Department }
 import ./rows {
   Lane, Mask, Row, Words, amount_bits, amount_mask, line_bits, max_lines, row, unreachable, width,
@@ -61,8 +62,7 @@ pub data Block {
   size: Int where 0 <= it <= max_lines = 0,
   subtotals: [Cents; width] = [0; width],
   line_counts: Words = zero_words,
-  low_tags: Words = zero_words,
-  high_tags: Words = zero_words,
+  tags: TagRow = TagRow.new(),
 }
 
 // Replaces the block with the carts at these positions. Returns the lanes that could be loaded.
@@ -137,8 +137,7 @@ pub inline fn Block.load(
   }
 
   @line_counts[k] = u32(cart.lines.size)
-  @low_tags[k] = u32(cart.tags & 0xffff_ffff)
-  @high_tags[k] = u32(cart.tags >> 32)
+  @tags.set(k, CartTags.of(cart.tags))
 
   edit packed = @lines[..cart.lines.size]
   var foreign: u64 = 0, subtotal = 0
@@ -165,7 +164,6 @@ pub inline fn Block.load(
   foreign == 0
 }
 
-// Tests whether a lane's cart has all of some tags, which are given in two halves.
-pub inline fn Block.has_tags(self, k: Lane, low: u32, high: u32) -> Bool {
-  ((low & ~@low_tags[k]) | (high & ~@high_tags[k])) == 0
+pub inline fn Block.has_tags(self, k: Lane, wanted: CartTags) -> Bool {
+  @tags.get(k).has_all(wanted)
 }

@@ -6,6 +6,8 @@
 import ../engine/sets { Mix }
 import ../pricing { Promotion, percent }
 import ./block { Block, no_department }
+import ./cart_tags { CartTags, TagColumn }
+import ./columns { Column }
 import ./layout { Department, max_rivals }
 import ./mixes { Member, Sets, Terms, no_sets }
 import ./rows {
@@ -17,33 +19,11 @@ import ./sorting { Pair }
 
 const whole_rate = F32(100 * percent)
 
-// A value for each department, in halves that one shuffle can read.
-type Column<T: Plain> { halves: [[T; 32]; 2] }
-
-fn Column.filled(value: T) -> Column<T> { Column { halves: [[value; 32]; 2] } }
-
-fn Column.set(edit self, department: Int, value: T) {
-  @halves[department / 32][department % 32] = value
-}
-
-// A line in no department reads the first one's value, which the caller has to ignore.
-inline fn Column.get(self, department: Words) -> [T; width] {
-  var low = [@halves[0][0]; width], high = copy low
-  for k in 0..width { low[k] = @halves[0][Int(department[k] & 31)] }
-  for k in 0..width { high[k] = @halves[1][Int(department[k] & 31)] }
-  for k in 0..width {
-    low[k] = if (department[k] & 32) != 0 { high[k] } else { low[k] }
-  }
-
-  low
-}
-
 // One rival from each department, in the formula of engine/discounts.stet. A department that has
 // none has a cap of 0.
 type Rivals {
   label: Column<u32> = Column.filled(0),
-  low_tags: Column<u32> = Column.filled(0),
-  high_tags: Column<u32> = Column.filled(0),
+  needed_tags: TagColumn = TagColumn.new(),
   min_spend: Column<F32> = Column.filled(0.0),
   min_units: Column<F32> = Column.filled(0.0),
   rate: Column<F32> = Column.filled(whole_rate),
@@ -62,16 +42,13 @@ type Rivals {
   has_mixes: Bool = false,
 
   // The cart tags that all of them need.
-  shared_low_tags: Words = sorting.last_words,
-  shared_high_tags: Words = sorting.last_words,
+  shared_tags: u64 = ~u64(0),
 }
 
 fn Rivals.set(edit self, department: Int, position: Size, deal: Promotion) {
   @label.set(department, packed.label(position))
-  @low_tags.set(department, u32(deal.cart_tags & 0xffff_ffff))
-  @high_tags.set(department, u32(deal.cart_tags >> 32))
-  @shared_low_tags = words(k => @shared_low_tags[k] & u32(deal.cart_tags & 0xffff_ffff))
-  @shared_high_tags = words(k => @shared_high_tags[k] & u32(deal.cart_tags >> 32))
+  @needed_tags.set(department, CartTags.of(deal.cart_tags))
+  @shared_tags &= deal.cart_tags
   @min_spend.set(department, threshold(deal.min_spend))
   @min_units.set(department, F32(deal.min_units))
 
@@ -187,7 +164,8 @@ pub simd fn Deals.choose(edit self, deals: DealTable, carts: Block) {
   @choices.clear()
   rows.grow(edit @choices, size, Choice {})
   last_open = deals.rivals.find_last_where(rivals => {
-    rows.mask(k => carts.has_tags(k, rivals.shared_low_tags[k], rivals.shared_high_tags[k])) != 0
+    needed_tags = CartTags.of(rivals.shared_tags)
+    rows.mask(k => carts.has_tags(k, needed_tags)) != 0
   })
 
   @rival_count = (last_open else -1) + 1
@@ -249,12 +227,11 @@ inline fn Rivals.bid(
     capped = rows.lesser(uncapped, @cap.get(department))
     min_spend = @min_spend.get(department)
     min_units = @min_units.get(department)
-    low_tags = @low_tags.get(department)
-    high_tags = @high_tags.get(department)
+    needed_tags = @needed_tags.get(department)
     amount = row(k => {
       qualifies = (spend[k] >= min_spend[k])
         & (units[k] >= min_units[k])
-        & carts.has_tags(k, low_tags[k], high_tags[k])
+        & carts.has_tags(k, needed_tags.get(k))
       if qualifies & (department[k] != next[k]) { capped[k] } else { 0.0 }
     })
 

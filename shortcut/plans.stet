@@ -6,6 +6,7 @@
 
 import ../pricing { Promotion, percent }
 import ./block { Block }
+import ./cart_tags { CartTags }
 import ./layout { Layout }
 import ./rows { Fraction, Row, Words, row, threshold, unreachable, width, words, zero_words, zeros }
 import ./packed
@@ -19,8 +20,7 @@ data Plan {
   depth: Size = 0,  // How many promotions it has.
   end: Size = 0,    // The first plan after it that doesn't extend it.
   label: u32 = 0,
-  low_tags: u32 = 0,
-  high_tags: u32 = 0,
+  needed_tags: CartTags = CartTags.of(0),
   min_spend: F32 = 0.0,
   min_units: F32 = 0.0,
   rate: F32 = 0.0,
@@ -65,8 +65,7 @@ fn adding(position: Size, promotion: Promotion) -> Plan {
   cap = promotion.max_discount else unreachable
   Plan {
     label: packed.label(position),
-    low_tags: u32(promotion.cart_tags & 0xffff_ffff),
-    high_tags: u32(promotion.cart_tags >> 32),
+    needed_tags: CartTags.of(promotion.cart_tags),
     min_spend: F32(promotion.min_spend),
     min_units: F32(promotion.min_units),
     rate: if promotion.discount is :percent_off(rate) { F32(rate) } else { whole_rate },
@@ -140,7 +139,7 @@ pub simd fn Plans.rank(
     markup = row(k => {
       qualifies = (listed.sum[k] >= plan.min_spend)
         & (units[k] >= plan.min_units)
-        & carts.has_tags(k, plan.low_tags, plan.high_tags)
+        & carts.has_tags(k, plan.needed_tags)
       if qualifies { before.markup[k] } else { 0.0 }
     })
 
