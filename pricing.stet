@@ -10,7 +10,7 @@ import ./engine/eligibility { Conditions }
 import ./engine/pages { PageBits }
 import ./engine/routes
 import ./shortcut/layout { Layout }
-import ./shortcut/pricer { Store }
+import ./shortcut/store { Store }
 
 part rules, receipts, refunds, proofs/refunds
 

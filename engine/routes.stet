@@ -14,7 +14,7 @@
 
 import ../pricing { Cart, CartError, InvalidCart, Receipt, Rules, adds_up }
 import ../shortcut/layout { Layout }
-import ../shortcut/pricer { Store }
+import ../shortcut/store { Store }
 import ../shortcut/trials { Trials }
 import ./block_pricer { Tasks }
 import ./drafts { Draft, Searched }

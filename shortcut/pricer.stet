@@ -1,61 +1,20 @@
 // Prices one offer for each cart of a block, to the cent.
 
-import ../engine/eligibility { Conditions }
-import ../pricing { Promotion, TaxClass }
-import ./block { Block, Catalog }
-import ./deals { DealTable, Deals }
-import ./layout { Layout }
+import ./block { Block }
+import ./deals { Deals }
 import ./packed { Packed }
-import ./plans { Bill, PlanTable, Plans, Ranking }
+import ./plans { Bill, Plans, Ranking }
 import ./rows { Mask, Row, Words, amount_mask, mask, row, to_words, words, zero_words, zeros }
 import ./shares { Share }
 import ./sorting { last_word, last_words }
-import ./taxes { Charged, LineRow, Survey, TaxTable }
+import ./store { Store }
+import ./taxes { Charged, LineRow, Survey }
 
 // The most that a cart may cost at list prices with tax. It's far enough below `unreachable` that
 // an estimate can be compared with it.
 pub const max_cost = 4_000_000
 
 claim max_cost + max_cost / 100 < rows.unreachable
-
-// A store's rules, in the form that the shortcut reads.
-pub data Store {
-  catalog: Catalog,
-  taxes: TaxTable,
-  deals: DealTable,
-  plans: PlanTable,
-  irregular: Conditions?,
-  sales: Conditions,
-  late_tags: u64,  // The line tags of the departments that no sale can follow.
-  perk_tags: u64,  // The cart tags that any deal or sale asks for.
-}
-
-pub fn Store.new(classes: [TaxClass], promotions: [Promotion], layout: Layout) -> Store {
-  claim result.catalog.class_count <= classes.size
-
-  var perk_tags: u64 = 0
-  for at in layout.departments.flat_map(department => department.deals) + layout.plans.flatten() {
-    perk_tags |= promotions[at].cart_tags
-  }
-
-  var late_tags: u64 = 0
-  for department in layout.departments {
-    if department.is_late { late_tags |= department.tags }
-  }
-
-  sales = layout.plans.filter(plan => plan.size == 1).map(plan => promotions[plan[0]])
-  irregular = layout.irregular.map(at => promotions[at])
-  Store {
-    catalog: Catalog.new(layout.departments, classes.size),
-    taxes: TaxTable.new(classes.first_items(block.max_classes)),
-    deals: DealTable.new(layout.departments, promotions),
-    plans: PlanTable.new(layout, promotions),
-    irregular: if irregular.is_empty() { none } else { Conditions.new(irregular) },
-    sales: Conditions.new(sales),
-    late_tags,
-    perk_tags,
-  }
-}
 
 // The working memory for a block, which the next block reuses. Its methods are called in order.
 pub data Pricer {

@@ -8,9 +8,10 @@ import ./doubts { Doubt }
 import ./margins { Margins }
 import ./packed { Packed, Place }
 import ./plans { Ranking }
-import ./pricer { Pricer, Store }
+import ./pricer { Pricer }
 import ./queue
 import ./rows { Lane, Mask, for_lanes_in, mask, width }
+import ./store { Store }
 
 // Beyond these a cart goes to the search, which can skip offers. That also bounds the memory that a
 // sheet's losing receipts take up.
@@ -59,7 +60,7 @@ pub fn Trials.price(edit self, store: Store, carts: [Cart]) -> List<Size> {
   @places.clear()
   @places.grow_to(carts.size, none)
 
-  order = queue.arrange(store, carts)
+  order = queue.arrange(carts, store.admit(carts), store.perk_tags)
   var done = 0
   while done < order.size or not @waiting.is_empty() {
     done += @fill_lanes(order[done..])

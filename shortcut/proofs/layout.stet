@@ -3,7 +3,7 @@
 part of layout
 
 // Every offer that the shortcut can put together from it is permitted, and it leaves none out.
-// That's apart from offers with both a sale and a late department's deal, whose carts queue.stet
+// That's apart from offers with both a sale and a late department's deal, whose carts store.stet
 // turns away.
 pub spec fn Layout.is_sound(self, count: Size, pairs: Combinable) -> Bool {
   are_departments(@departments, pairs)
