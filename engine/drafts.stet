@@ -9,11 +9,19 @@ part proofs/drafts
 
 // A cart's entry has its four totals, and then where its lines and its savings end. An entry of
 // zeros comes first, to say where the first cart's start.
+const subtotal_column = 0
+const discount_column = 1
+const tax_column = 2
+const total_column = 3
 const lines_column = 4
 const savings_column = 5
+const column_count = 6
+
+type Entry = [Int; column_count]
+type Entries = NarrowTable<column_count>
 
 pub type Page {
-  entries: NarrowTable<6>,
+  entries: Entries,
   all_lines: List<PricedLine> = [],
   savings: List<Saving> = [],
   pub readonly carts: ProofOnly<List<Cart>> = proof_only([]),  // Those that it has receipts for.
@@ -24,10 +32,10 @@ pub type Page {
 pub inline fn Page.totals(self, cart: Size) -> Totals {
   @entries.prefetch(cart + 32)
   Totals {
-    subtotal: @entries.get(cart + 1, 0),
-    discount: @entries.get(cart + 1, 1),
-    tax: @entries.get(cart + 1, 2),
-    total: @entries.get(cart + 1, 3),
+    subtotal: @entries.get(cart + 1, subtotal_column),
+    discount: @entries.get(cart + 1, discount_column),
+    tax: @entries.get(cart + 1, tax_column),
+    total: @entries.get(cart + 1, total_column),
   }
 }
 
@@ -52,15 +60,22 @@ pub fn Page.receipt(self, cart: Size) -> Receipt {
   Receipt { totals: @totals(cart), offer: @offer(cart), lines: @lines(cart) }
 }
 
-inline fn entry(totals: Totals, lines_end: Size, savings_end: Size) -> [Int; 6] {
-  [totals.subtotal, totals.discount, totals.tax, totals.total, lines_end, savings_end]
+inline fn entry(totals: Totals, lines_end: Size, savings_end: Size) -> Entry {
+  var numbers = [0; column_count]
+  numbers[subtotal_column] = totals.subtotal
+  numbers[discount_column] = totals.discount
+  numbers[tax_column] = totals.tax
+  numbers[total_column] = totals.total
+  numbers[lines_column] = lines_end
+  numbers[savings_column] = savings_end
+  numbers
 }
 
 pub fn Page.new(room: Size) -> Page {
   claim result.carts.is_empty()
 
-  var entries = NarrowTable<6>.with_room(room + 1)
-  entries.push([0; 6])
+  var entries = Entries.with_room(room + 1)
+  entries.push([0; column_count])
   Page { entries }
 }
 

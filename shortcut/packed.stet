@@ -1,7 +1,7 @@
 // Holds the shortcut's receipts as the lanes leave them, until they can be put in the carts' order.
 
 import ../pricing { Cart, Cents, PricedLine, Receipt, Saving, Totals }
-import ./rows { Row, Words, amount_bits, amount_mask, width, words }
+import ./rows { Row, Words, amount_bits, amount_mask, width, words, zero_words }
 import ./sorting { last_word }
 
 // A saving is one word, so that sorting a cart's words gives its offer. This is the part that names
@@ -14,8 +14,15 @@ pub inline fn saving(labels: Words, amounts: Row) -> Words {
   words(k => if amounts[k] > 0.0 { labels[k] | cents[k] } else { last_word })
 }
 
-// The fields of a PricedLine, with each lane's four next to each other.
-type Records = [u32; 4 * width]
+// A record has the fields of a PricedLine, at these offsets.
+const quantity_field = 0
+const discount_field = 1
+const tax_field = 2
+const paid_field = 3
+const record_size = 4
+
+// A record for each lane, one after another.
+type Records = [u32; record_size * width]
 
 // A block has a row of records for each line.
 pub type Packed { records: List<Records> = [], savings: List<Words> = [] }
@@ -29,6 +36,9 @@ pub data Place {
   saving_count: u16 = 0,
   lane: u8 where it < width = 0,
 }
+
+// Where the cart's record starts in each row of them.
+inline fn Place.record_start(self) -> Int { record_size * Int(@lane) }
 
 // Each cart that has a place has its own subtotal and number of lines there.
 pub spec fn are_places_for(places: [Place?], carts: [Cart]) -> Bool {
@@ -52,18 +62,35 @@ pub inline fn Packed.next_place(self) -> Place {
 
 pub inline fn Packed.push_saving(edit self, savings: Words) { @savings.push(savings) }
 
-pub inline fn Packed.push_record(edit self, a: Words, b: Words, c: Words, d: Words) {
-  (ac_low, ac_high) = interleave(a, c)
-  (bd_low, bd_high) = interleave(b, d)
-  (first, second) = interleave(ac_low, bd_low)
-  (third, fourth) = interleave(ac_high, bd_high)
+// Adds the next line of each lane's cart.
+pub inline fn Packed.push_line(
+  edit self,
+  quantity: Words,
+  discount: Words,
+  tax: Words,
+  paid: Words,
+) {
+  var fields = [zero_words; record_size]
+  fields[quantity_field] = quantity
+  fields[discount_field] = discount
+  fields[tax_field] = tax
+  fields[paid_field] = paid
+  @records.push(by_lane(fields))
+}
 
-  var records = [u32(0); 4 * width]
+// Turns a row for each field into a record for each lane, with the fields in the same order.
+inline fn by_lane(fields: [Words; record_size]) -> Records {
+  (even_low, even_high) = interleave(fields[0], fields[2])
+  (odd_low, odd_high) = interleave(fields[1], fields[3])
+  (first, second) = interleave(even_low, odd_low)
+  (third, fourth) = interleave(even_high, odd_high)
+
+  var records = [u32(0); record_size * width]
   for k in 0..width { records[k] = first[k] }
   for k in 0..width { records[width + k] = second[k] }
   for k in 0..width { records[2 * width + k] = third[k] }
   for k in 0..width { records[3 * width + k] = fourth[k] }
-  @records.push(records)
+  records
 }
 
 inline fn interleave(a: Words, b: Words) -> (Words, Words) {
@@ -73,7 +100,7 @@ inline fn interleave(a: Words, b: Words) -> (Words, Words) {
 
 pub fn Packed.total(self, place: Place) -> Cents {
   @records[place.first_record..][..place.line_count].sum(
-    fields => Int(fields[4 * Int(place.lane) + 3])
+    records => Int(records[place.record_start() + paid_field])
   )
 }
 
@@ -89,14 +116,14 @@ pub inline fn Packed.copy_lines(self, place: Place, edit out: List<PricedLine>) 
   claim out.size == old out.size + place.line_count and (old out).is_prefix_of(out)
   claim result.subtotal == place.subtotal and result.is_sum_of(out[old out.size..])
 
-  at = 4 * Int(place.lane)
+  start = place.record_start()
   var totals = Totals { subtotal: place.subtotal, discount: 0, tax: 0, total: 0 }
-  for fields in @records[place.first_record..][..place.line_count] {
+  for records in @records[place.first_record..][..place.line_count] {
     line = PricedLine {
-      quantity: fields[at],
-      discount: fields[at + 1],
-      tax: fields[at + 2],
-      paid: fields[at + 3],
+      quantity: records[start + quantity_field],
+      discount: records[start + discount_field],
+      tax: records[start + tax_field],
+      paid: records[start + paid_field],
     }
 
     out.prefetch(out.size + 64)

@@ -132,7 +132,12 @@ inline fn Pricer.write_lines(self, discount: Row, tax: Charged, used: Mask, edit
     left = @left[at]
     taken = row(k => line.listed[k] - left[k])
     paid = row(k => if line.added_rate[k] > 0.0 { left[k] + line.tax[k] } else { left[k] })
-    receipts.push_record(line.quantity, to_words(taken), to_words(line.tax), to_words(paid))
+    receipts.push_line(
+      quantity: line.quantity,
+      discount: to_words(taken),
+      tax: to_words(line.tax),
+      paid: to_words(paid),
+    )
 
     all_paid = row(k => all_paid[k] + paid[k])
     all_taken = row(k => all_taken[k] + taken[k])
