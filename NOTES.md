@@ -29,6 +29,7 @@ None.
 - Each promotion of an offer applies to what the earlier ones left.
 - A minimum spend is judged at list prices, on the lines that the promotion covers. So one promotion
   never disqualifies another.
+- A promotion that excludes its own name is no different for it.
 - A promotion that would take nothing off isn't part of an offer.
 - Of offers that cost the same, the first in dictionary order of their promotions' positions wins. So
   an early coupon may be used even where a later promotion would have made the cart free by itself.
@@ -62,3 +63,14 @@ None.
 - A credit's tax is in the proportion that the line had at checkout, and a half cent goes up. If that's
   more tax than is left on the line, or would leave more tax than money there, it's the nearest amount
   that does neither. So a credit of all that's left has all the tax that's left.
+
+### Refusals and speed
+- A repeated name is reported before an unknown one, and a cart's fault is that of its first bad line.
+- Each cart of a batch has the whole limit on work.
+- A cart is never too hard if it would take the shortcut in a store with only the promotions that it
+  qualifies for. That takes at most 256 lines of under 65,536 units, a cost of at most 40,000.00 at list
+  prices with tax, promotions of the shapes in shortcut/layout.stet, and not too many offers that nearly
+  tie. Its tax classes and promotions also have to be among the first thousand or so.
+- A promotion that's added to the end of the list, on lines that a cart lacks, leaves the cart on the
+  shortcut. Others that it doesn't qualify for can slow it.
+- A line's quantity adds no time to making sets, or to a return.

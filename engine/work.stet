@@ -1,8 +1,8 @@
 // Counts the work that goes into settling a cart's offer, so that it can be stopped at a limit.
 //
 // The count depends only on the cart and the rules. Each job is paid for before it's done, at about
-// a step for each nanosecond that it takes on README.md's machine, which slow/hard_carts.stet
-// checks. Changing these prices changes which carts are refused.
+// a step for each nanosecond that it takes on an Intel Xeon with AVX-512, which
+// slow/hard_carts.stet checks. Changing these prices changes which carts are refused.
 
 pub data OutOfWork {}
 

@@ -1,5 +1,5 @@
 // Times carts that are built to be hard, with up to 300 lines against up to 200 promotions. Each
-// has to be priced or refused in about five seconds, so run it on an idle machine like README.md's.
+// has to be priced or refused in about five seconds, so run it on an idle machine with AVX-512.
 
 import pricing { Cart, Discount, Line, MixBuyGet, MixForPrice, Promotion, Rules, TaxClass, percent }
 import random { Rng }
