@@ -128,6 +128,7 @@ pub fn Draft.add_sheet(
   @make_room(searched.page.savings.size + places.sum(place => Int(place?.saving_count else 0)))
   var next = 0
   for (cart, at) in searched.carts {
+    // The page has every cart of the sheet before `next`.
     invariant next <= carts.size and @page.carts == old @page.carts + carts[..next]
 
     @page.unpack(carts[next..cart], receipts, places[next..cart])

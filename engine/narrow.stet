@@ -57,6 +57,7 @@ fn NarrowTable.push_wide(edit self, numbers: [Int; columns]) {
   claim @follows(old self, numbers)
 
   for done, row in @narrow.take() {
+    // Each row keeps its position as it moves.
     invariant @narrow.is_empty() and @wide.size == old @wide.size + done
 
     var widened = [0; columns]

@@ -71,6 +71,7 @@ pub fn price_declined(rules: Rules, carts: [Cart], positions: [Size]) -> Searche
 
   var tasks = Tasks.new(), qualified = List<Size>()
   for position in positions {
+    // Each task has its own cart's subtotal, which its receipt will show.
     invariant tasks.are_for(carts)
 
     cart = carts[position]

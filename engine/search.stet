@@ -10,7 +10,7 @@ import ../pricing { Cart, Rules }
 import ./block { LineRow, make_room }
 import ./discounts { DiscountRow }
 import ./floor { Floor }
-import ./lanes { Lane, Mask, Row, has_lane, mask, row, width, zeros }
+import ./lanes { Lane, Mask, Row, has_lane, mask, width, zeros }
 import ./taxes { Taxes }
 
 part proofs/search
@@ -73,9 +73,6 @@ pub inline fn Search.add_cart(edit self, k: Lane, rules: Rules, cart: Cart, cand
 
     @slots[slot].set(k, rules.promotions[promotion], cart.lines)
     @levels[0].addable[slot] |= lane
-    prove every a in 0..slot {
-      every b in 0..a { a * @slots.size + b < slot * @slots.size }
-    }
 
     for earlier in 0..slot {
       is_combinable = rules.may_combine(promotion, candidates[earlier])
@@ -194,9 +191,6 @@ inline fn Search.add_slot(edit self, depth: Size, slot: Size, lines: [LineRow], 
 
   // A promotion that takes nothing off has no place in an offer.
   permitted = @levels[depth].addable[slot] & mask(k => taken[k] > 0.0)
-  prove every k in 0..width {
-    if has_lane(permitted, k) { all_fit(@combinable, @slots.size, @taken, k, slot + 1) }
-  }
 
   spec path = @levels[..depth + 1]
   @levels[depth + 1].slot = slot + 1

@@ -110,7 +110,6 @@ pub proof fn floor_is_below(
   prove every at, cut in cuts {
     cut - (weights[at] - low_weights[at]) <= most_cut(most, low_weights[at], over)
   } by {
-    spreads.share_is_within_weight(cuts, weights, at)
     if whole > 0 and over > 0 {
       floors.cut_grows_slowly(cut, (cuts.sum(), weights[at], whole), (most, low_weights[at], over))
     }

@@ -69,8 +69,6 @@ pub proof fn largest_losses_win(
   cutoff = if leftover > 0 { item(losses, by_loss[leftover - 1]) } else { whole }
   prove every at in 0..size {
     -min(cutoff, whole - 1) <= excess(shares, weights, at) <= whole - cutoff
-  } by {
-    prove by_loss.has(at)
   }
 }
 

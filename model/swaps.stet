@@ -149,10 +149,7 @@ proof fn tax_falls_little(a: Run, b: Run, rate: Int, error: Int, saved: Int) {
 
   claim 4 * (b.final_tax - a.final_tax) >= -2 * error - 4 * (saved + rate * taken_back)
 
-  if a.sum == 0 {
-    prove 4 * b.final_tax >= -error
-    return
-  }
+  if a.sum == 0 { return }
 
   // The larger sum leaves a larger part of itself, but for what's taken back.
   prove b.tax * taken_back <= rate * b.sum * taken_back

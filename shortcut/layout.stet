@@ -64,6 +64,7 @@ pub fn Layout.new(promotions: [Promotion], pairs: Combinable) -> Layout {
 
   layout.mark_late(sales, pairs)
   for done, sale in sales {
+    // Each sale leaves the layout sound, whether it fits or not.
     invariant layout.is_sound(promotions.size, pairs)
     invariant every plan in layout.plans {
       every other in plan { sales[..done].has(other) }
